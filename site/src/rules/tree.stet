@@ -1,0 +1,108 @@
+// A workspace's panes, nested in rows and columns, and the least room that they need.
+import json { Json }
+import ./geometry { Axis, Extent }
+import ./shares { max_pixels }
+
+// The thickness of a divider, in pixels.
+pub const gap = 6
+
+pub const smallest_minimum = 40
+pub const largest_minimum = 4000
+pub const max_name_length = 40
+
+pub type Id = Int where 0 <= it <= 999
+pub type Weight = Int where 1 <= it <= max_pixels, "A weight is from 1 to 10,000."
+
+pub type Minimum = Int
+  where smallest_minimum <= it <= largest_minimum, "A minimum is from 40 to 4,000 pixels."
+
+// What a pane is filled with in a preview.
+pub type Content = persian | english | files | glossary | notes
+
+pub data Pane { id: Id, name: Text, content: Content, min_width: Minimum, min_height: Minimum }
+pub data Group { id: Id, axis: Axis, children: List<Node> }
+pub type Part = pane(Pane) | group(Group)
+
+// The weight is a part's claim on its group's room, against its siblings' weights.
+pub data Node { weight: Weight, part: Part }
+pub Node is Json
+
+pub fn Pane.least(self, axis: Axis) -> Minimum {
+  if axis == :across { @min_width } else { @min_height }
+}
+
+pub spec fn panes_in(node: Node) -> [Pane] {
+  match node.part {
+    :pane(pane) => [pane]
+    :group(group) => group.children.flat_map(child => panes_in(child))
+  }
+}
+
+// In reading order.
+pub fn Node.panes(self) -> List<Pane> {
+  claim result == panes_in(self)
+
+  match @part {
+    :pane(pane) => [pane]
+    :group(group) => group.children.flat_map(child => child.panes())
+  }
+}
+
+// The least room that a node takes along an axis when only the panes in `shown` are there. It
+// counts one divider after the node, so that spans just add up, and it's 0 if the node has folded
+// away.
+pub spec fn span_of(node: Node, axis: Axis, shown: [Id]) -> Int {
+  claim result == 0 or result >= smallest_minimum + gap
+
+  match node.part {
+    :pane(pane) => if shown.has(pane.id) { pane.least(axis) + gap } else { 0 }
+    :group(group) if group.axis == axis => group.children.sum(child => span_of(child, axis, shown))
+    :group(group) => largest(group.children.map(child => span_of(child, axis, shown)))
+  }
+}
+
+spec fn largest(spans: [Int]) -> Int {
+  claim result >= 0 and every span in spans { span <= result }
+  claim result == 0 or any span in spans { span == result }
+
+  last = spans.last() else return 0
+  max(largest(spans[..spans.size - 1]), last)
+}
+
+pub fn Node.span(self, axis: Axis, shown: [Id]) -> Int {
+  claim result == span_of(self, axis, shown)
+
+  match @part {
+    :pane(pane) => if shown.has(pane.id) { pane.least(axis) + gap } else { 0 }
+    :group(group) => {
+      spans = group.children.map(child => child.span(axis, shown))
+      if group.axis == axis { spans.sum() } else { spans.max() else 0 }
+    }
+  }
+}
+
+// Whether the minimums of the panes in `shown`, and the dividers between them, all fit.
+pub spec fn fits_in(node: Node, shown: [Id], room: Extent) -> Bool {
+  span_of(node, :across, shown) - gap <= room.width
+    and span_of(node, :down, shown) - gap <= room.height
+}
+
+pub fn Node.fits(self, shown: [Id], room: Extent) -> Bool {
+  claim result == fits_in(self, shown, room)
+
+  @span(:across, shown) - gap <= room.width and @span(:down, shown) - gap <= room.height
+}
+
+// Showing more panes never takes less room.
+pub proof fn span_grows(node: Node, axis: Axis, fewer: [Id], more: [Id]) {
+  require every id in fewer { more.has(id) }
+  claim span_of(node, axis, fewer) <= span_of(node, axis, more)
+
+  if node.part is :group(group) {
+    prove every child in group.children {
+      span_of(child, axis, fewer) <= span_of(child, axis, more)
+    } by {
+      span_grows(child, axis, fewer, more)
+    }
+  }
+}
