@@ -2,12 +2,35 @@
 import json { Json }
 import ./shares { Pixels }
 
+// The thickness of a divider, in pixels.
+pub const gap = 6
+
 // The way that a group lines up what's in it: side by side, or one above another.
 pub type Axis = across | down
 
 pub data Extent { width: Pixels, height: Pixels }
 pub Extent is Json
 
-pub fn Extent.along(self, axis: Axis) -> Pixels {
+pub data Area { x: Pixels, y: Pixels, width: Pixels, height: Pixels }
+
+pub fn Extent.area(self) -> Area { Area { x: 0, y: 0, width: @width, height: @height } }
+
+pub fn Area.start(self, axis: Axis) -> Pixels {
+  if axis == :across { @x } else { @y }
+}
+
+pub fn Area.length(self, axis: Axis) -> Pixels {
   if axis == :across { @width } else { @height }
+}
+
+// A strip of this area, which begins `offset` pixels along the axis and is as broad as the area.
+pub fn Area.strip(self, axis: Axis, offset: Int, length: Int) -> Area {
+  match axis {
+    :across => Area { ..self, x: @x + offset, width: length }
+    :down => Area { ..self, y: @y + offset, height: length }
+  }
+}
+
+pub spec fn covers(area: Area, x: Int, y: Int) -> Bool {
+  area.x <= x < area.x + area.width and area.y <= y < area.y + area.height
 }

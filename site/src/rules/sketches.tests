@@ -1,6 +1,7 @@
 // Short ways for tests to write a workspace, and to generate one.
 import ./geometry { Axis, Extent }
-import ./tree { Group, Id, Minimum, Node, Pane, Weight }
+import ./line { Weight }
+import ./tree { Group, Id, Minimum, Node, Pane }
 import ./workspace { Workspace }
 
 pub fn pane(id: Id, weight: Weight = 1, width: Minimum = 100, height: Minimum = 100) -> Node {

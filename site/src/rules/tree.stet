@@ -1,17 +1,13 @@
 // A workspace's panes, nested in rows and columns, and the least room that they need.
 import json { Json }
-import ./geometry { Axis, Extent }
-import ./shares { max_pixels }
-
-// The thickness of a divider, in pixels.
-pub const gap = 6
+import ./geometry { Axis, Extent, gap }
+import ./line { Span, Weight }
 
 pub const smallest_minimum = 40
 pub const largest_minimum = 4000
 pub const max_name_length = 40
 
 pub type Id = Int where 0 <= it <= 999
-pub type Weight = Int where 1 <= it <= max_pixels, "A weight is from 1 to 10,000."
 
 pub type Minimum = Int
   where smallest_minimum <= it <= largest_minimum, "A minimum is from 40 to 4,000 pixels."
@@ -69,7 +65,7 @@ spec fn largest(spans: [Int]) -> Int {
   max(largest(spans[..spans.size - 1]), last)
 }
 
-pub fn Node.span(self, axis: Axis, shown: [Id]) -> Int {
+pub fn Node.span(self, axis: Axis, shown: [Id]) -> Span {
   claim result == span_of(self, axis, shown)
 
   match @part {
@@ -103,6 +99,19 @@ pub proof fn span_grows(node: Node, axis: Axis, fewer: [Id], more: [Id]) {
       span_of(child, axis, fewer) <= span_of(child, axis, more)
     } by {
       span_grows(child, axis, fewer, more)
+    }
+  }
+}
+
+// A node has folded away, along either axis, just when none of its panes shows.
+pub proof fn folds_with_its_panes(node: Node, axis: Axis, shown: [Id]) {
+  claim (span_of(node, axis, shown) > 0) == any pane in panes_in(node) { shown.has(pane.id) }
+
+  if node.part is :group(group) {
+    prove every child in group.children {
+      (span_of(child, axis, shown) > 0) == any pane in panes_in(child) { shown.has(pane.id) }
+    } by {
+      folds_with_its_panes(child, axis, shown)
     }
   }
 }

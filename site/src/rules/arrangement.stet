@@ -1,0 +1,124 @@
+// Where every pane and divider goes in a window.
+import ./geometry { Area, Extent, covers, gap }
+import ./line { Divider, Line, line_up }
+import ./tree { Group, Id, Node, Pane, folds_with_its_panes, panes_in, span_of }
+
+// The way down to a divider: a child's position in each group, ending with the child that it
+// follows.
+pub type Path = List<Size>
+
+pub data PlacedPane { pane: Pane, area: Area }
+pub data PlacedDivider { path: Path, divider: Divider }
+pub data Arrangement { panes: List<PlacedPane> = [], dividers: List<PlacedDivider> = [] }
+
+// How many panes and dividers are on one pixel.
+pub spec fn layers(placed: Arrangement, x: Int, y: Int) -> Int {
+  placed.panes.count(it => covers(it.area, x, y))
+    + placed.dividers.count(it => covers(it.divider.area, x, y))
+}
+
+// There's no gap, no overlap and nothing outside.
+pub spec fn fills(placed: Arrangement, area: Area) -> Bool {
+  every x: Int {
+    every y: Int {
+      layers(placed, x, y) == if covers(area, x, y) { 1 } else { 0 }
+    }
+  }
+}
+
+pub spec fn shown_panes(node: Node, shown: [Id]) -> [Pane] {
+  panes_in(node).filter(pane => shown.has(pane.id))
+}
+
+pub spec fn has_minimum(placed: PlacedPane) -> Bool {
+  placed.area.width >= placed.pane.min_width and placed.area.height >= placed.pane.min_height
+}
+
+pub spec fn has_room(node: Node, area: Area, shown: [Id]) -> Bool {
+  0 < span_of(node, :across, shown) <= area.width + gap
+    and 0 < span_of(node, :down, shown) <= area.height + gap
+}
+
+pub fn line_of(group: Group, area: Area, shown: [Id]) -> Line? {
+  weights = group.children.map(child => child.weight)
+  least = group.children.map(child => child.span(group.axis, shown))
+  line_up(area, group.axis, weights, least)
+}
+
+pub spec fn divider_at(node: Node, area: Area, shown: [Id], path: [Size]) -> Divider? {
+  :group(group) = node.part else return none
+  index = try path.first()
+  line = try line_of(group, area, shown)
+  if path.size == 1 { return line.divider_after(index) }
+  if index >= group.children.size { return none }
+  divider_at(group.children[index], try line.cell(index), shown, path[1..])
+}
+
+pub fn place(node: Node, area: Area, shown: [Id]) -> Arrangement {
+  proved require has_room(node, area, shown)
+  claim fills(result, area)
+  claim result.panes.map(it => it.pane) == shown_panes(node, shown)
+  claim every it in result.panes { has_minimum(it) }
+  claim every it in result.dividers { divider_at(node, area, shown, it.path) == it.divider }
+
+  group = match node.part {
+    :pane(pane) => return Arrangement { panes: [PlacedPane { pane, area }] }
+    :group(group) => group
+  }
+
+  line = line_of(group, area, shown) else panic("a group was given too little room")
+  var placed = Arrangement {}
+  for index, child in group.children {
+    invariant fills_up_to(placed, line, line.spans[..index].sum())
+    invariant placed.panes.map(it => it.pane)
+      == group.children[..index].flat_map(part => shown_panes(part, shown))
+    invariant every it in placed.panes { has_minimum(it) }
+    invariant every it in placed.dividers { divider_at(node, area, shown, it.path) == it.divider }
+
+    proof folds_with_its_panes(child, :across, shown)
+    proof folds_with_its_panes(child, :down, shown)
+
+    if line.cell(index) is some(cell) {
+      placed.add_part(line, index, cell, place(child, cell, shown))
+    }
+  }
+
+  proof filters_each_child(group.children, shown)
+  placed
+}
+
+// Adds what's inside one of a line's parts, and the divider after it.
+fn Arrangement.add_part(edit self, line: Line, index: Size, cell: Area, inner: Arrangement) {
+  proved require line.cell(index) == cell and fills(inner, cell)
+  proved require fills_up_to(self, line, line.spans[..index].sum())
+  claim fills_up_to(self, line, line.spans[..index + 1].sum())
+
+  @panes += inner.panes
+  @dividers += inner.dividers.map(it => PlacedDivider { ..it, path: [index] + it.path })
+  prove every x: Int {
+    every y: Int {
+      layers(self, x, y) == layers(old self, x, y) + layers(inner, x, y)
+    }
+  }
+
+  prove fills_up_to(self, line, line.spans[..index + 1].sum() - gap)
+  if line.divider_after(index) is some(divider) {
+    @dividers.push(PlacedDivider { path: [index], divider })
+  }
+}
+
+spec fn fills_up_to(placed: Arrangement, line: Line, end: Int) -> Bool {
+  every x: Int {
+    every y: Int {
+      along = if line.axis == :across { x - line.area.x } else { y - line.area.y }
+      layers(placed, x, y) == if covers(line.area, x, y) and along < end { 1 } else { 0 }
+    }
+  }
+}
+
+proof fn filters_each_child(children: [Node], shown: [Id]) {
+  claim children.flat_map(child => shown_panes(child, shown))
+    == children.flat_map(child => panes_in(child)).filter(pane => shown.has(pane.id))
+
+  if children.size > 0 { filters_each_child(children[..children.size - 1], shown) }
+}

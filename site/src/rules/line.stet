@@ -1,0 +1,63 @@
+// One row or column: where each of its parts and dividers goes.
+import ./geometry { Area, Axis, gap }
+import ./shares { Pixels, Slot, max_pixels, share }
+
+pub type Weight = Int where 1 <= it <= max_pixels, "A weight is from 1 to 10,000."
+
+// A length along a line, with one divider after it, or 0 for a part that has folded away. Measured
+// like that, parts just add up, to a line's length and one divider more.
+pub type Span = Int where it == 0 or it > gap
+
+// `least` is the span that each part needs, and `spans` is what it has.
+pub type Line {
+  pub readonly area: Area,
+  pub readonly axis: Axis,
+  pub readonly least: List<Span>,
+  pub readonly spans: List<Span>,
+}
+  claim @spans.size == @least.size and @spans.sum() == @area.length(@axis) + gap
+  claim every i, span in @spans { span >= @least[i] and (span == 0) == (@least[i] == 0) }
+
+// `back` and `forward` are how far it can go before every part on that side is at its minimum.
+pub data Divider { axis: Axis, area: Area, back: Pixels, forward: Pixels }
+
+// Returns none if every part has folded, or the rest don't fit.
+pub fn line_up(area: Area, axis: Axis, weights: [Weight], least: [Span]) -> Line? {
+  claim if result is some(line) {
+    line.area == area and line.axis == axis and line.least == least
+  }
+
+  if weights.size != least.size or not 0 < least.sum() <= area.length(axis) + gap { return none }
+  slots = List.filled_by(least.size, i => slot_for(weights[i], least[i]))
+  room = area.length(axis) + gap - gap * least.count(span => span > 0)
+  sizes = share(room, slots)
+  Line { area, axis, least, spans: sizes.map(span_for) }
+}
+
+fn slot_for(weight: Weight, least: Span) -> Slot {
+  if least == 0 { Slot { weight: 0, least: 0 } } else { Slot { weight, least: least - gap } }
+}
+
+fn span_for(size: Pixels) -> Span {
+  if size == 0 { 0 } else { size + gap }
+}
+
+// Returns none for a part that has folded away.
+pub fn Line.cell(self, index: Size) -> Area? {
+  span = try @spans.get(index)
+  if span == 0 { return none }
+  @area.strip(@axis, @spans[..index].sum(), span - gap)
+}
+
+// There's a divider after each part that shows, except the last of them.
+pub fn Line.divider_after(self, index: Size) -> Divider? {
+  span = try @spans.get(index)
+  end = @spans[..index + 1].sum()
+  if span == 0 or end > @area.length(@axis) { return none }
+  Divider {
+    axis: @axis,
+    area: @area.strip(@axis, end - gap, gap),
+    back: end - @least[..index + 1].sum(),
+    forward: @spans[index + 1..].sum() - @least[index + 1..].sum(),
+  }
+}
