@@ -8,6 +8,11 @@ pub const gap = 6
 // The way that a group lines up what's in it: side by side, or one above another.
 pub type Axis = across | down
 
+pub table Direction | label: Str {
+  ltr               | "Left to right"
+  rtl               | "Right to left"
+}
+
 pub data Extent { width: Pixels, height: Pixels }
 pub Extent is Json
 
@@ -29,6 +34,10 @@ pub fn Area.strip(self, axis: Axis, offset: Int, length: Int) -> Area {
     :across => Area { ..self, x: @x + offset, width: length }
     :down => Area { ..self, y: @y + offset, height: length }
   }
+}
+
+pub fn Area.mirrored(self, window: Extent) -> Area {
+  Area { ..self, x: window.width - @x - @width }
 }
 
 pub spec fn covers(area: Area, x: Int, y: Int) -> Bool {

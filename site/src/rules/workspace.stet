@@ -1,7 +1,7 @@
 // A workspace, and which of its panes fold away in a window that's too small for them all.
 import json { Json }
 import ./geometry { Extent }
-import ./tree { Id, Node, fits_in, panes_in, span_grows }
+import ./tree { Id, Node, Pane, fits_in, panes_in, span_grows }
 
 pub const max_panes = 10
 
@@ -15,6 +15,8 @@ fn lists_each_pane(root: Node, order: [Id]) -> Bool {
   ids = root.panes().map(pane => pane.id)
   ids.size == order.size and ids.all(id => order.has(id)) and order.all(id => ids.has(id))
 }
+
+pub fn Workspace.pane(self, id: Id) -> Pane? { @root.panes().first_where(pane => pane.id == id) }
 
 // The order is honored if each pane shows just when it fits beside those that outlast it.
 pub spec fn survivors(root: Node, order: [Id], window: Extent) -> [Id] {
@@ -46,7 +48,7 @@ pub fn Workspace.shown_in(self, window: Extent) -> List<Id> {
   shown
 }
 
-proof fn folds_only_if_needed(root: Node, order: [Id], window: Extent) {
+pub proof fn folds_only_if_needed(root: Node, order: [Id], window: Extent) {
   spec shown = survivors(root, order, window)
   claim every id in order { shown.has(id) or not fits_in(root, [id] + shown, window) }
 

@@ -1,0 +1,114 @@
+// A workspace in a window, in either direction. The brief's rules about what's drawn are here.
+import ./arrangement {
+  Arrangement, PlacedDivider, PlacedPane, divider_at, fills, has_minimum, layers, place,
+}
+import ./geometry { Area, Direction, Extent, covers }
+import ./line { Divider }
+import ./tree { Id, fits_in, folds_with_its_panes, panes_in, span_grows }
+import ./workspace { Workspace, folds_only_if_needed, survivors }
+
+pub spec fn ids_in(placed: Arrangement) -> [Id] { placed.panes.map(it => it.pane.id) }
+
+pub fn lay_out(space: Workspace, window: Extent, direction: Direction) -> Arrangement {
+  // Panes and dividers fill the window exactly.
+  claim fills(result, window.area())
+
+  // A pane is only missing if it wouldn't fit beside the ones that are drawn.
+  claim every pane in panes_in(space.root) {
+    ids_in(result).has(pane.id) or not fits_in(space.root, [pane.id] + ids_in(result), window)
+  }
+
+  // The folding order decides which those are.
+  claim every id: Id {
+    ids_in(result).has(id) == survivors(space.root, space.fold_order, window).has(id)
+  }
+
+  // Only a pane that has the window to itself is ever under its minimum.
+  claim result.panes.size == 1 or every it in result.panes { has_minimum(it) }
+
+  placed = left_to_right(space, window)
+  proof only_needed_folds(space, window, ids_in(placed))
+  if direction == :ltr { placed } else { mirrored(placed, window) }
+}
+
+pub fn left_to_right(space: Workspace, window: Extent) -> Arrangement {
+  spec shown_ids = survivors(space.root, space.fold_order, window)
+  claim fills(result, window.area())
+  claim every id: Id { ids_in(result).has(id) == shown_ids.has(id) }
+  claim result.panes.size == 1 or every it in result.panes { has_minimum(it) }
+  claim every it in result.dividers {
+    divider_at(space.root, window.area(), shown_ids, it.path) == it.divider
+  }
+
+  shown = space.shown_in(window)
+  proof folds_with_its_panes(space.root, :across, shown)
+  proof folds_with_its_panes(space.root, :down, shown)
+  if space.root.fits(shown, window) { return place(space.root, window.area(), shown) }
+
+  // Not even the last pane fits, so it's squeezed into what there is.
+  pane = space.pane(shown[0]) else panic("the folding order names only panes")
+  Arrangement { panes: [PlacedPane { pane, area: window.area() }] }
+}
+
+fn mirrored(placed: Arrangement, window: Extent) -> Arrangement {
+  proved require fills(placed, window.area())
+  claim fills(result, window.area()) and is_mirror_image(result, placed, window)
+  claim ids_in(result) == ids_in(placed)
+
+  flipped = Arrangement {
+    panes: placed.panes.map(it => PlacedPane { ..it, area: it.area.mirrored(window) }),
+    dividers: placed.dividers.map(it => PlacedDivider {
+      ..it,
+      divider: Divider { ..it.divider, area: it.divider.area.mirrored(window) },
+    }),
+  }
+
+  prove every x: Int {
+    every y: Int {
+      layers(flipped, x, y) == layers(placed, window.width - 1 - x, y)
+    }
+  }
+
+  flipped
+}
+
+// They have the same size and top, and one is as far from the right edge as the other is from the
+// left.
+pub spec fn is_mirror_of(a: Area, b: Area, window: Extent) -> Bool {
+  a.width == b.width
+    and a.height == b.height
+    and a.y == b.y
+    and window.width - (a.x + a.width) == b.x
+}
+
+pub spec fn is_mirror_image(a: Arrangement, b: Arrangement, window: Extent) -> Bool {
+  a.panes.size == b.panes.size
+    and a.dividers.size == b.dividers.size
+    and (every i, it in a.panes {
+      it.pane == b.panes[i].pane and is_mirror_of(it.area, b.panes[i].area, window)
+    })
+    and every i, it in a.dividers {
+      it.path == b.dividers[i].path
+        and is_mirror_of(it.divider.area, b.dividers[i].divider.area, window)
+    }
+}
+
+pub proof fn mirroring_keeps_sizes(space: Workspace, window: Extent) {
+  claim if lay_out(space, window, :ltr) returns ltr and lay_out(space, window, :rtl) returns rtl {
+    is_mirror_image(rtl, ltr, window)
+  }
+}
+
+proof fn only_needed_folds(space: Workspace, window: Extent, drawn: [Id]) {
+  spec shown = survivors(space.root, space.fold_order, window)
+
+  require every id: Id { drawn.has(id) == shown.has(id) }
+
+  claim every pane in panes_in(space.root) {
+    drawn.has(pane.id) or not fits_in(space.root, [pane.id] + drawn, window)
+  } by {
+    folds_only_if_needed(space.root, space.fold_order, window)
+    span_grows(space.root, :across, [pane.id] + shown, [pane.id] + drawn)
+    span_grows(space.root, :down, [pane.id] + shown, [pane.id] + drawn)
+  }
+}
