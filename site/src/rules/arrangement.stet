@@ -40,6 +40,11 @@ pub spec fn has_room(node: Node, area: Area, shown: [Id]) -> Bool {
 }
 
 pub fn line_of(group: Group, area: Area, shown: [Id]) -> Line? {
+  claim if result is some(line) {
+    line.least == group.children.map(child => span_of(child, group.axis, shown))
+      and line_up(area, group.axis, group.children.map(child => child.weight), line.least) == line
+  }
+
   weights = group.children.map(child => child.weight)
   least = group.children.map(child => child.span(group.axis, shown))
   line_up(area, group.axis, weights, least)

@@ -21,6 +21,13 @@ pub type Line {
 // `back` and `forward` are how far it can go before every part on that side is at its minimum.
 pub data Divider { axis: Axis, area: Area, back: Pixels, forward: Pixels }
 
+// Whether each weight, read as a size in pixels, gives its part that span.
+pub spec fn asks_for(weights: [Weight], least: [Span], spans: [Span]) -> Bool {
+  weights.size == spans.size and least.size == spans.size and every i, span in spans {
+    span == if least[i] == 0 { 0 } else { max(least[i], weights[i] + gap) }
+  }
+}
+
 // Returns none if every part has folded, or the rest don't fit.
 pub fn line_up(area: Area, axis: Axis, weights: [Weight], least: [Span]) -> Line? {
   claim if result is some(line) {
@@ -59,5 +66,23 @@ pub fn Line.divider_after(self, index: Size) -> Divider? {
     area: @area.strip(@axis, end - gap, gap),
     back: end - @least[..index + 1].sum(),
     forward: @spans[index + 1..].sum() - @least[index + 1..].sum(),
+  }
+}
+
+// Weights that are sizes in pixels, and add up to the line's length, are laid out to the pixel.
+pub proof fn lines_up_as_asked(
+  area: Area,
+  axis: Axis,
+  weights: [Weight],
+  least: [Span],
+  spans: [Span],
+) {
+  require asks_for(weights, least, spans) and spans.sum() == area.length(axis) + gap
+  claim if line_up(area, axis, weights, least) is some(line) { line.spans == spans }
+
+  slots = List.filled_by(least.size, i => slot_for(weights[i], least[i]))
+  prove every n in 0..=spans.size {
+    slots[..n].sum(slot => max(slot.least, slot.weight)) + gap * least[..n].count(span => span > 0)
+      == spans[..n].sum()
   }
 }

@@ -57,8 +57,6 @@ fn highest_level(room: Pixels, slots: [Slot]) -> Level {
   claim result < max_level and total_at(result, slots) <= room < total_at(result + 1, slots)
 
   var low: Level = 0, high: Level = (room + 1) * max_pixels
-  proof sum_same(slots, slot => slot.size_at(0), slot => slot.least)
-  prove every slot in slots { slot.size_at(high) <= total_at(high, slots) }
   while high - low > 1 {
     invariant low < high and total_at(low, slots) <= room < total_at(high, slots)
 
@@ -82,7 +80,6 @@ fn fill_from(level: Level, room: Pixels, slots: [Slot]) -> List<Pixels> {
 
   var spare = room - slots.sum(slot => slot.size_at(level)), sizes = List<Pixels>()
   for at, slot in slots {
-    invariant is_at_level(level, slots[..at], sizes)
     invariant spare >= 0 and sizes.sum() + spare + total_at(level, slots[at..]) == room
     invariant spare == 0 or sizes.sum() == total_at(level + 1, slots[..at])
 

@@ -1,0 +1,68 @@
+import ./sketches { Sketch, column, extent, pane, row, sketched }
+
+fn widths(space: Workspace, window: Extent) -> List<Int> {
+  lay_out(space, window, :ltr).panes.map(it => Int(it.area.width))
+}
+
+fn in_a_row(panes: List<Node>) -> Workspace {
+  Workspace { root: row(9, panes), fold_order: [1, 2, 3] }
+}
+
+test "a drag trades room between the two neighbors, and shows at other sizes" {
+  space = dragged(in_a_row([pane(1), pane(2), pane(3)]), extent(612, 100), [0], 50)
+  expect widths(space, extent(612, 100)) == [250, 150, 200]
+  expect widths(space, extent(1212, 100)) == [500, 300, 400]
+}
+
+test "a neighbor at its minimum pushes the next pane, until they all are" {
+  (space, window) = (in_a_row([pane(1), pane(2), pane(3)]), extent(612, 100))
+  expect widths(dragged(space, window, [0], 130), window) == [330, 100, 170]
+  expect widths(dragged(space, window, [0], 9999), window) == [400, 100, 100]
+  expect widths(dragged(space, window, [1], -130), window) == [170, 100, 330]
+}
+
+test "a drag that goes nowhere leaves the weights as they were written" {
+  space = in_a_row([pane(1), pane(2, weight: 5), pane(3, weight: 5)])
+  expect dragged(space, extent(612, 100), [0], 0) == space
+  expect dragged(space, extent(612, 100), [0], -40) == space
+  expect dragged(space, extent(612, 100), [2], 40) == space
+}
+
+test "a folded pane keeps its share for the windows where it shows" {
+  space = in_a_row([pane(1, width: 300), pane(2), pane(3)])
+  changed = dragged(space, extent(406, 100), [1], 50)
+  expect widths(changed, extent(406, 100)) == [250, 150]
+  expect widths(changed, extent(1212, 100)) == [400, 500, 300]
+}
+
+test "a pane that's held at its minimum doesn't gain weight from another divider's drag" {
+  space = in_a_row([pane(1, width: 200), pane(2, weight: 2), pane(3, weight: 2)])
+  changed = dragged(space, extent(612, 100), [1], 50)
+  expect widths(changed, extent(612, 100)) == [200, 250, 150]
+  expect widths(changed, extent(2012, 100)) == [400, 1000, 600]
+}
+
+test "a nested divider moves down, and leaves the columns alone" {
+  root = row(9, [pane(1), column(8, [pane(2), pane(3)])])
+  window = extent(406, 406)
+  changed = dragged(Workspace { root, fold_order: [1, 2, 3] }, window, [1, 0], 70)
+  expect lay_out(changed, window, :rtl).panes.map(it => it.area.height) == [406, 270, 130]
+  expect widths(changed, window) == [200, 200, 200]
+}
+
+test "any divider is still there after a drag, and where the pointer left it" (
+  sketches: List<Sketch>,
+  width: u8,
+  height: u8,
+  distance: i8,
+) {
+  (space, window) = (sketched(sketches), extent(Int(width) * 7 + 200, Int(height) * 7 + 200))
+  for at, was in lay_out(space, window, :rtl).dividers {
+    now = lay_out(dragged(space, window, was.path, distance), window, :rtl).dividers[at]
+    (from, to) = (was.divider.area, now.divider.area)
+    went = if was.divider.axis == :across { from.x - to.x } else { to.y - from.y }
+    expect now.path == was.path
+    expect went == distance
+      or (if distance < 0 { now.divider.back } else { now.divider.forward }) == 0
+  }
+}
