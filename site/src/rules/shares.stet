@@ -9,11 +9,14 @@ pub type Pixels = Int where 0 <= it <= max_pixels
 pub data Slot { weight: Pixels, least: Pixels }
 
 // A level is how many pixels a unit of weight is worth, in steps so fine that one more adds at most
-// a pixel to any slot.
+// half a pixel to any slot.
+const steps_per_pixel = 2 * max_pixels
 type Level = Int where 0 <= it <= max_level
-const max_level = (max_pixels + 1) * max_pixels
+const max_level = (max_pixels + 1) * steps_per_pixel
 
-fn Slot.size_at(self, level: Level) -> Size { max(@least, @weight * level / max_pixels) }
+fn Slot.size_at(self, level: Level) -> Size {
+  max(@least, (@weight * level + steps_per_pixel / 2) / steps_per_pixel)
+}
 
 pub spec fn can_share(room: Int, slots: [Slot]) -> Bool {
   slots.sum(slot => slot.least) <= room and any slot in slots { slot.weight > 0 }
@@ -56,7 +59,7 @@ fn highest_level(room: Pixels, slots: [Slot]) -> Level {
   proved require can_share(room, slots)
   claim result < max_level and total_at(result, slots) <= room < total_at(result + 1, slots)
 
-  var low: Level = 0, high: Level = (room + 1) * max_pixels
+  var low: Level = 0, high: Level = (room + 1) * steps_per_pixel
   while high - low > 1 {
     invariant low < high and total_at(low, slots) <= room < total_at(high, slots)
 
@@ -107,11 +110,29 @@ proof fn compares_two(level: Level, a: Slot, b: Slot, size_a: Pixels, size_b: Pi
   claim if a.least < size_a <= a.size_at(level + 1) and b.size_at(level) <= size_b {
     (size_a - 1) * b.weight <= (size_b + 1) * a.weight
   }
+
+  if a.least < size_a <= a.size_at(level + 1) and b.size_at(level) <= size_b {
+    prove (size_a - 1) * steps_per_pixel <= a.weight * level
+    prove b.weight * level <= (size_b + 1) * steps_per_pixel
+    prove (size_a - 1) * steps_per_pixel * b.weight <= a.weight * level * b.weight
+    prove b.weight * level * a.weight <= (size_b + 1) * steps_per_pixel * a.weight
+  }
 }
 
 proof fn keeps_exact_weights(level: Level, slots: [Slot], sizes: [Pixels]) {
   require is_at_level(level, slots, sizes)
   claim if slots.sum(slot => max(slot.least, slot.weight)) == sizes.sum() {
     every i, slot in slots { sizes[i] == max(slot.least, slot.weight) }
+  }
+
+  // Every size is on the same side of its weight, so if the totals agree, they all do.
+  prove every slot in slots {
+    slot.size_at(steps_per_pixel) == max(slot.least, slot.weight)
+  }
+
+  if level < steps_per_pixel {
+    prove every i, slot in slots { sizes[i] <= max(slot.least, slot.weight) }
+  } else {
+    prove every i, slot in slots { sizes[i] >= max(slot.least, slot.weight) }
   }
 }

@@ -6,6 +6,11 @@ test "room is shared by weight" {
   expect share(1200, slots_of([(1, 0), (2, 0), (3, 0)])) == [200, 400, 600]
 }
 
+test "each share is rounded to the nearest pixel" {
+  // The exact shares are 876.27 and 257.73.
+  expect share(1134, slots_of([(680, 0), (200, 0)])) == [876, 258]
+}
+
 test "odd pixels go to the first slots" {
   expect share(1001, slots_of([(5, 0), (5, 0), (5, 0)])) == [334, 334, 333]
 }
