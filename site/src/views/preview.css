@@ -1,0 +1,73 @@
+/* A registered property is worked out to a length, which atan2 needs in some browsers. */
+@property --drawn-width { syntax: "<length>"; inherits: true; initial-value: 0px }
+
+.preview {
+  container-type: inline-size;
+  aspect-ratio: var(--window-width) / var(--window-height);
+  width: min(
+    100%,
+    var(--window-width) * 1px,
+    var(--tallest) * var(--window-width) / var(--window-height)
+  );
+}
+
+.window {
+  --drawn-width: 100cqw;
+  /* This divides one length by another, which calc can't do everywhere yet. */
+  --scale: tan(atan2(var(--drawn-width), calc(var(--window-width) * 1px)));
+  position: relative;
+  height: 100%;
+  background: var(--gutter);
+  box-shadow: 0 0 0 1px var(--gutter), 0 8px 24px -10px rgb(0 0 0 / 0.45);
+  user-select: none;
+}
+
+.pane, .gutter {
+  position: absolute;
+  left: calc(100% * var(--x) / var(--window-width));
+  top: calc(100% * var(--y) / var(--window-height));
+  width: calc(100% * var(--width) / var(--window-width));
+  height: calc(100% * var(--height) / var(--window-height));
+}
+
+.pane {
+  container-type: size;
+  display: flex;
+  flex-direction: column;
+  overflow: hidden;
+  background: color-mix(in oklab, var(--tone) 7%, var(--paper));
+  color: var(--foreground);
+  font-size: 11px;
+  line-height: 1.5;
+}
+
+header {
+  flex: none;
+  padding: 1px 6px;
+  overflow: hidden;
+  background: var(--tone);
+  color: white;
+  white-space: nowrap;
+  text-overflow: ellipsis;
+}
+
+header b { font-weight: 600 }
+
+footer {
+  position: absolute;
+  inset: auto 0 0;
+  display: flex;
+  flex-wrap: wrap;
+  justify-content: center;
+  gap: 1px 6px;
+  padding: 3px 2px;
+  background: color-mix(in oklab, var(--tone) 16%, var(--paper));
+  font-size: 10.5px;
+  font-variant-numeric: tabular-nums;
+  white-space: nowrap;
+}
+
+@container (width < 54px) or (height < 44px) {
+  footer { opacity: 0 }
+  header { padding-inline: 2px; font-size: 9.5px }
+}
