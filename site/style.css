@@ -8,9 +8,10 @@
   --page: light-dark(#f6f2ea, #14151c);
   --paper: light-dark(#fffefb, #1d1f29);
   --gutter: light-dark(#1d2442, #060810);
+  --saffron: #ffbf2e;
 }
 
-body { background: var(--page) }
+html, body { background: var(--page) }
 
 /* Each pane has a color of its own, after the glazes of Isfahan's tiles. All take white text. */
 .tone-0 { --tone: #0b7f86 }

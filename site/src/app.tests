@@ -1,13 +1,9 @@
-import test_tabs { css, open_tab }
+import test_tabs { open_tab }
+import ./steps { example_sizes, sizes }
 
 with test_tabs
 
 test "the first screen shows the example at a laptop's size, in both directions" {
   tab = open_tab("/")
-
-  // Files is held at 220. The other 1,134 pixels go 680 to 200, and the texts split theirs 45
-  // to 55.
-  sizes: List<Text> = ["220 × 768", "392 × 572", "478 × 572", "876 × 190", "258 × 768"]
-  expect tab.texts(css("#stage-ltr .size")) == sizes
-  expect tab.texts(css("#stage-rtl .size")) == sizes
+  expect sizes(tab, "stage-ltr") == example_sizes and sizes(tab, "stage-rtl") == example_sizes
 }

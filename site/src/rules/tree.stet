@@ -27,6 +27,16 @@ pub fn Pane.least(self, axis: Axis) -> Minimum {
   if axis == :across { @min_width } else { @min_height }
 }
 
+// Follows a child's position in each group.
+pub fn Node.at(self, path: [Size]) -> Node? {
+  index = path.first() else return self
+  :group(group) = @part else return none
+  (try group.children.get(index)).at(path[1..])
+}
+
+// A group has no name of its own, so it goes by its panes.
+pub fn Node.title(self) -> Text { @panes().map(pane => pane.name).join(" + ") }
+
 pub spec fn panes_in(node: Node) -> [Pane] {
   match node.part {
     :pane(pane) => [pane]

@@ -71,3 +71,25 @@ footer {
   footer { opacity: 0 }
   header { padding-inline: 2px; font-size: 9.5px }
 }
+
+/* A divider is only a pixel or two thick in a preview, so its handle reaches over its edges. */
+.handle { position: absolute; z-index: 1; outline: none }
+.handle[aria-orientation="vertical"] { inset: 0 -5px; cursor: col-resize }
+.handle[aria-orientation="horizontal"] { inset: -5px 0; cursor: row-resize }
+
+.handle::before, .handle::after { content: ""; position: absolute; inset: 0; margin: auto }
+.handle::before { background: var(--saffron); opacity: 0; transition: opacity 120ms }
+.handle::after { border: 1px solid var(--gutter); border-radius: 4px; background: white }
+
+.handle[aria-orientation="vertical"]::before { width: 4px }
+.handle[aria-orientation="horizontal"]::before { height: 4px }
+.handle[aria-orientation="vertical"]::after { width: 6px; height: min(22px, 30%) }
+.handle[aria-orientation="horizontal"]::after { width: min(22px, 30%); height: 6px }
+
+.handle:is(:hover, :focus-visible, .dragging)::before { opacity: 1 }
+.handle:is(:hover, :focus-visible, .dragging)::after { background: var(--saffron) }
+
+@media (pointer: coarse) {
+  .handle[aria-orientation="vertical"] { inset: 0 -10px }
+  .handle[aria-orientation="horizontal"] { inset: -10px 0 }
+}

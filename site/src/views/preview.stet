@@ -1,5 +1,7 @@
 // A workspace as it would be in one window, scaled down to fit the page.
-import ../rules/arrangement { PlacedPane }
+import page
+import extra/panes/divider { Divider }
+import ../rules/arrangement { PlacedDivider, PlacedPane }
 import ../rules/geometry { Area, Direction, Extent }
 import ../rules/layout { lay_out }
 import ../state
@@ -21,7 +23,9 @@ pub view Preview(id: HtmlName, title: Str, window: Extent, direction: Direction)
         <Box area={it.area} class="pane tone-{it.pane.id}"><PaneFace placed={it}/></Box>
       }
       for it in @placed.dividers key it.path {
-        <Box area={it.divider.area} class="gutter"></Box>
+        <Box area={it.divider.area} class="gutter">
+          <Handle preview={id} window={window} placed={it}/>
+        </Box>
       }
     </div>
   </div>
@@ -43,4 +47,28 @@ view Box(area: Area, children: view(), ...div) {
 view PaneFace(placed: PlacedPane) {
   <header><b dir="auto">{placed.pane.name}</b></header>
   <footer dir="ltr"><span class="size">"{placed.area.width} × {placed.area.height}"</span></footer>
+}
+
+// The divider reports its moves in the direction of reading, which is how the rules take them.
+view Handle(preview: Str, window: Extent, placed: PlacedDivider) {
+  live grip = state.Grip { preview, path: placed.path, window }
+  live before = state.workspace.root.at(placed.path)?.title() else ""
+
+  fn grab() {
+    drawn = page.rect("#{preview}") else return
+    state.grab(@grip, drawn.width / F64(window.width))
+  }
+
+  <Divider
+    class="handle"
+    label="Divider after {@before}"
+    size={placed.divider.back}
+    least={0}
+    most={placed.divider.back + placed.divider.forward}
+    is_stacked={placed.divider.axis == :down}
+    step={4}
+    on.grab={grab()}
+    on.move={state.pull(@grip, value)}
+    on.release={state.release(@grip)}
+  />
 }

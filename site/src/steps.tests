@@ -1,0 +1,34 @@
+// Steps and questions that the page's tests share.
+import test_tabs { BrowserTab, css }
+
+// Files is held at 220. The other 1,134 pixels go 680 to 200, and the texts split theirs 45 to 55.
+pub const example_sizes: List<Text> = [
+  "220 × 768", "392 × 572", "478 × 572", "876 × 190", "258 × 768",
+]
+
+pub fn sizes(tab: BrowserTab, preview: Str = "stage-ltr") -> List<Text> {
+  tab.texts(css("#{preview} .size"))
+}
+
+pub fn divider(preview: Str, after: Str) -> Text {
+  css("#{preview} [aria-label='Divider after {after}']")
+}
+
+pub fn center(tab: BrowserTab, target: Str) -> (F64, F64) {
+  box = tab.bounding_box(target)
+  (box.x + box.width / 2.0, box.y + box.height / 2.0)
+}
+
+// Moves the pointer to a point of the browser's window.
+pub fn point_to(tab: BrowserTab, x: F64, y: F64) {
+  page = tab.bounding_box(css(".app"))
+  tab.point_at(css(".app"), x - page.x, y - page.y)
+}
+
+// Presses on the target and moves the pointer, but doesn't let go.
+pub fn pull(tab: BrowserTab, target: Str, right: F64, down: F64 = 0.0) {
+  tab.hover(target)
+  (x, y) = center(tab, target)
+  tab.pointer_down()
+  point_to(tab, x + right, y + down)
+}
