@@ -30,3 +30,9 @@ html, body { background: var(--page) }
 .masthead { display: flex; align-items: center; gap: 4px 14px; padding-block: 12px }
 .masthead h1 { margin: 0; font-size: 24px; white-space: nowrap }
 .masthead p { margin: 0; color: var(--muted-foreground) }
+
+/* A count of characters per line, colored by how well it reads. */
+.measure { padding-inline: 0.45em; border-radius: 1em; font-weight: 600; font-variant-numeric: tabular-nums }
+.measure.readable { background: light-dark(#cdeed6, #17472a); color: light-dark(#12532a, #b5ecc5) }
+.measure.cramped { background: light-dark(#fbd5d2, #5a1f1f); color: light-dark(#8f1d18, #ffc9c4) }
+.measure.long { background: light-dark(#fde7ad, #54400c); color: light-dark(#6b4700, #ffe29a) }

@@ -3,6 +3,7 @@ import ./rules/arrangement { Path }
 import ./rules/dragging { dragged }
 import ./rules/examples
 import ./rules/geometry { Extent }
+import ./rules/reading { TextSize }
 import ./rules/workspace { Workspace }
 
 // One divider in one preview.
@@ -14,6 +15,8 @@ data Drag { grip: Grip, scale: F64, distance: Int = 0 }
 
 var settled = examples.side_by_side()
 var drag: Drag? = none
+
+pub var text_size: TextSize = 16
 
 // The size of window that's being tried.
 pub var window = Extent { width: 1366, height: 768 }

@@ -32,8 +32,6 @@
 
 .pane {
   container-type: size;
-  display: flex;
-  flex-direction: column;
   overflow: hidden;
   background: color-mix(in oklab, var(--tone) 7%, var(--paper));
   color: var(--foreground);
@@ -42,7 +40,7 @@
 }
 
 header {
-  flex: none;
+  position: relative;
   padding: 1px 6px;
   overflow: hidden;
   background: var(--tone);

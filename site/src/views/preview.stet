@@ -4,7 +4,9 @@ import extra/panes/divider { Divider }
 import ../rules/arrangement { PlacedDivider, PlacedPane }
 import ../rules/geometry { Area, Direction, Extent }
 import ../rules/layout { lay_out }
+import ../rules/reading { characters_per_line, comfort, script_of }
 import ../state
+import ./sample { Sample }
 
 pub view Preview(id: HtmlName, title: Str, window: Extent, direction: Direction) {
   live placed = lay_out(state.workspace, window, direction)
@@ -20,7 +22,9 @@ pub view Preview(id: HtmlName, title: Str, window: Extent, direction: Direction)
   >
     <div class="window">
       for it in @placed.panes key it.pane.id {
-        <Box area={it.area} class="pane tone-{it.pane.id}"><PaneFace placed={it}/></Box>
+        <Box area={it.area} class="pane tone-{it.pane.id}">
+          <PaneFace placed={it} direction={direction}/>
+        </Box>
       }
       for it in @placed.dividers key it.path {
         <Box area={it.divider.area} class="gutter">
@@ -44,9 +48,23 @@ view Box(area: Area, children: view(), ...div) {
   </div>
 }
 
-view PaneFace(placed: PlacedPane) {
-  <header><b dir="auto">{placed.pane.name}</b></header>
-  <footer dir="ltr"><span class="size">"{placed.area.width} × {placed.area.height}"</span></footer>
+view PaneFace(placed: PlacedPane, direction: Direction) {
+  (pane, area) = (placed.pane, placed.area)
+
+  <Sample content={pane.content} direction={direction}/>
+  <header><b dir="auto">{pane.name}</b></header>
+  <footer dir="ltr">
+    <span class="size">"{area.width} × {area.height}"</span>
+    if script_of(pane.content) is some(script) {
+      characters = characters_per_line(area.width, script, state.text_size)
+      <span
+        class="measure {comfort(characters).name}"
+        title="{characters} characters per line: {comfort(characters).label}"
+      >
+        "{characters} ch"
+      </span>
+    }
+  </footer>
 }
 
 // The divider reports its moves in the direction of reading, which is how the rules take them.

@@ -1,0 +1,43 @@
+// How many characters fit on a line of a pane, and whether that reads well.
+import ./shares { Pixels }
+import ./tree { Content }
+
+// The space between a pane's edge and its text, on each side.
+pub const margin = 16
+
+// The range that typographers recommend for running text.
+pub const fewest_readable = 45
+pub const most_readable = 75
+
+pub type TextSize = Int where 10 <= it <= 32, "Text is from 10 to 32 pixels."
+
+// `advance` is the width of an average character, with spaces, in hundredths of the text's size.
+pub table Script | label: Str | advance: Int {
+  persian        | "Persian"  | 40
+  english        | "English"  | 45
+}
+
+pub table Comfort | label: Str {
+  cramped         | "too short"
+  readable        | "readable"
+  long            | "too long"
+}
+
+// Lists and notes aren't running text, so their lines aren't judged.
+pub table script_of(content: Content) -> Script? {
+  :persian => :persian
+  :english => :english
+  else     => none
+}
+
+pub fn characters_per_line(width: Pixels, script: Script, size: TextSize) -> Size {
+  spec room = max(width - 2 * margin, 0) * 100
+  claim result * script.advance * size <= room < (result + 1) * script.advance * size
+
+  max(width - 2 * margin, 0) * 100 / (script.advance * size)
+}
+
+pub fn comfort(characters: Int) -> Comfort {
+  if characters < fewest_readable { return :cramped }
+  if characters > most_readable { :long } else { :readable }
+}

@@ -1,0 +1,7 @@
+// At 20 pixels, a Persian character is 8 wide and an English one is 9.
+expect characters_per_line(432, :persian, 20) == 50
+expect characters_per_line(431, :persian, 20) == 49
+expect characters_per_line(432, :english, 20) == 44
+expect characters_per_line(10, :english, 20) == 0
+
+expect [44, 45, 75, 76].map(comfort) == [:cramped, :readable, :readable, :long]

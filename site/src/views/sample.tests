@@ -1,0 +1,32 @@
+import test_tabs { css, open_tab }
+
+with test_tabs
+
+test "the prose panes say how many characters fit on a line" {
+  tab = open_tab("/")
+
+  // Source has 360 pixels for characters of 6.4, and Translation has 446 for characters of 7.2.
+  expect tab.texts(css("#stage-rtl .measure.readable")) == ["56 ch", "61 ch"]
+}
+
+test "prose keeps its own direction, and the lists take the application's language" {
+  tab = open_tab("/")
+  for preview in ["stage-ltr", "stage-rtl"] {
+    expect tab.attribute(css("#{preview} .tone-1 .prose"), "dir") == "rtl"
+    expect tab.attribute(css("#{preview} .tone-0 .prose"), "dir") == "ltr"
+  }
+
+  expect tab.texts(css("#stage-ltr .tone-4 .line"))[0] == "Preface"
+  expect tab.texts(css("#stage-rtl .tone-4 .line"))[0] == "دیباچه"
+}
+
+test "the sample takes as many lines as its figure says" {
+  tab = open_tab("/")
+  scale = tab.bounding_box(css("#stage-ltr")).width / 1366.0
+  for (tone, script, per_line) in [(1, Script.persian, 56.0), (0, :english, 61.0)] {
+    // The line's height is 28 pixels. Ragged ends can cost one line more than the count.
+    lines = tab.bounding_boxes(css("#stage-ltr .tone-{tone} p"))[0].height / scale / 28.0
+    expected = (F64(sample_text.prose[0].written_in(script).char_count()) / per_line).ceil()
+    expect expected <= lines.round() <= expected + 1.0
+  }
+}
