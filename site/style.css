@@ -30,6 +30,7 @@ html, body { background: var(--page) }
 .masthead { display: flex; align-items: center; gap: 4px 14px; padding-block: 12px }
 .masthead h1 { margin: 0; font-size: 24px; white-space: nowrap }
 .masthead p { margin: 0; color: var(--muted-foreground) }
+.masthead .row { --gap: 4px; flex-wrap: nowrap; margin-inline-start: auto }
 
 /* A count of characters per line, colored by how well it reads. */
 .measure { padding-inline: 0.45em; border-radius: 1em; font-weight: 600; font-variant-numeric: tabular-nums }

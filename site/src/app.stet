@@ -1,13 +1,59 @@
+import icons { Icon }
+import widgets/shortcuts { Command }
+import widgets/tooltips
+import ./state
 import ./views/stage { Stage }
 
+type Step = back | forward
+
+const commands = [
+  Command { id: Step.back, label: "Undo", keys: "mod+z" },
+  Command { id: Step.forward, label: "Redo", keys: "mod+shift+z" },
+]
+
+var listener = shortcuts.Listener()
+
+fn press(event: KeyEvent) {
+  match @listener.press(event, commands) {
+    some(:back) => state.go_back()
+    some(:forward) => state.go_forward()
+    none => {}
+  }
+}
+
 view Page() {
-  <div class="app">
-    <header class="masthead">
-      <h1>"Pane Shares"</h1>
-      <p>"Trade screen space among panes, in both directions."</p>
-    </header>
+  <div class="app" on.keydown={press(event)}>
+    <Masthead/>
     <main>
       <Stage/>
     </main>
+    <tooltips.Tooltips/>
   </div>
+}
+
+view Masthead() {
+  <header class="masthead">
+    <h1>"Pane Shares"</h1>
+    <p class="wide-only">"Trade screen space among panes, in both directions."</p>
+    <div class="row end">
+      <button
+        class="ghost icon"
+        aria-label="Undo"
+        data-tip="Undo"
+        disabled={not state.can_undo}
+        on.click={state.go_back()}
+      >
+        <Icon name={icons.undo_2}/>
+      </button>
+      <button
+        class="ghost icon"
+        aria-label="Redo"
+        data-tip="Redo"
+        disabled={not state.can_redo}
+        on.click={state.go_forward()}
+      >
+        <Icon name={icons.redo_2}/>
+      </button>
+    </div>
+  </header>
 }

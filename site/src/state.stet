@@ -1,9 +1,11 @@
 // What the page knows. Views read it from here, and change it only through these functions.
+import storage
+import extra/undo
 import ./rules/arrangement { Path }
+import ./rules/desk { Desk, written }
 import ./rules/dragging { dragged }
 import ./rules/examples
 import ./rules/geometry { Extent }
-import ./rules/reading { TextSize }
 import ./rules/workspace { Workspace }
 
 // One divider in one preview.
@@ -13,18 +15,54 @@ pub data Grip { preview: Text, path: Path, window: Extent }
 // pixels.
 data Drag { grip: Grip, scale: F64, distance: Int = 0 }
 
-var settled = examples.side_by_side()
-var drag: Drag? = none
+live store =
+  storage.slot("desk", examples.first_desk(), to_text: written, on.outside_change: forget_steps())
 
-pub var text_size: TextSize = 16
+var history = undo.History<Desk>.new(max_steps: 200)
+var drag: Drag? = none
 
 // The size of window that's being tried.
 pub var window = Extent { width: 1366, height: 768 }
 
+pub live text_size = @store.value.text_size
+pub live can_undo = @history.can_undo()
+pub live can_redo = @history.can_redo()
+
 // A drag is always measured from where it began, so going back restores any panes that it pushed.
 pub live workspace: Workspace = match @drag {
-  some(held) => dragged(@settled, held.grip.window, held.grip.path, held.distance)
-  none => @settled
+  some(held) => dragged(@store.value.workspace, held.grip.window, held.grip.path, held.distance)
+  none => @store.value.workspace
+}
+
+// Makes a change as one step that can be undone.
+pub fn change(make_change: fn(edit Desk)) {
+  var desk = @store.value
+  make_change(edit desk)
+  if desk == @store.value { return }
+  @history.record(@store.value)
+  save(desk)
+}
+
+pub fn go_back() {
+  var desk = @store.value
+  if @history.undo(edit desk) { save(desk) }
+}
+
+pub fn go_forward() {
+  var desk = @store.value
+  if @history.redo(edit desk) { save(desk) }
+}
+
+// A drag that's under way was measured against the old desk, so it's dropped.
+fn save(take desk: Desk) {
+  @drag = none
+  @store.set(desk)
+}
+
+// Another tab has changed the desk, and undoing here would erase its work.
+fn forget_steps() {
+  @drag = none
+  @history.clear()
 }
 
 pub fn grab(grip: Grip, scale: F64) { @drag = Drag { grip, scale } }
@@ -38,6 +76,7 @@ pub fn pull(grip: Grip, moved: Int) {
 
 pub fn release(grip: Grip) {
   if @drag?.grip != grip { return }
-  @settled = @workspace
+  dropped = @workspace
   @drag = none
+  change(desk => desk.workspace = dropped)
 }

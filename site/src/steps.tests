@@ -32,3 +32,9 @@ pub fn pull(tab: BrowserTab, target: Str, right: F64, down: F64 = 0.0) {
   tab.pointer_down()
   point_to(tab, x + right, y + down)
 }
+
+// Drags the divider between the texts as far as it goes, which leaves Source at its minimum.
+pub fn narrow_source(tab: BrowserTab) {
+  pull(tab, divider("stage-ltr", "Source"), -100.0)
+  tab.pointer_up()
+}

@@ -1,4 +1,5 @@
-// The layouts that a first visit starts with.
+// What a first visit starts with.
+import ./desk { Desk }
 import ./line { Weight }
 import ./tree { Group, Node, Pane }
 import ./workspace { Workspace }
@@ -24,11 +25,13 @@ const glossary = Pane {
 const notes = Pane { id: 3, name: "Notes", content: :notes, min_width: 260, min_height: 140 }
 const files = Pane { id: 4, name: "Files", content: :files, min_width: 220, min_height: 160 }
 
+pub fn first_desk() -> Desk { Desk { workspace: side_by_side() } }
+
 fn leaf(pane: Pane, weight: Weight) -> Node { Node { weight, part: :pane(pane) } }
 
 fn branch(group: Group, weight: Weight) -> Node { Node { weight, part: :group(group) } }
 
-pub fn side_by_side() -> Workspace {
+fn side_by_side() -> Workspace {
   texts = Group { id: 102, axis: :across, children: [leaf(source, 450), leaf(translation, 550)] }
   middle = Group { id: 101, axis: :down, children: [branch(texts, 750), leaf(notes, 250)] }
   all = Group {
