@@ -24,6 +24,7 @@ var drag: Drag? = none
 // The size of window that's being tried.
 pub var window = Extent { width: 1366, height: 768 }
 
+pub live screens = @store.value.screens
 pub live text_size = @store.value.text_size
 pub live can_undo = @history.can_undo()
 pub live can_redo = @history.can_redo()
@@ -63,6 +64,12 @@ fn save(take desk: Desk) {
 fn forget_steps() {
   @drag = none
   @history.clear()
+}
+
+// A divider that's held may not be there at the new size, so its drag is dropped.
+pub fn try_window(size: Extent) {
+  @drag = none
+  @window = size
 }
 
 pub fn grab(grip: Grip, scale: F64) { @drag = Drag { grip, scale } }

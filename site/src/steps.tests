@@ -38,3 +38,9 @@ pub fn narrow_source(tab: BrowserTab) {
   pull(tab, divider("stage-ltr", "Source"), -100.0)
   tab.pointer_up()
 }
+
+// Types in a field and presses Enter, which is when it takes effect.
+pub fn enter(tab: BrowserTab, field: Str, text: Str) {
+  tab.type(field, text)
+  tab.press_in(field, "enter")
+}

@@ -1,6 +1,7 @@
 // What a first visit starts with.
 import ./desk { Desk }
 import ./line { Weight }
+import ./screens { Screen }
 import ./tree { Group, Node, Pane }
 import ./workspace { Workspace }
 
@@ -25,7 +26,16 @@ const glossary = Pane {
 const notes = Pane { id: 3, name: "Notes", content: :notes, min_width: 260, min_height: 140 }
 const files = Pane { id: 4, name: "Files", content: :files, min_width: 220, min_height: 160 }
 
-pub fn first_desk() -> Desk { Desk { workspace: side_by_side() } }
+pub fn first_desk() -> Desk {
+  Desk {
+    workspace: side_by_side(),
+    screens: [
+      Screen { name: "Half a laptop", width: 683, height: 768 },
+      Screen { name: "Laptop", width: 1366, height: 768 },
+      Screen { name: "Wide monitor", width: 2560, height: 1080 },
+    ],
+  }
+}
 
 fn leaf(pane: Pane, weight: Weight) -> Node { Node { weight, part: :pane(pane) } }
 

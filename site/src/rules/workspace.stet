@@ -18,6 +18,8 @@ fn lists_each_pane(root: Node, order: [Id]) -> Bool {
 
 pub fn Workspace.pane(self, id: Id) -> Pane? { @root.panes().first_where(pane => pane.id == id) }
 
+pub fn Workspace.names(self, ids: [Id]) -> List<Text> { ids.filter_map(id => @pane(id)?.name) }
+
 // The order is honored if each pane shows just when it fits beside those that outlast it.
 pub spec fn survivors(root: Node, order: [Id], window: Extent) -> [Id] {
   claim every id in result { order.has(id) }

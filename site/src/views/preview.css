@@ -65,6 +65,8 @@ footer {
   white-space: nowrap;
 }
 
+.fit { padding-inline: 0.45em; border-radius: 1em; background: var(--tone); color: white }
+
 @container (width < 54px) or (height < 44px) {
   footer { opacity: 0 }
   header { padding-inline: 2px; font-size: 9.5px }

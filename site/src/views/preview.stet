@@ -5,6 +5,7 @@ import ../rules/arrangement { PlacedDivider, PlacedPane }
 import ../rules/geometry { Area, Direction, Extent }
 import ../rules/layout { lay_out }
 import ../rules/reading { characters_per_line, comfort, script_of }
+import ../rules/report { fit_of }
 import ../state
 import ./sample { Sample }
 
@@ -55,6 +56,8 @@ view PaneFace(placed: PlacedPane, direction: Direction) {
   <header><b dir="auto">{pane.name}</b></header>
   <footer dir="ltr">
     <span class="size">"{area.width} × {area.height}"</span>
+    fit = fit_of(placed)
+    if fit != :roomy { <span class="fit">{fit.label}</span> }
     if script_of(pane.content) is some(script) {
       characters = characters_per_line(area.width, script, state.text_size)
       <span

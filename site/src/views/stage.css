@@ -1,23 +1,60 @@
 .stage {
   display: grid;
-  gap: 14px;
-  padding: 16px 18px;
+  grid-template-columns: minmax(0, 1fr);
+  gap: 10px;
+  padding: 14px 18px;
   border-radius: 14px;
   background: radial-gradient(120% 140% at 50% 0, #27408f, #131f4d 70%);
-  color: #e9edfb;
+  container-type: inline-size;
 }
 
+.controls, footer, figcaption { color: #e9edfb }
+
+.controls { display: flex; flex-wrap: wrap; align-items: center; gap: 8px 16px; background: none }
+.controls .end { margin-inline-start: auto }
+.controls :is(.segmented, input) { border-color: rgb(255 255 255 / 0.3); background: rgb(8 14 44 / 0.45) }
+.controls .segmented button { color: #ccd5f6 }
+.controls .segmented button[aria-pressed="true"] { background: #e9edfb; color: #131f4d }
+.screens { max-width: 100%; flex-wrap: wrap }
+
+.dimensions { display: flex; align-items: center; gap: 6px }
+.dimensions input { width: 5.6em; font-variant-numeric: tabular-nums }
+
+/* Its height doesn't depend on the window, so the ruler below it stays under the pointer. */
 .mirror {
-  --tallest: 340px;
+  --tallest: min(27.4cqw, 48vh);
   display: grid;
   grid-auto-columns: minmax(0, 1fr);
   grid-auto-flow: column;
-  gap: 22px;
+  gap: 10px 22px;
 }
 
-figure { display: flex; flex-direction: column; gap: 6px; margin: 0 }
-figcaption { color: #bcc8f2; font-size: 12px }
+figure {
+  display: flex;
+  flex-direction: column;
+  justify-content: center;
+  gap: 6px;
+  height: calc(var(--tallest) + 24px);
+  margin: 0;
+}
+
+figcaption { margin: 0; font-size: 12px; line-height: 18px; opacity: 0.8 }
 
 /* The two windows meet in the middle, as a thing and its reflection do. */
 .side-ltr { align-items: end }
 .side-rtl { align-items: start }
+
+.mirror.single { --tallest: min(56cqw, 66vh) }
+.single figure { align-items: center }
+
+footer { display: flex; justify-content: space-between; gap: 16px }
+footer p { margin: 0 }
+.hint { flex: none; opacity: 0.7 }
+
+@container (width < 720px) {
+  .mirror { --tallest: 56cqw; grid-auto-flow: row }
+  .side-ltr, .side-rtl { align-items: center }
+  .controls .end { margin-inline-start: 0 }
+  footer { flex-direction: column; gap: 2px }
+  #report { min-height: 3em }
+}

@@ -1,12 +1,34 @@
-// The large previews, of the window size that's being tried.
-import ../rules/geometry { Direction }
+// The large previews, and the controls for the size of window that they show.
+import ../rules/geometry { Direction, Extent }
+import ../rules/report { report }
+import ../rules/screens { Height, Width }
 import ../state
 import ./preview { Preview }
 
 pub view Stage() {
+  // With one direction chosen, its preview has the whole stage.
+  var only: Direction? = none
+
   <section class="stage" aria-label="Preview">
-    <div class="mirror">
+    <div class="controls dark">
+      <ScreenButtons/>
+      <WindowFields/>
+      <div class="segmented end" role="group" aria-label="Directions">
+        <button aria-pressed={@only is none} on.click={@only = none}>"Both"</button>
+        for direction in Direction.all key direction {
+          <button
+            aria-pressed={@only == direction}
+            title={direction.label}
+            on.click={@only = direction}
+          >
+            {direction.name.upper_ascii()}
+          </button>
+        }
+      </div>
+    </div>
+    <div class="mirror" class.single={@only is not none}>
       for direction in Direction.all key direction {
+        if @only is some(chosen) and chosen != direction { continue }
         <figure class="side-{direction.name}">
           <figcaption>{direction.label}</figcaption>
           <Preview
@@ -18,5 +40,44 @@ pub view Stage() {
         </figure>
       }
     </div>
+    <footer>
+      <p id="report" role="status">{report(state.workspace, state.window)}</p>
+      <p class="hint">"Drag any divider, and every preview follows."</p>
+    </footer>
   </section>
+}
+
+view ScreenButtons() {
+  <div class="segmented screens" role="group" aria-label="Screens">
+    for i, screen in state.screens key i {
+      <button
+        aria-pressed={screen.size() == state.window}
+        on.click={state.try_window(screen.size())}
+      >
+        <bdi>{screen.name}</bdi>
+      </button>
+    }
+  </div>
+}
+
+view WindowFields() {
+  live width: Width = state.window.width
+  live height: Height = state.window.height
+
+  <div class="dimensions">
+    <input
+      type="number"
+      aria-label="Window width"
+      value={@width}
+      on.change={state.try_window(Extent { ..state.window, width: value })}
+    />
+    "×"
+    <input
+      type="number"
+      aria-label="Window height"
+      value={@height}
+      on.change={state.try_window(Extent { ..state.window, height: value })}
+    />
+    "px"
+  </div>
 }

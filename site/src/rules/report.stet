@@ -1,0 +1,51 @@
+// Says in words which panes a window folds away, and which it shrinks as far as they go.
+import ./arrangement { PlacedPane }
+import ./geometry { Extent }
+import ./layout { lay_out }
+import ./workspace { Workspace }
+
+pub table Fit | label: Str {
+  roomy       | ""
+  tight       | "min"
+  squeezed    | "too small"
+}
+
+pub fn fit_of(placed: PlacedPane) -> Fit {
+  spare =
+    min(placed.area.width - placed.pane.min_width, placed.area.height - placed.pane.min_height)
+  if spare > 0 { return :roomy }
+  if spare == 0 { :tight } else { :squeezed }
+}
+
+pub fn report(space: Workspace, window: Extent) -> Text {
+  drawn = lay_out(space, window, :ltr).panes
+  folded = space.names(space.fold_order.filter(id => not drawn.any(it => it.pane.id == id)))
+  sentences = [
+    if folded.is_empty() {
+      "Every pane shows."
+    } else {
+      sentence(folded, "folds away", "fold away")
+    },
+    sentence(names_with(drawn, :tight), "is at its minimum", "are at their minimums"),
+    sentence(names_with(drawn, :squeezed), "is under its minimum, but never folds", ""),
+  ]
+
+  sentences.filter(it => not it.is_empty()).join(" ")
+}
+
+fn names_with(drawn: [PlacedPane], fit: Fit) -> List<Text> {
+  drawn.filter(it => fit_of(it) == fit).map(it => it.pane.name)
+}
+
+// Each name is isolated, or two Persian names would swap places in an English sentence.
+pub fn listed(names: [Text]) -> Text {
+  parts =
+    names.map(name => if name.size == name.char_count() { name } else { "\u{2068}{name}\u{2069}" })
+  last = parts.last() else return ""
+  if parts.size == 1 { last } else { "{parts[..parts.size - 1].join(", ")} and {last}" }
+}
+
+pub fn sentence(names: [Text], of_one: Str, of_several: Str) -> Text {
+  if names.is_empty() { return "" }
+  "{listed(names)} {if names.size == 1 { of_one } else { of_several }}."
+}
