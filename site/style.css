@@ -37,3 +37,19 @@ html, body { background: var(--page) }
 .measure.readable { background: light-dark(#cdeed6, #17472a); color: light-dark(#12532a, #b5ecc5) }
 .measure.cramped { background: light-dark(#fbd5d2, #5a1f1f); color: light-dark(#8f1d18, #ffc9c4) }
 .measure.long { background: light-dark(#fde7ad, #54400c); color: light-dark(#6b4700, #ffe29a) }
+
+main { display: grid; grid-template-columns: minmax(0, 1fr); gap: 16px; align-content: start }
+
+.panel {
+  display: grid;
+  grid-template-columns: minmax(0, 1fr);
+  gap: 12px;
+  padding: 14px 18px 16px;
+  border: 1px solid var(--border);
+  border-radius: 14px;
+  background: var(--paper);
+}
+
+.panel > header { display: flex; flex-wrap: wrap; align-items: baseline; gap: 2px 12px }
+.panel h2 { margin: 0; font-size: 18px }
+.panel > header p { margin-block: 0; color: var(--muted-foreground); font-size: 13px }

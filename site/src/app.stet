@@ -2,6 +2,7 @@ import icons { Icon }
 import widgets/shortcuts { Command }
 import widgets/tooltips
 import ./state
+import ./views/ruler { Ruler }
 import ./views/stage { Stage }
 
 type Step = back | forward
@@ -26,6 +27,7 @@ view Page() {
     <Masthead/>
     <main>
       <Stage/>
+      <Ruler/>
     </main>
     <tooltips.Tooltips/>
   </div>

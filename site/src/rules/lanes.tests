@@ -1,0 +1,22 @@
+import ./bands { bands }
+import ./sketches { Sketch, extent, pane, row, sketched }
+
+test "a pane is tight from where it appears until its weight earns it more" {
+  space = Workspace { root: row(9, [pane(1), pane(2, weight: 3)]), fold_order: [1, 2] }
+  first = space.pane(1) else panic("it's there")
+
+  // A quarter of 402 pixels is the first that rounds up to 101.
+  expect runs_of(first, space, 500, bands(space, 500, 100, 900))
+    == [Run { from: 206, to: 407, is_tight: true }, Run { from: 408, to: 900, is_tight: false }]
+}
+
+test "the runs agree with a layout at any width" (sketches: List<Sketch>, step: u8) {
+  (space, width) = (sketched(sketches), Int(step) * 5)
+  drawn = lay_out(space, extent(width, 700), :rtl).panes
+  found = bands(space, 700, 0, 1300)
+  for pane in space.root.panes() {
+    runs = runs_of(pane, space, 700, found).filter(run => run.from <= width <= run.to)
+    boxes = drawn.filter(it => it.pane == pane)
+    expect runs.map(run => run.is_tight) == boxes.map(it => it.area.width <= pane.min_width)
+  }
+}
