@@ -53,3 +53,9 @@ main { display: grid; grid-template-columns: minmax(0, 1fr); gap: 16px; align-co
 .panel > header { display: flex; flex-wrap: wrap; align-items: baseline; gap: 2px 12px }
 .panel h2 { margin: 0; font-size: 18px }
 .panel > header p { margin-block: 0; color: var(--muted-foreground); font-size: 13px }
+.panel > header .end { margin-inline-start: auto }
+.panel:focus { outline: none }
+
+/* Two fields that share a line. */
+.pair { display: grid; grid-template-columns: 1fr 1fr; gap: 10px }
+.pair :is(input, select) { width: 100%; min-width: 0 }

@@ -2,6 +2,7 @@ import icons { Icon }
 import widgets/shortcuts { Command }
 import widgets/tooltips
 import ./state
+import ./views/gallery { Gallery }
 import ./views/ruler { Ruler }
 import ./views/stage { Stage }
 
@@ -28,6 +29,7 @@ view Page() {
     <main>
       <Stage/>
       <Ruler/>
+      <Gallery/>
     </main>
     <tooltips.Tooltips/>
   </div>

@@ -1,11 +1,23 @@
 // All that's kept in the browser.
 import json { Json }
 import ./reading { TextSize }
-import ./screens { Screen }
+import ./screens { Screen, max_screens }
 import ./workspace { Workspace }
 
 pub data Desk { workspace: Workspace, screens: List<Screen>, text_size: TextSize = 16 }
 pub Desk is Json
+
+// Screens are kept from narrowest to widest. One with the same name is replaced.
+pub fn Desk.put_screen(edit self, screen: Screen) {
+  @screens.retain(other => other.name != screen.name)
+  if @screens.size < max_screens { @screens.push(screen) }
+  @screens.sort_by(it => it.width)
+}
+
+// The last screen stays, so that there's always something to compare layouts on.
+pub fn Desk.remove_screen(edit self, name: Str) {
+  if @screens.size > 1 { @screens.retain(screen => screen.name != name) }
+}
 
 pub fn written(desk: Desk) -> Text {
   json.encode_deep(desk) catch _ {

@@ -1,6 +1,8 @@
 // The sizes of window that can be tried, and the ones that someone uses.
 import ./geometry { Extent }
 
+pub const max_screens = 6
+
 pub const narrowest = 320
 pub const widest = 5120
 pub const shortest = 240

@@ -73,7 +73,10 @@ view Track() {
     on.pointercancel={@is_held = false}
   >
     for i, screen in state.screens key i {
-      <div class="screen" style.left="{percent(screen.width)}%"><bdi>{screen.name}</bdi></div>
+      is_crowded = i > 0 and is_near(state.screens[i - 1].width, screen.width, 9.0)
+      <div class="screen" style.left="{percent(screen.width)}%">
+        <bdi class.covered={is_crowded}>{screen.name}</bdi>
+      </div>
     }
     for pane in @panes key pane.id { <Lane pane={pane}/> }
     for tick in width_axis.ticks {

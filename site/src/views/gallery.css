@@ -1,0 +1,19 @@
+.screens { --tallest: 300px; display: flex; flex-wrap: wrap; gap: 20px }
+
+/* Each screen's room goes by its shape, so those in a row come out equally high. */
+figure {
+  display: flex;
+  flex: var(--shape) 1 calc(var(--shape) * 170px);
+  flex-direction: column;
+  gap: 8px;
+  min-width: min(160px, 100%);
+  max-width: max(160px, var(--shape) * var(--tallest));
+  margin: 0;
+}
+
+figcaption { display: flex; align-items: center; gap: 6px; margin: 0; color: inherit; font-size: 13px; white-space: nowrap }
+figcaption b { overflow: hidden; text-overflow: ellipsis }
+figcaption span { font-size: 12px }
+figcaption button { flex: none; margin-inline-start: auto }
+
+.report { margin: 0; color: var(--muted-foreground); font-size: 13px }
