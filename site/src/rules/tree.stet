@@ -27,6 +27,25 @@ pub fn Pane.least(self, axis: Axis) -> Minimum {
   if axis == :across { @min_width } else { @min_height }
 }
 
+pub fn Node.id(self) -> Id {
+  match @part {
+    :pane(pane) => pane.id
+    :group(group) => group.id
+  }
+}
+
+pub fn Node.find(self, id: Id) -> Node? {
+  if @id() == id { return self }
+  :group(group) = @part else return none
+  group.children.filter_map(child => child.find(id)).first()
+}
+
+pub fn Node.parent_of(self, id: Id) -> Group? {
+  :group(group) = @part else return none
+  if group.children.any(child => child.id() == id) { return group }
+  group.children.filter_map(child => child.parent_of(id)).first()
+}
+
 // Follows a child's position in each group.
 pub fn Node.at(self, path: [Size]) -> Node? {
   index = path.first() else return self

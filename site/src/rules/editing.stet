@@ -1,0 +1,131 @@
+// Changes to a workspace's panes and how they nest. A change that names a part that isn't there, or
+// that can't be made, leaves the workspace as it was.
+import ./geometry { Axis }
+import ./line { Weight }
+import ./tree { Group, Id, Node, Pane }
+import ./workspace { Workspace, max_panes }
+
+// Panes have the ids below `max_panes`, which choose their colors, and groups have these.
+const first_group_id = 100
+
+pub fn with_pane(space: Workspace, pane: Pane) -> Workspace {
+  root = replaced(space.root, pane.id, node => [Node { ..node, part: :pane(pane) }])
+  rebuilt(space, root, space.fold_order)
+}
+
+pub fn with_weight(space: Workspace, id: Id, weight: Weight) -> Workspace {
+  rebuilt(space, replaced(space.root, id, node => [Node { ..node, weight }]), space.fold_order)
+}
+
+// A row becomes a column, or a column a row.
+pub fn turned(space: Workspace, id: Id) -> Workspace {
+  :group(group) = (space.root.find(id) else return space).part else return space
+  axis: Axis = if group.axis == :across { :down } else { :across }
+  root = replaced(space.root, id, node => [Node { ..node, part: :group(Group { ..group, axis }) }])
+  rebuilt(space, root, space.fold_order)
+}
+
+// The id that the next pane will have, or none if there's no room for another.
+pub fn next_pane_id(space: Workspace) -> Id? {
+  for id in 0..max_panes {
+    if not space.fold_order.has(id) { return id }
+  }
+
+  none
+}
+
+// Adds a pane after a part, along `axis`. It takes half of that part's share, and is first to fold.
+pub fn split(space: Workspace, id: Id, axis: Axis) -> Workspace {
+  added_id = next_pane_id(space) else return space
+  node = space.root.find(id) else return space
+  added = Pane {
+    id: added_id,
+    name: unused_name(space),
+    content: :notes,
+    min_width: 160,
+    min_height: 100,
+  }
+
+  half = node.weight.ceil_div(2)
+  halves: List<Node> = [Node { ..node, weight: half }, Node { weight: half, part: :pane(added) }]
+  pair = Group { id: unused_group_id(space.root), axis, children: halves }
+  is_in_line = space.root.parent_of(id)?.axis == axis
+  root = replaced(space.root, id, _ => if is_in_line {
+    halves
+  } else {
+    [Node { ..node, part: :group(pair) }]
+  })
+
+  rebuilt(space, root, [added_id] + space.fold_order)
+}
+
+// Removes a pane, or a group with all that's in it.
+pub fn without(space: Workspace, id: Id) -> Workspace {
+  gone = (space.root.find(id) else return space).panes().map(pane => pane.id)
+  rebuilt(space, replaced(space.root, id, _ => []), space.fold_order.filter(it => not gone.has(it)))
+}
+
+// Moves a part into the group `parent`, in front of `before` or else at its end.
+pub fn moved(space: Workspace, id: Id, parent: Id, before: Id?) -> Workspace {
+  node = space.root.find(id) else return space
+  :group(target) = (space.root.find(parent) else return space).part else return space
+  if node.find(parent) is not none or before == id { return space }
+
+  // Weights only mean something among siblings, so a newcomer gets the average of its new ones.
+  is_new = not target.children.any(child => child.id() == id)
+  weight = if is_new {
+    target.children.sum(child => child.weight) / target.children.size
+  } else {
+    node.weight
+  }
+
+  rest = replaced(space.root, id, _ => []).first() else return space
+  root = replaced(rest, parent, group => [with_child(group, Node { ..node, weight }, before)])
+  rebuilt(space, root, space.fold_order)
+}
+
+fn with_child(node: Node, child: Node, before: Id?) -> Node {
+  var changed = node
+  if edit changed.part is :group(group) {
+    position = group.children.find_where(it => it.id() == before) else group.children.size
+    group.children.insert(position, child)
+  }
+
+  changed
+}
+
+// Puts any number of nodes in the place of the one with this id.
+fn replaced(node: Node, id: Id, replace_with: fn(Node) -> List<Node>) -> List<Node> {
+  if node.id() == id { return replace_with(node) }
+  :group(group) = node.part else return [node]
+  children = group.children.flat_map(child => replaced(child, id, replace_with))
+  [Node { ..node, part: :group(Group { ..group, children }) }]
+}
+
+fn rebuilt(space: Workspace, roots: [Node], fold_order: List<Id>) -> Workspace {
+  root = roots.first() else return space
+  Workspace { root: tidied(root) else return space, fold_order }
+}
+
+// An empty group goes, and a group of one gives its place and its weight to its child.
+fn tidied(node: Node) -> Node? {
+  :group(group) = node.part else return node
+  match group.children.filter_map(tidied) {
+    [] => none
+    [only] => Node { ..node, part: only.part }
+    children => Node { ..node, part: :group(Group { ..group, children }) }
+  }
+}
+
+fn unused_group_id(root: Node) -> Id {
+  var id = first_group_id
+  while root.find(id) is not none { id += 1 }
+  id
+}
+
+fn unused_name(space: Workspace) -> Text {
+  names = space.names(space.fold_order)
+  var number = names.size + 1
+  while names.has("Pane {number}") { number += 1 }
+  "Pane {number}"
+}
