@@ -38,7 +38,23 @@ html, body { background: var(--page) }
 .measure.cramped { background: light-dark(#fbd5d2, #5a1f1f); color: light-dark(#8f1d18, #ffc9c4) }
 .measure.long { background: light-dark(#fde7ad, #54400c); color: light-dark(#6b4700, #ffe29a) }
 
-main { display: grid; grid-template-columns: minmax(0, 1fr); gap: 16px; align-content: start }
+main, main > * { display: grid; grid-template-columns: minmax(0, 1fr); gap: 14px; align-content: start }
+
+@media (width >= 1000px) {
+  main { grid-template: "side trying" auto "side results" 1fr / 304px minmax(0, 1fr) }
+  .trying { grid-area: trying }
+  .results { grid-area: results }
+
+  main > aside {
+    grid-area: side;
+    align-self: start;
+    position: sticky;
+    top: 12px;
+    max-height: calc(100dvh - 24px);
+    overflow-y: auto;
+    scrollbar-width: thin;
+  }
+}
 
 .panel {
   display: grid;
@@ -59,3 +75,5 @@ main { display: grid; grid-template-columns: minmax(0, 1fr); gap: 16px; align-co
 /* Two fields that share a line. */
 .pair { display: grid; grid-template-columns: 1fr 1fr; gap: 10px }
 .pair :is(input, select) { width: 100%; min-width: 0 }
+
+.swatch { flex: none; width: 12px; height: 12px; border-radius: 3px; background: var(--tone) }

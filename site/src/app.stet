@@ -4,6 +4,7 @@ import widgets/tooltips
 import ./state
 import ./views/gallery { Gallery }
 import ./views/ruler { Ruler }
+import ./views/sidebar { Sidebar }
 import ./views/stage { Stage }
 
 type Step = back | forward
@@ -27,9 +28,9 @@ view Page() {
   <div class="app" on.keydown={press(event)}>
     <Masthead/>
     <main>
-      <Stage/>
-      <Ruler/>
-      <Gallery/>
+      <div class="trying"><Stage/><Ruler/></div>
+      <Sidebar/>
+      <div class="results"><Gallery/></div>
     </main>
     <tooltips.Tooltips/>
   </div>

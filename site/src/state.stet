@@ -6,6 +6,7 @@ import ./rules/desk { Desk, written }
 import ./rules/dragging { dragged }
 import ./rules/examples
 import ./rules/geometry { Extent }
+import ./rules/tree { Id, Node }
 import ./rules/workspace { Workspace }
 
 // One divider in one preview.
@@ -20,6 +21,7 @@ live store =
 
 var history = undo.History<Desk>.new(max_steps: 200)
 var drag: Drag? = none
+var selected_id: Id = 1
 
 // The size of window that's being tried.
 pub var window = Extent { width: 1366, height: 768 }
@@ -33,6 +35,15 @@ pub live can_redo = @history.can_redo()
 pub live workspace: Workspace = match @drag {
   some(held) => dragged(@store.value.workspace, held.grip.window, held.grip.path, held.distance)
   none => @store.value.workspace
+}
+
+// If the chosen part has gone, the whole workspace stands in for it.
+pub live selected: Node = @workspace.root.find(@selected_id) else @workspace.root
+
+pub fn select(id: Id) { @selected_id = id }
+
+pub fn edit_workspace(edited: fn(Workspace) -> Workspace) {
+  change(desk => desk.workspace = edited(desk.workspace))
 }
 
 // Makes a change as one step that can be undone.

@@ -6,7 +6,10 @@ import ./shares { Pixels }
 pub const gap = 6
 
 // The way that a group lines up what's in it: side by side, or one above another.
-pub type Axis = across | down
+pub table Axis | line: Str {
+  across       | "Row"
+  down         | "Column"
+}
 
 pub table Direction | label: Str {
   ltr               | "Left to right"

@@ -13,7 +13,13 @@ pub type Minimum = Int
   where smallest_minimum <= it <= largest_minimum, "A minimum is from 40 to 4,000 pixels."
 
 // What a pane is filled with in a preview.
-pub type Content = persian | english | files | glossary | notes
+pub table Content | label: Str {
+  persian         | "Persian text"
+  english         | "English text"
+  files           | "A file list"
+  glossary        | "A glossary"
+  notes           | "Notes"
+}
 
 pub data Pane { id: Id, name: Text, content: Content, min_width: Minimum, min_height: Minimum }
 pub data Group { id: Id, axis: Axis, children: List<Node> }

@@ -39,6 +39,8 @@
   line-height: 1.5;
 }
 
+.pane.chosen::after { content: ""; position: absolute; inset: 0; border: 2px solid var(--tone) }
+
 header {
   position: relative;
   padding: 1px 6px;

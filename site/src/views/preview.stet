@@ -23,7 +23,12 @@ pub view Preview(id: HtmlName, title: Str, window: Extent, direction: Direction)
   >
     <div class="window">
       for it in @placed.panes key it.pane.id {
-        <Box area={it.area} class="pane tone-{it.pane.id}">
+        <Box
+          area={it.area}
+          class="pane tone-{it.pane.id}"
+          class.chosen={state.selected.id() == it.pane.id}
+          on.click={state.select(it.pane.id)}
+        >
           <PaneFace placed={it} direction={direction}/>
         </Box>
       }

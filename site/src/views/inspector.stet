@@ -1,0 +1,132 @@
+// The settings of the pane or group that's chosen.
+import icons { Icon }
+import unicode
+import ../rules/editing
+import ../rules/geometry { Axis }
+import ../rules/tree { Content, Group, Node, Pane, max_name_length }
+import ../state
+
+pub view Inspector(node: Node) {
+  <div class="inspector" role="group" aria-label="Chosen part">
+    match node.part {
+      :pane(pane) => <PaneFields pane={pane}/>
+      :group(group) => <GroupFields group={group}/>
+    }
+    if state.workspace.root.parent_of(node.id()) is some(parent) {
+      <WeightField node={node} parent={parent}/>
+    }
+    <Actions node={node}/>
+  </div>
+}
+
+view PaneFields(pane: Pane) {
+  fn set(changed: Pane) {
+    state.edit_workspace(space => editing.with_pane(space, changed))
+  }
+
+  <div class="pair">
+    <label>
+      "Name"
+      <input
+        id="pane-name"
+        dir="auto"
+        maxlength={max_name_length}
+        value={pane.name}
+        on.change={
+          if not unicode.trim(value).is_empty() { set(Pane { ..pane, name: unicode.trim(value) }) }
+        }
+      />
+    </label>
+    <label>
+      "Filled with"
+      <select value={pane.content} on.change={set(Pane { ..pane, content: value })}>
+        for content in Content.all key content {
+          <option value={content.name}>{content.label}</option>
+        }
+      </select>
+    </label>
+    <label>
+      "Minimum width"
+      <input
+        type="number"
+        value={pane.min_width}
+        on.change={set(Pane { ..pane, min_width: value })}
+      />
+    </label>
+    <label>
+      "Minimum height"
+      <input
+        type="number"
+        value={pane.min_height}
+        on.change={set(Pane { ..pane, min_height: value })}
+      />
+    </label>
+  </div>
+}
+
+view GroupFields(group: Group) {
+  <div class="segmented" role="group" aria-label="Arrangement">
+    for axis in Axis.all key axis {
+      <button
+        aria-pressed={group.axis == axis}
+        on.click={
+          if group.axis != axis {
+            state.edit_workspace(space => editing.turned(space, group.id))
+          }
+        }
+      >
+        if axis == :across { "Side by side" } else { "Stacked" }
+      </button>
+    }
+  </div>
+}
+
+view WeightField(node: Node, parent: Group) {
+  total = parent.children.sum(child => child.weight)
+
+  <div class="pair">
+    <label>
+      "Weight"
+      <input
+        type="number"
+        value={node.weight}
+        on.change={state.edit_workspace(space => editing.with_weight(space, node.id(), value))}
+      />
+    </label>
+    <p id="share">
+      "{(100.0 * F64(node.weight) / F64(total)).to_fixed(0)}% of its {parent.axis.line.lower_ascii()}"
+    </p>
+  </div>
+}
+
+view Actions(node: Node) {
+  live next_id = editing.next_pane_id(state.workspace)
+
+  fn add(axis: Axis) {
+    added = @next_id else return
+    state.edit_workspace(space => editing.split(space, node.id(), axis))
+    state.select(added)
+    Window.focus("pane-name")
+  }
+
+  <div class="actions">
+    <button class="small" disabled={@next_id is none} on.click={add(:across)}>
+      <Icon name={icons.columns_2}/>"Add beside"
+    </button>
+    <button class="small" disabled={@next_id is none} on.click={add(:down)}>
+      <Icon name={icons.rows_2}/>"Add below"
+    </button>
+    <button
+      class="ghost icon small"
+      aria-label="Remove this part"
+      data-tip="Remove {node.title()}"
+      disabled={node.id() == state.workspace.root.id()}
+      on.click={state.edit_workspace(space => editing.without(space, node.id()))}
+    >
+      <Icon name={icons.trash_2}/>
+    </button>
+  </div>
+  if @next_id is none {
+    <p class="muted">"Ten panes is the most that a workspace can have."</p>
+  }
+}

@@ -1,0 +1,3 @@
+.face { display: flex; flex: 1; align-items: center; gap: 7px; min-width: 0 }
+.face bdi { overflow: hidden; text-overflow: ellipsis; white-space: nowrap }
+.weight { margin-inline-start: auto; color: var(--muted-foreground); font-size: 12px; font-variant-numeric: tabular-nums }
