@@ -18,6 +18,8 @@ fn lists_each_pane(root: Node, order: [Id]) -> Bool {
 
 pub fn Workspace.pane(self, id: Id) -> Pane? { @root.panes().first_where(pane => pane.id == id) }
 
+pub fn Workspace.panes_in_fold_order(self) -> List<Pane> { @fold_order.filter_map(id => @pane(id)) }
+
 pub fn Workspace.names(self, ids: [Id]) -> List<Text> { ids.filter_map(id => @pane(id)?.name) }
 
 // The order is honored if each pane shows just when it fits beside those that outlast it.

@@ -11,7 +11,7 @@ import ./width_axis { is_near, percent, width_at }
 live height = state.window.height
 live found = bands(state.workspace, @height, narrowest, widest)
 live folds = folds_between(@found)
-live panes = state.workspace.fold_order.filter_map(id => state.workspace.pane(id))
+live panes = state.workspace.panes_in_fold_order()
 
 fn try_width(width: Int) {
   state.try_window(Extent { ..state.window, width: width.clamp(narrowest, widest) })

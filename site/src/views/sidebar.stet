@@ -1,5 +1,6 @@
 // Where the workspace is described.
 import ../state
+import ./fold_order { FoldOrder }
 import ./inspector { Inspector }
 import ./outline { Outline }
 
@@ -13,5 +14,6 @@ pub view Sidebar() {
       <Outline/>
       <Inspector key={state.selected.id()} node={state.selected}/>
     </section>
+    <FoldOrder/>
   </aside>
 }
