@@ -1,9 +1,12 @@
 import icons { Icon }
 import widgets/shortcuts { Command }
+import widgets/toasts
 import widgets/tooltips
 import ./state
+import ./views/compare { Compare }
 import ./views/gallery { Gallery }
 import ./views/ruler { Ruler }
+import ./views/saving { SaveForm }
 import ./views/sidebar { Sidebar }
 import ./views/stage { Stage }
 
@@ -30,8 +33,10 @@ view Page() {
     <main>
       <div class="trying"><Stage/><Ruler/></div>
       <Sidebar/>
-      <div class="results"><Gallery/></div>
+      <div class="results"><Gallery/><Compare/></div>
     </main>
+    if saving.is_asking { <SaveForm/> }
+    <toasts.ToastList/>
     <tooltips.Tooltips/>
   </div>
 }
@@ -59,6 +64,7 @@ view Masthead() {
       >
         <Icon name={icons.redo_2}/>
       </button>
+      <button class="primary" on.click={saving.ask_for_name()}>"Save layout"</button>
     </div>
   </header>
 }

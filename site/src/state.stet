@@ -26,6 +26,7 @@ var selected_id: Id = 1
 // The size of window that's being tried.
 pub var window = Extent { width: 1366, height: 768 }
 
+pub live layouts = @store.value.layouts
 pub live screens = @store.value.screens
 pub live text_size = @store.value.text_size
 pub live can_undo = @history.can_undo()

@@ -4,7 +4,17 @@ import ./reading { TextSize }
 import ./screens { Screen, max_screens }
 import ./workspace { Workspace }
 
-pub data Desk { workspace: Workspace, screens: List<Screen>, text_size: TextSize = 16 }
+pub const max_layouts = 8
+
+pub data Layout { name: Text, workspace: Workspace }
+
+pub data Desk {
+  workspace: Workspace,
+  screens: List<Screen>,
+  layouts: List<Layout> = [],
+  text_size: TextSize = 16,
+}
+
 pub Desk is Json
 
 // Screens are kept from narrowest to widest. One with the same name is replaced.
@@ -17,6 +27,15 @@ pub fn Desk.put_screen(edit self, screen: Screen) {
 // The last screen stays, so that there's always something to compare layouts on.
 pub fn Desk.remove_screen(edit self, name: Str) {
   if @screens.size > 1 { @screens.retain(screen => screen.name != name) }
+}
+
+// A layout with the same name is replaced where it stands.
+pub fn Desk.put_layout(edit self, layout: Layout) {
+  if @layouts.find_where(other => other.name == layout.name) is some(position) {
+    @layouts[position] = layout
+  } else if @layouts.size < max_layouts {
+    @layouts.push(layout)
+  }
 }
 
 pub fn written(desk: Desk) -> Text {

@@ -11,9 +11,9 @@ figure {
   margin: 0;
 }
 
-figcaption { display: flex; align-items: center; gap: 6px; margin: 0; color: inherit; font-size: 13px; white-space: nowrap }
-figcaption b { overflow: hidden; text-overflow: ellipsis }
+figcaption { display: grid; grid-template-columns: minmax(0, 1fr) auto; margin: 0; color: inherit; line-height: 1.3; white-space: nowrap }
+figcaption b { overflow: hidden; text-align: left; text-overflow: ellipsis }
 figcaption span { font-size: 12px }
-figcaption button { flex: none; margin-inline-start: auto }
+figcaption button { grid-area: 1 / 2 / 3; align-self: center }
 
 .report { margin: 0; color: var(--muted-foreground); font-size: 13px }

@@ -1,0 +1,16 @@
+import ./sketches { extent, pane, row }
+
+test "a language is judged by its pane that folds last" {
+  root = row(9, [pane(1, weight: 932), pane(2, weight: 482)])
+  window = extent(1420, 500)
+  expect reading_of(Workspace { root, fold_order: [1, 2] }, window, :english, 20) == :characters(50)
+  expect reading_of(Workspace { root, fold_order: [2, 1] }, window, :english, 20)
+    == :characters(100)
+  expect reading_of(Workspace { root, fold_order: [2, 1] }, window, :persian, 20) == :no_pane
+}
+
+test "only readable lines score" {
+  space = Workspace { root: pane(1), fold_order: [1] }
+  screens = [436, 437, 715, 716].map(width => Screen { name: "", width, height: 500 })
+  expect score(space, screens, 20) == 2
+}

@@ -1,0 +1,15 @@
+header label { display: flex; align-items: center; gap: 8px; font-size: 13px; white-space: nowrap }
+header input { width: 4.6em }
+header .measure { white-space: nowrap }
+
+.layout { display: flex; align-items: center; gap: 10px }
+.layout b { font-weight: 600; overflow-wrap: anywhere; white-space: normal }
+.layout svg { flex: none; width: 48px; height: 30px }
+rect { fill: var(--tone); stroke: var(--paper); stroke-width: 50 }
+
+.readings { display: inline-grid; gap: 2px }
+.readings > span { display: flex; align-items: baseline }
+.readings small { width: 4.1em }
+.readings :is(small, i) { color: var(--muted-foreground); font-size: 12px }
+
+.buttons { display: flex; justify-content: end; gap: 4px }

@@ -1,0 +1,97 @@
+import test_tabs { BrowserTab, css, open_tab }
+import ../steps { enter, example_sizes, narrow_source, sizes }
+
+with test_tabs
+
+fn names(tab: BrowserTab) -> List<Text> { tab.texts(css("tbody .layout")) }
+
+// One layout's figures, for each screen in turn.
+fn figures(tab: BrowserTab, row: Int) -> Text {
+  tab.texts(css("tbody .readings"))[3 * row..3 * row + 3].join(", ")
+}
+
+fn save_as(tab: BrowserTab, name: Str) {
+  tab.click("Save layout")
+  enter(tab, "Layout's name", name)
+}
+
+test "each layout's lines are counted on each screen" {
+  tab = open_tab("/")
+  expect names(tab) == ["As it is now", "Side by side", "One above the other", "Wide margins"]
+  expect figures(tab, 0) == "Persian 45 English 45, Persian 56 English 61, Persian 116 English 127"
+
+  // The stacked texts are 334, 501 and 943 pixels wide.
+  expect figures(tab, 2) == "Persian 47 English 41, Persian 73 English 65, Persian 142 English 126"
+
+  // Here the texts are 320 and 357, then 320 and 320, and then 483 and 547.
+  expect figures(tab, 3) == "Persian 45 English 45, Persian 45 English 40, Persian 70 English 71"
+  expect tab.texts(css("tbody .score")) == ["4 of 6", "4 of 6", "3 of 6", "5 of 6"]
+  expect tab.texts(css("tbody .cramped")) == ["41", "40"]
+}
+
+test "the layouts can be ranked" {
+  tab = open_tab("/")
+  tab.click(css("th button", showing: "Readable"))
+  expect [names(tab)[0], names(tab)[3]].sorted() == ["One above the other", "Wide margins"]
+}
+
+test "larger text means fewer characters, in the table and the previews" {
+  tab = open_tab("/")
+  enter(tab, "Text size", "20")
+  expect figures(tab, 1) == "Persian 36 English 36, Persian 45 English 49, Persian 93 English 101"
+  expect tab.texts(css("#stage-rtl .measure")) == ["45 ch", "49 ch"]
+}
+
+test "a text that has folded, or has no pane, earns nothing" {
+  tab = open_tab("/")
+  enter(tab, "Minimum width", "400")
+  expect figures(tab, 0).starts_with("Persian folded English ")
+  tab.click("Remove this part")
+  expect figures(tab, 0).starts_with("Persian none English ")
+  expect tab.texts(css("tbody .score"))[0] == "1 of 6"
+}
+
+test "a saved layout stays as it was, through later changes and a reload" {
+  tab = open_tab("/")
+  narrow_source(tab)
+  save_as(tab, "Narrow")
+  tab.click("Open Side by side")
+  tab.reload()
+  expect sizes(tab) == example_sizes and figures(tab, 4).contains(", Persian 45 English 71, ")
+  tab.click("Open Narrow")
+  expect sizes(tab)[1] == "320 × 572" and tab.is_disabled("Open Narrow")
+}
+
+test "work that an opened layout replaced can be had back" {
+  tab = open_tab("/")
+  narrow_source(tab)
+  tab.click("Open Wide margins")
+  tab.click("Go back")
+  expect sizes(tab)[1..3] == ["320 × 572", "550 × 572"]
+}
+
+test "saving under a name that's in use replaces that layout, and eight is the most" {
+  tab = open_tab("/")
+  save_as(tab, "Wide margins")
+  expect names(tab).size == 4 and figures(tab, 3) == figures(tab, 0)
+  for name in ["A", "B", "C", "D", "E", "F"] { save_as(tab, name) }
+  expect tab.is_disabled("Save") and names(tab).last() == "E"
+}
+
+test "a deleted layout can be restored, but not over a newer one" {
+  tab = open_tab("/")
+  tab.click("Delete Side by side")
+  expect names(tab) == ["As it is now", "One above the other", "Wide margins"]
+  tab.click("Restore")
+  expect names(tab).last() == "Side by side"
+  tab.click("Delete Wide margins")
+  save_as(tab, "Wide margins")
+  tab.click("Restore")
+  expect figures(tab, 3) == figures(tab, 0)
+}
+
+test "with nothing saved, the page says what to do" {
+  tab = open_tab("/")
+  for name in names(tab)[1..] { tab.click("Delete {name}") }
+  expect tab.is_visible("Save a layout, and it stays here to compare your next idea with.")
+}

@@ -1,0 +1,73 @@
+// Saves the workspace under a name, and opens or deletes a saved layout.
+import widgets/dialog { Dialog }
+import widgets/toasts
+import ../rules/desk { Layout, max_layouts }
+import ../rules/tree { max_name_length }
+import ../state
+
+pub var is_asking = false
+
+pub fn ask_for_name() { @is_asking = true }
+
+pub action open(layout: Layout) {
+  overlap if running
+
+  replaced = copy state.workspace
+  state.edit_workspace(_ => layout.workspace)
+  if await toasts.show_with_button("Opened “{layout.name}”", "Go back") {
+    state.edit_workspace(_ => replaced)
+  }
+}
+
+pub action delete(layout: Layout) {
+  overlap if running
+
+  state.change(desk => desk.layouts.retain(other => other.name != layout.name))
+  if not await toasts.show_with_button("Deleted “{layout.name}”", "Restore") { return }
+  if state.layouts.size >= max_layouts or state.layouts.any(other => other.name == layout.name) {
+    return toasts.show("Another layout has taken its place. Undo can still bring it back.")
+  }
+
+  state.change(desk => desk.put_layout(layout))
+}
+
+pub view SaveForm() {
+  var name = ""
+  live is_known = state.layouts.any(layout => layout.name == @name.trim())
+  live is_full = state.layouts.size >= max_layouts and not @is_known
+
+  fn save() {
+    layout = Layout { name: @name.trim(), workspace: state.workspace }
+    state.change(desk => desk.put_layout(layout))
+    toasts.show("Saved “{layout.name}” for comparing", kind: :success)
+    @is_asking = false
+  }
+
+  <Dialog aria-labelledby="save-form-title" on.close={@is_asking = false}>
+    <h2 id="save-form-title">"Save this layout"</h2>
+    <form on.submit={save()}>
+      <label>
+        "Layout's name"
+        <input
+          autofocus
+          dir="auto"
+          maxlength={max_name_length}
+          placeholder="Proofreading"
+          value={edit @name}
+        />
+      </label>
+      if @is_known {
+        <p class="alert">"This will replace the layout that has that name."</p>
+      }
+      if @is_full {
+        <p class="alert">"There's room for {max_layouts} layouts. Delete one, or use its name."</p>
+      }
+      <footer>
+        <button type="button" on.click={@is_asking = false}>"Cancel"</button>
+        <button class="primary" disabled={@name.is_blank() or @is_full}>
+          if @is_known { "Replace" } else { "Save" }
+        </button>
+      </footer>
+    </form>
+  </Dialog>
+}
