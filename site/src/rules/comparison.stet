@@ -1,8 +1,9 @@
 // Judges a layout by the lines of its Persian and English text.
+import ./bands { Band, bands }
 import ./geometry { Extent }
 import ./layout { lay_out }
 import ./reading { Script, TextSize, characters_per_line, comfort, script_of }
-import ./screens { Screen }
+import ./screens { Height, Screen, narrowest, widest }
 import ./tree { Pane }
 import ./workspace { Workspace }
 
@@ -26,4 +27,36 @@ pub fn score(space: Workspace, screens: [Screen], size: TextSize) -> Int {
   screens.sum(screen => Script.all.count(script => {
     reading_of(space, screen.size(), script, size) is :characters(n) and comfort(n) == :readable
   }))
+}
+
+pub data Point { width: Int, characters: Int }
+
+// A layout's characters per line as the window widens, in a piece for each band that shows the
+// language. They jump from one piece to the next, where a pane folds.
+pub fn curve(
+  space: Workspace,
+  height: Height,
+  script: Script,
+  size: TextSize,
+) -> List<List<Point>> {
+  pieces = bands(space, height, narrowest, widest).reversed().map(band => {
+    widths_across(band).filter_map(width => {
+      :characters(characters) =
+        reading_of(space, Extent { width, height }, script, size) else return none
+      Point { width, characters }
+    })
+  })
+
+  pieces.filter(piece => not piece.is_empty())
+}
+
+// Both ends of a band, and steps of about 5% between them.
+fn widths_across(band: Band) -> List<Int> {
+  var widths = List<Int>(), width: Int = band.from
+  while width < band.to {
+    widths.push(width)
+    width += width / 20
+  }
+
+  widths + [band.to]
 }

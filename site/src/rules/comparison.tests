@@ -14,3 +14,13 @@ test "only readable lines score" {
   screens = [436, 437, 715, 716].map(width => Screen { name: "", width, height: 500 })
   expect score(space, screens, 20) == 2
 }
+
+test "a curve drops where another pane appears" {
+  space = Workspace { root: row(9, [pane(1, width: 482), pane(2, width: 482)]), fold_order: [1, 2] }
+  ends = curve(space, 500, :english, 20).map(piece => (piece.first(), piece.last()))
+  expect ends == [
+    (Point { width: 320, characters: 32 }, Point { width: 969, characters: 104 }),
+    (Point { width: 970, characters: 50 }, Point { width: 5120, characters: 280 }),
+  ]
+  expect curve(space, 500, :persian, 20).is_empty()
+}

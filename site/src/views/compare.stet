@@ -10,6 +10,7 @@ import ../rules/reading { Script, comfort, fewest_readable, most_readable }
 import ../rules/screens { Screen }
 import ../rules/workspace { Workspace }
 import ../state
+import ./chart { Charts }
 import ./saving
 
 // `saved` is a layout's position in the saved list, or none for the workspace as it is now.
@@ -64,6 +65,7 @@ pub view Compare() {
     if state.layouts.is_empty() {
       <p class="muted">"Save a layout, and it stays here to compare your next idea with."</p>
     }
+    <Charts/>
   </section>
 }
 
