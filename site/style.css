@@ -57,6 +57,7 @@ main, main > * { display: grid; grid-template-columns: minmax(0, 1fr); gap: 14px
 }
 
 .panel {
+  --background: var(--paper);
   display: grid;
   grid-template-columns: minmax(0, 1fr);
   gap: 12px;

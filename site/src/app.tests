@@ -1,4 +1,4 @@
-import test_tabs { open_blank_tab, open_tab }
+import test_tabs { css, open_blank_tab, open_tab }
 import ./steps { divider, example_sizes, narrow_source, point_to, pull, sizes }
 
 with test_tabs
@@ -57,4 +57,20 @@ test "a damaged save gives way to the example" {
   tab.store(:local, "desk", `{"workspace": {"fold_order": []}}`)
   tab.visit("/")
   expect sizes(tab) == example_sizes
+}
+
+test "the page fits a phone, and a finger can drag there" {
+  tab = open_tab("/")
+  tab.resize(360, 740)
+  expect not tab.overflows_horizontally(css("html"))
+  handle = divider("stage-rtl", "Source")
+  tab.finger_down(handle, 5.0, 20.0)
+  tab.finger_move(handle, 80.0, 20.0)
+  tab.finger_up()
+  expect sizes(tab)[1] == "320 × 572"
+}
+
+test "nothing breaks under random use" {
+  set_time_limit(120s)
+  open_tab("/").run_random_steps(120)
 }

@@ -13,3 +13,9 @@ rect { fill: var(--tone); stroke: var(--paper); stroke-width: 50 }
 .readings :is(small, i) { color: var(--muted-foreground); font-size: 12px }
 
 .buttons { display: flex; justify-content: end; gap: 4px }
+
+.panel :global(th) { white-space: normal }
+
+@media (width < 600px) {
+  .readings { grid-auto-flow: column; gap: 10px }
+}

@@ -24,14 +24,14 @@ live saved_entries = List.filled_by(
 
 live entries = [entry("As it is now", state.workspace, none)] + @saved_entries
 
-live columns = [data_table.column("name", "Layout", width: 250)]
+live columns = [data_table.column("name", "Layout", width: 210)]
   + List.filled_by(
     state.screens.size,
-    i => data_table.column("{i}", state.screens[i].name, sortable: false, has_data: false),
+    i => data_table.column("{i}", state.screens[i].name, sortable: false, width: 104, has_data: false),
   )
   + [
-    data_table.column("score", "Readable", width: 110, numeric: true),
-    data_table.actions_column("Actions", width: 124),
+    data_table.column("score", "Readable", width: 100, numeric: true),
+    data_table.actions_column("Actions", width: 116),
   ]
 
 fn entry(name: Str, space: Workspace, saved: Int?) -> Entry {

@@ -5,7 +5,7 @@ figure {
   display: flex;
   flex: var(--shape) 1 calc(var(--shape) * 170px);
   flex-direction: column;
-  gap: 8px;
+  gap: 10px;
   min-width: min(160px, 100%);
   max-width: max(160px, var(--shape) * var(--tallest));
   margin: 0;
@@ -16,4 +16,5 @@ figcaption b { overflow: hidden; text-align: left; text-overflow: ellipsis }
 figcaption span { font-size: 12px }
 figcaption button { grid-area: 1 / 2 / 3; align-self: center }
 
-.report { margin: 0; color: var(--muted-foreground); font-size: 13px }
+/* Its height is fixed for the same reason as the stage's report. */
+.report { height: 3lh; overflow-y: auto; margin: 0; color: var(--muted-foreground); font-size: 13px }

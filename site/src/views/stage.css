@@ -47,7 +47,10 @@ figcaption { margin: 0; font-size: 12px; line-height: 18px; opacity: 0.8 }
 .mirror.single { --tallest: min(56cqw, 66vh) }
 .single figure { align-items: center }
 
-footer { display: flex; justify-content: space-between; gap: 16px }
+/* A report that grew during a drag would push the previews below it out from under the pointer. */
+#report { height: 2lh; overflow-y: auto; align-content: center }
+
+footer { display: flex; align-items: center; justify-content: space-between; gap: 16px; margin-block: -4px -6px }
 footer p { margin: 0 }
 .hint { flex: none; opacity: 0.7 }
 
@@ -55,6 +58,5 @@ footer p { margin: 0 }
   .mirror { --tallest: 56cqw; grid-auto-flow: row }
   .side-ltr, .side-rtl { align-items: center }
   .controls .end { margin-inline-start: 0 }
-  footer { flex-direction: column; gap: 2px }
-  #report { min-height: 3em }
+  footer { flex-direction: column; gap: 0; margin: 0; text-align: center }
 }
