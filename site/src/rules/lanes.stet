@@ -37,13 +37,20 @@ fn extend(edit runs: List<Run>, run: Run) {
 
 // Within a band, a pane never shrinks as the window grows, so this can search by halves.
 fn first_roomy_width(pane: Pane, space: Workspace, height: Pixels, band: Band) -> Int {
-  var low: Int = band.from, high = band.to + 1
+  // Most bands are the same from end to end, and a drag works this out at every move.
+  if is_roomy(pane, space, Extent { width: band.from, height }) { return band.from }
+  if not is_roomy(pane, space, Extent { width: band.to, height }) { return band.to + 1 }
+
+  var low = band.from + 1, high: Int = band.to
   while low < high {
     width = (low + high) / 2
-    drawn = lay_out(space, Extent { width, height }, :ltr).panes
-    is_roomy = drawn.any(it => it.pane.id == pane.id and it.area.width > pane.min_width)
-    if is_roomy { high = width } else { low = width + 1 }
+    if is_roomy(pane, space, Extent { width, height }) { high = width } else { low = width + 1 }
   }
 
   low
+}
+
+fn is_roomy(pane: Pane, space: Workspace, window: Extent) -> Bool {
+  lay_out(space, window, :ltr).panes
+    .any(it => it.pane.id == pane.id and it.area.width > pane.min_width)
 }

@@ -27,7 +27,13 @@ live entries = [entry("As it is now", state.workspace, none)] + @saved_entries
 live columns = [data_table.column("name", "Layout", width: 210)]
   + List.filled_by(
     state.screens.size,
-    i => data_table.column("{i}", state.screens[i].name, sortable: false, width: 104, has_data: false),
+    i => data_table.column(
+      "{i}",
+      state.screens[i].name,
+      sortable: false,
+      width: 104,
+      has_data: false,
+    ),
   )
   + [
     data_table.column("score", "Readable", width: 100, numeric: true),

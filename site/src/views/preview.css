@@ -22,16 +22,10 @@
   user-select: none;
 }
 
-.pane, .gutter {
-  position: absolute;
-  left: calc(100% * var(--x) / var(--window-width));
-  top: calc(100% * var(--y) / var(--window-height));
-  width: calc(100% * var(--width) / var(--window-width));
-  height: calc(100% * var(--height) / var(--window-height));
-}
+.pane, .gutter { position: absolute }
 
 .pane {
-  container-type: size;
+  contain: strict;
   overflow: hidden;
   background: color-mix(in oklab, var(--tone) 7%, var(--paper));
   color: var(--foreground);
@@ -43,7 +37,7 @@
 
 header {
   position: relative;
-  padding: 1px 6px;
+  padding: 1px min(6px, 6%);
   overflow: hidden;
   background: var(--tone);
   color: white;
@@ -53,7 +47,9 @@ header {
 
 header b { font-weight: 600 }
 
+/* It vanishes if the pane is drawn too small for it. A container query would slow a drag. */
 footer {
+  opacity: calc((var(--scale) - var(--least-scale)) * 10000);
   position: absolute;
   inset: auto 0 0;
   display: flex;
@@ -68,11 +64,6 @@ footer {
 }
 
 .fit { padding-inline: 0.45em; border-radius: 1em; background: var(--tone); color: white }
-
-@container (width < 54px) or (height < 44px) {
-  footer { opacity: 0 }
-  header { padding-inline: 2px; font-size: 9.5px }
-}
 
 /* A divider is only a pixel or two thick in a preview, so its handle reaches over its edges. */
 .handle { position: absolute; z-index: 1; outline: none }

@@ -24,7 +24,9 @@ pub view Preview(id: HtmlName, title: Str, window: Extent, direction: Direction)
     <div class="window">
       for it in @placed.panes key it.pane.id {
         <Box
+          role="presentation"
           area={it.area}
+          window={window}
           class="pane tone-{it.pane.id}"
           class.chosen={state.selected.id() == it.pane.id}
           on.click={state.select(it.pane.id)}
@@ -33,7 +35,7 @@ pub view Preview(id: HtmlName, title: Str, window: Extent, direction: Direction)
         </Box>
       }
       for it in @placed.dividers key it.path {
-        <Box area={it.divider.area} class="gutter">
+        <Box area={it.divider.area} window={window} class="gutter">
           <Handle preview={id} window={window} placed={it}/>
         </Box>
       }
@@ -42,24 +44,26 @@ pub view Preview(id: HtmlName, title: Str, window: Extent, direction: Direction)
 }
 
 // It's positioned from the left in both directions, since the rules have done the mirroring.
-view Box(area: Area, children: view(), ...div) {
+view Box(area: Area, window: Extent, children: view(), ...div) {
   <div
-    style.--x={area.x}
-    style.--y={area.y}
-    style.--width={area.width}
-    style.--height={area.height}
+    style.left="{percent(area.x, window.width)}%"
+    style.top="{percent(area.y, window.height)}%"
+    style.width="{percent(area.width, window.width)}%"
+    style.height="{percent(area.height, window.height)}%"
     ...
   >
     children()
   </div>
 }
 
+fn percent(part: Int, whole: Int) -> F64 { 100.0 * F64(part) / F64(whole) }
+
 view PaneFace(placed: PlacedPane, direction: Direction) {
   (pane, area) = (placed.pane, placed.area)
 
-  <Sample content={pane.content} direction={direction}/>
+  <Sample area={area} content={pane.content} direction={direction}/>
   <header><b dir="auto">{pane.name}</b></header>
-  <footer dir="ltr">
+  <footer dir="ltr" style.--least-scale={max(54.0 / F64(area.width), 44.0 / F64(area.height))}>
     <span class="size">"{area.width} × {area.height}"</span>
     fit = fit_of(placed)
     if fit != :roomy { <span class="fit">{fit.label}</span> }

@@ -1,7 +1,6 @@
 .sample {
   position: absolute;
   inset: 18px auto auto 0;
-  width: calc(var(--width) * 1px);
   padding-top: 12px;
   scale: var(--scale);
   transform-origin: top left;

@@ -1,6 +1,6 @@
 // What's inside a pane in a preview. It's set at its real size, and then scaled with the window.
 import browser
-import ../rules/geometry { Direction }
+import ../rules/geometry { Area, Direction }
 import ../rules/reading { Script, margin }
 import ../rules/tree { Content }
 import ../state
@@ -21,19 +21,25 @@ fn fit(script: Script) -> F64 {
 }
 
 // Prose keeps its own direction. The rest is the application's, and is in its language.
-pub view Sample(content: Content, direction: Direction) {
+pub view Sample(area: Area, content: Content, direction: Direction) {
   live script: Script = if direction == :rtl { :persian } else { :english }
+
+  // Every preview is set again at each move of a drag, so a pane gets little more than fills it. A
+  // paragraph takes at least 150 squares of the text's size.
+  live paragraphs =
+    min(area.width * area.height / (150 * state.text_size * state.text_size) + 1, 24)
 
   <div
     class="sample"
     aria-hidden="true"
+    style.width="{area.width}px"
     style.font-family={font}
     style.font-size="{state.text_size}px"
     style.padding-inline="{margin}px"
   >
     match content {
-      :persian => <Prose script={:persian} fit={@persian_fit}/>
-      :english => <Prose script={:english} fit={@english_fit}/>
+      :persian => <Prose script={:persian} fit={@persian_fit} paragraphs={@paragraphs}/>
+      :english => <Prose script={:english} fit={@english_fit} paragraphs={@paragraphs}/>
       :files => <Lines phrases={sample_text.files} script={@script}/>
       :notes => <Lines phrases={sample_text.notes} script={@script}/>
       :glossary => for term in sample_text.glossary key term.english {
@@ -48,17 +54,15 @@ pub view Sample(content: Content, direction: Direction) {
   </div>
 }
 
-view Prose(script: Script, fit: F64) {
+view Prose(script: Script, fit: F64, paragraphs: Int) {
   <div
     class="prose"
     lang={if script == :persian { "fa" } else { "en" }}
     dir={if script == :persian { "rtl" } else { "ltr" }}
     style.font-size="{fit}em"
   >
-    for _ in 0..4 {
-      for paragraph in sample_text.prose key paragraph.english {
-        <p>{paragraph.written_in(script)}</p>
-      }
+    for i in 0..paragraphs {
+      <p>{sample_text.prose[i % sample_text.prose.size].written_in(script)}</p>
     }
   </div>
 }
