@@ -1,5 +1,5 @@
 // Where every pane and divider goes in a window.
-import ./geometry { Area, Extent, covers, gap }
+import ./geometry { Area, covers, gap }
 import ./line { Divider, Line, line_up }
 import ./tree { Group, Id, Node, Pane, folds_with_its_panes, panes_in, span_of }
 

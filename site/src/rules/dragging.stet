@@ -1,10 +1,10 @@
 // Turns a divider's drag into new weights.
-import ./arrangement { PlacedDivider, divider_at, line_of }
+import ./arrangement { divider_at, line_of }
 import ./geometry { Area, Axis, Direction, Extent }
-import ./layout { ids_in, lay_out }
+import ./layout { lay_out }
 import ./line { Divider, Line }
 import ./pushing { weights_after_push }
-import ./tree { Group, Id, Node, panes_in, span_of }
+import ./tree { Group, Id, Node, span_of }
 import ./workspace { Workspace, survivors }
 
 // Moves the divider at `path`, as it's drawn in `window`, as near to `distance` pixels on as the

@@ -1,8 +1,9 @@
 // A workspace in a window, in either direction. The brief's rules about what's drawn are here.
 import ./arrangement {
   Arrangement, PlacedDivider, PlacedPane, divider_at, fills, has_minimum, layers, place,
+  shown_panes,
 }
-import ./geometry { Area, Direction, Extent, covers }
+import ./geometry { Area, Direction, Extent }
 import ./line { Divider }
 import ./tree { Id, fits_in, folds_with_its_panes, panes_in, span_grows }
 import ./workspace { Workspace, folds_only_if_needed, survivors }
@@ -41,6 +42,16 @@ pub fn left_to_right(space: Workspace, window: Extent) -> Arrangement {
   }
 
   shown = space.shown_in(window)
+
+  // The folding order names only panes that are in the tree, so each one that's kept gets drawn.
+  prove every id in shown {
+    any pane in panes_in(space.root) { pane.id == id }
+  }
+
+  prove every id in shown {
+    any pane in shown_panes(space.root, shown) { pane.id == id }
+  }
+
   proof folds_with_its_panes(space.root, :across, shown)
   proof folds_with_its_panes(space.root, :down, shown)
   if space.root.fits(shown, window) { return place(space.root, window.area(), shown) }

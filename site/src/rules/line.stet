@@ -30,6 +30,8 @@ pub spec fn asks_for(weights: [Weight], least: [Span], spans: [Span]) -> Bool {
 
 // Returns none if every part has folded, or the rest don't fit.
 pub fn line_up(area: Area, axis: Axis, weights: [Weight], least: [Span]) -> Line? {
+  claim (result is not none)
+    == (weights.size == least.size and 0 < least.sum() <= area.length(axis) + gap)
   claim if result is some(line) {
     line.area == area and line.axis == axis and line.least == least
   }
@@ -56,8 +58,17 @@ pub fn Line.cell(self, index: Size) -> Area? {
   @area.strip(@axis, @spans[..index].sum(), span - gap)
 }
 
+// How far some of the parts are above their minimums, all together.
+pub spec fn Line.spare(self, from: Int, to: Int) -> Int {
+  range_list(from, to).sum(i => @spans[i] - @least[i])
+}
+
 // There's a divider after each part that shows, except the last of them.
 pub fn Line.divider_after(self, index: Size) -> Divider? {
+  claim if result is some(it) {
+    it.back == @spare(0, index + 1) and it.forward == @spare(index + 1, @spans.size)
+  }
+
   span = try @spans.get(index)
   end = @spans[..index + 1].sum()
   if span == 0 or end > @area.length(@axis) { return none }

@@ -1,7 +1,7 @@
 // A workspace, and which of its panes fold away in a window that's too small for them all.
 import json { Json }
 import ./geometry { Extent }
-import ./tree { Id, Node, Pane, fits_in, panes_in, span_grows }
+import ./tree { Id, Node, Pane, fits_in, span_grows }
 
 pub const max_panes = 10
 
@@ -13,7 +13,10 @@ pub Workspace is Json
 
 fn lists_each_pane(root: Node, order: [Id]) -> Bool {
   ids = root.panes().map(pane => pane.id)
-  ids.size == order.size and ids.all(id => order.has(id)) and order.all(id => ids.has(id))
+  ids.size == order.size
+    and Set.of(ids).size == ids.size
+    and ids.all(id => order.has(id))
+    and order.all(id => ids.has(id))
 }
 
 pub fn Workspace.pane(self, id: Id) -> Pane? { @root.panes().first_where(pane => pane.id == id) }

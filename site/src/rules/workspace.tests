@@ -34,3 +34,8 @@ test "a saved workspace is refused unless its order has each pane once" {
     expect json.try_decode<Workspace>(saved.replace("[2,1]", order)) is none
   }
 }
+
+test "a saved workspace is refused if two panes share an id" {
+  saved = json.encode_deep(Workspace { root: row(9, [pane(1), pane(2)]), fold_order: [2, 1] })
+  expect json.try_decode<Workspace>(saved.replace("2", "1")) is none
+}
