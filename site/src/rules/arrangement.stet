@@ -108,7 +108,20 @@ fn Arrangement.add_part(edit self, line: Line, index: Size, cell: Area, inner: A
 
   prove fills_up_to(self, line, line.spans[..index + 1].sum() - gap)
   if line.divider_after(index) is some(divider) {
+    spec before = self
     @dividers.push(PlacedDivider { path: [index], divider })
+
+    // The divider covers the gap that the part left.
+    prove every x: Int {
+      every y: Int {
+        layers(self, x, y) == layers(before, x, y) + if covers(divider.area, x, y) { 1 } else { 0 }
+      }
+    }
+
+    prove fills_up_to(self, line, line.spans[..index + 1].sum())
+  } else {
+    // Only the last part has no divider, and it reaches the end of the line.
+    prove line.spans[..index + 1].sum() - gap == line.area.length(line.axis)
   }
 }
 

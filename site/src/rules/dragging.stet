@@ -156,6 +156,8 @@ pub proof fn weights_fold_nothing(a: Node, b: Node, order: [Id], window: Extent)
 
   if order.size > 1 {
     weights_fold_nothing(a, b, order[1..], window)
+
+    // Whether the first pane fits depends only on these two spans.
     weights_keep_spans(a, b, :across, [order[0]] + survivors(b, order[1..], window))
     weights_keep_spans(a, b, :down, [order[0]] + survivors(b, order[1..], window))
   }

@@ -44,6 +44,9 @@ fn pushed(line: Line, index: Size, distance: Int) -> List<Span> {
   rooms = List.filled_by(line.spans.size, i => room_for(line.spans[i], line.least[i]))
   resized = sizes.resize(rooms, index, distance)
   spans: List<Span> = resized.map(room => room.size)
+
+  // The package says that the divider went the whole way unless one side is at its limits. These
+  // steps carry that over to spans, and `can_push` rules the limits out.
   prove every i, room in rooms { room.size == line.spans[i] and room.least == line.least[i] }
   prove every n in 0..=rooms.size { rooms[..n].sum(room => room.size) == line.spans[..n].sum() }
   prove every n in 0..=rooms.size { resized[..n].sum(room => room.size) == spans[..n].sum() }

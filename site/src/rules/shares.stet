@@ -61,6 +61,7 @@ fn highest_level(room: Pixels, slots: [Slot]) -> Level {
 
   var low: Level = 0, high: Level = (room + 1) * steps_per_pixel
   while high - low > 1 {
+    // The room is always between the totals at the two ends.
     invariant low < high and total_at(low, slots) <= room < total_at(high, slots)
 
     middle = (low + high) / 2
@@ -112,8 +113,7 @@ proof fn compares_two(level: Level, a: Slot, b: Slot, size_a: Pixels, size_b: Pi
   }
 
   if a.least < size_a <= a.size_at(level + 1) and b.size_at(level) <= size_b {
-    prove (size_a - 1) * steps_per_pixel <= a.weight * level
-    prove b.weight * level <= (size_b + 1) * steps_per_pixel
+    // The first slot is at most a pixel over its exact share, and the second a pixel under.
     prove (size_a - 1) * steps_per_pixel * b.weight <= a.weight * level * b.weight
     prove b.weight * level * a.weight <= (size_b + 1) * steps_per_pixel * a.weight
   }
@@ -125,11 +125,12 @@ proof fn keeps_exact_weights(level: Level, slots: [Slot], sizes: [Pixels]) {
     every i, slot in slots { sizes[i] == max(slot.least, slot.weight) }
   }
 
-  // Every size is on the same side of its weight, so if the totals agree, they all do.
+  // At this level, a unit of weight is one pixel.
   prove every slot in slots {
     slot.size_at(steps_per_pixel) == max(slot.least, slot.weight)
   }
 
+  // Every size is on the same side of its weight, so if the totals agree, they all do.
   if level < steps_per_pixel {
     prove every i, slot in slots { sizes[i] <= max(slot.least, slot.weight) }
   } else {
