@@ -7,7 +7,7 @@ pub view FoldOrder() {
   <section class="panel" aria-labelledby="order-title">
     <header>
       <h2 id="order-title">"Folding order"</h2>
-      <p>"The top pane goes first. Drag to reorder."</p>
+      <p>"A pane folds when it can't fit beside those below it. Drag to reorder."</p>
     </header>
     <Sortable
       items={state.workspace.panes_in_fold_order()}

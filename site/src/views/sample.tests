@@ -30,3 +30,14 @@ test "the sample takes as many lines as its figure says" {
     expect expected <= lines.round() <= expected + 1.0
   }
 }
+
+test "there's enough prose to fill its pane" {
+  tab = open_tab("/")
+  for preview in ["stage-ltr", "screen-0-ltr", "screen-2-ltr"] {
+    for tone in [0, 1] {
+      pane = "#{preview} .tone-{tone}"
+      expect tab.bounding_box(css("{pane} .sample")).height
+        > 0.8 * tab.bounding_box(css(pane)).height
+    }
+  }
+}
