@@ -27,3 +27,9 @@ test "a change redraws the workspace's curve, and leaves the saved one" {
   expect drawn(tab, "#chart-persian .now").starts_with("M50.00 6L")
   expect drawn(tab, "#chart-persian .series-0") == before
 }
+
+test "the shaded range runs from 75 down to 45, in a chart whose top is 150" {
+  tab = open_tab("/")
+  range = css("#chart-english .readable-range")
+  expect tab.attribute(range, "y") == "75" and tab.attribute(range, "height") == "30"
+}

@@ -95,3 +95,12 @@ test "with nothing saved, the page says what to do" {
   for name in names(tab)[1..] { tab.click("Delete {name}") }
   expect tab.is_visible("Save a layout, and it stays here to compare your next idea with.")
 }
+
+test "each thumbnail shows its own layout" {
+  tab = open_tab("/")
+
+  // Only "One above the other" has its translation below its source.
+  tops = tab.bounding_boxes(css("tbody rect.tone-1")).map(box => box.y)
+  lower = tab.bounding_boxes(css("tbody rect.tone-0")).map(box => box.y)
+  expect List.filled_by(4, i => lower[i] > tops[i] + 5.0) == [false, false, true, false]
+}

@@ -81,3 +81,11 @@ test "the mirrored preview draws each pane as far from the right as the other do
     expect (right.x + right.width - mirrored[i].x - mirrored[i].width - start).abs() < 0.1
   }
 }
+
+test "each pane is drawn at the size that its label gives" {
+  tab = open_tab("/")
+  scale = tab.bounding_box(css("#stage-rtl")).width / 1366.0
+  drawn = tab.bounding_boxes(css("#stage-rtl .pane"))
+    .map(box => "{(box.width / scale).to_fixed(0)} × {(box.height / scale).to_fixed(0)}")
+  expect drawn == example_sizes
+}

@@ -55,3 +55,16 @@ test "the marks follow the window's height" {
   enter(tab, "Window height", "300")
   expect tab.texts(css(".lane.tone-3")) == ["There's no room for it at this height."]
 }
+
+test "the fold marks, the screens and the cursor stand at their widths" {
+  tab = open_tab("/")
+  track = tab.bounding_box("Width ruler")
+  mark = tab.bounding_box(css(".lane.tone-4 .mark"))
+  cursor = tab.bounding_box(css(".track .cursor"))
+  monitor = tab.bounding_boxes(css(".track .screen"))[2]
+
+  // These are the doublings of 320 in 1,098, 1,366 and 2,560.
+  for (x, doublings) in [(mark.x + mark.width, 1.779), (cursor.x + 1.0, 2.094), (monitor.x, 3.0)] {
+    expect (x - track.x - track.width * doublings / 4.0).abs() < 1.0
+  }
+}

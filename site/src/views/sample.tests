@@ -1,4 +1,5 @@
 import test_tabs { css, open_tab }
+import ../steps { enter }
 
 with test_tabs
 
@@ -40,4 +41,13 @@ test "there's enough prose to fill its pane" {
         > 0.8 * tab.bounding_box(css(pane)).height
     }
   }
+}
+
+test "the sample grows with the text size" {
+  tab = open_tab("/")
+  before = tab.bounding_boxes(css("#stage-ltr .tone-0 p"))[0].height
+  enter(tab, "Text size", "32")
+
+  // There are about twice as many lines, and each is twice as high.
+  expect 3.5 < tab.bounding_boxes(css("#stage-ltr .tone-0 p"))[0].height / before < 5.0
 }
