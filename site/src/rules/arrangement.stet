@@ -121,6 +121,10 @@ fn Arrangement.add_part(edit self, line: Line, index: Size, cell: Area, inner: A
     prove fills_up_to(self, line, line.spans[..index + 1].sum())
   } else {
     // Only the last part has no divider, and it reaches the end of the line.
+    spec rest = line.spans[index + 1..]
+    prove line.spans[..index + 1].sum() + rest.sum() == line.spans.sum()
+    prove every span in rest { span <= rest.sum() }
+    prove every span in rest { span == 0 }
     prove line.spans[..index + 1].sum() - gap == line.area.length(line.axis)
   }
 }
