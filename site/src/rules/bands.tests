@@ -1,4 +1,4 @@
-import ./sketches { Sketch, column, pane, row, sketched }
+import ./sketches { Sketch, column, pane, row, scenes, sketched }
 
 test "each fold is marked at the last width where the pane still shows" {
   root = row(9, [pane(1), pane(2, width: 300), pane(3)])
@@ -16,8 +16,10 @@ test "a pane that's too tall for the window shows at no width" {
   expect found == [Band { from: 100, to: 900, shown: [2] }]
 }
 
-test "a pane goes at every mark" (sketches: List<Sketch>, height: u8) {
-  for fold in folds_between(bands(sketched(sketches), Int(height) * 4, 0, 3000)) {
-    expect not fold.gone.is_empty()
+test "a pane goes at every mark" (sketches: List<Sketch>, size: Extent, seed: u32) {
+  for (space, window) in [(sketched(sketches), size)] + scenes(seed) {
+    for fold in folds_between(bands(space, window.height, 0, 10_000)) {
+      expect not fold.gone.is_empty()
+    }
   }
 }

@@ -1,4 +1,4 @@
-import ./sketches { Sketch, column, extent, pane, row, sketched }
+import ./sketches { Sketch, column, extent, pane, row, scenes, sketched }
 
 fn widths(space: Workspace, window: Extent) -> List<Int> {
   lay_out(space, window, :ltr).panes.map(it => Int(it.area.width))
@@ -52,11 +52,17 @@ test "a nested divider moves down, and leaves the columns alone" {
 
 test "any divider is still there after a drag, and where the pointer left it" (
   sketches: List<Sketch>,
-  width: u8,
-  height: u8,
-  distance: i8,
+  window: Extent,
+  seed: u32,
+  distance: Int,
 ) {
-  (space, window) = (sketched(sketches), extent(Int(width) * 7 + 200, Int(height) * 7 + 200))
+  expect_followed(sketched(sketches), window, distance)
+  for i, (space, size) in scenes(seed) {
+    expect_followed(space, size, [1, -1, 7, -7, 90, -90, 400, -400, 1500, -1500][i])
+  }
+}
+
+fn expect_followed(space: Workspace, window: Extent, distance: Int) {
   for at, was in lay_out(space, window, :rtl).dividers {
     now = lay_out(dragged(space, window, was.path, distance), window, :rtl).dividers[at]
     (from, to) = (was.divider.area, now.divider.area)

@@ -1,7 +1,7 @@
 import json
 import ./desk { Desk, written }
 import ./layout { lay_out }
-import ./sketches { column, extent, pane, row }
+import ./sketches { column, extent, nodes_of, pane, row }
 
 fn example() -> Workspace {
   inner = column(101, [pane(1, weight: 30), pane(2, weight: 10)], weight: 6)
@@ -54,11 +54,6 @@ test "the deepest workspace has ten panes, and can be saved" {
 }
 
 type Edit = add(u8, Axis) | remove(u8) | turn(u8) | move(u8, u8, u8)
-
-fn nodes_of(node: Node) -> List<Node> {
-  :group(group) = node.part else return [node]
-  [node] + group.children.flat_map(nodes_of)
-}
 
 fn picked(space: Workspace, choice: u8) -> Id {
   nodes = nodes_of(space.root)

@@ -1,5 +1,5 @@
 import ./bands { bands }
-import ./sketches { Sketch, extent, pane, row, sketched }
+import ./sketches { Sketch, pane, row, scenes, sketched }
 
 test "a pane is tight from where it appears until its weight earns it more" {
   space = Workspace { root: row(9, [pane(1), pane(2, weight: 3)]), fold_order: [1, 2] }
@@ -10,12 +10,18 @@ test "a pane is tight from where it appears until its weight earns it more" {
     == [Run { from: 206, to: 407, is_tight: true }, Run { from: 408, to: 900, is_tight: false }]
 }
 
-test "the runs agree with a layout at any width" (sketches: List<Sketch>, step: u8) {
-  (space, width) = (sketched(sketches), Int(step) * 5)
-  drawn = lay_out(space, extent(width, 700), :rtl).panes
-  found = bands(space, 700, 0, 1300)
+test "the runs agree with a layout at any width" (sketches: List<Sketch>, size: Extent, seed: u32) {
+  for (space, window) in [(sketched(sketches), size)] + scenes(seed)[..3] {
+    expect_runs_agree(space, window)
+  }
+}
+
+fn expect_runs_agree(space: Workspace, window: Extent) {
+  Extent { width, height } = window
+  drawn = lay_out(space, window, :rtl).panes
+  found = bands(space, height, 0, 10_000)
   for pane in space.root.panes() {
-    runs = runs_of(pane, space, 700, found).filter(run => run.from <= width <= run.to)
+    runs = runs_of(pane, space, height, found).filter(run => run.from <= width <= run.to)
     boxes = drawn.filter(it => it.pane == pane)
     expect runs.map(run => run.is_tight) == boxes.map(it => it.area.width <= pane.min_width)
   }

@@ -1,4 +1,4 @@
-import ./sketches { Sketch, column, extent, pane, row, sketched }
+import ./sketches { Sketch, column, extent, pane, row, scenes, sketched }
 import ./tree { Node }
 
 test "right to left, the first pane is on the right and keeps its odd pixel" {
@@ -36,11 +36,15 @@ fn least_by_hand(node: Node, shown: [Id]) -> (Int, Int)? {
 
 test "any workspace fills any window, and folds only what can't fit" (
   sketches: List<Sketch>,
-  width: u8,
-  height: u8,
+  window: Extent,
+  seed: u32,
   direction: Direction,
 ) {
-  (space, window) = (sketched(sketches), extent(Int(width) * 5 + 1, Int(height) * 5 + 1))
+  expect_filled(sketched(sketches), window, direction)
+  for (space, size) in scenes(seed) { expect_filled(space, size, direction) }
+}
+
+fn expect_filled(space: Workspace, window: Extent, direction: Direction) {
   placed = lay_out(space, window, direction)
   areas = placed.panes.map(it => it.area) + placed.dividers.map(it => it.divider.area)
   expect areas.sum(it => Int(it.width) * it.height) == window.width * window.height
