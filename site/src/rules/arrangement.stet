@@ -1,7 +1,7 @@
 // Where every pane and divider goes in a window.
 import ./geometry { Area, covers, gap }
 import ./line { Divider, Line, line_up }
-import ./tree { Group, Id, Node, Pane, folds_with_its_panes, panes_in, span_of }
+import ./tree { Group, Id, Node, Pane, folds_with_its_panes, max_span, panes_in, span_of }
 
 // The way down to a divider: a child's position in each group, ending with the child that it
 // follows.
@@ -26,6 +26,12 @@ pub spec fn fills(placed: Arrangement, area: Area) -> Bool {
   }
 }
 
+// Nothing reaches further right than `edge`, even if it has no height.
+pub spec fn ends_by(placed: Arrangement, edge: Int) -> Bool {
+  (every it in placed.panes { it.area.x + it.area.width <= edge })
+    and every it in placed.dividers { it.divider.area.x + it.divider.area.width <= edge }
+}
+
 pub spec fn shown_panes(node: Node, shown: [Id]) -> [Pane] {
   panes_in(node).filter(pane => shown.has(pane.id))
 }
@@ -40,6 +46,13 @@ pub spec fn has_room(node: Node, area: Area, shown: [Id]) -> Bool {
 }
 
 pub fn line_of(group: Group, area: Area, shown: [Id]) -> Line? {
+  proved require group.children.sum(child => span_of(child, group.axis, shown)) <= max_span
+  claim never panics except ["deep recursion"]
+  claim terminates
+  claim (result is not none)
+    == (0
+      < group.children.sum(child => span_of(child, group.axis, shown))
+      <= area.length(group.axis) + gap)
   claim if result is some(line) {
     line.least == group.children.map(child => span_of(child, group.axis, shown))
       and line_up(area, group.axis, group.children.map(child => child.weight), line.least) == line
@@ -50,10 +63,16 @@ pub fn line_of(group: Group, area: Area, shown: [Id]) -> Line? {
   line_up(area, group.axis, weights, least)
 }
 
+// The same for proofs, which may be about a tree of any size.
+pub spec fn line_in(group: Group, area: Area, shown: [Id]) -> Line? {
+  if group.children.sum(child => span_of(child, group.axis, shown)) > max_span { return none }
+  line_of(group, area, shown)
+}
+
 pub spec fn divider_at(node: Node, area: Area, shown: [Id], path: [Size]) -> Divider? {
   :group(group) = node.part else return none
   index = try path.first()
-  line = try line_of(group, area, shown)
+  line = try line_in(group, area, shown)
   if path.size == 1 { return line.divider_after(index) }
   if index >= group.children.size { return none }
   divider_at(group.children[index], try line.cell(index), shown, path[1..])
@@ -61,7 +80,7 @@ pub spec fn divider_at(node: Node, area: Area, shown: [Id], path: [Size]) -> Div
 
 pub fn place(node: Node, area: Area, shown: [Id]) -> Arrangement {
   proved require has_room(node, area, shown)
-  claim fills(result, area)
+  claim fills(result, area) and ends_by(result, area.x + area.width)
   claim result.panes.map(it => it.pane) == shown_panes(node, shown)
   claim every it in result.panes { has_minimum(it) }
   claim every it in result.dividers { divider_at(node, area, shown, it.path) == it.divider }
@@ -72,9 +91,11 @@ pub fn place(node: Node, area: Area, shown: [Id]) -> Arrangement {
   }
 
   line = line_of(group, area, shown) else panic("a group was given too little room")
+  prove line_in(group, area, shown) == line
   var placed = Arrangement {}
   for index, child in group.children {
     invariant fills_up_to(placed, line, line.spans[..index].sum())
+    invariant ends_by(placed, area.x + area.width)
     invariant placed.panes.map(it => it.pane)
       == group.children[..index].flat_map(part => shown_panes(part, shown))
     invariant every it in placed.panes { has_minimum(it) }
@@ -97,6 +118,14 @@ fn Arrangement.add_part(edit self, line: Line, index: Size, cell: Area, inner: A
   proved require line.cell(index) == cell and fills(inner, cell)
   proved require fills_up_to(self, line, line.spans[..index].sum())
   claim fills_up_to(self, line, line.spans[..index + 1].sum())
+  claim @panes == old @panes + inner.panes
+  claim every it in @dividers {
+    (old @dividers).has(it)
+      or (it.path == [index] and line.divider_after(index) == it.divider)
+      or any other in inner.dividers {
+        it.path == [index] + other.path and it.divider == other.divider
+      }
+  }
 
   @panes += inner.panes
   @dividers += inner.dividers.map(it => PlacedDivider { ..it, path: [index] + it.path })

@@ -1,11 +1,11 @@
 // Turns a divider's drag into new weights.
-import ./arrangement { divider_at, line_of }
+import ./arrangement { divider_at, line_in, line_of }
 import ./geometry { Area, Axis, Direction, Extent }
 import ./layout { lay_out }
 import ./line { Divider, Line }
 import ./pushing { weights_after_push }
-import ./tree { Group, Id, Node, span_of }
-import ./workspace { Workspace, survivors }
+import ./tree { Group, Id, Node, is_measurable, span_of }
+import ./workspace { Workspace, can_be_measured, survivors }
 
 // Moves the divider at `path`, as it's drawn in `window`, as near to `distance` pixels on as the
 // minimums allow. That's downward, or in the direction of reading.
@@ -14,6 +14,7 @@ pub fn dragged(space: Workspace, window: Extent, path: [Size], distance: Int) ->
   claim result.fold_order == space.fold_order and differ_in_weights(result.root, space.root)
   claim has_moved(space.root, result.root, window.area(), shown, path, distance)
 
+  proof can_be_measured(space, shown)
   root = moved(space.root, window.area(), space.shown_in(window), path, distance)
   Workspace { ..space, root }
 }
@@ -79,6 +80,7 @@ pub spec fn differ_in_weights(a: Node, b: Node) -> Bool {
 }
 
 fn moved(node: Node, area: Area, shown: [Id], path: [Size], distance: Int) -> Node {
+  proved require is_measurable(node, shown)
   claim result.weight == node.weight and differ_in_weights(result, node)
   claim has_moved(node, result, area, shown, path, distance)
 
@@ -105,13 +107,13 @@ fn reweighted(
   index: Size,
   distance: Int,
 ) -> Group {
-  proved require line_of(group, area, shown) == line
+  proved require line_in(group, area, shown) == line
   claim result.id == group.id
     and result.axis == group.axis
     and result.children.size == group.children.size
   claim every i, child in result.children { child.part == group.children[i].part }
   claim if line.divider_after(index) is some(was)
-      and line_of(result, area, shown) is some(after)
+      and line_in(result, area, shown) is some(after)
       and after.divider_after(index) is some(now) {
     follows(was, now, :ltr, distance)
   }

@@ -1,6 +1,6 @@
 // Sizes and rectangles, in whole pixels.
 import json { Json }
-import ./shares { Pixels }
+import ./shares { Pixels, max_pixels }
 
 // The thickness of a divider, in pixels.
 pub const gap = 6
@@ -20,6 +20,7 @@ pub data Extent { width: Pixels, height: Pixels }
 pub Extent is Json
 
 pub data Area { x: Pixels, y: Pixels, width: Pixels, height: Pixels }
+  where x + width <= max_pixels and y + height <= max_pixels
 
 pub fn Extent.area(self) -> Area { Area { x: 0, y: 0, width: @width, height: @height } }
 
@@ -33,6 +34,8 @@ pub fn Area.length(self, axis: Axis) -> Pixels {
 
 // A strip of this area, which begins `offset` pixels along the axis and is as broad as the area.
 pub fn Area.strip(self, axis: Axis, offset: Int, length: Int) -> Area {
+  proved require 0 <= offset <= offset + length <= @length(axis)
+
   match axis {
     :across => Area { ..self, x: @x + offset, width: length }
     :down => Area { ..self, y: @y + offset, height: length }
@@ -40,6 +43,8 @@ pub fn Area.strip(self, axis: Axis, offset: Int, length: Int) -> Area {
 }
 
 pub fn Area.mirrored(self, window: Extent) -> Area {
+  proved require @x + @width <= window.width
+
   Area { ..self, x: window.width - @x - @width }
 }
 

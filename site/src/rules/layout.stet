@@ -1,16 +1,19 @@
 // A workspace in a window, in either direction. The brief's rules about what's drawn are here.
 import ./arrangement {
-  Arrangement, PlacedDivider, PlacedPane, divider_at, fills, has_minimum, layers, place,
+  Arrangement, PlacedDivider, PlacedPane, divider_at, ends_by, fills, has_minimum, layers, place,
   shown_panes,
 }
 import ./geometry { Area, Direction, Extent }
 import ./line { Divider }
 import ./tree { Id, fits_in, folds_with_its_panes, panes_in, span_grows }
-import ./workspace { Workspace, folds_only_if_needed, survivors }
+import ./workspace { Workspace, can_be_measured, folds_only_if_needed, survivors }
 
 pub spec fn ids_in(placed: Arrangement) -> [Id] { placed.panes.map(it => it.pane.id) }
 
 pub fn lay_out(space: Workspace, window: Extent, direction: Direction) -> Arrangement {
+  claim never panics except ["deep recursion"]
+  claim terminates
+
   // Panes and dividers fill the window exactly.
   claim fills(result, window.area())
 
@@ -34,7 +37,7 @@ pub fn lay_out(space: Workspace, window: Extent, direction: Direction) -> Arrang
 
 pub fn left_to_right(space: Workspace, window: Extent) -> Arrangement {
   spec shown_ids = survivors(space.root, space.fold_order, window)
-  claim fills(result, window.area())
+  claim fills(result, window.area()) and ends_by(result, window.width)
   claim every id: Id { ids_in(result).has(id) == shown_ids.has(id) }
   claim result.panes.size == 1 or every it in result.panes { has_minimum(it) }
   claim every it in result.dividers {
@@ -54,6 +57,7 @@ pub fn left_to_right(space: Workspace, window: Extent) -> Arrangement {
 
   proof folds_with_its_panes(space.root, :across, shown)
   proof folds_with_its_panes(space.root, :down, shown)
+  proof can_be_measured(space, shown)
   if space.root.fits(shown, window) { return place(space.root, window.area(), shown) }
 
   // Not even the last pane fits, so it's squeezed into what there is.
@@ -62,7 +66,7 @@ pub fn left_to_right(space: Workspace, window: Extent) -> Arrangement {
 }
 
 fn mirrored(placed: Arrangement, window: Extent) -> Arrangement {
-  proved require fills(placed, window.area())
+  proved require fills(placed, window.area()) and ends_by(placed, window.width)
   claim fills(result, window.area()) and is_mirror_image(result, placed, window)
   claim ids_in(result) == ids_in(placed)
 

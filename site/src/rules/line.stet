@@ -21,25 +21,46 @@ pub type Line {
 // `back` and `forward` are how far it can go before every part on that side is at its minimum.
 pub data Divider { axis: Axis, area: Area, back: Pixels, forward: Pixels }
 
-// Whether each weight, read as a size in pixels, gives its part that span.
-pub spec fn asks_for(weights: [Weight], least: [Span], spans: [Span]) -> Bool {
-  weights.size == spans.size and least.size == spans.size and every i, span in spans {
-    span == if least[i] == 0 { 0 } else { max(least[i], weights[i] + gap) }
-  }
+// The span that a part would have if its weight were its size in pixels.
+pub spec fn asked_for(weight: Weight, least: Span) -> Int {
+  if least == 0 { 0 } else { max(least, weight + gap) }
 }
 
 // Returns none if every part has folded, or the rest don't fit.
 pub fn line_up(area: Area, axis: Axis, weights: [Weight], least: [Span]) -> Line? {
+  proved require least.sum() <= Int.max_value()
+  claim never panics
+  claim terminates
   claim (result is not none)
     == (weights.size == least.size and 0 < least.sum() <= area.length(axis) + gap)
   claim if result is some(line) {
     line.area == area and line.axis == axis and line.least == least
   }
 
+  // Weights that are sizes in pixels, and add up to the line's length, are laid out to the pixel.
+  claim if result is some(line)
+      and range_list(0, least.size).sum(i => asked_for(weights[i], least[i]))
+        == area.length(axis) + gap {
+    every i, span in line.spans { span == asked_for(weights[i], least[i]) }
+  }
+
   if weights.size != least.size or not 0 < least.sum() <= area.length(axis) + gap { return none }
   slots = List.filled_by(least.size, i => slot_for(weights[i], least[i]))
   room = area.length(axis) + gap - gap * least.count(span => span > 0)
+  prove slots.sum(slot => slot.weight) <= 2000 * least.sum()
   sizes = share(room, slots)
+  prove every n in 0..=least.size {
+    slots[..n].sum(slot => max(slot.least, slot.weight)) + gap * least[..n].count(span => span > 0)
+      == range_list(0, n).sum(i => asked_for(weights[i], least[i]))
+  }
+
+  prove slots[..least.size] == slots and least[..least.size] == least
+  prove slots.sum(slot => max(slot.least, slot.weight)) + gap * least.count(span => span > 0)
+    == range_list(0, least.size).sum(i => asked_for(weights[i], least[i]))
+  prove every i, slot in slots {
+    span_for(max(slot.least, slot.weight)) == asked_for(weights[i], least[i])
+  }
+
   Line { area, axis, least, spans: sizes.map(span_for) }
 }
 
@@ -53,6 +74,9 @@ fn span_for(size: Pixels) -> Span {
 
 // Returns none for a part that has folded away.
 pub fn Line.cell(self, index: Size) -> Area? {
+  claim never panics
+  claim terminates
+
   span = try @spans.get(index)
   if span == 0 { return none }
   @area.strip(@axis, @spans[..index].sum(), span - gap)
@@ -65,6 +89,8 @@ pub spec fn Line.spare(self, from: Int, to: Int) -> Int {
 
 // There's a divider after each part that shows, except the last of them.
 pub fn Line.divider_after(self, index: Size) -> Divider? {
+  claim never panics
+  claim terminates
   claim if result is some(it) {
     it.back == @spare(0, index + 1) and it.forward == @spare(index + 1, @spans.size)
   }
@@ -72,6 +98,11 @@ pub fn Line.divider_after(self, index: Size) -> Divider? {
   span = try @spans.get(index)
   end = @spans[..index + 1].sum()
   if span == 0 or end > @area.length(@axis) { return none }
+  proof sums_are_limited(@least)
+  prove @spans[..index + 1].sum() + @spans[index + 1..].sum() == @spans.sum()
+  prove @least[index + 1..].sum() <= @spans[index + 1..].sum()
+  proof sums_are_limited(@spans[index + 1..])
+  proof sums_are_limited(@least[index + 1..])
   Divider {
     axis: @axis,
     area: @area.strip(@axis, end - gap, gap),
@@ -80,20 +111,7 @@ pub fn Line.divider_after(self, index: Size) -> Divider? {
   }
 }
 
-// Weights that are sizes in pixels, and add up to the line's length, are laid out to the pixel.
-pub proof fn lines_up_as_asked(
-  area: Area,
-  axis: Axis,
-  weights: [Weight],
-  least: [Span],
-  spans: [Span],
-) {
-  require asks_for(weights, least, spans) and spans.sum() == area.length(axis) + gap
-  claim if line_up(area, axis, weights, least) is some(line) { line.spans == spans }
-
-  slots = List.filled_by(least.size, i => slot_for(weights[i], least[i]))
-  prove every n in 0..=spans.size {
-    slots[..n].sum(slot => max(slot.least, slot.weight)) + gap * least[..n].count(span => span > 0)
-      == spans[..n].sum()
-  }
+// So adding up some spans can't overflow on the way, if their total doesn't.
+pub proof fn sums_are_limited(spans: [Span]) {
+  claim every n in 0..=spans.size { 0 <= spans[..n].sum() <= spans.sum() }
 }

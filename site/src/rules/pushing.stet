@@ -1,7 +1,7 @@
 // What moving a divider does to one row or column.
 import extra/panes/sizes { Room }
 import ./geometry { gap }
-import ./line { Line, Span, Weight, line_up, lines_up_as_asked }
+import ./line { Line, Span, Weight, asked_for, line_up }
 import ./shares { max_pixels }
 
 // Returns the weights that put the divider after part `index` exactly `distance` further on.
@@ -19,7 +19,12 @@ pub fn weights_after_push(
 
   spans = pushed(line, index, distance)
   updated = List.filled_by(spans.size, i => weight_for(line, weights, i, spans[i]))
-  proof lines_up_as_asked(line.area, line.axis, updated, line.least, spans)
+  prove every i, span in spans { span == asked_for(updated[i], line.least[i]) }
+  prove range_list(0, spans.size).sum(i => asked_for(updated[i], line.least[i])) == spans.sum()
+  prove if line_up(line.area, line.axis, updated, line.least) is some(after) {
+    after.spans == spans
+  }
+
   updated
 }
 

@@ -18,8 +18,11 @@ fn Slot.size_at(self, level: Level) -> Size {
   max(@least, (@weight * level + steps_per_pixel / 2) / steps_per_pixel)
 }
 
+// The limit on the weights rules out overflow, and allows the heaviest slot on every pixel.
 pub spec fn can_share(room: Int, slots: [Slot]) -> Bool {
-  slots.sum(slot => slot.least) <= room and any slot in slots { slot.weight > 0 }
+  slots.sum(slot => slot.least) <= room
+    and slots.sum(slot => slot.weight) <= max_pixels * max_pixels
+    and any slot in slots { slot.weight > 0 }
 }
 
 // Returns each slot's size. It's in proportion to the slot's weight, except that a slot which would
@@ -27,6 +30,7 @@ pub spec fn can_share(room: Int, slots: [Slot]) -> Bool {
 pub fn share(room: Pixels, slots: [Slot]) -> List<Pixels> {
   proved require can_share(room, slots)
 
+  claim never panics
   claim result.size == slots.size
   claim result.sum() == room
   claim every i, slot in slots { result[i] >= slot.least }
@@ -65,10 +69,28 @@ fn highest_level(room: Pixels, slots: [Slot]) -> Level {
     invariant low < high and total_at(low, slots) <= room < total_at(high, slots)
 
     middle = (low + high) / 2
+    proof total_is_limited(middle, slots)
     if slots.sum(slot => slot.size_at(middle)) <= room { low = middle } else { high = middle }
   }
 
   low
+}
+
+proof fn total_is_limited(level: Level, slots: [Slot]) {
+  claim every n in 0..=slots.size {
+    total_at(level, slots[..n])
+      <= slots.sum(slot => slot.least) + (max_pixels + 1) * slots.sum(slot => slot.weight)
+  }
+
+  prove every slot in slots {
+    slot.size_at(level) <= slot.least + (max_pixels + 1) * slot.weight
+  }
+
+  prove total_at(level, slots)
+    <= slots.sum(slot => slot.least) + (max_pixels + 1) * slots.sum(slot => slot.weight)
+  prove every n in 0..=slots.size {
+    total_at(level, slots[..n]) + total_at(level, slots[n..]) == total_at(level, slots)
+  }
 }
 
 spec fn is_at_level(level: Level, slots: [Slot], sizes: [Pixels]) -> Bool {

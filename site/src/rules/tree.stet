@@ -1,7 +1,7 @@
 // A workspace's panes, nested in rows and columns, and the least room that they need.
 import json { Json }
 import ./geometry { Axis, Extent, gap }
-import ./line { Span, Weight }
+import ./line { Span, Weight, sums_are_limited }
 
 pub const smallest_minimum = 40
 pub const largest_minimum = 4000
@@ -100,13 +100,24 @@ spec fn largest(spans: [Int]) -> Int {
   max(largest(spans[..spans.size - 1]), last)
 }
 
+// Far more than any workspace needs, and far too little to overflow.
+pub const max_span = 1_000_000
+
+pub spec fn is_measurable(node: Node, shown: [Id]) -> Bool {
+  span_of(node, :across, shown) <= max_span and span_of(node, :down, shown) <= max_span
+}
+
 pub fn Node.span(self, axis: Axis, shown: [Id]) -> Span {
+  proved require span_of(self, axis, shown) <= max_span
+  claim never panics except ["deep recursion"]
   claim result == span_of(self, axis, shown)
 
   match @part {
     :pane(pane) => if shown.has(pane.id) { pane.least(axis) + gap } else { 0 }
     :group(group) => {
       spans = group.children.map(child => child.span(axis, shown))
+      prove spans.sum() == group.children.sum(child => span_of(child, axis, shown))
+      proof sums_are_limited(spans)
       if group.axis == axis { spans.sum() } else { spans.max() else 0 }
     }
   }
@@ -119,9 +130,31 @@ pub spec fn fits_in(node: Node, shown: [Id], room: Extent) -> Bool {
 }
 
 pub fn Node.fits(self, shown: [Id], room: Extent) -> Bool {
+  proved require is_measurable(self, shown)
   claim result == fits_in(self, shown, room)
 
   @span(:across, shown) - gap <= room.width and @span(:down, shown) - gap <= room.height
+}
+
+pub proof fn span_is_limited(node: Node, axis: Axis, shown: [Id]) {
+  claim span_of(node, axis, shown) <= panes_in(node).size * (largest_minimum + gap)
+
+  if node.part is :group(group) {
+    prove every child in group.children {
+      span_of(child, axis, shown) <= panes_in(child).size * (largest_minimum + gap)
+    } by {
+      span_is_limited(child, axis, shown)
+    }
+
+    prove every n in 0..=group.children.size {
+      group.children[..n].sum(child => span_of(child, axis, shown))
+        <= group.children[..n].flat_map(child => panes_in(child)).size * (largest_minimum + gap)
+    }
+
+    prove every child in group.children {
+      span_of(child, axis, shown) <= group.children.sum(it => span_of(it, axis, shown))
+    }
+  }
 }
 
 // Showing more panes never takes less room.

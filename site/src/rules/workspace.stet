@@ -1,7 +1,7 @@
 // A workspace, and which of its panes fold away in a window that's too small for them all.
 import json { Json }
 import ./geometry { Extent }
-import ./tree { Id, Node, Pane, fits_in, span_grows }
+import ./tree { Id, Node, Pane, fits_in, is_measurable, span_grows, span_is_limited }
 
 pub const max_panes = 10
 
@@ -48,6 +48,7 @@ pub fn Workspace.shown_in(self, window: Extent) -> List<Id> {
     invariant shown == survivors(@root, @fold_order[at..], window)
 
     with_this = [@fold_order[at]] + shown
+    proof can_be_measured(self, with_this)
     if @root.fits(with_this, window) { shown = with_this }
   }
 
@@ -69,4 +70,11 @@ pub proof fn folds_only_if_needed(root: Node, order: [Id], window: Extent) {
       span_grows(root, :down, [id] + later, [id] + shown)
     }
   }
+}
+
+pub proof fn can_be_measured(space: Workspace, shown: [Id]) {
+  claim is_measurable(space.root, shown)
+
+  span_is_limited(space.root, :across, shown)
+  span_is_limited(space.root, :down, shown)
 }
