@@ -115,3 +115,12 @@ pub fn Line.divider_after(self, index: Size) -> Divider? {
 pub proof fn sums_are_limited(spans: [Span]) {
   claim every n in 0..=spans.size { 0 <= spans[..n].sum() <= spans.sum() }
 }
+
+pub proof fn spare_is_a_difference(line: Line, from: Size, to: Size) {
+  require from <= to <= line.spans.size
+  claim line.spare(from, to) == line.spans[from..to].sum() - line.least[from..to].sum()
+  claim line.spare(from, to) >= 0
+  claim (line.spans[from..to].sum() == 0) == (line.least[from..to].sum() == 0)
+
+  if from < to { spare_is_a_difference(line, from, to - 1) }
+}

@@ -1,8 +1,9 @@
 // What moving a divider does to one row or column.
-import extra/panes/sizes { Room }
 import ./geometry { gap }
-import ./line { Line, Span, Weight, asked_for, line_up }
+import ./line { Line, Span, Weight, asked_for, line_up, spare_is_a_difference }
 import ./shares { max_pixels }
+
+part proofs/pushing
 
 // Returns the weights that put the divider after part `index` exactly `distance` further on.
 pub fn weights_after_push(
@@ -14,7 +15,7 @@ pub fn weights_after_push(
   proved require weights.size == line.spans.size and can_push(line, index, distance)
   claim result.size == weights.size
   claim if line_up(line.area, line.axis, result, line.least) is some(after) {
-    after.spans[..index + 1].sum() == line.spans[..index + 1].sum() + distance
+    is_pushed(line, index, distance, after.spans)
   }
 
   spans = pushed(line, index, distance)
@@ -36,7 +37,56 @@ pub spec fn can_push(line: Line, index: Size, distance: Int) -> Bool {
     and line.least[index + 1..].sum() <= line.spans[index + 1..].sum() - distance
 }
 
-// The nearest part shrinks first, and once that's at its minimum, it pushes the next.
+// The divider has gone the whole way, each part has the span that's due to it, and those that the
+// push didn't reach begin where they did.
+pub spec fn is_pushed(line: Line, index: Size, distance: Int, spans: [Span]) -> Bool {
+  opaque
+  index < spans.size
+    and spans.size == line.spans.size
+    and spans[..index + 1].sum() == line.spans[..index + 1].sum() + distance
+    and (every part in 0..spans.size { spans[part] == span_after(line, index, distance, part) })
+    and every part in 0..spans.size {
+      if spans[part] > 0 and not is_reached(line, index, distance, part) {
+        spans[..part].sum() == line.spans[..part].sum()
+      }
+    }
+}
+
+// The neighbor that the divider leaves gets all the room. On the other side, a part gives up what
+// the nearer ones couldn't, as far as its minimum.
+pub spec fn span_after(line: Line, index: Size, distance: Int, part: Size) -> Int {
+  require index < line.spans.size and part < line.spans.size
+
+  push = push_on(line, index, distance, part)
+  if push < 0 and is_neighbor(line, index, part) { return line.spans[part] - push }
+  max(line.spans[part] - max(push, 0), line.least[part])
+}
+
+// A part is only disturbed if it's next to the divider, or the nearer parts have no more to give.
+pub spec fn is_reached(line: Line, index: Size, distance: Int, part: Size) -> Bool {
+  require index < line.spans.size and part < line.spans.size
+
+  is_neighbor(line, index, part) or push_on(line, index, distance, part) > 0
+}
+
+// How far the divider comes toward a part, less what the parts between them can spare.
+pub spec fn push_on(line: Line, index: Size, distance: Int, part: Size) -> Int {
+  require index < line.spans.size and part < line.spans.size
+
+  if part > index {
+    distance - line.spare(index + 1, part)
+  } else {
+    -distance - line.spare(part + 1, index + 1)
+  }
+}
+
+pub spec fn is_neighbor(line: Line, index: Size, part: Size) -> Bool {
+  require index < line.spans.size and part < line.spans.size
+
+  part == index
+    or (part > index and line.spans[part] > 0 and line.spans[index + 1..part].sum() == 0)
+}
+
 fn pushed(line: Line, index: Size, distance: Int) -> List<Span> {
   proved require can_push(line, index, distance)
   claim result.size == line.spans.size and result.sum() == line.spans.sum()
@@ -44,37 +94,35 @@ fn pushed(line: Line, index: Size, distance: Int) -> List<Span> {
     span >= line.least[i] and (span == 0) == (line.least[i] == 0)
   }
 
-  claim result[..index + 1].sum() == line.spans[..index + 1].sum() + distance
+  claim is_pushed(line, index, distance, result)
 
-  rooms = List.filled_by(line.spans.size, i => room_for(line.spans[i], line.least[i]))
-  resized = sizes.resize(rooms, index, distance)
-  spans: List<Span> = resized.map(room => room.size)
+  var spans = List<Span>(), start = 0
+  for part in 0..line.spans.size {
+    invariant spans.size == part and start == spans.sum()
+    invariant every n in 0..=part { spans[..n].sum() == edge_of(line, index, distance, n) }
+    invariant every i in 0..part { spans[i] == span_after(line, index, distance, i) }
 
-  // The package says that the divider went the whole way unless one side is at its limits. These
-  // steps carry that over to spans, and `can_push` rules the limits out.
-  prove every i, room in rooms { room.size == line.spans[i] and room.least == line.least[i] }
-  prove every n in 0..=rooms.size { rooms[..n].sum(room => room.size) == line.spans[..n].sum() }
-  prove every n in 0..=rooms.size { resized[..n].sum(room => room.size) == spans[..n].sum() }
-  prove spans.sum() == line.spans.sum()
-  prove every i, span in spans {
-    span >= line.least[i] and (span == 0) == (line.least[i] == 0)
+    end = edge_after(line, index, distance, part + 1)
+    proof lies_between_edges(line, index, distance, part)
+    spans.push(end - start)
+    start = end
   }
 
-  prove every span in spans { span <= spans.sum() }
-  prove every i, room in resized { room.size < room.most or line.least[i] == 0 }
-  prove if spans[..index + 1].sum() != line.spans[..index + 1].sum() + distance {
-    if distance > 0 {
-      spans[index + 1..] == line.least[index + 1..]
-    } else {
-      spans[..index + 1] == line.least[..index + 1]
-    }
-  }
-
+  proof edges_are_right(line, index, distance, spans)
   spans
 }
 
-fn room_for(span: Span, least: Span) -> Room {
-  Room(span, least, if least == 0 { 0 } else { 2 * max_pixels }, false)
+// Where the first `count` parts end after the push. That's where they ended before, unless it would
+// leave too little room for the parts between there and the divider that's held.
+fn edge_after(line: Line, index: Size, distance: Int, count: Size) -> Int {
+  proved require can_push(line, index, distance) and count <= line.spans.size
+  claim result == edge_of(line, index, distance, count)
+
+  proof spare_is_a_difference(line, min(count, index + 1), max(count, index + 1))
+  (was, held) = (line.spans[..count].sum(), line.spans[..index + 1].sum() + distance)
+  if count <= index { return min(was, held - line.least[count..index + 1].sum()) }
+  between = line.least[index + 1..count].sum()
+  if between == 0 { held } else { max(was, held + between) }
 }
 
 // A part's new weight is its new size. But the size of one that has folded away, or that stays held

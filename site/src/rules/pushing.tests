@@ -1,0 +1,22 @@
+import extra/panes/sizes { Room }
+import ./arrangement { line_of }
+import ./line { Divider }
+import ./sketches { scenes }
+
+test "a push gives the sizes that Stet's own panes would" (seed: u32, choice: u16) {
+  for (space, window) in scenes(seed) {
+    :group(group) = space.root.part else continue
+    line = line_of(group, window.area(), space.shown_in(window)) else continue
+    rooms = List.filled_by(line.spans.size, i => {
+      Room(line.spans[i], line.least[i], if line.least[i] == 0 { 0 } else { 20_000 }, false)
+    })
+
+    for index in 0..line.spans.size {
+      Divider { back, forward, .. } = line.divider_after(index) else continue
+      for distance in [-back, forward, Int(choice) % (back + forward + 1) - back] {
+        expect pushed(line, index, distance)
+          == sizes.resize(rooms, index, distance).map(room => room.size)
+      }
+    }
+  }
+}
