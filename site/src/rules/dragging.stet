@@ -4,18 +4,21 @@ import ./geometry { Area, Axis, Direction, Extent }
 import ./layout { lay_out }
 import ./line { Divider, Line }
 import ./pushing { weights_after_push }
-import ./tree { Group, Id, Node, is_measurable, span_of }
+import ./tree { Group, Id, Node, is_measurable, panes_in, span_of }
 import ./workspace { Workspace, can_be_measured, survivors }
 
 // Moves the divider at `path`, as it's drawn in `window`, as near to `distance` pixels on as the
 // minimums allow. That's downward, or in the direction of reading.
 pub fn dragged(space: Workspace, window: Extent, path: [Size], distance: Int) -> Workspace {
   spec shown = survivors(space.root, space.fold_order, window)
+  claim never panics except ["deep recursion"]
+  claim terminates
   claim result.fold_order == space.fold_order and differ_in_weights(result.root, space.root)
   claim has_moved(space.root, result.root, window.area(), shown, path, distance)
 
   proof can_be_measured(space, shown)
   root = moved(space.root, window.area(), space.shown_in(window), path, distance)
+  proof weights_keep_panes(root, space.root)
   Workspace { ..space, root }
 }
 
@@ -148,6 +151,24 @@ proof fn weights_keep_spans(a: Node, b: Node, axis: Axis, shown: [Id]) {
     } by {
       weights_keep_spans(child, second.children[i], axis, shown)
     }
+  }
+}
+
+proof fn weights_keep_panes(a: Node, b: Node) {
+  require differ_in_weights(a, b)
+  claim panes_in(a) == panes_in(b)
+
+  if a.part is :group(first) and b.part is :group(second) {
+    prove every i, child in first.children { panes_in(child) == panes_in(second.children[i]) } by {
+      weights_keep_panes(child, second.children[i])
+    }
+
+    flat_map_same(
+      first.children,
+      child => panes_in(child),
+      second.children,
+      child => panes_in(child),
+    )
   }
 }
 

@@ -1,6 +1,6 @@
 // What moving a divider does to one row or column.
 import ./geometry { gap }
-import ./line { Line, Span, Weight, asked_for, line_up, spare_is_a_difference }
+import ./line { Line, Span, Weight, asked_for, line_up, spare_is_a_difference, sums_are_limited }
 import ./shares { max_pixels }
 
 part proofs/pushing
@@ -13,11 +13,15 @@ pub fn weights_after_push(
   distance: Int,
 ) -> List<Weight> {
   proved require weights.size == line.spans.size and can_push(line, index, distance)
+  proved require distance != 0
+  claim never panics
   claim result.size == weights.size
   claim if line_up(line.area, line.axis, result, line.least) is some(after) {
     is_pushed(line, index, distance, after.spans)
   }
 
+  // Some part must be above its minimum, or the divider couldn't move.
+  prove line.spans.sum() > line.least.sum()
   spans = pushed(line, index, distance)
   updated = List.filled_by(spans.size, i => weight_for(line, weights, i, spans[i]))
   prove every i, span in spans { span == asked_for(updated[i], line.least[i]) }
@@ -116,9 +120,12 @@ fn pushed(line: Line, index: Size, distance: Int) -> List<Span> {
 // leave too little room for the parts between there and the divider that's held.
 fn edge_after(line: Line, index: Size, distance: Int, count: Size) -> Int {
   proved require can_push(line, index, distance) and count <= line.spans.size
+  claim never panics
   claim result == edge_of(line, index, distance, count)
 
   proof spare_is_a_difference(line, min(count, index + 1), max(count, index + 1))
+  proof sums_are_limited(line.spans)
+  proof sums_are_limited(line.least[min(count, index + 1)..max(count, index + 1)])
   (was, held) = (line.spans[..count].sum(), line.spans[..index + 1].sum() + distance)
   if count <= index { return min(was, held - line.least[count..index + 1].sum()) }
   between = line.least[index + 1..count].sum()
@@ -129,6 +136,8 @@ fn edge_after(line: Line, index: Size, distance: Int, count: Size) -> Int {
 // at its minimum, says nothing of the share that it should have in a larger window. So its weight
 // keeps its old proportion to the others.
 fn weight_for(line: Line, weights: [Weight], index: Size, span: Span) -> Weight {
+  proved require weights.size == line.spans.size and line.spans.sum() > line.least.sum()
+
   is_held = span == line.spans[index] and span == line.least[index]
   if not is_held { return span - gap }
   most = if span == 0 { max_pixels } else { span - gap }
@@ -137,8 +146,14 @@ fn weight_for(line: Line, weights: [Weight], index: Size, span: Span) -> Weight 
 
 // What a weight is worth at the rate of the parts that are above their minimums.
 fn in_pixels(line: Line, weights: [Weight], weight: Weight) -> Int {
+  proved require weights.size == line.spans.size and line.spans.sum() > line.least.sum()
+  claim never panics
+
   var pixels = 0, units = 0
   for i, span in line.spans {
+    invariant 0 <= pixels <= line.spans[..i].sum() and 0 <= units <= max_pixels * pixels
+    invariant units > 0 or line.spans[..i].sum() == line.least[..i].sum()
+
     if span > line.least[i] {
       pixels += span - gap
       units += weights[i]
