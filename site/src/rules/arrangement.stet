@@ -1,6 +1,6 @@
 // Where every pane and divider goes in a window.
 import ./geometry { Area, covers, gap }
-import ./line { Divider, Line, line_up }
+import ./line { Divider, Line, cell_in, divider_in, line_up }
 import ./tree { Group, Id, Node, Pane, folds_with_its_panes, max_span, panes_in, span_of }
 
 // The way down to a divider: a child's position in each group, ending with the child that it
@@ -73,9 +73,22 @@ pub spec fn divider_at(node: Node, area: Area, shown: [Id], path: [Size]) -> Div
   :group(group) = node.part else return none
   index = try path.first()
   line = try line_in(group, area, shown)
-  if path.size == 1 { return line.divider_after(index) }
+  if path.size == 1 { return divider_in(line, index) }
   if index >= group.children.size { return none }
-  divider_at(group.children[index], try line.cell(index), shown, path[1..])
+  divider_at(group.children[index], try cell_in(line, index), shown, path[1..])
+}
+
+pub spec fn has_path(placed: Arrangement, path: [Size]) -> Bool {
+  any it in placed.dividers { it.path == path }
+}
+
+// Every group that shows has its line, all the way down.
+pub spec fn is_lined_up(node: Node, area: Area, shown: [Id]) -> Bool {
+  :group(group) = node.part else return true
+  line = line_in(group, area, shown) else return false
+  every i, child in group.children {
+    if cell_in(line, i) is some(cell) { is_lined_up(child, cell, shown) }
+  }
 }
 
 pub fn place(node: Node, area: Area, shown: [Id]) -> Arrangement {
@@ -84,6 +97,10 @@ pub fn place(node: Node, area: Area, shown: [Id]) -> Arrangement {
   claim result.panes.map(it => it.pane) == shown_panes(node, shown)
   claim every it in result.panes { has_minimum(it) }
   claim every it in result.dividers { divider_at(node, area, shown, it.path) == it.divider }
+  claim is_lined_up(node, area, shown)
+  claim every path: Path {
+    divider_at(node, area, shown, path) is none or has_path(result, path)
+  }
 
   group = match node.part {
     :pane(pane) => return Arrangement { panes: [PlacedPane { pane, area }] }
@@ -100,6 +117,15 @@ pub fn place(node: Node, area: Area, shown: [Id]) -> Arrangement {
       == group.children[..index].flat_map(part => shown_panes(part, shown))
     invariant every it in placed.panes { has_minimum(it) }
     invariant every it in placed.dividers { divider_at(node, area, shown, it.path) == it.divider }
+    invariant every i in 0..index {
+      if cell_in(line, i) is some(cell) { is_lined_up(group.children[i], cell, shown) }
+    }
+
+    invariant every path: Path {
+      if path.size > 0 and path[0] < index and divider_at(node, area, shown, path) is not none {
+        has_path(placed, path)
+      }
+    }
 
     proof folds_with_its_panes(child, :across, shown)
     proof folds_with_its_panes(child, :down, shown)
@@ -115,13 +141,21 @@ pub fn place(node: Node, area: Area, shown: [Id]) -> Arrangement {
 
 // Adds what's inside one of a line's parts, and the divider after it.
 fn Arrangement.add_part(edit self, line: Line, index: Size, cell: Area, inner: Arrangement) {
-  proved require line.cell(index) == cell and fills(inner, cell)
+  proved require cell_in(line, index) == cell and fills(inner, cell)
   proved require fills_up_to(self, line, line.spans[..index].sum())
   claim fills_up_to(self, line, line.spans[..index + 1].sum())
   claim @panes == old @panes + inner.panes
+  claim every path: Path {
+    if has_path(old self, path)
+        or (path == [index] and divider_in(line, index) is not none)
+        or (path.size > 0 and path[0] == index and has_path(inner, path[1..])) {
+      has_path(self, path)
+    }
+  }
+
   claim every it in @dividers {
     (old @dividers).has(it)
-      or (it.path == [index] and line.divider_after(index) == it.divider)
+      or (it.path == [index] and divider_in(line, index) == it.divider)
       or any other in inner.dividers {
         it.path == [index] + other.path and it.divider == other.divider
       }

@@ -1,11 +1,13 @@
 // Turns a divider's drag into new weights.
-import ./arrangement { divider_at, line_in, line_of }
+import ./arrangement { Path, divider_at, has_path, is_lined_up, line_in, line_of }
 import ./geometry { Area, Axis, Direction, Extent }
-import ./layout { lay_out }
-import ./line { Divider, Line }
-import ./pushing { weights_after_push }
-import ./tree { Group, Id, Node, is_measurable, panes_in, span_of }
+import ./layout { lay_out, left_to_right }
+import ./line { Divider, Line, cell_in, divider_in, spare_is_a_difference }
+import ./pushing { is_pushed, weights_after_push }
+import ./tree { Group, Id, Node, fits_in, is_measurable, panes_in, span_of }
 import ./workspace { Workspace, can_be_measured, survivors }
+
+part proofs/dragging
 
 // Moves the divider at `path`, as it's drawn in `window`, as near to `distance` pixels on as the
 // minimums allow. That's downward, or in the direction of reading.
@@ -22,8 +24,8 @@ pub fn dragged(space: Workspace, window: Extent, path: [Size], distance: Int) ->
   Workspace { ..space, root }
 }
 
-// In either direction, the divider is drawn as far along as the pointer went, unless every pane on
-// that side has reached its minimum.
+// In either direction, the divider is still drawn, and as far along as the pointer went, unless
+// every pane on that side has reached its minimum.
 pub proof fn divider_follows_pointer(
   space: Workspace,
   window: Extent,
@@ -35,7 +37,7 @@ pub proof fn divider_follows_pointer(
       and lay_out(space, window, direction) returns before
       and lay_out(changed, window, direction) returns after {
     every was in before.dividers {
-      every now in after.dividers {
+      has_path(after, was.path) and every now in after.dividers {
         if was.path == path and now.path == path {
           follows(was.divider, now.divider, direction, distance)
         }
@@ -45,6 +47,7 @@ pub proof fn divider_follows_pointer(
 
   if dragged(space, window, path, distance) returns changed {
     weights_fold_nothing(changed.root, space.root, space.fold_order, window)
+    weights_lose_no_divider(changed, space, window, direction)
   }
 }
 
@@ -115,9 +118,9 @@ fn reweighted(
     and result.axis == group.axis
     and result.children.size == group.children.size
   claim every i, child in result.children { child.part == group.children[i].part }
-  claim if line.divider_after(index) is some(was)
+  claim if divider_in(line, index) is some(was)
       and line_in(result, area, shown) is some(after)
-      and after.divider_after(index) is some(now) {
+      and divider_in(after, index) is some(now) {
     follows(was, now, :ltr, distance)
   }
 
@@ -128,60 +131,21 @@ fn reweighted(
   children = List.filled_by(weights.size, i => Node { ..group.children[i], weight: weights[i] })
   prove children.map(child => child.weight) == weights
   prove every i, child in children { span_of(child, group.axis, shown) == line.least[i] }
+  prove if line_in(Group { ..group, children }, area, shown) is some(after) {
+    after.least == line.least
+      and after.area == line.area
+      and after.axis == line.axis
+      and is_pushed(line, index, step, after.spans)
+  }
+
+  prove if line_in(Group { ..group, children }, area, shown) is some(after)
+      and divider_in(after, index) is some(now) {
+    follows(divider, now, :ltr, step)
+  } by {
+    if line_in(Group { ..group, children }, area, shown) is some(it) {
+      push_moves_divider(line, it, index, step)
+    }
+  }
+
   Group { ..group, children }
-}
-
-proof fn is_like_itself(node: Node) {
-  claim differ_in_weights(node, node)
-
-  if node.part is :group(group) {
-    prove every child in group.children { differ_in_weights(child, child) } by {
-      is_like_itself(child)
-    }
-  }
-}
-
-proof fn weights_keep_spans(a: Node, b: Node, axis: Axis, shown: [Id]) {
-  require differ_in_weights(a, b)
-  claim span_of(a, axis, shown) == span_of(b, axis, shown)
-
-  if a.part is :group(first) and b.part is :group(second) {
-    prove every i, child in first.children {
-      span_of(child, axis, shown) == span_of(second.children[i], axis, shown)
-    } by {
-      weights_keep_spans(child, second.children[i], axis, shown)
-    }
-  }
-}
-
-proof fn weights_keep_panes(a: Node, b: Node) {
-  require differ_in_weights(a, b)
-  claim panes_in(a) == panes_in(b)
-
-  if a.part is :group(first) and b.part is :group(second) {
-    prove every i, child in first.children { panes_in(child) == panes_in(second.children[i]) } by {
-      weights_keep_panes(child, second.children[i])
-    }
-
-    flat_map_same(
-      first.children,
-      child => panes_in(child),
-      second.children,
-      child => panes_in(child),
-    )
-  }
-}
-
-// So a drag never folds a pane away or brings one back, in any window.
-pub proof fn weights_fold_nothing(a: Node, b: Node, order: [Id], window: Extent) {
-  require differ_in_weights(a, b)
-  claim survivors(a, order, window) == survivors(b, order, window)
-
-  if order.size > 1 {
-    weights_fold_nothing(a, b, order[1..], window)
-
-    // Whether the first pane fits depends only on these two spans.
-    weights_keep_spans(a, b, :across, [order[0]] + survivors(b, order[1..], window))
-    weights_keep_spans(a, b, :down, [order[0]] + survivors(b, order[1..], window))
-  }
 }

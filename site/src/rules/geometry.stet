@@ -51,3 +51,18 @@ pub fn Area.mirrored(self, window: Extent) -> Area {
 pub spec fn covers(area: Area, x: Int, y: Int) -> Bool {
   area.x <= x < area.x + area.width and area.y <= y < area.y + area.height
 }
+
+// Whether `strip` is as broad as `whole`, and runs for `length` from `offset` pixels along it.
+pub spec fn is_strip(strip: Area, whole: Area, axis: Axis, offset: Int, length: Int) -> Bool {
+  if axis == :across {
+    strip.x == whole.x + offset
+      and strip.width == length
+      and strip.y == whole.y
+      and strip.height == whole.height
+  } else {
+    strip.y == whole.y + offset
+      and strip.height == length
+      and strip.x == whole.x
+      and strip.width == whole.width
+  }
+}

@@ -1,7 +1,7 @@
 // A workspace in a window, in either direction. The brief's rules about what's drawn are here.
 import ./arrangement {
-  Arrangement, PlacedDivider, PlacedPane, divider_at, ends_by, fills, has_minimum, layers, place,
-  shown_panes,
+  Arrangement, Path, PlacedDivider, PlacedPane, divider_at, ends_by, fills, has_minimum, has_path,
+  is_lined_up, layers, place, shown_panes,
 }
 import ./geometry { Area, Direction, Extent }
 import ./line { Divider }
@@ -42,6 +42,14 @@ pub fn left_to_right(space: Workspace, window: Extent) -> Arrangement {
   claim result.panes.size == 1 or every it in result.panes { has_minimum(it) }
   claim every it in result.dividers {
     divider_at(space.root, window.area(), shown_ids, it.path) == it.divider
+  }
+
+  claim if fits_in(space.root, shown_ids, window) {
+    is_lined_up(space.root, window.area(), shown_ids) and every path: Path {
+      divider_at(space.root, window.area(), shown_ids, path) is none or has_path(result, path)
+    }
+  } else {
+    result.dividers.is_empty()
   }
 
   shown = space.shown_in(window)

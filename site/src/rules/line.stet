@@ -1,5 +1,5 @@
 // One row or column: where each of its parts and dividers goes.
-import ./geometry { Area, Axis, gap }
+import ./geometry { Area, Axis, gap, is_strip }
 import ./shares { Pixels, Slot, max_pixels, share }
 
 pub type Weight = Int where 1 <= it <= max_pixels, "A weight is from 1 to 10,000."
@@ -72,10 +72,55 @@ fn span_for(size: Pixels) -> Span {
   if size == 0 { 0 } else { size + gap }
 }
 
+// Each part begins where the earlier ones and their dividers end.
+pub spec fn cell_in(line: Line, index: Size) -> Area? {
+  if index >= line.spans.size or line.spans[index] == 0 { return none }
+  prove line.spans[..index].sum() + line.spans[index] + line.spans[index + 1..].sum()
+    == line.spans.sum()
+  strip_of(line, line.spans[..index].sum(), line.spans[index] - gap)
+}
+
+// There's a divider after each part that shows, except the last of them.
+pub spec fn divider_in(line: Line, index: Size) -> Divider? {
+  opaque
+
+  claim (result is not none)
+    == (index < line.spans.size and line.spans[index] > 0 and line.spans[index + 1..].sum() > 0)
+  claim if result is some(it) {
+    it.axis == line.axis
+      and is_strip(it.area, line.area, line.axis, line.spans[..index + 1].sum() - gap, gap)
+  }
+
+  if index >= line.spans.size or line.spans[index] == 0 { return none }
+  if line.spans[index + 1..].sum() == 0 { return none }
+  spare_is_a_difference(line, 0, index + 1)
+  spare_is_a_difference(line, index + 1, line.spans.size)
+  prove line.spans[..index + 1].sum() + line.spans[index + 1..].sum() == line.spans.sum()
+  prove line.spans[index + 1..].sum() > gap
+  Divider {
+    axis: line.axis,
+    area: strip_of(line, line.spans[..index + 1].sum() - gap, gap),
+    back: line.spare(0, index + 1),
+    forward: line.spare(index + 1, line.spans.size),
+  }
+}
+
+spec fn strip_of(line: Line, offset: Int, length: Int) -> Area {
+  require 0 <= offset <= offset + length <= line.area.length(line.axis)
+
+  Area { x, y, width, height } = line.area
+  if line.axis == :across {
+    Area { x: x + offset, y, width: length, height }
+  } else {
+    Area { x, y: y + offset, width, height: length }
+  }
+}
+
 // Returns none for a part that has folded away.
 pub fn Line.cell(self, index: Size) -> Area? {
   claim never panics
   claim terminates
+  claim result == cell_in(self, index)
 
   span = try @spans.get(index)
   if span == 0 { return none }
@@ -87,17 +132,16 @@ pub spec fn Line.spare(self, from: Int, to: Int) -> Int {
   range_list(from, to).sum(i => @spans[i] - @least[i])
 }
 
-// There's a divider after each part that shows, except the last of them.
 pub fn Line.divider_after(self, index: Size) -> Divider? {
   claim never panics
   claim terminates
-  claim if result is some(it) {
-    it.back == @spare(0, index + 1) and it.forward == @spare(index + 1, @spans.size)
-  }
+  claim result == divider_in(self, index)
 
   span = try @spans.get(index)
   end = @spans[..index + 1].sum()
   if span == 0 or end > @area.length(@axis) { return none }
+  proof spare_is_a_difference(self, 0, index + 1)
+  proof spare_is_a_difference(self, index + 1, @spans.size)
   proof sums_are_limited(@least)
   prove @spans[..index + 1].sum() + @spans[index + 1..].sum() == @spans.sum()
   prove @least[index + 1..].sum() <= @spans[index + 1..].sum()

@@ -1,0 +1,156 @@
+// What stays the same when only the weights change.
+part of dragging
+
+proof fn is_like_itself(node: Node) {
+  claim differ_in_weights(node, node)
+
+  if node.part is :group(group) {
+    prove every child in group.children { differ_in_weights(child, child) } by {
+      is_like_itself(child)
+    }
+  }
+}
+
+proof fn weights_keep_spans(a: Node, b: Node, axis: Axis, shown: [Id]) {
+  require differ_in_weights(a, b)
+  claim span_of(a, axis, shown) == span_of(b, axis, shown)
+
+  if a.part is :group(first) and b.part is :group(second) {
+    prove every i, child in first.children {
+      span_of(child, axis, shown) == span_of(second.children[i], axis, shown)
+    } by {
+      weights_keep_spans(child, second.children[i], axis, shown)
+    }
+  }
+}
+
+proof fn weights_keep_panes(a: Node, b: Node) {
+  require differ_in_weights(a, b)
+  claim panes_in(a) == panes_in(b)
+
+  if a.part is :group(first) and b.part is :group(second) {
+    prove every i, child in first.children { panes_in(child) == panes_in(second.children[i]) } by {
+      weights_keep_panes(child, second.children[i])
+    }
+
+    flat_map_same(
+      first.children,
+      child => panes_in(child),
+      second.children,
+      child => panes_in(child),
+    )
+  }
+}
+
+// So a drag never folds a pane away or brings one back, in any window.
+pub proof fn weights_fold_nothing(a: Node, b: Node, order: [Id], window: Extent) {
+  require differ_in_weights(a, b)
+  claim survivors(a, order, window) == survivors(b, order, window)
+
+  if order.size > 1 {
+    weights_fold_nothing(a, b, order[1..], window)
+
+    // Whether the first pane fits depends only on these two spans.
+    weights_keep_spans(a, b, :across, [order[0]] + survivors(b, order[1..], window))
+    weights_keep_spans(a, b, :down, [order[0]] + survivors(b, order[1..], window))
+  }
+}
+
+proof fn weights_lose_no_divider(a: Workspace, b: Workspace, window: Extent, direction: Direction) {
+  require differ_in_weights(a.root, b.root) and a.fold_order == b.fold_order
+  claim if lay_out(a, window, direction) returns after
+      and lay_out(b, window, direction) returns before {
+    every path: Path {
+      if has_path(before, path) { has_path(after, path) }
+    }
+  }
+
+  shown = survivors(b.root, b.fold_order, window)
+  weights_fold_nothing(a.root, b.root, b.fold_order, window)
+  weights_keep_spans(a.root, b.root, :across, shown)
+  weights_keep_spans(a.root, b.root, :down, shown)
+  has_same_paths(a, window, direction)
+  has_same_paths(b, window, direction)
+  if left_to_right(a, window) returns after and left_to_right(b, window) returns before {
+    prove fits_in(a.root, shown, window) == fits_in(b.root, shown, window)
+    prove every path: Path {
+      if has_path(before, path) { has_path(after, path) }
+    } by {
+      keeps_divider(a.root, window.area(), b.root, window.area(), shown, path)
+    }
+  }
+}
+
+// Which dividers there are depends on which panes show, and not on their weights or their room.
+proof fn keeps_divider(a: Node, a_area: Area, b: Node, b_area: Area, shown: [Id], path: [Size]) {
+  require differ_in_weights(a, b)
+  claim if is_lined_up(a, a_area, shown) and divider_at(b, b_area, shown, path) is not none {
+    divider_at(a, a_area, shown, path) is not none
+  }
+
+  if a.part is :group(first)
+      and b.part is :group(second)
+      and line_in(first, a_area, shown) is some(a_line)
+      and line_in(second, b_area, shown) is some(b_line)
+      and path.first() is some(index)
+      and index < first.children.size {
+    prove every i, child in first.children { a_line.least[i] == b_line.least[i] } by {
+      weights_keep_spans(child, second.children[i], first.axis, shown)
+    }
+
+    prove a_line.least == b_line.least
+    has_same_parts(a_line, b_line, index)
+    if path.size == 1 {
+      prove divider_at(a, a_area, shown, path) == divider_in(a_line, index)
+      prove divider_at(b, b_area, shown, path) == divider_in(b_line, index)
+    } else if cell_in(a_line, index) is some(a_cell) and cell_in(b_line, index) is some(b_cell) {
+      prove divider_at(a, a_area, shown, path)
+        == divider_at(first.children[index], a_cell, shown, path[1..])
+      prove divider_at(b, b_area, shown, path)
+        == divider_at(second.children[index], b_cell, shown, path[1..])
+      keeps_divider(first.children[index], a_cell, second.children[index], b_cell, shown, path[1..])
+      prove if is_lined_up(a, a_area, shown) { is_lined_up(first.children[index], a_cell, shown) }
+    } else {
+      prove divider_at(b, b_area, shown, path) is none
+    }
+  }
+}
+
+proof fn has_same_parts(a: Line, b: Line, index: Size) {
+  require a.least == b.least and index < a.spans.size
+  claim (cell_in(a, index) is none) == (cell_in(b, index) is none)
+  claim (divider_in(a, index) is none) == (divider_in(b, index) is none)
+
+  spare_is_a_difference(a, index + 1, a.spans.size)
+  spare_is_a_difference(b, index + 1, b.spans.size)
+  prove a.spans[index + 1..] == a.spans[index + 1..a.spans.size]
+  prove b.spans[index + 1..] == b.spans[index + 1..b.spans.size]
+  prove (a.spans[index + 1..].sum() > 0) == (b.spans[index + 1..].sum() > 0)
+}
+
+proof fn has_same_paths(space: Workspace, window: Extent, direction: Direction) {
+  claim if lay_out(space, window, direction) returns placed
+      and left_to_right(space, window) returns plain {
+    every path: Path { has_path(placed, path) == has_path(plain, path) }
+  }
+
+  if lay_out(space, window, direction) returns placed
+      and left_to_right(space, window) returns plain {
+    prove placed.dividers.size == plain.dividers.size
+    prove every i, it in placed.dividers { it.path == plain.dividers[i].path }
+    prove every i, it in plain.dividers { it.path == placed.dividers[i].path }
+  }
+}
+
+proof fn push_moves_divider(line: Line, after: Line, index: Size, step: Int) {
+  require after.area == line.area
+    and after.axis == line.axis
+    and is_pushed(line, index, step, after.spans)
+  claim if divider_in(line, index) is some(was)
+      and divider_in(after, index) is some(now)
+      and -was.back <= step <= was.forward {
+    follows(was, now, :ltr, step)
+  }
+
+  prove after.spans[..index + 1].sum() == line.spans[..index + 1].sum() + step
+}
