@@ -1,11 +1,16 @@
 // Where every pane and divider goes in a window.
-import ./geometry { Area, covers, gap }
-import ./line { Divider, Line, cell_in, divider_in, line_up }
+import ./geometry { Area, Axis, covers, gap }
+import ./line { Divider, Line, cell_in, divider_in, follows_weights, line_up }
 import ./tree { Group, Id, Node, Pane, folds_with_its_panes, max_span, panes_in, span_of }
+
+part proofs/arrangement
 
 // The way down to a divider: a child's position in each group, ending with the child that it
 // follows.
 pub type Path = List<Size>
+
+// A path for proofs, which has no limit on its length.
+pub spec data Way { path: [Size] }
 
 pub data PlacedPane { pane: Pane, area: Area }
 pub data PlacedDivider { path: Path, divider: Divider }
@@ -54,7 +59,8 @@ pub fn line_of(group: Group, area: Area, shown: [Id]) -> Line? {
       < group.children.sum(child => span_of(child, group.axis, shown))
       <= area.length(group.axis) + gap)
   claim if result is some(line) {
-    line.least == group.children.map(child => span_of(child, group.axis, shown))
+    follows_weights(line, group.children.map(child => child.weight))
+      and line.least == group.children.map(child => span_of(child, group.axis, shown))
       and line_up(area, group.axis, group.children.map(child => child.weight), line.least) == line
   }
 
@@ -91,16 +97,44 @@ pub spec fn is_lined_up(node: Node, area: Area, shown: [Id]) -> Bool {
   }
 }
 
+// The panes that following the lines down from `node` gives, each in its area.
+pub spec fn panes_at(node: Node, area: Area, shown: [Id]) -> [PlacedPane] {
+  match node.part {
+    :pane(pane) => [PlacedPane { pane, area }]
+    :group(group) => {
+      line = line_in(group, area, shown) else return []
+      panes_before(group.children, line, shown, group.children.size)
+    }
+  }
+}
+
+pub spec fn panes_before(children: [Node], line: Line, shown: [Id], count: Size) -> [PlacedPane] {
+  if count == 0 or count > children.size { return [] }
+  earlier = panes_before(children, line, shown, count - 1)
+  cell = cell_in(line, count - 1) else return earlier
+  earlier + panes_at(children[count - 1], cell, shown)
+}
+
+// It has just the panes and dividers that the lines give.
+pub spec fn follows_lines(placed: Arrangement, node: Node, area: Area, shown: [Id]) -> Bool {
+  opaque
+  is_lined_up(node, area, shown)
+    and placed.panes == panes_at(node, area, shown)
+    and placed.dividers.size == placed.panes.size - 1
+    and (every it in placed.dividers { divider_at(node, area, shown, it.path) == it.divider })
+    and every way: Way {
+      divider_at(node, area, shown, way.path) is none or has_path(placed, way.path)
+    }
+}
+
 pub fn place(node: Node, area: Area, shown: [Id]) -> Arrangement {
   proved require has_room(node, area, shown)
+  claim never panics except ["deep recursion"]
+  claim terminates
   claim fills(result, area) and ends_by(result, area.x + area.width)
   claim result.panes.map(it => it.pane) == shown_panes(node, shown)
   claim every it in result.panes { has_minimum(it) }
-  claim every it in result.dividers { divider_at(node, area, shown, it.path) == it.divider }
-  claim is_lined_up(node, area, shown)
-  claim every path: Path {
-    divider_at(node, area, shown, path) is none or has_path(result, path)
-  }
+  claim follows_lines(result, node, area, shown)
 
   group = match node.part {
     :pane(pane) => return Arrangement { panes: [PlacedPane { pane, area }] }
@@ -108,33 +142,31 @@ pub fn place(node: Node, area: Area, shown: [Id]) -> Arrangement {
   }
 
   line = line_of(group, area, shown) else panic("a group was given too little room")
-  prove line_in(group, area, shown) == line
   var placed = Arrangement {}
+  proof follows_none(node, group, area, shown, line)
   for index, child in group.children {
     invariant fills_up_to(placed, line, line.spans[..index].sum())
     invariant ends_by(placed, area.x + area.width)
     invariant placed.panes.map(it => it.pane)
       == group.children[..index].flat_map(part => shown_panes(part, shown))
     invariant every it in placed.panes { has_minimum(it) }
-    invariant every it in placed.dividers { divider_at(node, area, shown, it.path) == it.divider }
-    invariant every i in 0..index {
-      if cell_in(line, i) is some(cell) { is_lined_up(group.children[i], cell, shown) }
-    }
-
-    invariant every path: Path {
-      if path.size > 0 and path[0] < index and divider_at(node, area, shown, path) is not none {
-        has_path(placed, path)
-      }
-    }
+    invariant follows_lines_up_to(placed, node, area, shown, index)
 
     proof folds_with_its_panes(child, :across, shown)
     proof folds_with_its_panes(child, :down, shown)
 
     if line.cell(index) is some(cell) {
-      placed.add_part(line, index, cell, place(child, cell, shown))
+      proof part_has_room(node, group, area, shown, line, index, cell)
+      spec before = placed
+      inner = place(child, cell, shown)
+      placed.add_part(line, index, cell, inner)
+      proof follows_one_more(placed, before, inner, node, group, area, shown, line, index, cell)
+    } else {
+      proof skips_a_folded_part(placed, node, group, area, shown, line, index)
     }
   }
 
+  proof follows_all(placed, node, group, area, shown, line)
   proof filters_each_child(group.children, shown)
   placed
 }
@@ -144,22 +176,7 @@ fn Arrangement.add_part(edit self, line: Line, index: Size, cell: Area, inner: A
   proved require cell_in(line, index) == cell and fills(inner, cell)
   proved require fills_up_to(self, line, line.spans[..index].sum())
   claim fills_up_to(self, line, line.spans[..index + 1].sum())
-  claim @panes == old @panes + inner.panes
-  claim every path: Path {
-    if has_path(old self, path)
-        or (path == [index] and divider_in(line, index) is not none)
-        or (path.size > 0 and path[0] == index and has_path(inner, path[1..])) {
-      has_path(self, path)
-    }
-  }
-
-  claim every it in @dividers {
-    (old @dividers).has(it)
-      or (it.path == [index] and divider_in(line, index) == it.divider)
-      or any other in inner.dividers {
-        it.path == [index] + other.path and it.divider == other.divider
-      }
-  }
+  claim @panes == old @panes + inner.panes and has_dividers_of(self, old self, inner, line, index)
 
   @panes += inner.panes
   @dividers += inner.dividers.map(it => PlacedDivider { ..it, path: [index] + it.path })
@@ -190,20 +207,4 @@ fn Arrangement.add_part(edit self, line: Line, index: Size, cell: Area, inner: A
     prove every span in rest { span == 0 }
     prove line.spans[..index + 1].sum() - gap == line.area.length(line.axis)
   }
-}
-
-spec fn fills_up_to(placed: Arrangement, line: Line, end: Int) -> Bool {
-  every x: Int {
-    every y: Int {
-      along = if line.axis == :across { x - line.area.x } else { y - line.area.y }
-      layers(placed, x, y) == if covers(line.area, x, y) and along < end { 1 } else { 0 }
-    }
-  }
-}
-
-proof fn filters_each_child(children: [Node], shown: [Id]) {
-  claim children.flat_map(child => shown_panes(child, shown))
-    == children.flat_map(child => panes_in(child)).filter(pane => shown.has(pane.id))
-
-  if children.size > 0 { filters_each_child(children[..children.size - 1], shown) }
 }

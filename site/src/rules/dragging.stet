@@ -1,5 +1,5 @@
 // Turns a divider's drag into new weights.
-import ./arrangement { Path, divider_at, has_path, is_lined_up, line_in, line_of }
+import ./arrangement { Way, divider_at, has_path, is_lined_up, line_in, line_of }
 import ./geometry { Area, Axis, Direction, Extent }
 import ./layout { lay_out, left_to_right }
 import ./line { Divider, Line, cell_in, divider_in, spare_is_a_difference }

@@ -1,16 +1,18 @@
 // A workspace in a window, in either direction. The brief's rules about what's drawn are here.
 import ./arrangement {
-  Arrangement, Path, PlacedDivider, PlacedPane, divider_at, ends_by, fills, has_minimum, has_path,
-  is_lined_up, layers, place, shown_panes,
+  Arrangement, Way, PlacedDivider, PlacedPane, divider_at, ends_by, fills, follows_lines,
+  has_minimum, has_path, is_lined_up, layers, place, shown_panes,
 }
+import ./depiction { depicts, is_depicted }
 import ./geometry { Area, Direction, Extent }
 import ./line { Divider }
-import ./tree { Id, fits_in, folds_with_its_panes, panes_in, span_grows }
-import ./workspace { Workspace, can_be_measured, folds_only_if_needed, survivors }
+import ./tree { Id, Pane, fits_in, folds_with_its_panes, panes_in, span_grows }
+import ./workspace { Workspace, can_be_measured, folds_only_if_needed, ids_are_distinct, survivors }
 
 pub spec fn ids_in(placed: Arrangement) -> [Id] { placed.panes.map(it => it.pane.id) }
 
 pub fn lay_out(space: Workspace, window: Extent, direction: Direction) -> Arrangement {
+  spec shown = survivors(space.root, space.fold_order, window)
   claim never panics except ["deep recursion"]
   claim terminates
 
@@ -23,14 +25,22 @@ pub fn lay_out(space: Workspace, window: Extent, direction: Direction) -> Arrang
   }
 
   // The folding order decides which those are.
-  claim every id: Id {
-    ids_in(result).has(id) == survivors(space.root, space.fold_order, window).has(id)
-  }
+  claim every id: Id { ids_in(result).has(id) == shown.has(id) }
 
   // Only a pane that has the window to itself is ever under its minimum.
   claim result.panes.size == 1 or every it in result.panes { has_minimum(it) }
 
+  // They come in reading order, and there's one divider fewer.
+  claim result.panes.map(it => it.pane) == shown_panes(space.root, shown)
+  claim result.dividers.size == result.panes.size - 1
+
+  // Every row and column is shared out by its weights. Right to left is the mirror image of this.
+  claim if direction == :ltr and result.panes.size > 1 {
+    depicts(result, space.root, window.area(), shown)
+  }
+
   placed = left_to_right(space, window)
+  proof is_depicted(placed, space.root, window.area(), shown)
   proof only_needed_folds(space, window, ids_in(placed))
   if direction == :ltr { placed } else { mirrored(placed, window) }
 }
@@ -40,16 +50,11 @@ pub fn left_to_right(space: Workspace, window: Extent) -> Arrangement {
   claim fills(result, window.area()) and ends_by(result, window.width)
   claim every id: Id { ids_in(result).has(id) == shown_ids.has(id) }
   claim result.panes.size == 1 or every it in result.panes { has_minimum(it) }
-  claim every it in result.dividers {
-    divider_at(space.root, window.area(), shown_ids, it.path) == it.divider
-  }
-
+  claim result.panes.map(it => it.pane) == shown_panes(space.root, shown_ids)
   claim if fits_in(space.root, shown_ids, window) {
-    is_lined_up(space.root, window.area(), shown_ids) and every path: Path {
-      divider_at(space.root, window.area(), shown_ids, path) is none or has_path(result, path)
-    }
+    follows_lines(result, space.root, window.area(), shown_ids)
   } else {
-    result.dividers.is_empty()
+    result.panes.size == 1 and result.dividers.is_empty()
   }
 
   shown = space.shown_in(window)
@@ -70,6 +75,8 @@ pub fn left_to_right(space: Workspace, window: Extent) -> Arrangement {
 
   // Not even the last pane fits, so it's squeezed into what there is.
   pane = space.pane(shown[0]) else panic("the folding order names only panes")
+  proof ids_are_distinct(space)
+  proof is_the_only_one(panes_in(space.root), pane, shown)
   Arrangement { panes: [PlacedPane { pane, area: window.area() }] }
 }
 
@@ -77,6 +84,7 @@ fn mirrored(placed: Arrangement, window: Extent) -> Arrangement {
   proved require fills(placed, window.area()) and ends_by(placed, window.width)
   claim fills(result, window.area()) and is_mirror_image(result, placed, window)
   claim ids_in(result) == ids_in(placed)
+  claim result.panes.map(it => it.pane) == placed.panes.map(it => it.pane)
 
   flipped = Arrangement {
     panes: placed.panes.map(it => PlacedPane { ..it, area: it.area.mirrored(window) }),
@@ -112,6 +120,7 @@ pub spec fn is_mirror_image(a: Arrangement, b: Arrangement, window: Extent) -> B
     })
     and every i, it in a.dividers {
       it.path == b.dividers[i].path
+        and it.divider == Divider { ..b.dividers[i].divider, area: it.divider.area }
         and is_mirror_of(it.divider.area, b.dividers[i].divider.area, window)
     }
 }
@@ -133,5 +142,17 @@ proof fn only_needed_folds(space: Workspace, window: Extent, drawn: [Id]) {
     folds_only_if_needed(space.root, space.fold_order, window)
     span_grows(space.root, :across, [pane.id] + shown, [pane.id] + drawn)
     span_grows(space.root, :down, [pane.id] + shown, [pane.id] + drawn)
+  }
+}
+
+proof fn is_the_only_one(panes: [Pane], pane: Pane, shown: [Id]) {
+  require panes.all_distinct(it => it.id) and panes.has(pane) and shown == [pane.id]
+  claim panes.filter(it => shown.has(it.id)) == [pane]
+
+  if panes.find(pane) is some(at) {
+    only_key(panes, it => it.id, at)
+    filter_none(panes[..at], it => shown.has(it.id))
+    filter_none(panes[at + 1..], it => shown.has(it.id))
+    prove panes == panes[..at] + [pane] + panes[at + 1..]
   }
 }

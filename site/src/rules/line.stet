@@ -26,6 +26,17 @@ pub spec fn asked_for(weight: Weight, least: Span) -> Int {
   if least == 0 { 0 } else { max(least, weight + gap) }
 }
 
+// Weight for weight, a part that's above its minimum has no more than any other that shows, to a
+// pixel each way.
+pub spec fn follows_weights(line: Line, weights: [Weight]) -> Bool {
+  opaque
+  weights.size == line.spans.size and every i, a in line.spans {
+    every j, b in line.spans {
+      if a > line.least[i] and b > 0 { (a - gap - 1) * weights[j] <= (b - gap + 1) * weights[i] }
+    }
+  }
+}
+
 // Returns none if every part has folded, or the rest don't fit.
 pub fn line_up(area: Area, axis: Axis, weights: [Weight], least: [Span]) -> Line? {
   proved require least.sum() <= Int.max_value()
@@ -36,6 +47,8 @@ pub fn line_up(area: Area, axis: Axis, weights: [Weight], least: [Span]) -> Line
   claim if result is some(line) {
     line.area == area and line.axis == axis and line.least == least
   }
+
+  claim if result is some(line) { follows_weights(line, weights) }
 
   // Weights that are sizes in pixels, and add up to the line's length, are laid out to the pixel.
   claim if result is some(line)

@@ -1,7 +1,7 @@
 // A workspace, and which of its panes fold away in a window that's too small for them all.
 import json { Json }
 import ./geometry { Extent }
-import ./tree { Id, Node, Pane, fits_in, is_measurable, span_grows, span_is_limited }
+import ./tree { Id, Node, Pane, fits_in, is_measurable, panes_in, span_grows, span_is_limited }
 
 pub const max_panes = 10
 
@@ -77,4 +77,8 @@ pub proof fn can_be_measured(space: Workspace, shown: [Id]) {
 
   span_is_limited(space.root, :across, shown)
   span_is_limited(space.root, :down, shown)
+}
+
+pub proof fn ids_are_distinct(space: Workspace) {
+  claim panes_in(space.root).all_distinct(pane => pane.id)
 }

@@ -60,8 +60,8 @@ proof fn weights_lose_no_divider(a: Workspace, b: Workspace, window: Extent, dir
   require differ_in_weights(a.root, b.root) and a.fold_order == b.fold_order
   claim if lay_out(a, window, direction) returns after
       and lay_out(b, window, direction) returns before {
-    every path: Path {
-      if has_path(before, path) { has_path(after, path) }
+    every way: Way {
+      if has_path(before, way.path) { has_path(after, way.path) }
     }
   }
 
@@ -73,10 +73,10 @@ proof fn weights_lose_no_divider(a: Workspace, b: Workspace, window: Extent, dir
   has_same_paths(b, window, direction)
   if left_to_right(a, window) returns after and left_to_right(b, window) returns before {
     prove fits_in(a.root, shown, window) == fits_in(b.root, shown, window)
-    prove every path: Path {
-      if has_path(before, path) { has_path(after, path) }
+    prove every way: Way {
+      if has_path(before, way.path) { has_path(after, way.path) }
     } by {
-      keeps_divider(a.root, window.area(), b.root, window.area(), shown, path)
+      keeps_divider(a.root, window.area(), b.root, window.area(), shown, way.path)
     }
   }
 }
@@ -131,7 +131,7 @@ proof fn has_same_parts(a: Line, b: Line, index: Size) {
 proof fn has_same_paths(space: Workspace, window: Extent, direction: Direction) {
   claim if lay_out(space, window, direction) returns placed
       and left_to_right(space, window) returns plain {
-    every path: Path { has_path(placed, path) == has_path(plain, path) }
+    every way: Way { has_path(placed, way.path) == has_path(plain, way.path) }
   }
 
   if lay_out(space, window, direction) returns placed
