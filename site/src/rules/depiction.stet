@@ -103,7 +103,7 @@ proof fn depicts_part(placed: Arrangement, node: Node, area: Area, shown: [Id]) 
   }
 }
 
-proof fn has_each_part(children: [Node], line: Line, shown: [Id], count: Size, index: Size) {
+pub proof fn has_each_part(children: [Node], line: Line, shown: [Id], count: Size, index: Size) {
   require index < count <= children.size
   claim if cell_in(line, index) is some(cell) {
     every it in panes_at(children[index], cell, shown) {

@@ -1,10 +1,14 @@
 // Turns a divider's drag into new weights.
-import ./arrangement { Way, divider_at, has_path, is_lined_up, line_in, line_of }
+import ./arrangement {
+  PlacedPane, Way, follows_lines, panes_at, panes_before, divider_at, has_path, is_lined_up,
+  line_in, line_of,
+}
+import ./depiction { has_each_part }
 import ./geometry { Area, Axis, Direction, Extent }
 import ./layout { lay_out, left_to_right }
 import ./line { Divider, Line, cell_in, divider_in, spare_is_a_difference }
-import ./pushing { is_pushed, weights_after_push }
-import ./tree { Group, Id, Node, fits_in, is_measurable, panes_in, span_of }
+import ./pushing { is_pushed, is_reached, weights_after_push }
+import ./tree { Group, Id, Node, Pane, fits_in, is_measurable, panes_in, span_of }
 import ./workspace { Workspace, can_be_measured, survivors }
 
 part proofs/dragging
@@ -17,6 +21,8 @@ pub fn dragged(space: Workspace, window: Extent, path: [Size], distance: Int) ->
   claim terminates
   claim result.fold_order == space.fold_order and differ_in_weights(result.root, space.root)
   claim has_moved(space.root, result.root, window.area(), shown, path, distance)
+  claim keeps_other_weights(space.root, result.root, path)
+  claim pushes_its_line(space.root, result.root, window.area(), shown, path, distance)
 
   proof can_be_measured(space, shown)
   root = moved(space.root, window.area(), space.shown_in(window), path, distance)
@@ -51,8 +57,38 @@ pub proof fn divider_follows_pointer(
   }
 }
 
+// Every pane is drawn just as it was, unless it's in a part that the divider touches or pushes.
+pub proof fn other_panes_stay_put(
+  space: Workspace,
+  window: Extent,
+  direction: Direction,
+  path: List<Size>,
+  distance: Int,
+) {
+  spec shown = survivors(space.root, space.fold_order, window)
+  claim if dragged(space, window, path, distance) returns changed
+      and lay_out(space, window, direction) returns before
+      and lay_out(changed, window, direction) returns after {
+    after.panes.map(it => it.pane) == before.panes.map(it => it.pane) and every it in after.panes {
+      before.panes.has(it)
+        or is_disturbed(it.pane, space.root, window.area(), shown, path, distance)
+    }
+  }
+
+  if dragged(space, window, path, distance) returns changed {
+    keeps_drawn_panes(space, changed, window, direction, path, distance)
+  }
+}
+
+// How far a divider goes when it's asked to go `distance`.
+pub spec fn step_of(divider: Divider, distance: Int) -> Int {
+  claim -divider.back <= result <= divider.forward
+
+  min(max(distance, -divider.back), divider.forward)
+}
+
 pub spec fn follows(was: Divider, now: Divider, direction: Direction, distance: Int) -> Bool {
-  step = min(max(distance, -was.back), was.forward)
+  step = step_of(was, distance)
   now.area.width == was.area.width
     and now.area.height == was.area.height
     and match (was.axis, direction) {
@@ -75,6 +111,92 @@ pub spec fn has_moved(
   follows(was, now, :ltr, distance)
 }
 
+// No weight has changed outside the row or column that the divider at `path` is in.
+pub spec fn keeps_other_weights(before: Node, after: Node, path: [Size]) -> Bool {
+  if after == before { return true }
+  :group(was) = before.part else return false
+  :group(now) = after.part else return false
+  index = path.first() else return false
+  after.weight == before.weight
+    and now.children.size == was.children.size
+    and every i, child in was.children {
+      if path.size == 1 {
+        now.children[i].part == child.part
+      } else if i == index {
+        keeps_other_weights(child, now.children[i], path[1..])
+      } else {
+        now.children[i] == child
+      }
+    }
+}
+
+// Follows the path down to the divider's own group, which is pushed. If there's no such divider,
+// nothing changes.
+pub spec fn pushes_its_line(
+  before: Node,
+  after: Node,
+  area: Area,
+  shown: [Id],
+  path: [Size],
+  distance: Int,
+) -> Bool {
+  :group(was) = before.part else return after == before
+  :group(now) = after.part else return false
+  index = path.first() else return after == before
+  line = line_in(was, area, shown) else return after == before
+  if path.size == 1 { return pushes_group(was, now, area, shown, index, distance) }
+  cell = cell_in(line, index) else return after == before
+  index < was.children.size
+    and index < now.children.size
+    and pushes_its_line(was.children[index], now.children[index], cell, shown, path[1..], distance)
+}
+
+// A drag that goes nowhere leaves the weights as they were written.
+pub spec fn pushes_group(
+  was: Group,
+  now: Group,
+  area: Area,
+  shown: [Id],
+  index: Size,
+  distance: Int,
+) -> Bool {
+  opaque
+  line = line_in(was, area, shown) else return now == was
+  divider = divider_in(line, index) else return now == was
+  step = step_of(divider, distance)
+  if step == 0 { return now == was }
+  if line_in(now, area, shown) is some(after) {
+    is_pushed(line, index, step, after.spans)
+  } else {
+    true
+  }
+}
+
+// Whether a pane is in one of the parts of the divider's own row or column that its push reaches.
+pub spec fn is_disturbed(
+  pane: Pane,
+  node: Node,
+  area: Area,
+  shown: [Id],
+  path: [Size],
+  distance: Int,
+) -> Bool {
+  :group(group) = node.part else return false
+  index = path.first() else return false
+  line = line_in(group, area, shown) else return false
+  if index >= group.children.size { return false }
+  if path.size > 1 {
+    cell = cell_in(line, index) else return false
+    return is_disturbed(pane, group.children[index], cell, shown, path[1..], distance)
+  }
+
+  divider = divider_in(line, index) else return false
+  step = step_of(divider, distance)
+  any part, child in group.children {
+    is_reached(line, index, step, part) and panes_in(child).has(pane)
+  }
+}
+
 // Whether two trees are the same in everything but their weights.
 pub spec fn differ_in_weights(a: Node, b: Node) -> Bool {
   :group(first) = a.part else return a.part == b.part
@@ -89,6 +211,8 @@ fn moved(node: Node, area: Area, shown: [Id], path: [Size], distance: Int) -> No
   proved require is_measurable(node, shown)
   claim result.weight == node.weight and differ_in_weights(result, node)
   claim has_moved(node, result, area, shown, path, distance)
+  claim keeps_other_weights(node, result, path)
+  claim pushes_its_line(node, result, area, shown, path, distance)
 
   proof is_like_itself(node)
   :group(group) = node.part else return node
@@ -123,6 +247,8 @@ fn reweighted(
       and divider_in(after, index) is some(now) {
     follows(was, now, :ltr, distance)
   }
+
+  claim pushes_group(group, result, area, shown, index, distance)
 
   divider = line.divider_after(index) else return group
   step = distance.clamp(-divider.back, divider.forward)

@@ -54,7 +54,7 @@ pub fn left_to_right(space: Workspace, window: Extent) -> Arrangement {
   claim if fits_in(space.root, shown_ids, window) {
     follows_lines(result, space.root, window.area(), shown_ids)
   } else {
-    result.panes.size == 1 and result.dividers.is_empty()
+    result.panes.size == 1 and result.panes[0].area == window.area() and result.dividers.is_empty()
   }
 
   shown = space.shown_in(window)

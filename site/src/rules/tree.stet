@@ -86,7 +86,8 @@ pub spec fn span_of(node: Node, axis: Axis, shown: [Id]) -> Int {
   claim result == 0 or result >= smallest_minimum + gap
 
   match node.part {
-    :pane(pane) => if shown.has(pane.id) { pane.least(axis) + gap } else { 0 }
+    :pane(pane) if not shown.has(pane.id) => 0
+    :pane(pane) => (if axis == :across { pane.min_width } else { pane.min_height }) + gap
     :group(group) if group.axis == axis => group.children.sum(child => span_of(child, axis, shown))
     :group(group) => largest(group.children.map(child => span_of(child, axis, shown)))
   }

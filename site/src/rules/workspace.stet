@@ -27,7 +27,7 @@ pub fn Workspace.names(self, ids: [Id]) -> List<Text> { ids.filter_map(id => @pa
 
 // The order is honored if each pane shows just when it fits beside those that outlast it.
 pub spec fn survivors(root: Node, order: [Id], window: Extent) -> [Id] {
-  claim every id in result { order.has(id) }
+  claim result.size <= order.size and every id in result { order.has(id) }
   claim order.size == 0 or result.has(order[order.size - 1])
   claim result.size <= 1 or fits_in(root, result, window)
 

@@ -154,3 +154,154 @@ proof fn push_moves_divider(line: Line, after: Line, index: Size, step: Int) {
 
   prove after.spans[..index + 1].sum() == line.spans[..index + 1].sum() + step
 }
+
+proof fn keeps_drawn_panes(
+  was: Workspace,
+  now: Workspace,
+  window: Extent,
+  direction: Direction,
+  path: [Size],
+  distance: Int,
+) {
+  spec shown = survivors(was.root, was.fold_order, window)
+
+  require now.fold_order == was.fold_order and differ_in_weights(now.root, was.root)
+  require keeps_other_weights(was.root, now.root, path)
+  require pushes_its_line(was.root, now.root, window.area(), shown, path, distance)
+
+  claim if lay_out(was, window, direction) returns before
+      and lay_out(now, window, direction) returns after {
+    after.panes.map(it => it.pane) == before.panes.map(it => it.pane) and every it in after.panes {
+      before.panes.has(it) or is_disturbed(it.pane, was.root, window.area(), shown, path, distance)
+    }
+  }
+
+  weights_fold_nothing(now.root, was.root, was.fold_order, window)
+  weights_keep_panes(now.root, was.root)
+  weights_keep_spans(now.root, was.root, :across, shown)
+  weights_keep_spans(now.root, was.root, :down, shown)
+  if left_to_right(was, window) returns first and left_to_right(now, window) returns second {
+    prove fits_in(now.root, shown, window) == fits_in(was.root, shown, window)
+    prove second.panes.map(it => it.pane) == first.panes.map(it => it.pane)
+    prove every it in second.panes {
+      first.panes.has(it) or is_disturbed(it.pane, was.root, window.area(), shown, path, distance)
+    } by {
+      if fits_in(was.root, shown, window) {
+        keeps_pane(it, was.root, now.root, window.area(), shown, path, distance)
+      } else {
+        prove second.panes[0].pane == first.panes[0].pane
+        prove second.panes[0] == first.panes[0]
+      }
+    }
+
+    if lay_out(was, window, direction) returns before
+        and lay_out(now, window, direction) returns after {
+      prove every i, it in after.panes {
+        before.panes.has(it)
+          or is_disturbed(it.pane, was.root, window.area(), shown, path, distance)
+      } by {
+        prove it.pane == second.panes[i].pane
+        if first.panes.find(second.panes[i]) is some(at) { prove before.panes[at] == it }
+      }
+    }
+  }
+}
+
+proof fn keeps_pane(
+  it: PlacedPane,
+  before: Node,
+  after: Node,
+  area: Area,
+  shown: [Id],
+  path: [Size],
+  distance: Int,
+) {
+  require differ_in_weights(after, before) and keeps_other_weights(before, after, path)
+  require pushes_its_line(before, after, area, shown, path, distance)
+  require panes_at(after, area, shown).has(it)
+
+  spec is_kept = panes_at(before, area, shown).has(it)
+    or is_disturbed(it.pane, before, area, shown, path, distance)
+  claim is_kept
+
+  if after != before
+      and before.part is :group(was)
+      and after.part is :group(now)
+      and path.first() is some(index)
+      and line_in(was, area, shown) is some(line)
+      and line_in(now, area, shown) is some(changed) {
+    prove every i, child in now.children { changed.least[i] == line.least[i] } by {
+      weights_keep_spans(child, was.children[i], was.axis, shown)
+    }
+
+    prove changed.least == line.least
+    is_in_a_part(it, now.children, changed, shown, now.children.size)
+    prove every part, child in now.children {
+      if cell_in(changed, part) is some(cell) and panes_at(child, cell, shown).has(it) { is_kept }
+    } by {
+      has_each_part(was.children, line, shown, was.children.size, part)
+      if cell_in(changed, part) is some(inner) and panes_at(child, inner, shown).has(it) {
+        if path.size > 1 {
+          prove now.children.map(node => node.weight) == was.children.map(node => node.weight)
+          prove changed == line
+          if part == index {
+            keeps_pane(it, was.children[part], child, inner, shown, path[1..], distance)
+          }
+        } else if divider_in(line, index) is some(divider) {
+          step = step_of(divider, distance)
+          prove now != was
+          prove is_pushed(line, index, step, changed.spans)
+          prove child.part == was.children[part].part
+          prove panes_at(child, inner, shown) == panes_at(was.children[part], inner, shown)
+          is_one_of_its_panes(it, was.children[part], inner, shown)
+          keeps_cell(line, changed, index, step, part)
+          prove if is_reached(line, index, step, part) {
+            is_disturbed(it.pane, before, area, shown, path, distance)
+          }
+        }
+      }
+    }
+  }
+}
+
+proof fn is_in_a_part(it: PlacedPane, children: [Node], line: Line, shown: [Id], count: Size) {
+  require panes_before(children, line, shown, count).has(it)
+  claim any part, child in children {
+    cell_in(line, part) is some(cell) and panes_at(child, cell, shown).has(it)
+  }
+
+  if panes_before(children, line, shown, count - 1).has(it) {
+    is_in_a_part(it, children, line, shown, count - 1)
+  }
+}
+
+proof fn is_one_of_its_panes(it: PlacedPane, node: Node, area: Area, shown: [Id]) {
+  require panes_at(node, area, shown).has(it)
+  claim panes_in(node).has(it.pane)
+
+  if node.part is :group(group) and line_in(group, area, shown) is some(line) {
+    is_in_a_part(it, group.children, line, shown, group.children.size)
+    prove every part, child in group.children {
+      if cell_in(line, part) is some(cell) and panes_at(child, cell, shown).has(it) {
+        panes_in(child).has(it.pane)
+      }
+    } by {
+      if cell_in(line, part) is some(inner) and panes_at(child, inner, shown).has(it) {
+        is_one_of_its_panes(it, child, inner, shown)
+      }
+    }
+  }
+}
+
+proof fn keeps_cell(line: Line, after: Line, index: Size, step: Int, part: Size) {
+  require after.area == line.area
+    and after.axis == line.axis
+    and is_pushed(line, index, step, after.spans)
+  require index < line.spans.size and part < line.spans.size and cell_in(after, part) is not none
+  claim is_reached(line, index, step, part) or cell_in(after, part) == cell_in(line, part)
+
+  if not is_reached(line, index, step, part) {
+    prove after.spans[part] == line.spans[part]
+    prove after.spans[..part].sum() == line.spans[..part].sum()
+  }
+}
