@@ -19,11 +19,29 @@ fn lists_each_pane(root: Node, order: [Id]) -> Bool {
     and order.all(id => ids.has(id))
 }
 
-pub fn Workspace.pane(self, id: Id) -> Pane? { @root.panes().first_where(pane => pane.id == id) }
+pub fn Workspace.pane(self, id: Id) -> Pane? {
+  claim (result is not none) == @fold_order.has(id)
+  claim if result is some(pane) { pane.id == id and panes_in(@root).has(pane) }
 
-pub fn Workspace.panes_in_fold_order(self) -> List<Pane> { @fold_order.filter_map(id => @pane(id)) }
+  @root.panes().first_where(pane => pane.id == id)
+}
 
-pub fn Workspace.names(self, ids: [Id]) -> List<Text> { ids.filter_map(id => @pane(id)?.name) }
+pub fn Workspace.panes_in_fold_order(self) -> List<Pane> {
+  claim result.size == @fold_order.size
+  claim every i, pane in result { pane.id == @fold_order[i] and panes_in(@root).has(pane) }
+
+  @fold_order.filter_map(id => @pane(id))
+}
+
+pub fn Workspace.names(self, ids: [Id]) -> List<Text> {
+  claim if every id in ids { @fold_order.has(id) } {
+    result.size == ids.size and every i, name in result {
+      any pane in panes_in(@root) { pane.id == ids[i] and pane.name == name }
+    }
+  }
+
+  ids.filter_map(id => @pane(id)?.name)
+}
 
 // The order is honored if each pane shows just when it fits beside those that outlast it.
 pub spec fn survivors(root: Node, order: [Id], window: Extent) -> [Id] {
@@ -81,4 +99,9 @@ pub proof fn can_be_measured(space: Workspace, shown: [Id]) {
 
 pub proof fn ids_are_distinct(space: Workspace) {
   claim panes_in(space.root).all_distinct(pane => pane.id)
+  claim space.fold_order.all_distinct(id => id)
+
+  prove panes_in(space.root).all_distinct(pane => pane.id)
+
+  pigeonhole(panes_in(space.root), pane => pane.id, space.fold_order)
 }
