@@ -16,6 +16,7 @@ pub fn bands(space: Workspace, height: Pixels, narrowest: Pixels, widest: Pixels
   claim result.size > 0 and result[0].to == widest and result[result.size - 1].from == narrowest
   claim every i in 1..result.size { result[i].to == result[i - 1].from - 1 }
   claim every band in result { is_true_of(band, space, height) }
+  claim every band in result { narrowest <= band.from <= band.to <= widest }
   claim every band in result {
     band.from == narrowest or ends_at_a_fold(band, space, height)
   }
