@@ -2,7 +2,7 @@
 import ./geometry { Extent, gap }
 import ./shares { Pixels }
 import ./tree { Id, Node, span_grows, span_of }
-import ./workspace { Workspace, ids_are_distinct, survivors }
+import ./workspace { Workspace, can_be_measured, ids_are_distinct, survivors }
 
 part proofs/bands
 
@@ -13,6 +13,8 @@ pub data Band { from: Pixels, to: Pixels, shown: List<Id> }
 // height.
 pub fn bands(space: Workspace, height: Pixels, narrowest: Pixels, widest: Pixels) -> List<Band> {
   require narrowest <= widest
+  claim never panics except ["deep recursion"]
+  claim terminates
   claim result.size > 0 and result[0].to == widest and result[result.size - 1].from == narrowest
   claim every i in 1..result.size { result[i].to == result[i - 1].from - 1 }
   claim every band in result { is_true_of(band, space, height) }
@@ -23,6 +25,8 @@ pub fn bands(space: Workspace, height: Pixels, narrowest: Pixels, widest: Pixels
 
   var found: List<Band> = [band_below(space, height, narrowest, widest)]
   while found[found.size - 1].from > narrowest {
+    decreases found[found.size - 1].from
+
     found.push(band_below(space, height, narrowest, found[found.size - 1].from - 1))
   }
 
@@ -54,6 +58,7 @@ fn band_below(space: Workspace, height: Pixels, narrowest: Pixels, to: Pixels) -
 
   window = Extent { width: to, height }
   shown = space.shown_in(window)
+  proof can_be_measured(space, shown)
   least = if shown.size == 1 { 0 } else { space.root.span(:across, shown) - gap }
   prove every width: Pixels {
     if least <= width <= to {
@@ -74,6 +79,7 @@ fn band_below(space: Workspace, height: Pixels, narrowest: Pixels, to: Pixels) -
 pub data Fold { width: Pixels, gone: List<Id>, back: List<Id> }
 
 pub fn folds_between(bands: [Band]) -> List<Fold> {
+  claim never panics
   claim result.size == max(bands.size - 1, 0)
   claim every i, fold in result { is_between(fold, bands[i], bands[i + 1]) }
 

@@ -59,6 +59,8 @@ fn main_pane(space: Workspace, script: Script) -> Pane? {
 }
 
 pub fn reading_of(space: Workspace, window: Extent, script: Script, size: TextSize) -> Reading {
+  claim never panics except ["deep recursion"]
+  claim terminates
   claim if lay_out(space, window, :ltr) returns placed {
     is_seen_in(result, placed, space, script, size)
   }
@@ -88,6 +90,8 @@ pub spec fn reads_well(reading: Reading) -> Bool { reading is :characters(n) and
 
 // Each language on each screen earns a point if its lines are of a readable length.
 pub fn score(space: Workspace, screens: [Screen], size: TextSize) -> Int {
+  claim never panics except ["deep recursion"]
+  claim terminates
   claim result == screens.sum(screen => {
     window = Extent { width: screen.width, height: screen.height }
     (if reads_well(reading_of(space, window, :persian, size)) { 1 } else { 0 })
@@ -109,6 +113,8 @@ pub fn curve(
   script: Script,
   size: TextSize,
 ) -> List<List<Point>> {
+  claim never panics except ["deep recursion"]
+  claim terminates
   claim every piece in result {
     every point in piece {
       narrowest <= point.width <= widest
