@@ -26,3 +26,16 @@ fn expect_runs_agree(space: Workspace, window: Extent) {
     expect runs.map(run => run.is_tight) == boxes.map(it => it.area.width <= pane.min_width)
   }
 }
+
+test "the runs agree with the layouts at every width" {
+  (space, window) = scenes(1)[each(0..10)]
+  found = bands(space, window.height, 320, 5120)
+  lanes = space.root.panes().map(it => (it, runs_of(it, space, window.height, found)))
+  for width in 320..=5120 {
+    drawn = lay_out(space, Extent { ..window, width }, :ltr).panes
+    for (pane, runs) in lanes {
+      expect runs.filter(run => run.from <= width <= run.to).map(run => run.is_tight)
+        == drawn.filter(it => it.pane.id == pane.id).map(it => it.area.width <= pane.min_width)
+    }
+  }
+}

@@ -1,0 +1,95 @@
+// The page at its limits: ten panes, groups side by side, and the most extreme windows. What's
+// drawn is read back and compared with what the rules give, which is proved.
+import test_tabs { BrowserTab, css, open_blank_tab }
+import ./rules/desk { Desk, written }
+import ./rules/geometry { Direction, Extent }
+import ./rules/layout { lay_out }
+import ./rules/screens { Screen }
+import ./rules/sketches { column, extent, pane, row }
+import ./rules/workspace { Workspace }
+import ./steps { divider, point_to }
+
+with test_tabs
+
+const windows = [extent(5120, 2880), extent(5120, 240), extent(320, 2880), extent(320, 240)]
+
+fn crowded() -> Workspace {
+  texts = row(
+    101,
+    [pane(0, weight: 7, width: 40), pane(1, weight: 5, width: 60, content: :persian)],
+    weight: 3,
+  )
+  left = column(102, [texts, pane(2, weight: 2, height: 40), pane(3, height: 300)], weight: 10_000)
+  pair = row(103, [pane(4, width: 40), pane(5, width: 900)])
+  right = column(104, [pane(6, width: 40, height: 40), pair], weight: 9000)
+  last = column(105, [pane(7, width: 500), pane(8, width: 40)], weight: 4000)
+  Workspace {
+    root: row(100, [left, right, pane(9, width: 700), last]),
+    fold_order: [9, 5, 7, 8, 3, 4, 2, 6, 1, 0],
+  }
+}
+
+fn open_at(window: Extent) -> BrowserTab {
+  screens = [Screen { name: "Mine", width: window.width, height: window.height }]
+  tab = open_blank_tab()
+  tab.store(:local, "desk", written(Desk { workspace: crowded(), screens }))
+  tab.visit("/")
+  tab.click(css(".stage button", text: "Mine"))
+  tab
+}
+
+test "every pane and divider is drawn where the rules put it" {
+  set_time_limit(120s)
+  window = windows[each(0..4)]
+  tab = open_at(window)
+  for direction in Direction.all {
+    placed = lay_out(crowded(), window, direction)
+    areas = placed.panes.map(it => it.area) + placed.dividers.map(it => it.divider.area)
+    for preview in ["#stage-{direction.name}", "#screen-0-{direction.name}"] {
+      frame = tab.bounding_box(css(preview))
+      scale = frame.width / F64(window.width)
+      boxes = tab.bounding_boxes(css("{preview} :is(.pane, .gutter)"))
+      expect boxes.size == areas.size
+      for i, box in boxes {
+        (drawn, due) = ([box.x - frame.x, box.y - frame.y, box.width, box.height], areas[i])
+        for side, pixels in [due.x, due.y, due.width, due.height] {
+          expect (drawn[side] - F64(pixels) * scale).abs() < 0.25
+        }
+      }
+    }
+  }
+}
+
+test "a divider follows the pointer along either axis, however the preview is scaled" {
+  set_time_limit(120s)
+  window = windows[each(0..4)]
+  tab = open_at(window)
+  for direction in Direction.all {
+    // At half the stage, the narrowest window is drawn so small that its handles cover each other.
+    if window == extent(320, 2880) { tab.click(direction.name.upper_ascii()) }
+    preview = "stage-{direction.name}"
+
+    // Pane 0 has room to shrink in every one of the windows.
+    back = if direction == :ltr { -3.0 } else { 3.0 }
+    for (after, right, down) in [("Pane 0", back, 0.0), ("Pane 0 + Pane 1", 0.0, -2.0)] {
+      handle = divider(preview, after)
+      was = tab.bounding_box(handle)
+
+      // In so small a preview, another handle may reach over this one's center.
+      tab.point_at(handle, was.width / 2.0, 2.0)
+      tab.pointer_down()
+      point_to(tab, was.x + was.width / 2.0 + right, was.y + 2.0 + down)
+      tab.pointer_up()
+      now = tab.bounding_box(handle)
+      expect (now.x - was.x - right).abs() < 0.6 and (now.y - was.y - down).abs() < 0.6
+      tab.click("Undo")
+    }
+  }
+}
+
+test "the table gives the figures of the panes that fold last, as the previews label them" {
+  set_time_limit(120s)
+  tab = open_at(windows[each(0..4)])
+  labels = [1, 0].map(id => tab.texts(css("#screen-0-rtl .tone-{id} .measure")).join(""))
+  expect tab.texts(css("tbody .measure")).map(figure => "{figure} ch") == labels
+}
