@@ -19,6 +19,11 @@ pub Desk is Json
 
 // Screens are kept from narrowest to widest. One with the same name is replaced.
 pub fn Desk.put_screen(edit self, screen: Screen) {
+  spec others = old @screens.filter(it => it.name != screen.name)
+  claim identical(self, Desk { ..old self, screens: @screens })
+  claim is_permutation(@screens, if others.size < 6 { others + [screen] } else { others })
+  claim every i in 1..@screens.size { @screens[i - 1].width <= @screens[i].width }
+
   @screens.retain(other => other.name != screen.name)
   if @screens.size < max_screens { @screens.push(screen) }
   @screens.sort_by(it => it.width)
@@ -26,11 +31,25 @@ pub fn Desk.put_screen(edit self, screen: Screen) {
 
 // The last screen stays, so that there's always something to compare layouts on.
 pub fn Desk.remove_screen(edit self, name: Str) {
+  claim identical(self, Desk { ..old self, screens: @screens })
+  claim every it in old @screens {
+    @screens.has(it) == (it.name != name or old @screens.size == 1)
+  }
+
   if @screens.size > 1 { @screens.retain(screen => screen.name != name) }
 }
 
 // A layout with the same name is replaced where it stands.
 pub fn Desk.put_layout(edit self, layout: Layout) {
+  spec is_known = any it in old @layouts { it.name == layout.name }
+  spec is_added = not is_known and old @layouts.size < 8
+  claim identical(self, Desk { ..old self, layouts: @layouts })
+  claim @layouts.size == old @layouts.size + if is_added { 1 } else { 0 }
+  claim @layouts.has(layout) == (is_known or is_added)
+
+  // Saving never costs someone a layout that has another name.
+  claim every i, it in old @layouts { it.name == layout.name or @layouts[i] == it }
+
   if @layouts.find_where(other => other.name == layout.name) is some(position) {
     @layouts[position] = layout
   } else if @layouts.size < max_layouts {

@@ -1,5 +1,5 @@
 // Says in words which panes a window folds away, and which it shrinks as far as they go.
-import ./arrangement { PlacedPane }
+import ./arrangement { PlacedPane, has_minimum }
 import ./geometry { Extent }
 import ./layout { lay_out }
 import ./workspace { Workspace }
@@ -11,6 +11,10 @@ pub table Fit | label: Str {
 }
 
 pub fn fit_of(placed: PlacedPane) -> Fit {
+  claim (result == :squeezed) == not has_minimum(placed)
+  claim (result == :roomy)
+    == (placed.area.width > placed.pane.min_width and placed.area.height > placed.pane.min_height)
+
   spare =
     min(placed.area.width - placed.pane.min_width, placed.area.height - placed.pane.min_height)
   if spare > 0 { return :roomy }
