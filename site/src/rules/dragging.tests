@@ -42,6 +42,20 @@ test "a pane that's held at its minimum doesn't gain weight from another divider
   expect widths(changed, extent(2012, 100)) == [400, 1000, 600]
 }
 
+test "a pane that's pushed to its minimum gets that size as its weight" {
+  // It had 120 of the 600 pixels, and its old proportion would be worth more than 100.
+  space = in_a_row([pane(1, weight: 2), pane(2), pane(3, weight: 2)])
+  changed = dragged(space, extent(612, 100), [0], 60)
+  expect widths(changed, extent(1212, 100)) == [600, 200, 400]
+}
+
+test "a folded pane's weight is rounded to the nearest pixel" {
+  // Its 2 units are worth 266.67 pixels, where the others' 3 have 400.
+  space = in_a_row([pane(1, weight: 2, width: 300), pane(2), pane(3, weight: 2)])
+  expect dragged(space, extent(406, 100), [1], 17).root
+    == row(9, [pane(1, weight: 267, width: 300), pane(2, weight: 150), pane(3, weight: 250)])
+}
+
 test "a nested divider moves down, and leaves the columns alone" {
   root = row(9, [pane(1), column(8, [pane(2), pane(3)])])
   window = extent(406, 406)

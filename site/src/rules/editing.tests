@@ -1,7 +1,7 @@
 import json
 import ./desk { Desk, written }
 import ./layout { lay_out }
-import ./sketches { column, extent, nodes_of, pane, row }
+import ./sketches { column, extent, nodes_of, pane, row, scenes }
 
 fn example() -> Workspace {
   inner = column(101, [pane(1, weight: 30), pane(2, weight: 10)], weight: 6)
@@ -79,4 +79,74 @@ test "any edits leave distinct ids and no needless group, and only a removal los
     expect step is :remove(_) or before.root.panes().all(it => space.pane(it.id) == it)
     expect lay_out(space, extent(5000, 2800), :rtl).panes.size == space.fold_order.size
   }
+}
+
+// Each part's own settings, in reading order. A group's last is the ids of what's in it.
+fn settings(space: Workspace) -> List<(Id, Int, Pane?, Axis?, List<Id>)> {
+  nodes_of(space.root).map(node => match node.part {
+    :pane(pane) => (pane.id, node.weight, some(pane), none, [])
+    :group(group) =>
+      (group.id, node.weight, none, some(group.axis), group.children.map(it => it.id()))
+  })
+}
+
+test "setting a weight, a pane's details or a group's axis changes that and nothing else" (
+  seed: u32,
+  choice: u8,
+  weight: Weight,
+  details: Pane,
+) {
+  for (space, _) in scenes(seed) {
+    before = settings(space)
+    at = Int(choice) % before.size
+    (id, _, pane, axis, _) = before[at]
+    var weighed = before, edited = before
+    weighed[at].1 = weight
+    if pane is not none { edited[at].2 = Pane { ..details, id } }
+    if axis is not none {
+      edited[at].3 = if axis == :down { :across } else { :down }
+    }
+
+    changed = if pane is none {
+      turned(space, id)
+    } else {
+      with_pane(space, Pane { ..details, id })
+    }
+
+    for (after, due) in [(with_weight(space, id, weight), weighed), (changed, edited)] {
+      expect settings(after) == due and after.fold_order == space.fold_order
+    }
+  }
+}
+
+test "adding or removing a part keeps the other panes, in both of their orders" (
+  seed: u32,
+  choice: u8,
+  axis: Axis,
+) {
+  for (space, _) in scenes(seed) {
+    id = picked(space, choice)
+    inside = (space.root.find(id) else panic("it was picked")).panes()
+    if id != space.root.id() {
+      fewer = without(space, id)
+      expect fewer.root.panes() == space.root.panes().filter(it => not inside.has(it))
+      expect fewer.panes_in_fold_order()
+        == space.panes_in_fold_order().filter(it => not inside.has(it))
+    }
+
+    more = split(space, id, axis)
+    if space.fold_order.size == 10 {
+      expect more == space
+    } else {
+      var panes = space.root.panes()
+      last = panes.find_last_where(it => inside.has(it)) else panic("a part has a pane")
+      panes.insert(last + 1, more.panes_in_fold_order()[0])
+      expect more.root.panes() == panes and more.fold_order[1..] == space.fold_order
+    }
+  }
+}
+
+test "a new pane doesn't take a name that's in use" {
+  space = Workspace { root: row(100, [pane(3), pane(4)]), fold_order: [3, 4] }
+  expect split(space, 3, :down).root.title() == "Pane 3 + Pane 5 + Pane 4"
 }
