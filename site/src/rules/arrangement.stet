@@ -175,7 +175,10 @@ pub fn place(node: Node, area: Area, shown: [Id]) -> Arrangement {
 fn Arrangement.add_part(edit self, line: Line, index: Size, cell: Area, inner: Arrangement) {
   proved require cell_in(line, index) == cell and fills(inner, cell)
   proved require fills_up_to(self, line, line.spans[..index].sum())
+  proved require ends_by(self, line.area.x + line.area.width)
+    and ends_by(inner, line.area.x + line.area.width)
   claim fills_up_to(self, line, line.spans[..index + 1].sum())
+  claim ends_by(self, line.area.x + line.area.width)
   claim @panes == old @panes + inner.panes and has_dividers_of(self, old self, inner, line, index)
 
   @panes += inner.panes
