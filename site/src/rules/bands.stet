@@ -2,7 +2,7 @@
 import ./geometry { Extent, gap }
 import ./shares { Pixels }
 import ./tree { Id, Node, span_grows, span_of }
-import ./workspace { Workspace, can_be_measured, ids_are_distinct, survivors }
+import ./workspace { Workspace, ids_are_distinct, survivors }
 
 part proofs/bands
 
@@ -58,7 +58,6 @@ fn band_below(space: Workspace, height: Pixels, narrowest: Pixels, to: Pixels) -
 
   window = Extent { width: to, height }
   shown = space.shown_in(window)
-  proof can_be_measured(space, shown)
   least = if shown.size == 1 { 0 } else { space.root.span(:across, shown) - gap }
   prove every width: Pixels {
     if least <= width <= to {
@@ -85,9 +84,6 @@ pub fn folds_between(bands: [Band]) -> List<Fold> {
 
   var folds = List<Fold>()
   for i in 1..bands.size {
-    invariant folds.size == i - 1
-    invariant every at, fold in folds { is_between(fold, bands[at], bands[at + 1]) }
-
     (wider, narrower) = (bands[i - 1], bands[i])
     folds.push(Fold {
       width: wider.from,

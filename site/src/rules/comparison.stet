@@ -165,11 +165,4 @@ proof fn last_is_main(panes: [Pane], space: Workspace, script: Script) {
 
   // An id belongs to just one pane, so the order has every pane in its place.
   ids_are_distinct(space)
-  prove every pane in panes_in(space.root) {
-    every i, id in space.fold_order {
-      if id == pane.id { panes[i] == pane }
-    }
-  }
-
-  prove every pane in panes_in(space.root) { space.fold_order.has(pane.id) }
 }

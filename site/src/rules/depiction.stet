@@ -1,9 +1,9 @@
-// What it means for an arrangement to be a true picture of a workspace. There's no code here.
+// What it means for an arrangement to be a true picture of a workspace. It's all claims and proofs.
 import ./arrangement {
-  Arrangement, Way, PlacedPane, divider_at, follows_lines, has_path, is_lined_up, line_in, panes_at,
+  Arrangement, PlacedPane, Way, divider_at, follows_lines, is_lined_up, line_in, panes_at,
   panes_before,
 }
-import ./geometry { Area, gap }
+import ./geometry { Area }
 import ./line { Line, cell_in, divider_in, follows_weights }
 import ./tree { Group, Id, Node, span_of }
 
@@ -45,13 +45,7 @@ pub proof fn neighbors_share_a_divider(line: Line, first: Size, second: Size) {
       and b.start(line.axis) == divider.area.start(line.axis) + 6
   }
 
-  prove every between in first + 1..second { line.spans[between] == 0 } by {
-    prove cell_in(line, between) is none
-  }
-
-  prove line.spans[first + 1..second].sum() == 0
-  prove line.spans[..second].sum() == line.spans[..first + 1].sum()
-  prove line.spans[first + 1..].sum() >= line.spans[second]
+  prove every between in first + 1..second { line.spans[between] == 0 }
 }
 
 pub proof fn is_depicted(placed: Arrangement, node: Node, area: Area, shown: [Id]) {
@@ -72,7 +66,6 @@ proof fn depicts_part(placed: Arrangement, node: Node, area: Area, shown: [Id]) 
   claim depicts(placed, node, area, shown)
 
   if node.part is :group(group) and line_in(group, area, shown) is some(line) {
-    prove divides(line, group, area, shown)
     prove every i, child in group.children {
       if divider_in(line, i) is some(divider) {
         any it in placed.dividers { it.divider == divider }

@@ -1,7 +1,6 @@
 // Turns a divider's drag into new weights.
 import ./arrangement {
-  PlacedPane, Way, follows_lines, panes_at, panes_before, divider_at, has_path, is_lined_up,
-  line_in, line_of,
+  PlacedPane, Way, divider_at, has_path, is_lined_up, line_in, line_of, panes_at, panes_before,
 }
 import ./depiction { has_each_part }
 import ./geometry { Area, Axis, Direction, Extent }
@@ -267,10 +266,6 @@ fn reweighted(
   prove if line_in(Group { ..group, children }, area, shown) is some(after)
       and divider_in(after, index) is some(now) {
     follows(divider, now, :ltr, step)
-  } by {
-    if line_in(Group { ..group, children }, area, shown) is some(it) {
-      push_moves_divider(line, it, index, step)
-    }
   }
 
   Group { ..group, children }

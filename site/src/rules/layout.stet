@@ -1,7 +1,7 @@
 // A workspace in a window, in either direction. The brief's rules about what's drawn are here.
 import ./arrangement {
-  Arrangement, Way, PlacedDivider, PlacedPane, divider_at, ends_by, fills, follows_lines,
-  has_minimum, has_path, is_lined_up, layers, place, shown_panes,
+  Arrangement, PlacedDivider, PlacedPane, ends_by, fills, follows_lines, has_minimum, layers, place,
+  shown_panes,
 }
 import ./depiction { depicts, is_depicted }
 import ./geometry { Area, Direction, Extent }
@@ -148,11 +148,4 @@ proof fn only_needed_folds(space: Workspace, window: Extent, drawn: [Id]) {
 proof fn is_the_only_one(panes: [Pane], pane: Pane, shown: [Id]) {
   require panes.all_distinct(it => it.id) and panes.has(pane) and shown == [pane.id]
   claim panes.filter(it => shown.has(it.id)) == [pane]
-
-  if panes.find(pane) is some(at) {
-    only_key(panes, it => it.id, at)
-    filter_none(panes[..at], it => shown.has(it.id))
-    filter_none(panes[at + 1..], it => shown.has(it.id))
-    prove panes == panes[..at] + [pane] + panes[at + 1..]
-  }
 }

@@ -104,7 +104,6 @@ fn pushed(line: Line, index: Size, distance: Int) -> List<Span> {
   for part in 0..line.spans.size {
     invariant spans.size == part and start == spans.sum()
     invariant every n in 0..=part { spans[..n].sum() == edge_of(line, index, distance, n) }
-    invariant every i in 0..part { spans[i] == span_after(line, index, distance, i) }
 
     end = edge_after(line, index, distance, part + 1)
     proof lies_between_edges(line, index, distance, part)
@@ -152,6 +151,8 @@ fn in_pixels(line: Line, weights: [Weight], weight: Weight) -> Int {
   var pixels = 0, units = 0
   for i, span in line.spans {
     invariant 0 <= pixels <= line.spans[..i].sum() and 0 <= units <= max_pixels * pixels
+
+    // Once a part has room to spare there's something to divide by.
     invariant units > 0 or line.spans[..i].sum() == line.least[..i].sum()
 
     if span > line.least[i] {

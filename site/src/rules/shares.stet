@@ -82,15 +82,8 @@ proof fn total_is_limited(level: Level, slots: [Slot]) {
       <= slots.sum(slot => slot.least) + (max_pixels + 1) * slots.sum(slot => slot.weight)
   }
 
-  prove every slot in slots {
-    slot.size_at(level) <= slot.least + (max_pixels + 1) * slot.weight
-  }
-
   prove total_at(level, slots)
     <= slots.sum(slot => slot.least) + (max_pixels + 1) * slots.sum(slot => slot.weight)
-  prove every n in 0..=slots.size {
-    total_at(level, slots[..n]) + total_at(level, slots[n..]) == total_at(level, slots)
-  }
 }
 
 spec fn is_at_level(level: Level, slots: [Slot], sizes: [Pixels]) -> Bool {
@@ -135,8 +128,10 @@ proof fn compares_two(level: Level, a: Slot, b: Slot, size_a: Pixels, size_b: Pi
   }
 
   if a.least < size_a <= a.size_at(level + 1) and b.size_at(level) <= size_b {
-    // The first slot is at most a pixel over its exact share, and the second a pixel under.
+    // The first slot is at most a pixel over its exact share.
     prove (size_a - 1) * steps_per_pixel * b.weight <= a.weight * level * b.weight
+
+    // The second is at most a pixel under.
     prove b.weight * level * a.weight <= (size_b + 1) * steps_per_pixel * a.weight
   }
 }

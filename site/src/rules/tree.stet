@@ -151,10 +151,6 @@ pub proof fn span_is_limited(node: Node, axis: Axis, shown: [Id]) {
       group.children[..n].sum(child => span_of(child, axis, shown))
         <= group.children[..n].flat_map(child => panes_in(child)).size * (largest_minimum + gap)
     }
-
-    prove every child in group.children {
-      span_of(child, axis, shown) <= group.children.sum(it => span_of(it, axis, shown))
-    }
   }
 }
 

@@ -1,7 +1,9 @@
 // A workspace, and which of its panes fold away in a window that's too small for them all.
 import json { Json }
-import ./geometry { Extent }
-import ./tree { Id, Node, Pane, fits_in, is_measurable, panes_in, span_grows, span_is_limited }
+import ./geometry { Axis, Extent }
+import ./tree {
+  Id, Node, Pane, fits_in, is_measurable, max_span, panes_in, span_grows, span_is_limited, span_of,
+}
 
 pub const max_panes = 10
 
@@ -93,15 +95,15 @@ pub proof fn folds_only_if_needed(root: Node, order: [Id], window: Extent) {
 pub proof fn can_be_measured(space: Workspace, shown: [Id]) {
   claim is_measurable(space.root, shown)
 
-  span_is_limited(space.root, :across, shown)
-  span_is_limited(space.root, :down, shown)
+  // Ten panes at the largest minimum are far under the limit, either way.
+  prove every axis: Axis { span_of(space.root, axis, shown) <= max_span } by {
+    span_is_limited(space.root, axis, shown)
+  }
 }
 
 pub proof fn ids_are_distinct(space: Workspace) {
   claim panes_in(space.root).all_distinct(pane => pane.id)
   claim space.fold_order.all_distinct(id => id)
-
-  prove panes_in(space.root).all_distinct(pane => pane.id)
 
   pigeonhole(panes_in(space.root), pane => pane.id, space.fold_order)
 }

@@ -98,27 +98,14 @@ proof fn follows_one_more(
     and has_dividers_of(after, before, inner, line, index)
   claim follows_lines_up_to(after, node, area, shown, index + 1)
 
-  prove after.panes == panes_before(group.children, line, shown, index + 1)
   prove line.spans[index..].sum() > 0
   prove after.panes.size - after.dividers.size
     == if line.spans[index + 1..].sum() == 0 { 1 } else { 0 }
-  prove divider_at(node, area, shown, [index]) == divider_in(line, index)
   prove every it in inner.dividers {
     divider_at(node, area, shown, [index] + it.path) == it.divider
   }
 
   prove every it in after.dividers { divider_at(node, area, shown, it.path) == it.divider }
-  prove every way: Way {
-    if way.path.size > 0
-        and way.path[0] == index
-        and divider_at(node, area, shown, way.path) is not none {
-      has_path(after, way.path)
-    }
-  } by {
-    rest = Way { path: way.path[1..] }
-    prove way.path == [index]
-      or divider_at(group.children[index], cell, shown, rest.path) is not none
-  }
 }
 
 proof fn skips_a_folded_part(

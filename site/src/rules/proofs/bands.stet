@@ -93,11 +93,6 @@ proof fn is_true_between(
   require is_true_of(wider, space, height) and is_true_of(narrower, space, height)
   require ends_at_a_fold(wider, space, height)
   claim is_true_mark(fold, space, height)
-
-  prove survivors(space.root, space.fold_order, Extent { width: wider.from, height }) == wider.shown
-  prove survivors(space.root, space.fold_order, Extent { width: narrower.to, height })
-    == narrower.shown
-  prove any id in wider.shown { fold.gone.has(id) }
 }
 
 proof fn is_within(found: [Band], at: Size) {

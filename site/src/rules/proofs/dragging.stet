@@ -69,10 +69,11 @@ proof fn weights_lose_no_divider(a: Workspace, b: Workspace, window: Extent, dir
   weights_fold_nothing(a.root, b.root, b.fold_order, window)
   weights_keep_spans(a.root, b.root, :across, shown)
   weights_keep_spans(a.root, b.root, :down, shown)
+
+  // Mirroring loses no divider and adds none, before the drag or after it.
   has_same_paths(a, window, direction)
   has_same_paths(b, window, direction)
   if left_to_right(a, window) returns after and left_to_right(b, window) returns before {
-    prove fits_in(a.root, shown, window) == fits_in(b.root, shown, window)
     prove every way: Way {
       if has_path(before, way.path) { has_path(after, way.path) }
     } by {
@@ -98,20 +99,11 @@ proof fn keeps_divider(a: Node, a_area: Area, b: Node, b_area: Area, shown: [Id]
       weights_keep_spans(child, second.children[i], first.axis, shown)
     }
 
-    prove a_line.least == b_line.least
     has_same_parts(a_line, b_line, index)
-    if path.size == 1 {
-      prove divider_at(a, a_area, shown, path) == divider_in(a_line, index)
-      prove divider_at(b, b_area, shown, path) == divider_in(b_line, index)
-    } else if cell_in(a_line, index) is some(a_cell) and cell_in(b_line, index) is some(b_cell) {
-      prove divider_at(a, a_area, shown, path)
-        == divider_at(first.children[index], a_cell, shown, path[1..])
-      prove divider_at(b, b_area, shown, path)
-        == divider_at(second.children[index], b_cell, shown, path[1..])
+    if path.size > 1
+        and cell_in(a_line, index) is some(a_cell)
+        and cell_in(b_line, index) is some(b_cell) {
       keeps_divider(first.children[index], a_cell, second.children[index], b_cell, shown, path[1..])
-      prove if is_lined_up(a, a_area, shown) { is_lined_up(first.children[index], a_cell, shown) }
-    } else {
-      prove divider_at(b, b_area, shown, path) is none
     }
   }
 }
@@ -123,9 +115,6 @@ proof fn has_same_parts(a: Line, b: Line, index: Size) {
 
   spare_is_a_difference(a, index + 1, a.spans.size)
   spare_is_a_difference(b, index + 1, b.spans.size)
-  prove a.spans[index + 1..] == a.spans[index + 1..a.spans.size]
-  prove b.spans[index + 1..] == b.spans[index + 1..b.spans.size]
-  prove (a.spans[index + 1..].sum() > 0) == (b.spans[index + 1..].sum() > 0)
 }
 
 proof fn has_same_paths(space: Workspace, window: Extent, direction: Direction) {
@@ -133,26 +122,6 @@ proof fn has_same_paths(space: Workspace, window: Extent, direction: Direction) 
       and left_to_right(space, window) returns plain {
     every way: Way { has_path(placed, way.path) == has_path(plain, way.path) }
   }
-
-  if lay_out(space, window, direction) returns placed
-      and left_to_right(space, window) returns plain {
-    prove placed.dividers.size == plain.dividers.size
-    prove every i, it in placed.dividers { it.path == plain.dividers[i].path }
-    prove every i, it in plain.dividers { it.path == placed.dividers[i].path }
-  }
-}
-
-proof fn push_moves_divider(line: Line, after: Line, index: Size, step: Int) {
-  require after.area == line.area
-    and after.axis == line.axis
-    and is_pushed(line, index, step, after.spans)
-  claim if divider_in(line, index) is some(was)
-      and divider_in(after, index) is some(now)
-      and -was.back <= step <= was.forward {
-    follows(was, now, :ltr, step)
-  }
-
-  prove after.spans[..index + 1].sum() == line.spans[..index + 1].sum() + step
 }
 
 proof fn keeps_drawn_panes(
@@ -181,16 +150,11 @@ proof fn keeps_drawn_panes(
   weights_keep_spans(now.root, was.root, :across, shown)
   weights_keep_spans(now.root, was.root, :down, shown)
   if left_to_right(was, window) returns first and left_to_right(now, window) returns second {
-    prove fits_in(now.root, shown, window) == fits_in(was.root, shown, window)
-    prove second.panes.map(it => it.pane) == first.panes.map(it => it.pane)
     prove every it in second.panes {
       first.panes.has(it) or is_disturbed(it.pane, was.root, window.area(), shown, path, distance)
     } by {
       if fits_in(was.root, shown, window) {
         keeps_pane(it, was.root, now.root, window.area(), shown, path, distance)
-      } else {
-        prove second.panes[0].pane == first.panes[0].pane
-        prove second.panes[0] == first.panes[0]
       }
     }
 
@@ -299,9 +263,4 @@ proof fn keeps_cell(line: Line, after: Line, index: Size, step: Int, part: Size)
     and is_pushed(line, index, step, after.spans)
   require index < line.spans.size and part < line.spans.size and cell_in(after, part) is not none
   claim is_reached(line, index, step, part) or cell_in(after, part) == cell_in(line, part)
-
-  if not is_reached(line, index, step, part) {
-    prove after.spans[part] == line.spans[part]
-    prove after.spans[..part].sum() == line.spans[..part].sum()
-  }
 }

@@ -25,11 +25,11 @@ proof fn lies_between_edges(line: Line, index: Size, distance: Int, part: Size) 
 
   own = line.spans[part] - line.least[part]
   if part > index {
+    // What reaches a part's far edge is what reached its near one, less what the part can spare.
     spare_is_a_difference(line, index + 1, part)
     prove line.spare(index + 1, part + 1) == line.spare(index + 1, part) + own
   } else {
-    spare_is_a_difference(line, part + 1, index + 1)
-    spare_is_a_difference(line, part, index + 1)
+    // The same holds on the near side, counting back from the divider.
     prove line.spare(part, index + 1) == line.spare(part + 1, index + 1) + own
   }
 }
@@ -44,19 +44,4 @@ proof fn edges_are_right(line: Line, index: Size, distance: Int, spans: [Span]) 
   }
 
   spare_is_a_difference(line, index + 1, spans.size)
-  prove spans[..spans.size].sum() == edge_of(line, index, distance, spans.size)
-  prove spans[..index + 1].sum() == edge_of(line, index, distance, index + 1)
-  prove every i, span in spans {
-    span >= line.least[i] and (span == 0) == (line.least[i] == 0)
-  } by {
-    lies_between_edges(line, index, distance, i)
-  }
-
-  prove every part in 0..spans.size {
-    if spans[part] > 0 and not is_reached(line, index, distance, part) {
-      spans[..part].sum() == line.spans[..part].sum()
-    }
-  } by {
-    lies_between_edges(line, index, distance, part)
-  }
 }
