@@ -1,8 +1,12 @@
 // Nothing that someone has made is lost, whatever the browser's storage and other tabs do.
+import json
 import test_tabs { BrowserTab, css, open_tab }
-import ./rules/desk { Layout, written }
+import ./rules/desk { Desk, Layout, written }
+import ./rules/editing
 import ./rules/examples
-import ./steps { narrow_source }
+import ./rules/screens { Screen }
+import ./rules/tree { Pane }
+import ./steps { divider, enter, narrow_source }
 
 with test_tabs
 
@@ -16,4 +20,72 @@ test "a drag in a tab that was frozen keeps a layout that another tab saved mean
   narrow_source(tab)
   tab.reload()
   expect layout_names(tab).has("Theirs")
+}
+
+// The ways to change the desk, apart from opening a layout, which is meant to replace the panes.
+type Change =
+  | drag
+  | nudge
+  | rename
+  | add_pane
+  | remove_screen
+  | add_screen
+  | save_layout
+  | delete_layout
+  | restore_layout
+  | resize_text
+  | undo
+  | redo
+
+fn make(tab: BrowserTab, change: Change) {
+  match change {
+    :drag => narrow_source(tab)
+    :nudge => tab.press_in(divider("stage-rtl", "Files"), "left")
+    :rename => enter(tab, "Name", "Original")
+    :add_pane => tab.click("Add below")
+    :remove_screen => tab.click("Remove Laptop")
+    :add_screen => {
+      tab.click("Add a screen")
+      enter(tab, "Screen's name", "Tablet")
+    }
+    :save_layout => {
+      tab.click("Save layout")
+      enter(tab, "Layout's name", "Draft")
+    }
+    :delete_layout => tab.click("Delete Side by side")
+    :restore_layout => tab.click("Restore")
+    :resize_text => enter(tab, "Text size", "20")
+    :undo => tab.click("Undo")
+    :redo => tab.click("Redo")
+  }
+}
+
+fn stored_desk(tab: BrowserTab) -> Desk {
+  json.try_decode<Desk>(tab.stored(:local, "desk") else "") else panic("a desk has been saved")
+}
+
+test "no change in a tab that missed a save costs the other tab any of its work" {
+  set_time_limit(120s)
+  tab = open_tab("/")
+
+  // This leaves something to restore, to undo and to redo.
+  tab.click("Delete Wide margins")
+  enter(tab, "Text size", "18")
+  tab.click("Undo")
+
+  // The other tab has edited the chosen pane, and used the names that this one is about to.
+  var theirs = stored_desk(tab)
+  source = Pane { ..theirs.workspace.pane(1) else panic("it's in the example"), min_height: 222 }
+  theirs.workspace = editing.with_pane(theirs.workspace, source)
+  layout = Layout { name: "Draft", workspace: theirs.workspace }
+  screen = Screen { name: "Tablet", width: 820, height: 1180 }
+  theirs.put_layout(layout)
+  theirs.put_screen(screen)
+  tab.store(:local, "desk", written(theirs), is_heard: false)
+
+  make(tab, each(Change.all))
+  kept = stored_desk(tab)
+  expect kept.layouts.has(layout) and kept.screens.has(screen)
+  expect kept.workspace.pane(1)?.min_height == 222
+  expect layout_names(tab).has("Draft")
 }
