@@ -6,7 +6,7 @@ import ./rules/editing
 import ./rules/examples
 import ./rules/screens { Screen }
 import ./rules/tree { Pane }
-import ./steps { divider, enter, narrow_source }
+import ./steps { divider, enter, narrow_source, sizes }
 
 with test_tabs
 
@@ -88,4 +88,28 @@ test "no change in a tab that missed a save costs the other tab any of its work"
   expect kept.layouts.has(layout) and kept.screens.has(screen)
   expect kept.workspace.pane(1)?.min_height == 222
   expect layout_names(tab).has("Draft")
+  expect tab.is_disabled("Undo") and tab.is_disabled("Redo")
+}
+
+test "a tab catches up when it's shown again, so its next change is made" {
+  tab = open_tab("/")
+  tab.hide()
+  tab.store(:local, "desk", written(Desk { ..examples.first_desk(), layouts: [] }), is_heard: false)
+  tab.show()
+  expect layout_names(tab) == ["As it is now"]
+  narrow_source(tab)
+  expect sizes(tab)[1] == "320 × 572"
+}
+
+test "changes that couldn't be saved add up, and are saved with the next one that can be" {
+  tab = open_tab("/")
+  narrow_source(tab)
+  tab.set_storage_full(true)
+  tab.click("Add below")
+  tab.hide()
+  tab.show()
+  tab.click("Add below")
+  tab.set_storage_full(false)
+  tab.click("Add below")
+  expect stored_desk(tab).workspace.fold_order.size == 8
 }

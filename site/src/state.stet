@@ -1,5 +1,6 @@
 // What the page knows. Views read it from here, and change it only through these functions.
 import storage
+import widgets/toasts
 import extra/undo
 import ./rules/arrangement { Path }
 import ./rules/desk { Desk, written }
@@ -43,27 +44,48 @@ pub live selected: Node = @workspace.root.find(@selected_id) else @workspace.roo
 
 pub fn select(id: Id) { @selected_id = id }
 
-pub fn edit_workspace(edited: fn(Workspace) -> Workspace) {
+pub fn edit_workspace(edited: fn(Workspace) -> Workspace) -> ignorable Bool {
   change(desk => desk.workspace = edited(desk.workspace))
 }
 
-// Makes a change as one step that can be undone.
-pub fn change(make_change: fn(edit Desk)) {
-  var desk = @store.value
+// Makes a change as one step that can be undone. Returns false if it was turned down.
+pub fn change(make_change: fn(edit Desk)) -> ignorable Bool {
+  var desk = desk_to_change() else return false
   make_change(edit desk)
-  if desk == @store.value { return }
-  @history.record(@store.value)
-  save(desk)
+  if desk != @store.value {
+    @history.record(@store.value)
+    save(desk)
+  }
+
+  true
 }
 
 pub fn go_back() {
-  var desk = @store.value
+  var desk = desk_to_change() else return
   if @history.undo(edit desk) { save(desk) }
 }
 
 pub fn go_forward() {
-  var desk = @store.value
+  var desk = desk_to_change() else return
   if @history.redo(edit desk) { save(desk) }
+}
+
+// A tab that's frozen doesn't hear of other tabs' saves, so it looks when someone comes back to it.
+task catch_up {
+  loop {
+    await Window.wait_for(["visibilitychange", "pageshow", "focus"])
+    @store.read_again()
+  }
+}
+
+// Returns none if the desk on show was out of date, since a change that's made to it would erase
+// work that this person hasn't seen.
+fn desk_to_change() -> Desk? {
+  seen = copy @store.value
+  @store.read_again()
+  if @store.value == seen { return seen }
+  toasts.show("Another tab had changed this page, and it has now caught up. Please try again.")
+  none
 }
 
 // A drag that's under way was measured against the old desk, so it's dropped.

@@ -61,8 +61,7 @@ view ScreenForm(on.close) {
 
   fn add() {
     screen = Screen { name: @name.trim(), width: @width else return, height: @height else return }
-    state.change(desk => desk.put_screen(screen))
-    on.close()
+    if state.change(desk => desk.put_screen(screen)) { on.close() }
   }
 
   <Dialog aria-labelledby="screen-form-title" on.close={on.close()}>

@@ -104,7 +104,7 @@ view Actions(node: Node) {
 
   fn add(axis: Axis) {
     added = @next_id else return
-    state.edit_workspace(space => editing.split(space, node.id(), axis))
+    if not state.edit_workspace(space => editing.split(space, node.id(), axis)) { return }
     state.select(added)
     Window.focus("pane-name")
   }

@@ -13,7 +13,7 @@ pub action open(layout: Layout) {
   overlap if running
 
   replaced = copy state.workspace
-  state.edit_workspace(_ => layout.workspace)
+  if not state.edit_workspace(_ => layout.workspace) { return }
   if await toasts.show_with_button("Opened “{layout.name}”", "Go back") {
     state.edit_workspace(_ => replaced)
   }
@@ -22,7 +22,7 @@ pub action open(layout: Layout) {
 pub action delete(layout: Layout) {
   overlap if running
 
-  state.change(desk => desk.layouts.retain(other => other.name != layout.name))
+  if not state.change(desk => desk.layouts.retain(other => other.name != layout.name)) { return }
   if not await toasts.show_with_button("Deleted “{layout.name}”", "Restore") { return }
   if state.layouts.size >= max_layouts or state.layouts.any(other => other.name == layout.name) {
     return toasts.show("Another layout has taken its place. Undo can still bring it back.")
@@ -38,7 +38,7 @@ pub view SaveForm() {
 
   fn save() {
     layout = Layout { name: @name.trim(), workspace: state.workspace }
-    state.change(desk => desk.put_layout(layout))
+    if not state.change(desk => desk.put_layout(layout)) { return }
     toasts.show("Saved “{layout.name}” for comparing", kind: :success)
     @is_asking = false
   }
