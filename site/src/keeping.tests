@@ -1,6 +1,6 @@
 // Nothing that someone has made is lost, whatever the browser's storage and other tabs do.
 import json
-import test_tabs { BrowserTab, css, open_tab }
+import test_tabs { BrowserTab, css, open_blank_tab, open_tab, role }
 import ./rules/desk { Desk, Layout, written }
 import ./rules/editing
 import ./rules/examples
@@ -112,4 +112,18 @@ test "changes that couldn't be saved add up, and are saved with the next one tha
   tab.set_storage_full(false)
   tab.click("Add below")
   expect stored_desk(tab).workspace.fold_order.size == 8
+}
+
+test "a save that can't be read isn't swapped for the example without a word" {
+  tab = open_blank_tab()
+  tab.store(:local, "desk", `{"workspace": {"fold_order": []}}`)
+  tab.visit("/")
+  expect tab.texts(role(:alert)).any(it => it.contains("couldn't be read"))
+}
+
+test "a layout that the browser wouldn't keep isn't said to be saved" {
+  tab = open_tab("/")
+  tab.set_storage_full(true)
+  make(tab, :save_layout)
+  expect not tab.has_text(css(".toast"), "Saved")
 }
