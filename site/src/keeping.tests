@@ -126,4 +126,38 @@ test "a layout that the browser wouldn't keep isn't said to be saved" {
   tab.set_storage_full(true)
   make(tab, :save_layout)
   expect not tab.has_text(css(".toast"), "Saved")
+  tab.set_storage_full(false)
+  make(tab, :save_layout)
+  expect tab.has_text(css(".toast[data-kind='success']"), "Saved")
+}
+
+test "after any damage to the save, the page shows it or says that it can't, and keeps the text" {
+  set_time_limit(120s)
+  good = written(Desk { ..examples.first_desk(), layouts: [] })
+  text = each(
+    good,
+    good.first_bytes(good.size - 1),
+    good.replace("\"persian\"", "\"arabic\""),
+    good.replace("1366", "99"),
+    good.replace("[4,2,3,1,0]", "[4,2,3,1]"),
+    "null",
+  )
+
+  tab = open_blank_tab()
+  tab.store(:local, "desk", text)
+  tab.visit("/")
+  is_read = layout_names(tab) == ["As it is now"]
+  expect is_read == (text == good)
+  expect tab.texts(role(:alert)).any(it => it.contains("couldn't be read")) == not is_read
+  narrow_source(tab)
+  expect tab.stored(:local, "desk.unread") == if is_read { none } else { some(text) }
+}
+
+test "a change that the browser wouldn't keep is reported, and never called a success" {
+  set_time_limit(120s)
+  tab = open_tab("/")
+  tab.set_storage_full(true)
+  make(tab, each(Change.drag, :rename, :add_screen, :save_layout, :delete_layout))
+  expect tab.has_text(css("body"), "couldn't be saved")
+  expect tab.count(css(".toast[data-kind='success']")) == 0
 }
