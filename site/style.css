@@ -27,6 +27,8 @@ html, body { background: var(--page) }
 
 .app { max-width: 1900px; margin-inline: auto; padding: 0 20px 40px }
 
+.app > .alert { margin-block: 0 14px }
+
 .masthead { display: flex; align-items: center; gap: 4px 14px; padding-block: 12px }
 .masthead h1 { margin: 0; font-size: 24px; white-space: nowrap }
 .masthead p { margin: 0; color: var(--muted-foreground) }

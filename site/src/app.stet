@@ -30,6 +30,12 @@ fn press(event: KeyEvent) {
 view Page() {
   <div class="app" on.keydown={press(event)}>
     <Masthead/>
+    if state.is_unreadable {
+      <p class="alert warning" role="alert">
+        "What was saved in this browser couldn't be read, so this is the example. "
+        "Your next change will move that save to “desk.unread” in the browser's storage."
+      </p>
+    }
     <main>
       <div class="trying"><Stage/><Ruler/></div>
       <Sidebar/>

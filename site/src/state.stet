@@ -30,6 +30,8 @@ pub var window = Extent { width: 1366, height: 768 }
 pub live layouts = @store.value.layouts
 pub live screens = @store.value.screens
 pub live text_size = @store.value.text_size
+pub live is_unreadable = @store.is_unreadable
+pub live is_unsaved = @store.has_failed
 pub live can_undo = @history.can_undo()
 pub live can_redo = @history.can_redo()
 
@@ -52,11 +54,9 @@ pub fn edit_workspace(edited: fn(Workspace) -> Workspace) -> ignorable Bool {
 pub fn change(make_change: fn(edit Desk)) -> ignorable Bool {
   var desk = desk_to_change() else return false
   make_change(edit desk)
-  if desk != @store.value {
-    @history.record(@store.value)
-    save(desk)
-  }
-
+  is_different = desk != @store.value
+  if is_different { @history.record(@store.value) }
+  if is_different or @is_unsaved { save(desk) }
   true
 }
 

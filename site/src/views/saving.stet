@@ -39,7 +39,12 @@ pub view SaveForm() {
   fn save() {
     layout = Layout { name: @name.trim(), workspace: state.workspace }
     if not state.change(desk => desk.put_layout(layout)) { return }
-    toasts.show("Saved “{layout.name}” for comparing", kind: :success)
+    if state.is_unsaved {
+      toasts.show("“{layout.name}” is here to compare, but a reload would lose it.", kind: :warning)
+    } else {
+      toasts.show("Saved “{layout.name}” for comparing", kind: :success)
+    }
+
     @is_asking = false
   }
 
