@@ -90,6 +90,18 @@ test "a deleted layout can be restored, but not over a newer one" {
   expect figures(tab, 3) == figures(tab, 0)
 }
 
+test "a deleted layout isn't lost when another tab takes its name" {
+  (first, second) = (open_tab("/"), open_tab("/"))
+  deleted = figures(first, 3)
+  first.click("Delete Wide margins")
+  save_as(second, "Wide margins")
+  first.click("Restore")
+  expect first.is_enabled("Undo") or first.is_visible("Restore")
+  second.click("Delete Wide margins")
+  first.click("Restore")
+  expect figures(first, 3) == deleted
+}
+
 test "with nothing saved, the page says what to do" {
   tab = open_tab("/")
   for name in names(tab)[1..] { tab.click("Delete {name}") }
