@@ -1,12 +1,11 @@
 // Nothing that someone has made is lost, whatever the browser's storage and other tabs do.
-import json
 import test_tabs { BrowserTab, css, open_blank_tab, open_tab, role }
 import ./rules/desk { Desk, Layout, written }
 import ./rules/editing
 import ./rules/examples
 import ./rules/screens { Screen }
 import ./rules/tree { Pane }
-import ./steps { divider, enter, narrow_source, sizes }
+import ./steps { divider, enter, narrow_source, sizes, stored_desk }
 
 with test_tabs
 
@@ -58,10 +57,6 @@ fn make(tab: BrowserTab, change: Change) {
     :undo => tab.click("Undo")
     :redo => tab.click("Redo")
   }
-}
-
-fn stored_desk(tab: BrowserTab) -> Desk {
-  json.try_decode<Desk>(tab.stored(:local, "desk") else "") else panic("a desk has been saved")
 }
 
 test "no change in a tab that missed a save costs the other tab any of its work" {

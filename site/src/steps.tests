@@ -1,5 +1,7 @@
 // Steps and questions that the page's tests share.
+import json
 import test_tabs { BrowserTab, css }
+import ./rules/desk { Desk }
 
 // Files is held at 220. The other 1,134 pixels go 680 to 200, and the texts split theirs 45 to 55.
 pub const example_sizes: List<Text> = [
@@ -43,4 +45,8 @@ pub fn narrow_source(tab: BrowserTab) {
 pub fn enter(tab: BrowserTab, field: Str, text: Str) {
   tab.type(field, text)
   tab.press_in(field, "enter")
+}
+
+pub fn stored_desk(tab: BrowserTab) -> Desk {
+  json.try_decode<Desk>(tab.stored(:local, "desk") else "") else panic("a desk has been saved")
 }

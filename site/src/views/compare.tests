@@ -1,5 +1,7 @@
 import test_tabs { BrowserTab, css, open_tab }
-import ../steps { enter, example_sizes, narrow_source, sizes }
+import ../rules/desk { written }
+import ../rules/examples
+import ../steps { enter, example_sizes, narrow_source, sizes, stored_desk }
 
 with test_tabs
 
@@ -100,6 +102,47 @@ test "a deleted layout isn't lost when another tab takes its name" {
   second.click("Delete Wide margins")
   first.click("Restore")
   expect figures(first, 3) == deleted
+}
+
+type Meanwhile = undone | name_taken | place_taken | save_missed
+
+test "whatever has happened since a delete, Restore is on offer until the layout is back" {
+  set_time_limit(120s)
+  var desk = examples.first_desk()
+  (deleted, other) = (desk.layouts[2], desk.workspace)
+  tab = open_tab("/")
+  tab.click("Delete {deleted.name}")
+  desk.layouts.truncate(2)
+
+  meanwhile = each(Meanwhile.all)
+  in_the_way: List<Text> = match meanwhile {
+    :name_taken => [deleted.name]
+    :place_taken => ["A", "B", "C", "D", "E", "F"]
+    :undone | :save_missed => []
+  }
+
+  for name in in_the_way { desk.put_layout(Layout { name, workspace: other }) }
+  if meanwhile == :undone {
+    tab.click("Undo")
+  } else {
+    desk.text_size = 17
+    tab.store(:local, "desk", written(desk), is_heard: meanwhile != :save_missed)
+  }
+
+  tab.click("Restore")
+  if meanwhile != :undone {
+    expect tab.is_visible("Restore")
+    if in_the_way.first() is some(name) {
+      desk.layouts.retain(layout => layout.name != name)
+      tab.store(:local, "desk", written(desk))
+    }
+
+    tab.click("Restore")
+  }
+
+  expect not tab.has_text(css("body"), "taken")
+  expect not tab.is_visible("Restore") and names(tab).last() == deleted.name
+  expect stored_desk(tab).layouts.has(deleted)
 }
 
 test "with nothing saved, the page says what to do" {
