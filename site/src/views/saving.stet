@@ -23,12 +23,19 @@ pub action delete(layout: Layout) {
   overlap if running
 
   if not state.change(desk => desk.layouts.retain(other => other.name != layout.name)) { return }
-  if not await toasts.show_with_button("Deleted “{layout.name}”", "Restore") { return }
-  if state.layouts.size >= max_layouts or state.layouts.any(other => other.name == layout.name) {
-    return toasts.show("Another layout has taken its place. Undo can still bring it back.")
-  }
 
-  state.change(desk => desk.put_layout(layout))
+  // Another tab's change clears Undo, so this may be the only way back. It's offered until it works.
+  var notice = "Deleted “{layout.name}”"
+  while await toasts.show_with_button(notice, "Restore") {
+    if state.layouts.has(layout) { return }
+    if state.layouts.any(other => other.name == layout.name) {
+      notice = "Another layout has taken the name “{layout.name}”. Delete that one first."
+    } else if state.layouts.size >= max_layouts {
+      notice = "All {max_layouts} places are taken. Delete a layout to restore “{layout.name}”."
+    } else if state.change(desk => desk.put_layout(layout)) {
+      return
+    }
+  }
 }
 
 pub view SaveForm() {
