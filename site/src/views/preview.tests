@@ -60,6 +60,27 @@ test "an interrupted touch leaves the dividers ready for the next" {
   expect sizes(tab)[1] == "320 × 572"
 }
 
+test "a drag is kept when its preview is put away before it's let go" {
+  tab = open_tab("/")
+  pull(tab, divider("stage-ltr", "Source"), -100.0)
+  tab.press_in("RTL", "enter")
+  tab.pointer_up()
+  expect sizes(tab, "stage-rtl")[1] == "320 × 572"
+  tab.reload()
+  expect sizes(tab)[1] == "320 × 572"
+}
+
+test "a drag is kept when a second finger lands on another divider" {
+  tab = open_tab("/")
+  handle = divider("stage-ltr", "Source")
+  tab.finger_down(handle, 5.0, 40.0)
+  tab.finger_move(handle, -30.0, 40.0)
+  tab.finger_down(divider("stage-rtl", "Files"), 5.0, 40.0, finger: 2)
+  tab.finger_up(finger: 2)
+  tab.finger_up()
+  expect sizes(tab)[1] == "320 × 572"
+}
+
 test "the arrow keys move a divider the way that they point" {
   tab = open_tab("/")
   for preview in ["stage-ltr", "stage-rtl"] {
