@@ -81,6 +81,26 @@ test "a drag is kept when a second finger lands on another divider" {
   expect sizes(tab)[1] == "320 × 572"
 }
 
+test "whatever is pressed during a drag, the sizes that are left on show have been saved" {
+  set_time_limit(120s)
+  (target, key, keeps_drag) = each(
+    ("LTR", "enter", true),
+    ("RTL", "enter", true),
+    (divider("stage-rtl", "Source + Translation"), "down", true),
+    ("Remove Wide monitor", "enter", false),
+    ("Width ruler", "shift+right", false),
+  )
+
+  tab = open_tab("/")
+  pull(tab, divider("stage-ltr", "Source"), -100.0)
+  tab.press_in(target, key)
+  tab.pointer_up()
+  on_show = sizes(tab, "screen-1-ltr")
+  expect on_show[1].starts_with(if keeps_drag { "320 ×" } else { "392 ×" })
+  tab.reload()
+  expect sizes(tab, "screen-1-ltr") == on_show
+}
+
 test "the arrow keys move a divider the way that they point" {
   tab = open_tab("/")
   for preview in ["stage-ltr", "stage-rtl"] {
