@@ -106,7 +106,11 @@ pub fn try_window(size: Extent) {
   @window = size
 }
 
-pub fn grab(grip: Grip, scale: F64) { @drag = Drag { grip, scale } }
+// One divider moves at a time, so any that's held is let go where it is.
+pub fn grab(grip: Grip, scale: F64) {
+  if @drag is some(held) { release(held.grip) }
+  @drag = Drag { grip, scale }
+}
 
 // `moved` is how far the pointer has gone on the screen since the grab.
 pub fn pull(grip: Grip, moved: Int) {

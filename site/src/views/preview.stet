@@ -89,6 +89,12 @@ view Handle(preview: Str, window: Extent, placed: PlacedDivider) {
     state.grab(@grip, drawn.width / F64(window.width))
   }
 
+  // A divider that's taken away while it's held never hears of its release.
+  task release_on_leaving {
+    on_exit(() => state.release(@grip))
+    await sleep(forever)
+  }
+
   <Divider
     class="handle"
     label="Divider after {@before}"
