@@ -7,7 +7,7 @@ import ./rules/layout { lay_out }
 import ./rules/screens { Screen }
 import ./rules/sketches { column, extent, pane, row }
 import ./rules/workspace { Workspace }
-import ./steps { divider, point_to }
+import ./steps { center, point_to }
 
 with test_tabs
 
@@ -65,23 +65,19 @@ test "a divider follows the pointer along either axis, however the preview is sc
   window = windows[each(0..4)]
   tab = open_at(window)
   for direction in Direction.all {
-    // At half the stage, the narrowest window is drawn so small that its handles cover each other.
-    if window == extent(320, 2880) { tab.click(direction.name.upper_ascii()) }
     preview = "stage-{direction.name}"
 
     // Pane 0 has room to shrink in every one of the windows.
     back = if direction == :ltr { -3.0 } else { 3.0 }
     for (after, right, down) in [("Pane 0", back, 0.0), ("Pane 0 + Pane 1", 0.0, -2.0)] {
-      handle = divider(preview, after)
-      was = tab.bounding_box(handle)
-
-      // In so small a preview, another handle may reach over this one's center.
-      tab.point_at(handle, was.width / 2.0, 2.0)
+      line = css("#{preview} .gutter:has([aria-label='Divider after {after}'])")
+      (x, y) = center(tab, line)
+      point_to(tab, x, y)
       tab.pointer_down()
-      point_to(tab, was.x + was.width / 2.0 + right, was.y + 2.0 + down)
+      point_to(tab, x + right, y + down)
       tab.pointer_up()
-      now = tab.bounding_box(handle)
-      expect (now.x - was.x - right).abs() < 0.6 and (now.y - was.y - down).abs() < 0.6
+      (now_x, now_y) = center(tab, line)
+      expect (now_x - x - right).abs() < 0.6 and (now_y - y - down).abs() < 0.6
       tab.click("Undo")
     }
   }
