@@ -83,6 +83,31 @@ test "a divider follows the pointer along either axis, however the preview is sc
   }
 }
 
+test "a press takes the divider that it's on, or chooses the pane, however small they're drawn" {
+  set_time_limit(120s)
+  window = windows[each(0..4)]
+  tab = open_at(window)
+  for direction in Direction.all {
+    (preview, placed) = ("#stage-{direction.name}", lay_out(crowded(), window, direction))
+    for i, box in tab.bounding_boxes(css("{preview} .gutter")) {
+      // Another divider may end at this one's middle, where either would be a fair answer.
+      is_upright = placed.dividers[i].divider.axis == :across
+      (across, down) = if is_upright { (0.5, 0.7) } else { (0.7, 0.5) }
+      point_to(tab, box.x + across * box.width, box.y + down * box.height)
+      tab.pointer_down()
+      expect tab.bounding_box(css(".gutter:has(.dragging)")) == box
+      tab.pointer_up()
+    }
+
+    for i, box in tab.bounding_boxes(css("{preview} .pane")) {
+      point_to(tab, box.x + box.width / 2.0, box.y + box.height / 2.0)
+      tab.pointer_down()
+      tab.pointer_up()
+      expect tab.value("Name") == placed.panes[i].pane.name
+    }
+  }
+}
+
 test "the table gives the figures of the panes that fold last, as the previews label them" {
   set_time_limit(120s)
   tab = open_at(windows[each(0..4)])
