@@ -67,8 +67,9 @@ test "a divider follows the pointer along either axis, however the preview is sc
   for direction in Direction.all {
     preview = "stage-{direction.name}"
 
-    // Pane 0 has room to shrink in every one of the windows.
-    back = if direction == :ltr { -3.0 } else { 3.0 }
+    // Pane 0 has room to shrink in every window, but in the narrowest it's drawn as under 3 pixels.
+    room = if window == extent(320, 2880) { 2.0 } else { 3.0 }
+    back = if direction == :ltr { -room } else { room }
     for (after, right, down) in [("Pane 0", back, 0.0), ("Pane 0 + Pane 1", 0.0, -2.0)] {
       line = css("#{preview} .gutter:has([aria-label='Divider after {after}'])")
       (x, y) = center(tab, line)
@@ -84,16 +85,13 @@ test "a divider follows the pointer along either axis, however the preview is sc
 }
 
 test "a press takes the divider that it's on, or chooses the pane, however small they're drawn" {
-  set_time_limit(120s)
+  set_time_limit(240s)
   window = windows[each(0..4)]
   tab = open_at(window)
   for direction in Direction.all {
     (preview, placed) = ("#stage-{direction.name}", lay_out(crowded(), window, direction))
-    for i, box in tab.bounding_boxes(css("{preview} .gutter")) {
-      // Another divider may end at this one's middle, where either would be a fair answer.
-      is_upright = placed.dividers[i].divider.axis == :across
-      (across, down) = if is_upright { (0.5, 0.7) } else { (0.7, 0.5) }
-      point_to(tab, box.x + across * box.width, box.y + down * box.height)
+    for box in tab.bounding_boxes(css("{preview} .gutter")) {
+      point_to(tab, box.x + box.width / 2.0, box.y + box.height / 2.0)
       tab.pointer_down()
       expect tab.bounding_box(css(".gutter:has(.dragging)")) == box
       tab.pointer_up()

@@ -3,6 +3,7 @@ import page
 import extra/panes/divider { Divider }
 import ../rules/arrangement { PlacedDivider, PlacedPane }
 import ../rules/geometry { Area, Direction, Extent }
+import ../rules/handles { reach_of }
 import ../rules/layout { lay_out }
 import ../rules/reading { characters_per_line, comfort, script_of }
 import ../rules/report { fit_of }
@@ -35,7 +36,14 @@ pub view Preview(id: HtmlName, title: Str, window: Extent, direction: Direction)
         </Box>
       }
       for it in @placed.dividers key it.path {
-        <Box area={it.divider.area} window={window} class="gutter">
+        reach = reach_of(it.divider, @placed.panes)
+        <Box
+          area={it.divider.area}
+          window={window}
+          class="gutter"
+          style.--reach-before={reach.before}
+          style.--reach-after={reach.after}
+        >
           <Handle preview={id} window={window} placed={it}/>
         </Box>
       }
