@@ -9,6 +9,14 @@ test "a language is judged by its pane that folds last" {
   expect reading_of(Workspace { root, fold_order: [2, 1] }, window, :persian, 20) == :no_pane
 }
 
+test "a language isn't folded while a smaller pane of it still shows" {
+  texts = [pane(2, width: 600, content: :persian), pane(3, width: 320, content: :persian)]
+  space = Workspace { root: row(9, [pane(1, width: 320)] + texts), fold_order: [3, 2, 1] }
+
+  // Pane 2 has folded, and the other two share 677 pixels.
+  expect reading_of(space, extent(683, 768), :persian, 16) == :characters(47)
+}
+
 test "only readable lines score" {
   space = Workspace { root: pane(1), fold_order: [1] }
   screens = [436, 437, 715, 716].map(width => Screen { name: "", width, height: 500 })
