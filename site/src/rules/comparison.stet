@@ -65,6 +65,11 @@ pub fn reading_of(space: Workspace, window: Extent, script: Script, size: TextSi
     is_seen_in(result, placed, space, script, size)
   }
 
+  // There's a figure just when there's text in that language to read.
+  claim if lay_out(space, window, :ltr) returns placed {
+    (result is :characters(_)) == any it in placed.panes { is_in(it.pane, script) }
+  }
+
   proof ids_are_distinct(space)
   pane = main_pane(space, script) else return :no_pane
   placed =
