@@ -1,7 +1,7 @@
 // What the page knows. Views read it from here, and change it only through these functions.
 import storage
-import widgets/toasts
 import extra/undo
+import widgets/toasts
 import ./rules/arrangement { Path }
 import ./rules/desk { Desk, written }
 import ./rules/dragging { dragged }

@@ -1,12 +1,12 @@
 // Judges a layout by the lines of its Persian and English text.
-import ./arrangement { Arrangement }
+import ./arrangement { Arrangement, PlacedPane }
 import ./bands { Band, bands }
 import ./geometry { Direction, Extent }
-import ./layout { ids_in, lay_out }
+import ./layout { lay_out }
 import ./reading { Script, TextSize, characters_per_line, comfort, script_of }
 import ./screens { Height, Screen, narrowest, widest }
-import ./tree { Pane, panes_in }
-import ./workspace { Workspace, ids_are_distinct }
+import ./tree { Id, Pane, panes_in }
+import ./workspace { Workspace }
 
 // What a reader of one language gets in one window.
 pub type Reading = no_pane | folded | characters(Size)
@@ -18,12 +18,11 @@ pub spec fn is_in(pane: Pane, script: Script) -> Bool {
   }
 }
 
-// If several panes have the same language, the one that folds last is taken to matter most.
-pub spec fn is_main(pane: Pane, space: Workspace, script: Script) -> Bool {
-  opaque
-  panes_in(space.root).has(pane) and is_in(pane, script) and any at, id in space.fold_order {
-    id == pane.id and every other in panes_in(space.root) {
-      not (is_in(other, script) and space.fold_order[at + 1..].has(other.id))
+// If several panes of one language show, the last in the folding order is taken to matter most.
+pub spec fn is_main(pane: Pane, placed: Arrangement, order: [Id], script: Script) -> Bool {
+  is_in(pane, script) and any at, id in order {
+    id == pane.id and every other in placed.panes {
+      not (is_in(other.pane, script) and order[at + 1..].has(other.pane.id))
     }
   }
 }
@@ -38,24 +37,24 @@ pub spec fn is_seen_in(
 ) -> Bool {
   match reading {
     :no_pane => every pane in panes_in(space.root) { not is_in(pane, script) }
-    :folded => any pane in panes_in(space.root) {
-      is_main(pane, space, script) and not ids_in(placed).has(pane.id)
-    }
+    :folded => (any pane in panes_in(space.root) { is_in(pane, script) })
+      and every it in placed.panes { not is_in(it.pane, script) }
     :characters(count) => any it in placed.panes {
-      is_main(it.pane, space, script) and count == characters_per_line(it.area.width, script, size)
+      is_main(it.pane, placed, space.fold_order, script)
+        and count == characters_per_line(it.area.width, script, size)
     }
   }
 }
 
-fn main_pane(space: Workspace, script: Script) -> Pane? {
+fn main_pane(placed: Arrangement, order: [Id], script: Script) -> PlacedPane? {
   claim match result {
-    some(pane) => is_main(pane, space, script)
-    none => every pane in panes_in(space.root) { not is_in(pane, script) }
+    some(it) => placed.panes.has(it) and is_main(it.pane, placed, order, script)
+    none => every it in placed.panes { not (is_in(it.pane, script) and order.has(it.pane.id)) }
   }
 
-  panes = space.panes_in_fold_order()
-  proof last_is_main(panes, space, script)
-  panes.last_where(pane => script_of(pane.content) == script)
+  texts = placed.panes.filter(it => script_of(it.pane.content) == script)
+  id = try order.last_where(candidate => texts.any(it => it.pane.id == candidate))
+  texts.first_where(it => it.pane.id == id)
 }
 
 pub fn reading_of(space: Workspace, window: Extent, script: Script, size: TextSize) -> Reading {
@@ -70,11 +69,11 @@ pub fn reading_of(space: Workspace, window: Extent, script: Script, size: TextSi
     (result is :characters(_)) == any it in placed.panes { is_in(it.pane, script) }
   }
 
-  proof ids_are_distinct(space)
-  pane = main_pane(space, script) else return :no_pane
-  placed =
-    lay_out(space, window, :ltr).panes.first_where(it => it.pane.id == pane.id) else return :folded
-  :characters(characters_per_line(placed.area.width, script, size))
+  if main_pane(lay_out(space, window, :ltr), space.fold_order, script) is some(main) {
+    return :characters(characters_per_line(main.area.width, script, size))
+  }
+
+  if space.root.panes().any(pane => script_of(pane.content) == script) { :folded } else { :no_pane }
 }
 
 // The comparison agrees with the preview in either direction.
@@ -88,6 +87,19 @@ pub proof fn readings_match_previews(
   claim if reading_of(space, window, script, size) returns reading
       and lay_out(space, window, direction) returns placed {
     is_seen_in(reading, placed, space, script, size)
+  }
+
+  // A reading depends only on the panes and their widths, which mirroring keeps.
+  if lay_out(space, window, :ltr) returns ltr and lay_out(space, window, direction) returns placed {
+    prove placed.panes.size == ltr.panes.size and every i, it in ltr.panes {
+      placed.panes[i].pane == it.pane and placed.panes[i].area.width == it.area.width
+    }
+
+    prove every it in ltr.panes {
+      if is_main(it.pane, ltr, space.fold_order, script) {
+        is_main(it.pane, placed, space.fold_order, script)
+      }
+    }
   }
 }
 
@@ -152,22 +164,4 @@ fn widths_across(band: Band) -> List<Int> {
   }
 
   widths + [band.to]
-}
-
-proof fn last_is_main(panes: [Pane], space: Workspace, script: Script) {
-  require panes.size == space.fold_order.size
-  require every i, pane in panes {
-    pane.id == space.fold_order[i] and panes_in(space.root).has(pane)
-  }
-
-  claim every pane in panes_in(space.root) { panes.has(pane) }
-  claim every at, pane in panes {
-    if is_in(pane, script)
-        and every later in at + 1..panes.size { not is_in(panes[later], script) } {
-      is_main(pane, space, script)
-    }
-  }
-
-  // An id belongs to just one pane, so the order has every pane in its place.
-  ids_are_distinct(space)
 }

@@ -24,7 +24,7 @@ pub action delete(layout: Layout) {
 
   if not state.change(desk => desk.layouts.retain(other => other.name != layout.name)) { return }
 
-  // Another tab's change clears Undo, so this may be the only way back. It's offered until it works.
+  // Another tab's change clears Undo, so this may be the only way back, and it stays on offer.
   var notice = "Deleted “{layout.name}”"
   while await toasts.show_with_button(notice, "Restore") {
     if state.layouts.has(layout) { return }
