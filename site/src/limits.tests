@@ -1,13 +1,13 @@
 // The page at its limits: ten panes, groups side by side, and the most extreme windows. What's
 // drawn is read back and compared with what the rules give, which is proved.
-import test_tabs { BrowserTab, css, open_blank_tab }
-import ./rules/desk { Desk, written }
+import test_tabs { BrowserTab, css }
+import ./rules/desk { Desk }
 import ./rules/geometry { Direction, Extent }
 import ./rules/layout { lay_out }
 import ./rules/screens { Screen }
 import ./rules/sketches { column, extent, pane, row }
 import ./rules/workspace { Workspace }
-import ./steps { center, point_to }
+import ./steps { center, open_with, point_to }
 
 with test_tabs
 
@@ -31,9 +31,7 @@ fn crowded() -> Workspace {
 
 fn open_at(window: Extent) -> BrowserTab {
   screens = [Screen { name: "Mine", width: window.width, height: window.height }]
-  tab = open_blank_tab()
-  tab.store(:local, "desk", written(Desk { workspace: crowded(), screens }))
-  tab.visit("/")
+  tab = open_with(Desk { workspace: crowded(), screens })
   tab.click(css(".stage button", text: "Mine"))
   tab
 }

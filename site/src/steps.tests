@@ -1,12 +1,19 @@
 // Steps and questions that the page's tests share.
 import json
-import test_tabs { BrowserTab, css }
-import ./rules/desk { Desk }
+import test_tabs { BrowserTab, css, open_blank_tab }
+import ./rules/desk { Desk, written }
 
 // Files is held at 220. The other 1,134 pixels go 680 to 200, and the texts split theirs 45 to 55.
 pub const example_sizes: List<Text> = [
   "220 × 768", "392 × 572", "478 × 572", "876 × 190", "258 × 768",
 ]
+
+pub fn open_with(desk: Desk) -> BrowserTab {
+  tab = open_blank_tab()
+  tab.store(:local, "desk", written(desk))
+  tab.visit("/")
+  tab
+}
 
 pub fn sizes(tab: BrowserTab, preview: Str = "stage-ltr") -> List<Text> {
   tab.texts(css("#{preview} .size"))

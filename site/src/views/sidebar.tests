@@ -1,5 +1,8 @@
 import test_tabs { BrowserTab, css, open_tab }
-import ../steps { enter, example_sizes, narrow_source, sizes }
+import ../rules/desk { Desk }
+import ../rules/sketches { column, pane, row }
+import ../rules/workspace { Workspace }
+import ../steps { enter, example_sizes, narrow_source, open_with, sizes }
 
 with test_tabs
 
@@ -78,4 +81,20 @@ test "a pane is moved by the keys, and by dragging its row" {
   expect names(tab) == ["Files", "Translation", "Source", "Notes", "Glossary"]
   tab.drag(css(".face", text: "Glossary 200"), css(".face", text: "Row 750"))
   expect names(tab) == ["Files", "Translation", "Source", "Glossary", "Notes"]
+}
+
+test "a pane can be moved in a save that was given an empty group by hand" {
+  root = row(100, [column(101, []), pane(1), pane(2)])
+  tab = open_with(Desk { workspace: Workspace { root, fold_order: [1, 2] }, screens: [] })
+  tab.click(css(".face", text: "Pane 1 1"))
+  tab.press("alt+shift+right")
+  expect rows(tab) == ["Row", "Pane 1 1", "Pane 2 1"]
+}
+
+test "a group can be removed from a save in which another has its id" {
+  root = row(100, [column(101, [pane(1), pane(2)], weight: 7), column(101, [pane(3), pane(4)])])
+  tab = open_with(Desk { workspace: Workspace { root, fold_order: [1, 2, 3, 4] }, screens: [] })
+  tab.click(css(".face", text: "Column 7"))
+  tab.click("Remove this part")
+  expect names(tab) == ["Pane 3", "Pane 4"]
 }
