@@ -3,7 +3,7 @@ import storage
 import extra/undo
 import widgets/toasts
 import ./rules/arrangement { Path }
-import ./rules/desk { Desk, written }
+import ./rules/desk { Desk, from_saved, written }
 import ./rules/dragging { dragged }
 import ./rules/examples
 import ./rules/geometry { Extent }
@@ -18,7 +18,7 @@ pub data Grip { preview: Text, path: Path, window: Extent }
 data Drag { grip: Grip, scale: F64, distance: Int = 0 }
 
 live store =
-  storage.slot("desk", examples.first_desk(), to_text: written, on.outside_change: forget_steps())
+  storage.slot("desk", examples.first_desk(), from_text: from_saved, to_text: written, on.outside_change: forget_steps())
 
 var history = undo.History<Desk>.new(max_steps: 200)
 var drag: Drag? = none

@@ -57,6 +57,8 @@ pub fn Desk.put_layout(edit self, layout: Layout) {
   }
 }
 
+pub fn from_saved(text: Str) -> Desk? { json.try_decode<Desk>(text) }
+
 pub fn written(desk: Desk) -> Text {
   json.encode_deep(desk) catch _ {
     panic("a workspace has too few panes to be nested so deeply")

@@ -1,0 +1,47 @@
+import random
+import ./editing
+import ./layout { lay_out }
+import ./sketches { nodes_of, row, scenes }
+import ./tree { Group, Id, Node }
+
+fn desk_of(space: Workspace) -> Desk {
+  Desk { workspace: space, screens: [], layouts: [Layout { name: "Mine", workspace: space }] }
+}
+
+// Adds empty groups and groups of one, and gives groups the ids of panes and of each other.
+fn roughened(node: Node, edit rng: random.Rng) -> Node {
+  ids: List<Id> = [0, 3, 9, 100, 101, 999]
+  var changed = node
+  if edit changed.part is :group(group) {
+    group.id = ids[rng.below(ids.size)]
+    for edit child in group.children { child = roughened(child, edit rng) }
+    if rng.below(3) == 0 { group.children.insert(0, row(ids[rng.below(ids.size)], [])) }
+  }
+
+  if rng.below(4) > 0 { return changed }
+  row(ids[rng.below(ids.size)], [changed], weight: node.weight)
+}
+
+test "a desk that the page could have made is read back as it was" (seed: u32) {
+  for (space, _) in scenes(seed) { expect from_saved(written(desk_of(space))) == desk_of(space) }
+}
+
+test "any save that's accepted looks as it was written, and can be edited" (seed: u32) {
+  var rng = random.new(seed)
+  for (tidy, window) in scenes(seed) {
+    rough = Workspace { ..tidy, root: roughened(tidy.root, edit rng) }
+    desk = from_saved(written(desk_of(rough))) else panic("its panes are in order")
+    for space in [desk.workspace, desk.layouts[0].workspace] {
+      expect lay_out(space, window, :ltr).panes == lay_out(rough, window, :ltr).panes
+      expect space.fold_order == rough.fold_order
+
+      ids = nodes_of(space.root).map(node => node.id())
+      expect Set.of(ids).size == ids.size
+      (id, target) = (ids[rng.below(ids.size)], ids[rng.below(ids.size)])
+      expect editing.moved(space, id, target, none).root.panes().size == space.fold_order.size
+
+      more = nodes_of(editing.split(space, id, :down).root)
+      expect Set.of(more.map(node => node.id())).size == more.size
+    }
+  }
+}
