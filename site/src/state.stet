@@ -17,8 +17,13 @@ pub data Grip { preview: Text, path: Path, window: Extent }
 // pixels.
 data Drag { grip: Grip, scale: F64, distance: Int = 0 }
 
-live store =
-  storage.slot("desk", examples.first_desk(), from_text: from_saved, to_text: written, on.outside_change: forget_steps())
+live store = storage.slot(
+  "desk",
+  examples.first_desk(),
+  from_text: from_saved,
+  to_text: written,
+  on.outside_change: forget_steps(),
+)
 
 var history = undo.History<Desk>.new(max_steps: 200)
 var drag: Drag? = none

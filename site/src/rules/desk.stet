@@ -1,5 +1,6 @@
 // All that's kept in the browser.
 import json { Json }
+import ./editing { mended }
 import ./reading { TextSize }
 import ./screens { Screen, max_screens }
 import ./workspace { Workspace }
@@ -57,7 +58,12 @@ pub fn Desk.put_layout(edit self, layout: Layout) {
   }
 }
 
-pub fn from_saved(text: Str) -> Desk? { json.try_decode<Desk>(text) }
+pub fn from_saved(text: Str) -> Desk? {
+  var desk = try json.try_decode<Desk>(text)
+  desk.workspace = mended(desk.workspace)
+  for edit layout in desk.layouts { layout.workspace = mended(layout.workspace) }
+  desk
+}
 
 pub fn written(desk: Desk) -> Text {
   json.encode_deep(desk) catch _ {

@@ -84,6 +84,27 @@ pub fn moved(space: Workspace, id: Id, parent: Id, before: Id?) -> Workspace {
   rebuilt(space, root, space.fold_order)
 }
 
+// Editing needs every group to have two parts or more, and an id of its own. A save that was
+// written by hand may not, and this puts that right without moving any pane.
+pub fn mended(take space: Workspace) -> Workspace {
+  var root = tidied(space.root) else panic("a workspace has a pane")
+  var taken = Set.of(space.fold_order)
+  renumber_groups(edit root, edit taken)
+  Workspace { ..space, root }
+}
+
+fn renumber_groups(edit node: Node, edit taken: Set<Id>) {
+  if edit node.part is :group(group) {
+    if group.id < first_group_id or taken.has(group.id) {
+      group.id = first_group_id
+      while taken.has(group.id) { group.id += 1 }
+    }
+
+    taken.add(group.id)
+    for edit child in group.children { renumber_groups(edit child, edit taken) }
+  }
+}
+
 fn with_child(node: Node, child: Node, before: Id?) -> Node {
   var changed = node
   if edit changed.part is :group(group) {
