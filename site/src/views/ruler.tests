@@ -56,6 +56,14 @@ test "the marks follow the window's height" {
   expect tab.texts(css(".lane.tone-3")) == ["There's no room for it at this height."]
 }
 
+test "the height isn't blamed for a pane that's too wide for any window" {
+  tab = open_tab("/")
+  enter(tab, "Minimum width", "4000")
+  tab.click(css("#stage-ltr .tone-0"))
+  enter(tab, "Minimum width", "1200")
+  expect tab.texts(css(".lane.tone-1")) == ["There's no room for it even in the largest window."]
+}
+
 test "the fold marks, the screens and the cursor stand at their widths" {
   tab = open_tab("/")
   track = tab.bounding_box("Width ruler")
