@@ -1,5 +1,8 @@
 import test_tabs { css, open_tab }
-import ../steps { enter, point_to }
+import ../rules/desk { Desk }
+import ../rules/sketches { column, pane, row }
+import ../rules/workspace { Workspace }
+import ../steps { enter, open_with, point_to }
 
 with test_tabs
 
@@ -62,6 +65,17 @@ test "the height isn't blamed for a pane that's too wide for any window" {
   tab.click(css("#stage-ltr .tone-0"))
   enter(tab, "Minimum width", "1200")
   expect tab.texts(css(".lane.tone-1")) == ["There's no room for it even in the largest window."]
+}
+
+test "an empty lane blames the height just when a taller window would show the pane" {
+  set_time_limit(120s)
+  large = pane(1, width: each(3000, 3200), height: each(700, 2800))
+  root = column(100, [row(101, [large, pane(2, width: 2000)]), pane(3)])
+  tab = open_with(Desk { workspace: Workspace { root, fold_order: [1, 2, 3] }, screens: [] })
+  blames_height = tab.has_text(css(".lane.tone-1 .absent"), "height")
+  enter(tab, "Window width", "5120")
+  enter(tab, "Window height", "2880")
+  expect blames_height == (tab.count(css("#stage-ltr .tone-1")) == 1)
 }
 
 test "the fold marks, the screens and the cursor stand at their widths" {
