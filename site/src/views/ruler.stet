@@ -3,7 +3,7 @@ import ../rules/bands { Fold, bands, folds_between }
 import ../rules/geometry { Extent }
 import ../rules/lanes { runs_of }
 import ../rules/report { sentence }
-import ../rules/screens { narrowest, widest }
+import ../rules/screens { narrowest, tallest, widest }
 import ../rules/tree { Pane }
 import ../state
 import ./width_axis { is_near, percent, width_at }
@@ -112,7 +112,13 @@ view Lane(pane: Pane) {
       }
     }
     if @runs.is_empty() {
-      <span class="absent">"There's no room for it at this height."</span>
+      <span class="absent">
+        if state.workspace.shown_in(Extent { width: widest, height: tallest }).has(pane.id) {
+          "There's no room for it at this height."
+        } else {
+          "There's no room for it even in the largest window."
+        }
+      </span>
     }
   </div>
 }
