@@ -43,6 +43,14 @@ test "there's enough prose to fill its pane" {
   }
 }
 
+test "the prose reaches the foot of its pane on a 4K monitor" {
+  tab = open_tab("/")
+  enter(tab, "Window width", "3840")
+  enter(tab, "Window height", "2160")
+  expect tab.bounding_box(css("#stage-rtl .tone-1 .sample")).height
+    > 0.8 * tab.bounding_box(css("#stage-rtl .tone-1")).height
+}
+
 test "the sample grows with the text size" {
   tab = open_tab("/")
   before = tab.bounding_boxes(css("#stage-ltr .tone-0 p"))[0].height
