@@ -1,5 +1,9 @@
 import test_tabs { css, open_tab }
-import ../steps { enter }
+import ../rules/desk { Desk }
+import ../rules/screens { Screen }
+import ../rules/sketches { pane, row }
+import ../rules/workspace { Workspace }
+import ../steps { enter, open_with }
 
 with test_tabs
 
@@ -49,6 +53,20 @@ test "the prose reaches the foot of its pane on a 4K monitor" {
   enter(tab, "Window height", "2160")
   expect tab.bounding_box(css("#stage-rtl .tone-1 .sample")).height
     > 0.8 * tab.bounding_box(css("#stage-rtl .tone-1")).height
+}
+
+test "the prose fills a pane of any shape, at any text size" {
+  set_time_limit(120s)
+  texts = row(100, [pane(0, weight: 4), pane(1, weight: 4, content: :persian), pane(2, width: 40)])
+  screens = [(5120, 2880), (5120, 240), (2560, 1440), (1366, 768), (320, 2880)].map(
+    ((width, height)) => Screen { name: "{width} × {height}", width, height }
+  )
+  workspace = Workspace { root: texts, fold_order: [2, 1, 0] }
+  tab = open_with(Desk { workspace, screens, text_size: each(10, 16, 32) })
+  samples = tab.bounding_boxes(css(".screens .sample"))
+  for i, box in tab.bounding_boxes(css(".screens .pane")) {
+    expect samples[i].height > 0.8 * box.height
+  }
 }
 
 test "the sample grows with the text size" {
