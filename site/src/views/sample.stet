@@ -25,16 +25,17 @@ pub view Sample(area: Area, content: Content, direction: Direction) {
   live script: Script = if direction == :rtl { :persian } else { :english }
 
   // Every preview is set again at each move of a drag, so a pane gets little more than fills it. A
-  // paragraph takes at least 150 squares of the text's size.
+  // paragraph takes at least 150 squares of the text's size, and is at least two of them high.
+  live size = state.text_size
   live paragraphs =
-    min(area.width * area.height / (150 * state.text_size * state.text_size) + 1, 24)
+    min(area.width * area.height / (150 * @size * @size), area.height / (2 * @size)) + 1
 
   <div
     class="sample"
     aria-hidden="true"
     style.width="{area.width}px"
     style.font-family={font}
-    style.font-size="{state.text_size}px"
+    style.font-size="{@size}px"
     style.padding-inline="{margin}px"
   >
     match content {
