@@ -62,6 +62,18 @@ test "a screen needs a name and a size, and a form that's left starts afresh" {
   expect tab.value("Screen's name") == "" and screen_names(tab).size == 3
 }
 
+test "a long name for the widest screen doesn't make the page scroll sideways" {
+  tab = open_tab("/")
+  add_screen(tab, "The ultrawide monitor at the library", "5120")
+  expect not tab.overflows_horizontally(css("html"))
+}
+
+test "the table's figures fit their columns when there are six screens" {
+  tab = open_tab("/")
+  for name in ["A", "B", "C"] { add_screen(tab, name, "390") }
+  expect not tab.overflows_horizontally(css("tbody td"))
+}
+
 test "there are from one to six screens" {
   tab = open_tab("/")
   for name in ["A", "B", "C", "D"] { add_screen(tab, name, "900") }
