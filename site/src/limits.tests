@@ -1,13 +1,13 @@
 // The page at its limits: ten panes, groups side by side, and the most extreme windows. What's
 // drawn is read back and compared with what the rules give, which is proved.
 import test_tabs { BrowserTab, css }
-import ./rules/desk { Desk }
+import ./rules/desk { Desk, Layout }
 import ./rules/geometry { Direction, Extent }
 import ./rules/layout { lay_out }
 import ./rules/screens { Screen }
 import ./rules/sketches { column, extent, pane, row }
 import ./rules/workspace { Workspace }
-import ./steps { center, open_with, point_to }
+import ./steps { center, enter, open_with, point_to }
 
 with test_tabs
 
@@ -109,4 +109,23 @@ test "the table gives the figures of the panes that fold last, as the previews l
   tab = open_at(windows[each(0..4)])
   labels = [1, 0].map(id => tab.texts(css("#screen-0-rtl .tone-{id} .measure")).join(""))
   expect tab.texts(css("tbody .measure")).map(figure => "{figure} ch") == labels
+}
+
+test "the page fits a phone or a laptop with the most screens and layouts, and the longest names" {
+  set_time_limit(120s)
+  names = List.filled_by(8, i => "{i}{"W".repeat(39)}")
+  screens = List.filled_by(6, i => {
+    Screen { name: names[i], width: [320, 390, 820, 1366, 4500, 5120][i], height: 2880 }
+  })
+
+  // Its lines have from two digits to four, and its Persian folds.
+  root = row(100, [pane(0, weight: 10_000), pane(1, width: 400, content: :persian)])
+  workspace = Workspace { root, fold_order: [1, 0] }
+  layouts = names.map(name => Layout { name, workspace })
+  tab = open_with(Desk { workspace, screens, layouts, text_size: 10 })
+  enter(tab, "Name", names[0])
+  for width in [1280, 1000, 360] {
+    tab.resize(width, 800)
+    expect not tab.overflows_horizontally(css("html, .stage, .panel, tbody td"))
+  }
 }
