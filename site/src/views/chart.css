@@ -31,6 +31,6 @@ path.now { stroke-width: 7; stroke-linecap: round }
 .series-7 { --series: light-dark(#6b3f2a, #cfa58f) }
 
 .legend { display: flex; flex-wrap: wrap; justify-content: center; gap: 4px 18px; margin: 0; padding: 0; font-size: 13px; list-style: none }
-.legend li { display: flex; align-items: center; gap: 6px; margin: 0 }
+.legend li { display: flex; align-items: center; gap: 6px; margin: 0; overflow-wrap: anywhere }
 .legend li::before { content: ""; flex: none; width: 20px; height: 2px; border-radius: 4px; background: var(--series) }
 .legend .now::before { height: 7px }

@@ -31,7 +31,7 @@ live columns = [data_table.column("name", "Layout", width: 210)]
       "{i}",
       state.screens[i].name,
       sortable: false,
-      width: 104,
+      width: 120,
       has_data: false,
     ),
   )

@@ -17,4 +17,4 @@ figcaption span { font-size: 12px }
 figcaption button { grid-area: 1 / 2 / 3; align-self: center }
 
 /* Its height is fixed for the same reason as the stage's report. */
-.report { height: 3lh; overflow-y: auto; margin: 0; color: var(--muted-foreground); font-size: 13px }
+.report { height: 3lh; overflow-y: auto; overflow-wrap: anywhere; margin: 0; color: var(--muted-foreground); font-size: 13px }

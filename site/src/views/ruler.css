@@ -29,9 +29,11 @@
 .absent { color: var(--muted-foreground) }
 
 .screen, .cursor { position: absolute; inset-block: 16px 20px }
-.screen { border-left: 1px dashed var(--muted-foreground); color: var(--muted-foreground) }
+.screen { left: calc(var(--along) * 1%); border-left: 1px dashed var(--muted-foreground); color: var(--muted-foreground) }
 .screen bdi, .tick, .cursor b { position: absolute; translate: -50%; white-space: nowrap }
 .screen bdi { bottom: 100%; left: 0; max-width: 22cqw; overflow: hidden; text-overflow: ellipsis }
+/* A name is centered on its screen's line, unless it would then run off the ruler's end. */
+.screen bdi { translate: min(-50%, (100 - var(--along)) * 1cqw + 14px - 100%) }
 .tick { bottom: 2px; color: var(--muted-foreground) }
 
 .covered { opacity: 0 }
@@ -45,7 +47,7 @@
 
 .folds { display: flex; flex-wrap: wrap; gap: 6px; margin: 0; padding: 0; list-style: none }
 .folds li { margin: 0 }
-.folds button { height: auto; font-weight: 400; text-align: start; white-space: normal }
+.folds button { height: auto; font-weight: 400; text-align: start; white-space: normal; overflow-wrap: anywhere }
 .folds b { flex: none }
 
 @container (width < 420px) {

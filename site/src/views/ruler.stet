@@ -74,7 +74,7 @@ view Track() {
   >
     for i, screen in state.screens key i {
       is_crowded = i > 0 and is_near(state.screens[i - 1].width, screen.width, 9.0)
-      <div class="screen" style.left="{percent(screen.width)}%">
+      <div class="screen" style.--along={percent(screen.width)}>
         <bdi class.covered={is_crowded}>{screen.name}</bdi>
       </div>
     }

@@ -16,6 +16,7 @@
 .controls .segmented button { color: #ccd5f6 }
 .controls .segmented button[aria-pressed="true"] { background: #e9edfb; color: #131f4d }
 .screens { max-width: 100%; flex-wrap: wrap }
+.screens button { flex: auto; max-width: 100%; height: auto; white-space: normal; overflow-wrap: anywhere }
 
 .dimensions { display: flex; align-items: center; gap: 6px }
 .dimensions input { width: 5.6em; font-variant-numeric: tabular-nums }
@@ -48,7 +49,7 @@ figcaption { margin: 0; font-size: 12px; line-height: 18px; opacity: 0.8 }
 .single figure { align-items: center }
 
 /* A report that grew during a drag would push the previews below it out from under the pointer. */
-#report { height: 2lh; overflow-y: auto; align-content: center }
+#report { height: 2lh; overflow-y: auto; overflow-wrap: anywhere; align-content: center }
 
 footer { display: flex; align-items: center; justify-content: space-between; gap: 16px; margin-block: -4px -6px }
 footer p { margin: 0 }
