@@ -56,6 +56,13 @@ test "a folded pane's weight is rounded to the nearest pixel" {
     == row(9, [pane(1, weight: 267, width: 300), pane(2, weight: 150), pane(3, weight: 250)])
 }
 
+test "a folded pane's weight stops at 10,000" {
+  // Its 50 units would be worth 34,000 pixels.
+  space = in_a_row([pane(1, weight: 50, width: 2000), pane(2), pane(3)])
+  expect dragged(space, extent(1366, 768), [1], 4).root
+    == row(9, [pane(1, weight: 10_000, width: 2000), pane(2, weight: 684), pane(3, weight: 676)])
+}
+
 test "a nested divider moves down, and leaves the columns alone" {
   root = row(9, [pane(1), column(8, [pane(2), pane(3)])])
   window = extent(406, 406)

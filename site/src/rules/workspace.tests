@@ -14,6 +14,11 @@ test "the last pane stays, even where it doesn't fit" {
   expect space.shown_in(extent(300, 300)) == [1]
 }
 
+test "a last pane that's too tall is left alone, however wide the window is" {
+  space = Workspace { root: row(9, [pane(1, height: 800), pane(2)]), fold_order: [2, 1] }
+  expect space.shown_in(extent(5120, 799)) == [1] and space.shown_in(extent(5120, 800)) == [2, 1]
+}
+
 test "a pane isn't folded if that wouldn't help" {
   root = row(9, [column(8, [pane(1), pane(2)]), pane(3)])
   expect Workspace { root, fold_order: [2, 3, 1] }.shown_in(extent(205, 400)) == [2, 1]
