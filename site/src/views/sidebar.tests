@@ -61,6 +61,19 @@ test "a new pane is ready to be named, and removing it restores the rest" {
   expect sizes(tab) == example_sizes and tab.is_disabled("Remove this part")
 }
 
+test "a pane that's added beside one of odd weight takes no room from the other, in one step" {
+  (first, second, weights, widths) =
+    each((1, 1, [1, 1, 2], [339, 338, 677]), (3, 2, [3, 3, 4], [406, 406, 542]))
+
+  root = row(100, [pane(1, weight: first, width: 160), pane(0, weight: second, width: 160)])
+  tab = open_with(Desk { workspace: Workspace { root, fold_order: [1, 0] }, screens: [] })
+  tab.click("Add beside")
+  expect sizes(tab) == widths.map(width => "{width} × 768")
+  expect tab.texts(css(".face .weight")) == weights.map(weight => "{weight}")
+  tab.click("Undo")
+  expect tab.texts(css(".face .weight")) == ["{first}", "{second}"] and tab.is_disabled("Undo")
+}
+
 test "a workspace stops at ten panes" {
   tab = open_tab("/")
   for _ in 0..5 { tab.click("Add beside") }
