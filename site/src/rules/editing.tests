@@ -146,6 +146,58 @@ test "adding or removing a part keeps the other panes, in both of their orders" 
   }
 }
 
+// The weights in a line, after a pane is added along it to the first part.
+fn weights_after_split(weights: [Weight], axis: Axis) -> List<Weight> {
+  children = List.filled_by(weights.size, id => pane(id, weight: weights[id]))
+  root = if axis == :across { row(100, children) } else { column(100, children) }
+  space = Workspace { root, fold_order: children.map(child => child.id()) }
+  nodes_of(split(space, 0, axis).root)[1..].map(node => node.weight)
+}
+
+test "an odd weight's line is doubled first, unless that would take a weight past 10,000" {
+  axis = each(Axis.all)
+  expect weights_after_split([450, 550], axis) == [225, 225, 550]
+  expect weights_after_split([1, 1], axis) == [1, 1, 2]
+  expect weights_after_split([3, 2], axis) == [3, 3, 4]
+  expect weights_after_split([451, 5000], axis) == [451, 451, 10_000]
+  expect weights_after_split([451, 5001], axis) == [226, 225, 5001]
+  expect weights_after_split([5001, 1], axis) == [2501, 2500, 1]
+  expect weights_after_split([1, 5001], axis) == [1, 1, 5001]
+}
+
+// A part's weight, and the sum of the weights in its row or column.
+fn fraction(space: Workspace, id: Id) -> (Int, Int) {
+  node = space.root.find(id) else panic("it's in the workspace")
+  line = space.root.parent_of(id)?.children else [node]
+  (node.weight, line.sum(it => it.weight))
+}
+
+test "adding a pane anywhere leaves every other part its fraction of its row or column" (
+  seed: u32,
+  axis: Axis,
+) {
+  for (space, _) in scenes(seed) {
+    for chosen in nodes_of(space.root) {
+      more = split(space, chosen.id(), axis)
+      for other in nodes_of(space.root).filter(it => it.id() != chosen.id()) {
+        (weight, total) = fraction(space, other.id())
+        (new_weight, new_total) = fraction(more, other.id())
+        cannot_be_split = chosen.weight == 1
+          and space.root.parent_of(other.id()) is some(line)
+          and line.axis == axis
+          and line.children.has(chosen)
+          and line.children.any(it => it.weight > 5000)
+
+        if cannot_be_split and space.fold_order.size < 10 {
+          expect (new_weight, new_total) == (weight, total + 1)
+        } else {
+          expect new_weight * total == weight * new_total
+        }
+      }
+    }
+  }
+}
+
 test "a new pane doesn't take a name that's in use" {
   space = Workspace { root: row(100, [pane(3), pane(4)]), fold_order: [3, 4] }
   expect split(space, 3, :down).root.title() == "Pane 3 + Pane 5 + Pane 4"
