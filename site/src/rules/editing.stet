@@ -2,6 +2,7 @@
 // that can't be made, leaves the workspace as it was.
 import ./geometry { Axis }
 import ./line { Weight }
+import ./shares { max_pixels }
 import ./tree { Group, Id, Node, Pane }
 import ./workspace { Workspace, max_panes }
 
@@ -46,17 +47,44 @@ pub fn split(space: Workspace, id: Id, axis: Axis) -> Workspace {
     min_height: 100,
   }
 
-  half = node.weight.ceil_div(2)
-  halves: List<Node> = [Node { ..node, weight: half }, Node { weight: half, part: :pane(added) }]
-  pair = Group { id: unused_group_id(space.root), axis, children: halves }
-  is_in_line = space.root.parent_of(id)?.axis == axis
-  root = replaced(space.root, id, _ => if is_in_line {
-    halves
+  root = if space.root.parent_of(id) is some(line) and line.axis == axis {
+    at = line.children.find_where(child => child.id() == id) else panic("a part is in its parent")
+    longer = Group { ..line, children: split_in_line(line.children, at, added) }
+    replaced(space.root, line.id, parent => [Node { ..parent, part: :group(longer) }])
   } else {
-    [Node { ..node, part: :group(pair) }]
-  })
+    half = node.weight.ceil_div(2)
+    halves: List<Node> = [Node { ..node, weight: half }, Node { weight: half, part: :pane(added) }]
+    pair = Group { id: unused_group_id(space.root), axis, children: halves }
+    replaced(space.root, id, _ => [Node { ..node, part: :group(pair) }])
+  }
 
   rebuilt(space, root, [added_id] + space.fold_order)
+}
+
+// Puts a pane after `line[at]`, out of that part's weight. An odd weight can only be halved once
+// the whole line has been doubled.
+fn split_in_line(line: [Node], at: Size, added: Pane) -> List<Node> {
+  require at < line.size
+  spec scale = if line[at].weight % 2 == 1 and line.all(it => it.weight <= 5000) { 2 } else { 1 }
+  claim result.size == line.size + 1 and result[at + 1].part == :pane(added)
+
+  // The other parts are all scaled alike, and the two halves add up to their part at that scale, so
+  // no other part's fraction changes. But a weight of 1 that isn't doubled has to become 1 and 1.
+  claim every i, node in line {
+    now = result[if i <= at { i } else { i + 1 }]
+    now.part == node.part and (i == at or now.weight == node.weight * scale)
+  }
+
+  claim result[at].weight + result[at + 1].weight == max(line[at].weight * scale, 2)
+  claim 0 <= result[at].weight - result[at + 1].weight <= 1
+
+  is_doubled = line[at].weight % 2 == 1 and line.all(node => 2 * node.weight <= max_pixels)
+  var parts =
+    line.map(node => Node { ..node, weight: node.weight * if is_doubled { 2 } else { 1 } })
+  whole = parts[at].weight
+  parts[at].weight = whole.ceil_div(2)
+  parts.insert(at + 1, Node { weight: max(whole / 2, 1), part: :pane(added) })
+  parts
 }
 
 // Removes a pane, or a group with all that's in it.
