@@ -72,6 +72,20 @@ test "work that an opened layout replaced can be had back" {
   expect sizes(tab)[1..3] == ["320 × 572", "550 × 572"]
 }
 
+test "an edit ends the offer to go back, and Undo still leads back through each step" {
+  tab = open_tab("/")
+  tab.click("Open Wide margins")
+  tab.click("Go back")
+  expect sizes(tab) == example_sizes
+  tab.click("Open Wide margins")
+  enter(tab, "Minimum width", "400")
+  expect sizes(tab)[1] == "400 × 768" and not tab.is_visible("Go back")
+  tab.click("Undo")
+  expect sizes(tab)[1] == "320 × 768"
+  tab.click("Undo")
+  expect sizes(tab) == example_sizes
+}
+
 test "saving under a name that's in use replaces that layout, and eight is the most" {
   tab = open_tab("/")
   save_as(tab, "Wide margins")
