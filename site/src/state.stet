@@ -32,6 +32,9 @@ var selected_id: Id = 1
 // The size of window that's being tried.
 pub var window = Extent { width: 1366, height: 768 }
 
+// How many times the workspace has been changed in this tab, by an edit or by moving a divider.
+pub var edit_count = 0
+
 pub live layouts = @store.value.layouts
 pub live screens = @store.value.screens
 pub live text_size = @store.value.text_size
@@ -52,7 +55,15 @@ pub live selected: Node = @workspace.root.find(@selected_id) else @workspace.roo
 pub fn select(id: Id) { @selected_id = id }
 
 pub fn edit_workspace(edited: fn(Workspace) -> Workspace) -> ignorable Bool {
-  change(desk => desk.workspace = edited(desk.workspace))
+  before = copy @store.value.workspace
+  if not replace_workspace(edited(before)) { return false }
+  if @store.value.workspace != before { @edit_count += 1 }
+  true
+}
+
+// Opening a layout, or going back from one, doesn't count as an edit.
+pub fn replace_workspace(space: Workspace) -> ignorable Bool {
+  change(desk => desk.workspace = space)
 }
 
 // Makes a change as one step that can be undone. Returns false if it was turned down.
@@ -128,5 +139,5 @@ pub fn release(grip: Grip) {
   if @drag?.grip != grip { return }
   dropped = @workspace
   @drag = none
-  change(desk => desk.workspace = dropped)
+  edit_workspace(_ => dropped)
 }

@@ -13,10 +13,17 @@ pub action open(layout: Layout) {
   overlap if running
 
   replaced = copy state.workspace
-  if not state.edit_workspace(_ => layout.workspace) { return }
+  if not state.replace_workspace(layout.workspace) { return }
   if await toasts.show_with_button("Opened “{layout.name}”", "Go back") {
-    state.edit_workspace(_ => replaced)
+    state.replace_workspace(replaced)
   }
+}
+
+// Going back would throw away an edit that has been made since, so each edit ends every offer.
+task end_offers {
+  restart on state.edit_count
+
+  open.stop()
 }
 
 pub action delete(layout: Layout) {
