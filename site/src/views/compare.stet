@@ -11,6 +11,7 @@ import ../rules/screens { Screen }
 import ../rules/workspace { Workspace }
 import ../state
 import ./chart { Charts }
+import ./number_field { NumberField }
 import ./saving
 
 // `saved` is a layout's position in the saved list, or none for the workspace as it is now.
@@ -58,10 +59,10 @@ pub view Compare() {
       </p>
       <label class="end">
         "Text size"
-        <input
-          type="number"
-          value={state.text_size}
-          on.change={state.change(desk => desk.text_size = value)}
+        <NumberField
+          quantity={:text_size}
+          number={state.text_size}
+          on.accept={state.change(desk => desk.text_size = value)}
         />
       </label>
     </header>

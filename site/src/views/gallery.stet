@@ -2,10 +2,12 @@
 import icons { Icon }
 import widgets/dialog { Dialog }
 import ../rules/geometry { Direction }
+import ../rules/quantities { Quantity }
 import ../rules/report { report }
-import ../rules/screens { Height, Screen, Width, max_screens }
+import ../rules/screens { Screen, max_screens }
 import ../rules/tree { max_name_length }
 import ../state
+import ./number_field { FormNumber }
 import ./preview { Preview }
 
 pub view Gallery() {
@@ -54,13 +56,18 @@ view ScreenPair(position: Size, screen: Screen) {
 
 view ScreenForm(on.close) {
   var name = ""
-  var width: Width? = state.window.width
-  var height: Height? = state.window.height
+  var width = "{state.window.width}"
+  var height = "{state.window.height}"
   live is_known = state.screens.any(screen => screen.name == @name.trim())
   live is_full = state.screens.size >= max_screens and not @is_known
 
   fn add() {
-    screen = Screen { name: @name.trim(), width: @width else return, height: @height else return }
+    screen = Screen {
+      name: @name.trim(),
+      width: Quantity.width.read(@width) else return,
+      height: Quantity.height.read(@height) else return,
+    }
+
     if state.change(desk => desk.put_screen(screen)) { on.close() }
   }
 
@@ -84,8 +91,8 @@ view ScreenForm(on.close) {
         <p class="alert">"There's room for {max_screens} screens. Remove one first."</p>
       }
       <div class="pair">
-        <label>"Width" <input type="number" required value={edit @width}/></label>
-        <label>"Height" <input type="number" required value={edit @height}/></label>
+        <FormNumber label="Width" quantity={:width} typed={edit @width}/>
+        <FormNumber label="Height" quantity={:height} typed={edit @height}/>
       </div>
       <footer>
         <button type="button" on.click={on.close()}>"Cancel"</button>

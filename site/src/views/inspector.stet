@@ -5,6 +5,7 @@ import ../rules/editing
 import ../rules/geometry { Axis }
 import ../rules/tree { Content, Group, Node, Pane, max_name_length }
 import ../state
+import ./number_field { NumberField }
 
 pub view Inspector(node: Node) {
   <div class="inspector" role="group" aria-label="Chosen part">
@@ -47,18 +48,18 @@ view PaneFields(pane: Pane) {
     </label>
     <label>
       "Minimum width"
-      <input
-        type="number"
-        value={pane.min_width}
-        on.change={set(Pane { ..pane, min_width: value })}
+      <NumberField
+        quantity={:minimum}
+        number={pane.min_width}
+        on.accept={set(Pane { ..pane, min_width: value })}
       />
     </label>
     <label>
       "Minimum height"
-      <input
-        type="number"
-        value={pane.min_height}
-        on.change={set(Pane { ..pane, min_height: value })}
+      <NumberField
+        quantity={:minimum}
+        number={pane.min_height}
+        on.accept={set(Pane { ..pane, min_height: value })}
       />
     </label>
   </div>
@@ -87,10 +88,10 @@ view WeightField(node: Node, parent: Group) {
   <div class="pair">
     <label>
       "Weight"
-      <input
-        type="number"
-        value={node.weight}
-        on.change={state.edit_workspace(space => editing.with_weight(space, node.id(), value))}
+      <NumberField
+        quantity={:weight}
+        number={node.weight}
+        on.accept={state.edit_workspace(space => editing.with_weight(space, node.id(), value))}
       />
     </label>
     <p id="share">

@@ -1,8 +1,8 @@
 // The large previews, and the controls for the size of window that they show.
 import ../rules/geometry { Direction, Extent }
 import ../rules/report { report }
-import ../rules/screens { Height, Width }
 import ../state
+import ./number_field { NumberField }
 import ./preview { Preview }
 
 pub view Stage() {
@@ -61,22 +61,19 @@ view ScreenButtons() {
 }
 
 view WindowFields() {
-  live width: Width = state.window.width
-  live height: Height = state.window.height
-
   <div class="dimensions">
-    <input
-      type="number"
+    <NumberField
+      quantity={:width}
       aria-label="Window width"
-      value={@width}
-      on.change={state.try_window(Extent { ..state.window, width: value })}
+      number={state.window.width}
+      on.accept={state.try_window(Extent { ..state.window, width: value })}
     />
     "×"
-    <input
-      type="number"
+    <NumberField
+      quantity={:height}
       aria-label="Window height"
-      value={@height}
-      on.change={state.try_window(Extent { ..state.window, height: value })}
+      number={state.window.height}
+      on.accept={state.try_window(Extent { ..state.window, height: value })}
     />
     "px"
   </div>
