@@ -1,12 +1,12 @@
 // Judges a layout by the lines of its Persian and English text.
 import ./arrangement { Arrangement, PlacedPane }
-import ./bands { Band, bands }
+import ./bands { Band, bands, is_true_of }
 import ./geometry { Direction, Extent }
 import ./layout { lay_out }
 import ./reading { Script, TextSize, characters_per_line, comfort, script_of }
 import ./screens { Height, Screen, narrowest, widest }
 import ./tree { Id, Pane, panes_in }
-import ./workspace { Workspace }
+import ./workspace { Workspace, survivors }
 
 // What a reader of one language gets in one window.
 pub type Reading = no_pane | folded | characters(Size)
@@ -140,22 +140,102 @@ pub fn curve(
     }
   }
 
-  pieces = bands(space, height, narrowest, widest).reversed().map(band => {
-    widths_across(band).filter_map(width => {
-      :characters(characters) =
-        reading_of(space, Extent { width, height }, script, size) else return none
-      Point { width, characters }
-    })
-  })
+  // Each band that shows the language has a piece that runs across it, and each piece is one of
+  // those.
+  claim if bands(space, height, narrowest, widest) returns found {
+    every band in found {
+      if has_text(space, band.shown, script) {
+        any piece in result { plots(piece, band) }
+      }
+    }
+  }
 
-  pieces.filter(piece => not piece.is_empty())
+  claim if bands(space, height, narrowest, widest) returns found {
+    every piece in result {
+      any band in found { plots(piece, band) }
+    }
+  }
+
+  found = bands(space, height, narrowest, widest)
+  var pieces = List<List<Point>>()
+  for at, band in reverse found {
+    invariant every i in at..found.size {
+      if has_text(space, found[i].shown, script) {
+        any it in pieces { plots(it, found[i]) }
+      }
+    }
+
+    piece = piece_across(band, space, height, script, size)
+    if not piece.is_empty() { pieces.push(piece) }
+  }
+
+  pieces
 }
 
-// Both ends of a band, and steps of about 5% between them.
+fn piece_across(
+  band: Band,
+  space: Workspace,
+  height: Height,
+  script: Script,
+  size: TextSize,
+) -> List<Point> {
+  proved require narrowest <= band.from and is_true_of(band, space, height)
+  claim every point in result {
+    band.from <= point.width <= band.to
+      and reading_of(space, Extent { width: point.width, height }, script, size)
+        == :characters(point.characters)
+  }
+
+  claim if has_text(space, band.shown, script) { plots(result, band) } else { result.is_empty() }
+
+  widths = widths_across(band)
+  var piece = List<Point>()
+  for at, width in widths {
+    invariant piece.size == if has_text(space, band.shown, script) { at } else { 0 }
+    invariant every i, point in piece { point.width == widths[i] }
+
+    window = Extent { width, height }
+    reading = reading_of(space, window, script, size)
+    proof has_figure_if_shown(space, window, script, size)
+    if reading is :characters(characters) { piece.push(Point { width, characters }) }
+  }
+
+  piece
+}
+
+proof fn has_figure_if_shown(space: Workspace, window: Extent, script: Script, size: TextSize) {
+  claim (reading_of(space, window, script, size) is :characters(_))
+    == has_text(space, survivors(space.root, space.fold_order, window), script)
+
+  if lay_out(space, window, :ltr) returns placed {
+    prove (any it in placed.panes { is_in(it.pane, script) })
+      == has_text(space, survivors(space.root, space.fold_order, window), script)
+  }
+}
+
+pub spec fn plots(piece: [Point], band: Band) -> Bool {
+  runs_across(piece.map(point => point.width), band)
+}
+
+pub spec fn has_text(space: Workspace, shown: [Id], script: Script) -> Bool {
+  any pane in panes_in(space.root) { is_in(pane, script) and shown.has(pane.id) }
+}
+
+// The widths rise from one end of the band to the other, by at most 5% at a time.
+pub spec fn runs_across(widths: [Int], band: Band) -> Bool {
+  widths.size > 0
+    and widths[0] == band.from
+    and widths[widths.size - 1] == band.to
+    and every i in 1..widths.size {
+      widths[i - 1] < widths[i] and 100 * widths[i] <= 105 * widths[i - 1]
+    }
+}
+
 fn widths_across(band: Band) -> List<Int> {
   proved require narrowest <= band.from <= band.to
   claim terminates
   claim every width in result { band.from <= width <= band.to }
+  claim runs_across(result, band)
 
   var widths = List<Int>(), width: Int = band.from
   while width < band.to {

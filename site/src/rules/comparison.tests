@@ -1,3 +1,4 @@
+import ./examples
 import ./sketches { extent, pane, row }
 
 test "a language is judged by its pane that folds last" {
@@ -31,4 +32,20 @@ test "a curve drops where another pane appears" {
     (Point { width: 970, characters: 50 }, Point { width: 5120, characters: 280 }),
   ]
   expect curve(space, 500, :persian, 20).is_empty()
+}
+
+// Where the straight line between two of a piece's points is, at this width.
+fn plotted_at(piece: [Point], width: Int) -> F64 {
+  next = piece.find_where(point => point.width > width) else panic("the piece goes past it")
+  (from, to) = (piece[next - 1], piece[next])
+  along = F64(width - from.width) / F64(to.width - from.width)
+  F64(from.characters) + along * (F64(to.characters) - F64(from.characters))
+}
+
+test "a curve stays near the previews between its points, even where it bends" {
+  wide_margins = examples.first_desk().layouts[2].workspace
+  piece = curve(wide_margins, 768, :persian, 16).last() else panic("Source shows")
+  expect piece.first()?.width == 1138 and piece.last()?.width == 5120
+  expect (plotted_at(piece, 1700) - 45.0).abs() <= 1.0
+  expect (plotted_at(piece, 2560) - 70.0).abs() <= 1.0
 }
