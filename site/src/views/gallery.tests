@@ -28,6 +28,12 @@ test "each screen is previewed in both directions, with what folds there" {
   ]
 }
 
+test "panes that are held at their minimums on the laptop follow their weights on the monitor" {
+  tab = open_tab("/")
+  tab.click("Open Wide margins")
+  expect sizes(tab, "screen-2-ltr")[1..3] == ["483 × 1080", "547 × 1080"]
+}
+
 test "a drag in one small preview moves every other, before it's let go" {
   tab = open_tab("/")
   tab.resize(1280, 1600)

@@ -22,6 +22,14 @@ test "a short window folds the pane underneath, and leaves the side panes" {
   expect tab.texts(css("#report")) == ["Notes folds away. Files is at its minimum."]
 }
 
+test "a last pane that's too tall has the window to itself" {
+  tab = open_tab("/")
+  tab.click(css("#stage-ltr .tone-0"))
+  enter(tab, "Minimum height", "800")
+  expect sizes(tab) == ["1366 × 768"]
+    and tab.texts(css("#stage-ltr .pane header")) == ["Translation"]
+}
+
 test "a size that no window has is turned down" {
   tab = open_tab("/")
   for typed in ["319", "5121", "", "700.5"] {
