@@ -185,3 +185,10 @@ test "a screen isn't added at its old size when the one that's typed has been re
   expect tab.value("Width") == "۱۰۰" and tab.stored(:local, "desk") is none
   expect tab.is_visible(Field.screen_width.range)
 }
+
+test "the fields that share a line with other controls are only as wide as their numbers need" {
+  tab = open_tab("/")
+  for label in ["Window width", "Window height", "Text size"] {
+    expect tab.bounding_box(label).width < 100.0
+  }
+}

@@ -1,5 +1,5 @@
 header label { display: flex; align-items: center; gap: 8px; font-size: 13px; white-space: nowrap }
-header input { width: 4.6em }
+header :global(input) { width: 4.6em }
 header .measure { white-space: nowrap }
 
 .layout { display: flex; align-items: center; gap: 10px }

@@ -12,14 +12,14 @@
 
 .controls { display: flex; flex-wrap: wrap; align-items: center; gap: 8px 16px; background: none }
 .controls .end { margin-inline-start: auto }
-.controls :is(.segmented, input) { border-color: rgb(255 255 255 / 0.3); background: rgb(8 14 44 / 0.45) }
+.controls .segmented, .controls :global(input) { border-color: rgb(255 255 255 / 0.3); background: rgb(8 14 44 / 0.45) }
 .controls .segmented button { color: #ccd5f6 }
 .controls .segmented button[aria-pressed="true"] { background: #e9edfb; color: #131f4d }
 .screens { max-width: 100%; flex-wrap: wrap }
 .screens button { flex: auto; max-width: 100%; height: auto; white-space: normal; overflow-wrap: anywhere }
 
 .dimensions { display: flex; align-items: center; gap: 6px }
-.dimensions input { width: 5.6em; font-variant-numeric: tabular-nums }
+.dimensions :global(input) { width: 5.6em; font-variant-numeric: tabular-nums }
 
 /* Its height doesn't depend on the window, so the ruler below it stays under the pointer. */
 .mirror {
