@@ -156,15 +156,8 @@ pub fn curve(
     }
   }
 
-  found = bands(space, height, narrowest, widest)
   var pieces = List<List<Point>>()
-  for at, band in reverse found {
-    invariant every i in at..found.size {
-      if has_text(space, found[i].shown, script) {
-        any it in pieces { plots(it, found[i]) }
-      }
-    }
-
+  for band in reverse bands(space, height, narrowest, widest) {
     piece = piece_across(band, space, height, script, size)
     if not piece.is_empty() { pieces.push(piece) }
   }
