@@ -1,4 +1,4 @@
-import ./sketches { Sketch, column, extent, pane, row, scenes, sketched }
+import ./sketches { Sketch, column, extent, nodes_of, pane, row, scenes, sketched }
 
 fn widths(space: Workspace, window: Extent) -> List<Int> {
   lay_out(space, window, :ltr).panes.map(it => Int(it.area.width))
@@ -92,4 +92,24 @@ fn expect_followed(space: Workspace, window: Extent, distance: Int) {
     expect went == distance
       or (if distance < 0 { now.divider.back } else { now.divider.forward }) == 0
   }
+}
+
+// The figure was recorded before panes could have maximums.
+test "a workspace with no maximums is laid out and dragged as it always has been" {
+  set_time_limit(120s)
+  var digest = 0
+  for (space, window) in List.filled_by(60, seed => scenes(u32(seed))).flat_map(it => it) {
+    placed = lay_out(space, window, :ltr)
+    var figures = placed.panes.flat_map(it => [Int(it.area.width), it.area.height])
+    for it in placed.dividers {
+      figures += [it.divider.back, it.divider.forward]
+      for distance in [3, -40, 300, -5000] {
+        figures += nodes_of(dragged(space, window, it.path, distance).root).map(node => node.weight)
+      }
+    }
+
+    for figure in figures { digest = (31 * digest + figure) % 1_000_000_007 }
+  }
+
+  expect digest == 504_221_394
 }
