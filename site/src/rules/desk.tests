@@ -1,5 +1,6 @@
 import random
 import ./editing
+import ./examples
 import ./layout { lay_out }
 import ./sketches { nodes_of, row, scenes }
 import ./tree { Group, Id, Node }
@@ -44,4 +45,22 @@ test "any save that's accepted looks as it was written, and can be edited" (seed
       expect Set.of(more.map(node => node.id())).size == more.size
     }
   }
+}
+
+// The page wrote this from a first visit, before panes could have maximums.
+pub const old_save: Str = embed "desk_before_maximums.json"
+
+test "a desk that was saved before there were maximums opens as it was, with none" {
+  expect from_saved(old_save) == examples.first_desk()
+  expect examples.first_desk().workspace.root.panes().all(pane => pane.max_width is none)
+}
+
+fn saved_with(name: Str, characters: Int) -> Desk? {
+  field = "\"name\":\"{name}\""
+  from_saved(old_save.replace(field, "{field},\"max_width\":\{\"characters\":{characters}}"))
+}
+
+test "a saved maximum has to be in range, and only text can have one in characters" {
+  expect saved_with("Source", 75)?.workspace.pane(1)?.max_width == :characters(75)
+  expect saved_with("Source", 201) is none and saved_with("Notes", 75) is none
 }

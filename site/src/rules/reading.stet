@@ -1,6 +1,6 @@
 // How many characters fit on a line of a pane, and whether that reads well.
 import ./shares { Pixels }
-import ./tree { Content }
+import ./tree { Content, MaximumCharacters, MaximumPixels }
 
 // The space between a pane's edge and its text, on each side.
 pub const margin = 16
@@ -35,6 +35,14 @@ pub fn characters_per_line(width: Pixels, script: Script, size: TextSize) -> Siz
   claim result * script.advance * size <= room < (result + 1) * script.advance * size
 
   max(width - 2 * margin, 0) * 100 / (script.advance * size)
+}
+
+// The narrowest width that holds this many characters on a line.
+pub fn width_for(characters: MaximumCharacters, script: Script, size: TextSize) -> MaximumPixels {
+  claim characters_per_line(result, script, size) == characters
+  claim characters_per_line(result - 1, script, size) < characters
+
+  (characters * script.advance * size).ceil_div(100) + 2 * margin
 }
 
 pub fn comfort(characters: Int) -> Comfort {

@@ -5,12 +5,22 @@ import ./line { Span, Weight, sums_are_limited }
 
 pub const smallest_minimum = 40
 pub const largest_minimum = 4000
+pub const smallest_maximum = 40
+pub const largest_maximum = 4000
+pub const fewest_characters = 10
+pub const most_characters = 200
 pub const max_name_length = 40
 
 pub type Id = Int where 0 <= it <= 999
 
 pub type Minimum = Int
   where smallest_minimum <= it <= largest_minimum, "A minimum is from 40 to 4,000 pixels."
+
+pub type MaximumPixels = Int where smallest_maximum <= it <= largest_maximum
+pub type MaximumCharacters = Int where fewest_characters <= it <= most_characters
+
+// A maximum width, as it was given. Characters are those on a line of the pane's text.
+pub type Maximum = pixels(MaximumPixels) | characters(MaximumCharacters)
 
 // What a pane is filled with in a preview.
 pub table Content | label: Str {
@@ -21,7 +31,16 @@ pub table Content | label: Str {
   notes           | "Notes"
 }
 
-pub data Pane { id: Id, name: Text, content: Content, min_width: Minimum, min_height: Minimum }
+pub data Pane {
+  id: Id,
+  name: Text,
+  content: Content,
+  min_width: Minimum,
+  min_height: Minimum,
+  max_width: Maximum? = none,
+}
+  where content is :persian | :english or max_width is not some(:characters(_))
+
 pub data Group { id: Id, axis: Axis, children: List<Node> }
 pub type Part = pane(Pane) | group(Group)
 
