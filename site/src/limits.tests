@@ -41,7 +41,7 @@ test "every pane and divider is drawn where the rules put it" {
   window = windows[each(0..4)]
   tab = open_at(window)
   for direction in Direction.all {
-    placed = lay_out(crowded(), window, direction)
+    placed = lay_out(crowded(), window, direction, 16)
     areas = placed.panes.map(it => it.area) + placed.dividers.map(it => it.divider.area)
     for preview in ["#stage-{direction.name}", "#screen-0-{direction.name}"] {
       frame = tab.bounding_box(css(preview))
@@ -87,7 +87,7 @@ test "a press takes the divider that it's on, or chooses the pane, however small
   window = windows[each(0..4)]
   tab = open_at(window)
   for direction in Direction.all {
-    (preview, placed) = ("#stage-{direction.name}", lay_out(crowded(), window, direction))
+    (preview, placed) = ("#stage-{direction.name}", lay_out(crowded(), window, direction, 16))
     for box in tab.bounding_boxes(css("{preview} .gutter")) {
       point_to(tab, box.x + box.width / 2.0, box.y + box.height / 2.0)
       tab.pointer_down()

@@ -45,7 +45,8 @@ pub live can_redo = @history.can_redo()
 
 // A drag is always measured from where it began, so going back restores any panes that it pushed.
 pub live workspace: Workspace = match @drag {
-  some(held) => dragged(@store.value.workspace, held.grip.window, held.grip.path, held.distance)
+  some(held) =>
+    dragged(@store.value.workspace, held.grip.window, held.grip.path, held.distance, @text_size)
   none => @store.value.workspace
 }
 

@@ -1,6 +1,7 @@
 // Where every pane and divider goes in a window.
 import ./geometry { Area, Axis, covers, gap }
 import ./line { Divider, Line, cell_in, divider_in, follows_weights, line_up }
+import ./reading { TextSize }
 import ./tree { Group, Id, Node, Pane, folds_with_its_panes, max_span, panes_in, span_of }
 
 part proofs/arrangement
@@ -50,7 +51,7 @@ pub spec fn has_room(node: Node, area: Area, shown: [Id]) -> Bool {
     and 0 < span_of(node, :down, shown) <= area.height + gap
 }
 
-pub fn line_of(group: Group, area: Area, shown: [Id]) -> Line? {
+pub fn line_of(group: Group, area: Area, shown: [Id], size: TextSize) -> Line? {
   proved require group.children.sum(child => span_of(child, group.axis, shown)) <= max_span
   claim never panics except ["deep recursion"]
   claim terminates
@@ -70,18 +71,24 @@ pub fn line_of(group: Group, area: Area, shown: [Id]) -> Line? {
 }
 
 // The same for proofs, which may be about a tree of any size.
-pub spec fn line_in(group: Group, area: Area, shown: [Id]) -> Line? {
+pub spec fn line_in(group: Group, area: Area, shown: [Id], size: TextSize) -> Line? {
   if group.children.sum(child => span_of(child, group.axis, shown)) > max_span { return none }
-  line_of(group, area, shown)
+  line_of(group, area, shown, size)
 }
 
-pub spec fn divider_at(node: Node, area: Area, shown: [Id], path: [Size]) -> Divider? {
+pub spec fn divider_at(
+  node: Node,
+  area: Area,
+  shown: [Id],
+  size: TextSize,
+  path: [Size],
+) -> Divider? {
   :group(group) = node.part else return none
   index = try path.first()
-  line = try line_in(group, area, shown)
+  line = try line_in(group, area, shown, size)
   if path.size == 1 { return divider_in(line, index) }
   if index >= group.children.size { return none }
-  divider_at(group.children[index], try cell_in(line, index), shown, path[1..])
+  divider_at(group.children[index], try cell_in(line, index), shown, size, path[1..])
 }
 
 pub spec fn has_path(placed: Arrangement, path: [Size]) -> Bool {
@@ -89,84 +96,98 @@ pub spec fn has_path(placed: Arrangement, path: [Size]) -> Bool {
 }
 
 // Every group that shows has its line, all the way down.
-pub spec fn is_lined_up(node: Node, area: Area, shown: [Id]) -> Bool {
+pub spec fn is_lined_up(node: Node, area: Area, shown: [Id], size: TextSize) -> Bool {
   :group(group) = node.part else return true
-  line = line_in(group, area, shown) else return false
+  line = line_in(group, area, shown, size) else return false
   every i, child in group.children {
-    if cell_in(line, i) is some(cell) { is_lined_up(child, cell, shown) }
+    if cell_in(line, i) is some(cell) { is_lined_up(child, cell, shown, size) }
   }
 }
 
 // The panes that following the lines down from `node` gives, each in its area.
-pub spec fn panes_at(node: Node, area: Area, shown: [Id]) -> [PlacedPane] {
+pub spec fn panes_at(node: Node, area: Area, shown: [Id], size: TextSize) -> [PlacedPane] {
   match node.part {
     :pane(pane) => [PlacedPane { pane, area }]
     :group(group) => {
-      line = line_in(group, area, shown) else return []
-      panes_before(group.children, line, shown, group.children.size)
+      line = line_in(group, area, shown, size) else return []
+      panes_before(group.children, line, shown, size, group.children.size)
     }
   }
 }
 
-pub spec fn panes_before(children: [Node], line: Line, shown: [Id], count: Size) -> [PlacedPane] {
+pub spec fn panes_before(
+  children: [Node],
+  line: Line,
+  shown: [Id],
+  size: TextSize,
+  count: Size,
+) -> [PlacedPane] {
   if count == 0 or count > children.size { return [] }
-  earlier = panes_before(children, line, shown, count - 1)
+  earlier = panes_before(children, line, shown, size, count - 1)
   cell = cell_in(line, count - 1) else return earlier
-  earlier + panes_at(children[count - 1], cell, shown)
+  earlier + panes_at(children[count - 1], cell, shown, size)
 }
 
 // It has just the panes and dividers that the lines give.
-pub spec fn follows_lines(placed: Arrangement, node: Node, area: Area, shown: [Id]) -> Bool {
+pub spec fn follows_lines(
+  placed: Arrangement,
+  node: Node,
+  area: Area,
+  shown: [Id],
+  size: TextSize,
+) -> Bool {
   opaque
-  is_lined_up(node, area, shown)
-    and placed.panes == panes_at(node, area, shown)
+  is_lined_up(node, area, shown, size)
+    and placed.panes == panes_at(node, area, shown, size)
     and placed.dividers.size == placed.panes.size - 1
-    and (every it in placed.dividers { divider_at(node, area, shown, it.path) == it.divider })
+    and (every it in placed.dividers { divider_at(node, area, shown, size, it.path) == it.divider })
     and every way: Way {
-      divider_at(node, area, shown, way.path) is none or has_path(placed, way.path)
+      divider_at(node, area, shown, size, way.path) is none or has_path(placed, way.path)
     }
 }
 
-pub fn place(node: Node, area: Area, shown: [Id]) -> Arrangement {
+pub fn place(node: Node, area: Area, shown: [Id], size: TextSize) -> Arrangement {
   proved require has_room(node, area, shown)
   claim never panics except ["deep recursion"]
   claim terminates
   claim fills(result, area) and ends_by(result, area.x + area.width)
   claim result.panes.map(it => it.pane) == shown_panes(node, shown)
   claim every it in result.panes { has_minimum(it) }
-  claim follows_lines(result, node, area, shown)
+  claim follows_lines(result, node, area, shown, size)
 
   group = match node.part {
     :pane(pane) => return Arrangement { panes: [PlacedPane { pane, area }] }
     :group(group) => group
   }
 
-  line = line_of(group, area, shown) else panic("a group was given too little room")
+  line = line_of(group, area, shown, size) else panic("a group was given too little room")
   var placed = Arrangement {}
-  proof follows_none(node, group, area, shown, line)
+  proof follows_none(node, group, area, shown, size, line)
   for index, child in group.children {
     invariant fills_up_to(placed, line, line.spans[..index].sum())
     invariant ends_by(placed, area.x + area.width)
     invariant placed.panes.map(it => it.pane)
       == group.children[..index].flat_map(part => shown_panes(part, shown))
     invariant every it in placed.panes { has_minimum(it) }
-    invariant follows_lines_up_to(placed, node, area, shown, index)
+    invariant follows_lines_up_to(placed, node, area, shown, size, index)
 
     proof folds_with_its_panes(child, :across, shown)
     proof folds_with_its_panes(child, :down, shown)
 
     if line.cell(index) is some(cell) {
-      proof part_has_room(node, group, area, shown, line, index, cell)
+      proof part_has_room(node, group, area, shown, size, line, index, cell)
       spec before = placed
-      inner = place(child, cell, shown)
+      inner = place(child, cell, shown, size)
       placed.add_part(line, index, cell, inner)
-      proof follows_one_more(placed, before, inner, node, group, area, shown, line, index, cell)
+      proof follows_one_more(
+        placed, before, inner, node, group, area, shown, size, line, index, cell,
+      )
     } else {
-      proof skips_a_folded_part(placed, node, group, area, shown, line, index)
+      proof skips_a_folded_part(placed, node, group, area, shown, size, line, index)
     }
   }
 
-  proof follows_all(placed, node, group, area, shown, line)
+  proof follows_all(placed, node, group, area, shown, size, line)
   proof filters_each_child(group.children, shown)
   placed
 }

@@ -60,16 +60,16 @@ fn main_pane(placed: Arrangement, order: [Id], script: Script) -> PlacedPane? {
 pub fn reading_of(space: Workspace, window: Extent, script: Script, size: TextSize) -> Reading {
   claim never panics except ["deep recursion"]
   claim terminates
-  claim if lay_out(space, window, :ltr) returns placed {
+  claim if lay_out(space, window, :ltr, size) returns placed {
     is_seen_in(result, placed, space, script, size)
   }
 
   // There's a figure just when there's text in that language to read.
-  claim if lay_out(space, window, :ltr) returns placed {
+  claim if lay_out(space, window, :ltr, size) returns placed {
     (result is :characters(_)) == any it in placed.panes { is_in(it.pane, script) }
   }
 
-  if main_pane(lay_out(space, window, :ltr), space.fold_order, script) is some(main) {
+  if main_pane(lay_out(space, window, :ltr, size), space.fold_order, script) is some(main) {
     return :characters(characters_per_line(main.area.width, script, size))
   }
 
@@ -85,12 +85,13 @@ pub proof fn readings_match_previews(
   size: TextSize,
 ) {
   claim if reading_of(space, window, script, size) returns reading
-      and lay_out(space, window, direction) returns placed {
+      and lay_out(space, window, direction, size) returns placed {
     is_seen_in(reading, placed, space, script, size)
   }
 
   // A reading depends only on the panes and their widths, which mirroring keeps.
-  if lay_out(space, window, :ltr) returns ltr and lay_out(space, window, direction) returns placed {
+  if lay_out(space, window, :ltr, size) returns ltr
+      and lay_out(space, window, direction, size) returns placed {
     prove placed.panes.size == ltr.panes.size and every i, it in ltr.panes {
       placed.panes[i].pane == it.pane and placed.panes[i].area.width == it.area.width
     }
@@ -200,7 +201,7 @@ proof fn has_figure_if_shown(space: Workspace, window: Extent, script: Script, s
   claim (reading_of(space, window, script, size) is :characters(_))
     == has_text(space, survivors(space.root, space.fold_order, window), script)
 
-  if lay_out(space, window, :ltr) returns placed {
+  if lay_out(space, window, :ltr, size) returns placed {
     prove (any it in placed.panes { is_in(it.pane, script) })
       == has_text(space, survivors(space.root, space.fold_order, window), script)
   }

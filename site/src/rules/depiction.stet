@@ -5,19 +5,26 @@ import ./arrangement {
 }
 import ./geometry { Area }
 import ./line { Line, cell_in, divider_in, follows_weights }
+import ./reading { TextSize }
 import ./tree { Group, Id, Node, span_of }
 
 // A pane is drawn in just the area that it's given. A group's area is divided among its parts, each
 // of which is depicted in its own, and the dividers between them are drawn.
-pub spec fn depicts(placed: Arrangement, node: Node, area: Area, shown: [Id]) -> Bool {
+pub spec fn depicts(
+  placed: Arrangement,
+  node: Node,
+  area: Area,
+  shown: [Id],
+  size: TextSize,
+) -> Bool {
   group = match node.part {
     :pane(pane) => return placed.panes.has(PlacedPane { pane, area })
     :group(group) => group
   }
 
-  line = line_in(group, area, shown) else return false
-  divides(line, group, area, shown) and every i, child in group.children {
-    (if cell_in(line, i) is some(cell) { depicts(placed, child, cell, shown) })
+  line = line_in(group, area, shown, size) else return false
+  divides(line, group, area, shown, size) and every i, child in group.children {
+    (if cell_in(line, i) is some(cell) { depicts(placed, child, cell, shown, size) })
       and if divider_in(line, i) is some(divider) {
         any it in placed.dividers { it.divider == divider }
       }
@@ -25,7 +32,7 @@ pub spec fn depicts(placed: Arrangement, node: Node, area: Area, shown: [Id]) ->
 }
 
 // The line runs the group's way through the whole area, by its parts' own minimums and weights.
-pub spec fn divides(line: Line, group: Group, area: Area, shown: [Id]) -> Bool {
+pub spec fn divides(line: Line, group: Group, area: Area, shown: [Id], size: TextSize) -> Bool {
   opaque
   line.area == area
     and line.axis == group.axis
@@ -48,61 +55,72 @@ pub proof fn neighbors_share_a_divider(line: Line, first: Size, second: Size) {
   prove every between in first + 1..second { line.spans[between] == 0 }
 }
 
-pub proof fn is_depicted(placed: Arrangement, node: Node, area: Area, shown: [Id]) {
-  claim if follows_lines(placed, node, area, shown) { depicts(placed, node, area, shown) }
+pub proof fn is_depicted(placed: Arrangement, node: Node, area: Area, shown: [Id], size: TextSize) {
+  claim if follows_lines(placed, node, area, shown, size) {
+    depicts(placed, node, area, shown, size)
+  }
 
-  if follows_lines(placed, node, area, shown) { depicts_part(placed, node, area, shown) }
+  if follows_lines(placed, node, area, shown, size) {
+    depicts_part(placed, node, area, shown, size)
+  }
 }
 
-proof fn depicts_part(placed: Arrangement, node: Node, area: Area, shown: [Id]) {
-  require is_lined_up(node, area, shown)
-  require every it in panes_at(node, area, shown) { placed.panes.has(it) }
+proof fn depicts_part(placed: Arrangement, node: Node, area: Area, shown: [Id], size: TextSize) {
+  require is_lined_up(node, area, shown, size)
+  require every it in panes_at(node, area, shown, size) { placed.panes.has(it) }
   require every way: Way {
-    if divider_at(node, area, shown, way.path) is some(divider) {
+    if divider_at(node, area, shown, size, way.path) is some(divider) {
       any it in placed.dividers { it.divider == divider }
     }
   }
 
-  claim depicts(placed, node, area, shown)
+  claim depicts(placed, node, area, shown, size)
 
-  if node.part is :group(group) and line_in(group, area, shown) is some(line) {
+  if node.part is :group(group) and line_in(group, area, shown, size) is some(line) {
     prove every i, child in group.children {
       if divider_in(line, i) is some(divider) {
         any it in placed.dividers { it.divider == divider }
       }
     } by {
-      prove divider_at(node, area, shown, [i]) == divider_in(line, i)
+      prove divider_at(node, area, shown, size, [i]) == divider_in(line, i)
     }
 
     prove every i, child in group.children {
-      if cell_in(line, i) is some(cell) { depicts(placed, child, cell, shown) }
+      if cell_in(line, i) is some(cell) { depicts(placed, child, cell, shown, size) }
     } by {
       if cell_in(line, i) is some(inner) {
         prove every way: Way {
-          if divider_at(child, inner, shown, way.path) is some(divider) {
+          if divider_at(child, inner, shown, size, way.path) is some(divider) {
             any it in placed.dividers { it.divider == divider }
           }
         } by {
           longer = Way { path: [i] + way.path }
           prove way.path.size == 0
-            or divider_at(node, area, shown, longer.path)
-              == divider_at(child, inner, shown, way.path)
+            or divider_at(node, area, shown, size, longer.path)
+              == divider_at(child, inner, shown, size, way.path)
         }
 
-        has_each_part(group.children, line, shown, group.children.size, i)
-        depicts_part(placed, child, inner, shown)
+        has_each_part(group.children, line, shown, size, group.children.size, i)
+        depicts_part(placed, child, inner, shown, size)
       }
     }
   }
 }
 
-pub proof fn has_each_part(children: [Node], line: Line, shown: [Id], count: Size, index: Size) {
+pub proof fn has_each_part(
+  children: [Node],
+  line: Line,
+  shown: [Id],
+  size: TextSize,
+  count: Size,
+  index: Size,
+) {
   require index < count <= children.size
   claim if cell_in(line, index) is some(cell) {
-    every it in panes_at(children[index], cell, shown) {
-      panes_before(children, line, shown, count).has(it)
+    every it in panes_at(children[index], cell, shown, size) {
+      panes_before(children, line, shown, size, count).has(it)
     }
   }
 
-  if index < count - 1 { has_each_part(children, line, shown, count - 1, index) }
+  if index < count - 1 { has_each_part(children, line, shown, size, count - 1, index) }
 }

@@ -33,7 +33,7 @@ test "any save that's accepted looks as it was written, and can be edited" (seed
     rough = Workspace { ..tidy, root: roughened(tidy.root, edit rng) }
     desk = from_saved(written(desk_of(rough))) else panic("its panes are in order")
     for space in [desk.workspace, desk.layouts[0].workspace] {
-      expect lay_out(space, window, :ltr).panes == lay_out(rough, window, :ltr).panes
+      expect lay_out(space, window, :ltr, 16).panes == lay_out(rough, window, :ltr, 16).panes
       expect space.fold_order == rough.fold_order
 
       ids = nodes_of(space.root).map(node => node.id())

@@ -7,6 +7,7 @@ import ./geometry { Area, Axis, Direction, Extent }
 import ./layout { lay_out, left_to_right }
 import ./line { Divider, Line, cell_in, divider_in, spare_is_a_difference }
 import ./pushing { is_pushed, is_reached, weights_after_push }
+import ./reading { TextSize }
 import ./tree { Group, Id, Node, Pane, fits_in, is_measurable, panes_in, span_of }
 import ./workspace { Workspace, can_be_measured, survivors }
 
@@ -14,17 +15,23 @@ part proofs/dragging
 
 // Moves the divider at `path`, as it's drawn in `window`, as near to `distance` pixels on as the
 // minimums allow. That's downward, or in the direction of reading.
-pub fn dragged(space: Workspace, window: Extent, path: [Size], distance: Int) -> Workspace {
+pub fn dragged(
+  space: Workspace,
+  window: Extent,
+  path: [Size],
+  distance: Int,
+  size: TextSize,
+) -> Workspace {
   spec shown = survivors(space.root, space.fold_order, window)
   claim never panics except ["deep recursion"]
   claim terminates
   claim result.fold_order == space.fold_order and differ_in_weights(result.root, space.root)
-  claim has_moved(space.root, result.root, window.area(), shown, path, distance)
+  claim has_moved(space.root, result.root, window.area(), shown, size, path, distance)
   claim keeps_other_weights(space.root, result.root, path)
-  claim pushes_its_line(space.root, result.root, window.area(), shown, path, distance)
+  claim pushes_its_line(space.root, result.root, window.area(), shown, size, path, distance)
 
   proof can_be_measured(space, shown)
-  root = moved(space.root, window.area(), space.shown_in(window), path, distance)
+  root = moved(space.root, window.area(), space.shown_in(window), size, path, distance)
   proof weights_keep_panes(root, space.root)
   Workspace { ..space, root }
 }
@@ -37,10 +44,11 @@ pub proof fn divider_follows_pointer(
   direction: Direction,
   path: List<Size>,
   distance: Int,
+  size: TextSize,
 ) {
-  claim if dragged(space, window, path, distance) returns changed
-      and lay_out(space, window, direction) returns before
-      and lay_out(changed, window, direction) returns after {
+  claim if dragged(space, window, path, distance, size) returns changed
+      and lay_out(space, window, direction, size) returns before
+      and lay_out(changed, window, direction, size) returns after {
     every was in before.dividers {
       has_path(after, was.path) and every now in after.dividers {
         if was.path == path and now.path == path {
@@ -50,9 +58,9 @@ pub proof fn divider_follows_pointer(
     }
   }
 
-  if dragged(space, window, path, distance) returns changed {
+  if dragged(space, window, path, distance, size) returns changed {
     weights_fold_nothing(changed.root, space.root, space.fold_order, window)
-    weights_lose_no_divider(changed, space, window, direction)
+    weights_lose_no_divider(changed, space, window, direction, size)
   }
 }
 
@@ -63,19 +71,20 @@ pub proof fn other_panes_stay_put(
   direction: Direction,
   path: List<Size>,
   distance: Int,
+  size: TextSize,
 ) {
   spec shown = survivors(space.root, space.fold_order, window)
-  claim if dragged(space, window, path, distance) returns changed
-      and lay_out(space, window, direction) returns before
-      and lay_out(changed, window, direction) returns after {
+  claim if dragged(space, window, path, distance, size) returns changed
+      and lay_out(space, window, direction, size) returns before
+      and lay_out(changed, window, direction, size) returns after {
     after.panes.map(it => it.pane) == before.panes.map(it => it.pane) and every it in after.panes {
       before.panes.has(it)
-        or is_disturbed(it.pane, space.root, window.area(), shown, path, distance)
+        or is_disturbed(it.pane, space.root, window.area(), shown, size, path, distance)
     }
   }
 
-  if dragged(space, window, path, distance) returns changed {
-    keeps_drawn_panes(space, changed, window, direction, path, distance)
+  if dragged(space, window, path, distance, size) returns changed {
+    keeps_drawn_panes(space, changed, window, direction, path, distance, size)
   }
 }
 
@@ -102,11 +111,12 @@ pub spec fn has_moved(
   after: Node,
   area: Area,
   shown: [Id],
+  size: TextSize,
   path: [Size],
   distance: Int,
 ) -> Bool {
-  was = divider_at(before, area, shown, path) else return true
-  now = divider_at(after, area, shown, path) else return true
+  was = divider_at(before, area, shown, size, path) else return true
+  now = divider_at(after, area, shown, size, path) else return true
   follows(was, now, :ltr, distance)
 }
 
@@ -136,18 +146,30 @@ pub spec fn pushes_its_line(
   after: Node,
   area: Area,
   shown: [Id],
+  size: TextSize,
   path: [Size],
   distance: Int,
 ) -> Bool {
   :group(was) = before.part else return after == before
   :group(now) = after.part else return false
   index = path.first() else return after == before
-  line = line_in(was, area, shown) else return after == before
-  if path.size == 1 { return pushes_group(was, now, area, shown, index, distance) }
+  line = line_in(was, area, shown, size) else return after == before
+  if path.size == 1 {
+    return pushes_group(was, now, area, shown, size, index, distance)
+  }
+
   cell = cell_in(line, index) else return after == before
   index < was.children.size
     and index < now.children.size
-    and pushes_its_line(was.children[index], now.children[index], cell, shown, path[1..], distance)
+    and pushes_its_line(
+      was.children[index],
+      now.children[index],
+      cell,
+      shown,
+      size,
+      path[1..],
+      distance,
+    )
 }
 
 // A drag that goes nowhere leaves the weights as they were written.
@@ -156,15 +178,16 @@ pub spec fn pushes_group(
   now: Group,
   area: Area,
   shown: [Id],
+  size: TextSize,
   index: Size,
   distance: Int,
 ) -> Bool {
   opaque
-  line = line_in(was, area, shown) else return now == was
+  line = line_in(was, area, shown, size) else return now == was
   divider = divider_in(line, index) else return now == was
   step = step_of(divider, distance)
   if step == 0 { return now == was }
-  if line_in(now, area, shown) is some(after) {
+  if line_in(now, area, shown, size) is some(after) {
     is_pushed(line, index, step, after.spans)
   } else {
     true
@@ -177,16 +200,17 @@ pub spec fn is_disturbed(
   node: Node,
   area: Area,
   shown: [Id],
+  size: TextSize,
   path: [Size],
   distance: Int,
 ) -> Bool {
   :group(group) = node.part else return false
   index = path.first() else return false
-  line = line_in(group, area, shown) else return false
+  line = line_in(group, area, shown, size) else return false
   if index >= group.children.size { return false }
   if path.size > 1 {
     cell = cell_in(line, index) else return false
-    return is_disturbed(pane, group.children[index], cell, shown, path[1..], distance)
+    return is_disturbed(pane, group.children[index], cell, shown, size, path[1..], distance)
   }
 
   divider = divider_in(line, index) else return false
@@ -206,24 +230,27 @@ pub spec fn differ_in_weights(a: Node, b: Node) -> Bool {
     and every i, child in first.children { differ_in_weights(child, second.children[i]) }
 }
 
-fn moved(node: Node, area: Area, shown: [Id], path: [Size], distance: Int) -> Node {
+fn moved(node: Node, area: Area, shown: [Id], size: TextSize, path: [Size], distance: Int) -> Node {
   proved require is_measurable(node, shown)
   claim result.weight == node.weight and differ_in_weights(result, node)
-  claim has_moved(node, result, area, shown, path, distance)
+  claim has_moved(node, result, area, shown, size, path, distance)
   claim keeps_other_weights(node, result, path)
-  claim pushes_its_line(node, result, area, shown, path, distance)
+  claim pushes_its_line(node, result, area, shown, size, path, distance)
 
   proof is_like_itself(node)
   :group(group) = node.part else return node
   index = path.first() else return node
-  line = line_of(group, area, shown) else return node
+  line = line_of(group, area, shown, size) else return node
   if path.size == 1 {
-    return Node { ..node, part: :group(reweighted(group, line, area, shown, index, distance)) }
+    return Node {
+      ..node,
+      part: :group(reweighted(group, line, area, shown, size, index, distance)),
+    }
   }
 
   cell = line.cell(index) else return node
   var changed = group
-  changed.children[index] = moved(group.children[index], cell, shown, path[1..], distance)
+  changed.children[index] = moved(group.children[index], cell, shown, size, path[1..], distance)
   proof weights_keep_spans(changed.children[index], group.children[index], group.axis, shown)
   Node { ..node, part: :group(changed) }
 }
@@ -233,21 +260,22 @@ fn reweighted(
   line: Line,
   area: Area,
   shown: [Id],
+  size: TextSize,
   index: Size,
   distance: Int,
 ) -> Group {
-  proved require line_in(group, area, shown) == line
+  proved require line_in(group, area, shown, size) == line
   claim result.id == group.id
     and result.axis == group.axis
     and result.children.size == group.children.size
   claim every i, child in result.children { child.part == group.children[i].part }
   claim if divider_in(line, index) is some(was)
-      and line_in(result, area, shown) is some(after)
+      and line_in(result, area, shown, size) is some(after)
       and divider_in(after, index) is some(now) {
     follows(was, now, :ltr, distance)
   }
 
-  claim pushes_group(group, result, area, shown, index, distance)
+  claim pushes_group(group, result, area, shown, size, index, distance)
 
   divider = line.divider_after(index) else return group
   step = distance.clamp(-divider.back, divider.forward)
@@ -256,14 +284,14 @@ fn reweighted(
   children = List.filled_by(weights.size, i => Node { ..group.children[i], weight: weights[i] })
   prove children.map(child => child.weight) == weights
   prove every i, child in children { span_of(child, group.axis, shown) == line.least[i] }
-  prove if line_in(Group { ..group, children }, area, shown) is some(after) {
+  prove if line_in(Group { ..group, children }, area, shown, size) is some(after) {
     after.least == line.least
       and after.area == line.area
       and after.axis == line.axis
       and is_pushed(line, index, step, after.spans)
   }
 
-  prove if line_in(Group { ..group, children }, area, shown) is some(after)
+  prove if line_in(Group { ..group, children }, area, shown, size) is some(after)
       and divider_in(after, index) is some(now) {
     follows(divider, now, :ltr, step)
   }

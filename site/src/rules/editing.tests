@@ -77,7 +77,7 @@ test "any edits leave distinct ids and no needless group, and only a removal los
     expect Set.of(nodes.map(node => node.id())).size == nodes.size
     expect not nodes.any(node => node.part is :group(group) and group.children.size < 2)
     expect step is :remove(_) or before.root.panes().all(it => space.pane(it.id) == it)
-    expect lay_out(space, extent(5000, 2800), :rtl).panes.size == space.fold_order.size
+    expect lay_out(space, extent(5000, 2800), :rtl, 16).panes.size == space.fold_order.size
   }
 }
 

@@ -6,7 +6,7 @@ import ./workspace { Workspace }
 test "a handle is only held back by the panes that touch it" {
   top = row(7, [pane(1, weight: 400), pane(2, weight: 200), pane(3, weight: 40, width: 40)])
   root = column(9, [top, row(8, [pane(4, weight: 340), pane(5, weight: 306)])])
-  placed = lay_out(Workspace { root, fold_order: [1, 2, 3, 4, 5] }, extent(652, 406), :rtl)
+  placed = lay_out(Workspace { root, fold_order: [1, 2, 3, 4, 5] }, extent(652, 406), :rtl, 16)
   expect placed.dividers
       .map(it => reach_of(it.divider, placed.panes))
       .map(it => (it.before, it.after))
@@ -18,7 +18,7 @@ test "no handle reaches the middle of a pane or of another divider" (
   direction: Direction,
 ) {
   for (space, window) in scenes(seed) {
-    placed = lay_out(space, window, direction)
+    placed = lay_out(space, window, direction, 16)
     areas = placed.panes.map(it => it.area) + placed.dividers.map(it => it.divider.area)
     for it in placed.dividers {
       (line, reach) = (it.divider.area, reach_of(it.divider, placed.panes))

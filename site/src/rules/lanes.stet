@@ -2,6 +2,7 @@
 import ./bands { Band }
 import ./geometry { Extent }
 import ./layout { lay_out }
+import ./reading { TextSize }
 import ./shares { Pixels }
 import ./tree { Pane }
 import ./workspace { Workspace }
@@ -10,11 +11,17 @@ import ./workspace { Workspace }
 pub data Run { from: Pixels, to: Pixels, is_tight: Bool }
 
 // Returns the runs from narrowest to widest, given the bands for this height.
-pub fn runs_of(pane: Pane, space: Workspace, height: Pixels, bands: [Band]) -> List<Run> {
+pub fn runs_of(
+  pane: Pane,
+  space: Workspace,
+  height: Pixels,
+  bands: [Band],
+  size: TextSize,
+) -> List<Run> {
   var runs = List<Run>()
   for band in bands.reversed() {
     if not band.shown.has(pane.id) { continue }
-    roomy_from = first_roomy_width(pane, space, height, band)
+    roomy_from = first_roomy_width(pane, space, height, band, size)
     if roomy_from > band.from {
       extend(edit runs, Run { from: band.from, to: roomy_from - 1, is_tight: true })
     }
@@ -36,21 +43,31 @@ fn extend(edit runs: List<Run>, run: Run) {
 }
 
 // Within a band, a pane never shrinks as the window grows, so this can search by halves.
-fn first_roomy_width(pane: Pane, space: Workspace, height: Pixels, band: Band) -> Int {
+fn first_roomy_width(
+  pane: Pane,
+  space: Workspace,
+  height: Pixels,
+  band: Band,
+  size: TextSize,
+) -> Int {
   // Most bands are the same from end to end, and a drag works this out at every move.
-  if is_roomy(pane, space, Extent { width: band.from, height }) { return band.from }
-  if not is_roomy(pane, space, Extent { width: band.to, height }) { return band.to + 1 }
+  if is_roomy(pane, space, Extent { width: band.from, height }, size) { return band.from }
+  if not is_roomy(pane, space, Extent { width: band.to, height }, size) { return band.to + 1 }
 
   var low = band.from + 1, high: Int = band.to
   while low < high {
     width = (low + high) / 2
-    if is_roomy(pane, space, Extent { width, height }) { high = width } else { low = width + 1 }
+    if is_roomy(pane, space, Extent { width, height }, size) {
+      high = width
+    } else {
+      low = width + 1
+    }
   }
 
   low
 }
 
-fn is_roomy(pane: Pane, space: Workspace, window: Extent) -> Bool {
-  lay_out(space, window, :ltr).panes
+fn is_roomy(pane: Pane, space: Workspace, window: Extent, size: TextSize) -> Bool {
+  lay_out(space, window, :ltr, size).panes
     .any(it => it.pane.id == pane.id and it.area.width > pane.min_width)
 }

@@ -6,7 +6,7 @@ test "a pane is tight from where it appears until its weight earns it more" {
   first = space.pane(1) else panic("it's there")
 
   // A quarter of 402 pixels is the first that rounds up to 101.
-  expect runs_of(first, space, 500, bands(space, 500, 100, 900))
+  expect runs_of(first, space, 500, bands(space, 500, 100, 900), 16)
     == [Run { from: 206, to: 407, is_tight: true }, Run { from: 408, to: 900, is_tight: false }]
 }
 
@@ -18,10 +18,10 @@ test "the runs agree with a layout at any width" (sketches: List<Sketch>, size: 
 
 fn expect_runs_agree(space: Workspace, window: Extent) {
   Extent { width, height } = window
-  drawn = lay_out(space, window, :rtl).panes
+  drawn = lay_out(space, window, :rtl, 16).panes
   found = bands(space, height, 0, 10_000)
   for pane in space.root.panes() {
-    runs = runs_of(pane, space, height, found).filter(run => run.from <= width <= run.to)
+    runs = runs_of(pane, space, height, found, 16).filter(run => run.from <= width <= run.to)
     boxes = drawn.filter(it => it.pane == pane)
     expect runs.map(run => run.is_tight) == boxes.map(it => it.area.width <= pane.min_width)
   }
@@ -30,9 +30,9 @@ fn expect_runs_agree(space: Workspace, window: Extent) {
 test "the runs agree with the layouts at every width" {
   (space, window) = scenes(1)[each(0..10)]
   found = bands(space, window.height, 320, 5120)
-  lanes = space.root.panes().map(it => (it, runs_of(it, space, window.height, found)))
+  lanes = space.root.panes().map(it => (it, runs_of(it, space, window.height, found, 16)))
   for width in 320..=5120 {
-    drawn = lay_out(space, Extent { ..window, width }, :ltr).panes
+    drawn = lay_out(space, Extent { ..window, width }, :ltr, 16).panes
     for (pane, runs) in lanes {
       expect runs.filter(run => run.from <= width <= run.to).map(run => run.is_tight)
         == drawn.filter(it => it.pane.id == pane.id).map(it => it.area.width <= pane.min_width)

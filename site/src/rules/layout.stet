@@ -6,12 +6,18 @@ import ./arrangement {
 import ./depiction { depicts, is_depicted }
 import ./geometry { Area, Direction, Extent }
 import ./line { Divider }
+import ./reading { TextSize }
 import ./tree { Id, Pane, fits_in, folds_with_its_panes, panes_in, span_grows }
 import ./workspace { Workspace, can_be_measured, folds_only_if_needed, ids_are_distinct, survivors }
 
 pub spec fn ids_in(placed: Arrangement) -> [Id] { placed.panes.map(it => it.pane.id) }
 
-pub fn lay_out(space: Workspace, window: Extent, direction: Direction) -> Arrangement {
+pub fn lay_out(
+  space: Workspace,
+  window: Extent,
+  direction: Direction,
+  size: TextSize,
+) -> Arrangement {
   spec shown = survivors(space.root, space.fold_order, window)
   claim never panics except ["deep recursion"]
   claim terminates
@@ -36,23 +42,23 @@ pub fn lay_out(space: Workspace, window: Extent, direction: Direction) -> Arrang
 
   // Every row and column is shared out by its weights. Right to left is the mirror image of this.
   claim if direction == :ltr and result.panes.size > 1 {
-    depicts(result, space.root, window.area(), shown)
+    depicts(result, space.root, window.area(), shown, size)
   }
 
-  placed = left_to_right(space, window)
-  proof is_depicted(placed, space.root, window.area(), shown)
+  placed = left_to_right(space, window, size)
+  proof is_depicted(placed, space.root, window.area(), shown, size)
   proof only_needed_folds(space, window, ids_in(placed))
   if direction == :ltr { placed } else { mirrored(placed, window) }
 }
 
-pub fn left_to_right(space: Workspace, window: Extent) -> Arrangement {
+pub fn left_to_right(space: Workspace, window: Extent, size: TextSize) -> Arrangement {
   spec shown_ids = survivors(space.root, space.fold_order, window)
   claim fills(result, window.area()) and ends_by(result, window.width)
   claim every id: Id { ids_in(result).has(id) == shown_ids.has(id) }
   claim result.panes.size == 1 or every it in result.panes { has_minimum(it) }
   claim result.panes.map(it => it.pane) == shown_panes(space.root, shown_ids)
   claim if fits_in(space.root, shown_ids, window) {
-    follows_lines(result, space.root, window.area(), shown_ids)
+    follows_lines(result, space.root, window.area(), shown_ids, size)
   } else {
     result.panes.size == 1 and result.panes[0].area == window.area() and result.dividers.is_empty()
   }
@@ -71,7 +77,7 @@ pub fn left_to_right(space: Workspace, window: Extent) -> Arrangement {
   proof folds_with_its_panes(space.root, :across, shown)
   proof folds_with_its_panes(space.root, :down, shown)
   proof can_be_measured(space, shown)
-  if space.root.fits(shown, window) { return place(space.root, window.area(), shown) }
+  if space.root.fits(shown, window) { return place(space.root, window.area(), shown, size) }
 
   // Not even the last pane fits, so it's squeezed into what there is.
   pane = space.pane(shown[0]) else panic("the folding order names only panes")
@@ -125,8 +131,9 @@ pub spec fn is_mirror_image(a: Arrangement, b: Arrangement, window: Extent) -> B
     }
 }
 
-pub proof fn mirroring_keeps_sizes(space: Workspace, window: Extent) {
-  claim if lay_out(space, window, :ltr) returns ltr and lay_out(space, window, :rtl) returns rtl {
+pub proof fn mirroring_keeps_sizes(space: Workspace, window: Extent, size: TextSize) {
+  claim if lay_out(space, window, :ltr, size) returns ltr
+      and lay_out(space, window, :rtl, size) returns rtl {
     is_mirror_image(rtl, ltr, window)
   }
 }

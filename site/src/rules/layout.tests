@@ -4,7 +4,7 @@ import ./tree { Node }
 test "right to left, the first pane is on the right and keeps its odd pixel" {
   root = row(9, [pane(1), column(8, [pane(2), pane(3)])])
   space = Workspace { root, fold_order: [1, 2, 3] }
-  placed = lay_out(space, extent(407, 206), :rtl)
+  placed = lay_out(space, extent(407, 206), :rtl, 16)
   expect placed.panes.map(it => (it.area.x, it.area.y, it.area.width))
     == [(206, 0, 201), (0, 0, 200), (0, 106, 200)]
   expect placed.dividers.map(it => it.divider.area.x) == [200, 0]
@@ -12,7 +12,7 @@ test "right to left, the first pane is on the right and keeps its odd pixel" {
 
 test "a window that's too small for any pane is filled by the last" {
   space = Workspace { root: row(9, [pane(1), pane(2)]), fold_order: [2, 1] }
-  placed = lay_out(space, extent(60, 500), :rtl)
+  placed = lay_out(space, extent(60, 500), :rtl, 16)
   expect placed.panes.map(it => (it.pane.id, it.area)) == [(1, extent(60, 500).area())]
   expect placed.dividers.is_empty()
 }
@@ -45,7 +45,7 @@ test "any workspace fills any window, and folds only what can't fit" (
 }
 
 fn expect_filled(space: Workspace, window: Extent, direction: Direction) {
-  placed = lay_out(space, window, direction)
+  placed = lay_out(space, window, direction, 16)
   areas = placed.panes.map(it => it.area) + placed.dividers.map(it => it.divider.area)
   expect areas.sum(it => Int(it.width) * it.height) == window.width * window.height
   expect placed.dividers.size == placed.panes.size - 1

@@ -2,6 +2,7 @@
 import ./arrangement { PlacedPane, has_minimum }
 import ./geometry { Extent }
 import ./layout { lay_out }
+import ./reading { TextSize }
 import ./workspace { Workspace }
 
 pub table Fit | label: Str {
@@ -21,8 +22,8 @@ pub fn fit_of(placed: PlacedPane) -> Fit {
   if spare == 0 { :tight } else { :squeezed }
 }
 
-pub fn report(space: Workspace, window: Extent) -> Text {
-  drawn = lay_out(space, window, :ltr).panes
+pub fn report(space: Workspace, window: Extent, size: TextSize) -> Text {
+  drawn = lay_out(space, window, :ltr, size).panes
   folded = space.names(space.fold_order.filter(id => not drawn.any(it => it.pane.id == id)))
   sentences = [
     if folded.is_empty() {

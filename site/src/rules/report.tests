@@ -3,11 +3,12 @@ import ./sketches { extent, pane, row }
 test "a report names the panes that fold in their order, and those with no room to spare" {
   root = row(9, [pane(1), pane(2), pane(3), pane(4, weight: 9)])
   space = Workspace { root, fold_order: [3, 1, 2, 4] }
-  expect report(space, extent(5000, 500)) == "Every pane shows."
-  expect report(space, extent(500, 500))
+  expect report(space, extent(5000, 500), 16) == "Every pane shows."
+  expect report(space, extent(500, 500), 16)
     == "Every pane shows. Pane 1, Pane 2 and Pane 3 are at their minimums."
-  expect report(space, extent(250, 500)) == "Pane 3 and Pane 1 fold away. Pane 2 is at its minimum."
-  expect report(space, extent(500, 99))
+  expect report(space, extent(250, 500), 16)
+    == "Pane 3 and Pane 1 fold away. Pane 2 is at its minimum."
+  expect report(space, extent(500, 99), 16)
     == "Pane 3, Pane 1 and Pane 2 fold away. Pane 4 is under its minimum, but never folds."
 }
 

@@ -38,8 +38,7 @@ pub data Pane {
   min_width: Minimum,
   min_height: Minimum,
   max_width: Maximum? = none,
-}
-  where content is :persian | :english or max_width is not some(:characters(_))
+} where content is :persian | :english or max_width is not some(:characters(_))
 
 pub data Group { id: Id, axis: Axis, children: List<Node> }
 pub type Part = pane(Pane) | group(Group)

@@ -131,7 +131,8 @@ view Readings(space: Workspace, screen: Screen) {
 // It's drawn in a large window, where few panes would fold.
 view Thumbnail(space: Workspace) {
   <svg viewBox="0 0 2560 1600" aria-hidden="true">
-    for it in lay_out(space, Extent { width: 2560, height: 1600 }, :ltr).panes key it.pane.id {
+    for it in lay_out(space, Extent { width: 2560, height: 1600 }, :ltr, state.text_size).panes
+        key it.pane.id {
       <rect
         class="tone-{it.pane.id}"
         x={it.area.x}

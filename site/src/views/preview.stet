@@ -11,7 +11,7 @@ import ../state
 import ./sample { Sample }
 
 pub view Preview(id: HtmlName, title: Str, window: Extent, direction: Direction) {
-  live placed = lay_out(state.workspace, window, direction)
+  live placed = lay_out(state.workspace, window, direction, state.text_size)
 
   <div
     id={id}

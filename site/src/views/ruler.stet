@@ -95,7 +95,7 @@ view Track() {
 }
 
 view Lane(pane: Pane) {
-  live runs = runs_of(pane, state.workspace, @height, @found)
+  live runs = runs_of(pane, state.workspace, @height, @found, state.text_size)
 
   <div class="lane tone-{pane.id}">
     for i, run in @runs key i {

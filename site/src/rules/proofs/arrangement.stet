@@ -50,32 +50,40 @@ spec fn follows_lines_up_to(
   node: Node,
   area: Area,
   shown: [Id],
+  size: TextSize,
   count: Size,
 ) -> Bool {
   opaque
   :group(group) = node.part else return false
-  line = line_in(group, area, shown) else return false
+  line = line_in(group, area, shown, size) else return false
   count <= group.children.size
     and count <= line.spans.size
     and (every i in 0..count {
-      if cell_in(line, i) is some(cell) { is_lined_up(group.children[i], cell, shown) }
+      if cell_in(line, i) is some(cell) { is_lined_up(group.children[i], cell, shown, size) }
     })
-    and placed.panes == panes_before(group.children, line, shown, count)
+    and placed.panes == panes_before(group.children, line, shown, size, count)
     and placed.panes.size - placed.dividers.size
       == (if line.spans[count..].sum() == 0 { 1 } else { 0 })
-    and (every it in placed.dividers { divider_at(node, area, shown, it.path) == it.divider })
+    and (every it in placed.dividers { divider_at(node, area, shown, size, it.path) == it.divider })
     and every way: Way {
       if way.path.size > 0
           and way.path[0] < count
-          and divider_at(node, area, shown, way.path) is not none {
+          and divider_at(node, area, shown, size, way.path) is not none {
         has_path(placed, way.path)
       }
     }
 }
 
-proof fn follows_none(node: Node, group: Group, area: Area, shown: [Id], line: Line) {
-  require node.part == :group(group) and line_in(group, area, shown) == line
-  claim follows_lines_up_to(Arrangement {}, node, area, shown, 0)
+proof fn follows_none(
+  node: Node,
+  group: Group,
+  area: Area,
+  shown: [Id],
+  size: TextSize,
+  line: Line,
+) {
+  require node.part == :group(group) and line_in(group, area, shown, size) == line
+  claim follows_lines_up_to(Arrangement {}, node, area, shown, size, 0)
 }
 
 proof fn follows_one_more(
@@ -86,26 +94,27 @@ proof fn follows_one_more(
   group: Group,
   area: Area,
   shown: [Id],
+  size: TextSize,
   line: Line,
   index: Size,
   cell: Area,
 ) {
-  require node.part == :group(group) and line_in(group, area, shown) == line
+  require node.part == :group(group) and line_in(group, area, shown, size) == line
   require index < group.children.size and cell_in(line, index) == cell
-  require follows_lines_up_to(before, node, area, shown, index)
-  require follows_lines(inner, group.children[index], cell, shown)
+  require follows_lines_up_to(before, node, area, shown, size, index)
+  require follows_lines(inner, group.children[index], cell, shown, size)
   require after.panes == before.panes + inner.panes
     and has_dividers_of(after, before, inner, line, index)
-  claim follows_lines_up_to(after, node, area, shown, index + 1)
+  claim follows_lines_up_to(after, node, area, shown, size, index + 1)
 
   prove line.spans[index..].sum() > 0
   prove after.panes.size - after.dividers.size
     == if line.spans[index + 1..].sum() == 0 { 1 } else { 0 }
   prove every it in inner.dividers {
-    divider_at(node, area, shown, [index] + it.path) == it.divider
+    divider_at(node, area, shown, size, [index] + it.path) == it.divider
   }
 
-  prove every it in after.dividers { divider_at(node, area, shown, it.path) == it.divider }
+  prove every it in after.dividers { divider_at(node, area, shown, size, it.path) == it.divider }
 }
 
 proof fn skips_a_folded_part(
@@ -114,13 +123,14 @@ proof fn skips_a_folded_part(
   group: Group,
   area: Area,
   shown: [Id],
+  size: TextSize,
   line: Line,
   index: Size,
 ) {
-  require node.part == :group(group) and line_in(group, area, shown) == line
+  require node.part == :group(group) and line_in(group, area, shown, size) == line
   require index < group.children.size and cell_in(line, index) is none
-  require follows_lines_up_to(placed, node, area, shown, index)
-  claim follows_lines_up_to(placed, node, area, shown, index + 1)
+  require follows_lines_up_to(placed, node, area, shown, size, index)
+  claim follows_lines_up_to(placed, node, area, shown, size, index + 1)
 }
 
 proof fn follows_all(
@@ -129,11 +139,12 @@ proof fn follows_all(
   group: Group,
   area: Area,
   shown: [Id],
+  size: TextSize,
   line: Line,
 ) {
-  require node.part == :group(group) and line_in(group, area, shown) == line
-  require follows_lines_up_to(placed, node, area, shown, group.children.size)
-  claim follows_lines(placed, node, area, shown)
+  require node.part == :group(group) and line_in(group, area, shown, size) == line
+  require follows_lines_up_to(placed, node, area, shown, size, group.children.size)
+  claim follows_lines(placed, node, area, shown, size)
 }
 
 proof fn part_has_room(
@@ -141,11 +152,12 @@ proof fn part_has_room(
   group: Group,
   area: Area,
   shown: [Id],
+  size: TextSize,
   line: Line,
   index: Size,
   cell: Area,
 ) {
-  require node.part == :group(group) and line_in(group, area, shown) == line
+  require node.part == :group(group) and line_in(group, area, shown, size) == line
   require has_room(node, area, shown)
     and index < group.children.size
     and cell_in(line, index) == cell

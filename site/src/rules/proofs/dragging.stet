@@ -56,10 +56,16 @@ pub proof fn weights_fold_nothing(a: Node, b: Node, order: [Id], window: Extent)
   }
 }
 
-proof fn weights_lose_no_divider(a: Workspace, b: Workspace, window: Extent, direction: Direction) {
+proof fn weights_lose_no_divider(
+  a: Workspace,
+  b: Workspace,
+  window: Extent,
+  direction: Direction,
+  size: TextSize,
+) {
   require differ_in_weights(a.root, b.root) and a.fold_order == b.fold_order
-  claim if lay_out(a, window, direction) returns after
-      and lay_out(b, window, direction) returns before {
+  claim if lay_out(a, window, direction, size) returns after
+      and lay_out(b, window, direction, size) returns before {
     every way: Way {
       if has_path(before, way.path) { has_path(after, way.path) }
     }
@@ -71,28 +77,38 @@ proof fn weights_lose_no_divider(a: Workspace, b: Workspace, window: Extent, dir
   weights_keep_spans(a.root, b.root, :down, shown)
 
   // Mirroring loses no divider and adds none, before the drag or after it.
-  has_same_paths(a, window, direction)
-  has_same_paths(b, window, direction)
-  if left_to_right(a, window) returns after and left_to_right(b, window) returns before {
+  has_same_paths(a, window, direction, size)
+  has_same_paths(b, window, direction, size)
+  if left_to_right(a, window, size) returns after
+      and left_to_right(b, window, size) returns before {
     prove every way: Way {
       if has_path(before, way.path) { has_path(after, way.path) }
     } by {
-      keeps_divider(a.root, window.area(), b.root, window.area(), shown, way.path)
+      keeps_divider(a.root, window.area(), b.root, window.area(), shown, size, way.path)
     }
   }
 }
 
 // Which dividers there are depends on which panes show, and not on their weights or their room.
-proof fn keeps_divider(a: Node, a_area: Area, b: Node, b_area: Area, shown: [Id], path: [Size]) {
+proof fn keeps_divider(
+  a: Node,
+  a_area: Area,
+  b: Node,
+  b_area: Area,
+  shown: [Id],
+  size: TextSize,
+  path: [Size],
+) {
   require differ_in_weights(a, b)
-  claim if is_lined_up(a, a_area, shown) and divider_at(b, b_area, shown, path) is not none {
-    divider_at(a, a_area, shown, path) is not none
+  claim if is_lined_up(a, a_area, shown, size)
+      and divider_at(b, b_area, shown, size, path) is not none {
+    divider_at(a, a_area, shown, size, path) is not none
   }
 
   if a.part is :group(first)
       and b.part is :group(second)
-      and line_in(first, a_area, shown) is some(a_line)
-      and line_in(second, b_area, shown) is some(b_line)
+      and line_in(first, a_area, shown, size) is some(a_line)
+      and line_in(second, b_area, shown, size) is some(b_line)
       and path.first() is some(index)
       and index < first.children.size {
     prove every i, child in first.children { a_line.least[i] == b_line.least[i] } by {
@@ -103,7 +119,15 @@ proof fn keeps_divider(a: Node, a_area: Area, b: Node, b_area: Area, shown: [Id]
     if path.size > 1
         and cell_in(a_line, index) is some(a_cell)
         and cell_in(b_line, index) is some(b_cell) {
-      keeps_divider(first.children[index], a_cell, second.children[index], b_cell, shown, path[1..])
+      keeps_divider(
+        first.children[index],
+        a_cell,
+        second.children[index],
+        b_cell,
+        shown,
+        size,
+        path[1..],
+      )
     }
   }
 }
@@ -117,9 +141,9 @@ proof fn has_same_parts(a: Line, b: Line, index: Size) {
   spare_is_a_difference(b, index + 1, b.spans.size)
 }
 
-proof fn has_same_paths(space: Workspace, window: Extent, direction: Direction) {
-  claim if lay_out(space, window, direction) returns placed
-      and left_to_right(space, window) returns plain {
+proof fn has_same_paths(space: Workspace, window: Extent, direction: Direction, size: TextSize) {
+  claim if lay_out(space, window, direction, size) returns placed
+      and left_to_right(space, window, size) returns plain {
     every way: Way { has_path(placed, way.path) == has_path(plain, way.path) }
   }
 }
@@ -131,17 +155,19 @@ proof fn keeps_drawn_panes(
   direction: Direction,
   path: [Size],
   distance: Int,
+  size: TextSize,
 ) {
   spec shown = survivors(was.root, was.fold_order, window)
 
   require now.fold_order == was.fold_order and differ_in_weights(now.root, was.root)
   require keeps_other_weights(was.root, now.root, path)
-  require pushes_its_line(was.root, now.root, window.area(), shown, path, distance)
+  require pushes_its_line(was.root, now.root, window.area(), shown, size, path, distance)
 
-  claim if lay_out(was, window, direction) returns before
-      and lay_out(now, window, direction) returns after {
+  claim if lay_out(was, window, direction, size) returns before
+      and lay_out(now, window, direction, size) returns after {
     after.panes.map(it => it.pane) == before.panes.map(it => it.pane) and every it in after.panes {
-      before.panes.has(it) or is_disturbed(it.pane, was.root, window.area(), shown, path, distance)
+      before.panes.has(it)
+        or is_disturbed(it.pane, was.root, window.area(), shown, size, path, distance)
     }
   }
 
@@ -149,20 +175,22 @@ proof fn keeps_drawn_panes(
   weights_keep_panes(now.root, was.root)
   weights_keep_spans(now.root, was.root, :across, shown)
   weights_keep_spans(now.root, was.root, :down, shown)
-  if left_to_right(was, window) returns first and left_to_right(now, window) returns second {
+  if left_to_right(was, window, size) returns first
+      and left_to_right(now, window, size) returns second {
     prove every it in second.panes {
-      first.panes.has(it) or is_disturbed(it.pane, was.root, window.area(), shown, path, distance)
+      first.panes.has(it)
+        or is_disturbed(it.pane, was.root, window.area(), shown, size, path, distance)
     } by {
       if fits_in(was.root, shown, window) {
-        keeps_pane(it, was.root, now.root, window.area(), shown, path, distance)
+        keeps_pane(it, was.root, now.root, window.area(), shown, size, path, distance)
       }
     }
 
-    if lay_out(was, window, direction) returns before
-        and lay_out(now, window, direction) returns after {
+    if lay_out(was, window, direction, size) returns before
+        and lay_out(now, window, direction, size) returns after {
       prove every i, it in after.panes {
         before.panes.has(it)
-          or is_disturbed(it.pane, was.root, window.area(), shown, path, distance)
+          or is_disturbed(it.pane, was.root, window.area(), shown, size, path, distance)
       } by {
         prove it.pane == second.panes[i].pane
         if first.panes.find(second.panes[i]) is some(at) { prove before.panes[at] == it }
@@ -177,50 +205,54 @@ proof fn keeps_pane(
   after: Node,
   area: Area,
   shown: [Id],
+  size: TextSize,
   path: [Size],
   distance: Int,
 ) {
   require differ_in_weights(after, before) and keeps_other_weights(before, after, path)
-  require pushes_its_line(before, after, area, shown, path, distance)
-  require panes_at(after, area, shown).has(it)
+  require pushes_its_line(before, after, area, shown, size, path, distance)
+  require panes_at(after, area, shown, size).has(it)
 
-  spec is_kept = panes_at(before, area, shown).has(it)
-    or is_disturbed(it.pane, before, area, shown, path, distance)
+  spec is_kept = panes_at(before, area, shown, size).has(it)
+    or is_disturbed(it.pane, before, area, shown, size, path, distance)
   claim is_kept
 
   if after != before
       and before.part is :group(was)
       and after.part is :group(now)
       and path.first() is some(index)
-      and line_in(was, area, shown) is some(line)
-      and line_in(now, area, shown) is some(changed) {
+      and line_in(was, area, shown, size) is some(line)
+      and line_in(now, area, shown, size) is some(changed) {
     prove every i, child in now.children { changed.least[i] == line.least[i] } by {
       weights_keep_spans(child, was.children[i], was.axis, shown)
     }
 
     prove changed.least == line.least
-    is_in_a_part(it, now.children, changed, shown, now.children.size)
+    is_in_a_part(it, now.children, changed, shown, size, now.children.size)
     prove every part, child in now.children {
-      if cell_in(changed, part) is some(cell) and panes_at(child, cell, shown).has(it) { is_kept }
+      if cell_in(changed, part) is some(cell) and panes_at(child, cell, shown, size).has(it) {
+        is_kept
+      }
     } by {
-      has_each_part(was.children, line, shown, was.children.size, part)
-      if cell_in(changed, part) is some(inner) and panes_at(child, inner, shown).has(it) {
+      has_each_part(was.children, line, shown, size, was.children.size, part)
+      if cell_in(changed, part) is some(inner) and panes_at(child, inner, shown, size).has(it) {
         if path.size > 1 {
           prove now.children.map(node => node.weight) == was.children.map(node => node.weight)
           prove changed == line
           if part == index {
-            keeps_pane(it, was.children[part], child, inner, shown, path[1..], distance)
+            keeps_pane(it, was.children[part], child, inner, shown, size, path[1..], distance)
           }
         } else if divider_in(line, index) is some(divider) {
           step = step_of(divider, distance)
           prove now != was
           prove is_pushed(line, index, step, changed.spans)
           prove child.part == was.children[part].part
-          prove panes_at(child, inner, shown) == panes_at(was.children[part], inner, shown)
-          is_one_of_its_panes(it, was.children[part], inner, shown)
+          prove panes_at(child, inner, shown, size)
+            == panes_at(was.children[part], inner, shown, size)
+          is_one_of_its_panes(it, was.children[part], inner, shown, size)
           keeps_cell(line, changed, index, step, part)
           prove if is_reached(line, index, step, part) {
-            is_disturbed(it.pane, before, area, shown, path, distance)
+            is_disturbed(it.pane, before, area, shown, size, path, distance)
           }
         }
       }
@@ -228,30 +260,37 @@ proof fn keeps_pane(
   }
 }
 
-proof fn is_in_a_part(it: PlacedPane, children: [Node], line: Line, shown: [Id], count: Size) {
-  require panes_before(children, line, shown, count).has(it)
+proof fn is_in_a_part(
+  it: PlacedPane,
+  children: [Node],
+  line: Line,
+  shown: [Id],
+  size: TextSize,
+  count: Size,
+) {
+  require panes_before(children, line, shown, size, count).has(it)
   claim any part, child in children {
-    cell_in(line, part) is some(cell) and panes_at(child, cell, shown).has(it)
+    cell_in(line, part) is some(cell) and panes_at(child, cell, shown, size).has(it)
   }
 
-  if panes_before(children, line, shown, count - 1).has(it) {
-    is_in_a_part(it, children, line, shown, count - 1)
+  if panes_before(children, line, shown, size, count - 1).has(it) {
+    is_in_a_part(it, children, line, shown, size, count - 1)
   }
 }
 
-proof fn is_one_of_its_panes(it: PlacedPane, node: Node, area: Area, shown: [Id]) {
-  require panes_at(node, area, shown).has(it)
+proof fn is_one_of_its_panes(it: PlacedPane, node: Node, area: Area, shown: [Id], size: TextSize) {
+  require panes_at(node, area, shown, size).has(it)
   claim panes_in(node).has(it.pane)
 
-  if node.part is :group(group) and line_in(group, area, shown) is some(line) {
-    is_in_a_part(it, group.children, line, shown, group.children.size)
+  if node.part is :group(group) and line_in(group, area, shown, size) is some(line) {
+    is_in_a_part(it, group.children, line, shown, size, group.children.size)
     prove every part, child in group.children {
-      if cell_in(line, part) is some(cell) and panes_at(child, cell, shown).has(it) {
+      if cell_in(line, part) is some(cell) and panes_at(child, cell, shown, size).has(it) {
         panes_in(child).has(it.pane)
       }
     } by {
-      if cell_in(line, part) is some(inner) and panes_at(child, inner, shown).has(it) {
-        is_one_of_its_panes(it, child, inner, shown)
+      if cell_in(line, part) is some(inner) and panes_at(child, inner, shown, size).has(it) {
+        is_one_of_its_panes(it, child, inner, shown, size)
       }
     }
   }
