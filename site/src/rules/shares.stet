@@ -6,7 +6,9 @@ pub const max_pixels = 10_000
 pub type Pixels = Int where 0 <= it <= max_pixels
 
 // What one thing asks for. One that has folded away has no weight and no minimum.
-pub data Slot { weight: Pixels, least: Pixels }
+pub data Slot { weight: Pixels, least: Pixels, most: Pixels = max_pixels } where least <= most
+
+pub fn Slot.limited(self, size: Int) -> Pixels { size.clamp(@least, @most) }
 
 // A level is how many pixels a unit of weight is worth, in steps so fine that one more adds at most
 // half a pixel to any slot.
@@ -14,40 +16,46 @@ const steps_per_pixel = 2 * max_pixels
 type Level = Int where 0 <= it <= max_level
 const max_level = (max_pixels + 1) * steps_per_pixel
 
-fn Slot.size_at(self, level: Level) -> Size {
-  max(@least, (@weight * level + steps_per_pixel / 2) / steps_per_pixel)
+fn Slot.size_at(self, level: Level) -> Pixels {
+  @limited((@weight * level + steps_per_pixel / 2) / steps_per_pixel)
 }
 
 // The limit on the weights rules out overflow, and allows the heaviest slot on every pixel.
 pub spec fn can_share(room: Int, slots: [Slot]) -> Bool {
-  slots.sum(slot => slot.least) <= room
+  slots.sum(slot => slot.least) <= room <= slots.sum(slot => utmost(slot))
     and slots.sum(slot => slot.weight) <= max_pixels * max_pixels
-    and any slot in slots { slot.weight > 0 }
+}
+
+spec fn utmost(slot: Slot) -> Int {
+  if slot.weight > 0 { slot.most } else { slot.least }
 }
 
 // Returns each slot's size. It's in proportion to the slot's weight, except that a slot which would
-// get less than its minimum is held there, at the cost of the others.
+// get less than its minimum or more than its maximum is held there, and the others share the rest.
 pub fn share(room: Pixels, slots: [Slot]) -> List<Pixels> {
   proved require can_share(room, slots)
 
   claim never panics
   claim result.size == slots.size
   claim result.sum() == room
-  claim every i, slot in slots { result[i] >= slot.least }
+  claim every i, slot in slots { slot.least <= result[i] <= slot.most }
   claim every i, slot in slots {
     if slot.weight == 0 { result[i] == slot.least }
   }
 
-  // Weight for weight, a slot that's above its minimum has no more than any other, to a pixel.
+  // Weight for weight, a slot that's above its minimum has no more than any that's under its
+  // maximum, to a pixel.
   claim every i, a in slots {
     every j, b in slots {
-      if result[i] > a.least { (result[i] - 1) * b.weight <= (result[j] + 1) * a.weight }
+      if result[i] > a.least and result[j] < b.most {
+        (result[i] - 1) * b.weight <= (result[j] + 1) * a.weight
+      }
     }
   }
 
   // Weights that are given in pixels are kept exactly, which is how a drag sets sizes.
-  claim if slots.sum(slot => max(slot.least, slot.weight)) == room {
-    every i, slot in slots { result[i] == max(slot.least, slot.weight) }
+  claim if slots.sum(slot => slot.limited(slot.weight)) == room {
+    every i, slot in slots { result[i] == slot.limited(slot.weight) }
   }
 
   level = highest_level(room, slots)
@@ -61,12 +69,12 @@ spec fn total_at(level: Level, slots: [Slot]) -> Int { slots.sum(slot => slot.si
 
 fn highest_level(room: Pixels, slots: [Slot]) -> Level {
   proved require can_share(room, slots)
-  claim result < max_level and total_at(result, slots) <= room < total_at(result + 1, slots)
+  claim result < max_level and total_at(result, slots) <= room <= total_at(result + 1, slots)
 
   var low: Level = 0, high: Level = (room + 1) * steps_per_pixel
   while high - low > 1 {
     // The room is always between the totals at the two ends.
-    invariant low < high and total_at(low, slots) <= room < total_at(high, slots)
+    invariant low < high and total_at(low, slots) <= room <= total_at(high, slots)
 
     middle = (low + high) / 2
     proof total_is_limited(middle, slots)
@@ -94,7 +102,7 @@ spec fn is_at_level(level: Level, slots: [Slot], sizes: [Pixels]) -> Bool {
 
 // The pixels that are left over at `level` go to the first slots that would grow at the next.
 fn fill_from(level: Level, room: Pixels, slots: [Slot]) -> List<Pixels> {
-  proved require level < max_level and total_at(level, slots) <= room < total_at(level + 1, slots)
+  proved require level < max_level and total_at(level, slots) <= room <= total_at(level + 1, slots)
   claim result.sum() == room and is_at_level(level, slots, result)
 
   var spare = room - slots.sum(slot => slot.size_at(level)), sizes = List<Pixels>()
@@ -114,7 +122,9 @@ proof fn is_proportional(level: Level, slots: [Slot], sizes: [Pixels]) {
   require is_at_level(level, slots, sizes)
   claim every i, a in slots {
     every j, b in slots {
-      if sizes[i] > a.least { (sizes[i] - 1) * b.weight <= (sizes[j] + 1) * a.weight }
+      if sizes[i] > a.least and sizes[j] < b.most {
+        (sizes[i] - 1) * b.weight <= (sizes[j] + 1) * a.weight
+      }
     }
   } by {
     compares_two(level, a, b, sizes[i], sizes[j])
@@ -123,11 +133,11 @@ proof fn is_proportional(level: Level, slots: [Slot], sizes: [Pixels]) {
 
 proof fn compares_two(level: Level, a: Slot, b: Slot, size_a: Pixels, size_b: Pixels) {
   require level < max_level
-  claim if a.least < size_a <= a.size_at(level + 1) and b.size_at(level) <= size_b {
+  claim if a.least < size_a <= a.size_at(level + 1) and b.size_at(level) <= size_b < b.most {
     (size_a - 1) * b.weight <= (size_b + 1) * a.weight
   }
 
-  if a.least < size_a <= a.size_at(level + 1) and b.size_at(level) <= size_b {
+  if a.least < size_a <= a.size_at(level + 1) and b.size_at(level) <= size_b < b.most {
     // The first slot is at most a pixel over its exact share.
     prove (size_a - 1) * steps_per_pixel * b.weight <= a.weight * level * b.weight
 
@@ -138,19 +148,17 @@ proof fn compares_two(level: Level, a: Slot, b: Slot, size_a: Pixels, size_b: Pi
 
 proof fn keeps_exact_weights(level: Level, slots: [Slot], sizes: [Pixels]) {
   require is_at_level(level, slots, sizes)
-  claim if slots.sum(slot => max(slot.least, slot.weight)) == sizes.sum() {
-    every i, slot in slots { sizes[i] == max(slot.least, slot.weight) }
+  claim if slots.sum(slot => slot.limited(slot.weight)) == sizes.sum() {
+    every i, slot in slots { sizes[i] == slot.limited(slot.weight) }
   }
 
   // At this level, a unit of weight is one pixel.
-  prove every slot in slots {
-    slot.size_at(steps_per_pixel) == max(slot.least, slot.weight)
-  }
+  prove every slot in slots { slot.size_at(steps_per_pixel) == slot.limited(slot.weight) }
 
   // Every size is on the same side of its weight, so if the totals agree, they all do.
   if level < steps_per_pixel {
-    prove every i, slot in slots { sizes[i] <= max(slot.least, slot.weight) }
+    prove every i, slot in slots { sizes[i] <= slot.limited(slot.weight) }
   } else {
-    prove every i, slot in slots { sizes[i] >= max(slot.least, slot.weight) }
+    prove every i, slot in slots { sizes[i] >= slot.limited(slot.weight) }
   }
 }

@@ -19,6 +19,17 @@ test "holding one slot at its minimum can bring another down to its own" {
   expect share(900, slots_of([(1, 500), (1, 250), (1, 0)])) == [500, 250, 150]
 }
 
+test "holding one slot at its maximum can bring another up to its own" {
+  slots = [100, 350, 900].map(most => Slot { weight: 1, least: 0, most })
+  expect share(900, slots) == [100, 350, 450]
+  expect share(1350, slots) == [100, 350, 900]
+}
+
+test "what a slot at its maximum leaves can lift another off its minimum" {
+  slots = [Slot { weight: 8, least: 0, most: 300 }] + slots_of([(1, 200), (1, 0)])
+  expect share(1000, slots) == [300, 350, 350]
+}
+
 test "a folded slot gets nothing" {
   expect share(7, slots_of([(0, 0), (1, 2), (0, 0)])) == [0, 7, 0]
 }
@@ -28,9 +39,12 @@ test "the extremes of room and weight are shared exactly" {
   expect share(0, slots_of([(1, 0)])) == [0]
 }
 
-test "more room never makes a slot smaller" (pairs: List<(u8, u8)>, extra: u8) {
+test "more room never makes a slot smaller" (others: List<(u8, u8, u8?)>, extra: u8) {
   slots = [Slot { weight: 1, least: 0 }]
-    + pairs[..min(pairs.size, 12)].map(((weight, least)) => Slot { weight, least })
+    + others[..min(others.size, 12)].map(((weight, least, more)) => {
+      Slot { weight, least, most: more.map(it => Int(least) + it) else max_pixels }
+    })
+
   room = slots.sum(slot => slot.least) + extra
   (before, after) = (share(room, slots), share(room + 1, slots))
   for i, size in before { expect size <= after[i] }
