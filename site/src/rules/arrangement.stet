@@ -1,4 +1,5 @@
 // Where every pane and divider goes in a window.
+import ./ceilings { ceiling_of, ceilings }
 import ./geometry { Area, Axis, covers, gap }
 import ./line { Divider, Line, cell_in, divider_in, follows_weights, line_up }
 import ./reading { TextSize }
@@ -51,6 +52,7 @@ pub spec fn has_room(node: Node, area: Area, shown: [Id]) -> Bool {
     and 0 < span_of(node, :down, shown) <= area.height + gap
 }
 
+// Returns none if every part has folded, or the rest don't fit.
 pub fn line_of(group: Group, area: Area, shown: [Id], size: TextSize) -> Line? {
   proved require group.children.sum(child => span_of(child, group.axis, shown)) <= max_span
   claim never panics except ["deep recursion"]
@@ -62,12 +64,28 @@ pub fn line_of(group: Group, area: Area, shown: [Id], size: TextSize) -> Line? {
   claim if result is some(line) {
     follows_weights(line, group.children.map(child => child.weight))
       and line.least == group.children.map(child => span_of(child, group.axis, shown))
-      and line_up(area, group.axis, group.children.map(child => child.weight), line.least) == line
+      and has_ceilings(line, group, shown, size)
+      and line_up(
+        area,
+        group.axis,
+        group.children.map(child => child.weight),
+        line.least,
+        line.most,
+      ) == line
   }
 
   weights = group.children.map(child => child.weight)
   least = group.children.map(child => child.span(group.axis, shown))
-  line_up(area, group.axis, weights, least)
+  length = area.length(group.axis)
+  if not 0 < least.sum() <= length + gap { return none }
+  line_up(area, group.axis, weights, least, ceilings(group, least, length, shown, size))
+}
+
+pub spec fn has_ceilings(line: Line, group: Group, shown: [Id], size: TextSize) -> Bool {
+  opaque
+  line.most.size == group.children.size and every i, most in line.most {
+    most == ceiling_of(group, line.area.length(line.axis), shown, size, i)
+  }
 }
 
 // The same for proofs, which may be about a tree of any size.

@@ -1,6 +1,6 @@
 // What it means for an arrangement to be a true picture of a workspace. It's all claims and proofs.
 import ./arrangement {
-  Arrangement, PlacedPane, Way, divider_at, follows_lines, is_lined_up, line_in, panes_at,
+  Arrangement, PlacedPane, Way, divider_at, follows_lines, has_ceilings, is_lined_up, line_in, panes_at,
   panes_before,
 }
 import ./geometry { Area }
@@ -31,12 +31,13 @@ pub spec fn depicts(
   }
 }
 
-// The line runs the group's way through the whole area, by its parts' own minimums and weights.
+// The line runs the group's way through the whole area, by its parts' own limits and weights.
 pub spec fn divides(line: Line, group: Group, area: Area, shown: [Id], size: TextSize) -> Bool {
   opaque
   line.area == area
     and line.axis == group.axis
     and line.least == group.children.map(child => span_of(child, group.axis, shown))
+    and has_ceilings(line, group, shown, size)
     and follows_weights(line, group.children.map(child => child.weight))
 }
 

@@ -1,4 +1,4 @@
-import ./sketches { Sketch, column, extent, pane, row, scenes, sketched }
+import ./sketches { Sketch, capped_scenes, column, extent, pane, row, scenes, sketched }
 import ./tree { Node }
 
 test "right to left, the first pane is on the right and keeps its odd pixel" {
@@ -41,7 +41,7 @@ test "any workspace fills any window, and folds only what can't fit" (
   direction: Direction,
 ) {
   expect_filled(sketched(sketches), window, direction)
-  for (space, size) in scenes(seed) { expect_filled(space, size, direction) }
+  for (space, size) in scenes(seed) + capped_scenes(seed) { expect_filled(space, size, direction) }
 }
 
 fn expect_filled(space: Workspace, window: Extent, direction: Direction) {

@@ -8,77 +8,82 @@ pub type Weight = Int where 1 <= it <= max_pixels, "A weight is from 1 to 10,000
 // like that, parts just add up, to a line's length and one divider more.
 pub type Span = Int where it == 0 or it > gap
 
-// `least` is the span that each part needs, and `spans` is what it has.
+// `least` is the span that each part needs, `most` is all that it may have, and `spans` is what it has.
 pub type Line {
   pub readonly area: Area,
   pub readonly axis: Axis,
   pub readonly least: List<Span>,
+  pub readonly most: List<Span>,
   pub readonly spans: List<Span>,
 }
   claim @spans.size == @least.size and @spans.sum() == @area.length(@axis) + gap
-  claim every i, span in @spans { span >= @least[i] and (span == 0) == (@least[i] == 0) }
+  claim are_limits(@least, @most, @area.length(@axis))
+  claim every i, span in @spans {
+    @least[i] <= span <= @most[i] and (span == 0) == (@least[i] == 0)
+  }
+
+// No part may have more than the whole line, and one that has folded away may have nothing.
+pub spec fn are_limits(least: [Span], most: [Span], length: Pixels) -> Bool {
+  most.size == least.size and every i, span in most {
+    least[i] <= span <= length + gap and (span == 0) == (least[i] == 0)
+  }
+}
 
 // `back` and `forward` are how far it can go before every part on that side is at its minimum.
 pub data Divider { axis: Axis, area: Area, back: Pixels, forward: Pixels }
 
 // The span that a part would have if its weight were its size in pixels.
-pub spec fn asked_for(weight: Weight, least: Span) -> Int {
-  if least == 0 { 0 } else { max(least, weight + gap) }
+pub spec fn asked_for(weight: Weight, least: Span, most: Span) -> Int {
+  min(max(least, weight + gap), most)
 }
 
-// Weight for weight, a part that's above its minimum has no more than any other that shows, to a
-// pixel each way.
+// Weight for weight, a part that's above its minimum has no more than any that's under its most, to
+// a pixel each way.
 pub spec fn follows_weights(line: Line, weights: [Weight]) -> Bool {
   opaque
   weights.size == line.spans.size and every i, a in line.spans {
     every j, b in line.spans {
-      if a > line.least[i] and b > 0 { (a - gap - 1) * weights[j] <= (b - gap + 1) * weights[i] }
+      if a > line.least[i] and b < line.most[j] { (a - gap - 1) * weights[j] <= (b - gap + 1) * weights[i] }
     }
   }
 }
 
-// Returns none if every part has folded, or the rest don't fit.
-pub fn line_up(area: Area, axis: Axis, weights: [Weight], least: [Span]) -> Line? {
-  proved require least.sum() <= Int.max_value()
+pub fn line_up(area: Area, axis: Axis, weights: [Weight], least: [Span], most: [Span]) -> Line {
+  proved require weights.size == least.size and are_limits(least, most, area.length(axis))
+  proved require least.sum() <= area.length(axis) + gap <= most.sum()
   claim never panics
   claim terminates
-  claim (result is not none)
-    == (weights.size == least.size and 0 < least.sum() <= area.length(axis) + gap)
-  claim if result is some(line) {
-    line.area == area and line.axis == axis and line.least == least
-  }
-
-  claim if result is some(line) { follows_weights(line, weights) }
+  claim result.area == area and result.axis == axis and result.least == least and result.most == most
+  claim follows_weights(result, weights)
 
   // Weights that are sizes in pixels, and add up to the line's length, are laid out to the pixel.
-  claim if result is some(line)
-      and range_list(0, least.size).sum(i => asked_for(weights[i], least[i]))
+  claim if range_list(0, least.size).sum(i => asked_for(weights[i], least[i], most[i]))
         == area.length(axis) + gap {
-    every i, span in line.spans { span == asked_for(weights[i], least[i]) }
+    every i, span in result.spans { span == asked_for(weights[i], least[i], most[i]) }
   }
 
-  if weights.size != least.size or not 0 < least.sum() <= area.length(axis) + gap { return none }
-  slots = List.filled_by(least.size, i => slot_for(weights[i], least[i]))
+  slots = List.filled_by(least.size, i => slot_for(weights[i], least[i], most[i]))
   room = area.length(axis) + gap - gap * least.count(span => span > 0)
   prove slots.sum(slot => slot.weight) <= 2000 * least.sum()
   sizes = share(room, slots)
   prove every n in 0..=least.size {
-    slots[..n].sum(slot => max(slot.least, slot.weight)) + gap * least[..n].count(span => span > 0)
-      == range_list(0, n).sum(i => asked_for(weights[i], least[i]))
+    slots[..n].sum(slot => slot.limited(slot.weight)) + gap * least[..n].count(span => span > 0)
+      == range_list(0, n).sum(i => asked_for(weights[i], least[i], most[i]))
   }
 
   prove slots[..least.size] == slots and least[..least.size] == least
-  prove slots.sum(slot => max(slot.least, slot.weight)) + gap * least.count(span => span > 0)
-    == range_list(0, least.size).sum(i => asked_for(weights[i], least[i]))
+  prove slots.sum(slot => slot.limited(slot.weight)) + gap * least.count(span => span > 0)
+    == range_list(0, least.size).sum(i => asked_for(weights[i], least[i], most[i]))
   prove every i, slot in slots {
-    span_for(max(slot.least, slot.weight)) == asked_for(weights[i], least[i])
+    span_for(slot.limited(slot.weight)) == asked_for(weights[i], least[i], most[i])
   }
 
-  Line { area, axis, least, spans: sizes.map(span_for) }
+  Line { area, axis, least, most, spans: sizes.map(span_for) }
 }
 
-fn slot_for(weight: Weight, least: Span) -> Slot {
-  if least == 0 { Slot { weight: 0, least: 0 } } else { Slot { weight, least: least - gap } }
+fn slot_for(weight: Weight, least: Span, most: Span) -> Slot {
+  if least == 0 { return Slot { weight: 0, least: 0, most: 0 } }
+  Slot { weight, least: least - gap, most: most - gap }
 }
 
 fn span_for(size: Pixels) -> Span {

@@ -16,19 +16,21 @@ pub fn weights_after_push(
   proved require distance != 0
   claim never panics
   claim result.size == weights.size
-  claim if line_up(line.area, line.axis, result, line.least) is some(after) {
-    is_pushed(line, index, distance, after.spans)
-  }
+  claim is_pushed(
+    line,
+    index,
+    distance,
+    line_up(line.area, line.axis, result, line.least, line.most).spans,
+  )
 
   // Some part must be above its minimum, or the divider couldn't move.
   prove line.spans.sum() > line.least.sum()
   spans = pushed(line, index, distance)
   updated = List.filled_by(spans.size, i => weight_for(line, weights, i, spans[i]))
-  prove every i, span in spans { span == asked_for(updated[i], line.least[i]) }
-  prove range_list(0, spans.size).sum(i => asked_for(updated[i], line.least[i])) == spans.sum()
-  prove if line_up(line.area, line.axis, updated, line.least) is some(after) {
-    after.spans == spans
-  }
+  prove every i, span in spans { span == asked_for(updated[i], line.least[i], line.most[i]) }
+  prove range_list(0, spans.size).sum(i => asked_for(updated[i], line.least[i], line.most[i]))
+    == spans.sum()
+  prove line_up(line.area, line.axis, updated, line.least, line.most).spans == spans
 
   updated
 }

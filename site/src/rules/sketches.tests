@@ -3,7 +3,7 @@ import random
 import ./geometry { Axis, Extent }
 import ./line { Weight }
 import ./screens { narrowest, shortest, tallest, widest }
-import ./tree { Content, Group, Id, Minimum, Node, Pane, smallest_minimum }
+import ./tree { Content, Group, Id, Maximum, Minimum, Node, Pane, smallest_minimum }
 import ./workspace { Workspace, max_panes }
 
 pub fn pane(
@@ -12,8 +12,17 @@ pub fn pane(
   width: Minimum = 100,
   height: Minimum = 100,
   content: Content = :english,
+  most: Maximum? = none,
 ) -> Node {
-  part = Pane { id, name: "Pane {id}", content, min_width: width, min_height: height }
+  part = Pane {
+    id,
+    name: "Pane {id}",
+    content,
+    min_width: width,
+    min_height: height,
+    max_width: most,
+  }
+
   Node { weight, part: :pane(part) }
 }
 
@@ -103,6 +112,32 @@ pub fn scenes(seed: u32) -> List<(Workspace, Extent)> {
   }
 
   drawn
+}
+
+// The same scenes, in which some or all of the panes have maximums.
+pub fn capped_scenes(seed: u32) -> List<(Workspace, Extent)> {
+  var rng = random.new(Int(seed) + 1), drawn = scenes(seed)
+  for edit scene in drawn {
+    (tenths, largest) = ([3, 7, 10][rng.below(3)], [300, 1000, 4000][rng.below(3)])
+    var root = scene.0.root
+    cap(edit root, edit rng, tenths, largest)
+    scene.0 = Workspace { ..scene.0, root }
+  }
+
+  drawn
+}
+
+fn cap(edit node: Node, edit rng: random.Rng, tenths: Int, largest: Int) {
+  match edit node.part {
+    :group(group) => for edit child in group.children { cap(edit child, edit rng, tenths, largest) }
+    :pane(it) => if rng.below(10) < tenths {
+      it.max_width = if it.content is :persian | :english and rng.below(2) == 0 {
+        :characters(up_to(edit rng, 10, 200))
+      } else {
+        :pixels(up_to(edit rng, 40, largest))
+      }
+    }
+  }
 }
 
 // Each end of the range comes up one time in ten.
