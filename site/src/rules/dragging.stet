@@ -14,7 +14,7 @@ import ./workspace { Workspace, can_be_measured, survivors }
 part proofs/dragging
 
 // Moves the divider at `path`, as it's drawn in `window`, as near to `distance` pixels on as the
-// minimums allow. That's downward, or in the direction of reading.
+// minimums and maximums allow. That's downward, or in the direction of reading.
 pub fn dragged(
   space: Workspace,
   window: Extent,
@@ -37,7 +37,7 @@ pub fn dragged(
 }
 
 // In either direction, the divider is still drawn, and as far along as the pointer went, unless
-// every pane on that side has reached its minimum.
+// every part on that side has reached its minimum, or every part on the other its maximum.
 pub proof fn divider_follows_pointer(
   space: Workspace,
   window: Extent,

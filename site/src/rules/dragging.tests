@@ -1,4 +1,4 @@
-import ./sketches { Sketch, column, extent, nodes_of, pane, row, scenes, sketched }
+import ./sketches { Sketch, capped_scenes, column, extent, nodes_of, pane, row, scenes, sketched }
 
 fn widths(space: Workspace, window: Extent) -> List<Int> {
   lay_out(space, window, :ltr, 16).panes.map(it => Int(it.area.width))
@@ -63,6 +63,50 @@ test "a folded pane's weight stops at 10,000" {
     == row(9, [pane(1, weight: 10_000, width: 2000), pane(2, weight: 684), pane(3, weight: 676)])
 }
 
+fn weights(space: Workspace) -> List<Int> {
+  nodes_of(space.root)[1..].map(node => Int(node.weight))
+}
+
+test "a neighbor at its maximum is pulled along, until every part behind is at its own" {
+  space = in_a_row([pane(1, most: :pixels(330)), pane(2, most: :pixels(320)), pane(3)])
+  window = extent(912, 100)
+  expect widths(dragged(space, window, [1], 15, 16), window) == [300, 315, 285]
+  expect widths(dragged(space, window, [1], 35, 16), window) == [315, 320, 265]
+  expect widths(dragged(space, window, [1], 999, 16), window) == [330, 320, 250]
+  expect widths(dragged(space, window, [0], -35, 16), window) == [265, 320, 315]
+}
+
+test "no divider moves in a row that's as wide as its maximum, or wider" {
+  space = in_a_row([1, 2, 3].map(id => pane(id, most: :pixels(200))))
+  expect dragged(space, extent(each(612, 613, 900), 100), [each(0, 1)], each(-50, 50), 16) == space
+}
+
+test "a pane that's held at its maximum isn't starved on a smaller screen" {
+  space = in_a_row([pane(1), pane(2), pane(3, weight: 4, most: :pixels(600))])
+  changed = dragged(space, extent(2012, 100), [0], 70, 16)
+  expect weights(changed) == [770, 630, 2800]
+  expect widths(changed, extent(912, 100)) == [165, 135, 600]
+  expect widths(changed, extent(762, 100)) == [138, 112, 500]
+}
+
+test "a held pane keeps its share of the weights even if every part was at a limit" {
+  panes = [pane(1, weight: 9, most: :pixels(300)), pane(2), pane(3, weight: 30, most: :pixels(200))]
+  expect weights(dragged(in_a_row(panes), extent(612, 100), [0], -50, 16)) == [250, 150, 1200]
+}
+
+test "a pane whose maximum is its minimum keeps its proportion, however large or small" {
+  (weight, worth) = each((1, 50), (20, 1000))
+  panes = [pane(1, weight: 4), pane(2, weight: 4), pane(3, weight: weight, most: :pixels(100))]
+  expect weights(dragged(in_a_row(panes), extent(512, 100), [0], 10, 16)) == [210, 190, worth]
+}
+
+test "a held pane's weight stops at 10,000, and the divider still goes the whole way" {
+  space = in_a_row([pane(1), pane(2), pane(3, weight: 50, most: :pixels(600))])
+  changed = dragged(space, extent(2012, 100), [0], 1, 16)
+  expect weights(changed) == [701, 699, 10_000]
+  expect widths(changed, extent(2012, 100)) == [701, 699, 600]
+}
+
 test "a nested divider moves down, and leaves the columns alone" {
   root = row(9, [pane(1), column(8, [pane(2), pane(3)])])
   window = extent(406, 406)
@@ -78,8 +122,8 @@ test "any divider is still there after a drag, and where the pointer left it" (
   distance: Int,
 ) {
   expect_followed(sketched(sketches), window, distance)
-  for i, (space, size) in scenes(seed) {
-    expect_followed(space, size, [1, -1, 7, -7, 90, -90, 400, -400, 1500, -1500][i])
+  for i, (space, size) in scenes(seed) + capped_scenes(seed) {
+    expect_followed(space, size, [1, -1, 7, -7, 90, -90, 400, -400, 1500, -1500][i % 10])
   }
 }
 

@@ -29,7 +29,8 @@ pub spec fn are_limits(least: [Span], most: [Span], length: Pixels) -> Bool {
   }
 }
 
-// `back` and `forward` are how far it can go before every part on that side is at its minimum.
+// `back` and `forward` are how far it can go before every part on that side is at its minimum, or
+// every part on the other side is at its maximum.
 pub data Divider { axis: Axis, area: Area, back: Pixels, forward: Pixels }
 
 // The span that a part would have if its weight were its size in pixels.
@@ -118,8 +119,8 @@ pub spec fn divider_in(line: Line, index: Size) -> Divider? {
   Divider {
     axis: line.axis,
     area: strip_of(line, line.spans[..index + 1].sum() - gap, gap),
-    back: line.spare(0, index + 1),
-    forward: line.spare(index + 1, line.spans.size),
+    back: min(line.spare(0, index + 1), line.slack(index + 1, line.spans.size)),
+    forward: min(line.spare(index + 1, line.spans.size), line.slack(0, index + 1)),
   }
 }
 
@@ -150,6 +151,11 @@ pub spec fn Line.spare(self, from: Int, to: Int) -> Int {
   range_list(from, to).sum(i => @spans[i] - @least[i])
 }
 
+// How far some of the parts are under the most that they may have, all together.
+pub spec fn Line.slack(self, from: Int, to: Int) -> Int {
+  range_list(from, to).sum(i => @most[i] - @spans[i])
+}
+
 pub fn Line.divider_after(self, index: Size) -> Divider? {
   claim never panics
   claim terminates
@@ -165,11 +171,12 @@ pub fn Line.divider_after(self, index: Size) -> Divider? {
   prove @least[index + 1..].sum() <= @spans[index + 1..].sum()
   proof sums_are_limited(@spans[index + 1..])
   proof sums_are_limited(@least[index + 1..])
+  rest = @spans[index + 1..].sum()
   Divider {
     axis: @axis,
     area: @area.strip(@axis, end - gap, gap),
-    back: end - @least[..index + 1].sum(),
-    forward: @spans[index + 1..].sum() - @least[index + 1..].sum(),
+    back: min(end - @least[..index + 1].sum(), @most[index + 1..].sum() - rest),
+    forward: min(rest - @least[index + 1..].sum(), @most[..index + 1].sum() - end),
   }
 }
 
@@ -181,7 +188,8 @@ pub proof fn sums_are_limited(spans: [Span]) {
 pub proof fn spare_is_a_difference(line: Line, from: Size, to: Size) {
   require from <= to <= line.spans.size
   claim line.spare(from, to) == line.spans[from..to].sum() - line.least[from..to].sum()
-  claim line.spare(from, to) >= 0
+  claim line.slack(from, to) == line.most[from..to].sum() - line.spans[from..to].sum()
+  claim line.spare(from, to) >= 0 and line.slack(from, to) >= 0
   claim (line.spans[from..to].sum() == 0) == (line.least[from..to].sum() == 0)
 
   if from < to { spare_is_a_difference(line, from, to - 1) }

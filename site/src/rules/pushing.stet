@@ -23,10 +23,9 @@ pub fn weights_after_push(
     line_up(line.area, line.axis, result, line.least, line.most).spans,
   )
 
-  // Some part must be above its minimum, or the divider couldn't move.
-  prove line.spans.sum() > line.least.sum()
   spans = pushed(line, index, distance)
-  updated = List.filled_by(spans.size, i => weight_for(line, weights, i, spans[i]))
+  rate = rate_in(line, weights, spans)
+  updated = List.filled_by(spans.size, i => weight_for(line, i, spans[i], rate.of(weights[i])))
   prove every i, span in spans { span == asked_for(updated[i], line.least[i], line.most[i]) }
   prove range_list(0, spans.size).sum(i => asked_for(updated[i], line.least[i], line.most[i]))
     == spans.sum()
@@ -39,8 +38,12 @@ pub spec fn can_push(line: Line, index: Size, distance: Int) -> Bool {
   index < line.spans.size
     and line.spans[index] > 0
     and line.spans[index + 1..].sum() > 0
-    and line.least[..index + 1].sum() <= line.spans[..index + 1].sum() + distance
-    and line.least[index + 1..].sum() <= line.spans[index + 1..].sum() - distance
+    and line.least[..index + 1].sum()
+      <= line.spans[..index + 1].sum() + distance
+      <= line.most[..index + 1].sum()
+    and line.least[index + 1..].sum()
+      <= line.spans[index + 1..].sum() - distance
+      <= line.most[index + 1..].sum()
 }
 
 // The divider has gone the whole way, each part has the span that's due to it, and those that the
@@ -58,21 +61,21 @@ pub spec fn is_pushed(line: Line, index: Size, distance: Int, spans: [Span]) -> 
     }
 }
 
-// The neighbor that the divider leaves gets all the room. On the other side, a part gives up what
-// the nearer ones couldn't, as far as its minimum.
+// Ahead of the divider, a part gives up what the nearer ones couldn't, as far as its minimum.
+// Behind it, a part takes what the nearer ones couldn't, as far as its maximum.
 pub spec fn span_after(line: Line, index: Size, distance: Int, part: Size) -> Int {
   require index < line.spans.size and part < line.spans.size
 
-  push = push_on(line, index, distance, part)
-  if push < 0 and is_neighbor(line, index, part) { return line.spans[part] - push }
-  max(line.spans[part] - max(push, 0), line.least[part])
+  pull = pull_on(line, index, distance, part)
+  if pull > 0 { return min(line.spans[part] + pull, line.most[part]) }
+  max(line.spans[part] - max(push_on(line, index, distance, part), 0), line.least[part])
 }
 
-// A part is only disturbed if it's next to the divider, or the nearer parts have no more to give.
+// A part is only disturbed if the nearer parts have no more to give, or can take no more.
 pub spec fn is_reached(line: Line, index: Size, distance: Int, part: Size) -> Bool {
   require index < line.spans.size and part < line.spans.size
 
-  is_neighbor(line, index, part) or push_on(line, index, distance, part) > 0
+  push_on(line, index, distance, part) > 0 or pull_on(line, index, distance, part) > 0
 }
 
 // How far the divider comes toward a part, less what the parts between them can spare.
@@ -86,18 +89,22 @@ pub spec fn push_on(line: Line, index: Size, distance: Int, part: Size) -> Int {
   }
 }
 
-pub spec fn is_neighbor(line: Line, index: Size, part: Size) -> Bool {
+// How far the divider goes from a part, less what the parts between them can take.
+pub spec fn pull_on(line: Line, index: Size, distance: Int, part: Size) -> Int {
   require index < line.spans.size and part < line.spans.size
 
-  part == index
-    or (part > index and line.spans[part] > 0 and line.spans[index + 1..part].sum() == 0)
+  if part > index {
+    -distance - line.slack(index + 1, part)
+  } else {
+    distance - line.slack(part + 1, index + 1)
+  }
 }
 
 fn pushed(line: Line, index: Size, distance: Int) -> List<Span> {
   proved require can_push(line, index, distance)
   claim result.size == line.spans.size and result.sum() == line.spans.sum()
   claim every i, span in result {
-    span >= line.least[i] and (span == 0) == (line.least[i] == 0)
+    line.least[i] <= span <= line.most[i] and (span == 0) == (line.least[i] == 0)
   }
 
   claim is_pushed(line, index, distance, result)
@@ -118,7 +125,7 @@ fn pushed(line: Line, index: Size, distance: Int) -> List<Span> {
 }
 
 // Where the first `count` parts end after the push. That's where they ended before, unless it would
-// leave too little room for the parts between there and the divider that's held.
+// leave too little room or too much for the parts between there and the divider that's held.
 fn edge_after(line: Line, index: Size, distance: Int, count: Size) -> Int {
   proved require can_push(line, index, distance) and count <= line.spans.size
   claim never panics
@@ -128,40 +135,50 @@ fn edge_after(line: Line, index: Size, distance: Int, count: Size) -> Int {
   proof sums_are_limited(line.spans)
   proof sums_are_limited(line.least[min(count, index + 1)..max(count, index + 1)])
   (was, held) = (line.spans[..count].sum(), line.spans[..index + 1].sum() + distance)
-  if count <= index { return min(was, held - line.least[count..index + 1].sum()) }
-  between = line.least[index + 1..count].sum()
-  if between == 0 { held } else { max(was, held + between) }
+  (from, to) = (min(count, index + 1), max(count, index + 1))
+  (least, most) = (line.least[from..to].sum(), line.most[from..to].sum())
+  if count <= index {
+    was.clamp(held - most, held - least)
+  } else {
+    was.clamp(held + least, held + most)
+  }
 }
 
 // A part's new weight is its new size. But the size of one that has folded away, or that stays held
-// at its minimum, says nothing of the share that it should have in a larger window. So its weight
-// keeps its old proportion to the others.
-fn weight_for(line: Line, weights: [Weight], index: Size, span: Span) -> Weight {
-  proved require weights.size == line.spans.size and line.spans.sum() > line.least.sum()
-
-  is_held = span == line.spans[index] and span == line.least[index]
-  if not is_held { return span - gap }
-  most = if span == 0 { max_pixels } else { span - gap }
-  in_pixels(line, weights, weights[index]).clamp(1, most)
+// at its minimum or its maximum, says nothing of the share that it should have in another window.
+// So it gets what its old weight is `worth`, as far as that leaves it held.
+fn weight_for(line: Line, index: Size, span: Span, worth: Int) -> Weight {
+  if span != line.spans[index] { return span - gap }
+  lightest = if span == line.least[index] { 1 } else { span - gap }
+  heaviest = if span == line.most[index] { max_pixels } else { span - gap }
+  worth.clamp(lightest, heaviest)
 }
 
-// What a weight is worth at the rate of the parts that are above their minimums.
-fn in_pixels(line: Line, weights: [Weight], weight: Weight) -> Int {
-  proved require weights.size == line.spans.size and line.spans.sum() > line.least.sum()
+// So many pixels went to so many units of weight.
+data Rate { pixels: Int, units: Int }
+
+fn Rate.of(self, weight: Weight) -> Int { (weight * @pixels + @units / 2) / @units }
+
+// The rate of the parts that were between their limits. If none was, it's that of the ones which
+// the push changes to `spans`, so that those keep their share of the weights between them.
+fn rate_in(line: Line, weights: [Weight], spans: [Span]) -> Rate {
+  proved require weights.size == line.spans.size and spans.size == line.spans.size
+  proved require any i, span in line.spans { span > 0 and spans[i] != span }
   claim never panics
+  claim 0 <= result.pixels <= max_pixels + gap and 0 < result.units <= max_pixels * result.pixels
 
-  var pixels = 0, units = 0
+  is_free = List.filled_by(spans.size, i => line.least[i] < line.spans[i] < line.most[i])
+  has_free = is_free.has(true)
+  var rate = Rate { pixels: 0, units: 0 }
   for i, span in line.spans {
-    invariant 0 <= pixels <= line.spans[..i].sum() and 0 <= units <= max_pixels * pixels
+    invariant 0 <= rate.pixels <= line.spans[..i].sum()
+      and 0 <= rate.units <= max_pixels * rate.pixels
 
-    // Once a part has room to spare there's something to divide by.
-    invariant units > 0 or line.spans[..i].sum() == line.least[..i].sum()
-
-    if span > line.least[i] {
-      pixels += span - gap
-      units += weights[i]
+    if if has_free { is_free[i] } else { span > 0 and spans[i] != span } {
+      rate.pixels += span - gap
+      rate.units += weights[i]
     }
   }
 
-  (weight * pixels + units / 2) / units
+  rate
 }

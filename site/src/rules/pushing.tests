@@ -1,14 +1,14 @@
 import extra/panes/sizes { Room }
 import ./arrangement { line_of }
 import ./line { Divider }
-import ./sketches { scenes }
+import ./sketches { capped_scenes, scenes }
 
 test "a push gives the sizes that Stet's own panes would" (seed: u32, choice: u16) {
-  for (space, window) in scenes(seed) {
+  for (space, window) in scenes(seed) + capped_scenes(seed) {
     :group(group) = space.root.part else continue
     line = line_of(group, window.area(), space.shown_in(window), 16) else continue
     rooms = List.filled_by(line.spans.size, i => {
-      Room(line.spans[i], line.least[i], if line.least[i] == 0 { 0 } else { 20_000 }, false)
+      Room(line.spans[i], line.least[i], line.most[i], false)
     })
 
     for index in 0..line.spans.size {

@@ -1,17 +1,20 @@
 // Why moving the edges of a line's parts gives each the span that's due to it.
 part of pushing
 
-// Where the first `count` parts end after a push, in terms of what they can spare.
+// Where the first `count` parts end after a push, in terms of what they can spare and take.
 spec fn edge_of(line: Line, index: Size, distance: Int, count: Size) -> Int {
   require index < line.spans.size and count <= line.spans.size
 
   was = line.spans[..count].sum()
   if count <= index {
-    return was - max(-distance - line.spare(count, index + 1), 0)
+    return was
+      - max(-distance - line.spare(count, index + 1), 0)
+      + max(distance - line.slack(count, index + 1), 0)
   }
 
-  if line.spans[index + 1..count].sum() == 0 { return was + distance }
-  was + max(distance - line.spare(index + 1, count), 0)
+  was
+    + max(distance - line.spare(index + 1, count), 0)
+    - max(-distance - line.slack(index + 1, count), 0)
 }
 
 proof fn lies_between_edges(line: Line, index: Size, distance: Int, part: Size) {
@@ -20,7 +23,7 @@ proof fn lies_between_edges(line: Line, index: Size, distance: Int, part: Size) 
   spec start = edge_of(line, index, distance, part)
   spec span = span_after(line, index, distance, part)
   claim edge_of(line, index, distance, part + 1) - start == span
-  claim span >= line.least[part] and (span == 0) == (line.least[part] == 0)
+  claim line.least[part] <= span <= line.most[part] and (span == 0) == (line.least[part] == 0)
   claim span == 0 or is_reached(line, index, distance, part) or start == line.spans[..part].sum()
 
   own = line.spans[part] - line.least[part]
@@ -40,7 +43,7 @@ proof fn edges_are_right(line: Line, index: Size, distance: Int, spans: [Span]) 
   require every i in 0..spans.size { spans[i] == span_after(line, index, distance, i) }
   claim spans.sum() == line.spans.sum() and is_pushed(line, index, distance, spans)
   claim every i, span in spans {
-    span >= line.least[i] and (span == 0) == (line.least[i] == 0)
+    line.least[i] <= span <= line.most[i] and (span == 0) == (line.least[i] == 0)
   }
 
   spare_is_a_difference(line, index + 1, spans.size)
