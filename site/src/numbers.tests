@@ -38,6 +38,8 @@ test "a window and a new screen can be sized in any mix of digits" {
 table Field     | label: Str       | least: Int | most: Int | range: Str {
   min_width     | "Minimum width"  | 40         | 4000      | "A minimum is from 40 to 4,000 pixels."
   min_height    | "Minimum height" | 40         | 4000      | "A minimum is from 40 to 4,000 pixels."
+  maximum       | "Maximum width"  | 10         | 200       | "A maximum is from 10 to 200 characters per line."
+  max_in_pixels | "Maximum width"  | 40         | 4000      | "A maximum is from 40 to 4,000 pixels."
   weight        | "Weight"         | 1          | 10_000    | "A weight is from 1 to 10,000."
   text_size     | "Text size"      | 10         | 32        | "Text is from 10 to 32 pixels."
   window_width  | "Window width"   | 320        | 5120      | "A window is from 320 to 5,120 pixels wide."
@@ -48,8 +50,9 @@ table Field     | label: Str       | least: Int | most: Int | range: Str {
 
 fn is_in_form(field: Field) -> Bool { field is :screen_width | :screen_height }
 
-// Opens the field's form, if it has one.
+// Opens the field's form, or chooses its unit, if it has one.
 fn reach(tab: BrowserTab, field: Field) {
+  if field == :max_in_pixels { tab.type("Measured in", "Pixels") }
   if is_in_form(field) {
     tab.click("Add a screen")
     tab.type("Screen's name", "Office")
@@ -107,6 +110,8 @@ test "every field turns down what isn't a whole number in its range, and gives t
   ]
 
   for typed in refused {
+    // A maximum is the one number that can be left out.
+    if typed == "" and field is :maximum | :max_in_pixels { continue }
     enter(tab, field.label, typed)
     expect effects(tab) == before and tab.count(css("[aria-label='Undo']:disabled")) == 1
     expect tab.is_visible(field.range)

@@ -57,3 +57,23 @@ pub fn enter(tab: BrowserTab, field: Str, text: Str) {
 pub fn stored_desk(tab: BrowserTab) -> Desk {
   json.try_decode<Desk>(tab.stored(:local, "desk") else "") else panic("a desk has been saved")
 }
+
+// The panes of the example, by their ids.
+pub type Example = translation | source | glossary | notes | files
+
+pub fn choose(tab: BrowserTab, pane: Example) { tab.click(css("#stage-ltr .tone-{Int(pane)}")) }
+
+// Gives Source and Translation each a maximum of 75 characters, and leaves Source chosen.
+pub fn cap_texts(tab: BrowserTab) {
+  for pane in [Example.translation, Example.source] {
+    choose(tab, pane)
+    enter(tab, "Maximum width", "75")
+  }
+}
+
+// The widths of the panes on one of the screens, which have to be the same in both directions.
+pub fn widths(tab: BrowserTab, screen: Int) -> List<Int> {
+  shown = sizes(tab, "screen-{screen}-ltr")
+  expect sizes(tab, "screen-{screen}-rtl") == shown
+  shown.map(size => size.cut(' ').0.to_int() else panic("a size begins with a width"))
+}

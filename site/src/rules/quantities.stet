@@ -4,20 +4,27 @@ import ./line { Weight }
 import ./reading { TextSize }
 import ./screens { Height, Width, narrowest, shortest, tallest, widest }
 import ./shares { max_pixels }
-import ./tree { Minimum, largest_minimum, smallest_minimum }
+import ./tree {
+  MaximumCharacters, MaximumPixels, Minimum, fewest_characters, largest_maximum, largest_minimum,
+  most_characters, smallest_maximum, smallest_minimum,
+}
 
-pub table Quantity | least: Int       | most: Int       | subject: Str | unit: Str {
-  minimum          | smallest_minimum | largest_minimum | "A minimum"  | " pixels"
-  weight           | 1                | max_pixels      | "A weight"   | ""
-  width            | narrowest        | widest          | "A window"   | " pixels wide"
-  height           | shortest         | tallest         | "A window"   | " pixels high"
-  text_size        | 10               | 32              | "Text"       | " pixels"
+pub table Quantity   | least: Int        | most: Int       | subject: Str | unit: Str {
+  minimum            | smallest_minimum  | largest_minimum | "A minimum"  | " pixels"
+  maximum_pixels     | smallest_maximum  | largest_maximum | "A maximum"  | " pixels"
+  maximum_characters | fewest_characters | most_characters | "A maximum"  | " characters per line"
+  weight             | 1                 | max_pixels      | "A weight"   | ""
+  width              | narrowest         | widest          | "A window"   | " pixels wide"
+  height             | shortest          | tallest         | "A window"   | " pixels high"
+  text_size          | 10                | 32              | "Text"       | " pixels"
 }
 
 // Each range is just that of the type that its number is kept in.
 pub fn Quantity.allows(self, number: Int) -> Bool {
   claim result == match self {
     :minimum => Minimum.of(number) is not none
+    :maximum_pixels => MaximumPixels.of(number) is not none
+    :maximum_characters => MaximumCharacters.of(number) is not none
     :weight => Weight.of(number) is not none
     :width => Width.of(number) is not none
     :height => Height.of(number) is not none

@@ -3,9 +3,12 @@ import icons { Icon }
 import unicode
 import ../rules/editing
 import ../rules/geometry { Axis }
+import ../rules/maximums { filled_with, given_width, in_characters, in_pixels }
+import ../rules/quantities { Quantity }
+import ../rules/reading { script_of }
 import ../rules/tree { Content, Group, Node, Pane, max_name_length }
 import ../state
-import ./number_field { NumberField }
+import ./number_field { NumberField, OptionalNumberField }
 
 pub view Inspector(node: Node) {
   <div class="inspector" role="group" aria-label="Chosen part">
@@ -40,7 +43,7 @@ view PaneFields(pane: Pane) {
     </label>
     <label>
       "Filled with"
-      <select value={pane.content} on.change={set(Pane { ..pane, content: value })}>
+      <select value={pane.content} on.change={set(filled_with(pane, value, state.text_size))}>
         for content in Content.all key content {
           <option value={content.name}>{content.label}</option>
         }
@@ -62,6 +65,72 @@ view PaneFields(pane: Pane) {
         on.accept={set(Pane { ..pane, min_height: value })}
       />
     </label>
+  </div>
+  <MaximumFields pane={pane} on.change={set(value)}/>
+}
+
+table Unit   | label: Str   | quantity: Quantity {
+  characters | "Characters" | :maximum_characters
+  pixels     | "Pixels"     | :maximum_pixels
+}
+
+view MaximumFields(pane: Pane, on.change: Pane) {
+  // A maximum has its own unit. This is the one to show while there's none.
+  var last_unit = Unit.characters
+
+  live is_text = script_of(pane.content) is not none
+  live shown: (Int?, Unit) = match pane.max_width {
+    some(:pixels(width)) => (width, :pixels)
+    some(:characters(count)) => (count, :characters)
+    none => (none, if @is_text { @last_unit } else { :pixels })
+  }
+
+  live unit = @shown.1
+
+  fn set(number: Int) {
+    on.change(Pane { ..pane, max_width: if @unit == :pixels { :pixels(number) } else { :characters(number) } })
+  }
+
+  fn remove() {
+    @last_unit = @unit
+    on.change(Pane { ..pane, max_width: none })
+  }
+
+  fn switch_to(unit: Unit) {
+    @last_unit = unit
+    on.change(match unit {
+      :pixels => in_pixels(pane, state.text_size)
+      :characters => in_characters(pane, state.text_size)
+    })
+  }
+
+  <div>
+    <div class="pair">
+      <label>
+        "Maximum width"
+        <OptionalNumberField
+          quantity={@unit.quantity}
+          number={@shown.0}
+          placeholder="None"
+          aria-describedby="maximum-note"
+          on.accept={set(value)}
+          on.empty={remove()}
+        />
+      </label>
+      <label>
+        "Measured in"
+        <select value={@unit} disabled={not @is_text} on.change={switch_to(value)}>
+          for choice in Unit.all key choice { <option value={choice.name}>{choice.label}</option> }
+        </select>
+      </label>
+    </div>
+    <p id="maximum-note" role="status">
+      if given_width(pane, state.text_size) is some(width) and width < pane.min_width {
+        <b>"Its minimum of {pane.min_width.with_commas()} pixels is used instead."</b>
+      } else {
+        "Leave it empty for no maximum."
+      }
+    </p>
   </div>
 }
 

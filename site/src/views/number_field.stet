@@ -1,4 +1,5 @@
 // A field for a whole number. It's a text field, since the browser's own drops Persian digits.
+import unicode
 import widgets/toasts
 import ../rules/quantities { Quantity }
 
@@ -52,6 +53,19 @@ pub view NumberField(quantity: Quantity, number: Int, on.accept: Int, ...input) 
     shown="{number}"
     on.accept={on.accept(value)}
     on.refuse={toasts.show(quantity.range_in_words())}
+    ...
+  />
+}
+
+// The same, for a number that can be removed by emptying its field.
+pub view OptionalNumberField(quantity: Quantity, number: Int?, on.accept: Int, on.empty, ...input) {
+  <NumberInput
+    quantity={quantity}
+    shown={number.map(it => "{it}") else ""}
+    on.accept={on.accept(value)}
+    on.refuse={
+      if unicode.trim(value).is_empty() { on.empty() } else { toasts.show(quantity.range_in_words()) }
+    }
     ...
   />
 }
