@@ -8,6 +8,7 @@
   --page: light-dark(#f6f2ea, #14151c);
   --paper: light-dark(#fffefb, #1d1f29);
   --gutter: light-dark(#1d2442, #060810);
+  --too-wide: #c2210f;
   --saffron: #ffbf2e;
 }
 

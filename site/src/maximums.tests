@@ -1,7 +1,7 @@
 // Maximum widths, from the field that sets one to all that shows it.
-import test_tabs { BrowserTab, css, open_blank_tab, open_tab }
+import test_tabs { BrowserTab, css, open_blank_tab, open_tab, wait }
 import ./rules/desk { old_save }
-import ./steps { cap_texts, choose, enter, stored_desk, widths }
+import ./steps { Example, cap_texts, choose, divider, enter, pull, stored_desk, widths }
 
 with test_tabs
 
@@ -17,6 +17,19 @@ fn open_capped() -> BrowserTab {
 }
 
 fn characters(tab: BrowserTab) -> List<Text> { tab.texts(css("#screen-{monitor}-rtl .measure")) }
+
+// Each pane that's marked on one of the screens, which has to be the same in both directions.
+fn marks(tab: BrowserTab, screen: Int) -> List<Text> {
+  (names, labels) = (".pane:has(.limit) header", ".limit")
+  found = ["ltr", "rtl"].map(direction => {
+    preview = "#screen-{screen}-{direction}"
+    marked = tab.texts(css("{preview} {labels}"))
+    List.filled_by(marked.size, i => "{tab.texts(css("{preview} {names}"))[i]}: {marked[i]}")
+  })
+
+  expect found[0] == found[1]
+  found[0]
+}
 
 fn maximum(tab: BrowserTab) -> Text { "{tab.value("Maximum width")} {tab.value("Measured in")}" }
 
@@ -67,6 +80,90 @@ test "a maximum is refused out of range, gives way to the minimum, and goes when
   expect tab.count(css(".toast")) == 0
   tab.click("Undo")
   expect widths(tab, monitor)[1] == 320
+}
+
+// The texts are capped, Files has a maximum of 300 pixels, and Glossary one of 400.
+fn open_all_capped() -> BrowserTab {
+  tab = open_capped()
+  for (pane, most) in [(Example.files, 300), (Example.glossary, 400)] {
+    choose(tab, pane)
+    enter(tab, "Maximum width", "{most}")
+  }
+
+  tab
+}
+
+test "in a row that's too wide, the first pane to fold takes the rest, and no divider moves" {
+  tab = open_all_capped()
+  enter(tab, "Window width", "1802")
+  for preview in ["stage-ltr", "stage-rtl"] {
+    expect tab.texts(css("#{preview} .limit")) == ["max", "max", "max", "max"]
+  }
+
+  expect tab.texts(css("#report"))
+    == ["Every pane shows. Files, Source, Translation and Glossary are at their maximums."]
+  expect widths(tab, monitor) == [1058, 512, 572, 1090, 400]
+  expect marks(tab, monitor)
+    == ["Files: too wide", "Source: max", "Translation: max", "Glossary: max"]
+  expect tab.texts(css(".report"))[monitor]
+    == "Every pane shows. Source, Translation and Glossary are at their maximums. Files is too wide."
+  expect_stuck(tab, "Files")
+
+  tab.resize(1280, 1100)
+  pull(tab, css(".entry", text: "Glossary"), 0.0, down: -40.0)
+  wait(300ms)
+  tab.pointer_up()
+  expect widths(tab, monitor) == [300, 512, 572, 1090, 1158]
+  expect marks(tab, monitor)
+    == ["Files: max", "Source: max", "Translation: max", "Glossary: too wide"]
+}
+
+fn expect_stuck(tab: BrowserTab, after: Str) {
+  before = stored_desk(tab)
+  for direction in ["ltr", "rtl"] {
+    for right in [-30.0, 30.0] {
+      pull(tab, divider("screen-{monitor}-{direction}", after), right)
+      tab.pointer_up()
+      expect stored_desk(tab) == before
+    }
+  }
+}
+
+test "stacked texts share the smaller maximum, unless a minimum is wider" {
+  tab = open_tab("/")
+  tab.click("Open One above the other")
+  cap_texts(tab)
+  expect widths(tab, monitor) == [808, 512, 512, 1228, 1228]
+    and characters(tab) == ["75 ch", "66 ch"]
+  expect marks(tab, monitor) == ["Source: max"]
+  choose(tab, :translation)
+  enter(tab, "Minimum width", "600")
+  expect widths(tab, monitor)[1..3] == [600, 600]
+  expect marks(tab, monitor) == ["Source: too wide", "Translation: max"]
+  expect tab.texts(css("#screen-{monitor}-rtl .tone-0 .fit")) == ["min"]
+}
+
+test "on a phone, every mark is inside its pane and clear of the figures" {
+  set_time_limit(120s)
+  tab = open_all_capped()
+  if each(false, true) {
+    tab.click("Open One above the other")
+    cap_texts(tab)
+    choose(tab, :translation)
+    enter(tab, "Minimum width", "600")
+  }
+
+  tab.click("Wide monitor")
+  tab.resize(360, 740)
+  expect not tab.overflows_horizontally(css("html, .stage, .panel"))
+  panes = tab.bounding_boxes(css(".pane:has(.limit)"))
+  figures = tab.bounding_boxes(css(".pane:has(.limit) :is(.size, .measure)"))
+  expect panes.size >= 8
+  expect not tab.overflows_horizontally(css(".marks"))
+  for i, mark in tab.bounding_boxes(css(".marks")) {
+    pane = panes[i]
+    expect pane.y <= mark.y and not figures.any(figure => figure.overlaps(mark))
+  }
 }
 
 test "with no maximum, switching units, stepping or entering nothing leaves nothing to undo" {

@@ -50,6 +50,8 @@ pub live workspace: Workspace = match @drag {
   none => @store.value.workspace
 }
 
+pub live has_maximums = @workspace.root.panes().any(pane => pane.max_width is not none)
+
 // If the chosen part has gone, the whole workspace stands in for it.
 pub live selected: Node = @workspace.root.find(@selected_id) else @workspace.root
 

@@ -1,7 +1,8 @@
-// Says in words which panes a window folds away, and which it shrinks as far as they go.
+// Says in words which panes a window folds away, and which it shrinks or widens as far as they go.
 import ./arrangement { PlacedPane, has_minimum }
 import ./geometry { Extent }
 import ./layout { lay_out }
+import ./maximums { given_width, widest_width }
 import ./reading { TextSize }
 import ./workspace { Workspace }
 
@@ -22,6 +23,22 @@ pub fn fit_of(placed: PlacedPane) -> Fit {
   if spare == 0 { :tight } else { :squeezed }
 }
 
+pub table Fullness | label: Str {
+  under            | ""
+  full             | "max"
+  over             | "too wide"
+}
+
+pub fn fullness_of(placed: PlacedPane, size: TextSize) -> Fullness {
+  spec most = given_width(placed.pane, size).map(given => max(given, placed.pane.min_width))
+  claim (result == :full) == (most == placed.area.width)
+  claim (result == :over) == (most is some(width) and placed.area.width > width)
+
+  widest = widest_width(placed.pane, size) else return :under
+  if placed.area.width < widest { return :under }
+  if placed.area.width == widest { :full } else { :over }
+}
+
 pub fn report(space: Workspace, window: Extent, size: TextSize) -> Text {
   drawn = lay_out(space, window, :ltr, size).panes
   folded = space.names(space.fold_order.filter(id => not drawn.any(it => it.pane.id == id)))
@@ -31,15 +48,33 @@ pub fn report(space: Workspace, window: Extent, size: TextSize) -> Text {
     } else {
       sentence(folded, "folds away", "fold away")
     },
-    sentence(names_with(drawn, :tight), "is at its minimum", "are at their minimums"),
-    sentence(names_with(drawn, :squeezed), "is under its minimum, but never folds", ""),
+    sentence(
+      names_where(drawn, it => fit_of(it) == :tight),
+      "is at its minimum",
+      "are at their minimums",
+    ),
+    sentence(
+      names_where(drawn, it => fit_of(it) == :squeezed),
+      "is under its minimum, but never folds",
+      "",
+    ),
+    sentence(
+      names_where(drawn, it => fullness_of(it, size) == :full),
+      "is at its maximum",
+      "are at their maximums",
+    ),
+    sentence(
+      names_where(drawn, it => fullness_of(it, size) == :over),
+      "is too wide",
+      "are too wide",
+    ),
   ]
 
   sentences.filter(it => not it.is_empty()).join(" ")
 }
 
-fn names_with(drawn: [PlacedPane], fit: Fit) -> List<Text> {
-  drawn.filter(it => fit_of(it) == fit).map(it => it.pane.name)
+fn names_where(drawn: [PlacedPane], is_named: fn(PlacedPane) -> Bool) -> List<Text> {
+  drawn.filter(is_named).map(it => it.pane.name)
 }
 
 // Each name is isolated, or two Persian names would swap places in an English sentence.

@@ -18,3 +18,4 @@ figcaption button { grid-area: 1 / 2 / 3; align-self: center }
 
 /* Its height is fixed for the same reason as the stage's report. */
 .report { height: 3lh; overflow-y: auto; overflow-wrap: anywhere; margin: 0; color: var(--muted-foreground); font-size: 13px }
+.report.longer { height: 5lh }

@@ -47,11 +47,32 @@ header {
 
 header b { font-weight: 600 }
 
+.labels { position: absolute; inset: auto 0 0; display: flex; flex-direction: column }
+
+/* A pane that has reached its maximum has its marks above the footer, so that they can't push the
+   figures out, and they stay if those vanish. */
+.marks {
+  position: sticky;
+  top: 0;
+  display: flex;
+  flex-wrap: wrap;
+  justify-content: center;
+  gap: 1px 2px;
+  padding-bottom: 1px;
+  font-size: 10.5px;
+  line-height: 13px;
+  text-align: center;
+}
+
+.marks span { padding-inline: min(0.45em, 4%); border-radius: 7px }
+.marks + footer { padding-block: 1px; line-height: 13px }
+.limit { background: var(--foreground); color: var(--paper) }
+.limit.over { background: var(--too-wide); color: white }
+
 /* It vanishes if the pane is drawn too small for it. A container query would slow a drag. */
 footer {
   opacity: calc((var(--scale) - var(--least-scale)) * 10000);
-  position: absolute;
-  inset: auto 0 0;
+  position: relative;
   display: flex;
   flex-wrap: wrap;
   justify-content: center;

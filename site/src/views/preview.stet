@@ -6,7 +6,7 @@ import ../rules/geometry { Area, Direction, Extent }
 import ../rules/handles { reach_of }
 import ../rules/layout { lay_out }
 import ../rules/reading { characters_per_line, comfort, script_of }
-import ../rules/report { fit_of }
+import ../rules/report { fit_of, fullness_of }
 import ../state
 import ./sample { Sample }
 
@@ -68,23 +68,31 @@ fn percent(part: Int, whole: Int) -> F64 { 100.0 * F64(part) / F64(whole) }
 
 view PaneFace(placed: PlacedPane, direction: Direction) {
   (pane, area) = (placed.pane, placed.area)
+  (fit, fullness) = (fit_of(placed), fullness_of(placed, state.text_size))
 
   <Sample area={area} content={pane.content} direction={direction}/>
   <header><b dir="auto">{pane.name}</b></header>
-  <footer dir="ltr" style.--least-scale={max(54.0 / F64(area.width), 44.0 / F64(area.height))}>
-    <span class="size">"{area.width} × {area.height}"</span>
-    fit = fit_of(placed)
-    if fit != :roomy { <span class="fit">{fit.label}</span> }
-    if script_of(pane.content) is some(script) {
-      characters = characters_per_line(area.width, script, state.text_size)
-      <span
-        class="measure {comfort(characters).name}"
-        title="{characters} characters per line: {comfort(characters).label}"
-      >
-        "{characters} ch"
-      </span>
+  <div class="labels">
+    if fullness != :under {
+      <div class="marks">
+        if fit != :roomy { <span class="fit">{fit.label}</span> }
+        <span class="limit {fullness.name}">{fullness.label}</span>
+      </div>
     }
-  </footer>
+    <footer dir="ltr" style.--least-scale={max(54.0 / F64(area.width), 44.0 / F64(area.height))}>
+      <span class="size">"{area.width} × {area.height}"</span>
+      if fit != :roomy and fullness == :under { <span class="fit">{fit.label}</span> }
+      if script_of(pane.content) is some(script) {
+        characters = characters_per_line(area.width, script, state.text_size)
+        <span
+          class="measure {comfort(characters).name}"
+          title="{characters} characters per line: {comfort(characters).label}"
+        >
+          "{characters} ch"
+        </span>
+      }
+    </footer>
+  </div>
 }
 
 // The divider reports its moves in the direction of reading, which is how the rules take them.

@@ -59,5 +59,6 @@ footer p { margin: 0 }
   .mirror { --tallest: 56cqw; grid-auto-flow: row }
   .side-ltr, .side-rtl { align-items: center }
   .controls .end { margin-inline-start: 0 }
+  #report.longer { height: 4lh }
   footer { flex-direction: column; gap: 0; margin: 0; text-align: center }
 }

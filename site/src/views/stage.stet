@@ -41,7 +41,9 @@ pub view Stage() {
       }
     </div>
     <footer>
-      <p id="report" role="status">{report(state.workspace, state.window, state.text_size)}</p>
+      <p id="report" role="status" class.longer={state.has_maximums}>
+        {report(state.workspace, state.window, state.text_size)}
+      </p>
       <p class="hint">"Drag any divider, and every preview follows."</p>
     </footer>
   </section>
