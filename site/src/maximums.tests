@@ -35,6 +35,38 @@ fn maximum(tab: BrowserTab) -> Text { "{tab.value("Maximum width")} {tab.value("
 
 fn note(tab: BrowserTab) -> Text { tab.texts(css("#maximum-note b")).join("") }
 
+// The window width at which a pane's one run of this kind begins, read from where it's drawn.
+fn run_from(tab: BrowserTab, pane: Example, kind: Str) -> F64 {
+  track = tab.bounding_box("Width ruler")
+  run = tab.bounding_box(css(".lane.tone-{Int(pane)} .{kind}"))
+  320.0 * 16.0.pow((run.x - track.x) / track.width)
+}
+
+fn expect_capped(tab: BrowserTab) {
+  expect widths(tab, monitor) == [547, 512, 572, 1090, 911]
+  expect marks(tab, monitor) == ["Source: max", "Translation: max"]
+  expect characters(tab) == ["75 ch", "75 ch"]
+  expect widths(tab, laptop)[1..3] == [392, 478] and widths(tab, half_laptop)[..2] == [320, 357]
+  expect tab.texts(css("tbody .score"))[..2] == ["6 of 6", "4 of 6"]
+  expect tab.texts(css(".folds b")) == ["Under 1,098", "Under 872", "Under 646", "Under 546"]
+  expect (run_from(tab, :translation, "full") - 1585.0).abs() <= 2.0
+  expect (run_from(tab, :source, "full") - 1642.0).abs() <= 2.0
+  expect tab.count(css(".lane .full")) == 2 and tab.count(css(".lane .over")) == 0
+}
+
+test "capped texts read well on every screen, and are saved with their layout" {
+  set_time_limit(120s)
+  tab = open_capped()
+  expect_capped(tab)
+  tab.click("Save layout")
+  enter(tab, "Layout's name", "Capped")
+  tab.reload()
+  tab.click("Open Wide margins")
+  expect marks(tab, monitor).is_empty()
+  tab.click("Open Capped")
+  expect_capped(tab)
+}
+
 test "characters follow the text size, and are converted with the unit or the content" {
   tab = open_capped()
   enter(tab, "Text size", "20")
@@ -107,6 +139,9 @@ test "in a row that's too wide, the first pane to fold takes the rest, and no di
     == ["Files: too wide", "Source: max", "Translation: max", "Glossary: max"]
   expect tab.texts(css(".report"))[monitor]
     == "Every pane shows. Source, Translation and Glossary are at their maximums. Files is too wide."
+  expect (run_from(tab, :files, "over") - 1803.0).abs() < 0.5
+  expect tab.texts(css(".key span"))
+    == ["at minimum width", "wider", "at maximum width", "too wide"]
   expect_stuck(tab, "Files")
 
   tab.resize(1280, 1100)

@@ -1,14 +1,16 @@
-// Each pane's story across all window widths: where it's folded, at its minimum, or wider.
+// Each pane's story across all window widths: where it's folded, and how it stands to its limits.
 import ./bands { Band }
 import ./geometry { Extent }
 import ./layout { lay_out }
+import ./maximums { widest_width }
 import ./reading { TextSize }
+import ./report { Fullness }
 import ./shares { Pixels }
 import ./tree { Pane }
 import ./workspace { Workspace }
 
 // Window widths at which a pane shows. If it `is_tight`, it's no wider than its minimum.
-pub data Run { from: Pixels, to: Pixels, is_tight: Bool }
+pub data Run { from: Pixels, to: Pixels, is_tight: Bool, fullness: Fullness = :under }
 
 // Returns the runs from narrowest to widest, given the bands for this height.
 pub fn runs_of(
@@ -21,13 +23,28 @@ pub fn runs_of(
   var runs = List<Run>()
   for band in bands.reversed() {
     if not band.shown.has(pane.id) { continue }
-    roomy_from = first_roomy_width(pane, space, height, band, size)
-    if roomy_from > band.from {
-      extend(edit runs, Run { from: band.from, to: roomy_from - 1, is_tight: true })
+    roomy_from = first_width_over(pane.min_width, pane, space, height, band, size)
+    (full_from, over_from) = match widest_width(pane, size) {
+      some(most) => (
+        first_width_over(most - 1, pane, space, height, band, size),
+        first_width_over(most, pane, space, height, band, size),
+      )
+      none => (band.to + 1, band.to + 1)
     }
 
-    if roomy_from <= band.to {
-      extend(edit runs, Run { from: roomy_from, to: band.to, is_tight: false })
+    var from: Int = band.from
+    for next in [roomy_from, full_from, over_from, band.to + 1].sorted() {
+      if next == from { continue }
+      fullness: Fullness = if from >= over_from {
+        :over
+      } else if from >= full_from {
+        :full
+      } else {
+        :under
+      }
+
+      extend(edit runs, Run { from, to: next - 1, is_tight: from < roomy_from, fullness })
+      from = next
     }
   }
 
@@ -35,15 +52,20 @@ pub fn runs_of(
 }
 
 fn extend(edit runs: List<Run>, run: Run) {
-  if edit runs.last() is some(last) and last.to + 1 == run.from and last.is_tight == run.is_tight {
+  if edit runs.last() is some(last)
+      and last.to + 1 == run.from
+      and last.is_tight == run.is_tight
+      and last.fullness == run.fullness {
     last.to = run.to
   } else {
     runs.push(run)
   }
 }
 
-// Within a band, a pane never shrinks as the window grows, so this can search by halves.
-fn first_roomy_width(
+// The first of a band's widths at which a pane has more than `limit`, or else the one after its
+// last. Within a band, a pane never shrinks as the window grows, so this can search by halves.
+fn first_width_over(
+  limit: Int,
   pane: Pane,
   space: Workspace,
   height: Pixels,
@@ -51,13 +73,13 @@ fn first_roomy_width(
   size: TextSize,
 ) -> Int {
   // Most bands are the same from end to end, and a drag works this out at every move.
-  if is_roomy(pane, space, Extent { width: band.from, height }, size) { return band.from }
-  if not is_roomy(pane, space, Extent { width: band.to, height }, size) { return band.to + 1 }
+  if is_over(limit, pane, space, Extent { width: band.from, height }, size) { return band.from }
+  if not is_over(limit, pane, space, Extent { width: band.to, height }, size) { return band.to + 1 }
 
   var low = band.from + 1, high: Int = band.to
   while low < high {
     width = (low + high) / 2
-    if is_roomy(pane, space, Extent { width, height }, size) {
+    if is_over(limit, pane, space, Extent { width, height }, size) {
       high = width
     } else {
       low = width + 1
@@ -67,7 +89,7 @@ fn first_roomy_width(
   low
 }
 
-fn is_roomy(pane: Pane, space: Workspace, window: Extent, size: TextSize) -> Bool {
+fn is_over(limit: Int, pane: Pane, space: Workspace, window: Extent, size: TextSize) -> Bool {
   lay_out(space, window, :ltr, size).panes
-    .any(it => it.pane.id == pane.id and it.area.width > pane.min_width)
+    .any(it => it.pane.id == pane.id and it.area.width > limit)
 }

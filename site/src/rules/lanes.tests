@@ -1,5 +1,6 @@
 import ./bands { bands }
-import ./sketches { Sketch, pane, row, scenes, sketched }
+import ./report { fullness_of }
+import ./sketches { Sketch, capped_scenes, pane, row, scenes, sketched }
 
 test "a pane is tight from where it appears until its weight earns it more" {
   space = Workspace { root: row(9, [pane(1), pane(2, weight: 3)]), fold_order: [1, 2] }
@@ -10,8 +11,20 @@ test "a pane is tight from where it appears until its weight earns it more" {
     == [Run { from: 206, to: 407, is_tight: true }, Run { from: 408, to: 900, is_tight: false }]
 }
 
+test "a pane can be at both of its limits, and is over its maximum once the others have theirs" {
+  root = row(9, [pane(1, most: :pixels(100)), pane(2, most: :pixels(300))])
+  space = Workspace { root, fold_order: [1, 2] }
+  found = bands(space, 500, 100, 900)
+  expect runs_of(root.panes()[0], space, 500, found, 16) == [
+    Run { from: 206, to: 406, is_tight: true, fullness: :full },
+    Run { from: 407, to: 900, is_tight: false, fullness: :over },
+  ]
+}
+
 test "the runs agree with a layout at any width" (sketches: List<Sketch>, size: Extent, seed: u32) {
-  for (space, window) in [(sketched(sketches), size)] + scenes(seed)[..3] {
+  for (space, window) in [(sketched(sketches), size)]
+      + scenes(seed)[..3]
+      + capped_scenes(seed)[3..6] {
     expect_runs_agree(space, window)
   }
 }
@@ -24,18 +37,23 @@ fn expect_runs_agree(space: Workspace, window: Extent) {
     runs = runs_of(pane, space, height, found, 16).filter(run => run.from <= width <= run.to)
     boxes = drawn.filter(it => it.pane == pane)
     expect runs.map(run => run.is_tight) == boxes.map(it => it.area.width <= pane.min_width)
+    expect runs.map(run => run.fullness) == boxes.map(it => fullness_of(it, 16))
   }
 }
 
 test "the runs agree with the layouts at every width" {
-  (space, window) = scenes(1)[each(0..10)]
+  (space, window) = (scenes(1) + capped_scenes(1))[each(0..20)]
   found = bands(space, window.height, 320, 5120)
   lanes = space.root.panes().map(it => (it, runs_of(it, space, window.height, found, 16)))
   for width in 320..=5120 {
     drawn = lay_out(space, Extent { ..window, width }, :ltr, 16).panes
     for (pane, runs) in lanes {
-      expect runs.filter(run => run.from <= width <= run.to).map(run => run.is_tight)
-        == drawn.filter(it => it.pane.id == pane.id).map(it => it.area.width <= pane.min_width)
+      expect runs
+          .filter(run => run.from <= width <= run.to)
+          .map(run => (run.is_tight, run.fullness))
+        == drawn
+          .filter(it => it.pane.id == pane.id)
+          .map(it => (it.area.width <= pane.min_width, fullness_of(it, 16)))
     }
   }
 }

@@ -22,6 +22,11 @@
 .run.tight {
   background: repeating-linear-gradient(135deg, var(--tone) 0 2px, color-mix(in oklab, var(--tone) 22%, var(--paper)) 2px 5px);
 }
+
+/* A pane can be at its minimum and its maximum at once, so these rails leave room for hatching. */
+.run.full { border-block: 3px solid var(--foreground) }
+.run.full:not(.tight) { background: color-mix(in oklab, var(--tone) 45%, var(--paper)) }
+.run.over { background: radial-gradient(circle, white 1.5px, transparent 2px) 0 50% / 7px 7px, var(--too-wide) }
 .lane .run { position: absolute; inset-block: 4px }
 
 .mark, .absent { position: absolute; top: 3px; padding-inline: 4px; background: var(--paper); line-height: 16px }
@@ -41,9 +46,9 @@
 .cursor { z-index: 2; margin-left: -1px; border-left: 2px solid var(--saffron); filter: drop-shadow(0 0 1px rgb(0 0 0 / 0.5)) }
 .cursor b { top: 100%; padding: 1px 8px; border-radius: 1em; background: var(--saffron); color: #231a00; font-size: 12px }
 
-.key { --tone: #6c7694; display: flex; align-items: center; gap: 6px; margin-inline-start: auto }
-.key .run { width: 22px; height: 11px }
-.key .run:not(.tight) { margin-inline-start: 8px }
+.key { --tone: #6c7694; display: flex; flex-wrap: wrap; gap: 2px 14px; margin-inline-start: auto }
+.key span { display: flex; align-items: center; gap: 6px }
+.key .run { width: 22px; height: 14px }
 
 .folds { display: flex; flex-wrap: wrap; gap: 6px; margin: 0; padding: 0; list-style: none }
 .folds li { margin: 0 }

@@ -22,7 +22,12 @@ pub view Ruler() {
     <header>
       <h2 id="ruler-title">"Where panes fold"</h2>
       <p>"In windows {@height.with_commas()} px high. Drag across to resize the preview."</p>
-      <p class="key"><i class="run tight"></i>"at minimum width" <i class="run"></i>"wider"</p>
+      <p class="key">
+        <span><i class="run tight"></i>"at minimum width"</span>
+        <span><i class="run"></i>"wider"</span>
+        <span><i class="run full"></i>"at maximum width"</span>
+        <span><i class="run over"></i>"too wide"</span>
+      </p>
     </header>
     <div class="ruler">
       <ul class="names" aria-hidden="true">
@@ -100,7 +105,7 @@ view Lane(pane: Pane) {
   <div class="lane tone-{pane.id}">
     for i, run in @runs key i {
       <i
-        class="run"
+        class="run {run.fullness.name}"
         class.tight={run.is_tight}
         style.left="{percent(run.from)}%"
         style.right="{100.0 - percent(min(run.to + 1, widest))}%"
