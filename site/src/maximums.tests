@@ -1,6 +1,7 @@
 // Maximum widths, from the field that sets one to all that shows it.
 import test_tabs { BrowserTab, css, open_blank_tab, open_tab, wait }
 import ./rules/desk { old_save }
+import ./rules/geometry { Direction }
 import ./steps { Example, cap_texts, choose, divider, enter, pull, stored_desk, widths }
 
 with test_tabs
@@ -176,6 +177,62 @@ test "stacked texts share the smaller maximum, unless a minimum is wider" {
   expect widths(tab, monitor)[1..3] == [600, 600]
   expect marks(tab, monitor) == ["Source: too wide", "Translation: max"]
   expect tab.texts(css("#screen-{monitor}-rtl .tone-0 .fit")) == ["min"]
+}
+
+// Drags a divider of the stage by some of the window's pixels, in the direction of reading. The
+// browser is sized so that the wide monitor is drawn at just half its size.
+fn drag(tab: BrowserTab, direction: Direction, screen: Str, after: Str, distance: F64) {
+  tab.resize(1674, 1200)
+  tab.click(screen)
+  tab.click(direction.name.upper_ascii())
+  preview = "stage-{direction.name}"
+  scale = tab.bounding_box(css("#{preview}")).width
+    / (tab.value("Window width").to_float() else panic("it's a number"))
+  pull(tab, divider(preview, after), scale * if direction == :ltr { distance } else { -distance })
+  tab.pointer_up()
+}
+
+test "a divider stops when the pane that it leaves reaches its maximum" {
+  set_time_limit(120s)
+  tab = open_capped()
+  expect_stuck(tab, "Source")
+  drag(tab, each(Direction.all), "Laptop", "Source", 150.0)
+  expect widths(tab, laptop)[1..3] == [512, 358]
+  expect_stuck(tab, "Source")
+}
+
+test "texts at their maximums are pulled along by a divider, and still read well on the laptop" {
+  set_time_limit(120s)
+  (tab, direction) = (open_capped(), each(Direction.all))
+  panes = stored_desk(tab).workspace.root.panes()
+  drag(tab, direction, "Wide monitor", "Files", -100.0)
+  expect widths(tab, monitor) == [447, 512, 572, 1090, 1011]
+    and widths(tab, laptop)[1..3] == [382, 467]
+  expect tab.texts(css("tbody .score"))[0] == "6 of 6"
+  tab.click("Undo")
+  drag(tab, direction, "Wide monitor", "Files", -500.0)
+  expect widths(tab, monitor) == [220, 512, 572, 1090, 1238]
+  tab.click("Undo")
+  drag(tab, direction, "Wide monitor", "Files", 100.0)
+  expect widths(tab, monitor) == [647, 443, 541, 990, 911]
+  expect stored_desk(tab).workspace.root.panes() == panes
+}
+
+test "a drag, the ruler, the table, the charts and the thumbnails all go by the text size" {
+  tab = open_capped()
+  enter(tab, "Text size", "20")
+  expect tab.texts(css("tbody .readings"))[monitor] == "Persian 75 English 75"
+  expect tab.count(css("tbody rect.tone-1[width='632'] + rect.tone-0[width='707']")) == 1
+  for script in ["persian", "english"] {
+    expect (tab.attribute(css("#chart-{script} .now"), "d") else "").ends_with("L100.00 75")
+  }
+
+  // The texts' column is 1,345 wide when it has 68% of what the dividers leave of 1,990.
+  expect (run_from(tab, :source, "full") - 1990.0).abs() <= 2.0
+  expect tab.texts(css(".report"))[monitor]
+    == "Every pane shows. Source and Translation are at their maximums."
+  drag(tab, :rtl, "Wide monitor", "Files", -100.0)
+  expect widths(tab, monitor) == [351, 632, 707, 1345, 852]
 }
 
 test "on a phone, every mark is inside its pane and clear of the figures" {
