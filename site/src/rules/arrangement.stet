@@ -1,7 +1,7 @@
 // Where every pane and divider goes in a window.
 import ./ceilings { ceiling_of, ceilings }
 import ./geometry { Area, Axis, covers, gap }
-import ./line { Divider, Line, cell_in, divider_in, follows_weights, line_up }
+import ./line { Divider, Line, cell_in, divider_in, follows_weights, line_up, sums_are_limited }
 import ./reading { TextSize }
 import ./tree { Group, Id, Node, Pane, folds_with_its_panes, max_span, panes_in, span_of }
 
@@ -77,6 +77,7 @@ pub fn line_of(group: Group, area: Area, shown: [Id], size: TextSize) -> Line? {
   weights = group.children.map(child => child.weight)
   least = group.children.map(child => child.span(group.axis, shown))
   length = area.length(group.axis)
+  proof sums_are_limited(least)
   if not 0 < least.sum() <= length + gap { return none }
   line_up(area, group.axis, weights, least, ceilings(group, least, length, shown, size))
 }

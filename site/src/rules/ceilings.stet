@@ -1,10 +1,12 @@
 // The most room that each part of a row may have. All of it is measured in spans, as in tree.stet.
 import ./geometry { gap }
-import ./line { Span }
+import ./line { Span, are_limits }
 import ./maximums { widest_width }
 import ./reading { TextSize }
 import ./shares { Pixels }
-import ./tree { Group, Id, Node, max_span, panes_in, span_of }
+import ./tree { Group, Id, Node, folds_with_its_panes, max_span, panes_in, span_of }
+
+part proofs/ceilings
 
 // A part's maximum width with one divider after it, if it has one. It's 0 once it has folded away.
 pub spec fn maximum_of(node: Node, shown: [Id], size: TextSize) -> Int? {
@@ -48,13 +50,17 @@ fn maximum(node: Node, shown: [Id], size: TextSize) -> Span? {
   }
 
   parts = group.children.map(child => maximum(child, shown, size))
-  if group.axis == :across or parts.all(part => part == 0) { return total(parts) }
+  proof parts_are_limited(group.children, parts, shown, size)
+  if parts.all(part => part == 0) { return 0 }
+  prove span_of(node, :across, shown) > 0
+  if group.axis == :across {
+    prove group.children.sum(child => span_of(child, :across, shown))
+      == span_of(node, :across, shown)
+    return if parts.has(none) { none } else { parts.sum(part => part else 0) }
+  }
+
   smallest = try parts.filter_map(part => part).filter(most => most > 0).min()
   max(smallest, node.span(:across, shown))
-}
-
-fn total(parts: [Span?]) -> Span? {
-  if parts.has(none) { none } else { parts.sum(part => part else 0) }
 }
 
 // `shown` is in the folding order. This is how many of those panes have to leave, from the first
@@ -66,8 +72,9 @@ pub spec fn stay_of(node: Node, shown: [Id]) -> Int {
 }
 
 fn stay(node: Node, shown: [Id]) -> Size {
-  claim result == stay_of(node, shown)
+  claim result == stay_of(node, shown) and (result > 0) == (span_of(node, :across, shown) > 0)
 
+  proof folds_with_its_panes(node, :across, shown)
   panes = node.panes()
   (shown.find_last_where(id => panes.any(pane => pane.id == id)) else return 0) + 1
 }
@@ -83,9 +90,15 @@ pub spec fn goes_first(parts: [Node], index: Size, shown: [Id]) -> Bool {
 
 fn first_to_go(parts: [Node], shown: [Id]) -> Size {
   proved require any part in parts { span_of(part, :across, shown) > 0 }
+  claim never panics except ["deep recursion"]
   claim goes_first(parts, result, shown)
 
   stays = parts.map(part => stay(part, shown))
+  prove every i, part in parts {
+    stays[i] == stay_of(part, shown) and (stays[i] > 0) == (span_of(part, :across, shown) > 0)
+  }
+
+  prove any it in stays { it > 0 }
   shortest = stays.filter(it => it > 0).min() else panic("some part shows")
   stays.find(shortest) else panic("it's one of them")
 }
@@ -123,7 +136,7 @@ pub fn ceilings(
   proved require 0 < least.sum() <= length + gap
   claim never panics except ["deep recursion"]
   claim terminates
-  claim result.size == least.size and result.sum() >= length + gap
+  claim are_limits(least, result, length) and result.sum() >= length + gap
   claim every i, most in result { most == ceiling_of(group, length, shown, size, i) }
 
   whole = length + gap
@@ -132,7 +145,9 @@ pub fn ceilings(
   }
 
   parts = group.children.map(child => maximum(child, shown, size))
+  proof parts_are_limited(group.children, parts, shown, size)
   var most: List<Span> = parts.map(part => min(part else whole, whole))
+  proof leaves_the_same(least, parts, most, length)
   left_over = whole - most.sum()
   if left_over > 0 { most[first_to_go(group.children, shown)] += left_over }
   most

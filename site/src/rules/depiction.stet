@@ -1,9 +1,10 @@
 // What it means for an arrangement to be a true picture of a workspace. It's all claims and proofs.
 import ./arrangement {
-  Arrangement, PlacedPane, Way, divider_at, follows_lines, has_ceilings, is_lined_up, line_in, panes_at,
-  panes_before,
+  Arrangement, PlacedPane, Way, divider_at, follows_lines, has_ceilings, is_lined_up, line_in,
+  panes_at, panes_before,
 }
-import ./geometry { Area }
+import ./ceilings { ceiling_of, goes_first, maximum_of, total_of }
+import ./geometry { Area, gap }
 import ./line { Line, cell_in, divider_in, follows_weights }
 import ./reading { TextSize }
 import ./tree { Group, Id, Node, span_of }
@@ -39,6 +40,64 @@ pub spec fn divides(line: Line, group: Group, area: Area, shown: [Id], size: Tex
     and line.least == group.children.map(child => span_of(child, group.axis, shown))
     and has_ceilings(line, group, shown, size)
     and follows_weights(line, group.children.map(child => child.weight))
+    and (group.axis == :down or keeps_maximums(line, group.children, shown, size))
+}
+
+// No part of a row is over its maximum while another is under its own or has none. If one is over,
+// it's the one that would go first.
+pub spec fn keeps_maximums(line: Line, parts: [Node], shown: [Id], size: TextSize) -> Bool {
+  opaque
+  parts.size == line.spans.size and every i, part in parts {
+    if maximum_of(part, shown, size) is some(most) and line.spans[i] > most {
+      goes_first(parts, i, shown)
+        and every j, other in parts { j == i or maximum_of(other, shown, size) == line.spans[j] }
+    }
+  }
+}
+
+proof fn ceilings_keep_maximums(line: Line, group: Group, shown: [Id], size: TextSize) {
+  require line.axis == :across and group.axis == :across and has_ceilings(line, group, shown, size)
+  claim keeps_maximums(line, group.children, shown, size)
+
+  prove every i, part in group.children {
+    if maximum_of(part, shown, size) is some(most) and line.spans[i] > most {
+      goes_first(group.children, i, shown) and every j, other in group.children {
+        j == i or maximum_of(other, shown, size) == line.spans[j]
+      }
+    }
+  } by {
+    if maximum_of(part, shown, size) is some(limit) and line.spans[i] > limit {
+      others_are_full(line, group, shown, size, i)
+    }
+  }
+}
+
+proof fn others_are_full(line: Line, group: Group, shown: [Id], size: TextSize, over: Size) {
+  require line.axis == :across and group.axis == :across and has_ceilings(line, group, shown, size)
+  require over < group.children.size and over < line.spans.size
+  require maximum_of(group.children[over], shown, size) is some(most) and line.spans[over] > most
+  claim goes_first(group.children, over, shown)
+  claim every j, other in group.children {
+    j == over or maximum_of(other, shown, size) == line.spans[j]
+  }
+
+  parts = group.children.map(child => maximum_of(child, shown, size))
+  whole = line.area.width + gap
+  prove line.most[over] == ceiling_of(group, line.area.width, shown, size, over)
+  prove goes_first(group.children, over, shown) and (total_of(parts) else whole) < whole
+  prove every j in 0..parts.size { j == over or not goes_first(group.children, j, shown) }
+
+  // No part has more than its due, and their dues add up to the whole row, so each has just that.
+  left_over = whole - parts.sum(part => part else 0)
+  dues =
+    range_list(0, parts.size).map(j => (parts[j] else 0) + if j == over { left_over } else { 0 })
+  prove every j, due in dues { line.spans[j] <= due }
+  prove every n in 0..=parts.size {
+    dues[..n].sum() == parts[..n].sum(part => part else 0) + if over < n { left_over } else { 0 }
+  }
+
+  prove dues.sum() == line.spans.sum()
+  prove every j, due in dues { line.spans[j] == due }
 }
 
 // A line's parts come in order. Between two neighbors there's a divider of 6 pixels, and no more.
@@ -78,6 +137,7 @@ proof fn depicts_part(placed: Arrangement, node: Node, area: Area, shown: [Id], 
   claim depicts(placed, node, area, shown, size)
 
   if node.part is :group(group) and line_in(group, area, shown, size) is some(line) {
+    if group.axis == :across { ceilings_keep_maximums(line, group, shown, size) }
     prove every i, child in group.children {
       if divider_in(line, i) is some(divider) {
         any it in placed.dividers { it.divider == divider }

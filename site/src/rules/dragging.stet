@@ -2,6 +2,7 @@
 import ./arrangement {
   PlacedPane, Way, divider_at, has_path, is_lined_up, line_in, line_of, panes_at, panes_before,
 }
+import ./ceilings { ceiling_of, goes_first, maximum_of, stay_of }
 import ./depiction { has_each_part }
 import ./geometry { Area, Axis, Direction, Extent }
 import ./layout { lay_out, left_to_right }
@@ -252,6 +253,7 @@ fn moved(node: Node, area: Area, shown: [Id], size: TextSize, path: [Size], dist
   var changed = group
   changed.children[index] = moved(group.children[index], cell, shown, size, path[1..], distance)
   proof weights_keep_spans(changed.children[index], group.children[index], group.axis, shown)
+  proof weights_keep_limits(changed, group, area, shown, size)
   Node { ..node, part: :group(changed) }
 }
 
@@ -284,8 +286,14 @@ fn reweighted(
   children = List.filled_by(weights.size, i => Node { ..group.children[i], weight: weights[i] })
   prove children.map(child => child.weight) == weights
   prove every i, child in children { span_of(child, group.axis, shown) == line.least[i] }
+  prove every i, child in children { differ_in_weights(child, group.children[i]) } by {
+    is_like_itself(child)
+  }
+
+  proof weights_keep_limits(Group { ..group, children }, group, area, shown, size)
   prove if line_in(Group { ..group, children }, area, shown, size) is some(after) {
     after.least == line.least
+      and after.most == line.most
       and after.area == line.area
       and after.axis == line.axis
       and is_pushed(line, index, step, after.spans)

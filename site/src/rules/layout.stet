@@ -40,7 +40,8 @@ pub fn lay_out(
   claim result.panes.map(it => it.pane) == shown_panes(space.root, shown)
   claim result.dividers.size == result.panes.size - 1
 
-  // Every row and column is shared out by its weights. Right to left is the mirror image of this.
+  // Every row and column is shared out by its weights, within its parts' minimums and maximums.
+  // Right to left is the mirror image of this.
   claim if direction == :ltr and result.panes.size > 1 {
     depicts(result, space.root, window.area(), shown, size)
   }

@@ -8,7 +8,8 @@ pub type Weight = Int where 1 <= it <= max_pixels, "A weight is from 1 to 10,000
 // like that, parts just add up, to a line's length and one divider more.
 pub type Span = Int where it == 0 or it > gap
 
-// `least` is the span that each part needs, `most` is all that it may have, and `spans` is what it has.
+// `least` is the span that each part needs, `most` is all that it may have, and `spans` is what it
+// has.
 pub type Line {
   pub readonly area: Area,
   pub readonly axis: Axis,
@@ -44,7 +45,9 @@ pub spec fn follows_weights(line: Line, weights: [Weight]) -> Bool {
   opaque
   weights.size == line.spans.size and every i, a in line.spans {
     every j, b in line.spans {
-      if a > line.least[i] and b < line.most[j] { (a - gap - 1) * weights[j] <= (b - gap + 1) * weights[i] }
+      if a > line.least[i] and b < line.most[j] {
+        (a - gap - 1) * weights[j] <= (b - gap + 1) * weights[i]
+      }
     }
   }
 }
@@ -54,12 +57,15 @@ pub fn line_up(area: Area, axis: Axis, weights: [Weight], least: [Span], most: [
   proved require least.sum() <= area.length(axis) + gap <= most.sum()
   claim never panics
   claim terminates
-  claim result.area == area and result.axis == axis and result.least == least and result.most == most
+  claim result.area == area
+    and result.axis == axis
+    and result.least == least
+    and result.most == most
   claim follows_weights(result, weights)
 
   // Weights that are sizes in pixels, and add up to the line's length, are laid out to the pixel.
   claim if range_list(0, least.size).sum(i => asked_for(weights[i], least[i], most[i]))
-        == area.length(axis) + gap {
+      == area.length(axis) + gap {
     every i, span in result.spans { span == asked_for(weights[i], least[i], most[i]) }
   }
 
@@ -171,6 +177,8 @@ pub fn Line.divider_after(self, index: Size) -> Divider? {
   prove @least[index + 1..].sum() <= @spans[index + 1..].sum()
   proof sums_are_limited(@spans[index + 1..])
   proof sums_are_limited(@least[index + 1..])
+  proof most_is_limited(self, 0, index + 1)
+  proof most_is_limited(self, index + 1, @spans.size)
   rest = @spans[index + 1..].sum()
   Divider {
     axis: @axis,
@@ -183,6 +191,19 @@ pub fn Line.divider_after(self, index: Size) -> Divider? {
 // So adding up some spans can't overflow on the way, if their total doesn't.
 pub proof fn sums_are_limited(spans: [Span]) {
   claim every n in 0..=spans.size { 0 <= spans[..n].sum() <= spans.sum() }
+}
+
+pub proof fn most_is_limited(line: Line, from: Size, to: Size) {
+  require from <= to <= line.spans.size
+  claim every n in 0..=to - from {
+    0 <= line.most[from..to][..n].sum() <= 2000 * (max_pixels + gap)
+  }
+
+  prove every n in 0..=line.spans.size { line.most[..n].sum() <= 2000 * line.spans[..n].sum() }
+
+  sums_are_limited(line.most)
+  sums_are_limited(line.most[from..to])
+  prove line.most[from..to].sum() <= line.most.sum()
 }
 
 pub proof fn spare_is_a_difference(line: Line, from: Size, to: Size) {

@@ -23,6 +23,9 @@ pub fn given_width(pane: Pane, size: TextSize) -> MaximumPixels? {
 
 // The maximum that counts, which is never under the minimum.
 pub fn widest_width(pane: Pane, size: TextSize) -> MaximumPixels? {
+  claim result == given_width(pane, size)
+    .map(given => if given < pane.min_width { pane.min_width } else { given })
+
   max(try given_width(pane, size), pane.min_width)
 }
 

@@ -1,6 +1,8 @@
 // What moving a divider does to one row or column.
 import ./geometry { gap }
-import ./line { Line, Span, Weight, asked_for, line_up, spare_is_a_difference, sums_are_limited }
+import ./line {
+  Line, Span, Weight, asked_for, line_up, most_is_limited, spare_is_a_difference, sums_are_limited,
+}
 import ./shares { max_pixels }
 
 part proofs/pushing
@@ -24,6 +26,9 @@ pub fn weights_after_push(
   )
 
   spans = pushed(line, index, distance)
+
+  // The divider has moved, so some part has changed.
+  prove spans != line.spans
   rate = rate_in(line, weights, spans)
   updated = List.filled_by(spans.size, i => weight_for(line, i, spans[i], rate.of(weights[i])))
   prove every i, span in spans { span == asked_for(updated[i], line.least[i], line.most[i]) }
@@ -131,12 +136,14 @@ fn edge_after(line: Line, index: Size, distance: Int, count: Size) -> Int {
   claim never panics
   claim result == edge_of(line, index, distance, count)
 
-  proof spare_is_a_difference(line, min(count, index + 1), max(count, index + 1))
-  proof sums_are_limited(line.spans)
-  proof sums_are_limited(line.least[min(count, index + 1)..max(count, index + 1)])
-  (was, held) = (line.spans[..count].sum(), line.spans[..index + 1].sum() + distance)
   (from, to) = (min(count, index + 1), max(count, index + 1))
+  proof spare_is_a_difference(line, from, to)
+  proof sums_are_limited(line.spans)
+  proof sums_are_limited(line.least[from..to])
+  proof most_is_limited(line, from, to)
+  (was, held) = (line.spans[..count].sum(), line.spans[..index + 1].sum() + distance)
   (least, most) = (line.least[from..to].sum(), line.most[from..to].sum())
+  prove 0 <= least <= most <= 2000 * (max_pixels + gap) and 0 <= held <= max_pixels + gap
   if count <= index {
     was.clamp(held - most, held - least)
   } else {
@@ -156,6 +163,7 @@ fn weight_for(line: Line, index: Size, span: Span, worth: Int) -> Weight {
 
 // So many pixels went to so many units of weight.
 data Rate { pixels: Int, units: Int }
+  where 0 <= pixels <= max_pixels + gap and 0 < units <= max_pixels * pixels
 
 fn Rate.of(self, weight: Weight) -> Int { (weight * @pixels + @units / 2) / @units }
 
@@ -165,20 +173,27 @@ fn rate_in(line: Line, weights: [Weight], spans: [Span]) -> Rate {
   proved require weights.size == line.spans.size and spans.size == line.spans.size
   proved require any i, span in line.spans { span > 0 and spans[i] != span }
   claim never panics
-  claim 0 <= result.pixels <= max_pixels + gap and 0 < result.units <= max_pixels * result.pixels
 
   is_free = List.filled_by(spans.size, i => line.least[i] < line.spans[i] < line.most[i])
-  has_free = is_free.has(true)
-  var rate = Rate { pixels: 0, units: 0 }
-  for i, span in line.spans {
-    invariant 0 <= rate.pixels <= line.spans[..i].sum()
-      and 0 <= rate.units <= max_pixels * rate.pixels
+  is_counted = if is_free.has(true) {
+    is_free
+  } else {
+    List.filled_by(spans.size, i => line.spans[i] > 0 and spans[i] != line.spans[i])
+  }
 
-    if if has_free { is_free[i] } else { span > 0 and spans[i] != span } {
-      rate.pixels += span - gap
-      rate.units += weights[i]
+  prove is_counted.has(true)
+  var pixels = 0, units = 0
+  for i, span in line.spans {
+    invariant 0 <= pixels <= line.spans[..i].sum() and 0 <= units <= max_pixels * pixels
+
+    // Once a part has been counted there's something to divide by.
+    invariant units > 0 or every earlier in 0..i { not is_counted[earlier] }
+
+    if is_counted[i] {
+      pixels += span - gap
+      units += weights[i]
     }
   }
 
-  rate
+  Rate { pixels, units }
 }

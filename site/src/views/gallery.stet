@@ -50,7 +50,9 @@ view ScreenPair(position: Size, screen: Screen) {
         direction={direction}
       />
     }
-    <p class="report" class.longer={state.has_maximums}>{report(state.workspace, screen.size(), state.text_size)}</p>
+    <p class="report" class.longer={state.has_maximums}>
+      {report(state.workspace, screen.size(), state.text_size)}
+    </p>
   </figure>
 }
 

@@ -88,7 +88,10 @@ view MaximumFields(pane: Pane, on.change: Pane) {
   live unit = @shown.1
 
   fn set(number: Int) {
-    on.change(Pane { ..pane, max_width: if @unit == :pixels { :pixels(number) } else { :characters(number) } })
+    on.change(Pane {
+      ..pane,
+      max_width: if @unit == :pixels { :pixels(number) } else { :characters(number) },
+    })
   }
 
   fn remove() {

@@ -64,7 +64,11 @@ pub view OptionalNumberField(quantity: Quantity, number: Int?, on.accept: Int, o
     shown={number.map(it => "{it}") else ""}
     on.accept={on.accept(value)}
     on.refuse={
-      if unicode.trim(value).is_empty() { on.empty() } else { toasts.show(quantity.range_in_words()) }
+      if unicode.trim(value).is_empty() {
+        on.empty()
+      } else {
+        toasts.show(quantity.range_in_words())
+      }
     }
     ...
   />

@@ -42,6 +42,64 @@ proof fn weights_keep_panes(a: Node, b: Node) {
   }
 }
 
+proof fn weights_keep_maximums(a: Node, b: Node, shown: [Id], size: TextSize) {
+  require differ_in_weights(a, b)
+  claim maximum_of(a, shown, size) == maximum_of(b, shown, size)
+
+  weights_keep_spans(a, b, :across, shown)
+  if a.part is :group(first) and b.part is :group(second) {
+    prove every i, child in first.children {
+      maximum_of(child, shown, size) == maximum_of(second.children[i], shown, size)
+    } by {
+      weights_keep_maximums(child, second.children[i], shown, size)
+    }
+
+    prove first.children.map(child => maximum_of(child, shown, size))
+      == second.children.map(child => maximum_of(child, shown, size))
+  }
+}
+
+proof fn weights_keep_stays(a: Node, b: Node, shown: [Id]) {
+  require panes_in(a) == panes_in(b)
+  claim stay_of(a, shown) == stay_of(b, shown)
+
+  if shown.size > 0 { weights_keep_stays(a, b, shown[..shown.size - 1]) }
+}
+
+// Laid out in the same area, their parts have the same limits.
+proof fn weights_keep_limits(a: Group, b: Group, area: Area, shown: [Id], size: TextSize) {
+  require a.axis == b.axis and a.children.size == b.children.size
+  require every i, child in a.children { differ_in_weights(child, b.children[i]) }
+  claim if line_in(a, area, shown, size) is some(first)
+      and line_in(b, area, shown, size) is some(second) {
+    first.least == second.least and first.most == second.most
+  }
+
+  prove every i, child in a.children {
+    span_of(child, a.axis, shown) == span_of(b.children[i], a.axis, shown)
+      and span_of(child, :across, shown) == span_of(b.children[i], :across, shown)
+      and maximum_of(child, shown, size) == maximum_of(b.children[i], shown, size)
+      and stay_of(child, shown) == stay_of(b.children[i], shown)
+  } by {
+    weights_keep_spans(child, b.children[i], a.axis, shown)
+    weights_keep_spans(child, b.children[i], :across, shown)
+    weights_keep_maximums(child, b.children[i], shown, size)
+    weights_keep_panes(child, b.children[i])
+    weights_keep_stays(child, b.children[i], shown)
+  }
+
+  prove a.children.map(child => maximum_of(child, shown, size))
+    == b.children.map(child => maximum_of(child, shown, size))
+  prove every i in 0..a.children.size {
+    goes_first(a.children, i, shown) == goes_first(b.children, i, shown)
+  }
+
+  prove every i in 0..a.children.size {
+    ceiling_of(a, area.length(a.axis), shown, size, i)
+      == ceiling_of(b, area.length(a.axis), shown, size, i)
+  }
+}
+
 // So a drag never folds a pane away or brings one back, in any window.
 pub proof fn weights_fold_nothing(a: Node, b: Node, order: [Id], window: Extent) {
   require differ_in_weights(a, b)
@@ -223,11 +281,7 @@ proof fn keeps_pane(
       and path.first() is some(index)
       and line_in(was, area, shown, size) is some(line)
       and line_in(now, area, shown, size) is some(changed) {
-    prove every i, child in now.children { changed.least[i] == line.least[i] } by {
-      weights_keep_spans(child, was.children[i], was.axis, shown)
-    }
-
-    prove changed.least == line.least
+    weights_keep_limits(now, was, area, shown, size)
     is_in_a_part(it, now.children, changed, shown, size, now.children.size)
     prove every part, child in now.children {
       if cell_in(changed, part) is some(cell) and panes_at(child, cell, shown, size).has(it) {

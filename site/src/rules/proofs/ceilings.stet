@@ -1,0 +1,77 @@
+// Bounds on the parts' maximums, and on their sums.
+part of ceilings
+
+// A maximum is at most 4,000, and a minimum at least 40.
+spec fn is_limited(most: Int?, least: Int) -> Bool {
+  if most is some(it) { least <= it <= 100 * least } else { least > 0 }
+}
+
+proof fn maximum_is_limited(node: Node, shown: [Id], size: TextSize) {
+  claim is_limited(maximum_of(node, shown, size), span_of(node, :across, shown))
+
+  if node.part is :group(group) {
+    prove every child in group.children {
+      is_limited(maximum_of(child, shown, size), span_of(child, :across, shown))
+    } by {
+      maximum_is_limited(child, shown, size)
+    }
+
+    parts = group.children.map(child => maximum_of(child, shown, size))
+    if group.axis == :across {
+      if every part in parts { part is not none } {
+        prove every n in 0..=parts.size {
+          is_limited(
+            parts[..n].sum(part => part else 0),
+            group.children[..n].sum(child => span_of(child, :across, shown)),
+          )
+        }
+      }
+    } else {
+      prove every part in parts { (part else 0) <= 100 * span_of(node, :across, shown) }
+    }
+  }
+}
+
+proof fn parts_are_limited(children: [Node], parts: [Span?], shown: [Id], size: TextSize) {
+  require parts.size == children.size
+    and every i, child in children { parts[i] == maximum_of(child, shown, size) }
+  claim every i, child in children { is_limited(parts[i], span_of(child, :across, shown)) } by {
+    maximum_is_limited(child, shown, size)
+  }
+
+  claim every n in 0..=parts.size {
+    0
+      <= parts[..n].sum(part => part else 0)
+      <= 100 * children.sum(child => span_of(child, :across, shown))
+  }
+
+  prove every i, child in children { is_limited(parts[i], span_of(child, :across, shown)) } by {
+    maximum_is_limited(child, shown, size)
+  }
+
+  prove every n in 0..=parts.size {
+    0
+      <= parts[..n].sum(part => part else 0)
+      <= 100 * children[..n].sum(child => span_of(child, :across, shown))
+  }
+}
+
+// Cutting each maximum down to the whole line doesn't change what the row has left over.
+proof fn leaves_the_same(least: [Span], parts: [Span?], most: [Span], length: Pixels) {
+  spec whole = length + gap
+
+  require parts.size == least.size and most.size == least.size
+  require every i, part in parts {
+    is_limited(part, least[i]) and most[i] == min(part else whole, whole)
+  }
+
+  claim every n in 0..=most.size { 0 <= most[..n].sum() <= 2000 * least.sum() }
+  claim min(most.sum(), whole) == min(total_of(parts) else whole, whole)
+
+  prove every n in 0..=most.size { 0 <= most[..n].sum() <= 2000 * least[..n].sum() }
+  if every part in parts { part is not none } {
+    prove every n in 0..=most.size {
+      min(most[..n].sum(), whole) == min(parts[..n].sum(part => part else 0), whole)
+    }
+  }
+}
