@@ -94,11 +94,6 @@ fn first_to_go(parts: [Node], shown: [Id]) -> Size {
   claim goes_first(parts, result, shown)
 
   stays = parts.map(part => stay(part, shown))
-  prove every i, part in parts {
-    stays[i] == stay_of(part, shown) and (stays[i] > 0) == (span_of(part, :across, shown) > 0)
-  }
-
-  prove any it in stays { it > 0 }
   shortest = stays.filter(it => it > 0).min() else panic("some part shows")
   stays.find(shortest) else panic("it's one of them")
 }

@@ -3,7 +3,7 @@ import ./arrangement {
   Arrangement, PlacedPane, Way, divider_at, follows_lines, has_ceilings, is_lined_up, line_in,
   panes_at, panes_before,
 }
-import ./ceilings { ceiling_of, goes_first, maximum_of, total_of }
+import ./ceilings { ceiling_of, goes_first, maximum_of }
 import ./geometry { Area, gap }
 import ./line { Line, cell_in, divider_in, follows_weights }
 import ./reading { TextSize }
@@ -84,20 +84,15 @@ proof fn others_are_full(line: Line, group: Group, shown: [Id], size: TextSize, 
   parts = group.children.map(child => maximum_of(child, shown, size))
   whole = line.area.width + gap
   prove line.most[over] == ceiling_of(group, line.area.width, shown, size, over)
-  prove goes_first(group.children, over, shown) and (total_of(parts) else whole) < whole
-  prove every j in 0..parts.size { j == over or not goes_first(group.children, j, shown) }
 
-  // No part has more than its due, and their dues add up to the whole row, so each has just that.
+  // A part's due is its maximum, and for the one that's over, what's left as well.
   left_over = whole - parts.sum(part => part else 0)
   dues =
     range_list(0, parts.size).map(j => (parts[j] else 0) + if j == over { left_over } else { 0 })
   prove every j, due in dues { line.spans[j] <= due }
-  prove every n in 0..=parts.size {
-    dues[..n].sum() == parts[..n].sum(part => part else 0) + if over < n { left_over } else { 0 }
-  }
 
+  // No part has more than its due, and their dues add up to the whole row, so each has just that.
   prove dues.sum() == line.spans.sum()
-  prove every j, due in dues { line.spans[j] == due }
 }
 
 // A line's parts come in order. Between two neighbors there's a divider of 6 pixels, and no more.

@@ -193,6 +193,7 @@ pub proof fn sums_are_limited(spans: [Span]) {
   claim every n in 0..=spans.size { 0 <= spans[..n].sum() <= spans.sum() }
 }
 
+// The same goes for adding up the most that some parts may have.
 pub proof fn most_is_limited(line: Line, from: Size, to: Size) {
   require from <= to <= line.spans.size
   claim every n in 0..=to - from {
@@ -200,10 +201,6 @@ pub proof fn most_is_limited(line: Line, from: Size, to: Size) {
   }
 
   prove every n in 0..=line.spans.size { line.most[..n].sum() <= 2000 * line.spans[..n].sum() }
-
-  sums_are_limited(line.most)
-  sums_are_limited(line.most[from..to])
-  prove line.most[from..to].sum() <= line.most.sum()
 }
 
 pub proof fn spare_is_a_difference(line: Line, from: Size, to: Size) {

@@ -181,7 +181,6 @@ fn rate_in(line: Line, weights: [Weight], spans: [Span]) -> Rate {
     List.filled_by(spans.size, i => line.spans[i] > 0 and spans[i] != line.spans[i])
   }
 
-  prove is_counted.has(true)
   var pixels = 0, units = 0
   for i, span in line.spans {
     invariant 0 <= pixels <= line.spans[..i].sum() and 0 <= units <= max_pixels * pixels

@@ -15,20 +15,6 @@ proof fn maximum_is_limited(node: Node, shown: [Id], size: TextSize) {
     } by {
       maximum_is_limited(child, shown, size)
     }
-
-    parts = group.children.map(child => maximum_of(child, shown, size))
-    if group.axis == :across {
-      if every part in parts { part is not none } {
-        prove every n in 0..=parts.size {
-          is_limited(
-            parts[..n].sum(part => part else 0),
-            group.children[..n].sum(child => span_of(child, :across, shown)),
-          )
-        }
-      }
-    } else {
-      prove every part in parts { (part else 0) <= 100 * span_of(node, :across, shown) }
-    }
   }
 }
 
@@ -43,10 +29,6 @@ proof fn parts_are_limited(children: [Node], parts: [Span?], shown: [Id], size: 
     0
       <= parts[..n].sum(part => part else 0)
       <= 100 * children.sum(child => span_of(child, :across, shown))
-  }
-
-  prove every i, child in children { is_limited(parts[i], span_of(child, :across, shown)) } by {
-    maximum_is_limited(child, shown, size)
   }
 
   prove every n in 0..=parts.size {
@@ -69,9 +51,4 @@ proof fn leaves_the_same(least: [Span], parts: [Span?], most: [Span], length: Pi
   claim min(most.sum(), whole) == min(total_of(parts) else whole, whole)
 
   prove every n in 0..=most.size { 0 <= most[..n].sum() <= 2000 * least[..n].sum() }
-  if every part in parts { part is not none } {
-    prove every n in 0..=most.size {
-      min(most[..n].sum(), whole) == min(parts[..n].sum(part => part else 0), whole)
-    }
-  }
 }

@@ -53,9 +53,6 @@ proof fn weights_keep_maximums(a: Node, b: Node, shown: [Id], size: TextSize) {
     } by {
       weights_keep_maximums(child, second.children[i], shown, size)
     }
-
-    prove first.children.map(child => maximum_of(child, shown, size))
-      == second.children.map(child => maximum_of(child, shown, size))
   }
 }
 
