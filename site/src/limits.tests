@@ -2,10 +2,13 @@
 // drawn is read back and compared with what the rules give, which is proved.
 import test_tabs { BrowserTab, css }
 import ./rules/desk { Desk, Layout }
+import ./rules/editing
 import ./rules/geometry { Direction, Extent }
 import ./rules/layout { lay_out }
+import ./rules/report { fullness_of }
 import ./rules/screens { Screen }
 import ./rules/sketches { column, extent, pane, row }
+import ./rules/tree { Pane }
 import ./rules/workspace { Workspace }
 import ./steps { center, enter, open_with, point_to }
 
@@ -128,4 +131,27 @@ test "the page fits a phone or a laptop with the most screens and layouts, and t
     tab.resize(width, 800)
     expect not tab.overflows_horizontally(css("html, .stage, .panel, tbody td"))
   }
+}
+
+test "ten panes with maximums are marked as the rules say, and the page still fits a phone" {
+  set_time_limit(120s)
+  var workspace = crowded()
+  for it in crowded().root.panes() {
+    limited = Pane { ..it, max_width: if it.id % 3 == 0 { :pixels(40) } else { :characters(10) } }
+    workspace = editing.with_pane(workspace, limited)
+  }
+
+  window = windows[each(0..4)]
+  screens = [Screen { name: "Mine", width: window.width, height: window.height }]
+  layouts = List.filled_by(8, i => Layout { name: "{i}", workspace })
+  tab = open_with(Desk { workspace, screens, layouts, text_size: 32 })
+  tab.click(css(".stage button", text: "Mine"))
+  tab.resize(360, 800)
+  due = lay_out(workspace, window, :ltr, 32).panes.map(it => "{fullness_of(it, 32).label}")
+  expect due.has("too wide")
+  for preview in ["stage-ltr", "stage-rtl", "screen-0-ltr", "screen-0-rtl"] {
+    expect tab.texts(css("#{preview} .limit")) == due.filter(label => label != "")
+  }
+
+  expect not tab.overflows_horizontally(css("html, .stage, .panel, tbody td"))
 }
