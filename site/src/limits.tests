@@ -148,7 +148,9 @@ test "ten panes with maximums are marked as the rules say, and the page still fi
   tab.click(css(".stage button", text: "Mine"))
   tab.resize(360, 800)
   due = lay_out(workspace, window, :ltr, 32).panes.map(it => "{fullness_of(it, 32).label}")
-  expect due.has("too wide")
+
+  // Only the smallest window has no room left over.
+  expect due.has("max") and due.has("too wide") == (window != extent(320, 240))
   for preview in ["stage-ltr", "stage-rtl", "screen-0-ltr", "screen-0-rtl"] {
     expect tab.texts(css("#{preview} .limit")) == due.filter(label => label != "")
   }
