@@ -64,3 +64,15 @@ test "a saved maximum has to be in range, and only text can have one in characte
   expect saved_with("Source", 75)?.workspace.pane(1)?.max_width == :characters(75)
   expect saved_with("Source", 201) is none and saved_with("Notes", 75) is none
 }
+
+// The page wrote this before a row could run one way. Four panes of a first visit had been given
+// maximums, and the workspace had been saved as "Capped".
+pub const capped_save: Str = embed "desk_with_maximums.json"
+
+test "a desk that was saved before a row could run one way opens with its maximums" {
+  desk = from_saved(capped_save) else panic("the page wrote it")
+  expect desk.workspace.root.panes().map(pane => pane.max_width)
+    == [:pixels(300), :characters(75), :characters(75), none, :pixels(400)]
+  expect desk.layouts
+    == examples.first_desk().layouts + [Layout { name: "Capped", workspace: desk.workspace }]
+}

@@ -158,3 +158,26 @@ test "a workspace with no maximums is laid out and dragged as it always has been
 
   expect digest == 504_221_394
 }
+
+// The figure was recorded before a row could run one way.
+test "a workspace whose rows run with the preview is drawn and dragged as it always has been" {
+  set_time_limit(120s)
+  var digest = 0
+  for (space, window) in List.filled_by(30, seed => capped_scenes(u32(seed))).flat_map(it => it) {
+    var spaces: List<Workspace> = [space]
+    for i, it in lay_out(space, window, :ltr, 16).dividers {
+      spaces.push(dragged(space, window, it.path, [3, -40, 300, -5000][i % 4], 16))
+    }
+
+    for direction in Direction.all {
+      for placed in spaces.map(it => lay_out(it, window, direction, 16)) {
+        areas = placed.panes.map(it => it.area) + placed.dividers.map(it => it.divider.area)
+        figures = areas.flat_map(it => [Int(it.x), it.y, it.width, it.height])
+          + placed.dividers.flat_map(it => [Int(it.divider.back), it.divider.forward])
+        for figure in figures { digest = (31 * digest + figure) % 1_000_000_007 }
+      }
+    }
+  }
+
+  expect digest == 930_657_071
+}
