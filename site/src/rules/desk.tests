@@ -2,8 +2,8 @@ import random
 import ./editing
 import ./examples
 import ./layout { lay_out }
-import ./sketches { nodes_of, row, scenes }
-import ./tree { Group, Id, Node }
+import ./sketches { directed_scenes, groups_of, nodes_of, row, scenes }
+import ./tree { Group, Id, Node, Runs }
 
 fn desk_of(space: Workspace) -> Desk {
   Desk { workspace: space, screens: [], layouts: [Layout { name: "Mine", workspace: space }] }
@@ -24,7 +24,9 @@ fn roughened(node: Node, edit rng: random.Rng) -> Node {
 }
 
 test "a desk that the page could have made is read back as it was" (seed: u32) {
-  for (space, _) in scenes(seed) { expect from_saved(written(desk_of(space))) == desk_of(space) }
+  for (space, _) in scenes(seed) + directed_scenes(seed) {
+    expect from_saved(written(desk_of(space))) == desk_of(space)
+  }
 }
 
 test "any save that's accepted looks as it was written, and can be edited" (seed: u32) {
@@ -75,4 +77,6 @@ test "a desk that was saved before a row could run one way opens with its maximu
     == [:pixels(300), :characters(75), :characters(75), none, :pixels(400)]
   expect desk.layouts
     == examples.first_desk().layouts + [Layout { name: "Capped", workspace: desk.workspace }]
+  expect groups_of(desk.workspace.root).map(group => group.runs)
+    == List.filled(3, Runs.with_preview)
 }

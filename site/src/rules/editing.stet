@@ -3,7 +3,7 @@
 import ./geometry { Axis }
 import ./line { Weight }
 import ./shares { max_pixels }
-import ./tree { Group, Id, Node, Pane }
+import ./tree { Group, Id, Node, Pane, Runs }
 import ./workspace { Workspace, max_panes }
 
 // Panes have the ids below `max_panes`, which choose their colors, and groups have these.
@@ -23,6 +23,14 @@ pub fn turned(space: Workspace, id: Id) -> Workspace {
   :group(group) = (space.root.find(id) else return space).part else return space
   axis: Axis = if group.axis == :across { :down } else { :across }
   root = replaced(space.root, id, node => [Node { ..node, part: :group(Group { ..group, axis }) }])
+  rebuilt(space, root, space.fold_order)
+}
+
+// Only a row can be told which way to run.
+pub fn with_runs(space: Workspace, id: Id, runs: Runs) -> Workspace {
+  :group(group) = (space.root.find(id) else return space).part else return space
+  if group.axis != :across { return space }
+  root = replaced(space.root, id, node => [Node { ..node, part: :group(Group { ..group, runs }) }])
   rebuilt(space, root, space.fold_order)
 }
 

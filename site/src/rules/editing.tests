@@ -1,7 +1,7 @@
 import json
 import ./desk { Desk, written }
 import ./layout { lay_out }
-import ./sketches { column, extent, nodes_of, pane, row, scenes }
+import ./sketches { column, directed_scenes, extent, groups_of, nodes_of, pane, row, scenes }
 
 fn example() -> Workspace {
   inner = column(101, [pane(1, weight: 30), pane(2, weight: 10)], weight: 6)
@@ -201,4 +201,56 @@ test "adding a pane anywhere leaves every other part its fraction of its row or 
 test "a new pane doesn't take a name that's in use" {
   space = Workspace { root: row(100, [pane(3), pane(4)]), fold_order: [3, 4] }
   expect split(space, 3, :down).root.title() == "Pane 3 + Pane 5 + Pane 4"
+}
+
+fn runs_by_id(space: Workspace) -> Map<Id, Runs> {
+  Map.of(groups_of(space.root), group => (group.id, group.runs))
+}
+
+test "telling a row which way to run changes nothing else, and no other part can be told" (
+  seed: u32,
+  runs: Runs,
+) {
+  for (space, _) in directed_scenes(seed) {
+    for node in nodes_of(space.root) {
+      var due = runs_by_id(space)
+      if node.part is :group(group) and group.axis == :across { due[group.id] = runs }
+      changed = with_runs(space, node.id(), runs)
+      expect runs_by_id(changed) == due
+      expect settings(changed) == settings(space) and changed.fold_order == space.fold_order
+    }
+  }
+}
+
+test "a row that's stacked runs no way, and gets its setting back when it's a row again" {
+  space = with_runs(example(), 100, :always_rtl)
+  stacked = turned(space, 100)
+  expect groups_of(space.root)[0].fixed_direction() == :rtl
+  expect groups_of(stacked.root)[0].fixed_direction() is none
+  expect turned(stacked, 100) == space
+}
+
+test "other edits keep each row's setting, and a new row runs with the preview" (
+  seed: u32,
+  choice: u8,
+  target: u8,
+  axis: Axis,
+) {
+  for (space, _) in directed_scenes(seed) {
+    (id, before) = (picked(space, choice), runs_by_id(space))
+    edits = [
+      split(space, id, axis),
+      without(space, id),
+      turned(space, id),
+      with_weight(space, id, 7),
+      moved(space, id, picked(space, target), none),
+      mended(space),
+    ]
+
+    for changed in edits {
+      for group in groups_of(changed.root) {
+        expect group.runs == (before.get(group.id) else :with_preview)
+      }
+    }
+  }
 }

@@ -3,7 +3,7 @@ import random
 import ./geometry { Axis, Extent }
 import ./line { Weight }
 import ./screens { narrowest, shortest, tallest, widest }
-import ./tree { Content, Group, Id, Maximum, Minimum, Node, Pane, smallest_minimum }
+import ./tree { Content, Group, Id, Maximum, Minimum, Node, Pane, Runs, smallest_minimum }
 import ./workspace { Workspace, max_panes }
 
 pub fn pane(
@@ -26,8 +26,8 @@ pub fn pane(
   Node { weight, part: :pane(part) }
 }
 
-pub fn row(id: Id, children: List<Node>, weight: Weight = 1) -> Node {
-  Node { weight, part: :group(Group { id, axis: :across, children }) }
+pub fn row(id: Id, children: List<Node>, weight: Weight = 1, runs: Runs = :with_preview) -> Node {
+  Node { weight, part: :group(Group { id, axis: :across, children, runs }) }
 }
 
 pub fn column(id: Id, children: List<Node>, weight: Weight = 1) -> Node {
@@ -87,6 +87,10 @@ pub fn nodes_of(node: Node) -> List<Node> {
   [node] + group.children.flat_map(nodes_of)
 }
 
+pub fn groups_of(node: Node) -> List<Group> {
+  nodes_of(node).filter_map(it => if it.part is :group(group) { group } else { none })
+}
+
 // A workspace in a window. A test's own generated values are mostly small or extreme, so that
 // nearly every pane folds. These are spread over all that the page allows, and most have dividers.
 pub fn scenes(seed: u32) -> List<(Workspace, Extent)> {
@@ -137,6 +141,26 @@ fn cap(edit node: Node, edit rng: random.Rng, tenths: Int, largest: Int) {
         :pixels(up_to(edit rng, 40, largest))
       }
     }
+  }
+}
+
+// The capped scenes, in which each group is told which way to run. A column stands for a row that
+// was stacked afterward.
+pub fn directed_scenes(seed: u32) -> List<(Workspace, Extent)> {
+  var rng = random.new(Int(seed) + 2), drawn = capped_scenes(seed)
+  for edit scene in drawn {
+    var root = scene.0.root
+    direct(edit root, edit rng)
+    scene.0 = Workspace { ..scene.0, root }
+  }
+
+  drawn
+}
+
+fn direct(edit node: Node, edit rng: random.Rng) {
+  if edit node.part is :group(group) {
+    group.runs = Runs.all[rng.below(Runs.all.size)]
+    for edit child in group.children { direct(edit child, edit rng) }
   }
 }
 

@@ -1,6 +1,6 @@
 // A workspace's panes, nested in rows and columns, and the least room that they need.
 import json { Json }
-import ./geometry { Axis, Extent, gap }
+import ./geometry { Axis, Direction, Extent, gap }
 import ./line { Span, Weight, sums_are_limited }
 
 pub const smallest_minimum = 40
@@ -40,7 +40,15 @@ pub data Pane {
   max_width: Maximum? = none,
 } where content is :persian | :english or max_width is not some(:characters(_))
 
-pub data Group { id: Id, axis: Axis, children: List<Node> }
+// Which way a row orders its own parts.
+pub table Runs | label: Str {
+  with_preview | "With the preview"
+  always_ltr   | "Always left to right"
+  always_rtl   | "Always right to left"
+}
+
+// A column ignores `runs`, and only keeps it in case it's made a row again.
+pub data Group { id: Id, axis: Axis, children: List<Node>, runs: Runs = :with_preview }
 pub type Part = pane(Pane) | group(Group)
 
 // The weight is a part's claim on its group's room, against its siblings' weights.
@@ -49,6 +57,15 @@ pub Node is Json
 
 pub fn Pane.least(self, axis: Axis) -> Minimum {
   if axis == :across { @min_width } else { @min_height }
+}
+
+// Returns none for a column, or for a row that runs with the preview.
+pub fn Group.fixed_direction(self) -> Direction? {
+  match (@axis, @runs) {
+    (:down, _) | (_, :with_preview) => none
+    (:across, :always_ltr) => :ltr
+    (:across, :always_rtl) => :rtl
+  }
 }
 
 pub fn Node.id(self) -> Id {
