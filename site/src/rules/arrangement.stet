@@ -1,6 +1,6 @@
 // Where every pane and divider goes in a window.
 import ./ceilings { ceiling_of, ceilings }
-import ./geometry { Area, Axis, covers, gap }
+import ./geometry { Area, Axis, Direction, covers, gap }
 import ./line { Divider, Line, cell_in, divider_in, follows_weights, line_up, sums_are_limited }
 import ./reading { TextSize }
 import ./tree { Group, Id, Node, Pane, folds_with_its_panes, max_span, panes_in, span_of }
@@ -33,12 +33,6 @@ pub spec fn fills(placed: Arrangement, area: Area) -> Bool {
   }
 }
 
-// Nothing reaches further right than `edge`, even if it has no height.
-pub spec fn ends_by(placed: Arrangement, edge: Int) -> Bool {
-  (every it in placed.panes { it.area.x + it.area.width <= edge })
-    and every it in placed.dividers { it.divider.area.x + it.divider.area.width <= edge }
-}
-
 pub spec fn shown_panes(node: Node, shown: [Id]) -> [Pane] {
   panes_in(node).filter(pane => shown.has(pane.id))
 }
@@ -52,8 +46,14 @@ pub spec fn has_room(node: Node, area: Area, shown: [Id]) -> Bool {
     and 0 < span_of(node, :down, shown) <= area.height + gap
 }
 
-// Returns none if every part has folded, or the rest don't fit.
-pub fn line_of(group: Group, area: Area, shown: [Id], size: TextSize) -> Line? {
+// Returns none if every part has folded, or the rest don't fit. `direction` is the preview's.
+pub fn line_of(
+  group: Group,
+  area: Area,
+  shown: [Id],
+  size: TextSize,
+  direction: Direction,
+) -> Line? {
   proved require group.children.sum(child => span_of(child, group.axis, shown)) <= max_span
   claim never panics except ["deep recursion"]
   claim terminates
@@ -68,6 +68,7 @@ pub fn line_of(group: Group, area: Area, shown: [Id], size: TextSize) -> Line? {
       and line_up(
         area,
         group.axis,
+        group.direction_in(direction),
         group.children.map(child => child.weight),
         line.least,
         line.most,
@@ -79,7 +80,8 @@ pub fn line_of(group: Group, area: Area, shown: [Id], size: TextSize) -> Line? {
   length = area.length(group.axis)
   proof sums_are_limited(least)
   if not 0 < least.sum() <= length + gap { return none }
-  line_up(area, group.axis, weights, least, ceilings(group, least, length, shown, size))
+  most = ceilings(group, least, length, shown, size)
+  line_up(area, group.axis, group.direction_in(direction), weights, least, most)
 }
 
 pub spec fn has_ceilings(line: Line, group: Group, shown: [Id], size: TextSize) -> Bool {
@@ -90,9 +92,15 @@ pub spec fn has_ceilings(line: Line, group: Group, shown: [Id], size: TextSize) 
 }
 
 // The same for proofs, which may be about a tree of any size.
-pub spec fn line_in(group: Group, area: Area, shown: [Id], size: TextSize) -> Line? {
+pub spec fn line_in(
+  group: Group,
+  area: Area,
+  shown: [Id],
+  size: TextSize,
+  direction: Direction,
+) -> Line? {
   if group.children.sum(child => span_of(child, group.axis, shown)) > max_span { return none }
-  line_of(group, area, shown, size)
+  line_of(group, area, shown, size, direction)
 }
 
 pub spec fn divider_at(
@@ -100,14 +108,15 @@ pub spec fn divider_at(
   area: Area,
   shown: [Id],
   size: TextSize,
+  direction: Direction,
   path: [Size],
 ) -> Divider? {
   :group(group) = node.part else return none
   index = try path.first()
-  line = try line_in(group, area, shown, size)
+  line = try line_in(group, area, shown, size, direction)
   if path.size == 1 { return divider_in(line, index) }
   if index >= group.children.size { return none }
-  divider_at(group.children[index], try cell_in(line, index), shown, size, path[1..])
+  divider_at(group.children[index], try cell_in(line, index), shown, size, direction, path[1..])
 }
 
 pub spec fn has_path(placed: Arrangement, path: [Size]) -> Bool {
@@ -115,21 +124,33 @@ pub spec fn has_path(placed: Arrangement, path: [Size]) -> Bool {
 }
 
 // Every group that shows has its line, all the way down.
-pub spec fn is_lined_up(node: Node, area: Area, shown: [Id], size: TextSize) -> Bool {
+pub spec fn is_lined_up(
+  node: Node,
+  area: Area,
+  shown: [Id],
+  size: TextSize,
+  direction: Direction,
+) -> Bool {
   :group(group) = node.part else return true
-  line = line_in(group, area, shown, size) else return false
+  line = line_in(group, area, shown, size, direction) else return false
   every i, child in group.children {
-    if cell_in(line, i) is some(cell) { is_lined_up(child, cell, shown, size) }
+    if cell_in(line, i) is some(cell) { is_lined_up(child, cell, shown, size, direction) }
   }
 }
 
 // The panes that following the lines down from `node` gives, each in its area.
-pub spec fn panes_at(node: Node, area: Area, shown: [Id], size: TextSize) -> [PlacedPane] {
+pub spec fn panes_at(
+  node: Node,
+  area: Area,
+  shown: [Id],
+  size: TextSize,
+  direction: Direction,
+) -> [PlacedPane] {
   match node.part {
     :pane(pane) => [PlacedPane { pane, area }]
     :group(group) => {
-      line = line_in(group, area, shown, size) else return []
-      panes_before(group.children, line, shown, size, group.children.size)
+      line = line_in(group, area, shown, size, direction) else return []
+      panes_before(group.children, line, shown, size, direction, group.children.size)
     }
   }
 }
@@ -139,12 +160,13 @@ pub spec fn panes_before(
   line: Line,
   shown: [Id],
   size: TextSize,
+  direction: Direction,
   count: Size,
 ) -> [PlacedPane] {
   if count == 0 or count > children.size { return [] }
-  earlier = panes_before(children, line, shown, size, count - 1)
+  earlier = panes_before(children, line, shown, size, direction, count - 1)
   cell = cell_in(line, count - 1) else return earlier
-  earlier + panes_at(children[count - 1], cell, shown, size)
+  earlier + panes_at(children[count - 1], cell, shown, size, direction)
 }
 
 // It has just the panes and dividers that the lines give.
@@ -154,59 +176,68 @@ pub spec fn follows_lines(
   area: Area,
   shown: [Id],
   size: TextSize,
+  direction: Direction,
 ) -> Bool {
   opaque
-  is_lined_up(node, area, shown, size)
-    and placed.panes == panes_at(node, area, shown, size)
+  is_lined_up(node, area, shown, size, direction)
+    and placed.panes == panes_at(node, area, shown, size, direction)
     and placed.dividers.size == placed.panes.size - 1
-    and (every it in placed.dividers { divider_at(node, area, shown, size, it.path) == it.divider })
+    and (every it in placed.dividers {
+      divider_at(node, area, shown, size, direction, it.path) == it.divider
+    })
     and every way: Way {
-      divider_at(node, area, shown, size, way.path) is none or has_path(placed, way.path)
+      divider_at(node, area, shown, size, direction, way.path) is none or has_path(placed, way.path)
     }
 }
 
-pub fn place(node: Node, area: Area, shown: [Id], size: TextSize) -> Arrangement {
+pub fn place(
+  node: Node,
+  area: Area,
+  shown: [Id],
+  size: TextSize,
+  direction: Direction,
+) -> Arrangement {
   proved require has_room(node, area, shown)
   claim never panics except ["deep recursion"]
   claim terminates
-  claim fills(result, area) and ends_by(result, area.x + area.width)
+  claim fills(result, area)
   claim result.panes.map(it => it.pane) == shown_panes(node, shown)
   claim every it in result.panes { has_minimum(it) }
-  claim follows_lines(result, node, area, shown, size)
+  claim follows_lines(result, node, area, shown, size, direction)
 
   group = match node.part {
     :pane(pane) => return Arrangement { panes: [PlacedPane { pane, area }] }
     :group(group) => group
   }
 
-  line = line_of(group, area, shown, size) else panic("a group was given too little room")
+  line =
+    line_of(group, area, shown, size, direction) else panic("a group was given too little room")
   var placed = Arrangement {}
-  proof follows_none(node, group, area, shown, size, line)
+  proof follows_none(node, group, area, shown, size, direction, line)
   for index, child in group.children {
     invariant fills_up_to(placed, line, line.spans[..index].sum())
-    invariant ends_by(placed, area.x + area.width)
     invariant placed.panes.map(it => it.pane)
       == group.children[..index].flat_map(part => shown_panes(part, shown))
     invariant every it in placed.panes { has_minimum(it) }
-    invariant follows_lines_up_to(placed, node, area, shown, size, index)
+    invariant follows_lines_up_to(placed, node, area, shown, size, direction, index)
 
     proof folds_with_its_panes(child, :across, shown)
     proof folds_with_its_panes(child, :down, shown)
 
     if line.cell(index) is some(cell) {
-      proof part_has_room(node, group, area, shown, size, line, index, cell)
+      proof part_has_room(node, group, area, shown, size, direction, line, index, cell)
       spec before = placed
-      inner = place(child, cell, shown, size)
+      inner = place(child, cell, shown, size, direction)
       placed.add_part(line, index, cell, inner)
       proof follows_one_more(
-        placed, before, inner, node, group, area, shown, size, line, index, cell,
+        placed, before, inner, node, group, area, shown, size, direction, line, index, cell,
       )
     } else {
-      proof skips_a_folded_part(placed, node, group, area, shown, size, line, index)
+      proof skips_a_folded_part(placed, node, group, area, shown, size, direction, line, index)
     }
   }
 
-  proof follows_all(placed, node, group, area, shown, size, line)
+  proof follows_all(placed, node, group, area, shown, size, direction, line)
   proof filters_each_child(group.children, shown)
   placed
 }
@@ -215,10 +246,7 @@ pub fn place(node: Node, area: Area, shown: [Id], size: TextSize) -> Arrangement
 fn Arrangement.add_part(edit self, line: Line, index: Size, cell: Area, inner: Arrangement) {
   proved require cell_in(line, index) == cell and fills(inner, cell)
   proved require fills_up_to(self, line, line.spans[..index].sum())
-  proved require ends_by(self, line.area.x + line.area.width)
-    and ends_by(inner, line.area.x + line.area.width)
   claim fills_up_to(self, line, line.spans[..index + 1].sum())
-  claim ends_by(self, line.area.x + line.area.width)
   claim @panes == old @panes + inner.panes and has_dividers_of(self, old self, inner, line, index)
 
   @panes += inner.panes

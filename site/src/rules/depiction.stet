@@ -4,7 +4,7 @@ import ./arrangement {
   panes_at, panes_before,
 }
 import ./ceilings { ceiling_of, goes_first, maximum_of }
-import ./geometry { Area, gap }
+import ./geometry { Area, Direction, gap }
 import ./line { Line, cell_in, divider_in, follows_weights }
 import ./reading { TextSize }
 import ./tree { Group, Id, Node, span_of }
@@ -17,15 +17,16 @@ pub spec fn depicts(
   area: Area,
   shown: [Id],
   size: TextSize,
+  direction: Direction,
 ) -> Bool {
   group = match node.part {
     :pane(pane) => return placed.panes.has(PlacedPane { pane, area })
     :group(group) => group
   }
 
-  line = line_in(group, area, shown, size) else return false
-  divides(line, group, area, shown, size) and every i, child in group.children {
-    (if cell_in(line, i) is some(cell) { depicts(placed, child, cell, shown, size) })
+  line = line_in(group, area, shown, size, direction) else return false
+  divides(line, group, area, shown, size, direction) and every i, child in group.children {
+    (if cell_in(line, i) is some(cell) { depicts(placed, child, cell, shown, size, direction) })
       and if divider_in(line, i) is some(divider) {
         any it in placed.dividers { it.divider == divider }
       }
@@ -33,10 +34,18 @@ pub spec fn depicts(
 }
 
 // The line runs the group's way through the whole area, by its parts' own limits and weights.
-pub spec fn divides(line: Line, group: Group, area: Area, shown: [Id], size: TextSize) -> Bool {
+pub spec fn divides(
+  line: Line,
+  group: Group,
+  area: Area,
+  shown: [Id],
+  size: TextSize,
+  direction: Direction,
+) -> Bool {
   opaque
   line.area == area
     and line.axis == group.axis
+    and line.direction == (group.fixed_direction() else direction)
     and line.least == group.children.map(child => span_of(child, group.axis, shown))
     and has_ceilings(line, group, shown, size)
     and follows_weights(line, group.children.map(child => child.weight))
@@ -95,69 +104,85 @@ proof fn others_are_full(line: Line, group: Group, shown: [Id], size: TextSize, 
   prove dues.sum() == line.spans.sum()
 }
 
-// A line's parts come in order. Between two neighbors there's a divider of 6 pixels, and no more.
+// A line's parts come in order, in its direction. Between two neighbors there's a divider of 6
+// pixels, and no more.
 pub proof fn neighbors_share_a_divider(line: Line, first: Size, second: Size) {
   require first < second < line.spans.size
   require every between in first + 1..second { cell_in(line, between) is none }
   claim if cell_in(line, first) is some(a) and cell_in(line, second) is some(b) {
+    (near, far) = if line.axis == :across and line.direction == :rtl { (b, a) } else { (a, b) }
     divider_in(line, first) is some(divider)
       and divider.axis == line.axis
-      and divider.area.start(line.axis) == a.start(line.axis) + a.length(line.axis)
+      and divider.area.start(line.axis) == near.start(line.axis) + near.length(line.axis)
       and divider.area.length(line.axis) == 6
-      and b.start(line.axis) == divider.area.start(line.axis) + 6
+      and far.start(line.axis) == divider.area.start(line.axis) + 6
   }
 
   prove every between in first + 1..second { line.spans[between] == 0 }
 }
 
-pub proof fn is_depicted(placed: Arrangement, node: Node, area: Area, shown: [Id], size: TextSize) {
-  claim if follows_lines(placed, node, area, shown, size) {
-    depicts(placed, node, area, shown, size)
+pub proof fn is_depicted(
+  placed: Arrangement,
+  node: Node,
+  area: Area,
+  shown: [Id],
+  size: TextSize,
+  direction: Direction,
+) {
+  claim if follows_lines(placed, node, area, shown, size, direction) {
+    depicts(placed, node, area, shown, size, direction)
   }
 
-  if follows_lines(placed, node, area, shown, size) {
-    depicts_part(placed, node, area, shown, size)
+  if follows_lines(placed, node, area, shown, size, direction) {
+    depicts_part(placed, node, area, shown, size, direction)
   }
 }
 
-proof fn depicts_part(placed: Arrangement, node: Node, area: Area, shown: [Id], size: TextSize) {
-  require is_lined_up(node, area, shown, size)
-  require every it in panes_at(node, area, shown, size) { placed.panes.has(it) }
+proof fn depicts_part(
+  placed: Arrangement,
+  node: Node,
+  area: Area,
+  shown: [Id],
+  size: TextSize,
+  direction: Direction,
+) {
+  require is_lined_up(node, area, shown, size, direction)
+  require every it in panes_at(node, area, shown, size, direction) { placed.panes.has(it) }
   require every way: Way {
-    if divider_at(node, area, shown, size, way.path) is some(divider) {
+    if divider_at(node, area, shown, size, direction, way.path) is some(divider) {
       any it in placed.dividers { it.divider == divider }
     }
   }
 
-  claim depicts(placed, node, area, shown, size)
+  claim depicts(placed, node, area, shown, size, direction)
 
-  if node.part is :group(group) and line_in(group, area, shown, size) is some(line) {
+  if node.part is :group(group) and line_in(group, area, shown, size, direction) is some(line) {
     if group.axis == :across { ceilings_keep_maximums(line, group, shown, size) }
     prove every i, child in group.children {
       if divider_in(line, i) is some(divider) {
         any it in placed.dividers { it.divider == divider }
       }
     } by {
-      prove divider_at(node, area, shown, size, [i]) == divider_in(line, i)
+      prove divider_at(node, area, shown, size, direction, [i]) == divider_in(line, i)
     }
 
     prove every i, child in group.children {
-      if cell_in(line, i) is some(cell) { depicts(placed, child, cell, shown, size) }
+      if cell_in(line, i) is some(cell) { depicts(placed, child, cell, shown, size, direction) }
     } by {
       if cell_in(line, i) is some(inner) {
         prove every way: Way {
-          if divider_at(child, inner, shown, size, way.path) is some(divider) {
+          if divider_at(child, inner, shown, size, direction, way.path) is some(divider) {
             any it in placed.dividers { it.divider == divider }
           }
         } by {
           longer = Way { path: [i] + way.path }
           prove way.path.size == 0
-            or divider_at(node, area, shown, size, longer.path)
-              == divider_at(child, inner, shown, size, way.path)
+            or divider_at(node, area, shown, size, direction, longer.path)
+              == divider_at(child, inner, shown, size, direction, way.path)
         }
 
-        has_each_part(group.children, line, shown, size, group.children.size, i)
-        depicts_part(placed, child, inner, shown, size)
+        has_each_part(group.children, line, shown, size, direction, group.children.size, i)
+        depicts_part(placed, child, inner, shown, size, direction)
       }
     }
   }
@@ -168,15 +193,18 @@ pub proof fn has_each_part(
   line: Line,
   shown: [Id],
   size: TextSize,
+  direction: Direction,
   count: Size,
   index: Size,
 ) {
   require index < count <= children.size
   claim if cell_in(line, index) is some(cell) {
-    every it in panes_at(children[index], cell, shown, size) {
-      panes_before(children, line, shown, size, count).has(it)
+    every it in panes_at(children[index], cell, shown, size, direction) {
+      panes_before(children, line, shown, size, direction, count).has(it)
     }
   }
 
-  if index < count - 1 { has_each_part(children, line, shown, size, count - 1, index) }
+  if index < count - 1 {
+    has_each_part(children, line, shown, size, direction, count - 1, index)
+  }
 }

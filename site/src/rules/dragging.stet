@@ -5,7 +5,7 @@ import ./arrangement {
 import ./ceilings { ceiling_of, goes_first, maximum_of, stay_of }
 import ./depiction { has_each_part }
 import ./geometry { Area, Axis, Direction, Extent }
-import ./layout { lay_out, left_to_right }
+import ./layout { arranged, lay_out }
 import ./line { Divider, Line, cell_in, divider_in, spare_is_a_difference }
 import ./pushing { is_pushed, is_reached, weights_after_push }
 import ./reading { TextSize }
@@ -15,7 +15,7 @@ import ./workspace { Workspace, can_be_measured, survivors }
 part proofs/dragging
 
 // Moves the divider at `path`, as it's drawn in `window`, as near to `distance` pixels on as the
-// minimums and maximums allow. That's downward, or in the direction of reading.
+// minimums and maximums allow. That's downward, or the way that its row runs.
 pub fn dragged(
   space: Workspace,
   window: Extent,
@@ -27,9 +27,20 @@ pub fn dragged(
   claim never panics except ["deep recursion"]
   claim terminates
   claim result.fold_order == space.fold_order and differ_in_weights(result.root, space.root)
-  claim has_moved(space.root, result.root, window.area(), shown, size, path, distance)
   claim keeps_other_weights(space.root, result.root, path)
-  claim pushes_its_line(space.root, result.root, window.area(), shown, size, path, distance)
+  claim every direction: Direction {
+    has_moved(space.root, result.root, window.area(), shown, size, direction, path, distance)
+      and pushes_its_line(
+        space.root,
+        result.root,
+        window.area(),
+        shown,
+        size,
+        direction,
+        path,
+        distance,
+      )
+  }
 
   proof can_be_measured(space, shown)
   root = moved(space.root, window.area(), space.shown_in(window), size, path, distance)
@@ -52,9 +63,7 @@ pub proof fn divider_follows_pointer(
       and lay_out(changed, window, direction, size) returns after {
     every was in before.dividers {
       has_path(after, was.path) and every now in after.dividers {
-        if was.path == path and now.path == path {
-          follows(was.divider, now.divider, direction, distance)
-        }
+        if was.path == path and now.path == path { follows(was.divider, now.divider, distance) }
       }
     }
   }
@@ -80,7 +89,7 @@ pub proof fn other_panes_stay_put(
       and lay_out(changed, window, direction, size) returns after {
     after.panes.map(it => it.pane) == before.panes.map(it => it.pane) and every it in after.panes {
       before.panes.has(it)
-        or is_disturbed(it.pane, space.root, window.area(), shown, size, path, distance)
+        or is_disturbed(it.pane, space.root, window.area(), shown, size, direction, path, distance)
     }
   }
 
@@ -96,11 +105,11 @@ pub spec fn step_of(divider: Divider, distance: Int) -> Int {
   min(max(distance, -divider.back), divider.forward)
 }
 
-pub spec fn follows(was: Divider, now: Divider, direction: Direction, distance: Int) -> Bool {
+pub spec fn follows(was: Divider, now: Divider, distance: Int) -> Bool {
   step = step_of(was, distance)
   now.area.width == was.area.width
     and now.area.height == was.area.height
-    and match (was.axis, direction) {
+    and match (was.axis, was.direction) {
       (:down, _) => now.area.x == was.area.x and now.area.y == was.area.y + step
       (:across, :ltr) => now.area.x == was.area.x + step and now.area.y == was.area.y
       (:across, :rtl) => now.area.x == was.area.x - step and now.area.y == was.area.y
@@ -113,12 +122,13 @@ pub spec fn has_moved(
   area: Area,
   shown: [Id],
   size: TextSize,
+  direction: Direction,
   path: [Size],
   distance: Int,
 ) -> Bool {
-  was = divider_at(before, area, shown, size, path) else return true
-  now = divider_at(after, area, shown, size, path) else return true
-  follows(was, now, :ltr, distance)
+  was = divider_at(before, area, shown, size, direction, path) else return true
+  now = divider_at(after, area, shown, size, direction, path) else return true
+  follows(was, now, distance)
 }
 
 // No weight has changed outside the row or column that the divider at `path` is in.
@@ -148,15 +158,16 @@ pub spec fn pushes_its_line(
   area: Area,
   shown: [Id],
   size: TextSize,
+  direction: Direction,
   path: [Size],
   distance: Int,
 ) -> Bool {
   :group(was) = before.part else return after == before
   :group(now) = after.part else return false
   index = path.first() else return after == before
-  line = line_in(was, area, shown, size) else return after == before
+  line = line_in(was, area, shown, size, direction) else return after == before
   if path.size == 1 {
-    return pushes_group(was, now, area, shown, size, index, distance)
+    return pushes_group(was, now, area, shown, size, direction, index, distance)
   }
 
   cell = cell_in(line, index) else return after == before
@@ -168,6 +179,7 @@ pub spec fn pushes_its_line(
       cell,
       shown,
       size,
+      direction,
       path[1..],
       distance,
     )
@@ -180,15 +192,16 @@ pub spec fn pushes_group(
   area: Area,
   shown: [Id],
   size: TextSize,
+  direction: Direction,
   index: Size,
   distance: Int,
 ) -> Bool {
   opaque
-  line = line_in(was, area, shown, size) else return now == was
+  line = line_in(was, area, shown, size, direction) else return now == was
   divider = divider_in(line, index) else return now == was
   step = step_of(divider, distance)
   if step == 0 { return now == was }
-  if line_in(now, area, shown, size) is some(after) {
+  if line_in(now, area, shown, size, direction) is some(after) {
     is_pushed(line, index, step, after.spans)
   } else {
     true
@@ -202,16 +215,26 @@ pub spec fn is_disturbed(
   area: Area,
   shown: [Id],
   size: TextSize,
+  direction: Direction,
   path: [Size],
   distance: Int,
 ) -> Bool {
   :group(group) = node.part else return false
   index = path.first() else return false
-  line = line_in(group, area, shown, size) else return false
+  line = line_in(group, area, shown, size, direction) else return false
   if index >= group.children.size { return false }
   if path.size > 1 {
     cell = cell_in(line, index) else return false
-    return is_disturbed(pane, group.children[index], cell, shown, size, path[1..], distance)
+    return is_disturbed(
+      pane,
+      group.children[index],
+      cell,
+      shown,
+      size,
+      direction,
+      path[1..],
+      distance,
+    )
   }
 
   divider = divider_in(line, index) else return false
@@ -231,17 +254,18 @@ pub spec fn differ_in_weights(a: Node, b: Node) -> Bool {
     and every i, child in first.children { differ_in_weights(child, second.children[i]) }
 }
 
+// No size depends on the preview's direction, so this works in just one.
 fn moved(node: Node, area: Area, shown: [Id], size: TextSize, path: [Size], distance: Int) -> Node {
   proved require is_measurable(node, shown)
   claim result.weight == node.weight and differ_in_weights(result, node)
-  claim has_moved(node, result, area, shown, size, path, distance)
+  claim has_moved(node, result, area, shown, size, :ltr, path, distance)
   claim keeps_other_weights(node, result, path)
-  claim pushes_its_line(node, result, area, shown, size, path, distance)
+  claim pushes_its_line(node, result, area, shown, size, :ltr, path, distance)
 
   proof is_like_itself(node)
   :group(group) = node.part else return node
   index = path.first() else return node
-  line = line_of(group, area, shown, size) else return node
+  line = line_of(group, area, shown, size, :ltr) else return node
   if path.size == 1 {
     return Node {
       ..node,
@@ -253,7 +277,7 @@ fn moved(node: Node, area: Area, shown: [Id], size: TextSize, path: [Size], dist
   var changed = group
   changed.children[index] = moved(group.children[index], cell, shown, size, path[1..], distance)
   proof weights_keep_spans(changed.children[index], group.children[index], group.axis, shown)
-  proof weights_keep_limits(changed, group, area, shown, size)
+  proof weights_keep_limits(changed, group, area, shown, size, :ltr)
   Node { ..node, part: :group(changed) }
 }
 
@@ -266,18 +290,18 @@ fn reweighted(
   index: Size,
   distance: Int,
 ) -> Group {
-  proved require line_in(group, area, shown, size) == line
+  proved require line_in(group, area, shown, size, :ltr) == line
   claim result.id == group.id
     and result.axis == group.axis
     and result.children.size == group.children.size
   claim every i, child in result.children { child.part == group.children[i].part }
   claim if divider_in(line, index) is some(was)
-      and line_in(result, area, shown, size) is some(after)
+      and line_in(result, area, shown, size, :ltr) is some(after)
       and divider_in(after, index) is some(now) {
-    follows(was, now, :ltr, distance)
+    follows(was, now, distance)
   }
 
-  claim pushes_group(group, result, area, shown, size, index, distance)
+  claim pushes_group(group, result, area, shown, size, :ltr, index, distance)
 
   divider = line.divider_after(index) else return group
   step = distance.clamp(-divider.back, divider.forward)
@@ -290,8 +314,8 @@ fn reweighted(
     is_like_itself(child)
   }
 
-  proof weights_keep_limits(Group { ..group, children }, group, area, shown, size)
-  prove if line_in(Group { ..group, children }, area, shown, size) is some(after) {
+  proof weights_keep_limits(Group { ..group, children }, group, area, shown, size, :ltr)
+  prove if line_in(Group { ..group, children }, area, shown, size, :ltr) is some(after) {
     after.least == line.least
       and after.most == line.most
       and after.area == line.area
@@ -299,9 +323,9 @@ fn reweighted(
       and is_pushed(line, index, step, after.spans)
   }
 
-  prove if line_in(Group { ..group, children }, area, shown, size) is some(after)
+  prove if line_in(Group { ..group, children }, area, shown, size, :ltr) is some(after)
       and divider_in(after, index) is some(now) {
-    follows(divider, now, :ltr, step)
+    follows(divider, now, step)
   }
 
   Group { ..group, children }

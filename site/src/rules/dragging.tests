@@ -1,4 +1,6 @@
-import ./sketches { Sketch, capped_scenes, column, extent, nodes_of, pane, row, scenes, sketched }
+import ./sketches {
+  Sketch, capped_scenes, column, directed_scenes, extent, nodes_of, pane, row, scenes, sketched,
+}
 
 fn widths(space: Workspace, window: Extent) -> List<Int> {
   lay_out(space, window, :ltr, 16).panes.map(it => Int(it.area.width))
@@ -122,7 +124,7 @@ test "any divider is still there after a drag, and where the pointer left it" (
   distance: Int,
 ) {
   expect_followed(sketched(sketches), window, distance)
-  for i, (space, size) in scenes(seed) + capped_scenes(seed) {
+  for i, (space, size) in scenes(seed) + capped_scenes(seed) + directed_scenes(seed) {
     expect_followed(space, size, [1, -1, 7, -7, 90, -90, 400, -400, 1500, -1500][i % 10])
   }
 }
@@ -131,7 +133,12 @@ fn expect_followed(space: Workspace, window: Extent, distance: Int) {
   for at, was in lay_out(space, window, :rtl, 16).dividers {
     now = lay_out(dragged(space, window, was.path, distance, 16), window, :rtl, 16).dividers[at]
     (from, to) = (was.divider.area, now.divider.area)
-    went = if was.divider.axis == :across { from.x - to.x } else { to.y - from.y }
+    went = match space.root.at(was.path[..was.path.size - 1])?.part {
+      some(:group(group)) if group.axis == :down => to.y - from.y
+      some(:group(group)) if group.runs == :always_ltr => to.x - from.x
+      else => from.x - to.x
+    }
+
     expect now.path == was.path
     expect went == distance
       or (if distance < 0 { now.divider.back } else { now.divider.forward }) == 0

@@ -32,20 +32,16 @@ pub fn Area.length(self, axis: Axis) -> Pixels {
   if axis == :across { @width } else { @height }
 }
 
-// A strip of this area, which begins `offset` pixels along the axis and is as broad as the area.
-pub fn Area.strip(self, axis: Axis, offset: Int, length: Int) -> Area {
+// A strip of this area, which is as broad as the area and begins `offset` pixels along the axis.
+// That's from the top, or from the side where `direction` starts.
+pub fn Area.strip(self, axis: Axis, direction: Direction, offset: Int, length: Int) -> Area {
   proved require 0 <= offset <= offset + length <= @length(axis)
 
-  match axis {
-    :across => Area { ..self, x: @x + offset, width: length }
-    :down => Area { ..self, y: @y + offset, height: length }
+  match (axis, direction) {
+    (:across, :ltr) => Area { ..self, x: @x + offset, width: length }
+    (:across, :rtl) => Area { ..self, x: @x + @width - offset - length, width: length }
+    (:down, _) => Area { ..self, y: @y + offset, height: length }
   }
-}
-
-pub fn Area.mirrored(self, window: Extent) -> Area {
-  proved require @x + @width <= window.width
-
-  Area { ..self, x: window.width - @x - @width }
 }
 
 pub spec fn covers(area: Area, x: Int, y: Int) -> Bool {
@@ -53,9 +49,20 @@ pub spec fn covers(area: Area, x: Int, y: Int) -> Bool {
 }
 
 // Whether `strip` is as broad as `whole`, and runs for `length` from `offset` pixels along it.
-pub spec fn is_strip(strip: Area, whole: Area, axis: Axis, offset: Int, length: Int) -> Bool {
+pub spec fn is_strip(
+  strip: Area,
+  whole: Area,
+  axis: Axis,
+  direction: Direction,
+  offset: Int,
+  length: Int,
+) -> Bool {
   if axis == :across {
-    strip.x == whole.x + offset
+    (if direction == :ltr {
+      strip.x == whole.x + offset
+    } else {
+      strip.x + length == whole.x + whole.width - offset
+    })
       and strip.width == length
       and strip.y == whole.y
       and strip.height == whole.height

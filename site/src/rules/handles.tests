@@ -1,6 +1,6 @@
 import ./geometry { Direction }
 import ./layout { lay_out }
-import ./sketches { column, extent, pane, row, scenes }
+import ./sketches { column, directed_scenes, extent, pane, row, scenes }
 import ./workspace { Workspace }
 
 test "a handle is only held back by the panes that touch it" {
@@ -17,7 +17,7 @@ test "no handle reaches the middle of a pane or of another divider" (
   seed: u32,
   direction: Direction,
 ) {
-  for (space, window) in scenes(seed) {
+  for (space, window) in scenes(seed) + directed_scenes(seed) {
     placed = lay_out(space, window, direction, 16)
     areas = placed.panes.map(it => it.area) + placed.dividers.map(it => it.divider.area)
     for it in placed.dividers {

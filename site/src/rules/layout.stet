@@ -1,7 +1,6 @@
 // A workspace in a window, in either direction. The brief's rules about what's drawn are here.
 import ./arrangement {
-  Arrangement, PlacedDivider, PlacedPane, ends_by, fills, follows_lines, has_minimum, layers, place,
-  shown_panes,
+  Arrangement, PlacedPane, fills, follows_lines, has_minimum, place, shown_panes,
 }
 import ./depiction { depicts, is_depicted }
 import ./geometry { Area, Direction, Extent }
@@ -36,30 +35,35 @@ pub fn lay_out(
   // Only a pane that has the window to itself is ever under its minimum.
   claim result.panes.size == 1 or every it in result.panes { has_minimum(it) }
 
-  // They come in reading order, and there's one divider fewer.
+  // They come in the order of the tree, and there's one divider fewer.
   claim result.panes.map(it => it.pane) == shown_panes(space.root, shown)
   claim result.dividers.size == result.panes.size - 1
 
-  // Every row and column is shared out by its weights, within its parts' minimums and maximums.
-  // Right to left is the mirror image of this.
-  claim if direction == :ltr and result.panes.size > 1 {
-    depicts(result, space.root, window.area(), shown, size)
+  // Every row and column is shared out by its weights, within its parts' minimums and maximums,
+  // and each row runs its own way or else the preview's.
+  claim if result.panes.size > 1 {
+    depicts(result, space.root, window.area(), shown, size, direction)
   }
 
-  placed = left_to_right(space, window, size)
-  proof is_depicted(placed, space.root, window.area(), shown, size)
+  placed = arranged(space, window, direction, size)
+  proof is_depicted(placed, space.root, window.area(), shown, size, direction)
   proof only_needed_folds(space, window, ids_in(placed))
-  if direction == :ltr { placed } else { mirrored(placed, window) }
+  placed
 }
 
-pub fn left_to_right(space: Workspace, window: Extent, size: TextSize) -> Arrangement {
+pub fn arranged(
+  space: Workspace,
+  window: Extent,
+  direction: Direction,
+  size: TextSize,
+) -> Arrangement {
   spec shown_ids = survivors(space.root, space.fold_order, window)
-  claim fills(result, window.area()) and ends_by(result, window.width)
+  claim fills(result, window.area())
   claim every id: Id { ids_in(result).has(id) == shown_ids.has(id) }
   claim result.panes.size == 1 or every it in result.panes { has_minimum(it) }
   claim result.panes.map(it => it.pane) == shown_panes(space.root, shown_ids)
   claim if fits_in(space.root, shown_ids, window) {
-    follows_lines(result, space.root, window.area(), shown_ids, size)
+    follows_lines(result, space.root, window.area(), shown_ids, size, direction)
   } else {
     result.panes.size == 1 and result.panes[0].area == window.area() and result.dividers.is_empty()
   }
@@ -78,36 +82,15 @@ pub fn left_to_right(space: Workspace, window: Extent, size: TextSize) -> Arrang
   proof folds_with_its_panes(space.root, :across, shown)
   proof folds_with_its_panes(space.root, :down, shown)
   proof can_be_measured(space, shown)
-  if space.root.fits(shown, window) { return place(space.root, window.area(), shown, size) }
+  if space.root.fits(shown, window) {
+    return place(space.root, window.area(), shown, size, direction)
+  }
 
   // Not even the last pane fits, so it's squeezed into what there is.
   pane = space.pane(shown[0]) else panic("the folding order names only panes")
   proof ids_are_distinct(space)
   proof is_the_only_one(panes_in(space.root), pane, shown)
   Arrangement { panes: [PlacedPane { pane, area: window.area() }] }
-}
-
-fn mirrored(placed: Arrangement, window: Extent) -> Arrangement {
-  proved require fills(placed, window.area()) and ends_by(placed, window.width)
-  claim fills(result, window.area()) and is_mirror_image(result, placed, window)
-  claim ids_in(result) == ids_in(placed)
-  claim result.panes.map(it => it.pane) == placed.panes.map(it => it.pane)
-
-  flipped = Arrangement {
-    panes: placed.panes.map(it => PlacedPane { ..it, area: it.area.mirrored(window) }),
-    dividers: placed.dividers.map(it => PlacedDivider {
-      ..it,
-      divider: Divider { ..it.divider, area: it.divider.area.mirrored(window) },
-    }),
-  }
-
-  prove every x: Int {
-    every y: Int {
-      layers(flipped, x, y) == layers(placed, window.width - 1 - x, y)
-    }
-  }
-
-  flipped
 }
 
 // They have the same size and top, and one is as far from the right edge as the other is from the

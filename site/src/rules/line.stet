@@ -1,5 +1,5 @@
 // One row or column: where each of its parts and dividers goes.
-import ./geometry { Area, Axis, gap, is_strip }
+import ./geometry { Area, Axis, Direction, gap, is_strip }
 import ./shares { Pixels, Slot, max_pixels, share }
 
 pub type Weight = Int where 1 <= it <= max_pixels, "A weight is from 1 to 10,000."
@@ -9,10 +9,11 @@ pub type Weight = Int where 1 <= it <= max_pixels, "A weight is from 1 to 10,000
 pub type Span = Int where it == 0 or it > gap
 
 // `least` is the span that each part needs, `most` is all that it may have, and `spans` is what it
-// has.
+// has. They're in the order of the parts, which a row places in its `direction`.
 pub type Line {
   pub readonly area: Area,
   pub readonly axis: Axis,
+  pub readonly direction: Direction,
   pub readonly least: List<Span>,
   pub readonly most: List<Span>,
   pub readonly spans: List<Span>,
@@ -31,8 +32,8 @@ pub spec fn are_limits(least: [Span], most: [Span], length: Pixels) -> Bool {
 }
 
 // `back` and `forward` are how far it can go before every part on that side is at its minimum, or
-// every part on the other side is at its maximum.
-pub data Divider { axis: Axis, area: Area, back: Pixels, forward: Pixels }
+// every part on the other side is at its maximum. Forward is down, or in its row's `direction`.
+pub data Divider { axis: Axis, direction: Direction, area: Area, back: Pixels, forward: Pixels }
 
 // The span that a part would have if its weight were its size in pixels.
 pub spec fn asked_for(weight: Weight, least: Span, most: Span) -> Int {
@@ -52,13 +53,21 @@ pub spec fn follows_weights(line: Line, weights: [Weight]) -> Bool {
   }
 }
 
-pub fn line_up(area: Area, axis: Axis, weights: [Weight], least: [Span], most: [Span]) -> Line {
+pub fn line_up(
+  area: Area,
+  axis: Axis,
+  direction: Direction,
+  weights: [Weight],
+  least: [Span],
+  most: [Span],
+) -> Line {
   proved require weights.size == least.size and are_limits(least, most, area.length(axis))
   proved require least.sum() <= area.length(axis) + gap <= most.sum()
   claim never panics
   claim terminates
   claim result.area == area
     and result.axis == axis
+    and result.direction == direction
     and result.least == least
     and result.most == most
   claim follows_weights(result, weights)
@@ -85,7 +94,7 @@ pub fn line_up(area: Area, axis: Axis, weights: [Weight], least: [Span], most: [
     span_for(slot.limited(slot.weight)) == asked_for(weights[i], least[i], most[i])
   }
 
-  Line { area, axis, least, most, spans: sizes.map(span_for) }
+  Line { area, axis, direction, least, most, spans: sizes.map(span_for) }
 }
 
 fn slot_for(weight: Weight, least: Span, most: Span) -> Slot {
@@ -113,7 +122,15 @@ pub spec fn divider_in(line: Line, index: Size) -> Divider? {
     == (index < line.spans.size and line.spans[index] > 0 and line.spans[index + 1..].sum() > 0)
   claim if result is some(it) {
     it.axis == line.axis
-      and is_strip(it.area, line.area, line.axis, line.spans[..index + 1].sum() - gap, gap)
+      and it.direction == line.direction
+      and is_strip(
+        it.area,
+        line.area,
+        line.axis,
+        line.direction,
+        line.spans[..index + 1].sum() - gap,
+        gap,
+      )
   }
 
   if index >= line.spans.size or line.spans[index] == 0 { return none }
@@ -124,6 +141,7 @@ pub spec fn divider_in(line: Line, index: Size) -> Divider? {
   prove line.spans[index + 1..].sum() > gap
   Divider {
     axis: line.axis,
+    direction: line.direction,
     area: strip_of(line, line.spans[..index + 1].sum() - gap, gap),
     back: min(line.spare(0, index + 1), line.slack(index + 1, line.spans.size)),
     forward: min(line.spare(index + 1, line.spans.size), line.slack(0, index + 1)),
@@ -134,11 +152,9 @@ spec fn strip_of(line: Line, offset: Int, length: Int) -> Area {
   require 0 <= offset <= offset + length <= line.area.length(line.axis)
 
   Area { x, y, width, height } = line.area
-  if line.axis == :across {
-    Area { x: x + offset, y, width: length, height }
-  } else {
-    Area { x, y: y + offset, width, height: length }
-  }
+  if line.axis == :down { return Area { x, y: y + offset, width, height: length } }
+  from_left = if line.direction == :ltr { offset } else { width - offset - length }
+  Area { x: x + from_left, y, width: length, height }
 }
 
 // Returns none for a part that has folded away.
@@ -149,7 +165,7 @@ pub fn Line.cell(self, index: Size) -> Area? {
 
   span = try @spans.get(index)
   if span == 0 { return none }
-  @area.strip(@axis, @spans[..index].sum(), span - gap)
+  @area.strip(@axis, @direction, @spans[..index].sum(), span - gap)
 }
 
 // How far some of the parts are above their minimums, all together.
@@ -182,7 +198,8 @@ pub fn Line.divider_after(self, index: Size) -> Divider? {
   rest = @spans[index + 1..].sum()
   Divider {
     axis: @axis,
-    area: @area.strip(@axis, end - gap, gap),
+    direction: @direction,
+    area: @area.strip(@axis, @direction, end - gap, gap),
     back: min(end - @least[..index + 1].sum(), @most[index + 1..].sum() - rest),
     forward: min(rest - @least[index + 1..].sum(), @most[..index + 1].sum() - end),
   }

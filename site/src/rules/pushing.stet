@@ -22,7 +22,7 @@ pub fn weights_after_push(
     line,
     index,
     distance,
-    line_up(line.area, line.axis, result, line.least, line.most).spans,
+    line_up(line.area, line.axis, line.direction, result, line.least, line.most).spans,
   )
 
   spans = pushed(line, index, distance)
@@ -34,7 +34,7 @@ pub fn weights_after_push(
   prove every i, span in spans { span == asked_for(updated[i], line.least[i], line.most[i]) }
   prove range_list(0, spans.size).sum(i => asked_for(updated[i], line.least[i], line.most[i]))
     == spans.sum()
-  prove line_up(line.area, line.axis, updated, line.least, line.most).spans == spans
+  prove line_up(line.area, line.axis, line.direction, updated, line.least, line.most).spans == spans
 
   updated
 }

@@ -6,7 +6,7 @@ import ./sketches { capped_scenes, scenes }
 test "a push gives the sizes that Stet's own panes would" (seed: u32, choice: u16) {
   for (space, window) in scenes(seed) + capped_scenes(seed) {
     :group(group) = space.root.part else continue
-    line = line_of(group, window.area(), space.shown_in(window), 16) else continue
+    line = line_of(group, window.area(), space.shown_in(window), 16, :ltr) else continue
     rooms = List.filled_by(line.spans.size, i => {
       Room(line.spans[i], line.least[i], line.most[i], false)
     })

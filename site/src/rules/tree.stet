@@ -68,6 +68,9 @@ pub fn Group.fixed_direction(self) -> Direction? {
   }
 }
 
+// The way that its own parts go in a preview. The rows around it have no say.
+pub fn Group.direction_in(self, preview: Direction) -> Direction { @fixed_direction() else preview }
+
 pub fn Node.id(self) -> Id {
   match @part {
     :pane(pane) => pane.id

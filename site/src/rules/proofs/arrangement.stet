@@ -4,7 +4,12 @@ part of arrangement
 spec fn fills_up_to(placed: Arrangement, line: Line, end: Int) -> Bool {
   every x: Int {
     every y: Int {
-      along = if line.axis == :across { x - line.area.x } else { y - line.area.y }
+      along = match (line.axis, line.direction) {
+        (:across, :ltr) => x - line.area.x
+        (:across, :rtl) => line.area.x + line.area.width - 1 - x
+        (:down, _) => y - line.area.y
+      }
+
       layers(placed, x, y) == if covers(line.area, x, y) and along < end { 1 } else { 0 }
     }
   }
@@ -51,24 +56,29 @@ spec fn follows_lines_up_to(
   area: Area,
   shown: [Id],
   size: TextSize,
+  direction: Direction,
   count: Size,
 ) -> Bool {
   opaque
   :group(group) = node.part else return false
-  line = line_in(group, area, shown, size) else return false
+  line = line_in(group, area, shown, size, direction) else return false
   count <= group.children.size
     and count <= line.spans.size
     and (every i in 0..count {
-      if cell_in(line, i) is some(cell) { is_lined_up(group.children[i], cell, shown, size) }
+      if cell_in(line, i) is some(cell) {
+        is_lined_up(group.children[i], cell, shown, size, direction)
+      }
     })
-    and placed.panes == panes_before(group.children, line, shown, size, count)
+    and placed.panes == panes_before(group.children, line, shown, size, direction, count)
     and placed.panes.size - placed.dividers.size
       == (if line.spans[count..].sum() == 0 { 1 } else { 0 })
-    and (every it in placed.dividers { divider_at(node, area, shown, size, it.path) == it.divider })
+    and (every it in placed.dividers {
+      divider_at(node, area, shown, size, direction, it.path) == it.divider
+    })
     and every way: Way {
       if way.path.size > 0
           and way.path[0] < count
-          and divider_at(node, area, shown, size, way.path) is not none {
+          and divider_at(node, area, shown, size, direction, way.path) is not none {
         has_path(placed, way.path)
       }
     }
@@ -80,10 +90,11 @@ proof fn follows_none(
   area: Area,
   shown: [Id],
   size: TextSize,
+  direction: Direction,
   line: Line,
 ) {
-  require node.part == :group(group) and line_in(group, area, shown, size) == line
-  claim follows_lines_up_to(Arrangement {}, node, area, shown, size, 0)
+  require node.part == :group(group) and line_in(group, area, shown, size, direction) == line
+  claim follows_lines_up_to(Arrangement {}, node, area, shown, size, direction, 0)
 }
 
 proof fn follows_one_more(
@@ -95,26 +106,29 @@ proof fn follows_one_more(
   area: Area,
   shown: [Id],
   size: TextSize,
+  direction: Direction,
   line: Line,
   index: Size,
   cell: Area,
 ) {
-  require node.part == :group(group) and line_in(group, area, shown, size) == line
+  require node.part == :group(group) and line_in(group, area, shown, size, direction) == line
   require index < group.children.size and cell_in(line, index) == cell
-  require follows_lines_up_to(before, node, area, shown, size, index)
-  require follows_lines(inner, group.children[index], cell, shown, size)
+  require follows_lines_up_to(before, node, area, shown, size, direction, index)
+  require follows_lines(inner, group.children[index], cell, shown, size, direction)
   require after.panes == before.panes + inner.panes
     and has_dividers_of(after, before, inner, line, index)
-  claim follows_lines_up_to(after, node, area, shown, size, index + 1)
+  claim follows_lines_up_to(after, node, area, shown, size, direction, index + 1)
 
   prove line.spans[index..].sum() > 0
   prove after.panes.size - after.dividers.size
     == if line.spans[index + 1..].sum() == 0 { 1 } else { 0 }
   prove every it in inner.dividers {
-    divider_at(node, area, shown, size, [index] + it.path) == it.divider
+    divider_at(node, area, shown, size, direction, [index] + it.path) == it.divider
   }
 
-  prove every it in after.dividers { divider_at(node, area, shown, size, it.path) == it.divider }
+  prove every it in after.dividers {
+    divider_at(node, area, shown, size, direction, it.path) == it.divider
+  }
 }
 
 proof fn skips_a_folded_part(
@@ -124,13 +138,14 @@ proof fn skips_a_folded_part(
   area: Area,
   shown: [Id],
   size: TextSize,
+  direction: Direction,
   line: Line,
   index: Size,
 ) {
-  require node.part == :group(group) and line_in(group, area, shown, size) == line
+  require node.part == :group(group) and line_in(group, area, shown, size, direction) == line
   require index < group.children.size and cell_in(line, index) is none
-  require follows_lines_up_to(placed, node, area, shown, size, index)
-  claim follows_lines_up_to(placed, node, area, shown, size, index + 1)
+  require follows_lines_up_to(placed, node, area, shown, size, direction, index)
+  claim follows_lines_up_to(placed, node, area, shown, size, direction, index + 1)
 }
 
 proof fn follows_all(
@@ -140,11 +155,12 @@ proof fn follows_all(
   area: Area,
   shown: [Id],
   size: TextSize,
+  direction: Direction,
   line: Line,
 ) {
-  require node.part == :group(group) and line_in(group, area, shown, size) == line
-  require follows_lines_up_to(placed, node, area, shown, size, group.children.size)
-  claim follows_lines(placed, node, area, shown, size)
+  require node.part == :group(group) and line_in(group, area, shown, size, direction) == line
+  require follows_lines_up_to(placed, node, area, shown, size, direction, group.children.size)
+  claim follows_lines(placed, node, area, shown, size, direction)
 }
 
 proof fn part_has_room(
@@ -153,16 +169,16 @@ proof fn part_has_room(
   area: Area,
   shown: [Id],
   size: TextSize,
+  direction: Direction,
   line: Line,
   index: Size,
   cell: Area,
 ) {
-  require node.part == :group(group) and line_in(group, area, shown, size) == line
+  require node.part == :group(group) and line_in(group, area, shown, size, direction) == line
   require has_room(node, area, shown)
     and index < group.children.size
     and cell_in(line, index) == cell
   claim has_room(group.children[index], cell, shown)
-  claim cell.x + cell.width <= area.x + area.width
 
   folds_with_its_panes(group.children[index], :across, shown)
   folds_with_its_panes(group.children[index], :down, shown)

@@ -64,11 +64,18 @@ proof fn weights_keep_stays(a: Node, b: Node, shown: [Id]) {
 }
 
 // Laid out in the same area, their parts have the same limits.
-proof fn weights_keep_limits(a: Group, b: Group, area: Area, shown: [Id], size: TextSize) {
+proof fn weights_keep_limits(
+  a: Group,
+  b: Group,
+  area: Area,
+  shown: [Id],
+  size: TextSize,
+  direction: Direction,
+) {
   require a.axis == b.axis and a.children.size == b.children.size
   require every i, child in a.children { differ_in_weights(child, b.children[i]) }
-  claim if line_in(a, area, shown, size) is some(first)
-      and line_in(b, area, shown, size) is some(second) {
+  claim if line_in(a, area, shown, size, direction) is some(first)
+      and line_in(b, area, shown, size, direction) is some(second) {
     first.least == second.least and first.most == second.most
   }
 
@@ -134,12 +141,12 @@ proof fn weights_lose_no_divider(
   // Mirroring loses no divider and adds none, before the drag or after it.
   has_same_paths(a, window, direction, size)
   has_same_paths(b, window, direction, size)
-  if left_to_right(a, window, size) returns after
-      and left_to_right(b, window, size) returns before {
+  if arranged(a, window, direction, size) returns after
+      and arranged(b, window, direction, size) returns before {
     prove every way: Way {
       if has_path(before, way.path) { has_path(after, way.path) }
     } by {
-      keeps_divider(a.root, window.area(), b.root, window.area(), shown, size, way.path)
+      keeps_divider(a.root, window.area(), b.root, window.area(), shown, size, direction, way.path)
     }
   }
 }
@@ -152,18 +159,19 @@ proof fn keeps_divider(
   b_area: Area,
   shown: [Id],
   size: TextSize,
+  direction: Direction,
   path: [Size],
 ) {
   require differ_in_weights(a, b)
-  claim if is_lined_up(a, a_area, shown, size)
-      and divider_at(b, b_area, shown, size, path) is not none {
-    divider_at(a, a_area, shown, size, path) is not none
+  claim if is_lined_up(a, a_area, shown, size, direction)
+      and divider_at(b, b_area, shown, size, direction, path) is not none {
+    divider_at(a, a_area, shown, size, direction, path) is not none
   }
 
   if a.part is :group(first)
       and b.part is :group(second)
-      and line_in(first, a_area, shown, size) is some(a_line)
-      and line_in(second, b_area, shown, size) is some(b_line)
+      and line_in(first, a_area, shown, size, direction) is some(a_line)
+      and line_in(second, b_area, shown, size, direction) is some(b_line)
       and path.first() is some(index)
       and index < first.children.size {
     prove every i, child in first.children { a_line.least[i] == b_line.least[i] } by {
@@ -181,6 +189,7 @@ proof fn keeps_divider(
         b_cell,
         shown,
         size,
+        direction,
         path[1..],
       )
     }
@@ -198,7 +207,7 @@ proof fn has_same_parts(a: Line, b: Line, index: Size) {
 
 proof fn has_same_paths(space: Workspace, window: Extent, direction: Direction, size: TextSize) {
   claim if lay_out(space, window, direction, size) returns placed
-      and left_to_right(space, window, size) returns plain {
+      and arranged(space, window, direction, size) returns plain {
     every way: Way { has_path(placed, way.path) == has_path(plain, way.path) }
   }
 }
@@ -216,13 +225,13 @@ proof fn keeps_drawn_panes(
 
   require now.fold_order == was.fold_order and differ_in_weights(now.root, was.root)
   require keeps_other_weights(was.root, now.root, path)
-  require pushes_its_line(was.root, now.root, window.area(), shown, size, path, distance)
+  require pushes_its_line(was.root, now.root, window.area(), shown, size, direction, path, distance)
 
   claim if lay_out(was, window, direction, size) returns before
       and lay_out(now, window, direction, size) returns after {
     after.panes.map(it => it.pane) == before.panes.map(it => it.pane) and every it in after.panes {
       before.panes.has(it)
-        or is_disturbed(it.pane, was.root, window.area(), shown, size, path, distance)
+        or is_disturbed(it.pane, was.root, window.area(), shown, size, direction, path, distance)
     }
   }
 
@@ -230,14 +239,14 @@ proof fn keeps_drawn_panes(
   weights_keep_panes(now.root, was.root)
   weights_keep_spans(now.root, was.root, :across, shown)
   weights_keep_spans(now.root, was.root, :down, shown)
-  if left_to_right(was, window, size) returns first
-      and left_to_right(now, window, size) returns second {
+  if arranged(was, window, direction, size) returns first
+      and arranged(now, window, direction, size) returns second {
     prove every it in second.panes {
       first.panes.has(it)
-        or is_disturbed(it.pane, was.root, window.area(), shown, size, path, distance)
+        or is_disturbed(it.pane, was.root, window.area(), shown, size, direction, path, distance)
     } by {
       if fits_in(was.root, shown, window) {
-        keeps_pane(it, was.root, now.root, window.area(), shown, size, path, distance)
+        keeps_pane(it, was.root, now.root, window.area(), shown, size, direction, path, distance)
       }
     }
 
@@ -245,7 +254,7 @@ proof fn keeps_drawn_panes(
         and lay_out(now, window, direction, size) returns after {
       prove every i, it in after.panes {
         before.panes.has(it)
-          or is_disturbed(it.pane, was.root, window.area(), shown, size, path, distance)
+          or is_disturbed(it.pane, was.root, window.area(), shown, size, direction, path, distance)
       } by {
         prove it.pane == second.panes[i].pane
         if first.panes.find(second.panes[i]) is some(at) { prove before.panes[at] == it }
@@ -261,49 +270,62 @@ proof fn keeps_pane(
   area: Area,
   shown: [Id],
   size: TextSize,
+  direction: Direction,
   path: [Size],
   distance: Int,
 ) {
   require differ_in_weights(after, before) and keeps_other_weights(before, after, path)
-  require pushes_its_line(before, after, area, shown, size, path, distance)
-  require panes_at(after, area, shown, size).has(it)
+  require pushes_its_line(before, after, area, shown, size, direction, path, distance)
+  require panes_at(after, area, shown, size, direction).has(it)
 
-  spec is_kept = panes_at(before, area, shown, size).has(it)
-    or is_disturbed(it.pane, before, area, shown, size, path, distance)
+  spec is_kept = panes_at(before, area, shown, size, direction).has(it)
+    or is_disturbed(it.pane, before, area, shown, size, direction, path, distance)
   claim is_kept
 
   if after != before
       and before.part is :group(was)
       and after.part is :group(now)
       and path.first() is some(index)
-      and line_in(was, area, shown, size) is some(line)
-      and line_in(now, area, shown, size) is some(changed) {
-    weights_keep_limits(now, was, area, shown, size)
-    is_in_a_part(it, now.children, changed, shown, size, now.children.size)
+      and line_in(was, area, shown, size, direction) is some(line)
+      and line_in(now, area, shown, size, direction) is some(changed) {
+    weights_keep_limits(now, was, area, shown, size, direction)
+    is_in_a_part(it, now.children, changed, shown, size, direction, now.children.size)
     prove every part, child in now.children {
-      if cell_in(changed, part) is some(cell) and panes_at(child, cell, shown, size).has(it) {
+      if cell_in(changed, part) is some(cell)
+          and panes_at(child, cell, shown, size, direction).has(it) {
         is_kept
       }
     } by {
-      has_each_part(was.children, line, shown, size, was.children.size, part)
-      if cell_in(changed, part) is some(inner) and panes_at(child, inner, shown, size).has(it) {
+      has_each_part(was.children, line, shown, size, direction, was.children.size, part)
+      if cell_in(changed, part) is some(inner)
+          and panes_at(child, inner, shown, size, direction).has(it) {
         if path.size > 1 {
           prove now.children.map(node => node.weight) == was.children.map(node => node.weight)
           prove changed == line
           if part == index {
-            keeps_pane(it, was.children[part], child, inner, shown, size, path[1..], distance)
+            keeps_pane(
+              it,
+              was.children[part],
+              child,
+              inner,
+              shown,
+              size,
+              direction,
+              path[1..],
+              distance,
+            )
           }
         } else if divider_in(line, index) is some(divider) {
           step = step_of(divider, distance)
           prove now != was
           prove is_pushed(line, index, step, changed.spans)
           prove child.part == was.children[part].part
-          prove panes_at(child, inner, shown, size)
-            == panes_at(was.children[part], inner, shown, size)
-          is_one_of_its_panes(it, was.children[part], inner, shown, size)
+          prove panes_at(child, inner, shown, size, direction)
+            == panes_at(was.children[part], inner, shown, size, direction)
+          is_one_of_its_panes(it, was.children[part], inner, shown, size, direction)
           keeps_cell(line, changed, index, step, part)
           prove if is_reached(line, index, step, part) {
-            is_disturbed(it.pane, before, area, shown, size, path, distance)
+            is_disturbed(it.pane, before, area, shown, size, direction, path, distance)
           }
         }
       }
@@ -317,31 +339,41 @@ proof fn is_in_a_part(
   line: Line,
   shown: [Id],
   size: TextSize,
+  direction: Direction,
   count: Size,
 ) {
-  require panes_before(children, line, shown, size, count).has(it)
+  require panes_before(children, line, shown, size, direction, count).has(it)
   claim any part, child in children {
-    cell_in(line, part) is some(cell) and panes_at(child, cell, shown, size).has(it)
+    cell_in(line, part) is some(cell) and panes_at(child, cell, shown, size, direction).has(it)
   }
 
-  if panes_before(children, line, shown, size, count - 1).has(it) {
-    is_in_a_part(it, children, line, shown, size, count - 1)
+  if panes_before(children, line, shown, size, direction, count - 1).has(it) {
+    is_in_a_part(it, children, line, shown, size, direction, count - 1)
   }
 }
 
-proof fn is_one_of_its_panes(it: PlacedPane, node: Node, area: Area, shown: [Id], size: TextSize) {
-  require panes_at(node, area, shown, size).has(it)
+proof fn is_one_of_its_panes(
+  it: PlacedPane,
+  node: Node,
+  area: Area,
+  shown: [Id],
+  size: TextSize,
+  direction: Direction,
+) {
+  require panes_at(node, area, shown, size, direction).has(it)
   claim panes_in(node).has(it.pane)
 
-  if node.part is :group(group) and line_in(group, area, shown, size) is some(line) {
-    is_in_a_part(it, group.children, line, shown, size, group.children.size)
+  if node.part is :group(group) and line_in(group, area, shown, size, direction) is some(line) {
+    is_in_a_part(it, group.children, line, shown, size, direction, group.children.size)
     prove every part, child in group.children {
-      if cell_in(line, part) is some(cell) and panes_at(child, cell, shown, size).has(it) {
+      if cell_in(line, part) is some(cell)
+          and panes_at(child, cell, shown, size, direction).has(it) {
         panes_in(child).has(it.pane)
       }
     } by {
-      if cell_in(line, part) is some(inner) and panes_at(child, inner, shown, size).has(it) {
-        is_one_of_its_panes(it, child, inner, shown, size)
+      if cell_in(line, part) is some(inner)
+          and panes_at(child, inner, shown, size, direction).has(it) {
+        is_one_of_its_panes(it, child, inner, shown, size, direction)
       }
     }
   }
