@@ -6,7 +6,7 @@ import ../rules/geometry { Axis }
 import ../rules/maximums { filled_with, given_width, in_characters, in_pixels }
 import ../rules/quantities { Quantity }
 import ../rules/reading { script_of }
-import ../rules/tree { Content, Group, Node, Pane, max_name_length }
+import ../rules/tree { Content, Group, Node, Pane, Runs, max_name_length }
 import ../state
 import ./number_field { NumberField, OptionalNumberField }
 
@@ -152,6 +152,17 @@ view GroupFields(group: Group) {
       </button>
     }
   </div>
+  if group.axis == :across {
+    <label>
+      "Runs"
+      <select
+        value={group.runs}
+        on.change={state.edit_workspace(space => editing.with_runs(space, group.id, value))}
+      >
+        for runs in Runs.all key runs { <option value={runs.name}>{runs.label}</option> }
+      </select>
+    </label>
+  }
 }
 
 view WeightField(node: Node, parent: Group) {

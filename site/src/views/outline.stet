@@ -33,6 +33,13 @@ view RowFace(id: Str) {
       :group(group) => {
         <Icon name={if group.axis == :across { icons.columns_2 } else { icons.rows_2 }}/>
         <bdi>{group.axis.line}</bdi>
+        if group.fixed_direction() is some(direction) {
+          " "
+          <span class="runs" role="img" aria-label={group.runs.label} title={group.runs.label}>
+            <Icon name={if direction == :ltr { icons.arrow_right } else { icons.arrow_left }}/>
+            {direction.name.upper_ascii()}
+          </span>
+        }
       }
     }
     if node.id() != state.workspace.root.id() { " " <span class="weight">"{node.weight}"</span> }

@@ -51,7 +51,7 @@ pub view Preview(id: HtmlName, title: Str, window: Extent, direction: Direction)
   </div>
 }
 
-// It's positioned from the left in both directions, since the rules have done the mirroring.
+// It's positioned from the left in both directions, since the rules have put each row in order.
 view Box(area: Area, window: Extent, children: view(), ...div) {
   <div
     style.left="{percent(area.x, window.width)}%"
@@ -95,7 +95,7 @@ view PaneFace(placed: PlacedPane, direction: Direction) {
   </div>
 }
 
-// The divider reports its moves in the direction of reading, which is how the rules take them.
+// The divider reports its moves in its `dir`, and the rules take them the way that its row runs.
 view Handle(preview: Str, window: Extent, placed: PlacedDivider) {
   live grip = state.Grip { preview, path: placed.path, window }
   live before = state.workspace.root.at(placed.path)?.title() else ""
@@ -113,6 +113,7 @@ view Handle(preview: Str, window: Extent, placed: PlacedDivider) {
 
   <Divider
     class="handle"
+    dir={placed.divider.direction.name}
     label="Divider after {@before}"
     size={placed.divider.back}
     least={0}
