@@ -35,6 +35,11 @@ html, body { background: var(--page) }
 .masthead p { margin: 0; color: var(--muted-foreground) }
 .masthead .row { --gap: 4px; flex-wrap: nowrap; margin-inline-start: auto }
 
+@media (width < 360px) {
+  .masthead { flex-wrap: wrap; column-gap: 8px }
+  .masthead h1 { font-size: 20px }
+}
+
 /* A count of characters per line, colored by how well it reads. */
 .measure { padding-inline: 0.45em; border-radius: 1em; font-weight: 600; font-variant-numeric: tabular-nums }
 .measure.readable { background: light-dark(#cdeed6, #17472a); color: light-dark(#12532a, #b5ecc5) }

@@ -10,7 +10,7 @@ import ./rules/screens { Screen }
 import ./rules/sketches { column, extent, pane, row }
 import ./rules/tree { Pane }
 import ./rules/workspace { Workspace }
-import ./steps { center, enter, open_with, point_to }
+import ./steps { center, enter, expect_whole_figures, open_with, point_to }
 
 with test_tabs
 
@@ -127,8 +127,9 @@ test "the page fits a phone or a laptop with the most screens and layouts, and t
   layouts = names.map(name => Layout { name, workspace })
   tab = open_with(Desk { workspace, screens, layouts, text_size: 10 })
   enter(tab, "Name", names[0])
-  for width in [1280, 1000, 360] {
+  for width in [1280, 1000, 420, 360, 320] {
     tab.resize(width, 800)
+    expect_whole_figures(tab)
     expect not tab.overflows_horizontally(css("html, .stage, .panel, tbody td"))
   }
 }

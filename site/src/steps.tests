@@ -77,3 +77,16 @@ pub fn widths(tab: BrowserTab, screen: Int) -> List<Int> {
   expect sizes(tab, "screen-{screen}-rtl") == shown
   shown.map(size => size.cut(' ').0.to_int() else panic("a size begins with a width"))
 }
+
+// Each figure in the table is on one line, clear of its label and inside the table.
+pub fn expect_whole_figures(tab: BrowserTab) {
+  (table, labels) = (tab.bounding_box(css("table")), tab.bounding_boxes(css(".readings small")))
+  figures = tab.bounding_boxes(css(".readings :is(.measure, i)"))
+  expect figures.size == labels.size and figures.size >= 24
+  for figure in figures {
+    expect figure.height < 24.0 and figure.x + figure.width <= table.x + table.width
+    expect not labels.any(label => label.overlaps(figure))
+  }
+
+  expect not tab.overflows_horizontally(css("html, tbody, .readings, .readings *"))
+}

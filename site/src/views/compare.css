@@ -7,7 +7,7 @@ header .measure { white-space: nowrap }
 .layout svg { flex: none; width: 48px; height: 30px }
 rect { fill: var(--tone); stroke: var(--paper); stroke-width: 50 }
 
-.readings { display: inline-grid; gap: 2px }
+.readings { display: inline-grid; gap: 2px; white-space: nowrap }
 .readings > span { display: flex; align-items: baseline }
 .readings small { width: 4.1em }
 .readings :is(small, i) { color: var(--muted-foreground); font-size: 12px }
@@ -16,6 +16,7 @@ rect { fill: var(--tone); stroke: var(--paper); stroke-width: 50 }
 
 .panel :global(th) { white-space: normal }
 
-@media (width < 600px) {
+/* A card has room for both languages on one line, unless the phone is narrow. */
+@media (420px <= width < 600px) {
   .readings { grid-auto-flow: column; gap: 10px }
 }

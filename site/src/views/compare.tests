@@ -1,7 +1,7 @@
 import test_tabs { BrowserTab, css, open_tab }
 import ../rules/desk { written }
 import ../rules/examples
-import ../steps { enter, example_sizes, narrow_source, sizes, stored_desk }
+import ../steps { enter, example_sizes, expect_whole_figures, narrow_source, sizes, stored_desk }
 
 with test_tabs
 
@@ -172,4 +172,13 @@ test "each thumbnail shows its own layout" {
   tops = tab.bounding_boxes(css("tbody rect.tone-1")).map(box => box.y)
   lower = tab.bounding_boxes(css("tbody rect.tone-0")).map(box => box.y)
   expect List.filled_by(4, i => lower[i] > tops[i] + 5.0) == [false, false, true, false]
+}
+
+test "on a phone, each figure is whole and the page doesn't scroll sideways" {
+  set_time_limit(120s)
+  tab = open_tab("/")
+  for width in [320, 360, 375, 420, 599, 600] {
+    tab.resize(width, 740)
+    expect_whole_figures(tab)
+  }
 }
