@@ -1,6 +1,7 @@
 // Judges a layout by the lines of its Persian and English text.
 import ./arrangement { Arrangement, PlacedPane }
 import ./bands { Band, bands, is_true_of }
+import ./directions { mirroring_keeps_sizes }
 import ./geometry { Direction, Extent }
 import ./layout { lay_out }
 import ./reading { Script, TextSize, characters_per_line, comfort, script_of }
@@ -90,6 +91,7 @@ pub proof fn readings_match_previews(
   }
 
   // A reading depends only on the panes and their widths, which mirroring keeps.
+  mirroring_keeps_sizes(space, window, size)
   if lay_out(space, window, :ltr, size) returns ltr
       and lay_out(space, window, direction, size) returns placed {
     prove placed.panes.size == ltr.panes.size and every i, it in ltr.panes {

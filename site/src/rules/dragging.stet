@@ -1,12 +1,14 @@
 // Turns a divider's drag into new weights.
 import ./arrangement {
-  PlacedPane, Way, divider_at, has_path, is_lined_up, line_in, line_of, panes_at, panes_before,
+  PlacedPane, Way, divider_at, follows_lines, has_path, is_lined_up, line_in, line_of, panes_at,
+  panes_before,
 }
 import ./ceilings { ceiling_of, goes_first, maximum_of, stay_of }
 import ./depiction { has_each_part }
+import ./directions { has_same_shares, has_same_size, lines_match }
 import ./geometry { Area, Axis, Direction, Extent }
 import ./layout { arranged, lay_out }
-import ./line { Divider, Line, cell_in, divider_in, spare_is_a_difference }
+import ./line { Divider, Line, Span, cell_in, divider_in, spare_is_a_difference }
 import ./pushing { is_pushed, is_reached, weights_after_push }
 import ./reading { TextSize }
 import ./tree { Group, Id, Node, Pane, fits_in, is_measurable, panes_in, span_of }
@@ -27,24 +29,14 @@ pub fn dragged(
   claim never panics except ["deep recursion"]
   claim terminates
   claim result.fold_order == space.fold_order and differ_in_weights(result.root, space.root)
+  claim has_moved(space.root, result.root, window.area(), shown, size, :ltr, path, distance)
   claim keeps_other_weights(space.root, result.root, path)
-  claim every direction: Direction {
-    has_moved(space.root, result.root, window.area(), shown, size, direction, path, distance)
-      and pushes_its_line(
-        space.root,
-        result.root,
-        window.area(),
-        shown,
-        size,
-        direction,
-        path,
-        distance,
-      )
-  }
+  claim pushes_its_line(space.root, result.root, window.area(), shown, size, :ltr, path, distance)
 
   proof can_be_measured(space, shown)
   root = moved(space.root, window.area(), space.shown_in(window), size, path, distance)
   proof weights_keep_panes(root, space.root)
+  proof push_moves_divider(space.root, root, window.area(), shown, size, :ltr, path, distance)
   Workspace { ..space, root }
 }
 
@@ -59,6 +51,8 @@ pub proof fn divider_follows_pointer(
   size: TextSize,
 ) {
   claim if dragged(space, window, path, distance, size) returns changed
+      and lay_out(space, window, :ltr, size) returns _
+      and lay_out(changed, window, :ltr, size) returns _
       and lay_out(space, window, direction, size) returns before
       and lay_out(changed, window, direction, size) returns after {
     every was in before.dividers {
@@ -71,6 +65,7 @@ pub proof fn divider_follows_pointer(
   if dragged(space, window, path, distance, size) returns changed {
     weights_fold_nothing(changed.root, space.root, space.fold_order, window)
     weights_lose_no_divider(changed, space, window, direction, size)
+    drags_either_way(space, changed, window, direction, path, distance, size)
   }
 }
 
@@ -85,6 +80,8 @@ pub proof fn other_panes_stay_put(
 ) {
   spec shown = survivors(space.root, space.fold_order, window)
   claim if dragged(space, window, path, distance, size) returns changed
+      and lay_out(space, window, :ltr, size) returns _
+      and lay_out(changed, window, :ltr, size) returns _
       and lay_out(space, window, direction, size) returns before
       and lay_out(changed, window, direction, size) returns after {
     after.panes.map(it => it.pane) == before.panes.map(it => it.pane) and every it in after.panes {
@@ -94,7 +91,12 @@ pub proof fn other_panes_stay_put(
   }
 
   if dragged(space, window, path, distance, size) returns changed {
-    keeps_drawn_panes(space, changed, window, direction, path, distance, size)
+    drags_either_way(space, changed, window, direction, path, distance, size)
+    if lay_out(space, window, :ltr, size) returns _
+        and lay_out(changed, window, :ltr, size) returns _
+        and lay_out(space, window, direction, size) returns _ {
+      keeps_drawn_panes(space, changed, window, direction, path, distance, size)
+    }
   }
 }
 
@@ -250,6 +252,7 @@ pub spec fn differ_in_weights(a: Node, b: Node) -> Bool {
   :group(second) = b.part else return false
   first.id == second.id
     and first.axis == second.axis
+    and first.runs == second.runs
     and first.children.size == second.children.size
     and every i, child in first.children { differ_in_weights(child, second.children[i]) }
 }
@@ -258,7 +261,6 @@ pub spec fn differ_in_weights(a: Node, b: Node) -> Bool {
 fn moved(node: Node, area: Area, shown: [Id], size: TextSize, path: [Size], distance: Int) -> Node {
   proved require is_measurable(node, shown)
   claim result.weight == node.weight and differ_in_weights(result, node)
-  claim has_moved(node, result, area, shown, size, :ltr, path, distance)
   claim keeps_other_weights(node, result, path)
   claim pushes_its_line(node, result, area, shown, size, :ltr, path, distance)
 
@@ -293,14 +295,9 @@ fn reweighted(
   proved require line_in(group, area, shown, size, :ltr) == line
   claim result.id == group.id
     and result.axis == group.axis
+    and result.runs == group.runs
     and result.children.size == group.children.size
   claim every i, child in result.children { child.part == group.children[i].part }
-  claim if divider_in(line, index) is some(was)
-      and line_in(result, area, shown, size, :ltr) is some(after)
-      and divider_in(after, index) is some(now) {
-    follows(was, now, distance)
-  }
-
   claim pushes_group(group, result, area, shown, size, :ltr, index, distance)
 
   divider = line.divider_after(index) else return group
@@ -321,11 +318,6 @@ fn reweighted(
       and after.area == line.area
       and after.axis == line.axis
       and is_pushed(line, index, step, after.spans)
-  }
-
-  prove if line_in(Group { ..group, children }, area, shown, size, :ltr) is some(after)
-      and divider_in(after, index) is some(now) {
-    follows(divider, now, step)
   }
 
   Group { ..group, children }

@@ -1,10 +1,10 @@
-// A workspace in a window, in either direction. The brief's rules about what's drawn are here.
+// A workspace in a window, in either direction. The brief's rules about what's drawn are here, and
+// those that compare the two directions are in directions.stet.
 import ./arrangement {
   Arrangement, PlacedPane, fills, follows_lines, has_minimum, place, shown_panes,
 }
 import ./depiction { depicts, is_depicted }
-import ./geometry { Area, Direction, Extent }
-import ./line { Divider }
+import ./geometry { Direction, Extent }
 import ./reading { TextSize }
 import ./tree { Id, Pane, fits_in, folds_with_its_panes, panes_in, span_grows }
 import ./workspace { Workspace, can_be_measured, folds_only_if_needed, ids_are_distinct, survivors }
@@ -91,35 +91,6 @@ pub fn arranged(
   proof ids_are_distinct(space)
   proof is_the_only_one(panes_in(space.root), pane, shown)
   Arrangement { panes: [PlacedPane { pane, area: window.area() }] }
-}
-
-// They have the same size and top, and one is as far from the right edge as the other is from the
-// left.
-pub spec fn is_mirror_of(a: Area, b: Area, window: Extent) -> Bool {
-  a.width == b.width
-    and a.height == b.height
-    and a.y == b.y
-    and window.width - (a.x + a.width) == b.x
-}
-
-pub spec fn is_mirror_image(a: Arrangement, b: Arrangement, window: Extent) -> Bool {
-  a.panes.size == b.panes.size
-    and a.dividers.size == b.dividers.size
-    and (every i, it in a.panes {
-      it.pane == b.panes[i].pane and is_mirror_of(it.area, b.panes[i].area, window)
-    })
-    and every i, it in a.dividers {
-      it.path == b.dividers[i].path
-        and it.divider == Divider { ..b.dividers[i].divider, area: it.divider.area }
-        and is_mirror_of(it.divider.area, b.dividers[i].divider.area, window)
-    }
-}
-
-pub proof fn mirroring_keeps_sizes(space: Workspace, window: Extent, size: TextSize) {
-  claim if lay_out(space, window, :ltr, size) returns ltr
-      and lay_out(space, window, :rtl, size) returns rtl {
-    is_mirror_image(rtl, ltr, window)
-  }
 }
 
 proof fn only_needed_folds(space: Workspace, window: Extent, drawn: [Id]) {

@@ -1,3 +1,4 @@
+import ./geometry { Area }
 import ./sketches {
   Sketch, capped_scenes, column, directed_scenes, extent, pane, row, scenes, sketched,
 }

@@ -229,3 +229,13 @@ pub proof fn spare_is_a_difference(line: Line, from: Size, to: Size) {
 
   if from < to { spare_is_a_difference(line, from, to - 1) }
 }
+
+// Sharing goes by a line's length, wherever it is and whichever way it runs.
+pub proof fn shares_by_length(a: Line, b: Line, weights: [Weight]) {
+  require a.area.length(a.axis) == b.area.length(b.axis) and a.least == b.least and a.most == b.most
+  require weights.size == a.least.size
+  require a.least.sum() <= a.area.length(a.axis) + gap <= a.most.sum()
+  require line_up(a.area, a.axis, a.direction, weights, a.least, a.most) == a
+  require line_up(b.area, b.axis, b.direction, weights, b.least, b.most) == b
+  claim a.spans == b.spans
+}

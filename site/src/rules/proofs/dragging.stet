@@ -137,10 +137,6 @@ proof fn weights_lose_no_divider(
   weights_fold_nothing(a.root, b.root, b.fold_order, window)
   weights_keep_spans(a.root, b.root, :across, shown)
   weights_keep_spans(a.root, b.root, :down, shown)
-
-  // Mirroring loses no divider and adds none, before the drag or after it.
-  has_same_paths(a, window, direction, size)
-  has_same_paths(b, window, direction, size)
   if arranged(a, window, direction, size) returns after
       and arranged(b, window, direction, size) returns before {
     prove every way: Way {
@@ -205,13 +201,6 @@ proof fn has_same_parts(a: Line, b: Line, index: Size) {
   spare_is_a_difference(b, index + 1, b.spans.size)
 }
 
-proof fn has_same_paths(space: Workspace, window: Extent, direction: Direction, size: TextSize) {
-  claim if lay_out(space, window, direction, size) returns placed
-      and arranged(space, window, direction, size) returns plain {
-    every way: Way { has_path(placed, way.path) == has_path(plain, way.path) }
-  }
-}
-
 proof fn keeps_drawn_panes(
   was: Workspace,
   now: Workspace,
@@ -225,7 +214,9 @@ proof fn keeps_drawn_panes(
 
   require now.fold_order == was.fold_order and differ_in_weights(now.root, was.root)
   require keeps_other_weights(was.root, now.root, path)
-  require pushes_its_line(was.root, now.root, window.area(), shown, size, direction, path, distance)
+  require if fits_in(was.root, shown, window) {
+    pushes_its_line(was.root, now.root, window.area(), shown, size, direction, path, distance)
+  }
 
   claim if lay_out(was, window, direction, size) returns before
       and lay_out(now, window, direction, size) returns after {
@@ -247,17 +238,6 @@ proof fn keeps_drawn_panes(
     } by {
       if fits_in(was.root, shown, window) {
         keeps_pane(it, was.root, now.root, window.area(), shown, size, direction, path, distance)
-      }
-    }
-
-    if lay_out(was, window, direction, size) returns before
-        and lay_out(now, window, direction, size) returns after {
-      prove every i, it in after.panes {
-        before.panes.has(it)
-          or is_disturbed(it.pane, was.root, window.area(), shown, size, direction, path, distance)
-      } by {
-        prove it.pane == second.panes[i].pane
-        if first.panes.find(second.panes[i]) is some(at) { prove before.panes[at] == it }
       }
     }
   }
@@ -382,7 +362,153 @@ proof fn is_one_of_its_panes(
 proof fn keeps_cell(line: Line, after: Line, index: Size, step: Int, part: Size) {
   require after.area == line.area
     and after.axis == line.axis
+    and after.direction == line.direction
     and is_pushed(line, index, step, after.spans)
   require index < line.spans.size and part < line.spans.size and cell_in(after, part) is not none
   claim is_reached(line, index, step, part) or cell_in(after, part) == cell_in(line, part)
+}
+
+// A drag that's worked out from left to right is the same drag in the other preview.
+proof fn drags_either_way(
+  was: Workspace,
+  now: Workspace,
+  window: Extent,
+  direction: Direction,
+  path: [Size],
+  distance: Int,
+  size: TextSize,
+) {
+  spec shown = survivors(was.root, was.fold_order, window)
+  spec area = window.area()
+
+  require now.fold_order == was.fold_order and differ_in_weights(now.root, was.root)
+  require keeps_other_weights(was.root, now.root, path)
+  require pushes_its_line(was.root, now.root, area, shown, size, :ltr, path, distance)
+
+  claim if lay_out(was, window, :ltr, size) returns _
+      and lay_out(now, window, :ltr, size) returns _
+      and lay_out(was, window, direction, size) returns _
+      and fits_in(was.root, shown, window) {
+    pushes_its_line(was.root, now.root, area, shown, size, direction, path, distance)
+      and has_moved(was.root, now.root, area, shown, size, direction, path, distance)
+  }
+
+  weights_fold_nothing(now.root, was.root, was.fold_order, window)
+  weights_keep_spans(now.root, was.root, :across, shown)
+  weights_keep_spans(now.root, was.root, :down, shown)
+  if arranged(was, window, :ltr, size) returns first
+      and arranged(now, window, :ltr, size) returns second
+      and arranged(was, window, direction, size) returns other
+      and fits_in(was.root, shown, window) {
+    prove follows_lines(first, was.root, area, shown, size, :ltr)
+    prove follows_lines(second, now.root, area, shown, size, :ltr)
+    prove follows_lines(other, was.root, area, shown, size, direction)
+    prove is_lined_up(was.root, area, shown, size, :ltr)
+    prove is_lined_up(now.root, area, shown, size, :ltr)
+    prove is_lined_up(was.root, area, shown, size, direction)
+    pushes_either_way(was.root, now.root, area, area, shown, size, direction, path, distance)
+    push_moves_divider(was.root, now.root, area, shown, size, direction, path, distance)
+  }
+}
+
+proof fn pushes_either_way(
+  before: Node,
+  after: Node,
+  ltr: Area,
+  area: Area,
+  shown: [Id],
+  size: TextSize,
+  direction: Direction,
+  path: [Size],
+  distance: Int,
+) {
+  require differ_in_weights(after, before) and keeps_other_weights(before, after, path)
+  require is_lined_up(before, ltr, shown, size, :ltr) and is_lined_up(after, ltr, shown, size, :ltr)
+  require is_lined_up(before, area, shown, size, direction) and has_same_size(ltr, area)
+  require pushes_its_line(before, after, ltr, shown, size, :ltr, path, distance)
+  claim pushes_its_line(before, after, area, shown, size, direction, path, distance)
+
+  if before.part is :group(was)
+      and after.part is :group(now)
+      and path.first() is some(index)
+      and line_in(was, ltr, shown, size, :ltr) is some(plain)
+      and line_in(now, ltr, shown, size, :ltr) is some(changed)
+      and line_in(was, area, shown, size, direction) is some(line) {
+    lines_match(was, ltr, :ltr, area, direction, shown, size)
+    if path.size == 1 {
+      lines_match(now, ltr, :ltr, area, direction, shown, size)
+      pushes_alike(plain, line, index, distance, changed.spans)
+      prove pushes_group(was, now, area, shown, size, direction, index, distance)
+    } else if cell_in(plain, index) is some(plain_cell) and cell_in(line, index) is some(cell) {
+      weights_keep_limits(now, was, ltr, shown, size, :ltr)
+      prove now.children.map(node => node.weight) == was.children.map(node => node.weight)
+      prove changed == plain
+      pushes_either_way(
+        was.children[index],
+        now.children[index],
+        plain_cell,
+        cell,
+        shown,
+        size,
+        direction,
+        path[1..],
+        distance,
+      )
+    }
+  }
+}
+
+proof fn pushes_alike(a: Line, b: Line, index: Size, distance: Int, spans: [Span]) {
+  require has_same_shares(a, b)
+  claim (divider_in(a, index) is none) == (divider_in(b, index) is none)
+  claim if divider_in(a, index) is some(first) and divider_in(b, index) is some(second) {
+    step = step_of(first, distance)
+    step_of(second, distance) == step
+      and if is_pushed(a, index, step, spans) { is_pushed(b, index, step, spans) }
+  }
+}
+
+// The rows around a divider's own stay where they are, so it goes just as far as it pushes.
+proof fn push_moves_divider(
+  before: Node,
+  after: Node,
+  area: Area,
+  shown: [Id],
+  size: TextSize,
+  direction: Direction,
+  path: [Size],
+  distance: Int,
+) {
+  require differ_in_weights(after, before) and keeps_other_weights(before, after, path)
+  require pushes_its_line(before, after, area, shown, size, direction, path, distance)
+  claim has_moved(before, after, area, shown, size, direction, path, distance)
+
+  if before.part is :group(was)
+      and after.part is :group(now)
+      and path.first() is some(index)
+      and line_in(was, area, shown, size, direction) is some(line)
+      and line_in(now, area, shown, size, direction) is some(changed) {
+    weights_keep_limits(now, was, area, shown, size, direction)
+    if path.size > 1 {
+      prove now.children.map(node => node.weight) == was.children.map(node => node.weight)
+      prove changed == line
+      if cell_in(line, index) is some(cell) {
+        push_moves_divider(
+          was.children[index],
+          now.children[index],
+          cell,
+          shown,
+          size,
+          direction,
+          path[1..],
+          distance,
+        )
+      }
+    } else if divider_in(line, index) is some(divider)
+        and divider_in(changed, index) is some(moved_on) {
+      prove changed.spans[..index + 1].sum()
+        == line.spans[..index + 1].sum() + step_of(divider, distance)
+      prove follows(divider, moved_on, distance)
+    }
+  }
 }

@@ -1,0 +1,310 @@
+// Follows two previews down the tree together, and one preview down to its panes.
+part of directions
+
+// In areas of one size, a group's parts get the same spans in any direction.
+pub proof fn lines_match(
+  group: Group,
+  a: Area,
+  a_direction: Direction,
+  b: Area,
+  b_direction: Direction,
+  shown: [Id],
+  size: TextSize,
+) {
+  require has_same_size(a, b)
+  claim if line_in(group, a, shown, size, a_direction) is some(first)
+      and line_in(group, b, shown, size, b_direction) is some(second) {
+    has_same_shares(first, second)
+  }
+
+  prove a.length(group.axis) == b.length(group.axis)
+
+  if line_in(group, a, shown, size, a_direction) is some(first)
+      and line_in(group, b, shown, size, b_direction) is some(second) {
+    prove first.area == a and second.area == b and first.axis == second.axis
+    prove first.least == second.least
+    prove first.most == second.most
+    shares_by_length(first, second, group.children.map(child => child.weight))
+    prove first.spans == second.spans
+    prove has_same_size(first.area, second.area)
+    prove has_same_shares(first, second)
+  }
+}
+
+pub spec fn has_same_shares(a: Line, b: Line) -> Bool {
+  a.axis == b.axis
+    and has_same_size(a.area, b.area)
+    and a.least == b.least
+    and a.most == b.most
+    and a.spans == b.spans
+}
+
+spec fn lines_correspond(rtl: Line, ltr: Line, window: Extent, is_mirrored: Bool) -> Bool {
+  has_same_shares(rtl, ltr)
+    and corresponds(rtl.area, ltr.area, window, is_mirrored)
+    and if is_mirrored { rtl.direction == :rtl and ltr.direction == :ltr }
+}
+
+proof fn parts_correspond(rtl: Line, ltr: Line, index: Size, window: Extent, is_mirrored: Bool) {
+  require lines_correspond(rtl, ltr, window, is_mirrored)
+  claim (cell_in(rtl, index) is none) == (cell_in(ltr, index) is none)
+  claim if cell_in(rtl, index) is some(a) and cell_in(ltr, index) is some(b) {
+    corresponds(a, b, window, is_mirrored)
+  }
+
+  claim (divider_in(rtl, index) is none) == (divider_in(ltr, index) is none)
+  claim if divider_in(rtl, index) is some(a) and divider_in(ltr, index) is some(b) {
+    dividers_correspond(a, b, window, is_mirrored)
+  }
+}
+
+proof fn mirrors_panes(
+  node: Node,
+  rtl: Area,
+  ltr: Area,
+  shown: [Id],
+  size: TextSize,
+  window: Extent,
+  is_mirrored: Bool,
+) {
+  require corresponds(rtl, ltr, window, is_mirrored) and if is_mirrored { runs_with_preview(node) }
+  require is_lined_up(node, rtl, shown, size, :rtl) and is_lined_up(node, ltr, shown, size, :ltr)
+  claim panes_correspond(
+    panes_at(node, rtl, shown, size, :rtl),
+    panes_at(node, ltr, shown, size, :ltr),
+    window,
+    is_mirrored,
+  )
+
+  if node.part is :group(group) {
+    lines_match(group, rtl, :rtl, ltr, :ltr, shown, size)
+    if line_in(group, rtl, shown, size, :rtl) is some(a)
+        and line_in(group, ltr, shown, size, :ltr) is some(b) {
+      mirrors_parts(group.children, a, b, shown, size, group.children.size, window, is_mirrored)
+    }
+  }
+}
+
+proof fn mirrors_parts(
+  children: [Node],
+  rtl: Line,
+  ltr: Line,
+  shown: [Id],
+  size: TextSize,
+  count: Size,
+  window: Extent,
+  is_mirrored: Bool,
+) {
+  require lines_correspond(rtl, ltr, window, is_mirrored) and count <= children.size
+  require if is_mirrored {
+    every child in children { runs_with_preview(child) }
+  }
+
+  require every i, child in children {
+    if cell_in(rtl, i) is some(a) and cell_in(ltr, i) is some(b) {
+      is_lined_up(child, a, shown, size, :rtl) and is_lined_up(child, b, shown, size, :ltr)
+    }
+  }
+
+  claim panes_correspond(
+    panes_before(children, rtl, shown, size, :rtl, count),
+    panes_before(children, ltr, shown, size, :ltr, count),
+    window,
+    is_mirrored,
+  )
+
+  if count > 0 {
+    mirrors_parts(children, rtl, ltr, shown, size, count - 1, window, is_mirrored)
+    parts_correspond(rtl, ltr, count - 1, window, is_mirrored)
+    if cell_in(rtl, count - 1) is some(a) and cell_in(ltr, count - 1) is some(b) {
+      mirrors_panes(children[count - 1], a, b, shown, size, window, is_mirrored)
+    }
+  }
+}
+
+proof fn mirrors_divider(
+  node: Node,
+  rtl: Area,
+  ltr: Area,
+  shown: [Id],
+  size: TextSize,
+  path: [Size],
+  window: Extent,
+  is_mirrored: Bool,
+) {
+  require corresponds(rtl, ltr, window, is_mirrored) and if is_mirrored { runs_with_preview(node) }
+  require is_lined_up(node, rtl, shown, size, :rtl) and is_lined_up(node, ltr, shown, size, :ltr)
+  claim (divider_at(node, rtl, shown, size, :rtl, path) is none)
+    == (divider_at(node, ltr, shown, size, :ltr, path) is none)
+  claim if divider_at(node, rtl, shown, size, :rtl, path) is some(a)
+      and divider_at(node, ltr, shown, size, :ltr, path) is some(b) {
+    dividers_correspond(a, b, window, is_mirrored)
+  }
+
+  if node.part is :group(group) and path.first() is some(index) {
+    lines_match(group, rtl, :rtl, ltr, :ltr, shown, size)
+    if line_in(group, rtl, shown, size, :rtl) is some(a)
+        and line_in(group, ltr, shown, size, :ltr) is some(b) {
+      parts_correspond(a, b, index, window, is_mirrored)
+      if path.size > 1 and cell_in(a, index) is some(a_cell) and cell_in(b, index) is some(b_cell) {
+        mirrors_divider(
+          group.children[index],
+          a_cell,
+          b_cell,
+          shown,
+          size,
+          path[1..],
+          window,
+          is_mirrored,
+        )
+      }
+    }
+  }
+}
+
+proof fn are_counterparts(
+  rtl: Arrangement,
+  ltr: Arrangement,
+  root: Node,
+  window: Extent,
+  shown: [Id],
+  size: TextSize,
+  is_mirrored: Bool,
+) {
+  require follows_lines(rtl, root, window.area(), shown, size, :rtl)
+  require follows_lines(ltr, root, window.area(), shown, size, :ltr)
+  require if is_mirrored { runs_with_preview(root) }
+  claim is_counterpart(rtl, ltr, window, is_mirrored)
+
+  area = window.area()
+  mirrors_panes(root, area, area, shown, size, window, is_mirrored)
+  prove every way: Way { has_path(rtl, way.path) == has_path(ltr, way.path) } by {
+    mirrors_divider(root, area, area, shown, size, way.path, window, is_mirrored)
+  }
+
+  prove every it in rtl.dividers {
+    every other in ltr.dividers {
+      if it.path == other.path {
+        dividers_correspond(it.divider, other.divider, window, is_mirrored)
+      }
+    }
+  } by {
+    mirrors_divider(root, area, area, shown, size, it.path, window, is_mirrored)
+  }
+}
+
+spec fn is_drawn_once(panes: [PlacedPane], shown: [Id]) -> Bool {
+  every a in panes {
+    shown.has(a.pane.id) and every b in panes { a.pane != b.pane or a == b }
+  }
+}
+
+// A pane is drawn within the width of every part that it's in.
+proof fn is_inside(
+  it: PlacedPane,
+  placed: Arrangement,
+  node: Node,
+  area: Area,
+  shown: [Id],
+  size: TextSize,
+  direction: Direction,
+) {
+  require is_drawn_once(placed.panes, shown) and depicts(placed, node, area, shown, size, direction)
+  require placed.panes.has(it) and panes_in(node).has(it.pane)
+  claim area.x <= it.area.x and it.area.x + it.area.width <= area.x + area.width
+
+  if node.part is :group(group) and line_in(group, area, shown, size, direction) is some(line) {
+    prove every i, child in group.children {
+      if panes_in(child).has(it.pane) {
+        area.x <= it.area.x and it.area.x + it.area.width <= area.x + area.width
+      }
+    } by {
+      folds_with_its_panes(child, group.axis, shown)
+      if panes_in(child).has(it.pane) and cell_in(line, i) is some(cell) {
+        is_inside(it, placed, child, cell, shown, size, direction)
+      }
+    }
+  }
+}
+
+spec fn is_within(panes: [PlacedPane], part: Node, cell: Area?) -> Bool {
+  every it in panes {
+    if panes_in(part).has(it.pane) {
+      cell is some(area)
+        and area.x <= it.area.x
+        and it.area.x + it.area.width <= area.x + area.width
+    }
+  }
+}
+
+proof fn cells_are_in_order(line: Line, first: Size, second: Size) {
+  require line.axis == :across and first < second < line.spans.size
+  claim if cell_in(line, first) is some(a) and cell_in(line, second) is some(b) {
+    if line.direction == :ltr { a.x + a.width < b.x } else { b.x + b.width < a.x }
+  }
+
+  prove line.spans[..first + 1].sum() <= line.spans[..second].sum()
+}
+
+proof fn depiction_is_in_order(
+  placed: Arrangement,
+  node: Node,
+  area: Area,
+  shown: [Id],
+  size: TextSize,
+  direction: Direction,
+) {
+  require is_drawn_once(placed.panes, shown) and depicts(placed, node, area, shown, size, direction)
+  claim is_in_order(placed.panes, node, direction)
+
+  if node.part is :group(group) and line_in(group, area, shown, size, direction) is some(line) {
+    prove every i, child in group.children { is_within(placed.panes, child, cell_in(line, i)) } by {
+      folds_with_its_panes(child, group.axis, shown)
+      if cell_in(line, i) is some(cell) {
+        prove every it in placed.panes {
+          if panes_in(child).has(it.pane) {
+            cell.x <= it.area.x and it.area.x + it.area.width <= cell.x + cell.width
+          }
+        } by {
+          if panes_in(child).has(it.pane) {
+            is_inside(it, placed, child, cell, shown, size, direction)
+          }
+        }
+      }
+    }
+
+    prove every i, child in group.children { is_in_order(placed.panes, child, direction) } by {
+      if cell_in(line, i) is some(cell) {
+        depiction_is_in_order(placed, child, cell, shown, size, direction)
+      } else {
+        absent_is_in_order(placed.panes, child, direction)
+      }
+    }
+
+    if group.axis == :across {
+      prove every j, later in group.children {
+        every i in 0..j {
+          if line.direction == :ltr {
+            is_left_of(placed.panes, group.children[i], later)
+          } else {
+            is_left_of(placed.panes, later, group.children[i])
+          }
+        }
+      } by {
+        cells_are_in_order(line, i, j)
+      }
+    }
+  }
+}
+
+// A part that has folded away has nothing to be out of order.
+proof fn absent_is_in_order(panes: [PlacedPane], node: Node, direction: Direction) {
+  require every it in panes { not panes_in(node).has(it.pane) }
+  claim is_in_order(panes, node, direction)
+
+  if node.part is :group(group) {
+    prove every child in group.children { is_in_order(panes, child, direction) } by {
+      absent_is_in_order(panes, child, direction)
+    }
+  }
+}
