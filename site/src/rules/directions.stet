@@ -6,7 +6,7 @@ import ./arrangement {
 import ./depiction { depicts }
 import ./geometry { Area, Direction, Extent }
 import ./layout { arranged, lay_out }
-import ./line { Divider, Line, cell_in, divider_in, shares_by_length }
+import ./line { Divider, Line, cell_in, divider_in }
 import ./reading { TextSize }
 import ./tree { Group, Id, Node, fits_in, folds_with_its_panes, panes_in }
 import ./workspace { Workspace, ids_are_distinct, survivors }

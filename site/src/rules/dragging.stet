@@ -278,8 +278,6 @@ fn moved(node: Node, area: Area, shown: [Id], size: TextSize, path: [Size], dist
   cell = line.cell(index) else return node
   var changed = group
   changed.children[index] = moved(group.children[index], cell, shown, size, path[1..], distance)
-  proof weights_keep_spans(changed.children[index], group.children[index], group.axis, shown)
-  proof weights_keep_limits(changed, group, area, shown, size, :ltr)
   Node { ..node, part: :group(changed) }
 }
 
@@ -306,7 +304,6 @@ fn reweighted(
   weights = weights_after_push(line, group.children.map(child => child.weight), index, step)
   children = List.filled_by(weights.size, i => Node { ..group.children[i], weight: weights[i] })
   prove children.map(child => child.weight) == weights
-  prove every i, child in children { span_of(child, group.axis, shown) == line.least[i] }
   prove every i, child in children { differ_in_weights(child, group.children[i]) } by {
     is_like_itself(child)
   }

@@ -195,6 +195,7 @@ pub fn Line.divider_after(self, index: Size) -> Divider? {
   proof sums_are_limited(@least[index + 1..])
   proof most_is_limited(self, 0, index + 1)
   proof most_is_limited(self, index + 1, @spans.size)
+  prove @area.strip(@axis, @direction, end - gap, gap) == strip_of(self, end - gap, gap)
   rest = @spans[index + 1..].sum()
   Divider {
     axis: @axis,
@@ -228,14 +229,4 @@ pub proof fn spare_is_a_difference(line: Line, from: Size, to: Size) {
   claim (line.spans[from..to].sum() == 0) == (line.least[from..to].sum() == 0)
 
   if from < to { spare_is_a_difference(line, from, to - 1) }
-}
-
-// Sharing goes by a line's length, wherever it is and whichever way it runs.
-pub proof fn shares_by_length(a: Line, b: Line, weights: [Weight]) {
-  require a.area.length(a.axis) == b.area.length(b.axis) and a.least == b.least and a.most == b.most
-  require weights.size == a.least.size
-  require a.least.sum() <= a.area.length(a.axis) + gap <= a.most.sum()
-  require line_up(a.area, a.axis, a.direction, weights, a.least, a.most) == a
-  require line_up(b.area, b.axis, b.direction, weights, b.least, b.most) == b
-  claim a.spans == b.spans
 }

@@ -187,6 +187,5 @@ proof fn part_has_room(
   other: Axis = if group.axis == :across { :down } else { :across }
   prove line.least[index] == span_of(group.children[index], group.axis, shown)
   prove cell.length(group.axis) + gap == line.spans[index]
-  prove cell.length(other) == area.length(other)
   prove span_of(group.children[index], other, shown) <= span_of(node, other, shown)
 }

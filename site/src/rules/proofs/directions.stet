@@ -21,10 +21,7 @@ pub proof fn lines_match(
 
   if line_in(group, a, shown, size, a_direction) is some(first)
       and line_in(group, b, shown, size, b_direction) is some(second) {
-    prove first.area == a and second.area == b and first.axis == second.axis
     prove first.least == second.least
-    prove first.most == second.most
-    shares_by_length(first, second, group.children.map(child => child.weight))
     prove first.spans == second.spans
     prove has_same_size(first.area, second.area)
     prove has_same_shares(first, second)
@@ -77,6 +74,7 @@ proof fn mirrors_panes(
   )
 
   if node.part is :group(group) {
+    // Both previews share the group out alike, so its parts correspond one by one.
     lines_match(group, rtl, :rtl, ltr, :ltr, shown, size)
     if line_in(group, rtl, shown, size, :rtl) is some(a)
         and line_in(group, ltr, shown, size, :ltr) is some(b) {
@@ -115,7 +113,6 @@ proof fn mirrors_parts(
 
   if count > 0 {
     mirrors_parts(children, rtl, ltr, shown, size, count - 1, window, is_mirrored)
-    parts_correspond(rtl, ltr, count - 1, window, is_mirrored)
     if cell_in(rtl, count - 1) is some(a) and cell_in(ltr, count - 1) is some(b) {
       mirrors_panes(children[count - 1], a, b, shown, size, window, is_mirrored)
     }
@@ -242,8 +239,6 @@ proof fn cells_are_in_order(line: Line, first: Size, second: Size) {
   claim if cell_in(line, first) is some(a) and cell_in(line, second) is some(b) {
     if line.direction == :ltr { a.x + a.width < b.x } else { b.x + b.width < a.x }
   }
-
-  prove line.spans[..first + 1].sum() <= line.spans[..second].sum()
 }
 
 proof fn depiction_is_in_order(

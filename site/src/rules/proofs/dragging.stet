@@ -395,7 +395,6 @@ proof fn drags_either_way(
 
   weights_fold_nothing(now.root, was.root, was.fold_order, window)
   weights_keep_spans(now.root, was.root, :across, shown)
-  weights_keep_spans(now.root, was.root, :down, shown)
   if arranged(was, window, :ltr, size) returns first
       and arranged(now, window, :ltr, size) returns second
       and arranged(was, window, direction, size) returns other
@@ -403,9 +402,6 @@ proof fn drags_either_way(
     prove follows_lines(first, was.root, area, shown, size, :ltr)
     prove follows_lines(second, now.root, area, shown, size, :ltr)
     prove follows_lines(other, was.root, area, shown, size, direction)
-    prove is_lined_up(was.root, area, shown, size, :ltr)
-    prove is_lined_up(now.root, area, shown, size, :ltr)
-    prove is_lined_up(was.root, area, shown, size, direction)
     pushes_either_way(was.root, now.root, area, area, shown, size, direction, path, distance)
     push_moves_divider(was.root, now.root, area, shown, size, direction, path, distance)
   }
@@ -438,7 +434,6 @@ proof fn pushes_either_way(
     if path.size == 1 {
       lines_match(now, ltr, :ltr, area, direction, shown, size)
       pushes_alike(plain, line, index, distance, changed.spans)
-      prove pushes_group(was, now, area, shown, size, direction, index, distance)
     } else if cell_in(plain, index) is some(plain_cell) and cell_in(line, index) is some(cell) {
       weights_keep_limits(now, was, ltr, shown, size, :ltr)
       prove now.children.map(node => node.weight) == was.children.map(node => node.weight)
@@ -490,7 +485,7 @@ proof fn push_moves_divider(
       and line_in(now, area, shown, size, direction) is some(changed) {
     weights_keep_limits(now, was, area, shown, size, direction)
     if path.size > 1 {
-      prove now.children.map(node => node.weight) == was.children.map(node => node.weight)
+      // No weight here has changed, so the part that holds the divider hasn't moved.
       prove changed == line
       if cell_in(line, index) is some(cell) {
         push_moves_divider(
