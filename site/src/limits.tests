@@ -32,9 +32,15 @@ fn crowded() -> Workspace {
   }
 }
 
-fn open_at(window: Extent) -> BrowserTab {
+// Its rows always run one way, and one of the inner two goes against the outer.
+fn directed() -> Workspace {
+  outer = editing.with_runs(crowded(), 100, :always_rtl)
+  editing.with_runs(editing.with_runs(outer, 101, :always_ltr), 103, :always_rtl)
+}
+
+fn open_at(window: Extent, workspace: Workspace = crowded()) -> BrowserTab {
   screens = [Screen { name: "Mine", width: window.width, height: window.height }]
-  tab = open_with(Desk { workspace: crowded(), screens })
+  tab = open_with(Desk { workspace, screens })
   tab.click(css(".stage button", text: "Mine"))
   tab
 }
@@ -42,9 +48,10 @@ fn open_at(window: Extent) -> BrowserTab {
 test "every pane and divider is drawn where the rules put it" {
   set_time_limit(120s)
   window = windows[each(0..4)]
-  tab = open_at(window)
+  workspace = each(crowded(), directed())
+  tab = open_at(window, workspace: workspace)
   for direction in Direction.all {
-    placed = lay_out(crowded(), window, direction, 16)
+    placed = lay_out(workspace, window, direction, 16)
     areas = placed.panes.map(it => it.area) + placed.dividers.map(it => it.divider.area)
     for preview in ["#stage-{direction.name}", "#screen-0-{direction.name}"] {
       frame = tab.bounding_box(css(preview))
@@ -157,4 +164,23 @@ test "ten panes with maximums are marked as the rules say, and the page still fi
   }
 
   expect not tab.overflows_horizontally(css("html, .stage, .panel, tbody td"))
+}
+
+test "no row's mark pushes its weight out of the list under Panes, however deep it is" {
+  set_time_limit(120s)
+  var root = pane(0, width: 40)
+  for id in 1..10 {
+    root = row(100 + id, [pane(id, width: 40), root], weight: 10_000, runs: :always_rtl)
+  }
+
+  tab = open_at(windows[0], workspace: Workspace {
+    root,
+    fold_order: root.panes().map(it => it.id),
+  })
+
+  for width in [1280, 320] {
+    tab.resize(width, 800)
+    expect tab.count(css(".face:has(.runs)")) == 9
+    expect not tab.overflows_horizontally(css("html, .panel, .face"))
+  }
 }

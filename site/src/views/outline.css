@@ -2,14 +2,5 @@
 .face bdi { overflow: hidden; text-overflow: ellipsis; white-space: nowrap }
 .weight { margin-inline-start: auto; color: var(--muted-foreground); font-size: 12px; font-variant-numeric: tabular-nums }
 
-.runs {
-  display: flex;
-  flex: none;
-  align-items: center;
-  gap: 2px;
-  padding-inline: 5px 7px;
-  border: 1px solid var(--border);
-  border-radius: 1em;
-  font-size: 11px;
-  font-weight: 600;
-}
+/* In a row that's nested very deep it gives way to the weight, and the arrow still marks the row. */
+.runs { flex-shrink: 100; overflow: hidden; color: var(--muted-foreground); font-size: 11px; font-weight: 700; text-overflow: ellipsis }

@@ -31,12 +31,17 @@ view RowFace(id: Str) {
         <bdi>{pane.name}</bdi>
       }
       :group(group) => {
-        <Icon name={if group.axis == :across { icons.columns_2 } else { icons.rows_2 }}/>
+        icon = match group.fixed_direction() {
+          some(:ltr) => icons.arrow_right
+          some(:rtl) => icons.arrow_left
+          none => if group.axis == :across { icons.columns_2 } else { icons.rows_2 }
+        }
+
+        <Icon name={icon}/>
         <bdi>{group.axis.line}</bdi>
         if group.fixed_direction() is some(direction) {
           " "
           <span class="runs" role="img" aria-label={group.runs.label} title={group.runs.label}>
-            <Icon name={if direction == :ltr { icons.arrow_right } else { icons.arrow_left }}/>
             {direction.name.upper_ascii()}
           </span>
         }
