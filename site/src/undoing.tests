@@ -1,6 +1,8 @@
 // What Ctrl+Z and Ctrl+Shift+Z take back and bring back.
+import random
 import test_tabs { BrowserTab, css, open_tab }
-import ./steps { enter, example_sizes, sizes, stored_desk }
+import ./rules/desk { Desk }
+import ./steps { divider, enter, example_sizes, sizes, stored_desk }
 
 with test_tabs
 
@@ -45,4 +47,112 @@ test "Ctrl+Z takes back a step, then only what's typed, and nothing from behind 
   tab.click("Cancel")
   expect tab.value("Text size") == "18" and stored_desk(tab).text_size == 18
   expect tab.value("Minimum width") == "320"
+}
+
+test "both keys do what the buttons do at every place that Tab reaches" {
+  set_time_limit(120s)
+  tab = open_at_text_size_18()
+  before = stored_desk(tab)
+  enter(tab, "Name", "Original")
+  after = stored_desk(tab)
+
+  // This leaves a toast, whose buttons are the last on the page.
+  tab.click("Open Wide margins")
+  tab.click("Undo")
+  tab.focus("Save layout")
+  while not tab.is_focused("Dismiss") {
+    tab.press("tab")
+    tab.press("ctrl+z")
+    expect stored_desk(tab) == before and tab.value("Name") == "Source"
+    tab.press("ctrl+shift+z")
+    expect stored_desk(tab) == after and tab.value("Name") == "Original"
+  }
+}
+
+const page_fields: List<Text> = [
+  "Name", "Minimum width", "Minimum height", "Maximum width", "Weight", "Text size", "Window width",
+  "Window height",
+]
+
+const dialog_fields: List<Text> = ["Layout's name", "Screen's name", "Width", "Height"]
+
+fn present(tab: BrowserTab, fields: [Text]) -> List<Text> {
+  fields.filter(label => tab.count(label) == 1)
+}
+
+// All that the keys could change: the saved desk, and the text in each field.
+fn everything(tab: BrowserTab) -> (Desk, List<Text>) {
+  (stored_desk(tab), present(tab, page_fields + dialog_fields).map(label => tab.value(label)))
+}
+
+// Each of these is a step of Undo, and leaves the focus somewhere else.
+fn change_something(tab: BrowserTab, edit rng: random.Rng, round: Int) {
+  match rng.below(8) {
+    0 => enter(tab, "Name", "Name {round}")
+    1 => enter(tab, "Minimum height", "{150 + round}")
+    2 => enter(tab, "Text size", "{19 + round}")
+    3 => enter(tab, "Maximum width", "{150 + round}")
+    4 => tab.press_in("Minimum width", "down")
+    5 => tab.press_in("Weight", "up")
+    6 => tab.press_in(divider("screen-2-ltr", "Files"), "right")
+    else => tab.click("Add below")
+  }
+}
+
+test "in any session, the keys take back the last change or the focused field's typing, and no more" {
+  set_time_limit(120s)
+  var rng = random.new(each(0..4))
+  tab = open_at_text_size_18()
+  for round in 0..8 {
+    tab.click(css(".face bdi", text: "Translation"))
+    before = stored_desk(tab)
+    change_something(tab, edit rng, round)
+    after = stored_desk(tab)
+    expect after != before
+
+    // Typing is all that goes, whether or not the field would take it.
+    if rng.chance(0.6) {
+      entered = everything(tab)
+      tab.type(page_fields[rng.below(page_fields.size)], ["77", "x", " "][rng.below(3)])
+      typed = everything(tab)
+      tab.press("ctrl+shift+z")
+      expect everything(tab) == typed
+      tab.press("ctrl+z")
+      expect everything(tab) == entered
+    }
+
+    // With none left, no field keeps anything that a later click would enter.
+    tab.press("ctrl+z")
+    expect stored_desk(tab) == before
+    tab.click(css("h1"))
+    expect stored_desk(tab) == before
+    tab.press("ctrl+shift+z")
+    expect stored_desk(tab) == after
+  }
+}
+
+test "in a dialog, the keys take back and bring back the focused field's typing, and no more" {
+  set_time_limit(120s)
+  tab = open_at_text_size_18()
+  enter(tab, "Minimum width", "300")
+  tab.click("Undo")
+  tab.click(each("Save layout", "Add a screen"))
+  for field in present(tab, dialog_fields) {
+    before = everything(tab)
+    tab.type(field, "900")
+    typed = everything(tab)
+    for (key, due) in [("ctrl+z", before), ("ctrl+shift+z", typed)] {
+      for _ in 0..3 {
+        tab.press(key)
+        expect everything(tab) == due and tab.is_focused(field)
+      }
+    }
+  }
+
+  tab.focus("Cancel")
+  typed = everything(tab)
+  for key in ["ctrl+z", "ctrl+z", "ctrl+shift+z"] {
+    tab.press(key)
+    expect everything(tab) == typed and tab.is_focused("Cancel")
+  }
 }
