@@ -1,5 +1,4 @@
 import icons { Icon }
-import widgets/shortcuts { Command }
 import widgets/toasts
 import widgets/tooltips
 import ./state
@@ -9,26 +8,10 @@ import ./views/ruler { Ruler }
 import ./views/saving { SaveForm }
 import ./views/sidebar { Sidebar }
 import ./views/stage { Stage }
-
-type Step = back | forward
-
-const commands = [
-  Command { id: Step.back, label: "Undo", keys: "mod+z" },
-  Command { id: Step.forward, label: "Redo", keys: "mod+shift+z" },
-]
-
-var listener = shortcuts.Listener()
-
-fn press(event: KeyEvent) {
-  match @listener.press(event, commands) {
-    some(:back) => state.go_back()
-    some(:forward) => state.go_forward()
-    none => {}
-  }
-}
+import ./views/undo_keys
 
 view Page() {
-  <div class="app" on.keydown={press(event)}>
+  <div class="app" on.keydown={undo_keys.press(event)}>
     <Masthead/>
     if state.is_unreadable {
       <p class="alert warning" role="alert">

@@ -52,21 +52,25 @@ test "Ctrl+Z takes back a step, then only what's typed, and nothing from behind 
 test "both keys do what the buttons do at every place that Tab reaches" {
   set_time_limit(120s)
   tab = open_at_text_size_18()
+  enter(tab, "Name", "Persian")
   before = stored_desk(tab)
   enter(tab, "Name", "Original")
   after = stored_desk(tab)
 
-  // This leaves a toast, whose buttons are the last on the page.
+  // This leaves a toast, whose button is the last on the page.
   tab.click("Open Wide margins")
   tab.click("Undo")
   tab.focus("Save layout")
-  while not tab.is_focused("Dismiss") {
+  for _ in 0..100 {
+    if tab.is_focused("Go back") { break }
     tab.press("tab")
     tab.press("ctrl+z")
-    expect stored_desk(tab) == before and tab.value("Name") == "Source"
+    expect stored_desk(tab) == before and tab.value("Name") == "Persian"
     tab.press("ctrl+shift+z")
     expect stored_desk(tab) == after and tab.value("Name") == "Original"
   }
+
+  expect tab.is_focused("Go back")
 }
 
 const page_fields: List<Text> = [
@@ -104,7 +108,7 @@ test "in any session, the keys take back the last change or the focused field's 
   var rng = random.new(each(0..4))
   tab = open_at_text_size_18()
   for round in 0..8 {
-    tab.click(css(".face bdi", text: "Translation"))
+    tab.click(css(".face .tone-0"))
     before = stored_desk(tab)
     change_something(tab, edit rng, round)
     after = stored_desk(tab)

@@ -9,6 +9,8 @@ import ../rules/tree { max_name_length }
 import ../state
 import ./number_field { FormNumber }
 import ./preview { Preview }
+import ./text_field { TextField }
+import ./undo_keys
 
 pub view Gallery() {
   var is_adding = false
@@ -57,15 +59,16 @@ view ScreenPair(position: Size, screen: Screen) {
 }
 
 view ScreenForm(on.close) {
-  var name = ""
+  var typed_name: Text? = none
   var width = "{state.window.width}"
   var height = "{state.window.height}"
-  live is_known = state.screens.any(screen => screen.name == @name.trim())
+  live name: Text = (@typed_name else "").trim()
+  live is_known = state.screens.any(screen => screen.name == @name)
   live is_full = state.screens.size >= max_screens and not @is_known
 
   fn add() {
     screen = Screen {
-      name: @name.trim(),
+      name: @name,
       width: Quantity.width.read(@width) else return,
       height: Quantity.height.read(@height) else return,
     }
@@ -73,17 +76,22 @@ view ScreenForm(on.close) {
     if state.change(desk => desk.put_screen(screen)) { on.close() }
   }
 
-  <Dialog aria-labelledby="screen-form-title" on.close={on.close()}>
+  <Dialog
+    aria-labelledby="screen-form-title"
+    on.keydown={undo_keys.press(event)}
+    on.close={on.close()}
+  >
     <h2 id="screen-form-title">"Add a screen"</h2>
     <form on.submit={add()}>
       <label>
         "Screen's name"
-        <input
+        <TextField
+          entered=""
+          draft={edit @typed_name}
           autofocus
           dir="auto"
           maxlength={max_name_length}
           placeholder="Tablet"
-          value={edit @name}
         />
       </label>
       if @is_known {
@@ -98,7 +106,7 @@ view ScreenForm(on.close) {
       </div>
       <footer>
         <button type="button" on.click={on.close()}>"Cancel"</button>
-        <button class="primary" disabled={@name.is_blank() or @is_full}>
+        <button class="primary" disabled={@name.is_empty() or @is_full}>
           if @is_known { "Resize" } else { "Add" }
         </button>
       </footer>

@@ -9,6 +9,7 @@ import ../rules/reading { script_of }
 import ../rules/tree { Content, Group, Node, Pane, Runs, max_name_length }
 import ../state
 import ./number_field { NumberField, OptionalNumberField }
+import ./text_field { TextField }
 
 pub view Inspector(node: Node) {
   <div class="inspector" role="group" aria-label="Chosen part">
@@ -24,21 +25,30 @@ pub view Inspector(node: Node) {
 }
 
 view PaneFields(pane: Pane) {
+  var typed_name: Text? = none
+
   fn set(changed: Pane) {
     state.edit_workspace(space => editing.with_pane(space, changed))
+  }
+
+  fn rename() {
+    typed = @typed_name.take() else return
+    name = unicode.trim(typed)
+    if not name.is_empty() { set(Pane { ..pane, name }) }
   }
 
   <div class="pair">
     <label>
       "Name"
-      <input
+      <TextField
+        entered={pane.name}
+        draft={edit @typed_name}
         id="pane-name"
         dir="auto"
         maxlength={max_name_length}
-        value={pane.name}
-        on.change={
-          if not unicode.trim(value).is_empty() { set(Pane { ..pane, name: unicode.trim(value) }) }
-        }
+        on.change={rename()}
+        on.blur={rename()}
+        on.keydown.enter={rename()}
       />
     </label>
     <label>

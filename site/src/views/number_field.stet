@@ -2,11 +2,11 @@
 import unicode
 import widgets/toasts
 import ../rules/quantities { Quantity }
+import ./text_field { TextField }
 
 // Whatever is entered, the field then goes back to `shown`. Its owner hears of a number that's in
 // range by `on.accept`, and of any other text by `on.refuse`.
 view NumberInput(quantity: Quantity, shown: Str, on.accept: Int, on.refuse: Text, ...input) {
-  // What has been typed, and not yet entered.
   var draft: Text? = none
 
   fn enter(step: Int = 0) {
@@ -30,15 +30,15 @@ view NumberInput(quantity: Quantity, shown: Str, on.accept: Int, on.refuse: Text
     }
   }
 
-  <input
+  <TextField
+    entered={shown}
+    draft={edit @draft}
     role="spinbutton"
     inputmode="numeric"
     autocomplete="off"
     aria-valuemin={quantity.least}
     aria-valuemax={quantity.most}
     aria-valuenow={quantity.read(shown)}
-    value={@draft else shown}
-    on.input={@draft = value}
     on.change={finish()}
     on.blur={finish()}
     on.keydown={press(event)}

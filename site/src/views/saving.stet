@@ -4,6 +4,8 @@ import widgets/toasts
 import ../rules/desk { Layout, max_layouts }
 import ../rules/tree { max_name_length }
 import ../state
+import ./text_field { TextField }
+import ./undo_keys
 
 pub var is_asking = false
 
@@ -46,12 +48,13 @@ pub action delete(layout: Layout) {
 }
 
 pub view SaveForm() {
-  var name = ""
-  live is_known = state.layouts.any(layout => layout.name == @name.trim())
+  var typed_name: Text? = none
+  live name: Text = (@typed_name else "").trim()
+  live is_known = state.layouts.any(layout => layout.name == @name)
   live is_full = state.layouts.size >= max_layouts and not @is_known
 
   fn save() {
-    layout = Layout { name: @name.trim(), workspace: state.workspace }
+    layout = Layout { name: @name, workspace: state.workspace }
     if not state.change(desk => desk.put_layout(layout)) { return }
     if state.is_unsaved {
       toasts.show("“{layout.name}” is here to compare, but a reload would lose it.", kind: :warning)
@@ -62,17 +65,22 @@ pub view SaveForm() {
     @is_asking = false
   }
 
-  <Dialog aria-labelledby="save-form-title" on.close={@is_asking = false}>
+  <Dialog
+    aria-labelledby="save-form-title"
+    on.keydown={undo_keys.press(event)}
+    on.close={@is_asking = false}
+  >
     <h2 id="save-form-title">"Save this layout"</h2>
     <form on.submit={save()}>
       <label>
         "Layout's name"
-        <input
+        <TextField
+          entered=""
+          draft={edit @typed_name}
           autofocus
           dir="auto"
           maxlength={max_name_length}
           placeholder="Proofreading"
-          value={edit @name}
         />
       </label>
       if @is_known {
@@ -83,7 +91,7 @@ pub view SaveForm() {
       }
       <footer>
         <button type="button" on.click={@is_asking = false}>"Cancel"</button>
-        <button class="primary" disabled={@name.is_blank() or @is_full}>
+        <button class="primary" disabled={@name.is_empty() or @is_full}>
           if @is_known { "Replace" } else { "Save" }
         </button>
       </footer>

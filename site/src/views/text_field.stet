@@ -1,0 +1,28 @@
+// Every field that's typed in is one of these, so that Ctrl+Z can tell what hasn't been entered.
+import ./undo_keys
+
+// It shows `entered` until something else is typed, which is then its `draft`. Its owner enters a
+// draft by taking it.
+pub view TextField(entered: Str, edit draft: Text?, ...input) {
+  var undone: Text? = none
+
+  fn press(event: KeyEvent) {
+    if @draft is none and not undo_keys.is_dialog_open() { return }
+    step = undo_keys.take_step(event) else return
+    event.stop_propagation()
+    match step {
+      :back => if @draft is not none { @undone = @draft.take() }
+      :forward => if @undone is not none { @draft = @undone.take() }
+    }
+  }
+
+  <input
+    value={@draft else entered}
+    on.input={
+      @draft = if value == entered { none } else { value }
+      @undone = none
+    }
+    on.keydown={press(event)}
+    ...
+  />
+}
