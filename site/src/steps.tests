@@ -90,3 +90,11 @@ pub fn expect_whole_figures(tab: BrowserTab) {
 
   expect not tab.overflows_horizontally(css("html, tbody, .readings, .readings *"))
 }
+
+// Turns the wheel until the page is scrolled down this far.
+pub fn scroll_to(tab: BrowserTab, down: F64) {
+  point_to(tab, 5.0, 300.0)
+  page = tab.bounding_box(css(".app"))
+  tab.scroll_by(css(".app"), 0.0, down + page.y)
+  expect (tab.bounding_box(css(".app")).y + down).abs() < 1.0
+}
