@@ -1,7 +1,7 @@
 // A divider that's held stays under the pointer, and its preview stays still.
 import random
-import test_tabs { BrowserTab, css, open_tab }
-import ./steps { center, divider, point_to, scroll_to }
+import test_tabs { BrowserTab, css, open_tab, wait }
+import ./steps { center, divider, example_sizes, point_to, scroll_to, sizes }
 
 with test_tabs
 
@@ -101,14 +101,19 @@ test "wherever the window's edge cuts a preview, it stays still and its dividers
   expect drags >= 2
 }
 
-test "a divider stays under the pointer when the wheel is turned during its drag" {
+test "a divider stays under the pointer when the wheel is turned, and Escape still puts it back" {
   tab = open_tab("/")
   tab.resize(1366, 768)
   hold = press(tab, "stage-rtl", "Source + Translation") else panic("it's in view")
   hold.move(tab, -40.0)
   before = tab.bounding_box(css("#stage-rtl"))
-  tab.scroll_by(hold.handle(), 0.0, 20.0)
-  expect tab.bounding_box(css("#stage-rtl")).y == before.y - 20.0
-  hold.move(tab, -50.0)
-  hold.expect_at(tab, -50.0)
+  tab.scroll_by(hold.handle(), 0.0, 10.0)
+  expect tab.bounding_box(css("#stage-rtl")).y == before.y - 10.0
+  wait(100ms)
+  hold.expect_at(tab, -40.0)
+  hold.move(tab, 0.0)
+  is_canceled = each(false, true)
+  if is_canceled { tab.press("escape") }
+  tab.pointer_up()
+  if is_canceled { expect sizes(tab) == example_sizes } else { hold.expect_at(tab, 0.0) }
 }

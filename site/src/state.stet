@@ -7,15 +7,16 @@ import ./rules/desk { Desk, from_saved, written }
 import ./rules/dragging { dragged }
 import ./rules/examples
 import ./rules/geometry { Extent }
+import ./rules/handles { distance_to }
+import ./rules/line { Divider }
 import ./rules/tree { Id, Node }
 import ./rules/workspace { Workspace }
 
 // One divider in one preview.
 pub data Grip { preview: Text, path: Path, window: Extent }
 
-// The preview is drawn `scale` times as large as its window, and `distance` is in the window's
-// pixels.
-data Drag { grip: Grip, scale: F64, distance: Int = 0 }
+// `from` is the divider as it was grabbed, and `distance` is in the window's pixels.
+data Drag { grip: Grip, from: Divider, distance: Int = 0 }
 
 live store = storage.slot(
   "desk",
@@ -126,16 +127,20 @@ pub fn try_window(size: Extent) {
 }
 
 // One divider moves at a time, so any that's held is let go where it is.
-pub fn grab(grip: Grip, scale: F64) {
+pub fn grab(grip: Grip, from: Divider) {
   if @drag is some(held) { release(held.grip) }
-  @drag = Drag { grip, scale }
+  @drag = Drag { grip, from }
 }
 
-// `moved` is how far the pointer has gone on the screen since the grab.
-pub fn pull(grip: Grip, moved: Int) {
+// `place` is where the divider's left or top edge should be, in the window's pixels.
+pub fn pull(grip: Grip, place: Int) {
   if edit @drag is some(held) and held.grip == grip {
-    held.distance = (F64(moved) / held.scale).round().to_int() else 0
+    held.distance = distance_to(held.from, place)
   }
+}
+
+pub fn put_back(grip: Grip) {
+  if @drag?.grip == grip { @drag = none }
 }
 
 pub fn release(grip: Grip) {

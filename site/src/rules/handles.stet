@@ -1,5 +1,6 @@
-// How far a divider's handle may reach over the panes beside it.
+// How far a divider's handle may reach over the panes beside it, and how far it's dragged.
 import ./arrangement { PlacedPane }
+import ./dragging { follows }
 import ./geometry { Area, Axis }
 import ./line { Divider }
 
@@ -21,4 +22,20 @@ pub fn reach_of(divider: Divider, panes: [PlacedPane]) -> Reach {
 
 fn least_length(areas: [Area], axis: Axis) -> Int {
   areas.map(it => it.length(axis)).min() else panic("a divider has a pane on each side")
+}
+
+// The drag that takes a divider's left or top edge to `place`, if its limits let it go that far.
+pub fn distance_to(divider: Divider, place: Int) -> Int {
+  claim every now: Divider {
+    if follows(divider, now, result) and -divider.back <= result <= divider.forward {
+      now.area.start(divider.axis) == place
+    }
+  }
+
+  onward(divider) * (place - divider.area.start(divider.axis))
+}
+
+// Is 1 if a divider's forward is to the right or down, and -1 if it's to the left.
+pub fn onward(divider: Divider) -> Int {
+  if divider.axis == :across and divider.direction == :rtl { -1 } else { 1 }
 }

@@ -2,6 +2,8 @@
 @property --drawn-width { syntax: "<length>"; inherits: true; initial-value: 0px }
 
 .preview {
+  /* Or the browser would scroll the page to keep a pane still while a drag moves it. */
+  overflow-anchor: none;
   container-type: inline-size;
   aspect-ratio: var(--window-width) / var(--window-height);
   width: min(
@@ -97,6 +99,9 @@ footer {
   z-index: 1;
   outline: none;
 }
+
+/* A press gives it the focus, which would scroll all of it into view. What covers the window stays. */
+.handle:is(.dragging, :active) { scroll-margin: 100vmax }
 
 .handle[aria-orientation="vertical"] { inset: var(--trim) calc(-1 * var(--after)) var(--trim) calc(-1 * var(--before)); cursor: col-resize }
 .handle[aria-orientation="horizontal"] { inset: calc(-1 * var(--before)) var(--trim) calc(-1 * var(--after)); cursor: row-resize }

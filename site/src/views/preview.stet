@@ -3,7 +3,7 @@ import page
 import extra/panes/divider { Divider }
 import ../rules/arrangement { PlacedDivider, PlacedPane }
 import ../rules/geometry { Area, Direction, Extent }
-import ../rules/handles { reach_of }
+import ../rules/handles { onward, reach_of }
 import ../rules/layout { lay_out }
 import ../rules/reading { characters_per_line, comfort, script_of }
 import ../rules/report { fit_of, fullness_of }
@@ -100,9 +100,46 @@ view Handle(preview: Str, window: Extent, placed: PlacedDivider) {
   live grip = state.Grip { preview, path: placed.path, window }
   live before = state.workspace.root.at(placed.path)?.title() else ""
 
+  // Where the divider's edge was on the screen when it was grabbed, and how far it's been taken.
+  var grabbed_at: F64? = none
+  var moved = 0
+
+  // It's false for a mere click, and after Escape or a lost touch. Those two come as a move to 0,
+  // as a pointer that's back where it began does, but with no `pointermove` to follow.
+  var is_pulled = false
+
+  // Where the preview begins on the screen along the divider's way, and its scale.
+  fn measure() -> (F64, F64)? {
+    drawn = try page.rect("#{preview}")
+    start = if placed.divider.axis == :across { drawn.x } else { drawn.y }
+    (start, drawn.width / F64(window.width))
+  }
+
   fn grab() {
-    drawn = page.rect("#{preview}") else return
-    state.grab(@grip, drawn.width / F64(window.width))
+    (start, scale) = measure() else return
+    @grabbed_at = start + scale * F64(placed.divider.area.start(placed.divider.axis))
+    @moved = 0
+    @is_pulled = false
+    state.grab(@grip, placed.divider)
+  }
+
+  // The preview is measured each time, since it may have moved under the pointer.
+  fn follow() {
+    (start, scale) = measure() else return
+    edge = (@grabbed_at else return) + F64(onward(placed.divider) * @moved)
+    state.pull(@grip, ((edge - start) / scale).round().to_int() else return)
+  }
+
+  fn release() {
+    if not @is_pulled { state.put_back(@grip) }
+    @grabbed_at = none
+    state.release(@grip)
+  }
+
+  task follow_preview {
+    run while @grabbed_at is not none
+
+    await page.watch_rect("#{preview}", _ => follow())
   }
 
   // A divider that's taken away while it's held never hears of its release.
@@ -121,7 +158,12 @@ view Handle(preview: Str, window: Extent, placed: PlacedDivider) {
     is_stacked={placed.divider.axis == :down}
     step={4}
     on.grab={grab()}
-    on.move={state.pull(@grip, value)}
-    on.release={state.release(@grip)}
+    on.move={
+      @moved = value
+      @is_pulled = value != 0
+      follow()
+    }
+    on.pointermove={if event.dx != 0.0 or event.dy != 0.0 { @is_pulled = true }}
+    on.release={release()}
   />
 }
