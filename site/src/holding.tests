@@ -1,7 +1,7 @@
 // A divider that's held stays under the pointer, and its preview stays still.
 import random
 import test_tabs { BrowserTab, css, open_tab, wait }
-import ./steps { center, divider, example_sizes, point_to, scroll_to, sizes }
+import ./steps { center, divider, enter, example_sizes, point_to, scroll_to, sizes }
 
 with test_tabs
 
@@ -116,4 +116,81 @@ test "a divider stays under the pointer when the wheel is turned, and Escape sti
   if is_canceled { tab.press("escape") }
   tab.pointer_up()
   if is_canceled { expect sizes(tab) == example_sizes } else { hold.expect_at(tab, 0.0) }
+}
+
+test "whatever has just been typed is entered, and the divider that's pressed follows the pointer" {
+  set_time_limit(120s)
+  typings: List<(Text, List<Int>)> = [
+    ("Minimum width", [250, 420, 620, 1100]),
+    ("Minimum height", [100, 600, 700]),
+    ("Maximum width", [45, 70]),
+    ("Weight", [100, 900]),
+    ("Text size", [12, 24]),
+    ("Window width", [800, 1200, 2400]),
+    ("Window height", [500, 1100]),
+  ]
+
+  position = each(0..typings.size)
+  (field, numbers) = typings[position]
+  var rng = random.new(position), drags = 0
+  for round in 0..6 {
+    tab = open_tab("/", browser: "{round}")
+    tab.resize(1366, 768)
+    preview = previews[if round < 3 { rng.below(2) } else { 4 + rng.below(4) }]
+    typed = "{numbers[round % numbers.size]}"
+    tab.type(field, typed)
+    scroll_to(tab, if preview.starts_with("stage") { 0.0 } else { F64(rng.between(500, 800)) })
+    frame = css("figure:has(#{preview})")
+    top = tab.bounding_box(frame).y
+    hold = press(tab, preview, dividers[rng.below(dividers.size)]) else panic("it's in view")
+    is_folded = tab.count(css("#{preview} .dragging")) == 0
+    entered = sizes(tab, preview)
+    for offset in [0.0, F64(rng.between(4, 25)), -F64(rng.between(4, 25))] {
+      if offset != 0.0 { hold.move(tab, offset) }
+      expect (tab.bounding_box(frame).y - top).abs() < 1.0
+      if is_folded { expect sizes(tab, preview) == entered } else { hold.expect_at(tab, offset) }
+    }
+
+    if not is_folded { drags += 1 }
+    held = sizes(tab, preview)
+    tab.pointer_up()
+    expect sizes(tab, preview) == held
+
+    // Only a drag rewrites a weight, and Undo leads back to the one that was typed.
+    if field == "Weight" and tab.value(field) != typed { tab.press("ctrl+z") }
+    expect tab.value(field) == typed and not tab.is_focused(field)
+    tab.close()
+  }
+
+  expect drags >= 3
+}
+
+test "a drag does nothing if the number folds its divider away, or Escape ends it, or it's a click" {
+  tab = open_tab("/")
+  tab.resize(1366, 768)
+  (field, typed, after, offset, key) = each(
+    ("Minimum width", "620", "Files", 30.0, none),
+    ("Weight", "500", "Source", 30.0, some("escape")),
+    ("Weight", "500", "Source", 0.0, none),
+  )
+
+  enter(tab, field, typed)
+  due = tab.stored(:local, "desk")
+  tab.click("Undo")
+  tab.type(field, typed)
+  hold = press(tab, "stage-ltr", after) else panic("it's in view")
+  if offset != 0.0 { hold.move(tab, offset) }
+  if key is some(pressed) { tab.press(pressed) }
+  tab.pointer_up()
+  expect tab.stored(:local, "desk") == due
+}
+
+test "a finger's drag enters the number too" {
+  tab = open_tab("/")
+  tab.type("Minimum width", "360")
+  handle = divider("stage-ltr", "Source")
+  tab.finger_down(handle, 5.0, 40.0)
+  tab.finger_move(handle, -80.0, 40.0)
+  tab.finger_up()
+  expect sizes(tab)[1] == "360 × 572"
 }

@@ -1,5 +1,6 @@
 // A press acts on what was under the pointer when it went down, after any typing has been entered.
 import test_tabs { BrowserTab, css, open_tab, wait }
+import ./rules/desk { Desk }
 import ./steps { center, divider, enter, point_to, pull, scroll_to, sizes, stored_desk }
 
 with test_tabs
@@ -17,6 +18,13 @@ fn slow_click(tab: BrowserTab, target: Str) {
   tab.pointer_down()
   wait(100ms)
   tab.pointer_up()
+}
+
+// Taps where the target is, even if it's disabled.
+fn touch(tab: BrowserTab, target: Str) {
+  ((x, y), page) = (center(tab, target), tab.bounding_box(css(".app")))
+  tab.finger_down(css(".app"), x - page.x, y - page.y)
+  tab.finger_up()
 }
 
 // A large preview's pixel is about three of its window's.
@@ -77,4 +85,79 @@ test "a click on the ruler gives the same width whether or not a typed one was e
   tab.type("Window width", "1400")
   slow_click(tab, "Width ruler")
   expect tab.value("Window width") == due and due != "1400"
+}
+
+// Each of these moves something on the page, or changes what can be pressed.
+const typings: List<(Text, Text)> = [
+  ("Minimum width", "620"),
+  ("Maximum width", "60"),
+  ("Name", "The Golestan of Saadi, in the Persian"),
+  ("Text size", "13"),
+  ("Window height", "300"),
+]
+
+// All that a click can change.
+fn outcome(tab: BrowserTab) -> (Desk, List<Text>, List<Text>, Int) {
+  (
+    stored_desk(tab),
+    sizes(tab) + layout_names(tab),
+    tab.texts(css("[aria-selected='true'], dialog h2, .toast, button:enabled:focus")),
+    tab.count(css("input:focus")),
+  )
+}
+
+test "any click after any typing does just what it does after Enter, with a mouse or a finger" {
+  set_time_limit(120s)
+  target = each(
+    "Open Side by side",
+    "Open Wide margins",
+    "Delete One above the other",
+    "Save as…",
+    "Remove Laptop",
+    "Add beside",
+    css("th button", showing: "Layout"),
+    css("#screen-2-rtl .tone-3"),
+    css(".face .tone-2"),
+  )
+
+  for i, (field, text) in typings {
+    var outcomes = List<(Desk, List<Text>, List<Text>, Int)>()
+    for is_entered in [true, false] {
+      tab = open_tab("/", browser: "{i} {is_entered}")
+      tab.resize(1366, 768)
+
+      // The table is sorted, so that a number can reorder its rows, and there's a desk to read.
+      tab.click(css("th button", showing: "Readable"))
+      enter(tab, "Text size", "17")
+      tab.type(field, text)
+      if is_entered { tab.press("enter") }
+      scroll_to(tab, 990.0)
+      if i % 2 == 0 { slow_click(tab, target) } else { touch(tab, target) }
+      outcomes.push(outcome(tab))
+      tab.close()
+    }
+
+    expect outcomes[1] == outcomes[0]
+  }
+}
+
+test "a click acts on what was pressed even if the number takes that away, or enables it" {
+  tab = open_sized(768)
+  tab.type("Minimum width", "500")
+  slow_click(tab, "Undo")
+  expect tab.value("Minimum width") == "320" and tab.is_enabled("Redo")
+  tab.type("Minimum width", "500")
+  slow_click(tab, "Under 1,098 Files folds.")
+  expect tab.value("Window width") == "1097" and tab.value("Minimum width") == "500"
+  tab.type("Window width", "900")
+  slow_click(tab, css("#stage-ltr .tone-2"))
+  expect tab.count(css("#stage-ltr .tone-2")) == 0 and tab.value("Name") == "Glossary"
+}
+
+test "a press that's let go somewhere else enters the number, and does nothing more" {
+  tab = open_sized(768)
+  tab.type("Minimum width", "500")
+  pull(tab, each("Add beside", "Undo", css("h1")), 0.0, down: 100.0)
+  tab.pointer_up()
+  expect sizes(tab).size == 5 and sizes(tab)[1] == "500 × 572"
 }
