@@ -8,6 +8,7 @@ import ../rules/layout { lay_out }
 import ../rules/reading { characters_per_line, comfort, script_of }
 import ../rules/report { fit_of, fullness_of }
 import ../state
+import ./presses
 import ./sample { Sample }
 
 pub view Preview(id: HtmlName, title: Str, window: Extent, direction: Direction) {
@@ -138,6 +139,11 @@ view Handle(preview: Str, window: Extent, placed: PlacedDivider) {
 
   task follow_preview {
     run while @grabbed_at is not none
+
+    // Entering a number drops any drag, and may move this divider, so it's grabbed afresh.
+    if await presses.enter_typing(still: "figure:has(#{preview})") {
+      state.grab(@grip, placed.divider)
+    }
 
     await page.watch_rect("#{preview}", _ => follow())
   }

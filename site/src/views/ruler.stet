@@ -6,6 +6,7 @@ import ../rules/report { sentence }
 import ../rules/screens { narrowest, tallest, widest }
 import ../rules/tree { Pane }
 import ../state
+import ./presses
 import ./width_axis { is_near, percent, width_at }
 
 live height = state.window.height
@@ -71,7 +72,9 @@ view Track() {
     on.keydown={press(event)}
     on.pointerdown={
       @is_held = event.button == 0
-      if @is_held { try_width(width_at(event.x / event.width)) }
+      if not @is_held { return }
+      await presses.enter_typing(still: ".track")
+      try_width(width_at(event.x / event.width))
     }
     on.pointermove={if @is_held { try_width(width_at(event.x / event.width)) }}
     on.pointerup={@is_held = false}

@@ -17,6 +17,7 @@ pub view TextField(entered: Str, edit draft: Text?, ...input) {
   }
 
   <input
+    class.unentered={@draft is not none}
     value={@draft else entered}
     on.input={
       @draft = if value == entered { none } else { value }
