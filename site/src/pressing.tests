@@ -11,20 +11,29 @@ fn open_sized(height: Int) -> BrowserTab {
   tab
 }
 
-// Holds the button for a tenth of a second, without following the target if it moves.
-fn slow_click(tab: BrowserTab, target: Str) {
-  (x, y) = center(tab, target)
+// Holds the button for a tenth of a second, without following what's there if it moves.
+fn click_at(tab: BrowserTab, x: F64, y: F64) {
   point_to(tab, x, y)
   tab.pointer_down()
   wait(100ms)
   tab.pointer_up()
 }
 
-// Taps where the target is, even if it's disabled.
-fn touch(tab: BrowserTab, target: Str) {
-  ((x, y), page) = (center(tab, target), tab.bounding_box(css(".app")))
+fn touch_at(tab: BrowserTab, x: F64, y: F64) {
+  page = tab.bounding_box(css(".app"))
   tab.finger_down(css(".app"), x - page.x, y - page.y)
   tab.finger_up()
+}
+
+// These two press where the target is, even if it's disabled.
+fn slow_click(tab: BrowserTab, target: Str) {
+  (x, y) = center(tab, target)
+  click_at(tab, x, y)
+}
+
+fn touch(tab: BrowserTab, target: Str) {
+  (x, y) = center(tab, target)
+  touch_at(tab, x, y)
 }
 
 // A large preview's pixel is about three of its window's.
@@ -160,4 +169,25 @@ test "a press that's let go somewhere else enters the number, and does nothing m
   pull(tab, each("Add beside", "Undo", css("h1")), 0.0, down: 100.0)
   tab.pointer_up()
   expect sizes(tab).size == 5 and sizes(tab)[1] == "500 × 572"
+}
+
+test "a double click or a double tap on a bin deletes one layout, and two clicks delete two" {
+  tab = open_sized(768)
+  scroll_to(tab, 1000.0)
+  (x, y) = center(tab, "Delete Side by side")
+  if each(false, true) {
+    for _ in 0..2 { touch_at(tab, x, y) }
+  } else {
+    tab.double_click("Delete Side by side")
+  }
+
+  expect layout_names(tab) == ["One above the other", "Wide margins"]
+  tab.press("ctrl+z")
+  expect layout_names(tab).size == 3
+  for _ in 0..2 {
+    wait(1s)
+    click_at(tab, x, y)
+  }
+
+  expect layout_names(tab) == ["Wide margins"]
 }
