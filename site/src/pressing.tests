@@ -106,12 +106,12 @@ const typings: List<(Text, Text)> = [
 ]
 
 // All that a click can change.
-fn outcome(tab: BrowserTab) -> (Desk, List<Text>, List<Text>, Int) {
+fn outcome(tab: BrowserTab) -> (Desk, List<Text>, List<Text>, Text?) {
   (
     stored_desk(tab),
     sizes(tab) + layout_names(tab),
     tab.texts(css("[aria-selected='true'], dialog h2, .toast, button:enabled:focus")),
-    tab.count(css("input:focus")),
+    if tab.count(css("input:focus")) == 1 { tab.name_of(css("input:focus")) } else { none },
   )
 }
 
@@ -130,7 +130,7 @@ test "any click after any typing does just what it does after Enter, with a mous
   )
 
   for i, (field, text) in typings {
-    var outcomes = List<(Desk, List<Text>, List<Text>, Int)>()
+    var outcomes = List<(Desk, List<Text>, List<Text>, Text?)>()
     for is_entered in [true, false] {
       tab = open_tab("/", browser: "{i} {is_entered}")
       tab.resize(1366, 768)
@@ -190,4 +190,91 @@ test "a double click or a double tap on a bin deletes one layout, and two clicks
   }
 
   expect layout_names(tab) == ["Wide margins"]
+}
+
+fn double_press(tab: BrowserTab, target: Str, is_touch: Bool) {
+  if not is_touch { return tab.double_click(target) }
+  (x, y) = center(tab, target)
+  for _ in 0..2 { touch_at(tab, x, y) }
+}
+
+// Ways in which a click can leave something else under the pointer.
+type Upset =
+  | next_layout
+  | next_screen
+  | next_field
+  | next_toast
+  | ruler_under_dialog
+  | ruler_under_toast
+  | pane_under_dialog
+  | pane_under_divider
+
+// Returns what to press.
+fn set_up(tab: BrowserTab, upset: Upset) -> Text {
+  match upset {
+    :next_layout => {
+      tab.click(css("th button", showing: "Readable"))
+      scroll_to(tab, 1000.0)
+      "Delete One above the other"
+    }
+    :next_screen => {
+      tab.resize(360, 740)
+      tab.hover("Remove Laptop")
+      "Remove Laptop"
+    }
+    :next_field => "Add beside"
+    :next_toast => {
+      for name in ["Side by side", "Wide margins"] { tab.press_in("Delete {name}", "enter") }
+      css(".toast:last-child button", text: "Restore")
+    }
+    :ruler_under_dialog | :pane_under_dialog => {
+      tab.resize(1366, 940)
+      if upset == :pane_under_dialog { scroll_to(tab, 400.0) }
+      tab.press_in("Add a screen", "enter")
+      "Cancel"
+    }
+    :ruler_under_toast => {
+      tab.resize(1366, 620)
+      tab.press_in("Delete Wide margins", "enter")
+      scroll_to(tab, 0.0)
+      "Restore"
+    }
+    :pane_under_divider => {
+      tab.type("Weight", "100")
+      divider("stage-ltr", "Source")
+    }
+  }
+}
+
+test "whatever a click leaves under the pointer, a double click or tap does only what one does" {
+  set_time_limit(120s)
+  (upset, is_touch) = (each(Upset.all), each(false, true))
+  var outcomes = List<(Desk, List<Text>, List<Text>, Text?)>()
+  for is_double in [false, true] {
+    tab = open_tab("/", browser: "{is_double}")
+    tab.resize(1366, 768)
+    enter(tab, "Text size", "17")
+    scroll_to(tab, 0.0)
+    target = set_up(tab, upset)
+    wait(1s)
+    if is_double {
+      double_press(tab, target, is_touch)
+    } else if is_touch {
+      touch(tab, target)
+    } else {
+      tab.click(target)
+    }
+
+    outcomes.push(outcome(tab))
+    tab.close()
+  }
+
+  expect outcomes[1] == outcomes[0]
+}
+
+test "quick clicks on a button that stays where it is all count" {
+  tab = open_sized(768)
+  for _ in 0..3 { tab.press_in("Minimum width", "up") }
+  double_press(tab, "Undo", is_touch: each(false, true))
+  expect tab.value("Minimum width") == "321"
 }
