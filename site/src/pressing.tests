@@ -20,8 +20,9 @@ fn click_at(tab: BrowserTab, x: F64, y: F64) {
 }
 
 fn touch_at(tab: BrowserTab, x: F64, y: F64) {
-  page = tab.bounding_box(css(".app"))
-  tab.finger_down(css(".app"), x - page.x, y - page.y)
+  surface = css("dialog, .app:not(:has(dialog))")
+  box = tab.bounding_box(surface)
+  tab.finger_down(surface, x - box.x, y - box.y)
   tab.finger_up()
 }
 

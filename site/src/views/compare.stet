@@ -87,7 +87,8 @@ view Cell(row: Entry, field: Str) {
   } else if state.screens.get(field.to_int() else -1) is some(screen) {
     <Readings space={@space} screen={screen}/>
   } else if @layout is some(saved) {
-    <span class="buttons">
+    // A row is known by its position, but the next layout mustn't inherit a button that's pressed.
+    <span class="buttons" key={saved.name}>
       <button
         class="small"
         aria-label="Open {saved.name}"

@@ -35,7 +35,9 @@ view ScreenPair(position: Size, screen: Screen) {
     <figcaption>
       <b dir="auto">{screen.name}</b>
       <span class="muted">"{screen.width} × {screen.height}"</span>
+      // The next screen takes over this place, but mustn't inherit a button that's pressed.
       <button
+        key={screen.name}
         class="ghost icon small"
         aria-label="Remove {screen.name}"
         disabled={state.screens.size == 1}
