@@ -197,3 +197,36 @@ test "the fields that share a line with other controls are only as wide as their
     expect tab.bounding_box(label).width < 100.0
   }
 }
+
+test "a number that's pasted with direction marks, or a plus and a thousands mark, is taken" {
+  tab = open_tab("/")
+  pasted: List<(Text, Text)> = [
+    ("\u{200f}۳۵۰", "350"),
+    ("۳۵۰\u{200e}", "350"),
+    ("\u{2067}۳۵۰\u{2069}", "350"),
+    ("\u{61c}٣٥٠", "350"),
+    ("+1,250", "1250"),
+  ]
+
+  for (text, number) in pasted {
+    enter(tab, "Minimum width", "320")
+    paste_over(tab, "Minimum width", text)
+    expect tab.value("Minimum width") == number and not tab.is_visible(Field.min_width.range)
+  }
+
+  for text in ["\u{200f}۳۹", "\u{200f}"] {
+    paste_over(tab, "Minimum width", text)
+    expect tab.value("Minimum width") == "1250" and tab.is_visible(Field.min_width.range)
+    tab.press_in("Dismiss", "enter")
+  }
+
+  enter(tab, "Maximum width", "60")
+  paste_over(tab, "Maximum width", "\u{200f}")
+  expect tab.value("Maximum width") == "" and not tab.is_visible(Field.maximum.range)
+}
+
+fn paste_over(tab: BrowserTab, field: Str, text: Str) {
+  tab.press_in(field, "ctrl+a")
+  tab.paste(field, text)
+  tab.press("enter")
+}
