@@ -225,6 +225,16 @@ test "a number that's pasted with direction marks, or a plus and a thousands mar
   expect tab.value("Maximum width") == "" and not tab.is_visible(Field.maximum.range)
 }
 
+test "every field ignores direction marks" {
+  set_time_limit(120s)
+  field = each(Field.all)
+  tab = open_tab("/")
+  reach(tab, field)
+  tab.type(field.label, "\u{202b} \u{200f}+{field.most.with_commas()}\u{200e} \u{202c}")
+  tab.press("tab")
+  expect tab.value(field.label) == "{field.most}" and not tab.is_visible(field.range)
+}
+
 fn paste_over(tab: BrowserTab, field: Str, text: Str) {
   tab.press_in(field, "ctrl+a")
   tab.paste(field, text)

@@ -25,3 +25,28 @@ test "anything else is refused" {
 
   expect Quantity.minimum.read("۹".repeat(100_000)) is none
 }
+
+const direction_marks: List<Char> = [
+  '\u{200e}', '\u{200f}', '\u{61c}', '\u{202a}', '\u{202b}', '\u{202c}', '\u{202d}', '\u{202e}',
+  '\u{2066}', '\u{2067}', '\u{2068}', '\u{2069}',
+]
+
+type Amount = Int where 1 <= it <= 10_000
+
+test "a number means the same with any of the allowed extras together" (number: Amount) {
+  (space, plus, comma) = (each("", " "), each("", "+"), each("", ",", "٬"))
+  typed = "{space}{plus}{number.with_commas().replace(",", comma)}{space}"
+  expect Quantity.weight.read(typed) == number
+}
+
+test "direction marks change nothing that's read, wherever they stand" (marks: List<(u8, u8)>) {
+  plain = each("۳۵۰", " +1,250 ", "\u{a0}٤٬٠٠٠", "۳۹", "3 50", "350,5", "-350", "", " ")
+  var chars = plain.chars.list()
+  for (place, kind) in marks {
+    chars.insert(Int(place) % (chars.size + 1), direction_marks[Int(kind) % direction_marks.size])
+  }
+
+  var marked = ""
+  for c in chars { marked.push_char(c) }
+  expect Quantity.minimum.read(marked) == Quantity.minimum.read(plain)
+}
