@@ -43,12 +43,27 @@ pub fn Quantity.read(self, typed: Str) -> Int? {
   claim if result is some(number) { @allows(number) }
 
   var latin = ""
-  for c in unicode.trim(typed).chars { latin.push_char(in_latin(c)) }
+  for c in visible(typed).chars { latin.push_char(in_latin(c)) }
   number = try latin.replace(",", "").to_int()
 
   // The page writes 4,000, so that can be typed. A comma anywhere else may be a decimal mark.
-  if latin.has(',') and latin != number.with_commas() { return none }
+  digits = latin.strip_prefix("+") else latin
+  if digits.has(',') and digits != number.with_commas() { return none }
   if @allows(number) { number } else { none }
+}
+
+// Leaves out the direction marks that come with copied Persian, and the spaces at each end.
+pub fn visible(typed: Str) -> Text {
+  var unmarked = ""
+  for c in typed.chars {
+    if not is_direction_mark(c) { unmarked.push_char(c) }
+  }
+
+  unicode.trim(unmarked)
+}
+
+fn is_direction_mark(c: Char) -> Bool {
+  c is '\u{200e}' | '\u{200f}' | '\u{61c}' | '\u{202a}'..='\u{202e}' | '\u{2066}'..='\u{2069}'
 }
 
 fn in_latin(c: Char) -> Char {

@@ -1,7 +1,6 @@
 // A field for a whole number. It's a text field, since the browser's own drops Persian digits.
-import unicode
 import widgets/toasts
-import ../rules/quantities { Quantity }
+import ../rules/quantities { Quantity, visible }
 import ./text_field { TextField }
 
 // Whatever is entered, the field then goes back to `shown`. Its owner hears of a number that's in
@@ -64,7 +63,7 @@ pub view OptionalNumberField(quantity: Quantity, number: Int?, on.accept: Int, o
     shown={number.map(it => "{it}") else ""}
     on.accept={on.accept(value)}
     on.refuse={
-      if unicode.trim(value).is_empty() {
+      if visible(value).is_empty() {
         on.empty()
       } else {
         toasts.show(quantity.range_in_words())
