@@ -63,6 +63,14 @@ test "every way of changing the workspace ends every offer to go back" {
   expect offers(tab) == 0
 }
 
+test "a number that a click on Go back enters ends the offer, and isn't thrown away" {
+  tab = open_tab("/")
+  tab.click("Open Wide margins")
+  tab.type("Minimum width", "400")
+  tab.click("Go back")
+  expect sizes(tab)[1] == "400 × 768" and offers(tab) == 0
+}
+
 type Other =
   | same_number
   | refused_number
