@@ -3,7 +3,7 @@ import widgets/toasts
 import widgets/tooltips
 import ./state
 import ./views/compare { Compare }
-import ./views/double_presses
+import ./views/double_presses  // It listens to the whole window by itself.
 import ./views/gallery { Gallery }
 import ./views/ruler { Ruler }
 import ./views/saving { SaveForm }

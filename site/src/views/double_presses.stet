@@ -1,8 +1,9 @@
 // Drops the rest of a double click or tap if it lands on something other than what was pressed.
 // Stet does that between buttons, but not for what acts as the pointer goes down, like the ruler.
 import browser
+import ./presses { clickable }
 
-const controls = "button, label, .pane, [role='treeitem'], [role='slider'], [role='separator']"
+const controls = "{clickable}, [role='slider'], [role='separator']"
 
 data Press { control: browser.Element, x: F64, y: F64 }
 

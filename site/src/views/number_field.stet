@@ -63,11 +63,7 @@ pub view OptionalNumberField(quantity: Quantity, number: Int?, on.accept: Int, o
     shown={number.map(it => "{it}") else ""}
     on.accept={on.accept(value)}
     on.refuse={
-      if visible(value).is_empty() {
-        on.empty()
-      } else {
-        toasts.show(quantity.range_in_words())
-      }
+      if visible(value).is_empty() { on.empty() } else { toasts.show(quantity.range_in_words()) }
     }
     ...
   />

@@ -3,7 +3,7 @@
 import browser
 
 // What acts when it's let go. A divider and the ruler act at once, and call `enter_typing`.
-const clickable = "button, label, .pane, [role='treeitem']"
+pub const clickable = "button, label, .pane, [role='treeitem']"
 
 // A control that has been pressed while there's typing, and where it was on the screen.
 var pressed: (HTMLElement, DOMRect)? = none
