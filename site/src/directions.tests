@@ -3,14 +3,12 @@ import test_tabs { BrowserTab, css, open_blank_tab, open_tab }
 import ./rules/desk { capped_save }
 import ./rules/geometry { Direction }
 import ./rules/tree { Runs }
-import ./steps { center, choose, divider, enter, example_sizes, pull, sizes, widths }
+import ./steps {
+  center, choose, divider, example_sizes, half_laptop, laptop, monitor, pull, save_as, sizes,
+  widths,
+}
 
 with test_tabs
-
-// The screens of a first visit.
-const half_laptop = 0
-const laptop = 1
-const monitor = 2
 
 // The rows of a first visit, by their places in the list under Panes.
 const outer = 0
@@ -126,8 +124,7 @@ test "a stacked row gets its setting back, which is saved with its layout" {
 
   tab.click("Side by side")
   expect_persian_on_the_right(tab)
-  tab.click("Save layout")
-  enter(tab, "Layout's name", "Mine")
+  save_as(tab, "Mine")
   tab.reload()
   tab.click("Open Wide margins")
   expect marked(tab).is_empty()

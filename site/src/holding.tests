@@ -1,14 +1,13 @@
 // A divider that's held stays under the pointer, and its preview stays still.
 import random
 import test_tabs { BrowserTab, css, open_tab, wait }
-import ./steps { center, divider, enter, example_sizes, point_to, scroll_to, sizes }
+import ./steps { center, divider, enter, example_sizes, open_on_laptop, point_to, scroll_to, sizes }
 
 with test_tabs
 
 test "dragging the divider above Notes doesn't scroll the page" {
   set_time_limit(120s)
-  tab = open_tab("/")
-  tab.resize(1366, 768)
+  tab = open_on_laptop()
   scroll_to(tab, each(978.0, 1000.0, 1014.0))
   handle = divider("screen-2-rtl", "Source + Translation")
   (preview, (x, y)) = (tab.bounding_box(css("#screen-2-rtl")), center(tab, handle))
@@ -75,8 +74,7 @@ test "wherever the window's edge cuts a preview, it stays still and its dividers
   position = each(0..previews.size)
   (preview, target) = (previews[position], css("#{previews[position]}"))
   var rng = random.new(position), drags = 0
-  tab = open_tab("/")
-  tab.resize(1366, 768)
+  tab = open_on_laptop()
   place = tab.bounding_box(target)
   for edge in [0.0, 768.0] {
     for after in dividers {
@@ -102,8 +100,7 @@ test "wherever the window's edge cuts a preview, it stays still and its dividers
 }
 
 test "a divider stays under the pointer when the wheel is turned, and Escape still puts it back" {
-  tab = open_tab("/")
-  tab.resize(1366, 768)
+  tab = open_on_laptop()
   hold = press(tab, "stage-rtl", "Source + Translation") else panic("it's in view")
   hold.move(tab, -40.0)
   before = tab.bounding_box(css("#stage-rtl"))
@@ -134,8 +131,7 @@ test "whatever has just been typed is entered, and the divider that's pressed fo
   (field, numbers) = typings[position]
   var rng = random.new(position), drags = 0
   for round in 0..6 {
-    tab = open_tab("/", browser: "{round}")
-    tab.resize(1366, 768)
+    tab = open_on_laptop(browser: "{round}")
     preview = previews[if round < 3 { rng.below(2) } else { 4 + rng.below(4) }]
     typed = "{numbers[round % numbers.size]}"
     tab.type(field, typed)
@@ -166,8 +162,7 @@ test "whatever has just been typed is entered, and the divider that's pressed fo
 }
 
 test "a drag does nothing if the number folds its divider away, or Escape ends it, or it's a click" {
-  tab = open_tab("/")
-  tab.resize(1366, 768)
+  tab = open_on_laptop()
   (field, typed, after, offset, key) = each(
     ("Minimum width", "620", "Files", 30.0, none),
     ("Weight", "500", "Source", 30.0, some("escape")),

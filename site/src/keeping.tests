@@ -5,11 +5,9 @@ import ./rules/editing
 import ./rules/examples
 import ./rules/screens { Screen }
 import ./rules/tree { Pane }
-import ./steps { divider, enter, narrow_source, sizes, stored_desk }
+import ./steps { divider, enter, narrow_source, row_names, save_as, sizes, stored_desk }
 
 with test_tabs
-
-fn layout_names(tab: BrowserTab) -> List<Text> { tab.texts(css("tbody .layout")) }
 
 test "a drag in a tab that was frozen keeps a layout that another tab saved meanwhile" {
   tab = open_tab("/")
@@ -18,7 +16,7 @@ test "a drag in a tab that was frozen keeps a layout that another tab saved mean
   tab.store(:local, "desk", written(desk), is_heard: false)
   narrow_source(tab)
   tab.reload()
-  expect layout_names(tab).has("Theirs")
+  expect row_names(tab).has("Theirs")
 }
 
 // The ways to change the desk, apart from opening a layout, which is meant to replace the panes.
@@ -47,10 +45,7 @@ fn make(tab: BrowserTab, change: Change) {
       tab.click("Add a screen")
       enter(tab, "Screen's name", "Tablet")
     }
-    :save_layout => {
-      tab.click("Save layout")
-      enter(tab, "Layout's name", "Draft")
-    }
+    :save_layout => save_as(tab, "Draft")
     :delete_layout => tab.click("Delete Side by side")
     :restore_layout => tab.click("Restore")
     :resize_text => enter(tab, "Text size", "20")
@@ -82,7 +77,7 @@ test "no change in a tab that missed a save costs the other tab any of its work"
   kept = stored_desk(tab)
   expect kept.layouts.has(layout) and kept.screens.has(screen)
   expect kept.workspace.pane(1)?.min_height == 222
-  expect layout_names(tab).has("Draft")
+  expect row_names(tab).has("Draft")
   expect tab.is_disabled("Undo") and tab.is_disabled("Redo")
 }
 
@@ -91,7 +86,7 @@ test "a tab catches up when it's shown again, so its next change is made" {
   tab.hide()
   tab.store(:local, "desk", written(Desk { ..examples.first_desk(), layouts: [] }), is_heard: false)
   tab.show()
-  expect layout_names(tab) == ["As it is now"]
+  expect row_names(tab) == ["As it is now"]
   narrow_source(tab)
   expect sizes(tab)[1] == "320 × 572"
 }
@@ -141,7 +136,7 @@ test "after any damage to the save, the page shows it or says that it can't, and
   tab = open_blank_tab()
   tab.store(:local, "desk", text)
   tab.visit("/")
-  is_read = layout_names(tab) == ["As it is now"]
+  is_read = row_names(tab) == ["As it is now"]
   expect is_read == (text == good)
   expect tab.texts(role(:alert)).any(it => it.contains("couldn't be read")) == not is_read
   narrow_source(tab)

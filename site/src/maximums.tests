@@ -2,14 +2,12 @@
 import test_tabs { BrowserTab, css, open_blank_tab, open_tab, wait }
 import ./rules/desk { old_save }
 import ./rules/geometry { Direction }
-import ./steps { Example, cap_texts, choose, divider, enter, pull, stored_desk, widths }
+import ./steps {
+  Example, cap_texts, choose, divider, enter, half_laptop, laptop, monitor, pull, save_as,
+  stored_desk, widths,
+}
 
 with test_tabs
-
-// The screens of a first visit.
-const half_laptop = 0
-const laptop = 1
-const monitor = 2
 
 fn open_capped() -> BrowserTab {
   tab = open_tab("/")
@@ -59,8 +57,7 @@ test "capped texts read well on every screen, and are saved with their layout" {
   set_time_limit(120s)
   tab = open_capped()
   expect_capped(tab)
-  tab.click("Save layout")
-  enter(tab, "Layout's name", "Capped")
+  save_as(tab, "Capped")
   tab.reload()
   tab.click("Open Wide margins")
   expect marks(tab, monitor).is_empty()

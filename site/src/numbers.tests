@@ -1,12 +1,11 @@
 // What the page's number fields take, and what they turn down.
 import test_tabs { BrowserTab, css, open_tab }
-import ./steps { enter, sizes }
+import ./steps { enter, open_on_laptop, sizes }
 
 with test_tabs
 
 test "a minimum can be typed in Persian digits, and then stepped" {
-  tab = open_tab("/")
-  tab.resize(1366, 768)
+  tab = open_on_laptop()
   enter(tab, "Minimum width", "۴۵۰")
   for _ in 0..2 {
     expect tab.value("Minimum width") == "450" and sizes(tab)[1..3] == ["450 × 572", "420 × 572"]

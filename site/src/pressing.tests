@@ -1,15 +1,11 @@
 // A press acts on what was under the pointer when it went down, after any typing has been entered.
-import test_tabs { BrowserTab, css, open_tab, wait }
+import test_tabs { BrowserTab, css, wait }
 import ./rules/desk { Desk }
-import ./steps { center, divider, enter, point_to, pull, scroll_to, sizes, stored_desk }
+import ./steps {
+  center, divider, enter, open_on_laptop, point_to, pull, row_names, scroll_to, sizes, stored_desk,
+}
 
 with test_tabs
-
-fn open_sized(height: Int) -> BrowserTab {
-  tab = open_tab("/")
-  tab.resize(1366, height)
-  tab
-}
 
 // Holds the button for a tenth of a second, without following what's there if it moves.
 fn click_at(tab: BrowserTab, x: F64, y: F64) {
@@ -43,10 +39,8 @@ fn expect_texts_near(tab: BrowserTab, source: Int, translation: Int) {
   expect (widths[0] - source).abs() <= 3 and widths.sum() == source + translation
 }
 
-fn layout_names(tab: BrowserTab) -> List<Text> { tab.texts(css("tbody .layout"))[1..] }
-
 test "a drag straight after typing a minimum enters it, and then moves the divider" {
-  tab = open_sized(900)
+  tab = open_on_laptop(height: 900)
   tab.type("Minimum width", "300")
   (preview, right) = each(("stage-ltr", 30.0), ("stage-rtl", -30.0))
   pull(tab, divider(preview, "Source"), right)
@@ -59,7 +53,7 @@ test "a drag straight after typing a minimum enters it, and then moves the divid
 }
 
 test "a divider that a typed weight moves is brought back under the pointer" {
-  tab = open_sized(900)
+  tab = open_on_laptop(height: 900)
   tab.type("Weight", "500")
   pull(tab, divider("stage-ltr", "Source"), 30.0)
   tab.pointer_up()
@@ -69,7 +63,7 @@ test "a divider that a typed weight moves is brought back under the pointer" {
 }
 
 test "a layout is opened though the minimum that's entered moves the table" {
-  tab = open_sized(768)
+  tab = open_on_laptop()
   scroll_to(tab, 900.0)
   tab.type("Minimum width", "500")
   slow_click(tab, "Open Wide margins")
@@ -79,16 +73,16 @@ test "a layout is opened though the minimum that's entered moves the table" {
 }
 
 test "a layout is deleted though the maximum that's entered moves the table" {
-  tab = open_sized(768)
+  tab = open_on_laptop()
   scroll_to(tab, 1000.0)
   tab.type("Maximum width", "60")
   slow_click(tab, "Delete Wide margins")
-  expect layout_names(tab) == ["Side by side", "One above the other"]
+  expect row_names(tab) == ["As it is now", "Side by side", "One above the other"]
   expect stored_desk(tab).workspace.pane(1)?.max_width == :characters(60)
 }
 
 test "a click on the ruler gives the same width whether or not a typed one was entered first" {
-  tab = open_sized(768)
+  tab = open_on_laptop()
   enter(tab, "Window width", "1400")
   slow_click(tab, "Width ruler")
   due = tab.value("Window width")
@@ -110,7 +104,7 @@ const typings: List<(Text, Text)> = [
 fn outcome(tab: BrowserTab) -> (Desk, List<Text>, List<Text>, Text?) {
   (
     stored_desk(tab),
-    sizes(tab) + layout_names(tab),
+    sizes(tab) + row_names(tab),
     tab.texts(css("[aria-selected='true'], dialog h2, .toast, button:enabled:focus")),
     if tab.count(css("input:focus")) == 1 { tab.name_of(css("input:focus")) } else { none },
   )
@@ -133,8 +127,7 @@ test "any click after any typing does just what it does after Enter, with a mous
   for i, (field, text) in typings {
     var outcomes = List<(Desk, List<Text>, List<Text>, Text?)>()
     for is_entered in [true, false] {
-      tab = open_tab("/", browser: "{i} {is_entered}")
-      tab.resize(1366, 768)
+      tab = open_on_laptop(browser: "{i} {is_entered}")
 
       // The table is sorted, so that a number can reorder its rows, and there's a desk to read.
       tab.click(css("th button", showing: "Readable"))
@@ -152,7 +145,7 @@ test "any click after any typing does just what it does after Enter, with a mous
 }
 
 test "a click acts on what was pressed even if the number takes that away, or enables it" {
-  tab = open_sized(768)
+  tab = open_on_laptop()
   tab.type("Minimum width", "500")
   slow_click(tab, "Undo")
   expect tab.value("Minimum width") == "320" and tab.is_enabled("Redo")
@@ -165,7 +158,7 @@ test "a click acts on what was pressed even if the number takes that away, or en
 }
 
 test "a press that's let go somewhere else enters the number, and does nothing more" {
-  tab = open_sized(768)
+  tab = open_on_laptop()
   tab.type("Minimum width", "500")
   pull(tab, each("Add beside", "Undo", css("h1")), 0.0, down: 100.0)
   tab.pointer_up()
@@ -173,7 +166,7 @@ test "a press that's let go somewhere else enters the number, and does nothing m
 }
 
 test "a double click or a double tap on a bin deletes one layout, and two clicks delete two" {
-  tab = open_sized(768)
+  tab = open_on_laptop()
   scroll_to(tab, 1000.0)
   (x, y) = center(tab, "Delete Side by side")
   if each(false, true) {
@@ -182,15 +175,15 @@ test "a double click or a double tap on a bin deletes one layout, and two clicks
     tab.double_click("Delete Side by side")
   }
 
-  expect layout_names(tab) == ["One above the other", "Wide margins"]
+  expect row_names(tab) == ["As it is now", "One above the other", "Wide margins"]
   tab.press("ctrl+z")
-  expect layout_names(tab).size == 3
+  expect row_names(tab).size == 4
   for _ in 0..2 {
     wait(1s)
     click_at(tab, x, y)
   }
 
-  expect layout_names(tab) == ["Wide margins"]
+  expect row_names(tab) == ["As it is now", "Wide margins"]
 }
 
 fn double_press(tab: BrowserTab, target: Str, is_touch: Bool) {
@@ -252,8 +245,7 @@ test "whatever a click leaves under the pointer, a double click or tap does only
   (upset, is_touch) = (each(Upset.all), each(false, true))
   var outcomes = List<(Desk, List<Text>, List<Text>, Text?)>()
   for is_double in [false, true] {
-    tab = open_tab("/", browser: "{is_double}")
-    tab.resize(1366, 768)
+    tab = open_on_laptop(browser: "{is_double}")
     enter(tab, "Text size", "17")
     scroll_to(tab, 0.0)
     target = set_up(tab, upset)
@@ -274,7 +266,7 @@ test "whatever a click leaves under the pointer, a double click or tap does only
 }
 
 test "quick clicks on a button that stays where it is all count" {
-  tab = open_sized(768)
+  tab = open_on_laptop()
   for _ in 0..3 { tab.press_in("Minimum width", "up") }
   double_press(tab, "Undo", is_touch: each(false, true))
   expect tab.value("Minimum width") == "321"

@@ -1,12 +1,24 @@
 // Steps and questions that the page's tests share.
 import json
-import test_tabs { BrowserTab, css, open_blank_tab }
+import test_tabs { BrowserTab, css, open_blank_tab, open_tab }
 import ./rules/desk { Desk, written }
 
 // Files is held at 220. The other 1,134 pixels go 680 to 200, and the texts split theirs 45 to 55.
 pub const example_sizes: List<Text> = [
   "220 × 768", "392 × 572", "478 × 572", "876 × 190", "258 × 768",
 ]
+
+// The screens of a first visit, by their places under "On every screen".
+pub const half_laptop = 0
+pub const laptop = 1
+pub const monitor = 2
+
+// A first visit, in a browser window that's as wide as a laptop's.
+pub fn open_on_laptop(height: Int = 768, browser: Str = "tab") -> BrowserTab {
+  tab = open_tab("/", browser: browser)
+  tab.resize(1366, height)
+  tab
+}
 
 pub fn open_with(desk: Desk) -> BrowserTab {
   tab = open_blank_tab()
@@ -53,6 +65,14 @@ pub fn enter(tab: BrowserTab, field: Str, text: Str) {
   tab.type(field, text)
   tab.press_in(field, "enter")
 }
+
+pub fn save_as(tab: BrowserTab, name: Str) {
+  tab.click("Save layout")
+  enter(tab, "Layout's name", name)
+}
+
+// The name in each row of the table, including "As it is now".
+pub fn row_names(tab: BrowserTab) -> List<Text> { tab.texts(css("tbody .layout")) }
 
 pub fn stored_desk(tab: BrowserTab) -> Desk {
   json.try_decode<Desk>(tab.stored(:local, "desk") else "") else panic("a desk has been saved")

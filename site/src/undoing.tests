@@ -1,14 +1,13 @@
 // What Ctrl+Z and Ctrl+Shift+Z take back and bring back.
 import random
-import test_tabs { BrowserTab, css, open_tab }
+import test_tabs { BrowserTab, css }
 import ./rules/desk { Desk }
-import ./steps { divider, enter, example_sizes, sizes, stored_desk }
+import ./steps { divider, enter, example_sizes, open_on_laptop, sizes, stored_desk }
 
 with test_tabs
 
 fn open_at_text_size_18() -> BrowserTab {
-  tab = open_tab("/")
-  tab.resize(1366, 768)
+  tab = open_on_laptop()
   enter(tab, "Text size", "18")
   tab
 }

@@ -1,25 +1,20 @@
 import test_tabs { BrowserTab, css, open_tab }
 import ../rules/desk { written }
 import ../rules/examples
-import ../steps { enter, example_sizes, expect_whole_figures, narrow_source, sizes, stored_desk }
+import ../steps {
+  enter, example_sizes, expect_whole_figures, narrow_source, row_names, save_as, sizes, stored_desk,
+}
 
 with test_tabs
-
-fn names(tab: BrowserTab) -> List<Text> { tab.texts(css("tbody .layout")) }
 
 // One layout's figures, for each screen in turn.
 fn figures(tab: BrowserTab, row: Int) -> Text {
   tab.texts(css("tbody .readings"))[3 * row..3 * row + 3].join(", ")
 }
 
-fn save_as(tab: BrowserTab, name: Str) {
-  tab.click("Save layout")
-  enter(tab, "Layout's name", name)
-}
-
 test "each layout's lines are counted on each screen" {
   tab = open_tab("/")
-  expect names(tab) == ["As it is now", "Side by side", "One above the other", "Wide margins"]
+  expect row_names(tab) == ["As it is now", "Side by side", "One above the other", "Wide margins"]
   expect figures(tab, 0) == "Persian 45 English 45, Persian 56 English 61, Persian 116 English 127"
 
   // The stacked texts are 334, 501 and 943 pixels wide.
@@ -34,7 +29,7 @@ test "each layout's lines are counted on each screen" {
 test "the layouts can be ranked" {
   tab = open_tab("/")
   tab.click(css("th button", showing: "Readable"))
-  expect [names(tab)[0], names(tab)[3]].sorted() == ["One above the other", "Wide margins"]
+  expect [row_names(tab)[0], row_names(tab)[3]].sorted() == ["One above the other", "Wide margins"]
 }
 
 test "larger text means fewer characters, in the table and the previews" {
@@ -89,17 +84,17 @@ test "an edit ends the offer to go back, and Undo still leads back through each 
 test "saving under a name that's in use replaces that layout, and eight is the most" {
   tab = open_tab("/")
   save_as(tab, "Wide margins")
-  expect names(tab).size == 4 and figures(tab, 3) == figures(tab, 0)
+  expect row_names(tab).size == 4 and figures(tab, 3) == figures(tab, 0)
   for name in ["A", "B", "C", "D", "E", "F"] { save_as(tab, name) }
-  expect tab.is_disabled("Save") and names(tab).last() == "E"
+  expect tab.is_disabled("Save") and row_names(tab).last() == "E"
 }
 
 test "a deleted layout can be restored, but not over a newer one" {
   tab = open_tab("/")
   tab.click("Delete Side by side")
-  expect names(tab) == ["As it is now", "One above the other", "Wide margins"]
+  expect row_names(tab) == ["As it is now", "One above the other", "Wide margins"]
   tab.click("Restore")
-  expect names(tab).last() == "Side by side"
+  expect row_names(tab).last() == "Side by side"
   tab.click("Delete Wide margins")
   save_as(tab, "Wide margins")
   tab.click("Restore")
@@ -155,13 +150,13 @@ test "whatever has happened since a delete, Restore is on offer until the layout
   }
 
   expect not tab.has_text(css("body"), "taken")
-  expect not tab.is_visible("Restore") and names(tab).last() == deleted.name
+  expect not tab.is_visible("Restore") and row_names(tab).last() == deleted.name
   expect stored_desk(tab).layouts.has(deleted)
 }
 
 test "with nothing saved, the page says what to do" {
   tab = open_tab("/")
-  for name in names(tab)[1..] { tab.click("Delete {name}") }
+  for name in row_names(tab)[1..] { tab.click("Delete {name}") }
   expect tab.is_visible("Save a layout, and it stays here to compare your next idea with.")
 }
 

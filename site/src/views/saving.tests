@@ -1,15 +1,14 @@
 import test_tabs { BrowserTab, css, open_tab }
 import ../rules/desk { Desk, written }
 import ../rules/editing
-import ../steps { divider, enter, example_sizes, pull, sizes, stored_desk }
+import ../steps { divider, enter, example_sizes, open_on_laptop, pull, save_as, sizes, stored_desk }
 
 with test_tabs
 
 fn offers(tab: BrowserTab) -> Int { tab.count(css(".toast button", text: "Go back")) }
 
 fn with_two_offers() -> BrowserTab {
-  tab = open_tab("/")
-  tab.resize(1366, 2400)  // So that the toasts cover no control.
+  tab = open_on_laptop(height: 2400)  // So that the toasts cover no control.
   tab.click("Open One above the other")
   tab.click("Open Wide margins")
   expect offers(tab) == 2
@@ -98,10 +97,7 @@ test "anything else leaves the offers, and each still goes back to what it repla
     :window => tab.click("Wide monitor")
     :text_size => enter(tab, "Text size", "20")
     :screen => tab.click("Remove Wide monitor")
-    :save => {
-      tab.click("Save layout")
-      enter(tab, "Layout's name", "Draft")
-    }
+    :save => save_as(tab, "Draft")
     :undo => tab.click("Undo")
     :other_tab => {
       desk = stored_desk(tab)
