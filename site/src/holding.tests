@@ -1,7 +1,10 @@
-// A divider that's held stays under the pointer, and its preview stays still.
+// A divider that's held stays under the pointer, and its preview stays still, however the page is
+// scrolled and whatever has just been typed.
 import random
 import test_tabs { BrowserTab, css, open_tab, wait }
-import ./steps { center, divider, enter, example_sizes, open_on_laptop, point_to, scroll_to, sizes }
+import ./steps {
+  center, divider, enter, example_sizes, open_on_laptop, point_to, pull, scroll_to, sizes,
+}
 
 with test_tabs
 
@@ -113,6 +116,35 @@ test "a divider stays under the pointer when the wheel is turned, and Escape sti
   if is_canceled { tab.press("escape") }
   tab.pointer_up()
   if is_canceled { expect sizes(tab) == example_sizes } else { hold.expect_at(tab, 0.0) }
+}
+
+// A large preview's pixel is about three of its window's.
+fn expect_texts_near(tab: BrowserTab, source: Int, translation: Int) {
+  widths = sizes(tab)[1..3].map(size => size.cut(' ').0.to_int() else 0)
+  expect (widths[0] - source).abs() <= 3 and widths.sum() == source + translation
+}
+
+test "a drag straight after typing a minimum enters it, and then moves the divider" {
+  tab = open_on_laptop(height: 900)
+  tab.type("Minimum width", "300")
+  (preview, right) = each(("stage-ltr", 30.0), ("stage-rtl", -30.0))
+  pull(tab, divider(preview, "Source"), right)
+  tab.pointer_up()
+  expect_texts_near(tab, 480, 390)
+  tab.click("Undo")
+  expect sizes(tab)[1..3] == ["392 × 572", "478 × 572"] and tab.value("Minimum width") == "300"
+  tab.click("Undo")
+  expect tab.value("Minimum width") == "320"
+}
+
+test "a divider that a typed weight moves is brought back under the pointer" {
+  tab = open_on_laptop(height: 900)
+  tab.type("Weight", "500")
+  pull(tab, divider("stage-ltr", "Source"), 30.0)
+  tab.pointer_up()
+  expect_texts_near(tab, 480, 390)
+  tab.click("Undo")
+  expect sizes(tab)[1] == "414 × 572"
 }
 
 test "whatever has just been typed is entered, and the divider that's pressed follows the pointer" {

@@ -5,9 +5,21 @@ import ./rules/editing
 import ./rules/examples
 import ./rules/screens { Screen }
 import ./rules/tree { Pane }
-import ./steps { divider, enter, narrow_source, row_names, save_as, sizes, stored_desk }
+import ./steps {
+  divider, enter, example_sizes, narrow_source, pull, row_names, save_as, sizes, stored_desk,
+}
 
 with test_tabs
+
+test "another tab's change shows here, ends a drag, and can't be undone from here" {
+  (first, second) = (open_tab("/"), open_tab("/"))
+  first.press_in(divider("stage-ltr", "Source"), "right")
+  pull(first, divider("stage-ltr", "Files"), 30.0)
+  narrow_source(second)
+  first.pointer_up()
+  expect sizes(first)[..3] == ["220 × 768", "320 × 572", "550 × 572"]
+  expect sizes(second) == sizes(first) and first.is_disabled("Undo")
+}
 
 test "a drag in a tab that was frozen keeps a layout that another tab saved meanwhile" {
   tab = open_tab("/")
@@ -91,6 +103,13 @@ test "a tab catches up when it's shown again, so its next change is made" {
   expect sizes(tab)[1] == "320 × 572"
 }
 
+test "the page still works when nothing can be saved" {
+  tab = open_tab("/")
+  tab.set_storage_full(true)
+  narrow_source(tab)
+  expect sizes(tab)[1] == "320 × 572"
+}
+
 test "changes that couldn't be saved add up, and are saved with the next one that can be" {
   tab = open_tab("/")
   narrow_source(tab)
@@ -102,6 +121,13 @@ test "changes that couldn't be saved add up, and are saved with the next one tha
   tab.set_storage_full(false)
   tab.click("Add below")
   expect stored_desk(tab).workspace.fold_order.size == 8
+}
+
+test "a damaged save gives way to the example" {
+  tab = open_blank_tab()
+  tab.store(:local, "desk", `{"workspace": {"fold_order": []}}`)
+  tab.visit("/")
+  expect sizes(tab) == example_sizes
 }
 
 test "a save that can't be read isn't swapped for the example without a word" {

@@ -2,18 +2,11 @@
 import test_tabs { BrowserTab, css, wait }
 import ./rules/desk { Desk }
 import ./steps {
-  center, divider, enter, open_on_laptop, point_to, pull, row_names, scroll_to, sizes, stored_desk,
+  center, click_at, divider, enter, open_on_laptop, pull, row_names, scroll_to, sizes, slow_click,
+  stored_desk,
 }
 
 with test_tabs
-
-// Holds the button for a tenth of a second, without following what's there if it moves.
-fn click_at(tab: BrowserTab, x: F64, y: F64) {
-  point_to(tab, x, y)
-  tab.pointer_down()
-  wait(100ms)
-  tab.pointer_up()
-}
 
 fn touch_at(tab: BrowserTab, x: F64, y: F64) {
   surface = css("dialog, .app:not(:has(dialog))")
@@ -22,44 +15,10 @@ fn touch_at(tab: BrowserTab, x: F64, y: F64) {
   tab.finger_up()
 }
 
-// These two press where the target is, even if it's disabled.
-fn slow_click(tab: BrowserTab, target: Str) {
-  (x, y) = center(tab, target)
-  click_at(tab, x, y)
-}
-
+// Taps where the target is, even if it's disabled.
 fn touch(tab: BrowserTab, target: Str) {
   (x, y) = center(tab, target)
   touch_at(tab, x, y)
-}
-
-// A large preview's pixel is about three of its window's.
-fn expect_texts_near(tab: BrowserTab, source: Int, translation: Int) {
-  widths = sizes(tab)[1..3].map(size => size.cut(' ').0.to_int() else 0)
-  expect (widths[0] - source).abs() <= 3 and widths.sum() == source + translation
-}
-
-test "a drag straight after typing a minimum enters it, and then moves the divider" {
-  tab = open_on_laptop(height: 900)
-  tab.type("Minimum width", "300")
-  (preview, right) = each(("stage-ltr", 30.0), ("stage-rtl", -30.0))
-  pull(tab, divider(preview, "Source"), right)
-  tab.pointer_up()
-  expect_texts_near(tab, 480, 390)
-  tab.click("Undo")
-  expect sizes(tab)[1..3] == ["392 × 572", "478 × 572"] and tab.value("Minimum width") == "300"
-  tab.click("Undo")
-  expect tab.value("Minimum width") == "320"
-}
-
-test "a divider that a typed weight moves is brought back under the pointer" {
-  tab = open_on_laptop(height: 900)
-  tab.type("Weight", "500")
-  pull(tab, divider("stage-ltr", "Source"), 30.0)
-  tab.pointer_up()
-  expect_texts_near(tab, 480, 390)
-  tab.click("Undo")
-  expect sizes(tab)[1] == "414 × 572"
 }
 
 test "a layout is opened though the minimum that's entered moves the table" {

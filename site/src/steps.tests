@@ -1,6 +1,6 @@
 // Steps and questions that the page's tests share.
 import json
-import test_tabs { BrowserTab, css, open_blank_tab, open_tab }
+import test_tabs { BrowserTab, css, open_blank_tab, open_tab, wait }
 import ./rules/desk { Desk, written }
 
 // Files is held at 220. The other 1,134 pixels go 680 to 200, and the texts split theirs 45 to 55.
@@ -44,6 +44,20 @@ pub fn center(tab: BrowserTab, target: Str) -> (F64, F64) {
 pub fn point_to(tab: BrowserTab, x: F64, y: F64) {
   page = tab.bounding_box(css(".app"))
   tab.point_at(css(".app"), x - page.x, y - page.y)
+}
+
+// Holds the button for a tenth of a second, without following what's there if it moves.
+pub fn click_at(tab: BrowserTab, x: F64, y: F64) {
+  point_to(tab, x, y)
+  tab.pointer_down()
+  wait(100ms)
+  tab.pointer_up()
+}
+
+// Presses where the target is, even if it's disabled.
+pub fn slow_click(tab: BrowserTab, target: Str) {
+  (x, y) = center(tab, target)
+  click_at(tab, x, y)
 }
 
 // Presses on the target and moves the pointer, but doesn't let go.
@@ -96,6 +110,11 @@ pub fn widths(tab: BrowserTab, screen: Int) -> List<Int> {
   shown = sizes(tab, "screen-{screen}-ltr")
   expect sizes(tab, "screen-{screen}-rtl") == shown
   shown.map(size => size.cut(' ').0.to_int() else panic("a size begins with a width"))
+}
+
+// One layout's figures, for each screen in turn.
+pub fn figures(tab: BrowserTab, row: Int) -> Text {
+  tab.texts(css("tbody .readings"))[3 * row..3 * row + 3].join(", ")
 }
 
 // Each figure in the table is on one line, clear of its label and inside the table.

@@ -1,8 +1,10 @@
-// What Ctrl+Z and Ctrl+Shift+Z take back and bring back.
+// What Undo and Redo take back and bring back, by their buttons and by their keys.
 import random
-import test_tabs { BrowserTab, css }
+import test_tabs { BrowserTab, css, open_tab }
 import ./rules/desk { Desk }
-import ./steps { divider, enter, example_sizes, open_on_laptop, sizes, stored_desk }
+import ./steps {
+  divider, enter, example_sizes, narrow_source, open_on_laptop, point_to, pull, sizes, stored_desk,
+}
 
 with test_tabs
 
@@ -13,6 +15,33 @@ fn open_at_text_size_18() -> BrowserTab {
 }
 
 fn pane_names(tab: BrowserTab) -> List<Text> { tab.texts(css(".names li")) }
+
+test "a drag is one step to undo and redo, and is kept after a reload" {
+  tab = open_tab("/")
+  expect tab.is_disabled("Undo")
+  narrow_source(tab)
+  tab.click("Undo")
+  expect sizes(tab) == example_sizes and tab.is_disabled("Undo")
+  tab.press("ctrl+shift+z")
+  tab.reload()
+  expect sizes(tab)[1..3] == ["320 × 572", "550 × 572"]
+}
+
+test "a press on a divider that doesn't move it leaves nothing to undo" {
+  tab = open_tab("/")
+  tab.click(divider("stage-ltr", "Source"))
+  expect tab.is_disabled("Undo")
+}
+
+test "an undo in the middle of a drag ends the drag" {
+  tab = open_tab("/")
+  narrow_source(tab)
+  pull(tab, divider("stage-ltr", "Source"), 10.0)
+  tab.press("ctrl+z")
+  point_to(tab, 500.0, 200.0)
+  tab.pointer_up()
+  expect sizes(tab) == example_sizes and tab.is_enabled("Redo")
+}
 
 test "Ctrl+Z takes back a new pane, and not a number that was entered before it" {
   set_time_limit(120s)

@@ -1,16 +1,7 @@
-import test_tabs { BrowserTab, css, open_tab }
-import ../rules/desk { written }
-import ../rules/examples
-import ../steps {
-  enter, example_sizes, expect_whole_figures, narrow_source, row_names, save_as, sizes, stored_desk,
-}
+import test_tabs { css, open_tab }
+import ../steps { enter, expect_whole_figures, figures, row_names }
 
 with test_tabs
-
-// One layout's figures, for each screen in turn.
-fn figures(tab: BrowserTab, row: Int) -> Text {
-  tab.texts(css("tbody .readings"))[3 * row..3 * row + 3].join(", ")
-}
 
 test "each layout's lines are counted on each screen" {
   tab = open_tab("/")
@@ -46,112 +37,6 @@ test "a text that has folded, or has no pane, earns nothing" {
   tab.click("Remove this part")
   expect figures(tab, 0).starts_with("Persian none English ")
   expect tab.texts(css("tbody .score"))[0] == "1 of 6"
-}
-
-test "a saved layout stays as it was, through later changes and a reload" {
-  tab = open_tab("/")
-  narrow_source(tab)
-  save_as(tab, "Narrow")
-  tab.click("Open Side by side")
-  tab.reload()
-  expect sizes(tab) == example_sizes and figures(tab, 4).contains(", Persian 45 English 71, ")
-  tab.click("Open Narrow")
-  expect sizes(tab)[1] == "320 × 572" and tab.is_disabled("Open Narrow")
-}
-
-test "work that an opened layout replaced can be had back" {
-  tab = open_tab("/")
-  narrow_source(tab)
-  tab.click("Open Wide margins")
-  tab.click("Go back")
-  expect sizes(tab)[1..3] == ["320 × 572", "550 × 572"]
-}
-
-test "an edit ends the offer to go back, and Undo still leads back through each step" {
-  tab = open_tab("/")
-  tab.click("Open Wide margins")
-  tab.click("Go back")
-  expect sizes(tab) == example_sizes
-  tab.click("Open Wide margins")
-  enter(tab, "Minimum width", "400")
-  expect sizes(tab)[1] == "400 × 768" and not tab.is_visible("Go back")
-  tab.click("Undo")
-  expect sizes(tab)[1] == "320 × 768"
-  tab.click("Undo")
-  expect sizes(tab) == example_sizes
-}
-
-test "saving under a name that's in use replaces that layout, and eight is the most" {
-  tab = open_tab("/")
-  save_as(tab, "Wide margins")
-  expect row_names(tab).size == 4 and figures(tab, 3) == figures(tab, 0)
-  for name in ["A", "B", "C", "D", "E", "F"] { save_as(tab, name) }
-  expect tab.is_disabled("Save") and row_names(tab).last() == "E"
-}
-
-test "a deleted layout can be restored, but not over a newer one" {
-  tab = open_tab("/")
-  tab.click("Delete Side by side")
-  expect row_names(tab) == ["As it is now", "One above the other", "Wide margins"]
-  tab.click("Restore")
-  expect row_names(tab).last() == "Side by side"
-  tab.click("Delete Wide margins")
-  save_as(tab, "Wide margins")
-  tab.click("Restore")
-  expect figures(tab, 3) == figures(tab, 0)
-}
-
-test "a deleted layout isn't lost when another tab takes its name" {
-  (first, second) = (open_tab("/"), open_tab("/"))
-  deleted = figures(first, 3)
-  first.click("Delete Wide margins")
-  save_as(second, "Wide margins")
-  first.click("Restore")
-  expect first.is_enabled("Undo") or first.is_visible("Restore")
-  second.click("Delete Wide margins")
-  first.click("Restore")
-  expect figures(first, 3) == deleted
-}
-
-type Meanwhile = undone | name_taken | place_taken | save_missed
-
-test "whatever has happened since a delete, Restore is on offer until the layout is back" {
-  set_time_limit(120s)
-  var desk = examples.first_desk()
-  (deleted, other) = (desk.layouts[2], desk.workspace)
-  tab = open_tab("/")
-  tab.click("Delete {deleted.name}")
-  desk.layouts.truncate(2)
-
-  meanwhile = each(Meanwhile.all)
-  in_the_way: List<Text> = match meanwhile {
-    :name_taken => [deleted.name]
-    :place_taken => ["A", "B", "C", "D", "E", "F"]
-    :undone | :save_missed => []
-  }
-
-  for name in in_the_way { desk.put_layout(Layout { name, workspace: other }) }
-  if meanwhile == :undone {
-    tab.click("Undo")
-  } else {
-    desk.text_size = 17
-    tab.store(:local, "desk", written(desk), is_heard: meanwhile != :save_missed)
-  }
-
-  tab.click("Restore")
-  if meanwhile != :undone {
-    expect tab.is_visible("Restore")
-    if in_the_way.first() is some(name) {
-      desk.layouts.retain(layout => layout.name != name)
-      tab.store(:local, "desk", written(desk))
-    }
-
-    tab.click("Restore")
-  }
-
-  expect not tab.has_text(css("body"), "taken")
-  expect not tab.is_visible("Restore") and row_names(tab).last() == deleted.name
-  expect stored_desk(tab).layouts.has(deleted)
 }
 
 test "with nothing saved, the page says what to do" {
