@@ -106,6 +106,18 @@ test "a pane that's added beside another is next in the list, whichever way its 
   }
 }
 
+test "a row that's left with one part loses its setting, which Undo brings back" {
+  tab = open_running(inner, :always_rtl)
+  choose(tab, :translation)
+  tab.click("Remove this part")
+  choose(tab, :source)
+  tab.click("Add beside")
+  expect across(tab, laptop, :ltr) == "Files 220, Source 435, Pane 5 435, Glossary 258"
+  expect marked(tab).is_empty()
+  for _ in 0..2 { tab.click("Undo") }
+  expect_persian_on_the_right(tab)
+}
+
 test "a stacked row gets its setting back, which is saved with its layout" {
   set_time_limit(120s)
   tab = open_running(inner, :always_rtl)

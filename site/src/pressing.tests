@@ -116,6 +116,16 @@ test "a click acts on what was pressed even if the number takes that away, or en
   expect tab.count(css("#stage-ltr .tone-2")) == 0 and tab.value("Name") == "Glossary"
 }
 
+test "a click on another field's label enters the number, and Ctrl+Z then takes it back" {
+  tab = open_on_laptop()
+  tab.type("Minimum width", "300")
+  label = tab.bounding_box(css("label", showing: "Minimum height"))
+  click_at(tab, label.x + 20.0, label.y + 8.0)
+  expect stored_desk(tab).workspace.pane(1)?.min_width == 300 and tab.is_focused("Minimum height")
+  tab.press("ctrl+z")
+  expect tab.value("Minimum width") == "320"
+}
+
 test "a press that's let go somewhere else enters the number, and does nothing more" {
   tab = open_on_laptop()
   tab.type("Minimum width", "500")

@@ -188,3 +188,30 @@ test "in a dialog, the keys take back and bring back the focused field's typing,
     expect everything(tab) == typed and tab.is_focused("Cancel")
   }
 }
+
+test "Undo keeps the last 200 steps" {
+  set_time_limit(240s)
+  tab = open_tab("/")
+  tab.focus("Minimum width")
+  for _ in 0..201 { tab.press("up") }
+  expect tab.value("Minimum width") == "521"
+  for _ in 0..200 { tab.click("Undo") }
+  expect tab.is_disabled("Undo") and tab.value("Minimum width") == "321"
+}
+
+fn minimums(tab: BrowserTab) -> List<Text> {
+  [tab.value("Minimum width"), tab.value("Minimum height")]
+}
+
+test "Ctrl+Shift+Z waits until a field's typing has been taken back, and is then Redo" {
+  tab = open_tab("/")
+  enter(tab, "Minimum width", "400")
+  tab.click("Undo")
+  tab.type("Minimum height", "250")
+  tab.press("ctrl+shift+z")
+  expect minimums(tab) == ["320", "250"]
+  tab.press("ctrl+z")
+  expect minimums(tab) == ["320", "200"]
+  tab.press("ctrl+shift+z")
+  expect minimums(tab) == ["400", "200"]
+}

@@ -88,3 +88,22 @@ test "there are from one to six screens" {
   for name in ["A", "B", "C", "Laptop", "Half a laptop"] { tab.click("Remove {name}") }
   expect screen_names(tab) == ["Wide monitor"] and tab.is_disabled("Remove Wide monitor")
 }
+
+test "the dialog says when a name would resize a screen, and Escape leaves nothing to undo" {
+  tab = open_tab("/")
+  tab.click("Add a screen")
+  tab.type("Screen's name", " Laptop ")
+  expect tab.is_visible("You have a screen with this name, and it will get the new size.")
+  expect tab.texts(css("dialog button")) == ["Cancel", "Resize"]
+  tab.press("escape")
+  expect tab.count(css("dialog")) == 0 and tab.is_disabled("Undo")
+}
+
+test "a screen can be resized when there are six" {
+  set_time_limit(120s)
+  tab = open_tab("/")
+  for name in ["A", "B", "C"] { add_screen(tab, name, "1366") }
+  add_screen(tab, "Laptop", "1440")
+  expect screen_names(tab) == ["Half a laptop", "A", "B", "C", "Laptop", "Wide monitor"]
+  expect tab.texts(css(".screens figcaption span"))[4] == "1440 × 768"
+}

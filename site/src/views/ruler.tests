@@ -53,6 +53,16 @@ test "dragging across the ruler resizes the preview, until the pointer is let go
   expect tab.value("Window width") == "320" and tab.bounding_box("Width ruler") == track
 }
 
+test "the keys step the ruler within its range, and leave nothing to undo" {
+  tab = open_tab("/")
+  tab.focus("Width ruler")
+  for i, key in ["right", "shift+down", "home", "left", "end", "up"] {
+    tab.press(key)
+    expect tab.value("Window width") == ["1376", "1375", "320", "320", "5120", "5120"][i]
+    expect tab.is_disabled("Undo")
+  }
+}
+
 test "the marks follow the window's height" {
   tab = open_tab("/")
   enter(tab, "Window height", "300")

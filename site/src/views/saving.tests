@@ -29,6 +29,28 @@ test "saving under a name that's in use replaces that layout, and eight is the m
   expect tab.is_disabled("Save") and row_names(tab).last() == "E"
 }
 
+test "the dialog says when a name would replace a layout, and Escape leaves nothing to undo" {
+  tab = open_tab("/")
+  tab.click("Save layout")
+  tab.type("Layout's name", " Wide margins ")
+  expect tab.is_visible("This will replace the layout that has that name.")
+  expect tab.texts(css("dialog button")) == ["Cancel", "Replace"]
+  tab.press("escape")
+  expect tab.count(css("dialog")) == 0 and tab.is_disabled("Undo")
+}
+
+test "with eight layouts, the dialog takes only a name that's in use" {
+  set_time_limit(120s)
+  tab = open_tab("/")
+  for name in ["A", "B", "C", "D", "E"] { save_as(tab, name) }
+  tab.click("Save layout")
+  tab.type("Layout's name", "F")
+  no_room = "There's room for 8 layouts. Delete one, or use its name."
+  expect tab.is_visible(no_room) and tab.is_disabled("Save")
+  tab.type("Layout's name", "A")
+  expect not tab.is_visible(no_room) and tab.is_enabled("Replace")
+}
+
 test "a deleted layout can be restored, but not over a newer one" {
   tab = open_tab("/")
   tab.click("Delete Side by side")
