@@ -3,8 +3,8 @@ import widgets/toasts
 import widgets/tooltips
 import ./state
 import ./views/compare { Compare }
-import ./views/double_presses  // It listens to the whole window by itself.
 import ./views/gallery { Gallery }
+import ./views/presses  // It listens to the whole window by itself.
 import ./views/ruler { Ruler }
 import ./views/saving { SaveForm }
 import ./views/sidebar { Sidebar }

@@ -234,6 +234,16 @@ test "whatever a click leaves under the pointer, a double click or tap does only
   expect outcomes[1] == outcomes[0]
 }
 
+test "a quick second press enters what's been typed, even if something else has come under it" {
+  tab = open_on_laptop()
+  (x, y) = center(tab, css("#stage-ltr .tone-2"))
+  click_at(tab, x, y)
+  enter(tab, "Window width", "800")
+  tab.type("Minimum width", "300")
+  click_at(tab, x, y)
+  expect stored_desk(tab).workspace.pane(2)?.min_width == 300 and tab.count(css("input:focus")) == 0
+}
+
 test "quick clicks on a button that stays where it is all count" {
   tab = open_on_laptop()
   for _ in 0..3 { tab.press_in("Minimum width", "up") }

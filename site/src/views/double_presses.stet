@@ -1,9 +1,6 @@
 // Drops the rest of a double click or tap if it lands on something other than what was pressed.
 // Stet does that between buttons, but not for what acts as the pointer goes down, like the ruler.
 import browser
-import ./presses { clickable }
-
-const controls = "{clickable}, [role='slider'], [role='separator']"
 
 data Press { control: browser.Element, x: F64, y: F64 }
 
@@ -23,11 +20,9 @@ fn drop(event: browser.PointerEvent) {
 }
 
 // A browser doesn't count presses until after this event, so this goes by time and place.
-fn go_down(event: browser.PointerEvent) {
-  target = event.target?.as<browser.Element>() else return
+pub fn go_down(event: browser.PointerEvent, target: browser.Element, control: browser.Element) {
   @is_stray = @last is some(press) and press.is_near(event) and not press.control.contains(target)
   if @is_stray and time_double_press.running { return drop(event) }
-  control = target.closest(controls) else target
   @last = Press { control, x: event.client_x, y: event.client_y }
   time_double_press()
 }
@@ -39,13 +34,10 @@ action time_double_press() {
 }
 
 // A drag isn't half of a double click.
-fn lift(event: browser.PointerEvent) {
+pub fn lift(event: browser.PointerEvent) {
   if @last is some(press) and not press.is_near(event) { @last = none }
 }
 
-task listen {
-  window.on_pointerdown(event => go_down(event), capture: true)
-  window.on_pointerup(event => lift(event), capture: true)
-  window.on_click(event => if @is_stray and event.detail > 1 { drop(event) }, capture: true)
-  await sleep(forever)
+pub fn click(event: browser.PointerEvent) {
+  if @is_stray and event.detail > 1 { drop(event) }
 }

@@ -1,72 +1,35 @@
-// Enters what has been typed before a press acts, without letting that make the press miss. Left to
-// itself, a browser enters it in the middle of the press, when the focus leaves the field.
+// Hears every press on the page before any control does, and tells typing.stet and then
+// double_presses.stet. Neither depends on what the other does, so that order doesn't matter. What
+// matters is that both are always told, since a press that's dropped still enters what was typed.
 import browser
+import ./double_presses
+import ./typing
 
-// What acts when it's let go. A divider and the ruler act at once, and call `enter_typing`.
-pub const clickable = "button, label, .pane, [role='treeitem']"
+// What acts when it's let go. A view marks anything else that takes a click with `data-clickable`.
+const clickable = "button, label, [role='treeitem'], [data-clickable]"
 
-// A control that has been pressed while there's typing, and where it was on the screen.
-var pressed: (HTMLElement, DOMRect)? = none
+// What acts as it's pressed, and so calls `typing.enter` itself.
+const draggable = "[role='slider'], [role='separator']"
 
-fn typed_field() -> HTMLElement? {
-  (try document.query_selector("input.unentered:focus")).as<HTMLElement>()
-}
-
-// Returns false if there's none. If entering it moves `still` up or down, the page is scrolled to
-// put that back.
-pub fn enter_typing(still: Str) -> ignorable Bool {
-  await enter_keeping(document.query_selector(still) else return false)
-}
-
-fn enter_keeping(still: browser.Element) -> ignorable Bool {
-  field = typed_field() else return false
-  top = still.get_bounding_client_rect().top
-  field.blur()
-
-  // The field's handlers run during the first wait, and what they change is drawn in the second.
-  await next_draw()
-  await next_draw()
-  if still.is_connected {
-    window.scroll_by(0.0, still.get_bounding_client_rect().top - top)
-  }
-
-  true
-}
-
-// The field keeps the focus while a control is held, so nothing moves until the click has come.
-fn hold(event: browser.PointerEvent) {
-  @pressed = none
+fn go_down(event: browser.PointerEvent) {
   target = event.target?.as<browser.Element>() else return
-  if event.button != 0 or typed_field() is none or target.matches("input, select") { return }
-  control = target.closest(clickable)?.as<HTMLElement>() else return
-  event.prevent_default()
-  @pressed = (control, control.get_bounding_client_rect())
+  typing.hold_back(event, target, target.closest(clickable)?.as<HTMLElement>())
+  double_presses.go_down(event, target, target.closest("{clickable}, {draggable}") else target)
 }
 
-// No click will come to a control that's been left, nor to one that stays disabled.
-action lift(x: F64, y: F64) {
-  overlap if running
-
-  (control, box) = @pressed else return
-  if not (box.left <= x <= box.right and box.top <= y <= box.bottom) {
-    typed_field()?.blur()
-  } else if control.matches(":disabled") {
-    await enter_keeping(control)
-  }
+fn lift(event: browser.PointerEvent) {
+  typing.lift(event.client_x, event.client_y)
+  double_presses.lift(event)
 }
 
-// This comes before the control's own handler, and moves the focus as the press would have.
-fn finish(event: browser.PointerEvent) {
-  is_by_key = event.detail == 0
-  if is_by_key { return }
-  (control, _) = @pressed.take() else return
-  typed_field()?.blur()
-  control.closest("button, [tabindex]")?.focus(focus_visible: false, prevent_scroll: true)
+fn click(event: browser.PointerEvent) {
+  typing.click(event)
+  double_presses.click(event)
 }
 
 task listen {
-  window.on_pointerdown(event => hold(event), capture: true)
-  window.on_pointerup(event => lift(event.client_x, event.client_y), capture: true)
-  window.on_click(event => finish(event), capture: true)
+  window.on_pointerdown(event => go_down(event), capture: true)
+  window.on_pointerup(event => lift(event), capture: true)
+  window.on_click(event => click(event), capture: true)
   await sleep(forever)
 }

@@ -8,8 +8,8 @@ import ../rules/layout { lay_out }
 import ../rules/reading { characters_per_line, comfort, script_of }
 import ../rules/report { fit_of, fullness_of }
 import ../state
-import ./presses
 import ./sample { Sample }
+import ./typing
 
 pub view Preview(id: HtmlName, title: Str, window: Extent, direction: Direction) {
   live placed = lay_out(state.workspace, window, direction, state.text_size)
@@ -31,6 +31,7 @@ pub view Preview(id: HtmlName, title: Str, window: Extent, direction: Direction)
           window={window}
           class="pane tone-{it.pane.id}"
           class.chosen={state.selected.id() == it.pane.id}
+          data-clickable=""
           on.click={state.select(it.pane.id)}
         >
           <PaneFace placed={it} direction={direction}/>
@@ -141,9 +142,7 @@ view Handle(preview: Str, window: Extent, placed: PlacedDivider) {
     run while @grabbed_at is not none
 
     // Entering a number drops any drag, and may move this divider, so it's grabbed afresh.
-    if await presses.enter_typing(still: "figure:has(#{preview})") {
-      state.grab(@grip, placed.divider)
-    }
+    if await typing.enter(still: "figure:has(#{preview})") { state.grab(@grip, placed.divider) }
 
     await page.watch_rect("#{preview}", _ => follow())
   }

@@ -6,7 +6,7 @@ import ../rules/report { sentence }
 import ../rules/screens { narrowest, tallest, widest }
 import ../rules/tree { Pane }
 import ../state
-import ./presses
+import ./typing
 import ./width_axis { is_near, percent, width_at }
 
 live height = state.window.height
@@ -73,7 +73,7 @@ view Track() {
     on.pointerdown={
       @is_held = event.button == 0
       if not @is_held { return }
-      await presses.enter_typing(still: ".track")
+      await typing.enter(still: ".track")
       try_width(width_at(event.x / event.width))
     }
     on.pointermove={if @is_held { try_width(width_at(event.x / event.width)) }}

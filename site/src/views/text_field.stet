@@ -1,5 +1,12 @@
-// Every field that's typed in is one of these, so that Ctrl+Z can tell what hasn't been entered.
+// Every field that's typed in is one of these, so that Ctrl+Z and a press can tell what hasn't been
+// entered.
+import browser
 import ./undo_keys
+
+// The field that has the focus, if it has a draft.
+pub fn typed_field() -> HTMLElement? {
+  (try document.query_selector("input.unentered:focus")).as<HTMLElement>()
+}
 
 // It shows `entered` until something else is typed, which is then its `draft`. Its owner enters a
 // draft by taking it.
