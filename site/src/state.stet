@@ -2,21 +2,11 @@
 import storage
 import extra/undo
 import widgets/toasts
-import ./rules/arrangement { Path }
 import ./rules/desk { Desk, from_saved, written }
-import ./rules/dragging { dragged }
 import ./rules/examples
 import ./rules/geometry { Extent }
-import ./rules/handles { distance_to }
-import ./rules/line { Divider }
 import ./rules/tree { Id, Node }
 import ./rules/workspace { Workspace }
-
-// One divider in one preview.
-pub data Grip { preview: Text, path: Path, window: Extent }
-
-// `from` is the divider as it was grabbed, and `distance` is in the window's pixels.
-data Drag { grip: Grip, from: Divider, distance: Int = 0 }
 
 live store = storage.slot(
   "desk",
@@ -27,8 +17,10 @@ live store = storage.slot(
 )
 
 var history = undo.History<Desk>.new(max_steps: 200)
-var drag: Drag? = none
 var selected_id: Id = 1
+
+// A workspace that's on show in place of the saved one, as it is while a divider is held.
+var trial: Workspace? = none
 
 // The size of window that's being tried.
 pub var window = Extent { width: 1366, height: 768 }
@@ -44,13 +36,7 @@ pub live is_unsaved = @store.has_failed
 pub live can_undo = @history.can_undo()
 pub live can_redo = @history.can_redo()
 
-// A drag is always measured from where it began, so going back restores any panes that it pushed.
-pub live workspace: Workspace = match @drag {
-  some(held) =>
-    dragged(@store.value.workspace, held.grip.window, held.grip.path, held.distance, @text_size)
-  none => @store.value.workspace
-}
-
+pub live workspace: Workspace = @trial else @store.value.workspace
 pub live has_maximums = @workspace.root.panes().any(pane => pane.max_width is not none)
 
 // If the chosen part has gone, the whole workspace stands in for it.
@@ -108,44 +94,34 @@ fn desk_to_change() -> Desk? {
   none
 }
 
-// A drag that's under way was measured against the old desk, so it's dropped.
+// A trial that's under way began from the old desk, so it's dropped.
 fn save(take desk: Desk) {
-  @drag = none
+  drop_trial()
   @store.set(desk)
 }
 
 // Another tab has changed the desk, and undoing here would erase its work.
 fn forget_steps() {
-  @drag = none
+  drop_trial()
   @history.clear()
 }
 
-// A divider that's held may not be there at the new size, so its drag is dropped.
+// A divider that's held may not be there at the new size, so its trial is dropped.
 pub fn try_window(size: Extent) {
-  @drag = none
+  drop_trial()
   @window = size
 }
 
-// One divider moves at a time, so any that's held is let go where it is.
-pub fn grab(grip: Grip, from: Divider) {
-  if @drag is some(held) { release(held.grip) }
-  @drag = Drag { grip, from }
+pub fn begin_trial() { @trial = @store.value.workspace }
+
+// Shows an edit of the saved workspace, unless the trial has been dropped.
+pub fn try_edit(edited: fn(Workspace) -> Workspace) {
+  if @trial is not none { @trial = edited(@store.value.workspace) }
 }
 
-// `place` is where the divider's left or top edge should be, in the window's pixels.
-pub fn pull(grip: Grip, place: Int) {
-  if edit @drag is some(held) and held.grip == grip {
-    held.distance = distance_to(held.from, place)
-  }
+pub fn keep_trial() {
+  tried = @trial.take() else return
+  edit_workspace(_ => tried)
 }
 
-pub fn put_back(grip: Grip) {
-  if @drag?.grip == grip { @drag = none }
-}
-
-pub fn release(grip: Grip) {
-  if @drag?.grip != grip { return }
-  dropped = @workspace
-  @drag = none
-  edit_workspace(_ => dropped)
-}
+pub fn drop_trial() { @trial = none }

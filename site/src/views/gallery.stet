@@ -31,7 +31,7 @@ pub view Gallery() {
 }
 
 view ScreenPair(position: Size, screen: Screen) {
-  <figure style.--shape={F64(screen.width) / F64(screen.height)}>
+  <figure style.--shape={F64(screen.width) / F64(screen.height)} data-stays-still="">
     <figcaption>
       <b dir="auto">{screen.name}</b>
       <span class="muted">"{screen.width} × {screen.height}"</span>

@@ -1,16 +1,15 @@
 // A workspace as it would be in one window, scaled down to fit the page.
-import page
-import extra/panes/divider { Divider }
-import ../rules/arrangement { PlacedDivider, PlacedPane }
+import ../rules/arrangement { PlacedPane }
 import ../rules/geometry { Area, Direction, Extent }
-import ../rules/handles { onward, reach_of }
+import ../rules/handles { reach_of }
 import ../rules/layout { lay_out }
 import ../rules/reading { characters_per_line, comfort, script_of }
 import ../rules/report { fit_of, fullness_of }
 import ../state
+import ./handle { Handle }
 import ./sample { Sample }
-import ./typing
 
+// Draw it inside an element that's marked `data-stays-still`, as its handles need.
 pub view Preview(id: HtmlName, title: Str, window: Extent, direction: Direction) {
   live placed = lay_out(state.workspace, window, direction, state.text_size)
 
@@ -95,80 +94,4 @@ view PaneFace(placed: PlacedPane, direction: Direction) {
       }
     </footer>
   </div>
-}
-
-// The divider reports its moves in its `dir`, and the rules take them the way that its row runs.
-view Handle(preview: Str, window: Extent, placed: PlacedDivider) {
-  live grip = state.Grip { preview, path: placed.path, window }
-  live before = state.workspace.root.at(placed.path)?.title() else ""
-
-  // Where the divider's edge was on the screen when it was grabbed, and how far it's been taken.
-  var grabbed_at: F64? = none
-  var moved = 0
-
-  // It's false for a mere click, and after Escape or a lost touch. Those two come as a move to 0,
-  // as a pointer that's back where it began does, but with no `pointermove` to follow.
-  var is_pulled = false
-
-  // Where the preview begins on the screen along the divider's way, and its scale.
-  fn measure() -> (F64, F64)? {
-    drawn = try page.rect("#{preview}")
-    start = if placed.divider.axis == :across { drawn.x } else { drawn.y }
-    (start, drawn.width / F64(window.width))
-  }
-
-  fn grab() {
-    (start, scale) = measure() else return
-    @grabbed_at = start + scale * F64(placed.divider.area.start(placed.divider.axis))
-    @moved = 0
-    @is_pulled = false
-    state.grab(@grip, placed.divider)
-  }
-
-  // The preview is measured each time, since it may have moved under the pointer.
-  fn follow() {
-    (start, scale) = measure() else return
-    edge = (@grabbed_at else return) + F64(onward(placed.divider) * @moved)
-    state.pull(@grip, ((edge - start) / scale).round().to_int() else return)
-  }
-
-  fn release() {
-    if not @is_pulled { state.put_back(@grip) }
-    @grabbed_at = none
-    state.release(@grip)
-  }
-
-  task follow_preview {
-    run while @grabbed_at is not none
-
-    // Entering a number drops any drag, and may move this divider, so it's grabbed afresh.
-    if await typing.enter(still: "figure:has(#{preview})") { state.grab(@grip, placed.divider) }
-
-    await page.watch_rect("#{preview}", _ => follow())
-  }
-
-  // A divider that's taken away while it's held never hears of its release.
-  task release_on_leaving {
-    on_exit(() => state.release(@grip))
-    await sleep(forever)
-  }
-
-  <Divider
-    class="handle"
-    dir={placed.divider.direction.name}
-    label="Divider after {@before}"
-    size={placed.divider.back}
-    least={0}
-    most={placed.divider.back + placed.divider.forward}
-    is_stacked={placed.divider.axis == :down}
-    step={4}
-    on.grab={grab()}
-    on.move={
-      @moved = value
-      @is_pulled = value != 0
-      follow()
-    }
-    on.pointermove={if event.dx != 0.0 or event.dy != 0.0 { @is_pulled = true }}
-    on.release={release()}
-  />
 }

@@ -29,7 +29,7 @@ pub view Stage() {
     <div class="mirror" class.single={@only is not none}>
       for direction in Direction.all key direction {
         if @only is some(chosen) and chosen != direction { continue }
-        <figure class="side-{direction.name}">
+        <figure class="side-{direction.name}" data-stays-still="">
           <figcaption>{direction.label}</figcaption>
           <Preview
             id="stage-{direction.name}"
