@@ -1,16 +1,13 @@
 // A pair of previews for each of someone's screens.
 import icons { Icon }
-import widgets/dialog { Dialog }
 import ../rules/geometry { Direction }
 import ../rules/quantities { Quantity }
 import ../rules/report { report }
 import ../rules/screens { Screen, max_screens }
-import ../rules/tree { max_name_length }
 import ../state
+import ./name_dialog { NameDialog, Wording }
 import ./number_field { FormNumber }
 import ./preview { Preview }
-import ./text_field { TextField }
-import ./undo_keys
 
 pub view Gallery() {
   var is_adding = false
@@ -60,17 +57,23 @@ view ScreenPair(position: Size, screen: Screen) {
   </figure>
 }
 
+const wording = Wording {
+  title: "Add a screen",
+  label: "Screen's name",
+  placeholder: "Tablet",
+  if_known: "You have a screen with this name, and it will get the new size.",
+  if_full: "There's room for {max_screens} screens. Remove one first.",
+  add: "Add",
+  replace: "Resize",
+}
+
 view ScreenForm(on.close) {
-  var typed_name: Text? = none
   var width = "{state.window.width}"
   var height = "{state.window.height}"
-  live name: Text = (@typed_name else "").trim()
-  live is_known = state.screens.any(screen => screen.name == @name)
-  live is_full = state.screens.size >= max_screens and not @is_known
 
-  fn add() {
+  fn add(name: Str) {
     screen = Screen {
-      name: @name,
+      name,
       width: Quantity.width.read(@width) else return,
       height: Quantity.height.read(@height) else return,
     }
@@ -78,40 +81,16 @@ view ScreenForm(on.close) {
     if state.change(desk => desk.put_screen(screen)) { on.close() }
   }
 
-  <Dialog
-    aria-labelledby="screen-form-title"
-    on.keydown={undo_keys.press(event)}
+  <NameDialog
+    wording={wording}
+    names={state.screens.map(screen => screen.name)}
+    most={max_screens}
+    on.accept={add(value)}
     on.close={on.close()}
   >
-    <h2 id="screen-form-title">"Add a screen"</h2>
-    <form on.submit={add()}>
-      <label>
-        "Screen's name"
-        <TextField
-          entered=""
-          draft={edit @typed_name}
-          autofocus
-          dir="auto"
-          maxlength={max_name_length}
-          placeholder="Tablet"
-        />
-      </label>
-      if @is_known {
-        <p class="alert">"You have a screen with this name, and it will get the new size."</p>
-      }
-      if @is_full {
-        <p class="alert">"There's room for {max_screens} screens. Remove one first."</p>
-      }
-      <div class="pair">
-        <FormNumber label="Width" quantity={:width} typed={edit @width}/>
-        <FormNumber label="Height" quantity={:height} typed={edit @height}/>
-      </div>
-      <footer>
-        <button type="button" on.click={on.close()}>"Cancel"</button>
-        <button class="primary" disabled={@name.is_empty() or @is_full}>
-          if @is_known { "Resize" } else { "Add" }
-        </button>
-      </footer>
-    </form>
-  </Dialog>
+    <div class="pair">
+      <FormNumber label="Width" quantity={:width} typed={edit @width}/>
+      <FormNumber label="Height" quantity={:height} typed={edit @height}/>
+    </div>
+  </NameDialog>
 }

@@ -1,11 +1,8 @@
 // Saves the workspace under a name, and opens or deletes a saved layout.
-import widgets/dialog { Dialog }
 import widgets/toasts
 import ../rules/desk { Layout, max_layouts }
-import ../rules/tree { max_name_length }
 import ../state
-import ./text_field { TextField }
-import ./undo_keys
+import ./name_dialog { NameDialog, Wording }
 
 pub var is_asking = false
 
@@ -47,14 +44,19 @@ pub action delete(layout: Layout) {
   }
 }
 
-pub view SaveForm() {
-  var typed_name: Text? = none
-  live name: Text = (@typed_name else "").trim()
-  live is_known = state.layouts.any(layout => layout.name == @name)
-  live is_full = state.layouts.size >= max_layouts and not @is_known
+const wording = Wording {
+  title: "Save this layout",
+  label: "Layout's name",
+  placeholder: "Proofreading",
+  if_known: "This will replace the layout that has that name.",
+  if_full: "There's room for {max_layouts} layouts. Delete one, or use its name.",
+  add: "Save",
+  replace: "Replace",
+}
 
-  fn save() {
-    layout = Layout { name: @name, workspace: state.workspace }
+pub view SaveForm() {
+  fn save(name: Str) {
+    layout = Layout { name, workspace: state.workspace }
     if not state.change(desk => desk.put_layout(layout)) { return }
     if state.is_unsaved {
       toasts.show("“{layout.name}” is here to compare, but a reload would lose it.", kind: :warning)
@@ -65,36 +67,11 @@ pub view SaveForm() {
     @is_asking = false
   }
 
-  <Dialog
-    aria-labelledby="save-form-title"
-    on.keydown={undo_keys.press(event)}
+  <NameDialog
+    wording={wording}
+    names={state.layouts.map(layout => layout.name)}
+    most={max_layouts}
+    on.accept={save(value)}
     on.close={@is_asking = false}
-  >
-    <h2 id="save-form-title">"Save this layout"</h2>
-    <form on.submit={save()}>
-      <label>
-        "Layout's name"
-        <TextField
-          entered=""
-          draft={edit @typed_name}
-          autofocus
-          dir="auto"
-          maxlength={max_name_length}
-          placeholder="Proofreading"
-        />
-      </label>
-      if @is_known {
-        <p class="alert">"This will replace the layout that has that name."</p>
-      }
-      if @is_full {
-        <p class="alert">"There's room for {max_layouts} layouts. Delete one, or use its name."</p>
-      }
-      <footer>
-        <button type="button" on.click={@is_asking = false}>"Cancel"</button>
-        <button class="primary" disabled={@name.is_empty() or @is_full}>
-          if @is_known { "Replace" } else { "Save" }
-        </button>
-      </footer>
-    </form>
-  </Dialog>
+  />
 }

@@ -20,7 +20,7 @@ pub fn take_step(event: KeyEvent) -> Step? {
 
 pub fn is_dialog_open() -> Bool { page.exists("dialog[open]") }
 
-// For a key that no field has taken. Keys don't leave a dialog, so each dialog calls this too.
+// For a key that no field has taken. Keys don't leave a dialog, so `NameDialog` calls this too.
 pub fn press(event: KeyEvent) {
   step = take_step(event) else return
   if is_dialog_open() { return }
