@@ -9,7 +9,7 @@ import ../rules/reading { script_of }
 import ../rules/tree { Content, Group, Node, Pane, Runs, max_name_length }
 import ../state
 import ./number_field { NumberField, OptionalNumberField }
-import ./text_field { TextField }
+import ./text_field { EntryField }
 
 pub view Inspector(node: Node) {
   <div class="inspector" role="group" aria-label="Chosen part">
@@ -31,8 +31,7 @@ view PaneFields(pane: Pane) {
     state.edit_workspace(space => editing.with_pane(space, changed))
   }
 
-  fn rename() {
-    typed = @typed_name.take() else return
+  fn rename(typed: Str) {
     name = unicode.trim(typed)
     if not name.is_empty() { set(Pane { ..pane, name }) }
   }
@@ -40,15 +39,13 @@ view PaneFields(pane: Pane) {
   <div class="pair">
     <label>
       "Name"
-      <TextField
+      <EntryField
         entered={pane.name}
         draft={edit @typed_name}
         id="pane-name"
         dir="auto"
         maxlength={max_name_length}
-        on.change={rename()}
-        on.blur={rename()}
-        on.keydown.enter={rename()}
+        on.enter={rename(value)}
       />
     </label>
     <label>

@@ -1,35 +1,28 @@
 // A field for a whole number. It's a text field, since the browser's own drops Persian digits.
 import widgets/toasts
 import ../rules/quantities { Quantity, visible }
-import ./text_field { TextField }
+import ./text_field { EntryField }
 
 // Whatever is entered, the field then goes back to `shown`. Its owner hears of a number that's in
 // range by `on.accept`, and of any other text by `on.refuse`.
 view NumberInput(quantity: Quantity, shown: Str, on.accept: Int, on.refuse: Text, ...input) {
   var draft: Text? = none
 
-  fn enter(step: Int = 0) {
-    typed = @draft.take() else shown
+  fn enter(typed: Str, step: Int = 0) {
     match quantity.read(typed) {
       some(number) => on.accept((number + step).clamp(quantity.least, quantity.most))
       none => on.refuse(typed)
     }
   }
 
-  // Enter and leaving call this too, since a browser may report no change after a key's step.
-  fn finish() {
-    if @draft is not none { enter() }
-  }
-
   fn press(event: KeyEvent) {
-    if event.key == "Enter" { finish() }
     if event.key is "ArrowUp" | "ArrowDown" {
-      enter(step: if event.key == "ArrowUp" { 1 } else { -1 })
+      enter(@draft.take() else shown, step: if event.key == "ArrowUp" { 1 } else { -1 })
       event.prevent_default()
     }
   }
 
-  <TextField
+  <EntryField
     entered={shown}
     draft={edit @draft}
     role="spinbutton"
@@ -38,8 +31,7 @@ view NumberInput(quantity: Quantity, shown: Str, on.accept: Int, on.refuse: Text
     aria-valuemin={quantity.least}
     aria-valuemax={quantity.most}
     aria-valuenow={quantity.read(shown)}
-    on.change={finish()}
-    on.blur={finish()}
+    on.enter={enter(value)}
     on.keydown={press(event)}
     ...
   />

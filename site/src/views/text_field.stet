@@ -34,3 +34,18 @@ pub view TextField(entered: Str, edit draft: Text?, ...input) {
     ...
   />
 }
+
+// A field whose draft is entered by Enter, or by leaving it.
+pub view EntryField(entered: Str, edit draft: Text?, on.enter: Text, ...input) {
+  fn enter() { on.enter(@draft.take() else return) }
+
+  // `change` isn't enough, since a browser may report none after the page has set the field's text.
+  <TextField
+    entered={entered}
+    draft={edit @draft}
+    on.change={enter()}
+    on.blur={enter()}
+    on.keydown={if event.key == "Enter" { enter() }}
+    ...
+  />
+}
