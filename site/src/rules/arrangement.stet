@@ -1,5 +1,6 @@
 // Where every pane and divider goes in a window.
 import ./ceilings { ceiling_of, ceilings }
+import ./frame { Frame }
 import ./geometry { Area, Axis, Direction, covers, gap }
 import ./line { Divider, Line, cell_in, divider_in, follows_weights, line_up, sums_are_limited }
 import ./reading { TextSize }
@@ -41,34 +42,28 @@ pub spec fn has_minimum(placed: PlacedPane) -> Bool {
   placed.area.width >= placed.pane.min_width and placed.area.height >= placed.pane.min_height
 }
 
-pub spec fn has_room(node: Node, area: Area, shown: [Id]) -> Bool {
-  0 < span_of(node, :across, shown) <= area.width + gap
-    and 0 < span_of(node, :down, shown) <= area.height + gap
+pub spec fn has_room(node: Node, frame: Frame) -> Bool {
+  0 < span_of(node, :across, frame.shown) <= frame.area.width + gap
+    and 0 < span_of(node, :down, frame.shown) <= frame.area.height + gap
 }
 
-// Returns none if every part has folded, or the rest don't fit. `direction` is the preview's.
-pub fn line_of(
-  group: Group,
-  area: Area,
-  shown: [Id],
-  size: TextSize,
-  direction: Direction,
-) -> Line? {
-  proved require group.children.sum(child => span_of(child, group.axis, shown)) <= max_span
+// Returns none if every part has folded, or the rest don't fit.
+pub fn line_of(group: Group, frame: Frame) -> Line? {
+  proved require group.children.sum(child => span_of(child, group.axis, frame.shown)) <= max_span
   claim never panics except ["deep recursion"]
   claim terminates
   claim (result is not none)
     == (0
-      < group.children.sum(child => span_of(child, group.axis, shown))
-      <= area.length(group.axis) + gap)
+      < group.children.sum(child => span_of(child, group.axis, frame.shown))
+      <= frame.area.length(group.axis) + gap)
   claim if result is some(line) {
     follows_weights(line, group.children.map(child => child.weight))
-      and line.least == group.children.map(child => span_of(child, group.axis, shown))
-      and has_ceilings(line, group, shown, size)
+      and line.least == group.children.map(child => span_of(child, group.axis, frame.shown))
+      and has_ceilings(line, group, frame.shown, frame.text_size)
       and line_up(
-        area,
+        frame.area,
         group.axis,
-        group.direction_in(direction),
+        group.direction_in(frame.direction),
         group.children.map(child => child.weight),
         line.least,
         line.most,
@@ -76,12 +71,12 @@ pub fn line_of(
   }
 
   weights = group.children.map(child => child.weight)
-  least = group.children.map(child => child.span(group.axis, shown))
-  length = area.length(group.axis)
+  least = group.children.map(child => child.span(group.axis, frame.shown))
+  length = frame.area.length(group.axis)
   proof sums_are_limited(least)
   if not 0 < least.sum() <= length + gap { return none }
-  most = ceilings(group, least, length, shown, size)
-  line_up(area, group.axis, group.direction_in(direction), weights, least, most)
+  most = ceilings(group, least, length, frame.shown, frame.text_size)
+  line_up(frame.area, group.axis, group.direction_in(frame.direction), weights, least, most)
 }
 
 pub spec fn has_ceilings(line: Line, group: Group, shown: [Id], size: TextSize) -> Bool {
@@ -92,31 +87,18 @@ pub spec fn has_ceilings(line: Line, group: Group, shown: [Id], size: TextSize) 
 }
 
 // The same for proofs, which may be about a tree of any size.
-pub spec fn line_in(
-  group: Group,
-  area: Area,
-  shown: [Id],
-  size: TextSize,
-  direction: Direction,
-) -> Line? {
-  if group.children.sum(child => span_of(child, group.axis, shown)) > max_span { return none }
-  line_of(group, area, shown, size, direction)
+pub spec fn line_in(group: Group, frame: Frame) -> Line? {
+  if group.children.sum(child => span_of(child, group.axis, frame.shown)) > max_span { return none }
+  line_of(group, frame)
 }
 
-pub spec fn divider_at(
-  node: Node,
-  area: Area,
-  shown: [Id],
-  size: TextSize,
-  direction: Direction,
-  path: [Size],
-) -> Divider? {
+pub spec fn divider_at(node: Node, frame: Frame, path: [Size]) -> Divider? {
   :group(group) = node.part else return none
   index = try path.first()
-  line = try line_in(group, area, shown, size, direction)
+  line = try line_in(group, frame)
   if path.size == 1 { return divider_in(line, index) }
   if index >= group.children.size { return none }
-  divider_at(group.children[index], try cell_in(line, index), shown, size, direction, path[1..])
+  divider_at(group.children[index], frame.within(try cell_in(line, index)), path[1..])
 }
 
 pub spec fn has_path(placed: Arrangement, path: [Size]) -> Bool {
@@ -124,121 +106,85 @@ pub spec fn has_path(placed: Arrangement, path: [Size]) -> Bool {
 }
 
 // Every group that shows has its line, all the way down.
-pub spec fn is_lined_up(
-  node: Node,
-  area: Area,
-  shown: [Id],
-  size: TextSize,
-  direction: Direction,
-) -> Bool {
+pub spec fn is_lined_up(node: Node, frame: Frame) -> Bool {
   :group(group) = node.part else return true
-  line = line_in(group, area, shown, size, direction) else return false
+  line = line_in(group, frame) else return false
   every i, child in group.children {
-    if cell_in(line, i) is some(cell) { is_lined_up(child, cell, shown, size, direction) }
+    if cell_in(line, i) is some(cell) { is_lined_up(child, frame.within(cell)) }
   }
 }
 
 // The panes that following the lines down from `node` gives, each in its area.
-pub spec fn panes_at(
-  node: Node,
-  area: Area,
-  shown: [Id],
-  size: TextSize,
-  direction: Direction,
-) -> [PlacedPane] {
+pub spec fn panes_at(node: Node, frame: Frame) -> [PlacedPane] {
   match node.part {
-    :pane(pane) => [PlacedPane { pane, area }]
+    :pane(pane) => [PlacedPane { pane, area: frame.area }]
     :group(group) => {
-      line = line_in(group, area, shown, size, direction) else return []
-      panes_before(group.children, line, shown, size, direction, group.children.size)
+      line = line_in(group, frame) else return []
+      panes_before(group.children, line, frame, group.children.size)
     }
   }
 }
 
-pub spec fn panes_before(
-  children: [Node],
-  line: Line,
-  shown: [Id],
-  size: TextSize,
-  direction: Direction,
-  count: Size,
-) -> [PlacedPane] {
+pub spec fn panes_before(children: [Node], line: Line, frame: Frame, count: Size) -> [PlacedPane] {
   if count == 0 or count > children.size { return [] }
-  earlier = panes_before(children, line, shown, size, direction, count - 1)
+  earlier = panes_before(children, line, frame, count - 1)
   cell = cell_in(line, count - 1) else return earlier
-  earlier + panes_at(children[count - 1], cell, shown, size, direction)
+  earlier + panes_at(children[count - 1], frame.within(cell))
 }
 
 // It has just the panes and dividers that the lines give.
-pub spec fn follows_lines(
-  placed: Arrangement,
-  node: Node,
-  area: Area,
-  shown: [Id],
-  size: TextSize,
-  direction: Direction,
-) -> Bool {
+pub spec fn follows_lines(placed: Arrangement, node: Node, frame: Frame) -> Bool {
   opaque
-  is_lined_up(node, area, shown, size, direction)
-    and placed.panes == panes_at(node, area, shown, size, direction)
+  is_lined_up(node, frame)
+    and placed.panes == panes_at(node, frame)
     and placed.dividers.size == placed.panes.size - 1
-    and (every it in placed.dividers {
-      divider_at(node, area, shown, size, direction, it.path) == it.divider
-    })
+    and (every it in placed.dividers { divider_at(node, frame, it.path) == it.divider })
     and every way: Way {
-      divider_at(node, area, shown, size, direction, way.path) is none or has_path(placed, way.path)
+      divider_at(node, frame, way.path) is none or has_path(placed, way.path)
     }
 }
 
-pub fn place(
-  node: Node,
-  area: Area,
-  shown: [Id],
-  size: TextSize,
-  direction: Direction,
-) -> Arrangement {
-  proved require has_room(node, area, shown)
+pub fn place(node: Node, frame: Frame) -> Arrangement {
+  proved require has_room(node, frame)
   claim never panics except ["deep recursion"]
   claim terminates
-  claim fills(result, area)
-  claim result.panes.map(it => it.pane) == shown_panes(node, shown)
+  claim fills(result, frame.area)
+  claim result.panes.map(it => it.pane) == shown_panes(node, frame.shown)
   claim every it in result.panes { has_minimum(it) }
-  claim follows_lines(result, node, area, shown, size, direction)
+  claim follows_lines(result, node, frame)
 
   group = match node.part {
-    :pane(pane) => return Arrangement { panes: [PlacedPane { pane, area }] }
+    :pane(pane) => return Arrangement { panes: [PlacedPane { pane, area: frame.area }] }
     :group(group) => group
   }
 
-  line =
-    line_of(group, area, shown, size, direction) else panic("a group was given too little room")
+  line = line_of(group, frame) else panic("a group was given too little room")
   var placed = Arrangement {}
-  proof follows_none(node, group, area, shown, size, direction, line)
+  spec lineup = Lineup { node, group, frame, line }
+  proof follows_none(lineup)
   for index, child in group.children {
     invariant fills_up_to(placed, line, line.spans[..index].sum())
     invariant placed.panes.map(it => it.pane)
-      == group.children[..index].flat_map(part => shown_panes(part, shown))
+      == group.children[..index].flat_map(part => shown_panes(part, frame.shown))
     invariant every it in placed.panes { has_minimum(it) }
-    invariant follows_lines_up_to(placed, node, area, shown, size, direction, index)
+    invariant follows_lines_up_to(placed, lineup, index)
 
-    proof folds_with_its_panes(child, :across, shown)
-    proof folds_with_its_panes(child, :down, shown)
+    proof folds_with_its_panes(child, :across, frame.shown)
+    proof folds_with_its_panes(child, :down, frame.shown)
 
     if line.cell(index) is some(cell) {
-      proof part_has_room(node, group, area, shown, size, direction, line, index, cell)
+      proof part_has_room(lineup, index, cell)
       spec before = placed
-      inner = place(child, cell, shown, size, direction)
+      inner = place(child, frame.within(cell))
       placed.add_part(line, index, cell, inner)
-      proof follows_one_more(
-        placed, before, inner, node, group, area, shown, size, direction, line, index, cell,
-      )
+      proof follows_one_more(placed, before, inner, lineup, index, cell)
     } else {
-      proof skips_a_folded_part(placed, node, group, area, shown, size, direction, line, index)
+      proof skips_a_folded_part(placed, lineup, index)
     }
   }
 
-  proof follows_all(placed, node, group, area, shown, size, direction, line)
-  proof filters_each_child(group.children, shown)
+  proof follows_all(placed, lineup)
+  proof filters_each_child(group.children, frame.shown)
   placed
 }
 

@@ -4,6 +4,7 @@ import ./arrangement {
   panes_at, panes_before,
 }
 import ./ceilings { ceiling_of, goes_first, maximum_of }
+import ./frame { Frame }
 import ./geometry { Area, Direction, gap }
 import ./line { Line, cell_in, divider_in, follows_weights }
 import ./reading { TextSize }
@@ -11,22 +12,15 @@ import ./tree { Group, Id, Node, span_of }
 
 // A pane is drawn in just the area that it's given. A group's area is divided among its parts, each
 // of which is depicted in its own, and the dividers between them are drawn.
-pub spec fn depicts(
-  placed: Arrangement,
-  node: Node,
-  area: Area,
-  shown: [Id],
-  size: TextSize,
-  direction: Direction,
-) -> Bool {
+pub spec fn depicts(placed: Arrangement, node: Node, frame: Frame) -> Bool {
   group = match node.part {
-    :pane(pane) => return placed.panes.has(PlacedPane { pane, area })
+    :pane(pane) => return placed.panes.has(PlacedPane { pane, area: frame.area })
     :group(group) => group
   }
 
-  line = line_in(group, area, shown, size, direction) else return false
-  divides(line, group, area, shown, size, direction) and every i, child in group.children {
-    (if cell_in(line, i) is some(cell) { depicts(placed, child, cell, shown, size, direction) })
+  line = line_in(group, frame) else return false
+  divides(line, group, frame) and every i, child in group.children {
+    (if cell_in(line, i) is some(cell) { depicts(placed, child, frame.within(cell)) })
       and if divider_in(line, i) is some(divider) {
         any it in placed.dividers { it.divider == divider }
       }
@@ -34,22 +28,15 @@ pub spec fn depicts(
 }
 
 // The line runs the group's way through the whole area, by its parts' own limits and weights.
-pub spec fn divides(
-  line: Line,
-  group: Group,
-  area: Area,
-  shown: [Id],
-  size: TextSize,
-  direction: Direction,
-) -> Bool {
+pub spec fn divides(line: Line, group: Group, frame: Frame) -> Bool {
   opaque
-  line.area == area
+  line.area == frame.area
     and line.axis == group.axis
-    and line.direction == (group.fixed_direction() else direction)
-    and line.least == group.children.map(child => span_of(child, group.axis, shown))
-    and has_ceilings(line, group, shown, size)
+    and line.direction == (group.fixed_direction() else frame.direction)
+    and line.least == group.children.map(child => span_of(child, group.axis, frame.shown))
+    and has_ceilings(line, group, frame.shown, frame.text_size)
     and follows_weights(line, group.children.map(child => child.weight))
-    and (group.axis == :down or keeps_maximums(line, group.children, shown, size))
+    and (group.axis == :down or keeps_maximums(line, group.children, frame.shown, frame.text_size))
 }
 
 // No part of a row is over its maximum while another is under its own or has none. If one is over,
@@ -121,90 +108,65 @@ pub proof fn neighbors_share_a_divider(line: Line, first: Size, second: Size) {
   prove every between in first + 1..second { line.spans[between] == 0 }
 }
 
-pub proof fn is_depicted(
-  placed: Arrangement,
-  node: Node,
-  area: Area,
-  shown: [Id],
-  size: TextSize,
-  direction: Direction,
-) {
-  claim if follows_lines(placed, node, area, shown, size, direction) {
-    depicts(placed, node, area, shown, size, direction)
-  }
+pub proof fn is_depicted(placed: Arrangement, node: Node, frame: Frame) {
+  claim if follows_lines(placed, node, frame) { depicts(placed, node, frame) }
 
-  if follows_lines(placed, node, area, shown, size, direction) {
-    depicts_part(placed, node, area, shown, size, direction)
-  }
+  if follows_lines(placed, node, frame) { depicts_part(placed, node, frame) }
 }
 
-proof fn depicts_part(
-  placed: Arrangement,
-  node: Node,
-  area: Area,
-  shown: [Id],
-  size: TextSize,
-  direction: Direction,
-) {
-  require is_lined_up(node, area, shown, size, direction)
-  require every it in panes_at(node, area, shown, size, direction) { placed.panes.has(it) }
+proof fn depicts_part(placed: Arrangement, node: Node, frame: Frame) {
+  require is_lined_up(node, frame)
+  require every it in panes_at(node, frame) { placed.panes.has(it) }
   require every way: Way {
-    if divider_at(node, area, shown, size, direction, way.path) is some(divider) {
+    if divider_at(node, frame, way.path) is some(divider) {
       any it in placed.dividers { it.divider == divider }
     }
   }
 
-  claim depicts(placed, node, area, shown, size, direction)
+  claim depicts(placed, node, frame)
 
-  if node.part is :group(group) and line_in(group, area, shown, size, direction) is some(line) {
-    if group.axis == :across { ceilings_keep_maximums(line, group, shown, size) }
+  if node.part is :group(group) and line_in(group, frame) is some(line) {
+    if group.axis == :across {
+      ceilings_keep_maximums(line, group, frame.shown, frame.text_size)
+    }
+
     prove every i, child in group.children {
       if divider_in(line, i) is some(divider) {
         any it in placed.dividers { it.divider == divider }
       }
     } by {
-      prove divider_at(node, area, shown, size, direction, [i]) == divider_in(line, i)
+      prove divider_at(node, frame, [i]) == divider_in(line, i)
     }
 
     prove every i, child in group.children {
-      if cell_in(line, i) is some(cell) { depicts(placed, child, cell, shown, size, direction) }
+      if cell_in(line, i) is some(cell) { depicts(placed, child, frame.within(cell)) }
     } by {
       if cell_in(line, i) is some(inner) {
         prove every way: Way {
-          if divider_at(child, inner, shown, size, direction, way.path) is some(divider) {
+          if divider_at(child, frame.within(inner), way.path) is some(divider) {
             any it in placed.dividers { it.divider == divider }
           }
         } by {
           longer = Way { path: [i] + way.path }
           prove way.path.size == 0
-            or divider_at(node, area, shown, size, direction, longer.path)
-              == divider_at(child, inner, shown, size, direction, way.path)
+            or divider_at(node, frame, longer.path)
+              == divider_at(child, frame.within(inner), way.path)
         }
 
-        has_each_part(group.children, line, shown, size, direction, group.children.size, i)
-        depicts_part(placed, child, inner, shown, size, direction)
+        has_each_part(group.children, line, frame, group.children.size, i)
+        depicts_part(placed, child, frame.within(inner))
       }
     }
   }
 }
 
-pub proof fn has_each_part(
-  children: [Node],
-  line: Line,
-  shown: [Id],
-  size: TextSize,
-  direction: Direction,
-  count: Size,
-  index: Size,
-) {
+pub proof fn has_each_part(children: [Node], line: Line, frame: Frame, count: Size, index: Size) {
   require index < count <= children.size
   claim if cell_in(line, index) is some(cell) {
-    every it in panes_at(children[index], cell, shown, size, direction) {
-      panes_before(children, line, shown, size, direction, count).has(it)
+    every it in panes_at(children[index], frame.within(cell)) {
+      panes_before(children, line, frame, count).has(it)
     }
   }
 
-  if index < count - 1 {
-    has_each_part(children, line, shown, size, direction, count - 1, index)
-  }
+  if index < count - 1 { has_each_part(children, line, frame, count - 1, index) }
 }

@@ -4,6 +4,7 @@ import ./arrangement {
   panes_before, shown_panes,
 }
 import ./depiction { depicts }
+import ./frame { Frame, frame_for }
 import ./geometry { Area, Direction, Extent }
 import ./layout { arranged, lay_out }
 import ./line { Divider, Line, cell_in, divider_in }
@@ -26,7 +27,7 @@ pub proof fn mirroring_keeps_sizes(space: Workspace, window: Extent, size: TextS
   if arranged(space, window, :ltr, size) returns ltr
       and arranged(space, window, :rtl, size) returns rtl
       and fits_in(space.root, shown, window) {
-    are_counterparts(rtl, ltr, space.root, window, shown, size, is_mirrored)
+    are_counterparts(rtl, ltr, space, window, size, is_mirrored)
   }
 }
 
@@ -97,7 +98,7 @@ pub proof fn rows_keep_their_order(
     prove shown_panes(space.root, shown).all_distinct(pane => pane.id)
     prove is_drawn_once(placed.panes, shown)
     if placed.panes.size > 1 {
-      depiction_is_in_order(placed, space.root, window.area(), shown, size, direction)
+      depiction_is_in_order(placed, space.root, frame_for(space, window, direction, size))
     }
   }
 }

@@ -5,7 +5,8 @@ import ./arrangement {
 }
 import ./ceilings { ceiling_of, goes_first, maximum_of, stay_of }
 import ./depiction { has_each_part }
-import ./directions { has_same_shares, has_same_size, lines_match }
+import ./directions { are_alike, has_same_shares, lines_match }
+import ./frame { Frame, frame_for }
 import ./geometry { Area, Axis, Direction, Extent }
 import ./layout { arranged, lay_out }
 import ./line { Divider, Line, Span, cell_in, divider_in, spare_is_a_difference }
@@ -25,18 +26,21 @@ pub fn dragged(
   distance: Int,
   size: TextSize,
 ) -> Workspace {
-  spec shown = survivors(space.root, space.fold_order, window)
+  spec frame = frame_for(space, window, :ltr, size)
   claim never panics except ["deep recursion"]
   claim terminates
   claim result.fold_order == space.fold_order and differ_in_weights(result.root, space.root)
-  claim has_moved(space.root, result.root, window.area(), shown, size, :ltr, path, distance)
+  claim has_moved(space.root, result.root, frame, path, distance)
   claim keeps_other_weights(space.root, result.root, path)
-  claim pushes_its_line(space.root, result.root, window.area(), shown, size, :ltr, path, distance)
+  claim pushes_its_line(space.root, result.root, frame, path, distance)
 
+  // No size depends on the preview's direction, so this works in just one.
+  shown = space.shown_in(window)
+  ltr = Frame { area: window.area(), shown, text_size: size, direction: :ltr }
   proof can_be_measured(space, shown)
-  root = moved(space.root, window.area(), space.shown_in(window), size, path, distance)
+  root = moved(space.root, ltr, path, distance)
   proof weights_keep_panes(root, space.root)
-  proof push_moves_divider(space.root, root, window.area(), shown, size, :ltr, path, distance)
+  proof push_moves_divider(space.root, root, frame, path, distance)
   Workspace { ..space, root }
 }
 
@@ -78,15 +82,14 @@ pub proof fn other_panes_stay_put(
   distance: Int,
   size: TextSize,
 ) {
-  spec shown = survivors(space.root, space.fold_order, window)
+  spec frame = frame_for(space, window, direction, size)
   claim if dragged(space, window, path, distance, size) returns changed
       and lay_out(space, window, :ltr, size) returns _
       and lay_out(changed, window, :ltr, size) returns _
       and lay_out(space, window, direction, size) returns before
       and lay_out(changed, window, direction, size) returns after {
     after.panes.map(it => it.pane) == before.panes.map(it => it.pane) and every it in after.panes {
-      before.panes.has(it)
-        or is_disturbed(it.pane, space.root, window.area(), shown, size, direction, path, distance)
+      before.panes.has(it) or is_disturbed(it.pane, space.root, frame, path, distance)
     }
   }
 
@@ -121,15 +124,12 @@ pub spec fn follows(was: Divider, now: Divider, distance: Int) -> Bool {
 pub spec fn has_moved(
   before: Node,
   after: Node,
-  area: Area,
-  shown: [Id],
-  size: TextSize,
-  direction: Direction,
+  frame: Frame,
   path: [Size],
   distance: Int,
 ) -> Bool {
-  was = divider_at(before, area, shown, size, direction, path) else return true
-  now = divider_at(after, area, shown, size, direction, path) else return true
+  was = divider_at(before, frame, path) else return true
+  now = divider_at(after, frame, path) else return true
   follows(was, now, distance)
 }
 
@@ -157,20 +157,15 @@ pub spec fn keeps_other_weights(before: Node, after: Node, path: [Size]) -> Bool
 pub spec fn pushes_its_line(
   before: Node,
   after: Node,
-  area: Area,
-  shown: [Id],
-  size: TextSize,
-  direction: Direction,
+  frame: Frame,
   path: [Size],
   distance: Int,
 ) -> Bool {
   :group(was) = before.part else return after == before
   :group(now) = after.part else return false
   index = path.first() else return after == before
-  line = line_in(was, area, shown, size, direction) else return after == before
-  if path.size == 1 {
-    return pushes_group(was, now, area, shown, size, direction, index, distance)
-  }
+  line = line_in(was, frame) else return after == before
+  if path.size == 1 { return pushes_group(was, now, frame, index, distance) }
 
   cell = cell_in(line, index) else return after == before
   index < was.children.size
@@ -178,65 +173,37 @@ pub spec fn pushes_its_line(
     and pushes_its_line(
       was.children[index],
       now.children[index],
-      cell,
-      shown,
-      size,
-      direction,
+      frame.within(cell),
       path[1..],
       distance,
     )
 }
 
 // A drag that goes nowhere leaves the weights as they were written.
-pub spec fn pushes_group(
-  was: Group,
-  now: Group,
-  area: Area,
-  shown: [Id],
-  size: TextSize,
-  direction: Direction,
-  index: Size,
-  distance: Int,
-) -> Bool {
+pub spec fn pushes_group(was: Group, now: Group, frame: Frame, index: Size, distance: Int) -> Bool {
   opaque
-  line = line_in(was, area, shown, size, direction) else return now == was
+  line = line_in(was, frame) else return now == was
   divider = divider_in(line, index) else return now == was
   step = step_of(divider, distance)
   if step == 0 { return now == was }
-  if line_in(now, area, shown, size, direction) is some(after) {
-    is_pushed(line, index, step, after.spans)
-  } else {
-    true
-  }
+  if line_in(now, frame) is some(after) { is_pushed(line, index, step, after.spans) } else { true }
 }
 
 // Whether a pane is in one of the parts of the divider's own row or column that its push reaches.
 pub spec fn is_disturbed(
   pane: Pane,
   node: Node,
-  area: Area,
-  shown: [Id],
-  size: TextSize,
-  direction: Direction,
+  frame: Frame,
   path: [Size],
   distance: Int,
 ) -> Bool {
   :group(group) = node.part else return false
   index = path.first() else return false
-  line = line_in(group, area, shown, size, direction) else return false
+  line = line_in(group, frame) else return false
   if index >= group.children.size { return false }
   if path.size > 1 {
     cell = cell_in(line, index) else return false
-    return is_disturbed(
-      pane,
-      group.children[index],
-      cell,
-      shown,
-      size,
-      direction,
-      path[1..],
-      distance,
-    )
+    return is_disturbed(pane, group.children[index], frame.within(cell), path[1..], distance)
   }
 
   divider = divider_in(line, index) else return false
@@ -257,46 +224,34 @@ pub spec fn differ_in_weights(a: Node, b: Node) -> Bool {
     and every i, child in first.children { differ_in_weights(child, second.children[i]) }
 }
 
-// No size depends on the preview's direction, so this works in just one.
-fn moved(node: Node, area: Area, shown: [Id], size: TextSize, path: [Size], distance: Int) -> Node {
-  proved require is_measurable(node, shown)
+fn moved(node: Node, frame: Frame, path: [Size], distance: Int) -> Node {
+  proved require is_measurable(node, frame.shown)
   claim result.weight == node.weight and differ_in_weights(result, node)
   claim keeps_other_weights(node, result, path)
-  claim pushes_its_line(node, result, area, shown, size, :ltr, path, distance)
+  claim pushes_its_line(node, result, frame, path, distance)
 
   proof is_like_itself(node)
   :group(group) = node.part else return node
   index = path.first() else return node
-  line = line_of(group, area, shown, size, :ltr) else return node
+  line = line_of(group, frame) else return node
   if path.size == 1 {
-    return Node {
-      ..node,
-      part: :group(reweighted(group, line, area, shown, size, index, distance)),
-    }
+    return Node { ..node, part: :group(reweighted(group, line, frame, index, distance)) }
   }
 
   cell = line.cell(index) else return node
   var changed = group
-  changed.children[index] = moved(group.children[index], cell, shown, size, path[1..], distance)
+  changed.children[index] = moved(group.children[index], frame.within(cell), path[1..], distance)
   Node { ..node, part: :group(changed) }
 }
 
-fn reweighted(
-  group: Group,
-  line: Line,
-  area: Area,
-  shown: [Id],
-  size: TextSize,
-  index: Size,
-  distance: Int,
-) -> Group {
-  proved require line_in(group, area, shown, size, :ltr) == line
+fn reweighted(group: Group, line: Line, frame: Frame, index: Size, distance: Int) -> Group {
+  proved require line_in(group, frame) == line
   claim result.id == group.id
     and result.axis == group.axis
     and result.runs == group.runs
     and result.children.size == group.children.size
   claim every i, child in result.children { child.part == group.children[i].part }
-  claim pushes_group(group, result, area, shown, size, :ltr, index, distance)
+  claim pushes_group(group, result, frame, index, distance)
 
   divider = line.divider_after(index) else return group
   step = distance.clamp(-divider.back, divider.forward)
@@ -308,8 +263,8 @@ fn reweighted(
     is_like_itself(child)
   }
 
-  proof weights_keep_limits(Group { ..group, children }, group, area, shown, size, :ltr)
-  prove if line_in(Group { ..group, children }, area, shown, size, :ltr) is some(after) {
+  proof weights_keep_limits(Group { ..group, children }, group, frame)
+  prove if line_in(Group { ..group, children }, frame) is some(after) {
     after.least == line.least
       and after.most == line.most
       and after.area == line.area

@@ -4,6 +4,7 @@ import ./arrangement {
   Arrangement, PlacedPane, fills, follows_lines, has_minimum, place, shown_panes,
 }
 import ./depiction { depicts, is_depicted }
+import ./frame { Frame, frame_for }
 import ./geometry { Direction, Extent }
 import ./reading { TextSize }
 import ./tree { Id, Pane, fits_in, folds_with_its_panes, panes_in, span_grows }
@@ -18,6 +19,7 @@ pub fn lay_out(
   size: TextSize,
 ) -> Arrangement {
   spec shown = survivors(space.root, space.fold_order, window)
+  spec frame = frame_for(space, window, direction, size)
   claim never panics except ["deep recursion"]
   claim terminates
 
@@ -41,12 +43,10 @@ pub fn lay_out(
 
   // Every row and column is shared out by its weights, within its parts' minimums and maximums,
   // and each row runs its own way or else the preview's.
-  claim if result.panes.size > 1 {
-    depicts(result, space.root, window.area(), shown, size, direction)
-  }
+  claim if result.panes.size > 1 { depicts(result, space.root, frame) }
 
   placed = arranged(space, window, direction, size)
-  proof is_depicted(placed, space.root, window.area(), shown, size, direction)
+  proof is_depicted(placed, space.root, frame)
   proof only_needed_folds(space, window, ids_in(placed))
   placed
 }
@@ -63,7 +63,7 @@ pub fn arranged(
   claim result.panes.size == 1 or every it in result.panes { has_minimum(it) }
   claim result.panes.map(it => it.pane) == shown_panes(space.root, shown_ids)
   claim if fits_in(space.root, shown_ids, window) {
-    follows_lines(result, space.root, window.area(), shown_ids, size, direction)
+    follows_lines(result, space.root, frame_for(space, window, direction, size))
   } else {
     result.panes.size == 1 and result.panes[0].area == window.area() and result.dividers.is_empty()
   }
@@ -83,7 +83,7 @@ pub fn arranged(
   proof folds_with_its_panes(space.root, :down, shown)
   proof can_be_measured(space, shown)
   if space.root.fits(shown, window) {
-    return place(space.root, window.area(), shown, size, direction)
+    return place(space.root, Frame { area: window.area(), shown, text_size: size, direction })
   }
 
   // Not even the last pane fits, so it's squeezed into what there is.

@@ -49,143 +49,89 @@ spec fn has_dividers_of(
     }
 }
 
+// A group that's being placed: its node, its frame, and the line that it has there.
+spec data Lineup { node: Node, group: Group, frame: Frame, line: Line }
+
+spec fn is_consistent(lineup: Lineup) -> Bool {
+  lineup.node.part == :group(lineup.group) and line_in(lineup.group, lineup.frame) == lineup.line
+}
+
 // `follows_lines`, for a group's first `count` parts.
-spec fn follows_lines_up_to(
-  placed: Arrangement,
-  node: Node,
-  area: Area,
-  shown: [Id],
-  size: TextSize,
-  direction: Direction,
-  count: Size,
-) -> Bool {
+spec fn follows_lines_up_to(placed: Arrangement, lineup: Lineup, count: Size) -> Bool {
   opaque
-  :group(group) = node.part else return false
-  line = line_in(group, area, shown, size, direction) else return false
-  count <= group.children.size
+  Lineup { node, group, frame, line } = lineup
+  is_consistent(lineup)
+    and count <= group.children.size
     and count <= line.spans.size
     and (every i in 0..count {
-      if cell_in(line, i) is some(cell) {
-        is_lined_up(group.children[i], cell, shown, size, direction)
-      }
+      if cell_in(line, i) is some(cell) { is_lined_up(group.children[i], frame.within(cell)) }
     })
-    and placed.panes == panes_before(group.children, line, shown, size, direction, count)
+    and placed.panes == panes_before(group.children, line, frame, count)
     and placed.panes.size - placed.dividers.size
       == (if line.spans[count..].sum() == 0 { 1 } else { 0 })
-    and (every it in placed.dividers {
-      divider_at(node, area, shown, size, direction, it.path) == it.divider
-    })
+    and (every it in placed.dividers { divider_at(node, frame, it.path) == it.divider })
     and every way: Way {
       if way.path.size > 0
           and way.path[0] < count
-          and divider_at(node, area, shown, size, direction, way.path) is not none {
+          and divider_at(node, frame, way.path) is not none {
         has_path(placed, way.path)
       }
     }
 }
 
-proof fn follows_none(
-  node: Node,
-  group: Group,
-  area: Area,
-  shown: [Id],
-  size: TextSize,
-  direction: Direction,
-  line: Line,
-) {
-  require node.part == :group(group) and line_in(group, area, shown, size, direction) == line
-  claim follows_lines_up_to(Arrangement {}, node, area, shown, size, direction, 0)
+proof fn follows_none(lineup: Lineup) {
+  require is_consistent(lineup)
+  claim follows_lines_up_to(Arrangement {}, lineup, 0)
 }
 
 proof fn follows_one_more(
   after: Arrangement,
   before: Arrangement,
   inner: Arrangement,
-  node: Node,
-  group: Group,
-  area: Area,
-  shown: [Id],
-  size: TextSize,
-  direction: Direction,
-  line: Line,
+  lineup: Lineup,
   index: Size,
   cell: Area,
 ) {
-  require node.part == :group(group) and line_in(group, area, shown, size, direction) == line
-  require index < group.children.size and cell_in(line, index) == cell
-  require follows_lines_up_to(before, node, area, shown, size, direction, index)
-  require follows_lines(inner, group.children[index], cell, shown, size, direction)
+  require index < lineup.group.children.size and cell_in(lineup.line, index) == cell
+  require follows_lines_up_to(before, lineup, index)
+  require follows_lines(inner, lineup.group.children[index], lineup.frame.within(cell))
   require after.panes == before.panes + inner.panes
-    and has_dividers_of(after, before, inner, line, index)
-  claim follows_lines_up_to(after, node, area, shown, size, direction, index + 1)
+    and has_dividers_of(after, before, inner, lineup.line, index)
+  claim follows_lines_up_to(after, lineup, index + 1)
 
-  prove line.spans[index..].sum() > 0
+  prove lineup.line.spans[index..].sum() > 0
   prove after.panes.size - after.dividers.size
-    == if line.spans[index + 1..].sum() == 0 { 1 } else { 0 }
+    == if lineup.line.spans[index + 1..].sum() == 0 { 1 } else { 0 }
   prove every it in inner.dividers {
-    divider_at(node, area, shown, size, direction, [index] + it.path) == it.divider
+    divider_at(lineup.node, lineup.frame, [index] + it.path) == it.divider
   }
 
-  prove every it in after.dividers {
-    divider_at(node, area, shown, size, direction, it.path) == it.divider
-  }
+  prove every it in after.dividers { divider_at(lineup.node, lineup.frame, it.path) == it.divider }
 }
 
-proof fn skips_a_folded_part(
-  placed: Arrangement,
-  node: Node,
-  group: Group,
-  area: Area,
-  shown: [Id],
-  size: TextSize,
-  direction: Direction,
-  line: Line,
-  index: Size,
-) {
-  require node.part == :group(group) and line_in(group, area, shown, size, direction) == line
-  require index < group.children.size and cell_in(line, index) is none
-  require follows_lines_up_to(placed, node, area, shown, size, direction, index)
-  claim follows_lines_up_to(placed, node, area, shown, size, direction, index + 1)
+proof fn skips_a_folded_part(placed: Arrangement, lineup: Lineup, index: Size) {
+  require index < lineup.group.children.size and cell_in(lineup.line, index) is none
+  require follows_lines_up_to(placed, lineup, index)
+  claim follows_lines_up_to(placed, lineup, index + 1)
 }
 
-proof fn follows_all(
-  placed: Arrangement,
-  node: Node,
-  group: Group,
-  area: Area,
-  shown: [Id],
-  size: TextSize,
-  direction: Direction,
-  line: Line,
-) {
-  require node.part == :group(group) and line_in(group, area, shown, size, direction) == line
-  require follows_lines_up_to(placed, node, area, shown, size, direction, group.children.size)
-  claim follows_lines(placed, node, area, shown, size, direction)
+proof fn follows_all(placed: Arrangement, lineup: Lineup) {
+  require follows_lines_up_to(placed, lineup, lineup.group.children.size)
+  claim follows_lines(placed, lineup.node, lineup.frame)
 }
 
-proof fn part_has_room(
-  node: Node,
-  group: Group,
-  area: Area,
-  shown: [Id],
-  size: TextSize,
-  direction: Direction,
-  line: Line,
-  index: Size,
-  cell: Area,
-) {
-  require node.part == :group(group) and line_in(group, area, shown, size, direction) == line
-  require has_room(node, area, shown)
-    and index < group.children.size
-    and cell_in(line, index) == cell
-  claim has_room(group.children[index], cell, shown)
+proof fn part_has_room(lineup: Lineup, index: Size, cell: Area) {
+  require is_consistent(lineup) and has_room(lineup.node, lineup.frame)
+  require index < lineup.group.children.size and cell_in(lineup.line, index) == cell
+  claim has_room(lineup.group.children[index], lineup.frame.within(cell))
 
-  folds_with_its_panes(group.children[index], :across, shown)
-  folds_with_its_panes(group.children[index], :down, shown)
+  Lineup { node, group, frame, line } = lineup
+  folds_with_its_panes(group.children[index], :across, frame.shown)
+  folds_with_its_panes(group.children[index], :down, frame.shown)
 
   // Along the line, its own span holds it. Across the line, it's no broader than its group.
   other: Axis = if group.axis == :across { :down } else { :across }
-  prove line.least[index] == span_of(group.children[index], group.axis, shown)
+  prove line.least[index] == span_of(group.children[index], group.axis, frame.shown)
   prove cell.length(group.axis) + gap == line.spans[index]
-  prove span_of(group.children[index], other, shown) <= span_of(node, other, shown)
+  prove span_of(group.children[index], other, frame.shown) <= span_of(node, other, frame.shown)
 }

@@ -1,26 +1,21 @@
 // Follows two previews down the tree together, and one preview down to its panes.
 part of directions
 
+// They differ at most in their places and directions.
+pub spec fn are_alike(a: Frame, b: Frame) -> Bool {
+  has_same_size(a.area, b.area) and a.shown == b.shown and a.text_size == b.text_size
+}
+
 // In areas of one size, a group's parts get the same spans in any direction.
-pub proof fn lines_match(
-  group: Group,
-  a: Area,
-  a_direction: Direction,
-  b: Area,
-  b_direction: Direction,
-  shown: [Id],
-  size: TextSize,
-) {
-  require has_same_size(a, b)
-  claim if line_in(group, a, shown, size, a_direction) is some(first)
-      and line_in(group, b, shown, size, b_direction) is some(second) {
+pub proof fn lines_match(group: Group, a: Frame, b: Frame) {
+  require are_alike(a, b)
+  claim if line_in(group, a) is some(first) and line_in(group, b) is some(second) {
     has_same_shares(first, second)
   }
 
-  prove a.length(group.axis) == b.length(group.axis)
+  prove a.area.length(group.axis) == b.area.length(group.axis)
 
-  if line_in(group, a, shown, size, a_direction) is some(first)
-      and line_in(group, b, shown, size, b_direction) is some(second) {
+  if line_in(group, a) is some(first) and line_in(group, b) is some(second) {
     prove first.least == second.least
     prove first.spans == second.spans
     prove has_same_size(first.area, second.area)
@@ -34,6 +29,14 @@ pub spec fn has_same_shares(a: Line, b: Line) -> Bool {
     and a.least == b.least
     and a.most == b.most
     and a.spans == b.spans
+}
+
+// They're the frames of one part, in the two previews of a window.
+spec fn frames_correspond(rtl: Frame, ltr: Frame, window: Extent, is_mirrored: Bool) -> Bool {
+  are_alike(rtl, ltr)
+    and rtl.direction == :rtl
+    and ltr.direction == :ltr
+    and corresponds(rtl.area, ltr.area, window, is_mirrored)
 }
 
 spec fn lines_correspond(rtl: Line, ltr: Line, window: Extent, is_mirrored: Bool) -> Bool {
@@ -55,101 +58,83 @@ proof fn parts_correspond(rtl: Line, ltr: Line, index: Size, window: Extent, is_
   }
 }
 
-proof fn mirrors_panes(
-  node: Node,
-  rtl: Area,
-  ltr: Area,
-  shown: [Id],
-  size: TextSize,
-  window: Extent,
-  is_mirrored: Bool,
-) {
-  require corresponds(rtl, ltr, window, is_mirrored) and if is_mirrored { runs_with_preview(node) }
-  require is_lined_up(node, rtl, shown, size, :rtl) and is_lined_up(node, ltr, shown, size, :ltr)
-  claim panes_correspond(
-    panes_at(node, rtl, shown, size, :rtl),
-    panes_at(node, ltr, shown, size, :ltr),
-    window,
-    is_mirrored,
-  )
+proof fn mirrors_panes(node: Node, rtl: Frame, ltr: Frame, window: Extent, is_mirrored: Bool) {
+  require frames_correspond(rtl, ltr, window, is_mirrored)
+  require if is_mirrored { runs_with_preview(node) }
+  require is_lined_up(node, rtl) and is_lined_up(node, ltr)
+  claim panes_correspond(panes_at(node, rtl), panes_at(node, ltr), window, is_mirrored)
 
   if node.part is :group(group) {
     // Both previews share the group out alike, so its parts correspond one by one.
-    lines_match(group, rtl, :rtl, ltr, :ltr, shown, size)
-    if line_in(group, rtl, shown, size, :rtl) is some(a)
-        and line_in(group, ltr, shown, size, :ltr) is some(b) {
-      mirrors_parts(group.children, a, b, shown, size, group.children.size, window, is_mirrored)
+    lines_match(group, rtl, ltr)
+    if line_in(group, rtl) is some(a) and line_in(group, ltr) is some(b) {
+      mirrors_parts(group.children, a, b, rtl, ltr, group.children.size, window, is_mirrored)
     }
   }
 }
 
 proof fn mirrors_parts(
   children: [Node],
-  rtl: Line,
-  ltr: Line,
-  shown: [Id],
-  size: TextSize,
+  rtl_line: Line,
+  ltr_line: Line,
+  rtl: Frame,
+  ltr: Frame,
   count: Size,
   window: Extent,
   is_mirrored: Bool,
 ) {
-  require lines_correspond(rtl, ltr, window, is_mirrored) and count <= children.size
+  require frames_correspond(rtl, ltr, window, is_mirrored)
+  require lines_correspond(rtl_line, ltr_line, window, is_mirrored) and count <= children.size
   require if is_mirrored {
     every child in children { runs_with_preview(child) }
   }
 
   require every i, child in children {
-    if cell_in(rtl, i) is some(a) and cell_in(ltr, i) is some(b) {
-      is_lined_up(child, a, shown, size, :rtl) and is_lined_up(child, b, shown, size, :ltr)
+    if cell_in(rtl_line, i) is some(a) and cell_in(ltr_line, i) is some(b) {
+      is_lined_up(child, rtl.within(a)) and is_lined_up(child, ltr.within(b))
     }
   }
 
   claim panes_correspond(
-    panes_before(children, rtl, shown, size, :rtl, count),
-    panes_before(children, ltr, shown, size, :ltr, count),
+    panes_before(children, rtl_line, rtl, count),
+    panes_before(children, ltr_line, ltr, count),
     window,
     is_mirrored,
   )
 
   if count > 0 {
-    mirrors_parts(children, rtl, ltr, shown, size, count - 1, window, is_mirrored)
-    if cell_in(rtl, count - 1) is some(a) and cell_in(ltr, count - 1) is some(b) {
-      mirrors_panes(children[count - 1], a, b, shown, size, window, is_mirrored)
+    mirrors_parts(children, rtl_line, ltr_line, rtl, ltr, count - 1, window, is_mirrored)
+    if cell_in(rtl_line, count - 1) is some(a) and cell_in(ltr_line, count - 1) is some(b) {
+      mirrors_panes(children[count - 1], rtl.within(a), ltr.within(b), window, is_mirrored)
     }
   }
 }
 
 proof fn mirrors_divider(
   node: Node,
-  rtl: Area,
-  ltr: Area,
-  shown: [Id],
-  size: TextSize,
+  rtl: Frame,
+  ltr: Frame,
   path: [Size],
   window: Extent,
   is_mirrored: Bool,
 ) {
-  require corresponds(rtl, ltr, window, is_mirrored) and if is_mirrored { runs_with_preview(node) }
-  require is_lined_up(node, rtl, shown, size, :rtl) and is_lined_up(node, ltr, shown, size, :ltr)
-  claim (divider_at(node, rtl, shown, size, :rtl, path) is none)
-    == (divider_at(node, ltr, shown, size, :ltr, path) is none)
-  claim if divider_at(node, rtl, shown, size, :rtl, path) is some(a)
-      and divider_at(node, ltr, shown, size, :ltr, path) is some(b) {
+  require frames_correspond(rtl, ltr, window, is_mirrored)
+  require if is_mirrored { runs_with_preview(node) }
+  require is_lined_up(node, rtl) and is_lined_up(node, ltr)
+  claim (divider_at(node, rtl, path) is none) == (divider_at(node, ltr, path) is none)
+  claim if divider_at(node, rtl, path) is some(a) and divider_at(node, ltr, path) is some(b) {
     dividers_correspond(a, b, window, is_mirrored)
   }
 
   if node.part is :group(group) and path.first() is some(index) {
-    lines_match(group, rtl, :rtl, ltr, :ltr, shown, size)
-    if line_in(group, rtl, shown, size, :rtl) is some(a)
-        and line_in(group, ltr, shown, size, :ltr) is some(b) {
+    lines_match(group, rtl, ltr)
+    if line_in(group, rtl) is some(a) and line_in(group, ltr) is some(b) {
       parts_correspond(a, b, index, window, is_mirrored)
       if path.size > 1 and cell_in(a, index) is some(a_cell) and cell_in(b, index) is some(b_cell) {
         mirrors_divider(
           group.children[index],
-          a_cell,
-          b_cell,
-          shown,
-          size,
+          rtl.within(a_cell),
+          ltr.within(b_cell),
           path[1..],
           window,
           is_mirrored,
@@ -162,21 +147,23 @@ proof fn mirrors_divider(
 proof fn are_counterparts(
   rtl: Arrangement,
   ltr: Arrangement,
-  root: Node,
+  space: Workspace,
   window: Extent,
-  shown: [Id],
   size: TextSize,
   is_mirrored: Bool,
 ) {
-  require follows_lines(rtl, root, window.area(), shown, size, :rtl)
-  require follows_lines(ltr, root, window.area(), shown, size, :ltr)
-  require if is_mirrored { runs_with_preview(root) }
+  spec rtl_frame = frame_for(space, window, :rtl, size)
+  spec ltr_frame = frame_for(space, window, :ltr, size)
+
+  require follows_lines(rtl, space.root, rtl_frame)
+  require follows_lines(ltr, space.root, ltr_frame)
+  require if is_mirrored { runs_with_preview(space.root) }
+
   claim is_counterpart(rtl, ltr, window, is_mirrored)
 
-  area = window.area()
-  mirrors_panes(root, area, area, shown, size, window, is_mirrored)
+  mirrors_panes(space.root, rtl_frame, ltr_frame, window, is_mirrored)
   prove every way: Way { has_path(rtl, way.path) == has_path(ltr, way.path) } by {
-    mirrors_divider(root, area, area, shown, size, way.path, window, is_mirrored)
+    mirrors_divider(space.root, rtl_frame, ltr_frame, way.path, window, is_mirrored)
   }
 
   prove every it in rtl.dividers {
@@ -186,7 +173,7 @@ proof fn are_counterparts(
       }
     }
   } by {
-    mirrors_divider(root, area, area, shown, size, it.path, window, is_mirrored)
+    mirrors_divider(space.root, rtl_frame, ltr_frame, it.path, window, is_mirrored)
   }
 }
 
@@ -197,28 +184,20 @@ spec fn is_drawn_once(panes: [PlacedPane], shown: [Id]) -> Bool {
 }
 
 // A pane is drawn within the width of every part that it's in.
-proof fn is_inside(
-  it: PlacedPane,
-  placed: Arrangement,
-  node: Node,
-  area: Area,
-  shown: [Id],
-  size: TextSize,
-  direction: Direction,
-) {
-  require is_drawn_once(placed.panes, shown) and depicts(placed, node, area, shown, size, direction)
+proof fn is_inside(it: PlacedPane, placed: Arrangement, node: Node, frame: Frame) {
+  require is_drawn_once(placed.panes, frame.shown) and depicts(placed, node, frame)
   require placed.panes.has(it) and panes_in(node).has(it.pane)
-  claim area.x <= it.area.x and it.area.x + it.area.width <= area.x + area.width
+  claim frame.area.x <= it.area.x and it.area.x + it.area.width <= frame.area.x + frame.area.width
 
-  if node.part is :group(group) and line_in(group, area, shown, size, direction) is some(line) {
+  if node.part is :group(group) and line_in(group, frame) is some(line) {
     prove every i, child in group.children {
       if panes_in(child).has(it.pane) {
-        area.x <= it.area.x and it.area.x + it.area.width <= area.x + area.width
+        frame.area.x <= it.area.x and it.area.x + it.area.width <= frame.area.x + frame.area.width
       }
     } by {
-      folds_with_its_panes(child, group.axis, shown)
+      folds_with_its_panes(child, group.axis, frame.shown)
       if panes_in(child).has(it.pane) and cell_in(line, i) is some(cell) {
-        is_inside(it, placed, child, cell, shown, size, direction)
+        is_inside(it, placed, child, frame.within(cell))
       }
     }
   }
@@ -241,38 +220,31 @@ proof fn cells_are_in_order(line: Line, first: Size, second: Size) {
   }
 }
 
-proof fn depiction_is_in_order(
-  placed: Arrangement,
-  node: Node,
-  area: Area,
-  shown: [Id],
-  size: TextSize,
-  direction: Direction,
-) {
-  require is_drawn_once(placed.panes, shown) and depicts(placed, node, area, shown, size, direction)
-  claim is_in_order(placed.panes, node, direction)
+proof fn depiction_is_in_order(placed: Arrangement, node: Node, frame: Frame) {
+  require is_drawn_once(placed.panes, frame.shown) and depicts(placed, node, frame)
+  claim is_in_order(placed.panes, node, frame.direction)
 
-  if node.part is :group(group) and line_in(group, area, shown, size, direction) is some(line) {
+  if node.part is :group(group) and line_in(group, frame) is some(line) {
     prove every i, child in group.children { is_within(placed.panes, child, cell_in(line, i)) } by {
-      folds_with_its_panes(child, group.axis, shown)
+      folds_with_its_panes(child, group.axis, frame.shown)
       if cell_in(line, i) is some(cell) {
         prove every it in placed.panes {
           if panes_in(child).has(it.pane) {
             cell.x <= it.area.x and it.area.x + it.area.width <= cell.x + cell.width
           }
         } by {
-          if panes_in(child).has(it.pane) {
-            is_inside(it, placed, child, cell, shown, size, direction)
-          }
+          if panes_in(child).has(it.pane) { is_inside(it, placed, child, frame.within(cell)) }
         }
       }
     }
 
-    prove every i, child in group.children { is_in_order(placed.panes, child, direction) } by {
+    prove every i, child in group.children {
+      is_in_order(placed.panes, child, frame.direction)
+    } by {
       if cell_in(line, i) is some(cell) {
-        depiction_is_in_order(placed, child, cell, shown, size, direction)
+        depiction_is_in_order(placed, child, frame.within(cell))
       } else {
-        absent_is_in_order(placed.panes, child, direction)
+        absent_is_in_order(placed.panes, child, frame.direction)
       }
     }
 

@@ -64,43 +64,36 @@ proof fn weights_keep_stays(a: Node, b: Node, shown: [Id]) {
 }
 
 // Laid out in the same area, their parts have the same limits.
-proof fn weights_keep_limits(
-  a: Group,
-  b: Group,
-  area: Area,
-  shown: [Id],
-  size: TextSize,
-  direction: Direction,
-) {
+proof fn weights_keep_limits(a: Group, b: Group, frame: Frame) {
   require a.axis == b.axis and a.children.size == b.children.size
   require every i, child in a.children { differ_in_weights(child, b.children[i]) }
-  claim if line_in(a, area, shown, size, direction) is some(first)
-      and line_in(b, area, shown, size, direction) is some(second) {
+  claim if line_in(a, frame) is some(first) and line_in(b, frame) is some(second) {
     first.least == second.least and first.most == second.most
   }
 
   prove every i, child in a.children {
-    span_of(child, a.axis, shown) == span_of(b.children[i], a.axis, shown)
-      and span_of(child, :across, shown) == span_of(b.children[i], :across, shown)
-      and maximum_of(child, shown, size) == maximum_of(b.children[i], shown, size)
-      and stay_of(child, shown) == stay_of(b.children[i], shown)
+    span_of(child, a.axis, frame.shown) == span_of(b.children[i], a.axis, frame.shown)
+      and span_of(child, :across, frame.shown) == span_of(b.children[i], :across, frame.shown)
+      and maximum_of(child, frame.shown, frame.text_size)
+        == maximum_of(b.children[i], frame.shown, frame.text_size)
+      and stay_of(child, frame.shown) == stay_of(b.children[i], frame.shown)
   } by {
-    weights_keep_spans(child, b.children[i], a.axis, shown)
-    weights_keep_spans(child, b.children[i], :across, shown)
-    weights_keep_maximums(child, b.children[i], shown, size)
+    weights_keep_spans(child, b.children[i], a.axis, frame.shown)
+    weights_keep_spans(child, b.children[i], :across, frame.shown)
+    weights_keep_maximums(child, b.children[i], frame.shown, frame.text_size)
     weights_keep_panes(child, b.children[i])
-    weights_keep_stays(child, b.children[i], shown)
+    weights_keep_stays(child, b.children[i], frame.shown)
   }
 
-  prove a.children.map(child => maximum_of(child, shown, size))
-    == b.children.map(child => maximum_of(child, shown, size))
+  prove a.children.map(child => maximum_of(child, frame.shown, frame.text_size))
+    == b.children.map(child => maximum_of(child, frame.shown, frame.text_size))
   prove every i in 0..a.children.size {
-    goes_first(a.children, i, shown) == goes_first(b.children, i, shown)
+    goes_first(a.children, i, frame.shown) == goes_first(b.children, i, frame.shown)
   }
 
   prove every i in 0..a.children.size {
-    ceiling_of(a, area.length(a.axis), shown, size, i)
-      == ceiling_of(b, area.length(a.axis), shown, size, i)
+    ceiling_of(a, frame.area.length(a.axis), frame.shown, frame.text_size, i)
+      == ceiling_of(b, frame.area.length(a.axis), frame.shown, frame.text_size, i)
   }
 }
 
@@ -133,45 +126,35 @@ proof fn weights_lose_no_divider(
     }
   }
 
-  shown = survivors(b.root, b.fold_order, window)
+  frame = frame_for(b, window, direction, size)
   weights_fold_nothing(a.root, b.root, b.fold_order, window)
-  weights_keep_spans(a.root, b.root, :across, shown)
-  weights_keep_spans(a.root, b.root, :down, shown)
+  weights_keep_spans(a.root, b.root, :across, frame.shown)
+  weights_keep_spans(a.root, b.root, :down, frame.shown)
   if arranged(a, window, direction, size) returns after
       and arranged(b, window, direction, size) returns before {
     prove every way: Way {
       if has_path(before, way.path) { has_path(after, way.path) }
     } by {
-      keeps_divider(a.root, window.area(), b.root, window.area(), shown, size, direction, way.path)
+      keeps_divider(a.root, frame, b.root, frame, way.path)
     }
   }
 }
 
 // Which dividers there are depends on which panes show, and not on their weights or their room.
-proof fn keeps_divider(
-  a: Node,
-  a_area: Area,
-  b: Node,
-  b_area: Area,
-  shown: [Id],
-  size: TextSize,
-  direction: Direction,
-  path: [Size],
-) {
-  require differ_in_weights(a, b)
-  claim if is_lined_up(a, a_area, shown, size, direction)
-      and divider_at(b, b_area, shown, size, direction, path) is not none {
-    divider_at(a, a_area, shown, size, direction, path) is not none
+proof fn keeps_divider(a: Node, a_frame: Frame, b: Node, b_frame: Frame, path: [Size]) {
+  require differ_in_weights(a, b) and a_frame.shown == b_frame.shown
+  claim if is_lined_up(a, a_frame) and divider_at(b, b_frame, path) is not none {
+    divider_at(a, a_frame, path) is not none
   }
 
   if a.part is :group(first)
       and b.part is :group(second)
-      and line_in(first, a_area, shown, size, direction) is some(a_line)
-      and line_in(second, b_area, shown, size, direction) is some(b_line)
+      and line_in(first, a_frame) is some(a_line)
+      and line_in(second, b_frame) is some(b_line)
       and path.first() is some(index)
       and index < first.children.size {
     prove every i, child in first.children { a_line.least[i] == b_line.least[i] } by {
-      weights_keep_spans(child, second.children[i], first.axis, shown)
+      weights_keep_spans(child, second.children[i], first.axis, a_frame.shown)
     }
 
     has_same_parts(a_line, b_line, index)
@@ -180,12 +163,9 @@ proof fn keeps_divider(
         and cell_in(b_line, index) is some(b_cell) {
       keeps_divider(
         first.children[index],
-        a_cell,
+        a_frame.within(a_cell),
         second.children[index],
-        b_cell,
-        shown,
-        size,
-        direction,
+        b_frame.within(b_cell),
         path[1..],
       )
     }
@@ -210,34 +190,32 @@ proof fn keeps_drawn_panes(
   distance: Int,
   size: TextSize,
 ) {
-  spec shown = survivors(was.root, was.fold_order, window)
+  spec frame = frame_for(was, window, direction, size)
 
   require now.fold_order == was.fold_order and differ_in_weights(now.root, was.root)
   require keeps_other_weights(was.root, now.root, path)
-  require if fits_in(was.root, shown, window) {
-    pushes_its_line(was.root, now.root, window.area(), shown, size, direction, path, distance)
+  require if fits_in(was.root, frame.shown, window) {
+    pushes_its_line(was.root, now.root, frame, path, distance)
   }
 
   claim if lay_out(was, window, direction, size) returns before
       and lay_out(now, window, direction, size) returns after {
     after.panes.map(it => it.pane) == before.panes.map(it => it.pane) and every it in after.panes {
-      before.panes.has(it)
-        or is_disturbed(it.pane, was.root, window.area(), shown, size, direction, path, distance)
+      before.panes.has(it) or is_disturbed(it.pane, was.root, frame, path, distance)
     }
   }
 
   weights_fold_nothing(now.root, was.root, was.fold_order, window)
   weights_keep_panes(now.root, was.root)
-  weights_keep_spans(now.root, was.root, :across, shown)
-  weights_keep_spans(now.root, was.root, :down, shown)
+  weights_keep_spans(now.root, was.root, :across, frame.shown)
+  weights_keep_spans(now.root, was.root, :down, frame.shown)
   if arranged(was, window, direction, size) returns first
       and arranged(now, window, direction, size) returns second {
     prove every it in second.panes {
-      first.panes.has(it)
-        or is_disturbed(it.pane, was.root, window.area(), shown, size, direction, path, distance)
+      first.panes.has(it) or is_disturbed(it.pane, was.root, frame, path, distance)
     } by {
-      if fits_in(was.root, shown, window) {
-        keeps_pane(it, was.root, now.root, window.area(), shown, size, direction, path, distance)
+      if fits_in(was.root, frame.shown, window) {
+        keeps_pane(it, was.root, now.root, frame, path, distance)
       }
     }
   }
@@ -247,65 +225,50 @@ proof fn keeps_pane(
   it: PlacedPane,
   before: Node,
   after: Node,
-  area: Area,
-  shown: [Id],
-  size: TextSize,
-  direction: Direction,
+  frame: Frame,
   path: [Size],
   distance: Int,
 ) {
   require differ_in_weights(after, before) and keeps_other_weights(before, after, path)
-  require pushes_its_line(before, after, area, shown, size, direction, path, distance)
-  require panes_at(after, area, shown, size, direction).has(it)
+  require pushes_its_line(before, after, frame, path, distance)
+  require panes_at(after, frame).has(it)
 
-  spec is_kept = panes_at(before, area, shown, size, direction).has(it)
-    or is_disturbed(it.pane, before, area, shown, size, direction, path, distance)
+  spec is_kept =
+    panes_at(before, frame).has(it) or is_disturbed(it.pane, before, frame, path, distance)
   claim is_kept
 
   if after != before
       and before.part is :group(was)
       and after.part is :group(now)
       and path.first() is some(index)
-      and line_in(was, area, shown, size, direction) is some(line)
-      and line_in(now, area, shown, size, direction) is some(changed) {
-    weights_keep_limits(now, was, area, shown, size, direction)
-    is_in_a_part(it, now.children, changed, shown, size, direction, now.children.size)
+      and line_in(was, frame) is some(line)
+      and line_in(now, frame) is some(changed) {
+    weights_keep_limits(now, was, frame)
+    is_in_a_part(it, now.children, changed, frame, now.children.size)
     prove every part, child in now.children {
-      if cell_in(changed, part) is some(cell)
-          and panes_at(child, cell, shown, size, direction).has(it) {
+      if cell_in(changed, part) is some(cell) and panes_at(child, frame.within(cell)).has(it) {
         is_kept
       }
     } by {
-      has_each_part(was.children, line, shown, size, direction, was.children.size, part)
-      if cell_in(changed, part) is some(inner)
-          and panes_at(child, inner, shown, size, direction).has(it) {
+      has_each_part(was.children, line, frame, was.children.size, part)
+      if cell_in(changed, part) is some(inner) and panes_at(child, frame.within(inner)).has(it) {
         if path.size > 1 {
           prove now.children.map(node => node.weight) == was.children.map(node => node.weight)
           prove changed == line
           if part == index {
-            keeps_pane(
-              it,
-              was.children[part],
-              child,
-              inner,
-              shown,
-              size,
-              direction,
-              path[1..],
-              distance,
-            )
+            keeps_pane(it, was.children[part], child, frame.within(inner), path[1..], distance)
           }
         } else if divider_in(line, index) is some(divider) {
           step = step_of(divider, distance)
           prove now != was
           prove is_pushed(line, index, step, changed.spans)
           prove child.part == was.children[part].part
-          prove panes_at(child, inner, shown, size, direction)
-            == panes_at(was.children[part], inner, shown, size, direction)
-          is_one_of_its_panes(it, was.children[part], inner, shown, size, direction)
+          prove panes_at(child, frame.within(inner))
+            == panes_at(was.children[part], frame.within(inner))
+          is_one_of_its_panes(it, was.children[part], frame.within(inner))
           keeps_cell(line, changed, index, step, part)
           prove if is_reached(line, index, step, part) {
-            is_disturbed(it.pane, before, area, shown, size, direction, path, distance)
+            is_disturbed(it.pane, before, frame, path, distance)
           }
         }
       }
@@ -313,47 +276,30 @@ proof fn keeps_pane(
   }
 }
 
-proof fn is_in_a_part(
-  it: PlacedPane,
-  children: [Node],
-  line: Line,
-  shown: [Id],
-  size: TextSize,
-  direction: Direction,
-  count: Size,
-) {
-  require panes_before(children, line, shown, size, direction, count).has(it)
+proof fn is_in_a_part(it: PlacedPane, children: [Node], line: Line, frame: Frame, count: Size) {
+  require panes_before(children, line, frame, count).has(it)
   claim any part, child in children {
-    cell_in(line, part) is some(cell) and panes_at(child, cell, shown, size, direction).has(it)
+    cell_in(line, part) is some(cell) and panes_at(child, frame.within(cell)).has(it)
   }
 
-  if panes_before(children, line, shown, size, direction, count - 1).has(it) {
-    is_in_a_part(it, children, line, shown, size, direction, count - 1)
+  if panes_before(children, line, frame, count - 1).has(it) {
+    is_in_a_part(it, children, line, frame, count - 1)
   }
 }
 
-proof fn is_one_of_its_panes(
-  it: PlacedPane,
-  node: Node,
-  area: Area,
-  shown: [Id],
-  size: TextSize,
-  direction: Direction,
-) {
-  require panes_at(node, area, shown, size, direction).has(it)
+proof fn is_one_of_its_panes(it: PlacedPane, node: Node, frame: Frame) {
+  require panes_at(node, frame).has(it)
   claim panes_in(node).has(it.pane)
 
-  if node.part is :group(group) and line_in(group, area, shown, size, direction) is some(line) {
-    is_in_a_part(it, group.children, line, shown, size, direction, group.children.size)
+  if node.part is :group(group) and line_in(group, frame) is some(line) {
+    is_in_a_part(it, group.children, line, frame, group.children.size)
     prove every part, child in group.children {
-      if cell_in(line, part) is some(cell)
-          and panes_at(child, cell, shown, size, direction).has(it) {
+      if cell_in(line, part) is some(cell) and panes_at(child, frame.within(cell)).has(it) {
         panes_in(child).has(it.pane)
       }
     } by {
-      if cell_in(line, part) is some(inner)
-          and panes_at(child, inner, shown, size, direction).has(it) {
-        is_one_of_its_panes(it, child, inner, shown, size, direction)
+      if cell_in(line, part) is some(inner) and panes_at(child, frame.within(inner)).has(it) {
+        is_one_of_its_panes(it, child, frame.within(inner))
       }
     }
   }
@@ -378,74 +324,68 @@ proof fn drags_either_way(
   distance: Int,
   size: TextSize,
 ) {
-  spec shown = survivors(was.root, was.fold_order, window)
-  spec area = window.area()
+  spec frame = frame_for(was, window, direction, size)
+  spec ltr = frame_for(was, window, :ltr, size)
 
   require now.fold_order == was.fold_order and differ_in_weights(now.root, was.root)
   require keeps_other_weights(was.root, now.root, path)
-  require pushes_its_line(was.root, now.root, area, shown, size, :ltr, path, distance)
+  require pushes_its_line(was.root, now.root, ltr, path, distance)
 
   claim if lay_out(was, window, :ltr, size) returns _
       and lay_out(now, window, :ltr, size) returns _
       and lay_out(was, window, direction, size) returns _
-      and fits_in(was.root, shown, window) {
-    pushes_its_line(was.root, now.root, area, shown, size, direction, path, distance)
-      and has_moved(was.root, now.root, area, shown, size, direction, path, distance)
+      and fits_in(was.root, frame.shown, window) {
+    pushes_its_line(was.root, now.root, frame, path, distance)
+      and has_moved(was.root, now.root, frame, path, distance)
   }
 
   weights_fold_nothing(now.root, was.root, was.fold_order, window)
-  weights_keep_spans(now.root, was.root, :across, shown)
+  weights_keep_spans(now.root, was.root, :across, frame.shown)
   if arranged(was, window, :ltr, size) returns first
       and arranged(now, window, :ltr, size) returns second
       and arranged(was, window, direction, size) returns other
-      and fits_in(was.root, shown, window) {
-    prove follows_lines(first, was.root, area, shown, size, :ltr)
-    prove follows_lines(second, now.root, area, shown, size, :ltr)
-    prove follows_lines(other, was.root, area, shown, size, direction)
-    pushes_either_way(was.root, now.root, area, area, shown, size, direction, path, distance)
-    push_moves_divider(was.root, now.root, area, shown, size, direction, path, distance)
+      and fits_in(was.root, frame.shown, window) {
+    prove follows_lines(first, was.root, ltr)
+    prove follows_lines(second, now.root, ltr)
+    prove follows_lines(other, was.root, frame)
+    pushes_either_way(was.root, now.root, ltr, frame, path, distance)
+    push_moves_divider(was.root, now.root, frame, path, distance)
   }
 }
 
 proof fn pushes_either_way(
   before: Node,
   after: Node,
-  ltr: Area,
-  area: Area,
-  shown: [Id],
-  size: TextSize,
-  direction: Direction,
+  ltr: Frame,
+  frame: Frame,
   path: [Size],
   distance: Int,
 ) {
   require differ_in_weights(after, before) and keeps_other_weights(before, after, path)
-  require is_lined_up(before, ltr, shown, size, :ltr) and is_lined_up(after, ltr, shown, size, :ltr)
-  require is_lined_up(before, area, shown, size, direction) and has_same_size(ltr, area)
-  require pushes_its_line(before, after, ltr, shown, size, :ltr, path, distance)
-  claim pushes_its_line(before, after, area, shown, size, direction, path, distance)
+  require is_lined_up(before, ltr) and is_lined_up(after, ltr)
+  require is_lined_up(before, frame) and are_alike(ltr, frame)
+  require pushes_its_line(before, after, ltr, path, distance)
+  claim pushes_its_line(before, after, frame, path, distance)
 
   if before.part is :group(was)
       and after.part is :group(now)
       and path.first() is some(index)
-      and line_in(was, ltr, shown, size, :ltr) is some(plain)
-      and line_in(now, ltr, shown, size, :ltr) is some(changed)
-      and line_in(was, area, shown, size, direction) is some(line) {
-    lines_match(was, ltr, :ltr, area, direction, shown, size)
+      and line_in(was, ltr) is some(plain)
+      and line_in(now, ltr) is some(changed)
+      and line_in(was, frame) is some(line) {
+    lines_match(was, ltr, frame)
     if path.size == 1 {
-      lines_match(now, ltr, :ltr, area, direction, shown, size)
+      lines_match(now, ltr, frame)
       pushes_alike(plain, line, index, distance, changed.spans)
     } else if cell_in(plain, index) is some(plain_cell) and cell_in(line, index) is some(cell) {
-      weights_keep_limits(now, was, ltr, shown, size, :ltr)
+      weights_keep_limits(now, was, ltr)
       prove now.children.map(node => node.weight) == was.children.map(node => node.weight)
       prove changed == plain
       pushes_either_way(
         was.children[index],
         now.children[index],
-        plain_cell,
-        cell,
-        shown,
-        size,
-        direction,
+        ltr.within(plain_cell),
+        frame.within(cell),
         path[1..],
         distance,
       )
@@ -464,37 +404,26 @@ proof fn pushes_alike(a: Line, b: Line, index: Size, distance: Int, spans: [Span
 }
 
 // The rows around a divider's own stay where they are, so it goes just as far as it pushes.
-proof fn push_moves_divider(
-  before: Node,
-  after: Node,
-  area: Area,
-  shown: [Id],
-  size: TextSize,
-  direction: Direction,
-  path: [Size],
-  distance: Int,
-) {
+proof fn push_moves_divider(before: Node, after: Node, frame: Frame, path: [Size], distance: Int) {
   require differ_in_weights(after, before) and keeps_other_weights(before, after, path)
-  require pushes_its_line(before, after, area, shown, size, direction, path, distance)
-  claim has_moved(before, after, area, shown, size, direction, path, distance)
+  require pushes_its_line(before, after, frame, path, distance)
+  claim has_moved(before, after, frame, path, distance)
 
   if before.part is :group(was)
       and after.part is :group(now)
       and path.first() is some(index)
-      and line_in(was, area, shown, size, direction) is some(line)
-      and line_in(now, area, shown, size, direction) is some(changed) {
-    weights_keep_limits(now, was, area, shown, size, direction)
+      and line_in(was, frame) is some(line)
+      and line_in(now, frame) is some(changed) {
+    weights_keep_limits(now, was, frame)
     if path.size > 1 {
       // No weight here has changed, so the part that holds the divider hasn't moved.
+      prove now.children.map(node => node.weight) == was.children.map(node => node.weight)
       prove changed == line
       if cell_in(line, index) is some(cell) {
         push_moves_divider(
           was.children[index],
           now.children[index],
-          cell,
-          shown,
-          size,
-          direction,
+          frame.within(cell),
           path[1..],
           distance,
         )
