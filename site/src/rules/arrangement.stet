@@ -79,10 +79,10 @@ pub fn line_of(group: Group, frame: Frame) -> Line? {
   line_up(frame.area, group.axis, group.direction_in(frame.direction), weights, least, most)
 }
 
-pub spec fn has_ceilings(line: Line, group: Group, shown: [Id], size: TextSize) -> Bool {
+pub spec fn has_ceilings(line: Line, group: Group, shown: [Id], text_size: TextSize) -> Bool {
   opaque
   line.most.size == group.children.size and every i, most in line.most {
-    most == ceiling_of(group, line.area.length(line.axis), shown, size, i)
+    most == ceiling_of(group, line.area.length(line.axis), shown, text_size, i)
   }
 }
 

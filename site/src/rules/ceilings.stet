@@ -9,13 +9,13 @@ import ./tree { Group, Id, Node, folds_with_its_panes, max_span, panes_in, span_
 part proofs/ceilings
 
 // A part's maximum width with one divider after it, if it has one. It's 0 once it has folded away.
-pub spec fn maximum_of(node: Node, shown: [Id], size: TextSize) -> Int? {
+pub spec fn maximum_of(node: Node, shown: [Id], text_size: TextSize) -> Int? {
   least = span_of(node, :across, shown)
   if least == 0 { return 0 }
   match node.part {
-    :pane(pane) => (try widest_width(pane, size)) + gap
+    :pane(pane) => (try widest_width(pane, text_size)) + gap
     :group(group) => {
-      parts = group.children.map(child => maximum_of(child, shown, size))
+      parts = group.children.map(child => maximum_of(child, shown, text_size))
       if group.axis == :across { total_of(parts) } else { max(try smallest_of(parts), least) }
     }
   }
@@ -38,19 +38,19 @@ pub spec fn smallest_of(parts: [Int?]) -> Int? {
   if last is some(most) and most > 0 { min(most, earlier else most) } else { earlier }
 }
 
-fn maximum(node: Node, shown: [Id], size: TextSize) -> Span? {
+fn maximum(node: Node, shown: [Id], text_size: TextSize) -> Span? {
   proved require span_of(node, :across, shown) <= max_span
   claim never panics except ["deep recursion"]
-  claim result == maximum_of(node, shown, size)
+  claim result == maximum_of(node, shown, text_size)
 
   group = match node.part {
     :pane(pane) if not shown.has(pane.id) => return 0
-    :pane(pane) => return (try widest_width(pane, size)) + gap
+    :pane(pane) => return (try widest_width(pane, text_size)) + gap
     :group(group) => group
   }
 
-  parts = group.children.map(child => maximum(child, shown, size))
-  proof parts_are_limited(group.children, parts, shown, size)
+  parts = group.children.map(child => maximum(child, shown, text_size))
+  proof parts_are_limited(group.children, parts, shown, text_size)
   if parts.all(part => part == 0) { return 0 }
   prove span_of(node, :across, shown) > 0
   if group.axis == :across {
@@ -105,7 +105,7 @@ pub spec fn ceiling_of(
   group: Group,
   length: Pixels,
   shown: [Id],
-  size: TextSize,
+  text_size: TextSize,
   index: Size,
 ) -> Int {
   require index < group.children.size
@@ -113,8 +113,8 @@ pub spec fn ceiling_of(
   whole = length + gap
   if span_of(group.children[index], group.axis, shown) == 0 { return 0 }
   if group.axis == :down { return whole }
-  most = maximum_of(group.children[index], shown, size) else return whole
-  parts = group.children.map(child => maximum_of(child, shown, size))
+  most = maximum_of(group.children[index], shown, text_size) else return whole
+  parts = group.children.map(child => maximum_of(child, shown, text_size))
   left_over = max(whole - (total_of(parts) else whole), 0)
   min(most, whole) + if goes_first(group.children, index, shown) { left_over } else { 0 }
 }
@@ -125,22 +125,22 @@ pub fn ceilings(
   least: [Span],
   length: Pixels,
   shown: [Id],
-  size: TextSize,
+  text_size: TextSize,
 ) -> List<Span> {
   proved require least == group.children.map(child => span_of(child, group.axis, shown))
   proved require 0 < least.sum() <= length + gap
   claim never panics except ["deep recursion"]
   claim terminates
   claim are_limits(least, result, length) and result.sum() >= length + gap
-  claim every i, most in result { most == ceiling_of(group, length, shown, size, i) }
+  claim every i, most in result { most == ceiling_of(group, length, shown, text_size, i) }
 
   whole = length + gap
   if group.axis == :down {
     return least.map(span => if span == 0 { 0 } else { whole })
   }
 
-  parts = group.children.map(child => maximum(child, shown, size))
-  proof parts_are_limited(group.children, parts, shown, size)
+  parts = group.children.map(child => maximum(child, shown, text_size))
+  proof parts_are_limited(group.children, parts, shown, text_size)
   var most: List<Span> = parts.map(part => min(part else whole, whole))
   proof leaves_the_same(least, parts, most, length)
   left_over = whole - most.sum()

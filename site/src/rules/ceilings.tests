@@ -54,21 +54,21 @@ fn visible(node: Node, shown: [Id]) -> List<Node> {
 
 fn is_row(node: Node) -> Bool { node.part is :group(group) and group.axis == :across }
 
-fn limits_by_hand(node: Node, shown: [Id], size: Int) -> (Int, Int?) {
+fn limits_by_hand(node: Node, shown: [Id], text_size: Int) -> (Int, Int?) {
   if node.part is :pane(it) {
     var most = 0
     match it.max_width else return (it.min_width, none) {
       :pixels(width) => most = width
       :characters(count) => {
         advance = if it.content == :persian { 40 } else { 45 }
-        while (most - 32) * 100 < count * advance * size { most += 1 }
+        while (most - 32) * 100 < count * advance * text_size { most += 1 }
       }
     }
 
     return (it.min_width, max(most, it.min_width))
   }
 
-  parts = visible(node, shown).map(child => limits_by_hand(child, shown, size))
+  parts = visible(node, shown).map(child => limits_by_hand(child, shown, text_size))
   (leasts, mosts) = (parts.map(it => it.0), parts.filter_map(it => it.1))
   if is_row(node) {
     dividers = 6 * (parts.size - 1)
@@ -89,15 +89,20 @@ fn first_gone(parts: [Node], shown: [Id]) -> Int {
 }
 
 // Returns how many rows were wider than their maximums, and how many others held a part at its own.
-fn expect_shared(node: Node, drawn: Map<Id, (Int, Int)>, shown: [Id], size: Int) -> (Int, Int) {
+fn expect_shared(
+  node: Node,
+  drawn: Map<Id, (Int, Int)>,
+  shown: [Id],
+  text_size: Int,
+) -> (Int, Int) {
   parts = visible(node, shown)
-  inner = parts.map(part => expect_shared(part, drawn, shown, size))
+  inner = parts.map(part => expect_shared(part, drawn, shown, text_size))
   (over, held) = (inner.sum(it => it.0), inner.sum(it => it.1))
   if not is_row(node) { return (over, held) }
 
-  limits = parts.map(part => limits_by_hand(part, shown, size))
+  limits = parts.map(part => limits_by_hand(part, shown, text_size))
   given = parts.map(part => width_of(part, drawn))
-  if limits_by_hand(node, shown, size).1 is some(most) and width_of(node, drawn) > most {
+  if limits_by_hand(node, shown, text_size).1 is some(most) and width_of(node, drawn) > most {
     for i, width in given {
       expect (limits[i].1 == width) == (i != first_gone(parts, shown))
     }
@@ -122,15 +127,15 @@ fn width_of(node: Node, drawn: Map<Id, (Int, Int)>) -> Int {
   (edges.map(it => it.1).max() else panic("it shows")) - (edges.map(it => it.0).min() else 0)
 }
 
-fn expect_modeled(space: Workspace, window: Extent, size: TextSize) -> (Int, Int) {
-  panes = lay_out(space, window, :rtl, size).panes
+fn expect_modeled(space: Workspace, window: Extent, text_size: TextSize) -> (Int, Int) {
+  panes = lay_out(space, window, :rtl, text_size).panes
   if panes.size == 1 { return (0, 0) }
   drawn = Map.of(panes, it => (it.pane.id, (Int(it.area.x), it.area.x + it.area.width)))
-  expect_shared(space.root, drawn, space.fold_order.filter(id => drawn.has(id)), size)
+  expect_shared(space.root, drawn, space.fold_order.filter(id => drawn.has(id)), text_size)
 }
 
-test "every row is shared as a slow model says" (seed: u32, size: TextSize) {
-  for (space, window) in capped_scenes(seed) { _ = expect_modeled(space, window, size) }
+test "every row is shared as a slow model says" (seed: u32, text_size: TextSize) {
+  for (space, window) in capped_scenes(seed) { _ = expect_modeled(space, window, text_size) }
 }
 
 test "the scenes have many rows that are too wide, and many that hold a part at its maximum" {
@@ -139,10 +144,10 @@ test "the scenes have many rows that are too wide, and many that hold a part at 
   expect counts.sum(it => it.0) > 50 and counts.sum(it => it.1) > 100
 }
 
-test "maximums never change what folds" (seed: u32, size: TextSize) {
+test "maximums never change what folds" (seed: u32, text_size: TextSize) {
   plain = scenes(seed)
   for i, (space, window) in capped_scenes(seed) {
-    expect lay_out(space, window, :ltr, size).panes.map(it => it.pane.id)
-      == lay_out(plain[i].0, window, :ltr, size).panes.map(it => it.pane.id)
+    expect lay_out(space, window, :ltr, text_size).panes.map(it => it.pane.id)
+      == lay_out(plain[i].0, window, :ltr, text_size).panes.map(it => it.pane.id)
   }
 }

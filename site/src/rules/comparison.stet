@@ -34,7 +34,7 @@ pub spec fn is_seen_in(
   placed: Arrangement,
   space: Workspace,
   script: Script,
-  size: TextSize,
+  text_size: TextSize,
 ) -> Bool {
   match reading {
     :no_pane => every pane in panes_in(space.root) { not is_in(pane, script) }
@@ -42,7 +42,7 @@ pub spec fn is_seen_in(
       and every it in placed.panes { not is_in(it.pane, script) }
     :characters(count) => any it in placed.panes {
       is_main(it.pane, placed, space.fold_order, script)
-        and count == characters_per_line(it.area.width, script, size)
+        and count == characters_per_line(it.area.width, script, text_size)
     }
   }
 }
@@ -58,20 +58,25 @@ fn main_pane(placed: Arrangement, order: [Id], script: Script) -> PlacedPane? {
   texts.first_where(it => it.pane.id == id)
 }
 
-pub fn reading_of(space: Workspace, window: Extent, script: Script, size: TextSize) -> Reading {
+pub fn reading_of(
+  space: Workspace,
+  window: Extent,
+  script: Script,
+  text_size: TextSize,
+) -> Reading {
   claim never panics except ["deep recursion"]
   claim terminates
-  claim if lay_out(space, window, :ltr, size) returns placed {
-    is_seen_in(result, placed, space, script, size)
+  claim if lay_out(space, window, :ltr, text_size) returns placed {
+    is_seen_in(result, placed, space, script, text_size)
   }
 
   // There's a figure just when there's text in that language to read.
-  claim if lay_out(space, window, :ltr, size) returns placed {
+  claim if lay_out(space, window, :ltr, text_size) returns placed {
     (result is :characters(_)) == any it in placed.panes { is_in(it.pane, script) }
   }
 
-  if main_pane(lay_out(space, window, :ltr, size), space.fold_order, script) is some(main) {
-    return :characters(characters_per_line(main.area.width, script, size))
+  if main_pane(lay_out(space, window, :ltr, text_size), space.fold_order, script) is some(main) {
+    return :characters(characters_per_line(main.area.width, script, text_size))
   }
 
   if space.root.panes().any(pane => script_of(pane.content) == script) { :folded } else { :no_pane }
@@ -83,17 +88,17 @@ pub proof fn readings_match_previews(
   window: Extent,
   direction: Direction,
   script: Script,
-  size: TextSize,
+  text_size: TextSize,
 ) {
-  claim if reading_of(space, window, script, size) returns reading
-      and lay_out(space, window, direction, size) returns placed {
-    is_seen_in(reading, placed, space, script, size)
+  claim if reading_of(space, window, script, text_size) returns reading
+      and lay_out(space, window, direction, text_size) returns placed {
+    is_seen_in(reading, placed, space, script, text_size)
   }
 
   // A reading depends only on the panes and their widths, which mirroring keeps.
-  mirroring_keeps_sizes(space, window, size)
-  if lay_out(space, window, :ltr, size) returns ltr
-      and lay_out(space, window, direction, size) returns placed {
+  mirroring_keeps_sizes(space, window, text_size)
+  if lay_out(space, window, :ltr, text_size) returns ltr
+      and lay_out(space, window, direction, text_size) returns placed {
     prove placed.panes.size == ltr.panes.size and every i, it in ltr.panes {
       placed.panes[i].pane == it.pane and placed.panes[i].area.width == it.area.width
     }
@@ -109,17 +114,18 @@ pub proof fn readings_match_previews(
 pub spec fn reads_well(reading: Reading) -> Bool { reading is :characters(n) and 45 <= n <= 75 }
 
 // Each language on each screen earns a point if its lines are of a readable length.
-pub fn score(space: Workspace, screens: [Screen], size: TextSize) -> Int {
+pub fn score(space: Workspace, screens: [Screen], text_size: TextSize) -> Int {
   claim never panics except ["deep recursion"]
   claim terminates
   claim result == screens.sum(screen => {
     window = Extent { width: screen.width, height: screen.height }
-    (if reads_well(reading_of(space, window, :persian, size)) { 1 } else { 0 })
-      + if reads_well(reading_of(space, window, :english, size)) { 1 } else { 0 }
+    (if reads_well(reading_of(space, window, :persian, text_size)) { 1 } else { 0 })
+      + if reads_well(reading_of(space, window, :english, text_size)) { 1 } else { 0 }
   })
 
   screens.sum(screen => Script.all.count(script => {
-    reading_of(space, screen.size(), script, size) is :characters(n) and comfort(n) == :readable
+    reading_of(space, screen.size(), script, text_size) is :characters(n)
+      and comfort(n) == :readable
   }))
 }
 
@@ -131,14 +137,14 @@ pub fn curve(
   space: Workspace,
   height: Height,
   script: Script,
-  size: TextSize,
+  text_size: TextSize,
 ) -> List<List<Point>> {
   claim never panics except ["deep recursion"]
   claim terminates
   claim every piece in result {
     every point in piece {
       narrowest <= point.width <= widest
-        and reading_of(space, Extent { width: point.width, height }, script, size)
+        and reading_of(space, Extent { width: point.width, height }, script, text_size)
           == :characters(point.characters)
     }
   }
@@ -161,7 +167,7 @@ pub fn curve(
 
   var pieces = List<List<Point>>()
   for band in reverse bands(space, height, narrowest, widest) {
-    piece = piece_across(band, space, height, script, size)
+    piece = piece_across(band, space, height, script, text_size)
     if not piece.is_empty() { pieces.push(piece) }
   }
 
@@ -173,12 +179,12 @@ fn piece_across(
   space: Workspace,
   height: Height,
   script: Script,
-  size: TextSize,
+  text_size: TextSize,
 ) -> List<Point> {
   proved require narrowest <= band.from and is_true_of(band, space, height)
   claim every point in result {
     band.from <= point.width <= band.to
-      and reading_of(space, Extent { width: point.width, height }, script, size)
+      and reading_of(space, Extent { width: point.width, height }, script, text_size)
         == :characters(point.characters)
   }
 
@@ -191,19 +197,24 @@ fn piece_across(
     invariant every i, point in piece { point.width == widths[i] }
 
     window = Extent { width, height }
-    reading = reading_of(space, window, script, size)
-    proof has_figure_if_shown(space, window, script, size)
+    reading = reading_of(space, window, script, text_size)
+    proof has_figure_if_shown(space, window, script, text_size)
     if reading is :characters(characters) { piece.push(Point { width, characters }) }
   }
 
   piece
 }
 
-proof fn has_figure_if_shown(space: Workspace, window: Extent, script: Script, size: TextSize) {
-  claim (reading_of(space, window, script, size) is :characters(_))
+proof fn has_figure_if_shown(
+  space: Workspace,
+  window: Extent,
+  script: Script,
+  text_size: TextSize,
+) {
+  claim (reading_of(space, window, script, text_size) is :characters(_))
     == has_text(space, survivors(space.root, space.fold_order, window), script)
 
-  if lay_out(space, window, :ltr, size) returns placed {
+  if lay_out(space, window, :ltr, text_size) returns placed {
     prove (any it in placed.panes { is_in(it.pane, script) })
       == has_text(space, survivors(space.root, space.fold_order, window), script)
   }

@@ -41,45 +41,51 @@ pub spec fn divides(line: Line, group: Group, frame: Frame) -> Bool {
 
 // No part of a row is over its maximum while another is under its own or has none. If one is over,
 // it's the one that would go first.
-pub spec fn keeps_maximums(line: Line, parts: [Node], shown: [Id], size: TextSize) -> Bool {
+pub spec fn keeps_maximums(line: Line, parts: [Node], shown: [Id], text_size: TextSize) -> Bool {
   opaque
   parts.size == line.spans.size and every i, part in parts {
-    if maximum_of(part, shown, size) is some(most) and line.spans[i] > most {
-      goes_first(parts, i, shown)
-        and every j, other in parts { j == i or maximum_of(other, shown, size) == line.spans[j] }
+    if maximum_of(part, shown, text_size) is some(most) and line.spans[i] > most {
+      goes_first(parts, i, shown) and every j, other in parts {
+        j == i or maximum_of(other, shown, text_size) == line.spans[j]
+      }
     }
   }
 }
 
-proof fn ceilings_keep_maximums(line: Line, group: Group, shown: [Id], size: TextSize) {
-  require line.axis == :across and group.axis == :across and has_ceilings(line, group, shown, size)
-  claim keeps_maximums(line, group.children, shown, size)
+proof fn ceilings_keep_maximums(line: Line, group: Group, shown: [Id], text_size: TextSize) {
+  require line.axis == :across
+    and group.axis == :across
+    and has_ceilings(line, group, shown, text_size)
+  claim keeps_maximums(line, group.children, shown, text_size)
 
   prove every i, part in group.children {
-    if maximum_of(part, shown, size) is some(most) and line.spans[i] > most {
+    if maximum_of(part, shown, text_size) is some(most) and line.spans[i] > most {
       goes_first(group.children, i, shown) and every j, other in group.children {
-        j == i or maximum_of(other, shown, size) == line.spans[j]
+        j == i or maximum_of(other, shown, text_size) == line.spans[j]
       }
     }
   } by {
-    if maximum_of(part, shown, size) is some(limit) and line.spans[i] > limit {
-      others_are_full(line, group, shown, size, i)
+    if maximum_of(part, shown, text_size) is some(limit) and line.spans[i] > limit {
+      others_are_full(line, group, shown, text_size, i)
     }
   }
 }
 
-proof fn others_are_full(line: Line, group: Group, shown: [Id], size: TextSize, over: Size) {
-  require line.axis == :across and group.axis == :across and has_ceilings(line, group, shown, size)
+proof fn others_are_full(line: Line, group: Group, shown: [Id], text_size: TextSize, over: Size) {
+  require line.axis == :across
+    and group.axis == :across
+    and has_ceilings(line, group, shown, text_size)
   require over < group.children.size and over < line.spans.size
-  require maximum_of(group.children[over], shown, size) is some(most) and line.spans[over] > most
+  require maximum_of(group.children[over], shown, text_size) is some(most)
+    and line.spans[over] > most
   claim goes_first(group.children, over, shown)
   claim every j, other in group.children {
-    j == over or maximum_of(other, shown, size) == line.spans[j]
+    j == over or maximum_of(other, shown, text_size) == line.spans[j]
   }
 
-  parts = group.children.map(child => maximum_of(child, shown, size))
+  parts = group.children.map(child => maximum_of(child, shown, text_size))
   whole = line.area.width + gap
-  prove line.most[over] == ceiling_of(group, line.area.width, shown, size, over)
+  prove line.most[over] == ceiling_of(group, line.area.width, shown, text_size, over)
 
   // A part's due is its maximum, and for the one that's over, what's left as well.
   left_over = whole - parts.sum(part => part else 0)

@@ -16,18 +16,18 @@ part proofs/directions
 
 // The two previews have the same panes and dividers, with the same sizes and tops. Unless some row
 // always runs one way, each is the other's mirror image.
-pub proof fn mirroring_keeps_sizes(space: Workspace, window: Extent, size: TextSize) {
-  claim if lay_out(space, window, :ltr, size) returns ltr
-      and lay_out(space, window, :rtl, size) returns rtl {
+pub proof fn mirroring_keeps_sizes(space: Workspace, window: Extent, text_size: TextSize) {
+  claim if lay_out(space, window, :ltr, text_size) returns ltr
+      and lay_out(space, window, :rtl, text_size) returns rtl {
     is_counterpart(rtl, ltr, window, runs_with_preview(space.root))
   }
 
   shown = survivors(space.root, space.fold_order, window)
   is_mirrored = runs_with_preview(space.root)
-  if arranged(space, window, :ltr, size) returns ltr
-      and arranged(space, window, :rtl, size) returns rtl
+  if arranged(space, window, :ltr, text_size) returns ltr
+      and arranged(space, window, :rtl, text_size) returns rtl
       and fits_in(space.root, shown, window) {
-    are_counterparts(rtl, ltr, space, window, size, is_mirrored)
+    are_counterparts(rtl, ltr, space, window, text_size, is_mirrored)
   }
 }
 
@@ -86,19 +86,19 @@ pub proof fn rows_keep_their_order(
   space: Workspace,
   window: Extent,
   direction: Direction,
-  size: TextSize,
+  text_size: TextSize,
 ) {
-  claim if lay_out(space, window, direction, size) returns placed and placed.panes.size > 1 {
+  claim if lay_out(space, window, direction, text_size) returns placed and placed.panes.size > 1 {
     is_in_order(placed.panes, space.root, direction)
   }
 
   shown = survivors(space.root, space.fold_order, window)
-  if lay_out(space, window, direction, size) returns placed {
+  if lay_out(space, window, direction, text_size) returns placed {
     ids_are_distinct(space)
     prove shown_panes(space.root, shown).all_distinct(pane => pane.id)
     prove is_drawn_once(placed.panes, shown)
     if placed.panes.size > 1 {
-      depiction_is_in_order(placed, space.root, frame_for(space, window, direction, size))
+      depiction_is_in_order(placed, space.root, frame_for(space, window, direction, text_size))
     }
   }
 }

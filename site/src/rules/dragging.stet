@@ -24,9 +24,9 @@ pub fn dragged(
   window: Extent,
   path: [Size],
   distance: Int,
-  size: TextSize,
+  text_size: TextSize,
 ) -> Workspace {
-  spec frame = frame_for(space, window, :ltr, size)
+  spec frame = frame_for(space, window, :ltr, text_size)
   claim never panics except ["deep recursion"]
   claim terminates
   claim result.fold_order == space.fold_order and differ_in_weights(result.root, space.root)
@@ -36,7 +36,7 @@ pub fn dragged(
 
   // No size depends on the preview's direction, so this works in just one.
   shown = space.shown_in(window)
-  ltr = Frame { area: window.area(), shown, text_size: size, direction: :ltr }
+  ltr = Frame { area: window.area(), shown, text_size, direction: :ltr }
   proof can_be_measured(space, shown)
   root = moved(space.root, ltr, path, distance)
   proof weights_keep_panes(root, space.root)
@@ -52,13 +52,13 @@ pub proof fn divider_follows_pointer(
   direction: Direction,
   path: List<Size>,
   distance: Int,
-  size: TextSize,
+  text_size: TextSize,
 ) {
-  claim if dragged(space, window, path, distance, size) returns changed
-      and lay_out(space, window, :ltr, size) returns _
-      and lay_out(changed, window, :ltr, size) returns _
-      and lay_out(space, window, direction, size) returns before
-      and lay_out(changed, window, direction, size) returns after {
+  claim if dragged(space, window, path, distance, text_size) returns changed
+      and lay_out(space, window, :ltr, text_size) returns _
+      and lay_out(changed, window, :ltr, text_size) returns _
+      and lay_out(space, window, direction, text_size) returns before
+      and lay_out(changed, window, direction, text_size) returns after {
     every was in before.dividers {
       has_path(after, was.path) and every now in after.dividers {
         if was.path == path and now.path == path { follows(was.divider, now.divider, distance) }
@@ -66,10 +66,10 @@ pub proof fn divider_follows_pointer(
     }
   }
 
-  if dragged(space, window, path, distance, size) returns changed {
+  if dragged(space, window, path, distance, text_size) returns changed {
     weights_fold_nothing(changed.root, space.root, space.fold_order, window)
-    weights_lose_no_divider(changed, space, window, direction, size)
-    drags_either_way(space, changed, window, direction, path, distance, size)
+    weights_lose_no_divider(changed, space, window, direction, text_size)
+    drags_either_way(space, changed, window, direction, path, distance, text_size)
   }
 }
 
@@ -80,25 +80,25 @@ pub proof fn other_panes_stay_put(
   direction: Direction,
   path: List<Size>,
   distance: Int,
-  size: TextSize,
+  text_size: TextSize,
 ) {
-  spec frame = frame_for(space, window, direction, size)
-  claim if dragged(space, window, path, distance, size) returns changed
-      and lay_out(space, window, :ltr, size) returns _
-      and lay_out(changed, window, :ltr, size) returns _
-      and lay_out(space, window, direction, size) returns before
-      and lay_out(changed, window, direction, size) returns after {
+  spec frame = frame_for(space, window, direction, text_size)
+  claim if dragged(space, window, path, distance, text_size) returns changed
+      and lay_out(space, window, :ltr, text_size) returns _
+      and lay_out(changed, window, :ltr, text_size) returns _
+      and lay_out(space, window, direction, text_size) returns before
+      and lay_out(changed, window, direction, text_size) returns after {
     after.panes.map(it => it.pane) == before.panes.map(it => it.pane) and every it in after.panes {
       before.panes.has(it) or is_disturbed(it.pane, space.root, frame, path, distance)
     }
   }
 
-  if dragged(space, window, path, distance, size) returns changed {
-    drags_either_way(space, changed, window, direction, path, distance, size)
-    if lay_out(space, window, :ltr, size) returns _
-        and lay_out(changed, window, :ltr, size) returns _
-        and lay_out(space, window, direction, size) returns _ {
-      keeps_drawn_panes(space, changed, window, direction, path, distance, size)
+  if dragged(space, window, path, distance, text_size) returns changed {
+    drags_either_way(space, changed, window, direction, path, distance, text_size)
+    if lay_out(space, window, :ltr, text_size) returns _
+        and lay_out(changed, window, :ltr, text_size) returns _
+        and lay_out(space, window, direction, text_size) returns _ {
+      keeps_drawn_panes(space, changed, window, direction, path, distance, text_size)
     }
   }
 }

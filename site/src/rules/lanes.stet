@@ -18,16 +18,16 @@ pub fn runs_of(
   space: Workspace,
   height: Pixels,
   bands: [Band],
-  size: TextSize,
+  text_size: TextSize,
 ) -> List<Run> {
   var runs = List<Run>()
   for band in bands.reversed() {
     if not band.shown.has(pane.id) { continue }
-    roomy_from = first_width_over(pane.min_width, pane, space, height, band, size)
-    (full_from, over_from) = match widest_width(pane, size) {
+    roomy_from = first_width_over(pane.min_width, pane, space, height, band, text_size)
+    (full_from, over_from) = match widest_width(pane, text_size) {
       some(most) => (
-        first_width_over(most - 1, pane, space, height, band, size),
-        first_width_over(most, pane, space, height, band, size),
+        first_width_over(most - 1, pane, space, height, band, text_size),
+        first_width_over(most, pane, space, height, band, text_size),
       )
       none => (band.to + 1, band.to + 1)
     }
@@ -70,16 +70,21 @@ fn first_width_over(
   space: Workspace,
   height: Pixels,
   band: Band,
-  size: TextSize,
+  text_size: TextSize,
 ) -> Int {
   // Most bands are the same from end to end, and a drag works this out at every move.
-  if is_over(limit, pane, space, Extent { width: band.from, height }, size) { return band.from }
-  if not is_over(limit, pane, space, Extent { width: band.to, height }, size) { return band.to + 1 }
+  if is_over(limit, pane, space, Extent { width: band.from, height }, text_size) {
+    return band.from
+  }
+
+  if not is_over(limit, pane, space, Extent { width: band.to, height }, text_size) {
+    return band.to + 1
+  }
 
   var low = band.from + 1, high: Int = band.to
   while low < high {
     width = (low + high) / 2
-    if is_over(limit, pane, space, Extent { width, height }, size) {
+    if is_over(limit, pane, space, Extent { width, height }, text_size) {
       high = width
     } else {
       low = width + 1
@@ -89,7 +94,7 @@ fn first_width_over(
   low
 }
 
-fn is_over(limit: Int, pane: Pane, space: Workspace, window: Extent, size: TextSize) -> Bool {
-  lay_out(space, window, :ltr, size).panes
+fn is_over(limit: Int, pane: Pane, space: Workspace, window: Extent, text_size: TextSize) -> Bool {
+  lay_out(space, window, :ltr, text_size).panes
     .any(it => it.pane.id == pane.id and it.area.width > limit)
 }

@@ -16,10 +16,10 @@ pub fn lay_out(
   space: Workspace,
   window: Extent,
   direction: Direction,
-  size: TextSize,
+  text_size: TextSize,
 ) -> Arrangement {
   spec shown = survivors(space.root, space.fold_order, window)
-  spec frame = frame_for(space, window, direction, size)
+  spec frame = frame_for(space, window, direction, text_size)
   claim never panics except ["deep recursion"]
   claim terminates
 
@@ -45,7 +45,7 @@ pub fn lay_out(
   // and each row runs its own way or else the preview's.
   claim if result.panes.size > 1 { depicts(result, space.root, frame) }
 
-  placed = arranged(space, window, direction, size)
+  placed = arranged(space, window, direction, text_size)
   proof is_depicted(placed, space.root, frame)
   proof only_needed_folds(space, window, ids_in(placed))
   placed
@@ -55,7 +55,7 @@ pub fn arranged(
   space: Workspace,
   window: Extent,
   direction: Direction,
-  size: TextSize,
+  text_size: TextSize,
 ) -> Arrangement {
   spec shown_ids = survivors(space.root, space.fold_order, window)
   claim fills(result, window.area())
@@ -63,7 +63,7 @@ pub fn arranged(
   claim result.panes.size == 1 or every it in result.panes { has_minimum(it) }
   claim result.panes.map(it => it.pane) == shown_panes(space.root, shown_ids)
   claim if fits_in(space.root, shown_ids, window) {
-    follows_lines(result, space.root, frame_for(space, window, direction, size))
+    follows_lines(result, space.root, frame_for(space, window, direction, text_size))
   } else {
     result.panes.size == 1 and result.panes[0].area == window.area() and result.dividers.is_empty()
   }
@@ -83,7 +83,7 @@ pub fn arranged(
   proof folds_with_its_panes(space.root, :down, shown)
   proof can_be_measured(space, shown)
   if space.root.fits(shown, window) {
-    return place(space.root, Frame { area: window.area(), shown, text_size: size, direction })
+    return place(space.root, Frame { area: window.area(), shown, text_size, direction })
   }
 
   // Not even the last pane fits, so it's squeezed into what there is.

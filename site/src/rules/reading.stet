@@ -30,19 +30,23 @@ pub table script_of(content: Content) -> Script? {
   else     => none
 }
 
-pub fn characters_per_line(width: Pixels, script: Script, size: TextSize) -> Size {
+pub fn characters_per_line(width: Pixels, script: Script, text_size: TextSize) -> Size {
   spec room = max(width - 2 * margin, 0) * 100
-  claim result * script.advance * size <= room < (result + 1) * script.advance * size
+  claim result * script.advance * text_size <= room < (result + 1) * script.advance * text_size
 
-  max(width - 2 * margin, 0) * 100 / (script.advance * size)
+  max(width - 2 * margin, 0) * 100 / (script.advance * text_size)
 }
 
 // The narrowest width that holds this many characters on a line.
-pub fn width_for(characters: MaximumCharacters, script: Script, size: TextSize) -> MaximumPixels {
-  claim characters_per_line(result, script, size) == characters
-  claim characters_per_line(result - 1, script, size) < characters
+pub fn width_for(
+  characters: MaximumCharacters,
+  script: Script,
+  text_size: TextSize,
+) -> MaximumPixels {
+  claim characters_per_line(result, script, text_size) == characters
+  claim characters_per_line(result - 1, script, text_size) < characters
 
-  (characters * script.advance * size).ceil_div(100) + 2 * margin
+  (characters * script.advance * text_size).ceil_div(100) + 2 * margin
 }
 
 pub fn comfort(characters: Int) -> Comfort {

@@ -29,18 +29,18 @@ pub table Fullness | label: Str {
   over             | "too wide"
 }
 
-pub fn fullness_of(placed: PlacedPane, size: TextSize) -> Fullness {
-  spec most = given_width(placed.pane, size).map(given => max(given, placed.pane.min_width))
+pub fn fullness_of(placed: PlacedPane, text_size: TextSize) -> Fullness {
+  spec most = given_width(placed.pane, text_size).map(given => max(given, placed.pane.min_width))
   claim (result == :full) == (most == placed.area.width)
   claim (result == :over) == (most is some(width) and placed.area.width > width)
 
-  widest = widest_width(placed.pane, size) else return :under
+  widest = widest_width(placed.pane, text_size) else return :under
   if placed.area.width < widest { return :under }
   if placed.area.width == widest { :full } else { :over }
 }
 
-pub fn report(space: Workspace, window: Extent, size: TextSize) -> Text {
-  drawn = lay_out(space, window, :ltr, size).panes
+pub fn report(space: Workspace, window: Extent, text_size: TextSize) -> Text {
+  drawn = lay_out(space, window, :ltr, text_size).panes
   folded = space.names(space.fold_order.filter(id => not drawn.any(it => it.pane.id == id)))
   sentences = [
     if folded.is_empty() {
@@ -59,12 +59,12 @@ pub fn report(space: Workspace, window: Extent, size: TextSize) -> Text {
       "",
     ),
     sentence(
-      names_where(drawn, it => fullness_of(it, size) == :full),
+      names_where(drawn, it => fullness_of(it, text_size) == :full),
       "is at its maximum",
       "are at their maximums",
     ),
     sentence(
-      names_where(drawn, it => fullness_of(it, size) == :over),
+      names_where(drawn, it => fullness_of(it, text_size) == :over),
       "is too wide",
       "are too wide",
     ),

@@ -6,23 +6,23 @@ spec fn is_limited(most: Int?, least: Int) -> Bool {
   if most is some(it) { least <= it <= 100 * least } else { least > 0 }
 }
 
-proof fn maximum_is_limited(node: Node, shown: [Id], size: TextSize) {
-  claim is_limited(maximum_of(node, shown, size), span_of(node, :across, shown))
+proof fn maximum_is_limited(node: Node, shown: [Id], text_size: TextSize) {
+  claim is_limited(maximum_of(node, shown, text_size), span_of(node, :across, shown))
 
   if node.part is :group(group) {
     prove every child in group.children {
-      is_limited(maximum_of(child, shown, size), span_of(child, :across, shown))
+      is_limited(maximum_of(child, shown, text_size), span_of(child, :across, shown))
     } by {
-      maximum_is_limited(child, shown, size)
+      maximum_is_limited(child, shown, text_size)
     }
   }
 }
 
-proof fn parts_are_limited(children: [Node], parts: [Span?], shown: [Id], size: TextSize) {
+proof fn parts_are_limited(children: [Node], parts: [Span?], shown: [Id], text_size: TextSize) {
   require parts.size == children.size
-    and every i, child in children { parts[i] == maximum_of(child, shown, size) }
+    and every i, child in children { parts[i] == maximum_of(child, shown, text_size) }
   claim every i, child in children { is_limited(parts[i], span_of(child, :across, shown)) } by {
-    maximum_is_limited(child, shown, size)
+    maximum_is_limited(child, shown, text_size)
   }
 
   claim every n in 0..=parts.size {

@@ -149,11 +149,11 @@ proof fn are_counterparts(
   ltr: Arrangement,
   space: Workspace,
   window: Extent,
-  size: TextSize,
+  text_size: TextSize,
   is_mirrored: Bool,
 ) {
-  spec rtl_frame = frame_for(space, window, :rtl, size)
-  spec ltr_frame = frame_for(space, window, :ltr, size)
+  spec rtl_frame = frame_for(space, window, :rtl, text_size)
+  spec ltr_frame = frame_for(space, window, :ltr, text_size)
 
   require follows_lines(rtl, space.root, rtl_frame)
   require follows_lines(ltr, space.root, ltr_frame)

@@ -42,16 +42,16 @@ proof fn weights_keep_panes(a: Node, b: Node) {
   }
 }
 
-proof fn weights_keep_maximums(a: Node, b: Node, shown: [Id], size: TextSize) {
+proof fn weights_keep_maximums(a: Node, b: Node, shown: [Id], text_size: TextSize) {
   require differ_in_weights(a, b)
-  claim maximum_of(a, shown, size) == maximum_of(b, shown, size)
+  claim maximum_of(a, shown, text_size) == maximum_of(b, shown, text_size)
 
   weights_keep_spans(a, b, :across, shown)
   if a.part is :group(first) and b.part is :group(second) {
     prove every i, child in first.children {
-      maximum_of(child, shown, size) == maximum_of(second.children[i], shown, size)
+      maximum_of(child, shown, text_size) == maximum_of(second.children[i], shown, text_size)
     } by {
-      weights_keep_maximums(child, second.children[i], shown, size)
+      weights_keep_maximums(child, second.children[i], shown, text_size)
     }
   }
 }
@@ -116,22 +116,22 @@ proof fn weights_lose_no_divider(
   b: Workspace,
   window: Extent,
   direction: Direction,
-  size: TextSize,
+  text_size: TextSize,
 ) {
   require differ_in_weights(a.root, b.root) and a.fold_order == b.fold_order
-  claim if lay_out(a, window, direction, size) returns after
-      and lay_out(b, window, direction, size) returns before {
+  claim if lay_out(a, window, direction, text_size) returns after
+      and lay_out(b, window, direction, text_size) returns before {
     every way: Way {
       if has_path(before, way.path) { has_path(after, way.path) }
     }
   }
 
-  frame = frame_for(b, window, direction, size)
+  frame = frame_for(b, window, direction, text_size)
   weights_fold_nothing(a.root, b.root, b.fold_order, window)
   weights_keep_spans(a.root, b.root, :across, frame.shown)
   weights_keep_spans(a.root, b.root, :down, frame.shown)
-  if arranged(a, window, direction, size) returns after
-      and arranged(b, window, direction, size) returns before {
+  if arranged(a, window, direction, text_size) returns after
+      and arranged(b, window, direction, text_size) returns before {
     prove every way: Way {
       if has_path(before, way.path) { has_path(after, way.path) }
     } by {
@@ -188,9 +188,9 @@ proof fn keeps_drawn_panes(
   direction: Direction,
   path: [Size],
   distance: Int,
-  size: TextSize,
+  text_size: TextSize,
 ) {
-  spec frame = frame_for(was, window, direction, size)
+  spec frame = frame_for(was, window, direction, text_size)
 
   require now.fold_order == was.fold_order and differ_in_weights(now.root, was.root)
   require keeps_other_weights(was.root, now.root, path)
@@ -198,8 +198,8 @@ proof fn keeps_drawn_panes(
     pushes_its_line(was.root, now.root, frame, path, distance)
   }
 
-  claim if lay_out(was, window, direction, size) returns before
-      and lay_out(now, window, direction, size) returns after {
+  claim if lay_out(was, window, direction, text_size) returns before
+      and lay_out(now, window, direction, text_size) returns after {
     after.panes.map(it => it.pane) == before.panes.map(it => it.pane) and every it in after.panes {
       before.panes.has(it) or is_disturbed(it.pane, was.root, frame, path, distance)
     }
@@ -209,8 +209,8 @@ proof fn keeps_drawn_panes(
   weights_keep_panes(now.root, was.root)
   weights_keep_spans(now.root, was.root, :across, frame.shown)
   weights_keep_spans(now.root, was.root, :down, frame.shown)
-  if arranged(was, window, direction, size) returns first
-      and arranged(now, window, direction, size) returns second {
+  if arranged(was, window, direction, text_size) returns first
+      and arranged(now, window, direction, text_size) returns second {
     prove every it in second.panes {
       first.panes.has(it) or is_disturbed(it.pane, was.root, frame, path, distance)
     } by {
@@ -322,18 +322,18 @@ proof fn drags_either_way(
   direction: Direction,
   path: [Size],
   distance: Int,
-  size: TextSize,
+  text_size: TextSize,
 ) {
-  spec frame = frame_for(was, window, direction, size)
-  spec ltr = frame_for(was, window, :ltr, size)
+  spec frame = frame_for(was, window, direction, text_size)
+  spec ltr = frame_for(was, window, :ltr, text_size)
 
   require now.fold_order == was.fold_order and differ_in_weights(now.root, was.root)
   require keeps_other_weights(was.root, now.root, path)
   require pushes_its_line(was.root, now.root, ltr, path, distance)
 
-  claim if lay_out(was, window, :ltr, size) returns _
-      and lay_out(now, window, :ltr, size) returns _
-      and lay_out(was, window, direction, size) returns _
+  claim if lay_out(was, window, :ltr, text_size) returns _
+      and lay_out(now, window, :ltr, text_size) returns _
+      and lay_out(was, window, direction, text_size) returns _
       and fits_in(was.root, frame.shown, window) {
     pushes_its_line(was.root, now.root, frame, path, distance)
       and has_moved(was.root, now.root, frame, path, distance)
@@ -341,9 +341,9 @@ proof fn drags_either_way(
 
   weights_fold_nothing(now.root, was.root, was.fold_order, window)
   weights_keep_spans(now.root, was.root, :across, frame.shown)
-  if arranged(was, window, :ltr, size) returns first
-      and arranged(now, window, :ltr, size) returns second
-      and arranged(was, window, direction, size) returns other
+  if arranged(was, window, :ltr, text_size) returns first
+      and arranged(now, window, :ltr, text_size) returns second
+      and arranged(was, window, direction, text_size) returns other
       and fits_in(was.root, frame.shown, window) {
     prove follows_lines(first, was.root, ltr)
     prove follows_lines(second, now.root, ltr)
