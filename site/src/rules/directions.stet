@@ -6,7 +6,7 @@ import ./arrangement {
 import ./depiction { depicts }
 import ./frame { Frame, frame_for }
 import ./geometry { Area, Direction, Extent }
-import ./layout { arranged, lay_out }
+import ./layout { lay_out }
 import ./line { Divider, Line, cell_in, divider_in }
 import ./reading { TextSize }
 import ./tree { Group, Id, Node, fits_in, folds_with_its_panes, panes_in }
@@ -24,8 +24,8 @@ pub proof fn mirroring_keeps_sizes(space: Workspace, window: Extent, text_size: 
 
   shown = survivors(space.root, space.fold_order, window)
   is_mirrored = runs_with_preview(space.root)
-  if arranged(space, window, :ltr, text_size) returns ltr
-      and arranged(space, window, :rtl, text_size) returns rtl
+  if lay_out(space, window, :ltr, text_size) returns ltr
+      and lay_out(space, window, :rtl, text_size) returns rtl
       and fits_in(space.root, shown, window) {
     are_counterparts(rtl, ltr, space, window, text_size, is_mirrored)
   }

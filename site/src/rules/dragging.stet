@@ -8,7 +8,7 @@ import ./depiction { has_each_part }
 import ./directions { are_alike, has_same_shares, lines_match }
 import ./frame { Frame, frame_for }
 import ./geometry { Area, Axis, Direction, Extent }
-import ./layout { arranged, lay_out }
+import ./layout { lay_out }
 import ./line { Divider, Line, Span, cell_in, divider_in, spare_is_a_difference }
 import ./pushing { is_pushed, is_reached, weights_after_push }
 import ./reading { TextSize }

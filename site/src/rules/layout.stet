@@ -45,52 +45,40 @@ pub fn lay_out(
   // and each row runs its own way or else the preview's.
   claim if result.panes.size > 1 { depicts(result, space.root, frame) }
 
-  placed = arranged(space, window, direction, text_size)
-  proof is_depicted(placed, space.root, frame)
-  proof only_needed_folds(space, window, ids_in(placed))
-  placed
-}
-
-pub fn arranged(
-  space: Workspace,
-  window: Extent,
-  direction: Direction,
-  text_size: TextSize,
-) -> Arrangement {
-  spec shown_ids = survivors(space.root, space.fold_order, window)
-  claim fills(result, window.area())
-  claim every id: Id { ids_in(result).has(id) == shown_ids.has(id) }
-  claim result.panes.size == 1 or every it in result.panes { has_minimum(it) }
-  claim result.panes.map(it => it.pane) == shown_panes(space.root, shown_ids)
-  claim if fits_in(space.root, shown_ids, window) {
-    follows_lines(result, space.root, frame_for(space, window, direction, text_size))
+  // The proofs in directions.stet and dragging.stet build on this, which says how it's worked out.
+  claim if fits_in(space.root, shown, window) {
+    follows_lines(result, space.root, frame)
   } else {
     result.panes.size == 1 and result.panes[0].area == window.area() and result.dividers.is_empty()
   }
 
-  shown = space.shown_in(window)
+  kept = space.shown_in(window)
 
   // The folding order names only panes that are in the tree, so each one that's kept gets drawn.
-  prove every id in shown {
+  prove every id in kept {
     any pane in panes_in(space.root) { pane.id == id }
   }
 
-  prove every id in shown {
-    any pane in shown_panes(space.root, shown) { pane.id == id }
+  prove every id in kept {
+    any pane in shown_panes(space.root, kept) { pane.id == id }
   }
 
-  proof folds_with_its_panes(space.root, :across, shown)
-  proof folds_with_its_panes(space.root, :down, shown)
-  proof can_be_measured(space, shown)
-  if space.root.fits(shown, window) {
-    return place(space.root, Frame { area: window.area(), shown, text_size, direction })
+  proof folds_with_its_panes(space.root, :across, kept)
+  proof folds_with_its_panes(space.root, :down, kept)
+  proof can_be_measured(space, kept)
+  placed = if space.root.fits(kept, window) {
+    place(space.root, Frame { area: window.area(), shown: kept, text_size, direction })
+  } else {
+    // Not even the last pane fits, so it's squeezed into what there is.
+    pane = space.pane(kept[0]) else panic("the folding order names only panes")
+    proof ids_are_distinct(space)
+    proof is_the_only_one(panes_in(space.root), pane, kept)
+    Arrangement { panes: [PlacedPane { pane, area: window.area() }] }
   }
 
-  // Not even the last pane fits, so it's squeezed into what there is.
-  pane = space.pane(shown[0]) else panic("the folding order names only panes")
-  proof ids_are_distinct(space)
-  proof is_the_only_one(panes_in(space.root), pane, shown)
-  Arrangement { panes: [PlacedPane { pane, area: window.area() }] }
+  proof is_depicted(placed, space.root, frame)
+  proof only_needed_folds(space, window, ids_in(placed))
+  placed
 }
 
 proof fn only_needed_folds(space: Workspace, window: Extent, drawn: [Id]) {

@@ -130,8 +130,8 @@ proof fn weights_lose_no_divider(
   weights_fold_nothing(a.root, b.root, b.fold_order, window)
   weights_keep_spans(a.root, b.root, :across, frame.shown)
   weights_keep_spans(a.root, b.root, :down, frame.shown)
-  if arranged(a, window, direction, text_size) returns after
-      and arranged(b, window, direction, text_size) returns before {
+  if lay_out(a, window, direction, text_size) returns after
+      and lay_out(b, window, direction, text_size) returns before {
     prove every way: Way {
       if has_path(before, way.path) { has_path(after, way.path) }
     } by {
@@ -209,8 +209,8 @@ proof fn keeps_drawn_panes(
   weights_keep_panes(now.root, was.root)
   weights_keep_spans(now.root, was.root, :across, frame.shown)
   weights_keep_spans(now.root, was.root, :down, frame.shown)
-  if arranged(was, window, direction, text_size) returns first
-      and arranged(now, window, direction, text_size) returns second {
+  if lay_out(was, window, direction, text_size) returns first
+      and lay_out(now, window, direction, text_size) returns second {
     prove every it in second.panes {
       first.panes.has(it) or is_disturbed(it.pane, was.root, frame, path, distance)
     } by {
@@ -341,9 +341,9 @@ proof fn drags_either_way(
 
   weights_fold_nothing(now.root, was.root, was.fold_order, window)
   weights_keep_spans(now.root, was.root, :across, frame.shown)
-  if arranged(was, window, :ltr, text_size) returns first
-      and arranged(now, window, :ltr, text_size) returns second
-      and arranged(was, window, direction, text_size) returns other
+  if lay_out(was, window, :ltr, text_size) returns first
+      and lay_out(now, window, :ltr, text_size) returns second
+      and lay_out(was, window, direction, text_size) returns other
       and fits_in(was.root, frame.shown, window) {
     prove follows_lines(first, was.root, ltr)
     prove follows_lines(second, now.root, ltr)
