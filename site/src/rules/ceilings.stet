@@ -1,6 +1,6 @@
 // The most room that each part of a row may have. All of it is measured in spans, as in tree.stet.
 import ./geometry { gap }
-import ./line { Span, are_limits }
+import ./line { Span, are_limits, max_stretch }
 import ./maximums { widest_width }
 import ./reading { TextSize }
 import ./shares { Pixels }

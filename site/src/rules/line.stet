@@ -8,6 +8,10 @@ pub type Weight = Int where 1 <= it <= max_pixels, "A weight is from 1 to 10,000
 // like that, parts just add up, to a line's length and one divider more.
 pub type Span = Int where it == 0 or it > gap
 
+// A part that shows spans at least a pixel and a divider, so its weight and the most that it may
+// have are at most this many times that. Proofs use it to show that their sums can't overflow.
+pub const max_stretch = (max_pixels + gap).ceil_div(1 + gap)
+
 // `least` is the span that each part needs, `most` is all that it may have, and `spans` is what it
 // has. They're in the order of the parts, which a row places in its `direction`.
 pub type Line {
@@ -80,7 +84,7 @@ pub fn line_up(
 
   slots = List.filled_by(least.size, i => slot_for(weights[i], least[i], most[i]))
   room = area.length(axis) + gap - gap * least.count(span => span > 0)
-  prove slots.sum(slot => slot.weight) <= 2000 * least.sum()
+  prove slots.sum(slot => slot.weight) <= max_stretch * least.sum()
   sizes = share(room, slots)
   prove every n in 0..=least.size {
     slots[..n].sum(slot => slot.limited(slot.weight)) + gap * least[..n].count(span => span > 0)
@@ -215,10 +219,12 @@ pub proof fn sums_are_limited(spans: [Span]) {
 pub proof fn most_is_limited(line: Line, from: Size, to: Size) {
   require from <= to <= line.spans.size
   claim every n in 0..=to - from {
-    0 <= line.most[from..to][..n].sum() <= 2000 * (max_pixels + gap)
+    0 <= line.most[from..to][..n].sum() <= max_stretch * (max_pixels + gap)
   }
 
-  prove every n in 0..=line.spans.size { line.most[..n].sum() <= 2000 * line.spans[..n].sum() }
+  prove every n in 0..=line.spans.size {
+    line.most[..n].sum() <= max_stretch * line.spans[..n].sum()
+  }
 }
 
 pub proof fn spare_is_a_difference(line: Line, from: Size, to: Size) {

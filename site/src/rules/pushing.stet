@@ -1,7 +1,8 @@
 // What moving a divider does to one row or column.
 import ./geometry { gap }
 import ./line {
-  Line, Span, Weight, asked_for, line_up, most_is_limited, spare_is_a_difference, sums_are_limited,
+  Line, Span, Weight, asked_for, line_up, max_stretch, most_is_limited, spare_is_a_difference,
+  sums_are_limited,
 }
 import ./shares { max_pixels }
 
@@ -143,7 +144,7 @@ fn edge_after(line: Line, index: Size, distance: Int, count: Size) -> Int {
   proof most_is_limited(line, from, to)
   (was, held) = (line.spans[..count].sum(), line.spans[..index + 1].sum() + distance)
   (least, most) = (line.least[from..to].sum(), line.most[from..to].sum())
-  prove 0 <= least <= most <= 2000 * (max_pixels + gap) and 0 <= held <= max_pixels + gap
+  prove 0 <= least <= most <= max_stretch * (max_pixels + gap) and 0 <= held <= max_pixels + gap
   if count <= index {
     was.clamp(held - most, held - least)
   } else {

@@ -47,8 +47,8 @@ proof fn leaves_the_same(least: [Span], parts: [Span?], most: [Span], length: Pi
     is_limited(part, least[i]) and most[i] == min(part else whole, whole)
   }
 
-  claim every n in 0..=most.size { 0 <= most[..n].sum() <= 2000 * least.sum() }
+  claim every n in 0..=most.size { 0 <= most[..n].sum() <= max_stretch * least.sum() }
   claim min(most.sum(), whole) == min(total_of(parts) else whole, whole)
 
-  prove every n in 0..=most.size { 0 <= most[..n].sum() <= 2000 * least[..n].sum() }
+  prove every n in 0..=most.size { 0 <= most[..n].sum() <= max_stretch * least[..n].sum() }
 }
