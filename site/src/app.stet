@@ -41,7 +41,7 @@ view Masthead() {
         aria-label="Undo"
         data-tip="Undo"
         disabled={not state.can_undo}
-        on.click={state.go_back()}
+        on.click={state.undo()}
       >
         <Icon name={icons.undo_2}/>
       </button>
@@ -50,7 +50,7 @@ view Masthead() {
         aria-label="Redo"
         data-tip="Redo"
         disabled={not state.can_redo}
-        on.click={state.go_forward()}
+        on.click={state.redo()}
       >
         <Icon name={icons.redo_2}/>
       </button>

@@ -34,11 +34,11 @@ fn maximum(tab: BrowserTab) -> Text { "{tab.value("Maximum width")} {tab.value("
 
 fn note(tab: BrowserTab) -> Text { tab.texts(css("#maximum-note b")).join("") }
 
-// The window width at which a pane's one run of this kind begins, read from where it's drawn.
-fn run_from(tab: BrowserTab, pane: Example, kind: Str) -> F64 {
+// The window width at which a pane's one bar of this kind begins, read from where it's drawn.
+fn bar_from(tab: BrowserTab, pane: Example, kind: Str) -> F64 {
   track = tab.bounding_box("Width ruler")
-  run = tab.bounding_box(css(".lane.tone-{Int(pane)} .{kind}"))
-  320.0 * 16.0.pow((run.x - track.x) / track.width)
+  bar = tab.bounding_box(css(".lane.tone-{Int(pane)} .{kind}"))
+  320.0 * 16.0.pow((bar.x - track.x) / track.width)
 }
 
 fn expect_capped(tab: BrowserTab) {
@@ -48,8 +48,8 @@ fn expect_capped(tab: BrowserTab) {
   expect widths(tab, laptop)[1..3] == [392, 478] and widths(tab, half_laptop)[..2] == [320, 357]
   expect tab.texts(css("tbody .score"))[..2] == ["6 of 6", "4 of 6"]
   expect tab.texts(css(".folds b")) == ["Under 1,098", "Under 872", "Under 646", "Under 546"]
-  expect (run_from(tab, :translation, "full") - 1585.0).abs() <= 2.0
-  expect (run_from(tab, :source, "full") - 1642.0).abs() <= 2.0
+  expect (bar_from(tab, :translation, "full") - 1585.0).abs() <= 2.0
+  expect (bar_from(tab, :source, "full") - 1642.0).abs() <= 2.0
   expect tab.count(css(".lane .full")) == 2 and tab.count(css(".lane .over")) == 0
 }
 
@@ -137,7 +137,7 @@ test "in a row that's too wide, the first pane to fold takes the rest, and no di
     == ["Files: too wide", "Source: max", "Translation: max", "Glossary: max"]
   expect tab.texts(css(".report"))[monitor]
     == "Every pane shows. Source, Translation and Glossary are at their maximums. Files is too wide."
-  expect (run_from(tab, :files, "over") - 1803.0).abs() < 0.5
+  expect (bar_from(tab, :files, "over") - 1803.0).abs() < 0.5
   expect tab.texts(css(".key span"))
     == ["at minimum width", "wider", "at maximum width", "too wide"]
   expect_stuck(tab, "Files")
@@ -225,7 +225,7 @@ test "a drag, the ruler, the table, the charts and the thumbnails all go by the 
   }
 
   // The texts' column is 1,345 wide when it has 68% of what the dividers leave of 1,990.
-  expect (run_from(tab, :source, "full") - 1990.0).abs() <= 2.0
+  expect (bar_from(tab, :source, "full") - 1990.0).abs() <= 2.0
   expect tab.texts(css(".report"))[monitor]
     == "Every pane shows. Source and Translation are at their maximums."
   drag(tab, :rtl, "Wide monitor", "Files", -100.0)

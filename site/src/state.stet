@@ -66,12 +66,12 @@ pub fn change(make_change: fn(edit Desk)) -> ignorable Bool {
   true
 }
 
-pub fn go_back() {
+pub fn undo() {
   var desk = desk_to_change() else return
   if @history.undo(edit desk) { save(desk) }
 }
 
-pub fn go_forward() {
+pub fn redo() {
   var desk = desk_to_change() else return
   if @history.redo(edit desk) { save(desk) }
 }

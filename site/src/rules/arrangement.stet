@@ -79,17 +79,17 @@ pub fn line_of(group: Group, frame: Frame) -> Line? {
   line_up(frame.area, group.axis, group.direction_in(frame.direction), weights, least, most)
 }
 
+// `line_of` for proofs, which may be about a tree of any size.
+pub spec fn line_in(group: Group, frame: Frame) -> Line? {
+  if group.children.sum(child => span_of(child, group.axis, frame.shown)) > max_span { return none }
+  line_of(group, frame)
+}
+
 pub spec fn has_ceilings(line: Line, group: Group, shown: [Id], text_size: TextSize) -> Bool {
   opaque
   line.most.size == group.children.size and every i, most in line.most {
     most == ceiling_of(group, line.area.length(line.axis), shown, text_size, i)
   }
-}
-
-// The same for proofs, which may be about a tree of any size.
-pub spec fn line_in(group: Group, frame: Frame) -> Line? {
-  if group.children.sum(child => span_of(child, group.axis, frame.shown)) > max_span { return none }
-  line_of(group, frame)
 }
 
 pub spec fn divider_at(node: Node, frame: Frame, path: [Size]) -> Divider? {

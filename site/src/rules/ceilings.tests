@@ -46,7 +46,8 @@ test "a pane that has the window to itself fills it" {
   expect widths(row(9, [capped(1, 150), pane(2, width: 900)]), [2, 1], extent(900, 100)) == [900]
 }
 
-// The rest is a slow model, from the ticket's words. It measures widths, without their dividers.
+// The rest is a slow model of the rules for maximums in README.md. It measures widths, without
+// their dividers.
 fn visible(node: Node, shown: [Id]) -> List<Node> {
   :group(group) = node.part else return []
   group.children.filter(child => child.panes().any(it => shown.has(it.id)))

@@ -9,7 +9,7 @@ import ./directions { are_alike, has_same_shares, lines_match }
 import ./frame { Frame, frame_for }
 import ./geometry { Area, Axis, Direction, Extent }
 import ./layout { lay_out }
-import ./line { Divider, Line, Span, cell_in, divider_in, spare_is_a_difference }
+import ./line { Divider, Line, Span, cell_in, divider_in, spare_and_slack_are_differences }
 import ./pushing { is_pushed, is_reached, weights_after_push }
 import ./reading { TextSize }
 import ./tree { Group, Id, Node, Pane, fits_in, is_measurable, panes_in, span_of }

@@ -9,18 +9,19 @@ import ./shares { Pixels }
 import ./tree { Pane }
 import ./workspace { Workspace }
 
-// Window widths at which a pane shows. If it `is_tight`, it's no wider than its minimum.
-pub data Run { from: Pixels, to: Pixels, is_tight: Bool, fullness: Fullness = :under }
+// A stretch of window widths at which a pane shows. If it `is_tight`, it's no wider than its
+// minimum.
+pub data Bar { from: Pixels, to: Pixels, is_tight: Bool, fullness: Fullness = :under }
 
-// Returns the runs from narrowest to widest, given the bands for this height.
-pub fn runs_of(
+// Returns the bars from narrowest to widest, given the bands for this height.
+pub fn bars_of(
   pane: Pane,
   space: Workspace,
   height: Pixels,
   bands: [Band],
   text_size: TextSize,
-) -> List<Run> {
-  var runs = List<Run>()
+) -> List<Bar> {
+  var bars = List<Bar>()
   for band in bands.reversed() {
     if not band.shown.has(pane.id) { continue }
     roomy_from = first_width_over(pane.min_width, pane, space, height, band, text_size)
@@ -43,22 +44,22 @@ pub fn runs_of(
         :under
       }
 
-      extend(edit runs, Run { from, to: next - 1, is_tight: from < roomy_from, fullness })
+      extend(edit bars, Bar { from, to: next - 1, is_tight: from < roomy_from, fullness })
       from = next
     }
   }
 
-  runs
+  bars
 }
 
-fn extend(edit runs: List<Run>, run: Run) {
-  if edit runs.last() is some(last)
-      and last.to + 1 == run.from
-      and last.is_tight == run.is_tight
-      and last.fullness == run.fullness {
-    last.to = run.to
+fn extend(edit bars: List<Bar>, bar: Bar) {
+  if edit bars.last() is some(last)
+      and last.to + 1 == bar.from
+      and last.is_tight == bar.is_tight
+      and last.fullness == bar.fullness {
+    last.to = bar.to
   } else {
-    runs.push(run)
+    bars.push(bar)
   }
 }
 

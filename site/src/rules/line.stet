@@ -139,8 +139,8 @@ pub spec fn divider_in(line: Line, index: Size) -> Divider? {
 
   if index >= line.spans.size or line.spans[index] == 0 { return none }
   if line.spans[index + 1..].sum() == 0 { return none }
-  spare_is_a_difference(line, 0, index + 1)
-  spare_is_a_difference(line, index + 1, line.spans.size)
+  spare_and_slack_are_differences(line, 0, index + 1)
+  spare_and_slack_are_differences(line, index + 1, line.spans.size)
   prove line.spans[..index + 1].sum() + line.spans[index + 1..].sum() == line.spans.sum()
   prove line.spans[index + 1..].sum() > gap
   Divider {
@@ -190,8 +190,8 @@ pub fn Line.divider_after(self, index: Size) -> Divider? {
   span = try @spans.get(index)
   end = @spans[..index + 1].sum()
   if span == 0 or end > @area.length(@axis) { return none }
-  proof spare_is_a_difference(self, 0, index + 1)
-  proof spare_is_a_difference(self, index + 1, @spans.size)
+  proof spare_and_slack_are_differences(self, 0, index + 1)
+  proof spare_and_slack_are_differences(self, index + 1, @spans.size)
   proof sums_are_limited(@least)
   prove @spans[..index + 1].sum() + @spans[index + 1..].sum() == @spans.sum()
   prove @least[index + 1..].sum() <= @spans[index + 1..].sum()
@@ -227,12 +227,12 @@ pub proof fn most_is_limited(line: Line, from: Size, to: Size) {
   }
 }
 
-pub proof fn spare_is_a_difference(line: Line, from: Size, to: Size) {
+pub proof fn spare_and_slack_are_differences(line: Line, from: Size, to: Size) {
   require from <= to <= line.spans.size
   claim line.spare(from, to) == line.spans[from..to].sum() - line.least[from..to].sum()
   claim line.slack(from, to) == line.most[from..to].sum() - line.spans[from..to].sum()
   claim line.spare(from, to) >= 0 and line.slack(from, to) >= 0
   claim (line.spans[from..to].sum() == 0) == (line.least[from..to].sum() == 0)
 
-  if from < to { spare_is_a_difference(line, from, to - 1) }
+  if from < to { spare_and_slack_are_differences(line, from, to - 1) }
 }

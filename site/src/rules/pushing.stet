@@ -1,8 +1,8 @@
 // What moving a divider does to one row or column.
 import ./geometry { gap }
 import ./line {
-  Line, Span, Weight, asked_for, line_up, max_stretch, most_is_limited, spare_is_a_difference,
-  sums_are_limited,
+  Line, Span, Weight, asked_for, line_up, max_stretch, most_is_limited,
+  spare_and_slack_are_differences, sums_are_limited,
 }
 import ./shares { max_pixels }
 
@@ -138,7 +138,7 @@ fn edge_after(line: Line, index: Size, distance: Int, count: Size) -> Int {
   claim result == edge_of(line, index, distance, count)
 
   (from, to) = (min(count, index + 1), max(count, index + 1))
-  proof spare_is_a_difference(line, from, to)
+  proof spare_and_slack_are_differences(line, from, to)
   proof sums_are_limited(line.spans)
   proof sums_are_limited(line.least[from..to])
   proof most_is_limited(line, from, to)

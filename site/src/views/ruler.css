@@ -18,16 +18,16 @@
 .lane { position: relative; height: var(--lane); line-height: var(--lane) }
 .lane::before { content: ""; position: absolute; inset: 50% 0 auto; border-top: 1px solid var(--border) }
 
-.run { background: var(--tone) }
-.run.tight {
+.bar { background: var(--tone) }
+.bar.tight {
   background: repeating-linear-gradient(135deg, var(--tone) 0 2px, color-mix(in oklab, var(--tone) 22%, var(--paper)) 2px 5px);
 }
 
 /* A pane can be at its minimum and its maximum at once, so these rails leave room for hatching. */
-.run.full { border-block: 3px solid var(--foreground) }
-.run.full:not(.tight) { background: color-mix(in oklab, var(--tone) 45%, var(--paper)) }
-.run.over { background: radial-gradient(circle, white 1.5px, transparent 2px) 0 50% / 7px 7px, var(--too-wide) }
-.lane .run { position: absolute; inset-block: 4px }
+.bar.full { border-block: 3px solid var(--foreground) }
+.bar.full:not(.tight) { background: color-mix(in oklab, var(--tone) 45%, var(--paper)) }
+.bar.over { background: radial-gradient(circle, white 1.5px, transparent 2px) 0 50% / 7px 7px, var(--too-wide) }
+.lane .bar { position: absolute; inset-block: 4px }
 
 .mark, .absent { position: absolute; top: 3px; padding-inline: 4px; background: var(--paper); line-height: 16px }
 .mark { z-index: 1; translate: -100%; border-right: 2px solid var(--foreground); font-weight: 700 }
@@ -48,7 +48,7 @@
 
 .key { --tone: #6c7694; display: flex; flex-wrap: wrap; gap: 2px 14px; margin-inline-start: auto }
 .key span { display: flex; align-items: center; gap: 6px }
-.key .run { width: 22px; height: 14px }
+.key .bar { width: 22px; height: 14px }
 
 .folds { display: flex; flex-wrap: wrap; gap: 6px; margin: 0; padding: 0; list-style: none }
 .folds li { margin: 0 }

@@ -1,7 +1,7 @@
 // Marks the window widths at which panes fold away, and lets someone sweep through them.
 import ../rules/bands { Fold, bands, folds_between }
 import ../rules/geometry { Extent }
-import ../rules/lanes { runs_of }
+import ../rules/lanes { bars_of }
 import ../rules/report { sentence }
 import ../rules/screens { narrowest, tallest, widest }
 import ../rules/tree { Pane }
@@ -24,10 +24,10 @@ pub view Ruler() {
       <h2 id="ruler-title">"Where panes fold"</h2>
       <p>"In windows {@height.with_commas()} px high. Drag across to resize the preview."</p>
       <p class="key">
-        <span><i class="run tight"></i>"at minimum width"</span>
-        <span><i class="run"></i>"wider"</span>
-        <span><i class="run full"></i>"at maximum width"</span>
-        <span><i class="run over"></i>"too wide"</span>
+        <span><i class="bar tight"></i>"at minimum width"</span>
+        <span><i class="bar"></i>"wider"</span>
+        <span><i class="bar full"></i>"at maximum width"</span>
+        <span><i class="bar over"></i>"too wide"</span>
       </p>
     </header>
     <div class="ruler">
@@ -103,15 +103,15 @@ view Track() {
 }
 
 view Lane(pane: Pane) {
-  live runs = runs_of(pane, state.workspace, @height, @found, state.text_size)
+  live bars = bars_of(pane, state.workspace, @height, @found, state.text_size)
 
   <div class="lane tone-{pane.id}">
-    for i, run in @runs key i {
+    for i, bar in @bars key i {
       <i
-        class="run {run.fullness.name}"
-        class.tight={run.is_tight}
-        style.left="{percent(run.from)}%"
-        style.right="{100.0 - percent(min(run.to + 1, widest))}%"
+        class="bar {bar.fullness.name}"
+        class.tight={bar.is_tight}
+        style.left="{percent(bar.from)}%"
+        style.right="{100.0 - percent(min(bar.to + 1, widest))}%"
       ></i>
     }
     for fold in @folds key fold.width {
@@ -119,7 +119,7 @@ view Lane(pane: Pane) {
         <span class="mark" style.left="{percent(fold.width)}%">{fold.width.with_commas()}</span>
       }
     }
-    if @runs.is_empty() {
+    if @bars.is_empty() {
       <span class="absent">
         if state.workspace.shown_in(Extent { width: widest, height: tallest }).has(pane.id) {
           "There's no room for it at this height."

@@ -24,7 +24,7 @@ test "a lane is drawn from its fold, and is hatched while the pane is at its min
   track = tab.bounding_box("Width ruler")
   (tight, roomy) = (
     tab.bounding_box(css(".lane.tone-4 .tight")),
-    tab.bounding_box(css(".lane.tone-4 .run:not(.tight)")),
+    tab.bounding_box(css(".lane.tone-4 .bar:not(.tight)")),
   )
 
   // 1,098 is 1.779 doublings of 320. Files' 12% passes 220 in a window of 1,850, which is 2.531.

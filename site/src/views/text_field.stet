@@ -18,8 +18,8 @@ pub view TextField(entered: Str, edit draft: Text?, ...input) {
     step = undo_keys.take_step(event) else return
     event.stop_propagation()
     match step {
-      :back => if @draft is not none { @undone = @draft.take() }
-      :forward => if @undone is not none { @draft = @undone.take() }
+      :undo => if @draft is not none { @undone = @draft.take() }
+      :redo => if @undone is not none { @draft = @undone.take() }
     }
   }
 

@@ -4,11 +4,11 @@ import page
 import widgets/shortcuts { Command }
 import ../state
 
-pub type Step = back | forward
+pub type Step = undo | redo
 
 const commands = [
-  Command { id: Step.back, label: "Undo", keys: "mod+z" },
-  Command { id: Step.forward, label: "Redo", keys: "mod+shift+z" },
+  Command { id: Step.undo, label: "Undo", keys: "mod+z" },
+  Command { id: Step.redo, label: "Redo", keys: "mod+shift+z" },
 ]
 
 var listener = shortcuts.Listener()
@@ -25,7 +25,7 @@ pub fn press(event: KeyEvent) {
   step = take_step(event) else return
   if is_dialog_open() { return }
   match step {
-    :back => state.go_back()
-    :forward => state.go_forward()
+    :undo => state.undo()
+    :redo => state.redo()
   }
 }

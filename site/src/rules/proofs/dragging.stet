@@ -1,4 +1,5 @@
-// What stays the same when only the weights change.
+// What stays the same when only the weights change, and why the new weights move the divider as far
+// as it was dragged, in either preview.
 part of dragging
 
 proof fn is_like_itself(node: Node) {
@@ -177,8 +178,8 @@ proof fn has_same_parts(a: Line, b: Line, index: Size) {
   claim (cell_in(a, index) is none) == (cell_in(b, index) is none)
   claim (divider_in(a, index) is none) == (divider_in(b, index) is none)
 
-  spare_is_a_difference(a, index + 1, a.spans.size)
-  spare_is_a_difference(b, index + 1, b.spans.size)
+  spare_and_slack_are_differences(a, index + 1, a.spans.size)
+  spare_and_slack_are_differences(b, index + 1, b.spans.size)
 }
 
 proof fn keeps_drawn_panes(

@@ -29,7 +29,7 @@ proof fn lies_between_edges(line: Line, index: Size, distance: Int, part: Size) 
   own = line.spans[part] - line.least[part]
   if part > index {
     // What reaches a part's far edge is what reached its near one, less what the part can spare.
-    spare_is_a_difference(line, index + 1, part)
+    spare_and_slack_are_differences(line, index + 1, part)
     prove line.spare(index + 1, part + 1) == line.spare(index + 1, part) + own
   } else {
     // The same holds on the near side, counting back from the divider.
@@ -46,5 +46,5 @@ proof fn edges_are_right(line: Line, index: Size, distance: Int, spans: [Span]) 
     line.least[i] <= span <= line.most[i] and (span == 0) == (line.least[i] == 0)
   }
 
-  spare_is_a_difference(line, index + 1, spans.size)
+  spare_and_slack_are_differences(line, index + 1, spans.size)
 }
