@@ -2,7 +2,7 @@
 import ./geometry { Area, Axis, Direction, gap, is_strip }
 import ./shares { Pixels, Slot, max_pixels, share }
 
-pub type Weight = Int where 1 <= it <= max_pixels, "A weight is from 1 to 10,000."
+pub type Weight = Int where 1 <= it <= max_pixels
 
 // A length along a line, with one divider after it, or 0 for a part that has folded away. Measured
 // like that, parts just add up, to a line's length and one divider more.

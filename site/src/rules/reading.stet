@@ -9,7 +9,7 @@ pub const margin = 16
 pub const fewest_readable = 45
 pub const most_readable = 75
 
-pub type TextSize = Int where 10 <= it <= 32, "Text is from 10 to 32 pixels."
+pub type TextSize = Int where 10 <= it <= 32
 
 // `advance` is the width of an average character, with spaces, in hundredths of the text's size.
 pub table Script | label: Str | advance: Int {

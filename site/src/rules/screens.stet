@@ -8,8 +8,8 @@ pub const widest = 5120
 pub const shortest = 240
 pub const tallest = 2880
 
-pub type Width = Int where narrowest <= it <= widest, "A window is from 320 to 5,120 pixels wide."
-pub type Height = Int where shortest <= it <= tallest, "A window is from 240 to 2,880 pixels high."
+pub type Width = Int where narrowest <= it <= widest
+pub type Height = Int where shortest <= it <= tallest
 
 pub data Screen { name: Text, width: Width, height: Height }
 

@@ -13,8 +13,7 @@ pub const max_name_length = 40
 
 pub type Id = Int where 0 <= it <= 999
 
-pub type Minimum = Int
-  where smallest_minimum <= it <= largest_minimum, "A minimum is from 40 to 4,000 pixels."
+pub type Minimum = Int where smallest_minimum <= it <= largest_minimum
 
 pub type MaximumPixels = Int where smallest_maximum <= it <= largest_maximum
 pub type MaximumCharacters = Int where fewest_characters <= it <= most_characters
