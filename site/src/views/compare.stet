@@ -18,6 +18,10 @@ import ./saving
 data Entry { name: Text, score: Int, saved: Int? }
 pub Entry is fields.Fields
 
+fn row_id(row: Entry) -> Text {
+  if row.saved is some(position) { "{position}" } else { "now" }
+}
+
 live saved_entries = List.filled_by(
   state.layouts.size,
   i => entry(state.layouts[i].name, state.layouts[i].workspace, i),
@@ -25,28 +29,33 @@ live saved_entries = List.filled_by(
 
 live entries = [entry("As it is now", state.workspace, none)] + @saved_entries
 
-live columns = [data_table.column("name", "Layout", width: 210)]
-  + List.filled_by(
-    state.screens.size,
-    i => data_table.column(
-      "{i}",
-      state.screens[i].name,
-      sortable: false,
-      width: 120,
-      has_data: false,
-    ),
-  )
-  + [
-    data_table.column("score", "Readable", width: 100, numeric: true),
-    data_table.actions_column("Actions", width: 116),
-  ]
+type Column = name | screen(Size) | score | actions
+
+live columns: List<Column> = [Column.name]
+  + List.filled_by(state.screens.size, i => Column.screen(i))
+  + [Column.score, Column.actions]
+
+live headings = @columns.map(column => heading(column, state.screens))
+
+// The table names a cell's column by its heading's field.
+live columns_by_field = Map.of(@columns, column => (heading(column, state.screens).field, column))
+
+fn heading(column: Column, screens: [Screen]) -> data_table.Column {
+  match column {
+    :name => data_table.column("name", "Layout", width: 210)
+    :screen(i) =>
+      data_table.column("{i}", screens[i].name, sortable: false, width: 120, has_data: false)
+    :score => data_table.column("score", "Readable", width: 100, numeric: true)
+    :actions => data_table.actions_column("Actions", width: 116)
+  }
+}
 
 fn entry(name: Str, space: Workspace, saved: Int?) -> Entry {
   Entry { name, score: score(space, state.screens, state.text_size), saved }
 }
 
 pub view Compare() {
-  live table = data_table.table(@entries, it => "{it.saved else -1}", @columns, is_paged: false)
+  live table = data_table.table(@entries, row_id, @headings, is_paged: false)
 
   <section class="panel" aria-labelledby="compare-title" tabindex="-1">
     <header>
@@ -67,7 +76,9 @@ pub view Compare() {
       </label>
     </header>
     <data_table.Table table={@table} label="Layouts" class="in-pane">
-      view cell(row, field) { <Cell row={row} field={field}/> }
+      view cell(row, field) {
+        if @columns_by_field.get(field) is some(column) { <Cell row={row} column={column}/> }
+      }
     </data_table.Table>
     if state.layouts.is_empty() {
       <p class="muted">"Save a layout, and it stays here to compare your next idea with."</p>
@@ -76,17 +87,27 @@ pub view Compare() {
   </section>
 }
 
-view Cell(row: Entry, field: Str) {
-  live layout: Layout? = state.layouts.get(row.saved else -1)
+view Cell(row: Entry, column: Column) {
+  live layout: Layout? = if row.saved is some(position) {
+    state.layouts.get(position)
+  } else {
+    none
+  }
+
   live space = @layout?.workspace else state.workspace
 
-  if field == "name" {
-    <span class="layout"><Thumbnail space={@space}/><b dir="auto">{row.name}</b></span>
-  } else if field == "score" {
-    <span class="score">"{row.score} of {state.screens.size * Script.all.size}"</span>
-  } else if state.screens.get(field.to_int() else -1) is some(screen) {
-    <Readings space={@space} screen={screen}/>
-  } else if @layout is some(saved) {
+  match column {
+    :name => <span class="layout"><Thumbnail space={@space}/><b dir="auto">{row.name}</b></span>
+    :screen(i) => if state.screens.get(i) is some(screen) {
+      <Readings space={@space} screen={screen}/>
+    }
+    :score => <span class="score">"{row.score} of {state.screens.size * Script.all.size}"</span>
+    :actions => <Actions layout={@layout}/>
+  }
+}
+
+view Actions(layout: Layout?) {
+  if layout is some(saved) {
     // A row is known by its position, but the next layout mustn't inherit a button that's pressed.
     <span class="buttons" key={saved.name}>
       <button
