@@ -4,7 +4,7 @@ import ../rules/geometry { Area, Direction, Extent }
 import ../rules/handles { reach_of }
 import ../rules/layout { lay_out }
 import ../rules/reading { characters_per_line, comfort, script_of }
-import ../rules/report { fit_of, fullness_of }
+import ../rules/report { Fit, fit_of, fullness_of }
 import ../state
 import ./handle { Handle }
 import ./sample { Sample }
@@ -71,18 +71,23 @@ view PaneFace(placed: PlacedPane, direction: Direction) {
   (pane, area) = (placed.pane, placed.area)
   (fit, fullness) = (fit_of(placed), fullness_of(placed, state.text_size))
 
+  // A "min" or "too small" mark goes among the figures in the footer. But "max" and "too wide" have
+  // a line of their own, which stays when the footer vanishes, and then it joins them there, so
+  // that a pane at both of its limits never shows just one.
+  has_line_of_marks = fullness != :under
+
   <Sample area={area} content={pane.content} direction={direction}/>
   <header><b dir="auto">{pane.name}</b></header>
   <div class="labels">
-    if fullness != :under {
+    if has_line_of_marks {
       <div class="marks">
-        if fit != :roomy { <span class="fit">{fit.label}</span> }
+        <FitMark fit={fit}/>
         <span class="limit {fullness.name}">{fullness.label}</span>
       </div>
     }
     <footer dir="ltr" style.--least-scale={max(54.0 / F64(area.width), 44.0 / F64(area.height))}>
       <span class="size">"{area.width} × {area.height}"</span>
-      if fit != :roomy and fullness == :under { <span class="fit">{fit.label}</span> }
+      if not has_line_of_marks { <FitMark fit={fit}/> }
       if script_of(pane.content) is some(script) {
         characters = characters_per_line(area.width, script, state.text_size)
         <span
@@ -94,4 +99,8 @@ view PaneFace(placed: PlacedPane, direction: Direction) {
       }
     </footer>
   </div>
+}
+
+view FitMark(fit: Fit) {
+  if fit != :roomy { <span class="fit">{fit.label}</span> }
 }
