@@ -99,14 +99,11 @@ proof fn follows_one_more(
     and has_dividers_of(after, before, inner, lineup.line, index)
   claim follows_lines_up_to(after, lineup, index + 1)
 
-  prove lineup.line.spans[index..].sum() > 0
   prove after.panes.size - after.dividers.size
     == if lineup.line.spans[index + 1..].sum() == 0 { 1 } else { 0 }
   prove every it in inner.dividers {
     divider_at(lineup.node, lineup.frame, [index] + it.path) == it.divider
   }
-
-  prove every it in after.dividers { divider_at(lineup.node, lineup.frame, it.path) == it.divider }
 }
 
 proof fn skips_a_folded_part(placed: Arrangement, lineup: Lineup, index: Size) {
@@ -126,6 +123,8 @@ proof fn part_has_room(lineup: Lineup, index: Size, cell: Area) {
   claim has_room(lineup.group.children[index], lineup.frame.within(cell))
 
   Lineup { node, group, frame, line } = lineup
+
+  // A part that shows takes some room both ways.
   folds_with_its_panes(group.children[index], :across, frame.shown)
   folds_with_its_panes(group.children[index], :down, frame.shown)
 

@@ -12,15 +12,6 @@ pub proof fn lines_match(group: Group, a: Frame, b: Frame) {
   claim if line_in(group, a) is some(first) and line_in(group, b) is some(second) {
     has_same_shares(first, second)
   }
-
-  prove a.area.length(group.axis) == b.area.length(group.axis)
-
-  if line_in(group, a) is some(first) and line_in(group, b) is some(second) {
-    prove first.least == second.least
-    prove first.spans == second.spans
-    prove has_same_size(first.area, second.area)
-    prove has_same_shares(first, second)
-  }
 }
 
 pub spec fn has_same_shares(a: Line, b: Line) -> Bool {
